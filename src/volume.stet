@@ -1,0 +1,121 @@
+// A volume's grid, and the three spaces in which a position can be given:
+//
+// - Cell space counts cells along each axis of the grid. A cell's center is at whole numbers.
+// - Grid space has the same origin and axes, but measures in the world's unit of length, so angles
+//   and distances are true in it even if the cells are uneven.
+// - World space is the caller's.
+
+import vectors { vec3 }
+import ./space { Axis, Vec3, squared_to, squared_to_both, vector_by, x_y_z }
+
+// A volume's sides may be this many times its finest spacing. Beyond that, an F64 couldn't place
+// the crosshair to a millionth of a cell.
+const max_detail = 1_000_000_000
+
+// Scan headers round their directions, so axes whose cosine is within this of 0 count as square.
+const max_skew = 0.002
+
+pub type Cell = [Int; 3]
+pub type CellCount = Int where 1 <= it <= max_detail
+
+// In this range, no length's square overflows or vanishes.
+pub type Spacing = F64 where 1e-30 <= it <= 1e30
+
+pub type BadVolume = bad_size | bad_spacing | too_fine | bad_origin | bad_axis | skewed_axes
+
+BadVolume is Shown {
+  fn text(self) -> Text {
+    match self {
+      :bad_size => "a volume needs from 1 to 1e9 cells along each axis"
+      :bad_spacing => "each spacing has to be from 1e-30 to 1e30"
+      :too_fine => "no side of a volume may be more than 1e9 times its finest spacing"
+      :bad_origin => "the origin isn't finite"
+      :bad_axis => "an axis has no length, or isn't finite"
+      :skewed_axes => "the axes aren't perpendicular"
+    }
+  }
+}
+
+pub type Volume {
+  pub readonly size: [CellCount; 3],
+  pub readonly spacing: [Spacing; 3],
+  pub readonly origin: Vec3,
+  pub readonly axes: [Vec3; 3],
+}
+
+// Describes a volume. `origin` is the world position of the center of cell [0, 0, 0], and `axes`
+// are the world directions in which each index grows. Their lengths don't matter.
+pub fn Volume.new(
+  size: [Int; 3],
+  spacing: [F64; 3],
+  origin: Vec3 = vec3(0.0, 0.0, 0.0),
+  axes: [Vec3; 3] = x_y_z,
+) -> Volume fails BadVolume {
+  counts = [checked_count(size[0]), checked_count(size[1]), checked_count(size[2])]
+  gaps = [checked_spacing(spacing[0]), checked_spacing(spacing[1]), checked_spacing(spacing[2])]
+  if not origin.is_finite() { fail :bad_origin }
+
+  volume = Volume { size: counts, spacing: gaps, origin, axes: squared_axes(axes) }
+  if volume.extent().max_abs_component() > volume.finest_spacing() * F64(max_detail) {
+    fail :too_fine
+  }
+
+  volume
+}
+
+fn checked_count(count: Int) -> CellCount { CellCount.of(count) else fail BadVolume.bad_size }
+fn checked_spacing(gap: F64) -> Spacing { Spacing.of(gap) else fail BadVolume.bad_spacing }
+fn checked_axis(axis: Vec3) -> Vec3 { axis.normalize() else fail BadVolume.bad_axis }
+
+fn squared_axes(axes: [Vec3; 3]) -> [Vec3; 3] {
+  (i, j, k) = (checked_axis(axes[0]), checked_axis(axes[1]), checked_axis(axes[2]))
+  if vec3(i.dot(j), j.dot(k), k.dot(i)).max_abs_component() > max_skew {
+    fail BadVolume.skewed_axes
+  }
+
+  square_j = squared_to(j, i)
+  [i, square_j, squared_to_both(k, i, square_j)]
+}
+
+pub fn Volume.has(self, cell: Cell) -> Bool {
+  0 <= cell[0] < @size[0] and 0 <= cell[1] < @size[1] and 0 <= cell[2] < @size[2]
+}
+
+// Returns the cell that holds a position in cell space, or none if it's outside the volume.
+pub fn Volume.cell_at(self, position: Vec3) -> Cell? {
+  claim if result is some(cell) { @has(cell) }
+
+  nearest = position.map(F64.round_half_ceiling)
+  [
+    try nearest.x.to_int(0, @size[0] - 1),
+    try nearest.y.to_int(0, @size[1] - 1),
+    try nearest.z.to_int(0, @size[2] - 1),
+  ]
+}
+
+pub fn Volume.cells_to_world(self, position: Vec3) -> Vec3 {
+  @origin + @direction_in_world(@cells_to_grid(position))
+}
+
+pub fn Volume.world_to_cells(self, position: Vec3) -> Vec3 {
+  @grid_to_cells(vector_by(axis => (position - @origin).dot(@axes[axis])))
+}
+
+// Grid space stays inside the package, so these aren't methods that its users see.
+
+internal fn Volume.cells_to_grid(self, v: Vec3) -> Vec3 {
+  vector_by(axis => v.component(axis) * @spacing[axis])
+}
+
+internal fn Volume.grid_to_cells(self, v: Vec3) -> Vec3 {
+  vector_by(axis => v.component(axis) / @spacing[axis])
+}
+
+internal fn Volume.direction_in_world(self, v: Vec3) -> Vec3 {
+  @axes[0] * v.x + @axes[1] * v.y + @axes[2] * v.z
+}
+
+// The length of each side.
+internal fn Volume.extent(self) -> Vec3 { @cells_to_grid(vector_by(axis => F64(@size[axis]))) }
+
+internal fn Volume.finest_spacing(self) -> F64 { min(@spacing[0], min(@spacing[1], @spacing[2])) }

@@ -1,0 +1,33 @@
+const ones = [1.0, 1.0, 1.0]
+
+test "a cell's center is placed by the origin, the spacing and the axes" {
+  axes = [vec3(0.0, 2.0, 0.0), vec3(1.0, 0.0, 0.0), vec3(0.0, 0.0, -1.0)]
+  volume = Volume([4, 5, 6], [0.5, 2.0, 8.0], vec3(100.0, 200.0, 300.0), axes)
+  expect volume.cells_to_world(vec3(1.0, 2.0, 3.0)) == vec3(104.0, 200.5, 276.0)
+  expect volume.world_to_cells(vec3(104.0, 200.5, 276.0)) == vec3(1.0, 2.0, 3.0)
+}
+
+test "a cell reaches half a spacing from its center" {
+  volume = Volume([4, 5, 6], ones)
+  expect volume.cell_at(vec3(-0.5, 1.49, 5.49)) == [0, 1, 5]
+  expect volume.cell_at(vec3(each(-0.51, 3.5, 1e300, F64.nan()), 0.0, 0.0)) is none
+}
+
+test "axes that a header has rounded are made square" {
+  axes = [vec3(0.866, 0.5, 0.0), vec3(-0.5, 0.865, 0.001), vec3(0.001, 0.0, 1.0)]
+  [i, j, k] = Volume([1, 1, 1], ones, axes: axes).axes
+  expect vec3(i.dot(j), j.dot(k), k.dot(i)).max_abs_component() < 1e-15
+  expect (j - axes[1]).length() < 0.002 and (k - axes[2]).length() < 0.002
+}
+
+test "a description that makes no sense is refused" {
+  expect Volume([1, each(0, -1, 1_000_000_001), 1], ones) fails :bad_size
+  bad = each(F64.nan(), F64.infinity())
+  expect Volume([1, 1, 1], [1.0, 1.0, each(0.0, -1.0, bad)]) fails :bad_spacing
+  expect Volume([1000, 1, 1], [1.0, 1e-7, 1.0]) fails :too_fine
+  expect Volume([1, 1, 1], ones, vec3(0.0, bad, 0.0)) fails :bad_origin
+
+  [x, y, _] = x_y_z
+  expect Volume([1, 1, 1], ones, axes: [x, y, vec3(0.0, 0.0, each(0.0, bad))]) fails :bad_axis
+  expect Volume([1, 1, 1], ones, axes: [x, y, each(x, vec3(0.0, 0.1, 1.0))]) fails :skewed_axes
+}
