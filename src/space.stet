@@ -2,6 +2,7 @@
 
 import vectors { vec3 }
 
+pub type Vec2 = vectors.Vec2<F64>
 pub type Vec3 = vectors.Vec3<F64>
 pub type Axis = vectors.Axis
 

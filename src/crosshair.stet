@@ -1,0 +1,169 @@
+// The point where the three planes meet, and the ways in which it moves without leaving the volume.
+// Positions and directions here are in cell space.
+
+import vectors { vec2, vec3 }
+import ./space { Axis, Vec2, Vec3, vector_by }
+import ./span { Span, whole_line }
+import ./volume { Cell, CellCount, Volume }
+
+// The crosshair keeps a millionth of a cell away from its cell's faces. A plane that lay on a face
+// could be sampled from either side of it, or from outside the volume.
+const max_offset = 0.499999
+
+type Offset = F64 where -max_offset <= it <= max_offset
+
+// The cell is kept apart from the position inside it, so that a step of one cell is exact.
+pub data Coordinate { cell: Int, offset: Offset }
+pub data Crosshair { along: [Coordinate; 3] }
+
+// A step that moves exactly one cell along `axis`, and by `drift` along the other two.
+pub data Stride { axis: Axis, is_rising: Bool, drift: Vec3 }
+
+// Returns the step in a direction. It crosses one layer of cells along the axis that it crosses
+// fastest, so paging never skips a layer, and never selects the same cell twice running.
+pub fn Stride.toward(direction: Vec3) -> Stride {
+  axis = direction.dominant_axis()
+  lead = direction.component(axis)
+  drift =
+    vector_by(other => if other == axis { 0.0 } else { direction.component(other) / lead.abs() })
+  Stride { axis, is_rising: lead > 0.0, drift }
+}
+
+pub fn Crosshair.on(cell: Cell) -> Crosshair {
+  Crosshair { along: [centered(cell[0]), centered(cell[1]), centered(cell[2])] }
+}
+
+fn centered(cell: Int) -> Coordinate { Coordinate { cell, offset: 0.0 } }
+
+pub fn Crosshair.cell(self) -> Cell { [@along[0].cell, @along[1].cell, @along[2].cell] }
+
+pub fn Crosshair.position(self) -> Vec3 {
+  vector_by(axis => F64(@along[axis].cell) + @along[axis].offset)
+}
+
+// Moves by `shift`, as far as the volume allows along each axis.
+pub fn Crosshair.shifted(self, volume: Volume, shift: Vec3) -> Crosshair {
+  claim if volume.has(@cell()) { volume.has(result.cell()) }
+
+  Crosshair {
+    along: [
+      @along[0].shifted(volume.size[0], shift.x),
+      @along[1].shifted(volume.size[1], shift.y),
+      @along[2].shifted(volume.size[2], shift.z),
+    ],
+  }
+}
+
+fn Coordinate.shifted(self, count: CellCount, shift: F64) -> Coordinate {
+  claim if 0 <= @cell < count { 0 <= result.cell < count }
+  claim if shift == 0.0 { identical(result, self) }
+
+  if shift == 0.0 { return self }
+  offset = @offset + shift
+  whole = offset.round_half_ceiling()
+  cell = F64(@cell) + whole
+  if cell < 0.0 { return Coordinate { cell: 0, offset: -max_offset } }
+  if cell >= F64(count) { return Coordinate { cell: count - 1, offset: max_offset } }
+
+  Coordinate {
+    cell: cell.to_int(0, count - 1) else panic("the crosshair's shift isn't a number"),
+    offset: (offset - whole).clamp(-max_offset, max_offset),
+  }
+}
+
+// Takes as many of the steps as stay inside the volume. It never takes part of one, so paging back
+// revisits the same slices.
+pub fn Crosshair.stepped(self, volume: Volume, stride: Stride, steps: Int) -> Crosshair {
+  require volume.has(@cell())
+  claim volume.has(result.cell())
+
+  cell = @along[stride.axis].cell
+  above = volume.size[stride.axis] - 1 - cell
+  wanted = if stride.is_rising { steps.clamp(-cell, above) } else { steps.clamp(-above, cell) }
+  taken = @steps_that_fit(volume, stride.drift, wanted)
+
+  var moved = self
+  moved.along[stride.axis].cell += if stride.is_rising { taken } else { -taken }
+  moved.shifted(volume, stride.drift * F64(taken))
+}
+
+fn Crosshair.steps_that_fit(self, volume: Volume, drift: Vec3, wanted: Int) -> Int {
+  claim min(wanted, 0) <= result <= max(wanted, 0)
+
+  if drift == vec3(0.0, 0.0, 0.0) { return wanted }
+
+  // This measures to the volume's faces, so that rounding can't refuse a step back to where a
+  // drag had left the crosshair.
+  room = @room_toward(volume, drift, 0.5)
+  room.nearest(F64(wanted)).to_int_clamped(min(wanted, 0), max(wanted, 0))
+}
+
+// Moves by `distance` times `direction`, or stops where that line meets a side of the volume.
+pub fn Crosshair.slid(self, volume: Volume, direction: Vec3, distance: F64) -> Crosshair {
+  @shifted(volume, direction * @room_toward(volume, direction, max_offset).nearest(distance))
+}
+
+// Moves within the plane of `right` and `down` by that many of each, or to the nearest point of the
+// plane that's inside the volume. Limiting each axis alone would push it off a slanted plane.
+pub fn Crosshair.dragged(self, volume: Volume, right: Vec3, down: Vec3, wanted: Vec2) -> Crosshair {
+  bands = [0, 1, 2].map(axis => Band {
+    slope: vec2(right.component(axis), down.component(axis)),
+    limits: @room_along(volume, axis, max_offset),
+  })
+
+  nearest = nearest_within(bands, wanted)
+  @shifted(volume, right * nearest.x + down * nearest.y)
+}
+
+// The shifts along an axis that end within `margin` of its outermost cells' centers.
+fn Crosshair.room_along(self, volume: Volume, axis: Axis, margin: F64) -> Span {
+  Coordinate { cell, offset } = @along[axis]
+  Span {
+    low: F64(-cell) - (margin + offset),
+    high: F64(volume.size[axis] - 1 - cell) + (margin - offset),
+  }
+}
+
+// The multiples of `direction` that do so on all three axes.
+fn Crosshair.room_toward(self, volume: Volume, direction: Vec3, margin: F64) -> Span {
+  var room = whole_line
+  for axis in 0..3 {
+    room = room.clipped(0.0, direction.component(axis), @room_along(volume, axis, margin))
+  }
+
+  room
+}
+
+// The points of a plane that lie between two opposite sides of the volume.
+data Band { slope: Vec2, limits: Span }
+
+// Returns the point nearest to `wanted` that's in every band. The origin has to be in all of them.
+fn nearest_within(bands: [Band], wanted: Vec2) -> Vec2 {
+  if bands.all(band => band.limits.has(band.slope.dot(wanted))) { return wanted }
+
+  var best = vec2(0.0, 0.0)
+  for index, band in bands {
+    for limit in [band.limits.low, band.limits.high] {
+      point = nearest_on_edge(bands, index, limit, wanted) else continue
+      if (point - wanted).length() < (best - wanted).length() { best = point }
+    }
+  }
+
+  best
+}
+
+// The same, on one band's edge. Returns none if the other bands leave nothing of that edge.
+fn nearest_on_edge(bands: [Band], index: Int, limit: F64, wanted: Vec2) -> Vec2? {
+  slope = bands[index].slope
+  outward = try slope.normalize()
+  (start, along) = (outward * (limit / slope.length()), outward.perpendicular())
+
+  var edge = whole_line
+  for other, band in bands {
+    if other != index {
+      edge = edge.clipped(band.slope.dot(start), band.slope.dot(along), band.limits)
+    }
+  }
+
+  if edge.is_empty() { none } else { start + along * edge.nearest(wanted.dot(along)) }
+}
