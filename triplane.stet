@@ -3,7 +3,10 @@
 
 pub module
 
+import ./src/frame
+import ./src/plane
 import ./src/space
+import ./src/viewer
 import ./src/volume
 
 pub type Spacing = volume.Spacing
@@ -14,3 +17,9 @@ pub type Vec3 = space.Vec3
 pub type Cell = volume.Cell
 pub type Volume = volume.Volume
 pub type BadVolume = volume.BadVolume
+
+pub type Viewer = viewer.Viewer
+pub type BadInput = viewer.BadInput
+pub type Pane = frame.Pane
+pub type Plane = plane.Plane
+pub type Lattice = plane.Lattice

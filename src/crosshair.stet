@@ -2,7 +2,7 @@
 // Positions and directions here are in cell space.
 
 import vectors { vec2, vec3 }
-import ./space { Axis, Vec2, Vec3, vector_by }
+import ./space { Axis, Vec2, Vec3, vector_by, x_y_z }
 import ./span { Span, whole_line }
 import ./volume { Cell, CellCount, Volume }
 
@@ -27,6 +27,10 @@ pub fn Stride.toward(direction: Vec3) -> Stride {
   drift =
     vector_by(other => if other == axis { 0.0 } else { direction.component(other) / lead.abs() })
   Stride { axis, is_rising: lead > 0.0, drift }
+}
+
+pub fn Stride.shift(self) -> Vec3 {
+  @drift + x_y_z[@axis] * (if @is_rising { 1.0 } else { -1.0 })
 }
 
 pub fn Crosshair.on(cell: Cell) -> Crosshair {

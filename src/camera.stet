@@ -1,0 +1,35 @@
+// Which part of its plane a pane shows, and how large. A place on the plane is a position in grid
+// space that has been projected by the pane's basis.
+
+import vectors { vec2 }
+import ./frame { Basis }
+import ./space { Vec2, vector_by }
+import ./volume { Volume }
+
+// This is far beyond any screen, and keeps pixels times lengths from overflowing.
+internal const max_pixels = 1_000_000_000
+
+pub type PixelCount = Int where 1 <= it <= max_pixels
+
+// `fitted` is the width and height that just fit in the pane.
+internal data Camera { width: PixelCount, height: PixelCount, center: Vec2, fitted: Vec2 }
+
+// Returns the camera that has room for every slice that faces this way.
+internal fn Camera.fitting(
+  volume: Volume,
+  basis: Basis,
+  width: PixelCount,
+  height: PixelCount,
+) -> Camera {
+  middle = volume.cells_to_grid(vector_by(axis => F64(volume.size[axis] - 1) / 2.0))
+  fitted = vec2(volume.extent().dot(basis.right.abs()), volume.extent().dot(basis.down.abs()))
+  Camera { width, height, center: basis.project(middle), fitted }
+}
+
+internal fn Camera.size(self) -> Vec2 { vec2(F64(@width), F64(@height)) }
+
+internal fn Camera.pixel_size(self) -> F64 { (@fitted / @size()).max_abs_component() }
+
+internal fn Camera.point_of(self, place: Vec2) -> Vec2 {
+  (place - @center) / @pixel_size() + @size() / 2.0
+}

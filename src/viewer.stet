@@ -1,0 +1,119 @@
+// Three panes that share one crosshair. A pane stores no position along its normal, so its plane
+// can't be anywhere but through the crosshair.
+
+import vectors { vec2 }
+import ./camera { Camera, PixelCount }
+import ./crosshair { Crosshair, Stride }
+import ./frame { Frame, Pane }
+import ./plane { Lattice, Plane }
+import ./space { Vec2, Vec3 }
+import ./volume { Cell, Volume }
+
+pub type BadInput = bad_pane_size | outside_volume
+
+BadInput is Shown {
+  fn text(self) -> Text {
+    match self {
+      :bad_pane_size => "a pane's width and height have to be from 1 to 1e9 pixels"
+      :outside_volume => "that place is outside the volume"
+    }
+  }
+}
+
+pub type Viewer {
+  pub readonly volume: Volume,
+  crosshair: Crosshair,
+  frame: Frame,
+  cameras: [Camera; 3],
+}
+  // The crosshair never leaves the volume.
+  claim @volume.has(@crosshair.cell())
+
+// Starts untilted, on the middle cell, with the volume fitted to three panes of this size.
+pub fn Viewer.new(volume: Volume, width: Int, height: Int) -> Viewer fails BadInput {
+  (columns, rows) = (checked_pixels(width), checked_pixels(height))
+  frame = Frame.untilted(volume.axes)
+  Viewer {
+    volume,
+    crosshair: Crosshair.on([volume.size[0] / 2, volume.size[1] / 2, volume.size[2] / 2]),
+    frame,
+    cameras: [
+      Camera.fitting(volume, frame.basis(:top), columns, rows),
+      Camera.fitting(volume, frame.basis(:front), columns, rows),
+      Camera.fitting(volume, frame.basis(:side), columns, rows),
+    ],
+  }
+}
+
+fn checked_pixels(count: Int) -> PixelCount {
+  PixelCount.of(count) else fail BadInput.bad_pane_size
+}
+
+// The cell that the crosshair is in.
+pub fn Viewer.cell(self) -> Cell {
+  claim @volume.has(result)
+
+  @crosshair.cell()
+}
+
+// Where the crosshair is in the world.
+pub fn Viewer.position(self) -> Vec3 { @volume.cells_to_world(@crosshair.position()) }
+
+// Where the crosshair is in a pane, in pixels from its top left corner. It may be out of sight.
+pub fn Viewer.crosshair_in(self, pane: Pane) -> Vec2 {
+  @cameras[Int(pane)].point_of(@crosshair_place(pane))
+}
+
+fn Viewer.crosshair_place(self, pane: Pane) -> Vec2 {
+  @frame.basis(pane).project(@volume.cells_to_grid(@crosshair.position()))
+}
+
+fn Viewer.stride(self, pane: Pane) -> Stride {
+  Stride.toward(@volume.grid_to_cells(@frame.basis(pane).ahead))
+}
+
+pub fn Viewer.plane(self, pane: Pane) -> Plane {
+  (basis, camera) = (@frame.basis(pane), @cameras[Int(pane)])
+  pixel_size = camera.pixel_size()
+  to_first = basis.lift(vec2(0.5, 0.5) - @crosshair_in(pane)) * pixel_size
+  cells = Lattice {
+    first: @crosshair.position() + @volume.grid_to_cells(to_first),
+    right: @volume.grid_to_cells(basis.right * pixel_size),
+    down: @volume.grid_to_cells(basis.down * pixel_size),
+    ahead: @stride(pane).shift(),
+  }
+
+  step = @volume.cells_to_grid(cells.ahead).length()
+  normal = @volume.direction_in_world(basis.ahead)
+  world = Lattice {
+    first: @volume.cells_to_world(cells.first),
+    right: @volume.direction_in_world(basis.right * pixel_size),
+    down: @volume.direction_in_world(basis.down * pixel_size),
+    ahead: normal * step,
+  }
+
+  Plane { width: camera.width, height: camera.height, world, cells, normal, pixel_size, step }
+}
+
+// Puts the crosshair at the center of a cell.
+pub fn Viewer.select(edit self, cell: Cell) fails BadInput {
+  claim fails == not @volume.has(cell)
+  claim if succeeds { @cell() == cell } else { identical(self, old self) }
+
+  if not @volume.has(cell) { fail :outside_volume }
+  @crosshair = Crosshair.on(cell)
+}
+
+// Puts the crosshair at a position in the world.
+pub fn Viewer.move_to(edit self, position: Vec3) fails BadInput {
+  claim if fails { identical(self, old self) }
+
+  target = @volume.world_to_cells(position)
+  center = Crosshair.on(@volume.cell_at(target) else fail :outside_volume)
+  @crosshair = center.shifted(@volume, target - center.position())
+}
+
+// Moves a pane's plane that many steps into the screen, or as many as stay inside the volume.
+pub fn Viewer.page(edit self, pane: Pane, steps: Int) {
+  @crosshair = @crosshair.stepped(@volume, @stride(pane), steps)
+}

@@ -1,0 +1,68 @@
+import vectors { vec3 }
+import ./samples { block, is_at, is_close }
+
+test "each pane starts with the whole volume in view, in square pixels" {
+  viewer = block()
+  expect viewer.cell() == [100, 50, 10] and viewer.position() == vec3(50.0, 50.0, 50.0)
+  expect is_at(viewer.crosshair_in(:front), 201.0, 190.0)
+
+  plane = viewer.plane(:front)
+  expect plane.pixel_size == 0.25 and plane.normal == vec3(0.0, 1.0, 0.0)
+  expect is_close(plane.world.at(0, 0), vec3(-0.125, 50.0, 97.375))
+  expect viewer.volume.cell_at(plane.cells.at(0, 0)) == [0, 50, 19]
+  expect viewer.volume.cell_at(plane.cells.at(399, 399, 1)) == [199, 51, 0]
+  expect viewer.volume.cell_at(plane.cells.at(400, 399)) is none
+}
+
+test "a step is one cell in every pane" {
+  var viewer = block()
+  expect Pane.all.map(pane => viewer.plane(pane).step) == [5.0, 1.0, 0.5]
+  viewer.page(:top, 1)
+  expect viewer.cell() == [100, 50, 9]
+  viewer.page(:front, 1)
+  expect viewer.cell() == [100, 51, 9]
+  viewer.page(:side, -1)
+  expect viewer.cell() == [101, 51, 9]
+  viewer.page(:top, 1000)
+  expect viewer.cell() == [101, 51, 0]
+}
+
+test "paging one pane leaves the others' pictures where they were" {
+  var viewer = block()
+  viewer.page(:top, 3)
+  pane = each(Pane.front, Pane.side)
+  expect is_close(viewer.plane(pane).world.first, block().plane(pane).world.first)
+}
+
+test "panes follow the world's axes, however the cells are stored" {
+  // The first index runs down, the second along -x, and the third along +y.
+  axes = [vec3(0.0, 0.0, -1.0), vec3(-1.0, 0.0, 0.0), vec3(0.0, each(1.0, -1.0), 0.0)]
+  var viewer = Viewer(Volume([9, 9, 9], [1.0, 2.0, 3.0], axes: axes), 100, 100)
+  pane = each(Pane.all)
+  (plane, usual) = (viewer.plane(pane), block().plane(pane))
+  expect plane.normal == usual.normal
+  expect is_close(plane.world.right / plane.pixel_size, usual.world.right / usual.pixel_size)
+  viewer.page(:top, 1)
+  expect viewer.cell() == [5, 4, 4]
+}
+
+test "a grid that's turned by 45 degrees still pages by one cell" {
+  axes = [vec3(1.0, 1.0, 0.0), vec3(-1.0, 1.0, 0.0), vec3(0.0, 0.0, 1.0)]
+  var viewer = Viewer(Volume([9, 9, 9], [1.0, 2.0, 3.0], axes: axes), 100, 100)
+  for pane in Pane.all { viewer.page(pane, 1) }
+  expect viewer.cell() == [3, 5, 3]
+}
+
+test "the crosshair can be put on a cell or a position, but not outside" {
+  var viewer = block()
+  viewer.select([199, 0, 3])
+  expect viewer.position() == vec3(99.5, 0.0, 15.0)
+  viewer.move_to(vec3(10.2, 20.7, 97.0))
+  expect viewer.cell() == [20, 21, 19] and is_close(viewer.position(), vec3(10.2, 20.7, 97.0))
+
+  expect viewer.select([each(-1, 200), 0, 0]) fails :outside_volume
+  expect viewer.move_to(vec3(0.0, 0.0, each(98.0, F64.nan()))) fails :outside_volume
+  expect viewer.cell() == [20, 21, 19]
+}
+
+expect Viewer(block().volume, 0, 10) fails :bad_pane_size
