@@ -13,6 +13,7 @@ pub type Spacing = volume.Spacing
 
 pub type CellCount = volume.CellCount
 
+pub type Vec2 = space.Vec2
 pub type Vec3 = space.Vec3
 pub type Cell = volume.Cell
 pub type Volume = volume.Volume

@@ -2,19 +2,21 @@
 // can't be anywhere but through the crosshair.
 
 import vectors { vec2 }
-import ./camera { Camera, PixelCount }
+import ./camera { Camera, PixelCount, max_pixels }
 import ./crosshair { Crosshair, Stride }
 import ./frame { Frame, Pane }
 import ./plane { Lattice, Plane }
 import ./space { Vec2, Vec3 }
 import ./volume { Cell, Volume }
 
-pub type BadInput = bad_pane_size | outside_volume
+pub type BadInput = bad_pane_size | bad_point | bad_amount | outside_volume
 
 BadInput is Shown {
   fn text(self) -> Text {
     match self {
       :bad_pane_size => "a pane's width and height have to be from 1 to 1e9 pixels"
+      :bad_point => "a point has to be within 1e9 pixels of the pane's corner"
+      :bad_amount => "an amount isn't finite, or has the wrong sign"
       :outside_volume => "that place is outside the volume"
     }
   }
@@ -47,6 +49,11 @@ pub fn Viewer.new(volume: Volume, width: Int, height: Int) -> Viewer fails BadIn
 
 fn checked_pixels(count: Int) -> PixelCount {
   PixelCount.of(count) else fail BadInput.bad_pane_size
+}
+
+fn check_point(point: Vec2) {
+  limit = F64(max_pixels)
+  if not (point.x.abs() <= limit and point.y.abs() <= limit) { fail BadInput.bad_point }
 }
 
 // The cell that the crosshair is in.
@@ -117,3 +124,37 @@ pub fn Viewer.move_to(edit self, position: Vec3) fails BadInput {
 pub fn Viewer.page(edit self, pane: Pane, steps: Int) {
   @crosshair = @crosshair.stepped(@volume, @stride(pane), steps)
 }
+
+// Slides a pane's picture by that many pixels.
+pub fn Viewer.pan(edit self, pane: Pane, pixels: Vec2) fails BadInput {
+  claim if fails { identical(self, old self) }
+
+  check_point(pixels)
+  @cameras[Int(pane)].pan(pixels)
+}
+
+// Magnifies a pane's picture, and keeps what's at `point` where it is.
+pub fn Viewer.zoom(edit self, pane: Pane, point: Vec2, factor: F64) fails BadInput {
+  claim if fails { identical(self, old self) }
+
+  check_point(point)
+  if not (factor.is_finite() and factor > 0.0) { fail :bad_amount }
+  @cameras[Int(pane)].magnify(@volume, point, factor)
+}
+
+// Changes a pane's size. Its picture keeps its center, and grows or shrinks with the pane.
+pub fn Viewer.resize(edit self, pane: Pane, width: Int, height: Int) fails BadInput {
+  claim if fails { identical(self, old self) }
+
+  (columns, rows) = (checked_pixels(width), checked_pixels(height))
+  @cameras[Int(pane)] = Camera { ..@cameras[Int(pane)], width: columns, height: rows }
+}
+
+// Pans and zooms a pane so that the whole volume is in view.
+pub fn Viewer.fit(edit self, pane: Pane) {
+  edit camera = @cameras[Int(pane)]
+  camera = Camera.fitting(@volume, @frame.basis(pane), camera.width, camera.height)
+}
+
+// Pans a pane so that the crosshair is in its middle.
+pub fn Viewer.center(edit self, pane: Pane) { @cameras[Int(pane)].center = @crosshair_place(pane) }

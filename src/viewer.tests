@@ -66,3 +66,40 @@ test "the crosshair can be put on a cell or a position, but not outside" {
 }
 
 expect Viewer(block().volume, 0, 10) fails :bad_pane_size
+
+test "panning slides one picture, and centering or fitting brings it back" {
+  var viewer = block()
+  viewer.pan(:top, vec2(30.0, -500.0))
+  expect is_at(viewer.crosshair_in(:top), 231.0, -302.0)
+  expect viewer.position() == block().position() and viewer.plane(:side) == block().plane(:side)
+  viewer.center(:top)
+  expect is_at(viewer.crosshair_in(:top), 200.0, 200.0)
+  viewer.fit(:top)
+  expect viewer.plane(:top) == block().plane(:top)
+}
+
+test "zooming holds the point under the pointer, even at its limits" {
+  var viewer = block()
+  (factor, pixel_size) = each((2.0, 0.125), (1e300, 0.5 / 400.0), (1e-300, (3.0).sqrt()))
+  viewer.zoom(:side, vec2(30.5, 300.5), factor)
+  plane = viewer.plane(:side)
+  expect plane.pixel_size.is_near(pixel_size, 1e-12)
+  expect is_close(plane.world.at(30, 300), block().plane(:side).world.at(30, 300))
+}
+
+test "a resized pane keeps its center and its zoom" {
+  var viewer = block()
+  viewer.zoom(:top, vec2(200.0, 200.0), 2.0)
+  viewer.resize(:top, 1000, 800)
+  expect viewer.plane(:top).pixel_size == 0.0625
+  expect is_at(viewer.crosshair_in(:top), 504.0, 392.0)
+}
+
+test "pans, zooms and sizes that make no sense are refused" {
+  var viewer = block()
+  bad = each(F64.nan(), F64.infinity(), -2e9)
+  expect viewer.pan(:top, vec2(0.0, bad)) fails :bad_point
+  expect viewer.zoom(:top, vec2(bad, 0.0), 2.0) fails :bad_point
+  expect viewer.zoom(:top, vec2(0.0, 0.0), each(bad, 0.0)) fails :bad_amount
+  expect viewer.resize(:top, 10, each(0, 1_000_000_001)) fails :bad_pane_size
+}
