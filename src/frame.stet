@@ -1,10 +1,16 @@
 // Which way each of the three panes faces. Directions here are in grid space.
 
 import vectors { vec2, vec3 }
-import ./space { Axis, Vec2, Vec3, x_y_z }
+import ./space { Axis, Vec2, Vec3, squared_to, squared_to_both, x_y_z }
 
 // Untilted, `top` looks down the world's z, `front` looks toward +y, and `side` looks toward -x.
 pub type Pane = top | front | side
+
+internal table Pane.others(self) -> [Pane; 2] {
+  :top   => [:front, :side]
+  :front => [:top, :side]
+  :side  => [:top, :front]
+}
 
 // A pane's directions. `ahead` points into the screen, and is the normal of the pane's plane.
 internal data Basis { right: Vec3, down: Vec3, ahead: Vec3 }
@@ -21,6 +27,52 @@ internal fn Frame.basis(self, pane: Pane) -> Basis {
     :front => @front
     :side => @side
   }
+}
+
+// Turns the other two panes about this one's normal, clockwise on its screen. `turn` is the angle's
+// cosine and sine. They're squared to this pane afresh each time, so rounding never builds up.
+internal fn Frame.tilted(self, pane: Pane, turn: Vec2) -> Frame {
+  claim identical(result.basis(pane), @basis(pane))
+
+  match pane {
+    :top => {
+      (front, side) = turned_about(@top, @front, @side, turn)
+      Frame { top: @top, front, side }
+    }
+    :front => {
+      (top, side) = turned_about(@front, @top, @side, turn)
+      Frame { top, front: @front, side }
+    }
+    :side => {
+      (top, front) = turned_about(@side, @top, @front, turn)
+      Frame { top, front, side: @side }
+    }
+  }
+}
+
+fn turned_about(fixed: Basis, first: Basis, second: Basis, turn: Vec2) -> (Basis, Basis) {
+  (rough_first, rough_second) = (fixed.turned_basis(first, turn), fixed.turned_basis(second, turn))
+  first_ahead = squared_to(rough_first.ahead, fixed.ahead)
+  second_ahead = squared_to_both(rough_second.ahead, fixed.ahead, first_ahead)
+  (rough_first.facing(first_ahead), rough_second.facing(second_ahead))
+}
+
+fn Basis.turned_basis(self, other: Basis, turn: Vec2) -> Basis {
+  Basis {
+    right: @turned(other.right, turn),
+    down: @turned(other.down, turn),
+    ahead: @turned(other.ahead, turn),
+  }
+}
+
+fn Basis.turned(self, v: Vec3, turn: Vec2) -> Vec3 {
+  @lift(@project(v).rotate(turn)) + @ahead * v.dot(@ahead)
+}
+
+// Squares a basis to a normal that's nearly its own.
+fn Basis.facing(self, ahead: Vec3) -> Basis {
+  right = squared_to(@right, ahead)
+  Basis { right, down: squared_to_both(@down, ahead, right), ahead }
 }
 
 // Returns the frame that's square to a grid with these axes, and as near to the world's as can be.

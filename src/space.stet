@@ -12,6 +12,12 @@ pub fn vector_by(component: fn(Axis) -> F64) -> Vec3 {
   vec3(component(0), component(1), component(2))
 }
 
+// Drops the traces that rounding leaves in a unit vector. Otherwise a plane that was tilted and
+// tilted back would lean just enough to jam the crosshair against a side of the volume.
+pub fn without_traces(direction: Vec3) -> Vec3 {
+  direction.map(part => if part.abs() < 1e-12 { 0.0 } else { part })
+}
+
 // Returns the unit vector nearest to `rough` that's perpendicular to the unit vector `fixed`.
 // This only takes out small errors, so `rough` has to be nearly that already.
 pub fn squared_to(rough: Vec3, fixed: Vec3) -> Vec3 { unit(rough - fixed * rough.dot(fixed)) }

@@ -6,7 +6,7 @@ import ./camera { Camera, PixelCount, max_pixels }
 import ./crosshair { Crosshair, Stride }
 import ./frame { Frame, Pane }
 import ./plane { Lattice, Plane }
-import ./space { Vec2, Vec3 }
+import ./space { Vec2, Vec3, without_traces }
 import ./volume { Cell, Volume }
 
 pub type BadInput = bad_pane_size | bad_point | bad_amount | outside_volume
@@ -75,8 +75,11 @@ fn Viewer.crosshair_place(self, pane: Pane) -> Vec2 {
   @frame.basis(pane).project(@volume.cells_to_grid(@crosshair.position()))
 }
 
-fn Viewer.stride(self, pane: Pane) -> Stride {
-  Stride.toward(@volume.grid_to_cells(@frame.basis(pane).ahead))
+fn Viewer.stride(self, pane: Pane) -> Stride { Stride.toward(@heading(@frame.basis(pane).ahead)) }
+
+// How far the crosshair moves in cell space for each unit of length in a direction.
+fn Viewer.heading(self, direction: Vec3) -> Vec3 {
+  @volume.grid_to_cells(without_traces(direction))
 }
 
 pub fn Viewer.plane(self, pane: Pane) -> Plane {
@@ -158,3 +161,33 @@ pub fn Viewer.fit(edit self, pane: Pane) {
 
 // Pans a pane so that the crosshair is in its middle.
 pub fn Viewer.center(edit self, pane: Pane) { @cameras[Int(pane)].center = @crosshair_place(pane) }
+
+// Turns a pane's guide lines clockwise about the crosshair, which tilts the other two planes.
+pub fn Viewer.tilt(edit self, pane: Pane, radians: F64) fails BadInput {
+  claim fails == not radians.is_finite()
+  claim if fails { identical(self, old self) }
+  claim identical(@plane(pane), (old self).plane(pane))
+  claim identical(@crosshair, old @crosshair)
+
+  if not radians.is_finite() { fail :bad_amount }
+  @turn_guides(pane, vec2(radians.cos_full_range(), radians.sin_full_range()))
+}
+
+fn Viewer.turn_guides(edit self, pane: Pane, turn: Vec2) {
+  frame = @frame.tilted(pane, turn)
+  for other in pane.others() { @pivot_camera(other, frame) }
+  @frame = frame
+}
+
+// Squares all three planes to the grid again, and leaves the crosshair where it is.
+pub fn Viewer.untilt(edit self) {
+  frame = Frame.untilted(@volume.axes)
+  for pane in Pane.all { @pivot_camera(pane, frame) }
+  @frame = frame
+}
+
+// Pans a pane so that changing to `frame` will leave the crosshair at the same point in it.
+fn Viewer.pivot_camera(edit self, pane: Pane, frame: Frame) {
+  place = frame.basis(pane).project(@volume.cells_to_grid(@crosshair.position()))
+  @cameras[Int(pane)].center += place - @crosshair_place(pane)
+}

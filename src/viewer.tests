@@ -1,3 +1,4 @@
+import math { pi }
 import vectors { vec3 }
 import ./samples { block, is_at, is_close }
 
@@ -102,4 +103,58 @@ test "pans, zooms and sizes that make no sense are refused" {
   expect viewer.zoom(:top, vec2(bad, 0.0), 2.0) fails :bad_point
   expect viewer.zoom(:top, vec2(0.0, 0.0), each(bad, 0.0)) fails :bad_amount
   expect viewer.resize(:top, 10, each(0, 1_000_000_001)) fails :bad_pane_size
+}
+
+test "a tilt turns the other planes about the crosshair, and leaves its own pane alone" {
+  var viewer = block()
+  viewer.tilt(:top, pi / 6.0)
+  expect viewer.plane(:top) == block().plane(:top)
+  expect is_close(viewer.plane(:front).normal, vec3(0.5, (0.75).sqrt(), 0.0))
+  expect is_close(viewer.plane(:side).normal, vec3(-((3.0).sqrt()), 1.0, 0.0) / 2.0)
+  expect is_close(viewer.plane(:front).world.down, vec3(0.0, 0.0, -0.25))
+  expect is_at(viewer.crosshair_in(:front), 201.0, 190.0)
+
+  tilted = viewer.plane(:front)
+  viewer.tilt(:front, 1.0)
+  expect viewer.plane(:front) == tilted
+  viewer.untilt()
+  for pane in Pane.all {
+    expect is_close(viewer.plane(pane).world.at(9, 9, 9), block().plane(pane).world.at(9, 9, 9))
+  }
+}
+
+test "a slanted step crosses one layer of the cells that it crosses fastest" {
+  var viewer = block()
+
+  // The normal is still nearest to z, but z's cells are ten times as long as x's.
+  viewer.tilt(:front, pi / 6.0)
+  expect viewer.plane(:top).step.is_near(1.0, 1e-12)
+  viewer.page(:top, 6)
+  expect viewer.cell() == [94, 50, 9]
+  expect is_close(viewer.position(), vec3(47.0, 50.0, 50.0 - (27.0).sqrt()))
+}
+
+test "a plane that's tilted and tilted back pages as if it never had been" {
+  var viewer = block()
+  viewer.move_to(vec3(-0.25, 50.0, 50.0))
+  start = viewer.position()
+  for _ in 0..1000 { viewer.tilt(:front, 0.001) }
+  viewer.tilt(:front, -1.0)
+  steps = each(-9, 9)
+  viewer.page(:top, steps)
+  expect viewer.position() == start - vec3(0.0, 0.0, 5.0 * F64(steps))
+}
+
+test "the planes are still perpendicular after a hundred thousand tilts" {
+  var viewer = block()
+  for i in 0..100_000 { viewer.tilt(Pane.all[i % 3], F64(i)) }
+  (a, b, c) = (viewer.plane(:top).normal, viewer.plane(:front).normal, viewer.plane(:side).normal)
+  expect vec3(a.dot(b), b.dot(c), c.dot(a)).max_abs_component() < 1e-15
+}
+
+test "any finite angle is accepted, and no other" {
+  var viewer = block()
+  viewer.tilt(:top, 1e300)
+  expect viewer.plane(:side).normal.length().is_near(1.0, 1e-15)
+  expect viewer.tilt(:top, each(F64.nan(), F64.infinity())) fails :bad_amount
 }
