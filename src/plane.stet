@@ -25,4 +25,8 @@ pub data Plane {
   // The lengths in the world of a pixel's side, and of one step of paging.
   pixel_size: F64,
   step: F64,
+
+  // A thick slice combines the layers from `-side_layers` to `side_layers`, which are a step apart.
+  thickness: F64,
+  side_layers: Int,
 }

@@ -27,6 +27,7 @@ pub type Viewer {
   crosshair: Crosshair,
   frame: Frame,
   cameras: [Camera; 3],
+  thicknesses: [F64; 3] = [0.0; 3],
 }
   // The crosshair never leaves the volume.
   claim @volume.has(@crosshair.cell())
@@ -102,7 +103,23 @@ pub fn Viewer.plane(self, pane: Pane) -> Plane {
     ahead: normal * step,
   }
 
-  Plane { width: camera.width, height: camera.height, world, cells, normal, pixel_size, step }
+  thickness = @thicknesses[Int(pane)]
+  Plane {
+    width: camera.width,
+    height: camera.height,
+    world,
+    cells,
+    normal,
+    pixel_size,
+    step,
+    thickness,
+    side_layers: side_layers(thickness, step),
+  }
+}
+
+// A layer that's right on the slice's face counts, though rounding may put it a hair outside.
+fn side_layers(thickness: F64, step: F64) -> Int {
+  (thickness / 2.0 / step + 1e-9).to_int() else panic("a step is at least the finest spacing")
 }
 
 // Puts the crosshair at the center of a cell.
@@ -190,4 +207,18 @@ pub fn Viewer.untilt(edit self) {
 fn Viewer.pivot_camera(edit self, pane: Pane, frame: Frame) {
   place = frame.basis(pane).project(@volume.cells_to_grid(@crosshair.position()))
   @cameras[Int(pane)].center += place - @crosshair_place(pane)
+}
+
+// Sets the thickness of a pane's slice, as a length in the world. It stops growing at twice the
+// volume's diagonal, where it takes in every cell wherever the crosshair is.
+pub fn Viewer.thicken(edit self, pane: Pane, thickness: F64) fails BadInput {
+  claim fails == not (thickness.is_finite() and thickness >= 0.0)
+  claim if fails { identical(self, old self) }
+
+  if not (thickness.is_finite() and thickness >= 0.0) { fail :bad_amount }
+  @set_thickness(pane, thickness)
+}
+
+fn Viewer.set_thickness(edit self, pane: Pane, thickness: F64) {
+  @thicknesses[Int(pane)] = thickness.clamp(0.0, 2.0 * @volume.extent().length())
 }

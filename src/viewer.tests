@@ -158,3 +158,18 @@ test "any finite angle is accepted, and no other" {
   expect viewer.plane(:side).normal.length().is_near(1.0, 1e-15)
   expect viewer.tilt(:top, each(F64.nan(), F64.infinity())) fails :bad_amount
 }
+
+test "a thick slice has the layers that lie within it" {
+  var viewer = block()
+  (thickness, side_layers) = each((0.0, 0), (9.9, 0), (10.0, 1), (25.0, 2), (1e300, 34))
+  viewer.thicken(:top, thickness)
+  expect viewer.plane(:top).side_layers == side_layers
+  expect viewer.plane(:side) == block().plane(:side)
+  expect viewer.thicken(:top, each(-1.0, F64.nan())) fails :bad_amount
+}
+
+test "rounding doesn't cost a thick slice its outer layers" {
+  var viewer = Viewer(Volume([9, 9, 9], [0.1, 0.1, 0.1]), 100, 100)
+  viewer.thicken(:top, 0.6)
+  expect viewer.plane(:top).side_layers == 3
+}
