@@ -4,6 +4,7 @@
 pub module
 
 import ./src/frame
+import ./src/labels
 import ./src/plane
 import ./src/space
 import ./src/viewer
@@ -24,3 +25,8 @@ pub type BadInput = viewer.BadInput
 pub type Pane = frame.Pane
 pub type Plane = plane.Plane
 pub type Lattice = plane.Lattice
+
+pub type Labels = labels.Labels
+pub type AxisNames = labels.AxisNames
+pub const xyz: List<labels.AxisNames> = labels.xyz
+pub const compass: List<labels.AxisNames> = labels.compass

@@ -4,7 +4,8 @@
 import vectors { vec2 }
 import ./camera { Camera, PixelCount, max_pixels }
 import ./crosshair { Crosshair, Stride }
-import ./frame { Frame, Pane }
+import ./frame { Basis, Frame, Pane }
+import ./labels { AxisNames, Labels, xyz }
 import ./plane { Lattice, Plane }
 import ./space { Vec2, Vec3, without_traces }
 import ./volume { Cell, Volume }
@@ -120,6 +121,11 @@ pub fn Viewer.plane(self, pane: Pane) -> Plane {
 // A layer that's right on the slice's face counts, though rounding may put it a hair outside.
 fn side_layers(thickness: F64, step: F64) -> Int {
   (thickness / 2.0 / step + 1e-9).to_int() else panic("a step is at least the finest spacing")
+}
+
+pub fn Viewer.labels(self, pane: Pane, names: [AxisNames] = xyz) -> Labels {
+  Basis { right, down, .. } = @frame.basis(pane)
+  Labels.facing(@volume.direction_in_world(right), @volume.direction_in_world(down), names)
 }
 
 // Puts the crosshair at the center of a cell.

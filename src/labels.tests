@@ -1,0 +1,24 @@
+import vectors { vec3 }
+import ./samples { block }
+import ./viewer { Viewer }
+import ./volume { Volume }
+
+test "untilted panes are labeled like an engineering drawing" {
+  expect block().labels(:top) == Labels { left: "-X", right: "+X", top: "+Y", bottom: "-Y" }
+  expect block().labels(:front) == Labels { left: "-X", right: "+X", top: "+Z", bottom: "-Z" }
+  expect block().labels(:side, compass) == Labels { left: "S", right: "N", top: "U", bottom: "D" }
+}
+
+test "labels go round the compass as a plane is tilted" {
+  var viewer = block()
+  (degrees, right) = each((22.0, "E"), (23.0, "SE"), (67.0, "SE"), (68.0, "S"), (-135.0, "NW"))
+  viewer.tilt(:top, degrees.to_radians())
+  expect viewer.labels(:front, compass).right == right
+  expect viewer.labels(:front, compass).top == "U"
+}
+
+test "labels name the world's directions, and not the grid's" {
+  axes = [vec3(0.8, 0.6, 0.0), vec3(-0.6, 0.8, 0.0), vec3(0.0, 0.0, -1.0)]
+  viewer = Viewer(Volume([9, 9, 9], [1.0, 50.0, 1.0], axes: axes), 100, 100)
+  expect viewer.labels(:front, compass) == Labels { left: "SW", right: "NE", top: "U", bottom: "D" }
+}
