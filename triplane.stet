@@ -4,19 +4,19 @@
 pub module
 
 import ./src/frame
+import ./src/guides
 import ./src/labels
 import ./src/plane
 import ./src/space
 import ./src/viewer
 import ./src/volume
 
-pub type Spacing = volume.Spacing
-
-pub type CellCount = volume.CellCount
-
 pub type Vec2 = space.Vec2
 pub type Vec3 = space.Vec3
+
 pub type Cell = volume.Cell
+pub type CellCount = volume.CellCount
+pub type Spacing = volume.Spacing
 pub type Volume = volume.Volume
 pub type BadVolume = volume.BadVolume
 
@@ -25,8 +25,10 @@ pub type BadInput = viewer.BadInput
 pub type Pane = frame.Pane
 pub type Plane = plane.Plane
 pub type Lattice = plane.Lattice
+pub type Guide = guides.Guide
+pub type Segment = guides.Segment
 
 pub type Labels = labels.Labels
 pub type AxisNames = labels.AxisNames
-pub const xyz: List<labels.AxisNames> = labels.xyz
-pub const compass: List<labels.AxisNames> = labels.compass
+pub const xyz: List<AxisNames> = labels.xyz
+pub const compass: List<AxisNames> = labels.compass

@@ -5,6 +5,7 @@ import vectors { vec2 }
 import ./camera { Camera, PixelCount, max_pixels }
 import ./crosshair { Crosshair, Stride }
 import ./frame { Basis, Frame, Pane }
+import ./guides { Cut, Guide, Overlay }
 import ./labels { AxisNames, Labels, xyz }
 import ./plane { Lattice, Plane }
 import ./space { Vec2, Vec3, without_traces }
@@ -121,6 +122,29 @@ pub fn Viewer.plane(self, pane: Pane) -> Plane {
 // A layer that's right on the slice's face counts, though rounding may put it a hair outside.
 fn side_layers(thickness: F64, step: F64) -> Int {
   (thickness / 2.0 / step + 1e-9).to_int() else panic("a step is at least the finest spacing")
+}
+
+// The lines and handles to draw over a pane, for each of the other two.
+pub fn Viewer.guides(self, pane: Pane) -> [Guide; 2] {
+  overlay = @overlay(pane)
+  [overlay.guide(overlay.cuts[0]), overlay.guide(overlay.cuts[1])]
+}
+
+fn Viewer.overlay(self, pane: Pane) -> Overlay {
+  [first, second] = pane.others()
+  Overlay {
+    size: @cameras[Int(pane)].size(),
+    crosshair: @crosshair_in(pane),
+    cuts: [@cut(pane, first), @cut(pane, second)],
+  }
+}
+
+fn Viewer.cut(self, pane: Pane, other: Pane) -> Cut {
+  Cut {
+    pane: other,
+    across: @frame.basis(pane).project(@frame.basis(other).ahead),
+    half_thickness: @thicknesses[Int(other)] / 2.0 / @cameras[Int(pane)].pixel_size(),
+  }
 }
 
 pub fn Viewer.labels(self, pane: Pane, names: [AxisNames] = xyz) -> Labels {

@@ -1,0 +1,63 @@
+// The lines and handles that are drawn over a pane. Everything here is in pixels.
+
+import ./frame { Pane }
+import ./space { Vec2 }
+import ./span { Span, whole_line }
+
+// How far the handles are from the crosshair, as shares of the pane's shorter side.
+const thickness_handle_share = 0.2
+const tilt_handle_share = 0.4
+
+pub data Segment { from: Vec2, to: Vec2 }
+
+// Where another pane's slice cuts through this pane. Segments are clipped to the pane, and left out
+// if they miss it. Handles may be out of sight.
+pub data Guide {
+  pane: Pane,
+  line: Segment?,
+
+  // The two faces of a thick slice. A thin one has none.
+  faces: List<Segment>,
+  tilt_handles: [Vec2; 2],
+  thickness_handles: [Vec2; 4],
+}
+
+// `across` is the unit normal of the other pane's plane, as it lies in this pane.
+internal data Cut { pane: Pane, across: Vec2, half_thickness: F64 }
+
+internal data Overlay { size: Vec2, crosshair: Vec2, cuts: [Cut; 2] }
+
+internal fn Overlay.guide(self, cut: Cut) -> Guide {
+  along = cut.across.perpendicular()
+  shorter_side = min(@size.x, @size.y)
+  to_tilt = along * (shorter_side * tilt_handle_share)
+  to_thickness = along * (shorter_side * thickness_handle_share)
+  to_face = cut.across * cut.half_thickness
+  faces = [@crosshair - to_face, @crosshair + to_face]
+
+  Guide {
+    pane: cut.pane,
+    line: @segment(@crosshair, along),
+    faces: if cut.half_thickness > 0.0 {
+      faces.filter_map(face => @segment(face, along))
+    } else {
+      []
+    },
+    tilt_handles: [@crosshair - to_tilt, @crosshair + to_tilt],
+    thickness_handles: [
+      faces[0] - to_thickness,
+      faces[0] + to_thickness,
+      faces[1] - to_thickness,
+      faces[1] + to_thickness,
+    ],
+  }
+}
+
+fn Overlay.segment(self, through: Vec2, along: Vec2) -> Segment? {
+  visible = whole_line
+    .clipped(through.x, along.x, Span { low: 0.0, high: @size.x })
+    .clipped(through.y, along.y, Span { low: 0.0, high: @size.y })
+
+  if visible.is_empty() { return none }
+  Segment { from: through + along * visible.low, to: through + along * visible.high }
+}

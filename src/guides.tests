@@ -1,0 +1,35 @@
+import vectors { vec2 }
+import ./samples { block, is_at }
+
+test "guide lines cross the pane through the crosshair" {
+  [level, upright] = block().guides(:front)
+  expect level.pane == :top and upright.pane == :side
+  expect level.line == Segment { from: vec2(400.0, 190.0), to: vec2(0.0, 190.0) }
+  expect upright.line == Segment { from: vec2(201.0, 400.0), to: vec2(201.0, 0.0) }
+  expect level.tilt_handles == [vec2(361.0, 190.0), vec2(41.0, 190.0)]
+  expect level.faces.is_empty() and level.thickness_handles.all(handle => handle.y == 190.0)
+}
+
+test "a tilt turns the lines clockwise by its true angle, though the cells are uneven" {
+  var viewer = block()
+  viewer.center(:front)
+  viewer.tilt(:front, (0.5).atan())
+  line = viewer.guides(:front)[0].line else panic("the line is in sight")
+  expect is_at(line.from, 400.0, 300.0) and is_at(line.to, 0.0, 100.0)
+}
+
+test "a thick slice shows its faces, and they carry its handles" {
+  var viewer = block()
+  viewer.thicken(:top, 20.0)
+  guide = viewer.guides(:front)[0]
+  expect guide.faces.map(face => face.from.y) == [150.0, 230.0]
+  expect guide.thickness_handles.map(handle => handle.y) == [150.0, 150.0, 230.0, 230.0]
+}
+
+test "lines that miss the pane are left out" {
+  var viewer = block()
+  viewer.thicken(:top, 20.0)
+  viewer.pan(:front, vec2(0.0, -200.0))
+  [level, upright] = viewer.guides(:front)
+  expect level.line is none and level.faces.size == 1 and upright.line is not none
+}
