@@ -27,6 +27,7 @@ pub type Plane = plane.Plane
 pub type Lattice = plane.Lattice
 pub type Guide = guides.Guide
 pub type Segment = guides.Segment
+pub type Action = guides.Action
 
 pub type Labels = labels.Labels
 pub type AxisNames = labels.AxisNames

@@ -1,4 +1,5 @@
-// The lines and handles that are drawn over a pane. Everything here is in pixels.
+// The lines and handles that are drawn over a pane, and which of them a pointer takes hold of.
+// Everything here is in pixels.
 
 import ./frame { Pane }
 import ./space { Vec2 }
@@ -21,6 +22,10 @@ pub data Guide {
   tilt_handles: [Vec2; 2],
   thickness_handles: [Vec2; 4],
 }
+
+// What a drag does. `place` first brings the crosshair to the pointer, and `move` carries it from
+// where it is. `slide` and `thicken` name the pane whose slice they change.
+pub type Action = place | move | slide(Pane) | tilt | thicken(Pane)
 
 // `across` is the unit normal of the other pane's plane, as it lies in this pane.
 internal data Cut { pane: Pane, across: Vec2, half_thickness: F64 }
@@ -60,4 +65,39 @@ fn Overlay.segment(self, through: Vec2, along: Vec2) -> Segment? {
 
   if visible.is_empty() { return none }
   Segment { from: through + along * visible.low, to: through + along * visible.high }
+}
+
+data Target { action: Action, distance: F64 }
+
+// Decides what a drag from `point` does. Smaller targets come first, since they lie on the larger
+// ones: the crosshair, then the handles, and then the lines.
+internal fn Overlay.action_at(self, point: Vec2, reach: F64) -> Action {
+  if (point - @crosshair).length() <= reach { return :move }
+
+  var handles = List<Target>(), lines = List<Target>()
+  for cut in @cuts {
+    guide = @guide(cut)
+    for handle in guide.tilt_handles {
+      handles.push(Target { action: :tilt, distance: (point - handle).length() })
+    }
+
+    for handle in guide.thickness_handles {
+      handles.push(Target { action: :thicken(cut.pane), distance: (point - handle).length() })
+    }
+
+    // On a thin slice these tie, and the first one wins.
+    distance = (point - @crosshair).dot(cut.across).abs()
+    lines.push(Target { action: :slide(cut.pane), distance })
+    lines.push(Target {
+      action: :thicken(cut.pane),
+      distance: (distance - cut.half_thickness).abs(),
+    })
+  }
+
+  nearest(handles, reach) else nearest(lines, reach) else :place
+}
+
+fn nearest(targets: [Target], reach: F64) -> Action? {
+  best = try targets.min_by(target => target.distance)
+  if best.distance <= reach { best.action } else { none }
 }

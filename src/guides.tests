@@ -1,5 +1,6 @@
 import vectors { vec2 }
 import ./samples { block, is_at }
+import ./viewer { Viewer }
 
 test "guide lines cross the pane through the crosshair" {
   [level, upright] = block().guides(:front)
@@ -32,4 +33,29 @@ test "lines that miss the pane are left out" {
   viewer.pan(:front, vec2(0.0, -200.0))
   [level, upright] = viewer.guides(:front)
   expect level.line is none and level.faces.size == 1 and upright.line is not none
+}
+
+test "what's under the pointer decides what a drag does" {
+  // The crosshair is at (201, 190).
+  viewer = block()
+  expect viewer.action_at(:front, vec2(205.0, 194.0)) == :move
+  expect viewer.action_at(:front, vec2(240.0, 198.0)) == :slide(:top)
+  expect viewer.action_at(:front, vec2(240.0, 198.5)) == :place
+  expect viewer.action_at(:front, vec2(200.0, 5.0)) == :slide(:side)
+  expect viewer.action_at(:front, vec2(285.0, 190.0)) == :thicken(:top)
+  expect viewer.action_at(:front, vec2(201.0, 110.0)) == :thicken(:side)
+  expect viewer.action_at(:front, each(vec2(45.0, 190.0), vec2(201.0, 350.0))) == :tilt
+  expect viewer.action_at(:front, vec2(F64.nan(), 0.0)) fails :bad_point
+}
+
+test "a thick slice's face can be grabbed anywhere, and the nearer line wins" {
+  var viewer = block()
+  viewer.thicken(:top, 5.0)
+  expect viewer.action_at(:front, vec2(10.0, 194.0)) == :slide(:top)
+  expect viewer.action_at(:front, vec2(10.0, each(184.0, 196.0))) == :thicken(:top)
+}
+
+test "a longer reach suits a finger" {
+  expect Viewer(block().volume, 400, 400, 20.0).action_at(:front, vec2(41.0, 209.0)) == :tilt
+  expect Viewer(block().volume, 400, 400, each(0.0, F64.nan())) fails :bad_amount
 }

@@ -5,7 +5,7 @@ import vectors { vec2 }
 import ./camera { Camera, PixelCount, max_pixels }
 import ./crosshair { Crosshair, Stride }
 import ./frame { Basis, Frame, Pane }
-import ./guides { Cut, Guide, Overlay }
+import ./guides { Action, Cut, Guide, Overlay }
 import ./labels { AxisNames, Labels, xyz }
 import ./plane { Lattice, Plane }
 import ./space { Vec2, Vec3, without_traces }
@@ -30,18 +30,23 @@ pub type Viewer {
   frame: Frame,
   cameras: [Camera; 3],
   thicknesses: [F64; 3] = [0.0; 3],
+  reach: F64,
 }
   // The crosshair never leaves the volume.
   claim @volume.has(@crosshair.cell())
 
 // Starts untilted, on the middle cell, with the volume fitted to three panes of this size.
-pub fn Viewer.new(volume: Volume, width: Int, height: Int) -> Viewer fails BadInput {
+// `reach` is how many pixels a pointer may miss a line or a handle by.
+pub fn Viewer.new(volume: Volume, width: Int, height: Int, reach: F64 = 8.0) -> Viewer
+    fails BadInput {
+  if not (reach.is_finite() and reach > 0.0) { fail :bad_amount }
   (columns, rows) = (checked_pixels(width), checked_pixels(height))
   frame = Frame.untilted(volume.axes)
   Viewer {
     volume,
     crosshair: Crosshair.on([volume.size[0] / 2, volume.size[1] / 2, volume.size[2] / 2]),
     frame,
+    reach,
     cameras: [
       Camera.fitting(volume, frame.basis(:top), columns, rows),
       Camera.fitting(volume, frame.basis(:front), columns, rows),
@@ -128,6 +133,12 @@ fn side_layers(thickness: F64, step: F64) -> Int {
 pub fn Viewer.guides(self, pane: Pane) -> [Guide; 2] {
   overlay = @overlay(pane)
   [overlay.guide(overlay.cuts[0]), overlay.guide(overlay.cuts[1])]
+}
+
+// What a drag with the primary button would do from this point, as for choosing a cursor.
+pub fn Viewer.action_at(self, pane: Pane, point: Vec2) -> Action fails BadInput {
+  check_point(point)
+  @overlay(pane).action_at(point, @reach)
 }
 
 fn Viewer.overlay(self, pane: Pane) -> Overlay {
