@@ -1,6 +1,8 @@
 // Three panes that share one crosshair. A pane stores no position along its normal, so its plane
 // can't be anywhere but through the crosshair.
 
+part events
+
 import vectors { vec2 }
 import ./camera { Camera, PixelCount, max_pixels }
 import ./crosshair { Crosshair, Stride }
@@ -31,6 +33,7 @@ pub type Viewer {
   cameras: [Camera; 3],
   thicknesses: [F64; 3] = [0.0; 3],
   reach: F64,
+  saved_notches: [F64; 3] = [0.0; 3],
 }
   // The crosshair never leaves the volume.
   claim @volume.has(@crosshair.cell())
