@@ -23,6 +23,7 @@ pub type BadVolume = volume.BadVolume
 pub type Viewer = viewer.Viewer
 pub type BadInput = viewer.BadInput
 pub type Event = viewer.Event
+pub type Button = viewer.Button
 pub type Pane = frame.Pane
 pub type Plane = plane.Plane
 pub type Lattice = plane.Lattice

@@ -1,3 +1,5 @@
+import math { pi }
+import vectors { vec3 }
 import ./samples { block, is_at, is_close }
 
 test "each notch of the wheel is a step" {
@@ -37,4 +39,91 @@ test "a wheel that makes no sense is refused" {
   expect viewer.handle(:top, :wheel(bad)) fails :bad_amount
   expect viewer.handle(:top, :zoom_wheel(vec2(0.0, 0.0), bad)) fails :bad_amount
   expect viewer.handle(:top, :zoom_wheel(vec2(0.0, bad), 1.0)) fails :bad_point
+}
+
+// The drags below are in the front pane, where the crosshair starts at (201, 190).
+fn Viewer.drag_through(edit self, points: [(F64, F64)], button: Button = :primary) {
+  path = points.map(((x, y)) => vec2(x, y))
+  @handle(:front, :press(path[0], button))
+  for point in path[1..] { @handle(:front, :move(point)) }
+  @handle(:front, :release(path[path.size - 1], button))
+}
+
+test "a click on the picture brings the crosshair there" {
+  var viewer = block()
+  viewer.drag_through([(101.0, 50.0)])
+  expect viewer.cell() == [50, 50, 17] and is_at(viewer.crosshair_in(:front), 101.0, 50.0)
+  expect not viewer.is_dragging()
+}
+
+test "a click on the crosshair, a line or a handle changes nothing" {
+  var viewer = block()
+  viewer.thicken(:top, each(0.0, 0.1))
+  before = viewer
+  viewer.drag_through([(each(203.0, 240.0, 283.0, 363.0), 193.0)])
+  expect viewer == before
+}
+
+test "the crosshair is carried without a jump, and waits at the side for the pointer" {
+  var viewer = block()
+  viewer.drag_through([(204.0, 193.0), (5000.0, 233.0)])
+  expect viewer.cell() == [199, 50, 8]
+
+  viewer = block()
+  viewer.drag_through([(204.0, 193.0), (5000.0, -5000.0), (244.0, 233.0)])
+  expect is_close(viewer.position(), vec3(60.0, 50.0, 40.0))
+}
+
+test "dragging a line moves that plane alone" {
+  var viewer = block()
+  viewer.drag_through([(240.0, 193.0), (20.0, 113.0)])
+  expect is_close(viewer.position(), vec3(50.0, 50.0, 70.0))
+}
+
+test "the guide lines follow a tilt handle, and the picture under them stays still" {
+  var viewer = block()
+  viewer.drag_through([
+    (361.0, 190.0),
+    (300.0, 100.0),
+    (201.0, 190.0),
+    (301.0, 290.0),
+    (199.0, 191.0),
+  ])
+  expect viewer.plane(:front) == block().plane(:front)
+
+  var expected = block()
+  expected.tilt(:front, pi / 4.0)
+  expect is_close(viewer.plane(:top).normal, expected.plane(:top).normal)
+}
+
+test "a handle thickens the slice on both sides, and thins it again" {
+  var viewer = block()
+  viewer.drag_through([(281.0, 193.0), (300.0, 153.0)])
+  expect viewer.plane(:top).thickness == 20.0 and viewer.position() == block().position()
+  viewer.drag_through([(20.0, 147.0), (20.0, 127.0)])
+  expect viewer.plane(:top).thickness == 30.0
+  viewer.drag_through([(281.0, 250.0), (281.0, 191.0)])
+  expect viewer.plane(:top).thickness == 0.0
+}
+
+test "the middle button pans and the secondary one zooms, whatever they're over" {
+  var viewer = block()
+  viewer.drag_through([(201.0, 190.0), (0.0, 0.0), (211.0, 170.0)], :middle)
+  expect is_at(viewer.crosshair_in(:front), 211.0, 170.0)
+  viewer.drag_through([(211.0, 170.0), (0.0, 120.0), (0.0, 70.0)], :secondary)
+  expect is_at(viewer.crosshair_in(:front), 211.0, 170.0)
+  expect viewer.plane(:front).pixel_size.is_near(0.25 / (1.01).powi(100), 1e-12)
+  expect viewer.position() == block().position()
+}
+
+test "a drag ignores other panes' moves and other buttons' releases" {
+  var viewer = block()
+  viewer.handle(:front, :press(vec2(201.0, 190.0), :primary))
+  viewer.handle(:top, :move(vec2(10.0, 10.0)))
+  viewer.handle(:front, :release(vec2(10.0, 10.0), :middle))
+  expect viewer.is_dragging()
+
+  viewer.handle(:top, each(Event.cancel, Event.release(vec2(10.0, 10.0), :primary)))
+  viewer.handle(:front, :move(vec2(10.0, 10.0)))
+  expect viewer == block()
 }

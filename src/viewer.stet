@@ -33,6 +33,7 @@ pub type Viewer {
   cameras: [Camera; 3],
   thicknesses: [F64; 3] = [0.0; 3],
   reach: F64,
+  drag: Drag? = none,
   saved_notches: [F64; 3] = [0.0; 3],
 }
   // The crosshair never leaves the volume.
@@ -85,6 +86,8 @@ pub fn Viewer.crosshair_in(self, pane: Pane) -> Vec2 {
 fn Viewer.crosshair_place(self, pane: Pane) -> Vec2 {
   @frame.basis(pane).project(@volume.cells_to_grid(@crosshair.position()))
 }
+
+fn Viewer.pixel_size(self, pane: Pane) -> F64 { @cameras[Int(pane)].pixel_size() }
 
 fn Viewer.stride(self, pane: Pane) -> Stride { Stride.toward(@heading(@frame.basis(pane).ahead)) }
 
@@ -157,7 +160,7 @@ fn Viewer.cut(self, pane: Pane, other: Pane) -> Cut {
   Cut {
     pane: other,
     across: @frame.basis(pane).project(@frame.basis(other).ahead),
-    half_thickness: @thicknesses[Int(other)] / 2.0 / @cameras[Int(pane)].pixel_size(),
+    half_thickness: @thicknesses[Int(other)] / 2.0 / @pixel_size(pane),
   }
 }
 
