@@ -1,0 +1,253 @@
+// Random sessions, which check the rules in NOTES.md against only what a caller can see.
+
+import vectors { vec2, vec3 }
+
+type Count = Int where 1 <= it <= 40
+type Tenths = Int where 1 <= it <= 90
+type Degrees = Int where -180 <= it <= 180
+type Pixel = Int where -200 <= it <= 500
+type Few = Int where -6 <= it <= 6
+
+data Scan { size: [Count; 3], spacing: [Tenths; 3], yaw: Degrees, dip: Degrees, is_mirrored: Bool }
+
+const origin = vec3(1000.0, -70.0, 3.0)
+
+fn Scan.axes(self) -> [Vec3; 3] {
+  (a, b) = (F64(@yaw).to_radians(), F64(@dip).to_radians())
+  i = vec3(a.cos(), a.sin(), 0.0)
+  j = vec3(-a.sin() * b.cos(), a.cos() * b.cos(), b.sin())
+  [i, j, if @is_mirrored { j.cross(i) } else { i.cross(j) }]
+}
+
+fn Scan.gap(self, axis: Int) -> F64 { F64(@spacing[axis]) / 10.0 }
+
+fn Scan.viewer(self) -> Viewer {
+  size = [Int(@size[0]), Int(@size[1]), Int(@size[2])]
+  Viewer(Volume(size, [@gap(0), @gap(1), @gap(2)], origin, @axes()), 320, 240)
+}
+
+// A world position as fractional cell indexes, worked out without the package.
+fn Scan.indexes(self, position: Vec3) -> Vec3 {
+  parts = [0, 1, 2].map(axis => (position - origin).dot(@axes()[axis]) / @gap(axis))
+  vec3(parts[0], parts[1], parts[2])
+}
+
+fn Scan.holds(self, position: Vec3) -> Bool {
+  [0, 1, 2].all(axis => -0.5 < @indexes(position).component(axis) < F64(@size[axis]) - 0.5)
+}
+
+// Random points would seldom hit a line or a handle, so a press aims at one.
+type Aim =
+  | anywhere(Pixel, Pixel)
+  | crosshair
+  | line(Bool)
+  | tilt_handle(Bool)
+  | thickness_handle(Bool)
+
+type Deed =
+  | press(Aim, Button)
+  | move(Pixel, Pixel)
+  | drag(Aim, Pixel, Pixel)
+  | release(Button)
+  | wheel(Few)
+  | zoom(Few)
+  | tilt(Degrees)
+  | resize(Count, Count)
+  | fit
+  | untilt
+
+fn aimed(viewer: Viewer, pane: Pane, aim: Aim) -> Vec2 {
+  guides = viewer.guides(pane)
+  match aim {
+    :anywhere(x, y) => vec2(F64(x), F64(y))
+    :crosshair => viewer.crosshair_in(pane) + 2.0
+    :line(is_first) => pick(guides, is_first).tilt_handles[0].mix(viewer.crosshair_in(pane), 0.25)
+    :tilt_handle(is_first) => pick(guides, is_first).tilt_handles[1] + 1.0
+    :thickness_handle(is_first) => pick(guides, is_first).thickness_handles[0] + 1.0
+  }
+}
+
+fn pick(guides: [Guide; 2], is_first: Bool) -> Guide {
+  if is_first { guides[0] } else { guides[1] }
+}
+
+fn act(edit viewer: Viewer, pane: Pane, deed: Deed) {
+  match deed {
+    :press(aim, button) => viewer.handle(pane, :press(aimed(viewer, pane, aim), button))
+    :move(x, y) => viewer.handle(pane, :move(vec2(F64(x), F64(y))))
+    :drag(aim, x, y) => drag(edit viewer, pane, aimed(viewer, pane, aim), vec2(F64(x), F64(y)))
+    :release(button) => viewer.handle(pane, :release(vec2(7.0, 9.0), button))
+    :wheel(halves) => viewer.handle(pane, :wheel(F64(halves) / 2.0))
+    :zoom(notches) => viewer.handle(pane, :zoom_wheel(vec2(90.0, 60.0), F64(notches)))
+    :tilt(degrees) => viewer.tilt(pane, F64(degrees).to_radians())
+    :resize(width, height) => viewer.resize(pane, width * 20, height * 20)
+    :fit => viewer.fit(pane)
+    :untilt => viewer.untilt()
+  }
+}
+
+// Whatever the primary button does in a pane, that pane's picture stays still.
+fn drag(edit viewer: Viewer, pane: Pane, from: Vec2, to: Vec2) {
+  (before, action) = (viewer.plane(pane), viewer.action_at(pane, from))
+  viewer.handle(pane, :press(from, :primary))
+  viewer.handle(pane, :move(to))
+  viewer.handle(pane, :release(to, :primary))
+
+  if action is :tilt | :thicken(_) { expect viewer.plane(pane) == before }
+  expect (viewer.plane(pane).cells.first - before.cells.first).length() < 1e-4
+}
+
+fn played(scan: Scan, deeds: [(Pane, Deed)]) -> Viewer {
+  var viewer = scan.viewer()
+  for (pane, deed) in deeds { act(edit viewer, pane, deed) }
+  viewer
+}
+
+fn shown_at(plane: Plane, point: Vec2) -> Vec3 {
+  plane.world.first + plane.world.right * (point.x - 0.5) + plane.world.down * (point.y - 0.5)
+}
+
+fn center_of(cell: Cell) -> Vec3 { vec3(F64(cell[0]), F64(cell[1]), F64(cell[2])) }
+
+fn expect_linked(scan: Scan, viewer: Viewer, pane: Pane) {
+  plane = viewer.plane(pane)
+  expect (shown_at(plane, viewer.crosshair_in(pane)) - viewer.position()).length() < 1e-7
+
+  // The pixels are square, the picture isn't mirrored, and both lattices are the same samples.
+  (right, down) = (plane.world.right / plane.pixel_size, plane.world.down / plane.pixel_size)
+  expect (right.cross(down) - plane.normal).length() < 1e-12
+  expect right.length().is_near(1.0, 1e-12) and down.length().is_near(1.0, 1e-12)
+  expect (scan.indexes(plane.world.at(70, 30, 2)) - plane.cells.at(70, 30, 2)).length() < 1e-7
+
+  for guide in viewer.guides(pane) {
+    other = viewer.plane(guide.pane)
+    expect plane.normal.dot(other.normal).abs() < 1e-14
+
+    // What's drawn for another pane lies in that pane's slice.
+    var on_plane: List<Vec2> = copy guide.tilt_handles
+    var on_faces: List<Vec2> = copy guide.thickness_handles
+    if guide.line is some(line) { on_plane.extend([line.from, line.to]) }
+    for face in guide.faces { on_faces.extend([face.from, face.to]) }
+    for point in on_plane { expect height_above(other, shown_at(plane, point)) < 1e-7 }
+    for point in on_faces {
+      expect height_above(other, shown_at(plane, point)).is_near(other.thickness / 2.0, 1e-7)
+    }
+  }
+}
+
+fn height_above(plane: Plane, position: Vec3) -> F64 {
+  (position - plane.world.first).dot(plane.normal).abs()
+}
+
+test "the panes stay linked through any session" (scan: Scan, deeds: List<(Pane, Deed)>) {
+  var viewer = scan.viewer()
+  for (pane, deed) in deeds {
+    act(edit viewer, pane, deed)
+    expect scan.holds(viewer.position())
+    expect (scan.indexes(viewer.position()) - center_of(viewer.cell())).max_abs_component() < 0.5
+    for each_pane in Pane.all { expect_linked(scan, viewer, each_pane) }
+  }
+}
+
+test "an untilted step is exactly one cell" (scan: Scan, deeds: List<(Pane, Deed)>, pane: Pane) {
+  var viewer = played(scan, deeds)
+  viewer.untilt()
+  viewer.page(pane, -100)
+
+  normal = viewer.plane(pane).normal
+  axis = [0, 1, 2].first_where(axis => scan.axes()[axis].dot(normal).abs() > 1.0 - 1e-12)
+    else panic("an untilted pane faces along the grid")
+
+  for _ in 1..scan.size[axis] {
+    (cell, position) = (viewer.cell(), viewer.position())
+    viewer.page(pane, 1)
+    expect (center_of(viewer.cell()) - center_of(cell)).length() == 1.0
+    expect (viewer.position() - position - normal * scan.gap(axis)).length() < 1e-9
+  }
+
+  last = viewer.position()
+  viewer.page(pane, 1)
+  expect viewer.position() == last
+}
+
+test "a slanted step skips no cells, and can be taken back" (
+  scan: Scan,
+  deeds: List<(Pane, Deed)>,
+  pane: Pane,
+) {
+  var viewer = played(scan, deeds)
+  (cell, start, step) = (viewer.cell(), viewer.position(), viewer.plane(pane).world.ahead)
+  viewer.page(pane, 1)
+  if viewer.position() == start {
+    expect not scan.holds(start + step * 1.000001)
+    return
+  }
+
+  expect (center_of(viewer.cell()) - center_of(cell)).max_abs_component() == 1.0
+  expect (viewer.position() - start - step).length() < 1e-4
+  viewer.page(pane, -1)
+  expect (viewer.position() - start).length() < 1e-4
+}
+
+test "no part of the slice is nearer the pointer than a dragged crosshair" (
+  scan: Scan,
+  turns: [Degrees; 2],
+  x: Pixel,
+  y: Pixel,
+) {
+  var viewer = played(scan, [(:top, :tilt(turns[0])), (:side, :tilt(turns[1])), (:front, :fit)])
+  pointer = vec2(F64(x), F64(y))
+  drag(edit viewer, :front, viewer.crosshair_in(:front), pointer)
+
+  (plane, gap) = (viewer.plane(:front), (viewer.crosshair_in(:front) - pointer).length())
+  for row in 0..240 by 6 {
+    for column in 0..320 by 6 {
+      point = vec2(F64(column), F64(row))
+      if (point - pointer).length() < gap - 0.01 {
+        // A slice that grazes a side of the volume may be inside it by less than the crosshair can.
+        at = plane.cells.first
+          + plane.cells.right * (point.x - 0.5)
+          + plane.cells.down * (point.y - 0.5)
+        expect viewer.volume.cell_at(at - 1e-6) is none or viewer.volume.cell_at(at + 1e-6) is none
+      }
+    }
+  }
+}
+
+fn extreme_volumes() -> List<Volume> {
+  [
+    Volume([1, 1, 1], [1e-30, 1e-30, 1e-30]),
+    Volume([1, 1, 1], [1.0, 1e9, 1.0], vec3(1e300, 0.0, 0.0)),
+    Volume([1_000_000_000, 1_000_000_000, 1_000_000_000], [1e30, 1e30, 1e30]),
+    Volume([1_000_000_000, 1, 7], [1.0, 1e9, 3.0]),
+  ]
+}
+
+test "any event is refused whole, or leaves a usable view" (events: List<(Pane, Event, F64)>) {
+  side = each(1, 500, 1_000_000_000)
+  var viewer = Viewer(extreme_volumes()[each(0..4)], side, side)
+  for (pane, event, amount) in events {
+    before = viewer
+    viewer.handle(pane, event) catch _ { expect viewer == before }
+    if amount.is_finite() {
+      viewer.tilt(pane, amount)
+      viewer.thicken(pane, amount.abs())
+    }
+
+    plane = viewer.plane(pane)
+    expect viewer.volume.has(viewer.cell())
+    expect plane.world.first.is_finite()
+      and plane.cells.first.is_finite()
+      and plane.pixel_size > 0.0
+    expect viewer.guides(pane).all(guide => guide.thickness_handles.all(point => point.is_finite()))
+  }
+}
+
+test "a step is one cell at the far end of the largest volume" {
+  var viewer = Viewer(extreme_volumes()[2], 500, 500)
+  drag(edit viewer, :top, viewer.crosshair_in(:top), vec2(1e9, -1e9))
+  expect viewer.cell() == [999_999_999, 999_999_999, 500_000_000]
+  viewer.page(:side, 1)
+  expect viewer.cell() == [999_999_998, 999_999_999, 500_000_000]
+  expect viewer.volume.cell_at(viewer.plane(:side).cells.at(499, 249))?.get(0) == 999_999_998
+}
