@@ -72,6 +72,13 @@ fn pick(guides: [Guide; 2], is_first: Bool) -> Guide {
 }
 
 fn act(edit viewer: Viewer, pane: Pane, deed: Deed) {
+  // Zooming can carry a target further off than any pointer may be.
+  if deed is :press(aim, _) | :drag(aim, _, _)
+      and aimed(viewer, pane, aim).max_abs_component() > 1e9 {
+    expect viewer.handle(pane, :press(aimed(viewer, pane, aim), :primary)) fails :bad_point
+    return
+  }
+
   match deed {
     :press(aim, button) => viewer.handle(pane, :press(aimed(viewer, pane, aim), button))
     :move(x, y) => viewer.handle(pane, :move(vec2(F64(x), F64(y))))
@@ -94,7 +101,8 @@ fn drag(edit viewer: Viewer, pane: Pane, from: Vec2, to: Vec2) {
   viewer.handle(pane, :release(to, :primary))
 
   if action is :tilt | :thicken(_) { expect viewer.plane(pane) == before }
-  expect (viewer.plane(pane).cells.first - before.cells.first).length() < 1e-4
+  expect (viewer.plane(pane).cells.first - before.cells.first).length()
+    < 1e-4 + rounding_in(viewer, pane)
 }
 
 fn played(scan: Scan, deeds: [(Pane, Deed)]) -> Viewer {
@@ -107,17 +115,23 @@ fn shown_at(plane: Plane, point: Vec2) -> Vec3 {
   plane.world.first + plane.world.right * (point.x - 0.5) + plane.world.down * (point.y - 0.5)
 }
 
+// Positions in a pane round more coarsely the further it has been carried from the crosshair.
+fn rounding_in(viewer: Viewer, pane: Pane) -> F64 {
+  1e-9 + (viewer.plane(pane).world.first - viewer.position()).length() * 1e-13
+}
+
 fn center_of(cell: Cell) -> Vec3 { vec3(F64(cell[0]), F64(cell[1]), F64(cell[2])) }
 
 fn expect_linked(scan: Scan, viewer: Viewer, pane: Pane) {
   plane = viewer.plane(pane)
-  expect (shown_at(plane, viewer.crosshair_in(pane)) - viewer.position()).length() < 1e-7
+  slack = rounding_in(viewer, pane)
+  expect (shown_at(plane, viewer.crosshair_in(pane)) - viewer.position()).length() < slack
 
   // The pixels are square, the picture isn't mirrored, and both lattices are the same samples.
   (right, down) = (plane.world.right / plane.pixel_size, plane.world.down / plane.pixel_size)
   expect (right.cross(down) - plane.normal).length() < 1e-12
   expect right.length().is_near(1.0, 1e-12) and down.length().is_near(1.0, 1e-12)
-  expect (scan.indexes(plane.world.at(70, 30, 2)) - plane.cells.at(70, 30, 2)).length() < 1e-7
+  expect (scan.indexes(plane.world.at(70, 30, 2)) - plane.cells.at(70, 30, 2)).length() < slack
 
   for guide in viewer.guides(pane) {
     other = viewer.plane(guide.pane)
@@ -128,9 +142,13 @@ fn expect_linked(scan: Scan, viewer: Viewer, pane: Pane) {
     var on_faces: List<Vec2> = copy guide.thickness_handles
     if guide.line is some(line) { on_plane.extend([line.from, line.to]) }
     for face in guide.faces { on_faces.extend([face.from, face.to]) }
-    for point in on_plane { expect height_above(other, shown_at(plane, point)) < 1e-7 }
+    both_slacks = slack + rounding_in(viewer, guide.pane)
+    for point in on_plane {
+      expect height_above(other, shown_at(plane, point)) < both_slacks
+    }
+
     for point in on_faces {
-      expect height_above(other, shown_at(plane, point)).is_near(other.thickness / 2.0, 1e-7)
+      expect height_above(other, shown_at(plane, point)).is_near(other.thickness / 2.0, both_slacks)
     }
   }
 }
@@ -250,4 +268,14 @@ test "a step is one cell at the far end of the largest volume" {
   viewer.page(:side, 1)
   expect viewer.cell() == [999_999_998, 999_999_999, 500_000_000]
   expect viewer.volume.cell_at(viewer.plane(:side).cells.at(499, 249))?.get(0) == 999_999_998
+}
+
+test "a volume that has been zoomed far out of sight can be brought back" {
+  var viewer = Viewer(Volume([1, 8, 1], [2.0, 0.1, 0.1]), 20, 20)
+  start = viewer.plane(:side)
+  viewer.zoom(:side, vec2(0.0, 0.0), 1e-9)
+  viewer.zoom(:side, vec2(1e8, 0.0), 1e9)
+  expect viewer.action_at(:side, viewer.crosshair_in(:side)) fails :bad_point
+  viewer.fit(:side)
+  expect viewer.plane(:side) == start
 }
