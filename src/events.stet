@@ -109,7 +109,7 @@ fn Viewer.follow(edit self, pane: Pane, point: Vec2) {
     :carry(grip) => @carry(pane, offset - grip)
     :slide(other, grip) => {
       length = (offset.dot(@cut(pane, other).across) - grip) * @pixel_size(pane)
-      @crosshair = @crosshair.slid(@volume, @heading(@frame.basis(other).ahead), length)
+      @crosshair = @crosshair.slid(@volume, @volume.heading(@frame.basis(other).ahead), length)
     }
     :thicken(other, grip) => {
       half = (offset.dot(@cut(pane, other).across) - grip).abs()
@@ -134,7 +134,7 @@ fn Viewer.follow(edit self, pane: Pane, point: Vec2) {
 fn Viewer.carry(edit self, pane: Pane, pixels: Vec2) {
   Basis { right, down, .. } = @frame.basis(pane)
   wanted = pixels * @pixel_size(pane)
-  @crosshair = @crosshair.dragged(@volume, @heading(right), @heading(down), wanted)
+  @crosshair = @crosshair.dragged(@volume, @volume.heading(right), @volume.heading(down), wanted)
 }
 
 // The cosine and sine of the angle from one direction to another, or none if either has no length.

@@ -1,7 +1,7 @@
 // Which way each of the three panes faces. Directions here are in grid space.
 
 import vectors { vec2, vec3 }
-import ./space { Axis, Vec2, Vec3, squared_to, squared_to_both, x_y_z }
+import ./space { Axis, Vec2, Vec3, are_square, is_unit, squared_to, squared_to_both, x_y_z }
 
 // Untilted, `top` looks down the world's z, `front` looks toward +y, and `side` looks toward -x.
 pub type Pane = top | front | side
@@ -20,6 +20,20 @@ internal fn Basis.project(self, v: Vec3) -> Vec2 { vec2(v.dot(@right), v.dot(@do
 internal fn Basis.lift(self, v: Vec2) -> Vec3 { @right * v.x + @down * v.y }
 
 internal type Frame { top: Basis, front: Basis, side: Basis }
+  // The planes stay perpendicular, and no picture is ever stretched or sheared.
+  claim are_square(@top.ahead, @front.ahead)
+  claim are_square(@top.ahead, @side.ahead)
+  claim are_square(@front.ahead, @side.ahead)
+  claim @top.is_square() and @front.is_square() and @side.is_square()
+
+internal spec fn Basis.is_square(self) -> Bool {
+  is_unit(@right)
+    and is_unit(@down)
+    and is_unit(@ahead)
+    and are_square(@right, @ahead)
+    and are_square(@down, @ahead)
+    and are_square(@down, @right)
+}
 
 internal fn Frame.basis(self, pane: Pane) -> Basis {
   match pane {
@@ -51,6 +65,13 @@ internal fn Frame.tilted(self, pane: Pane, turn: Vec2) -> Frame {
 }
 
 fn turned_about(fixed: Basis, first: Basis, second: Basis, turn: Vec2) -> (Basis, Basis) {
+  claim result.0.is_square() and result.1.is_square()
+  claim if is_unit(fixed.ahead) {
+    are_square(result.0.ahead, fixed.ahead)
+      and are_square(result.1.ahead, fixed.ahead)
+      and are_square(result.1.ahead, result.0.ahead)
+  }
+
   (rough_first, rough_second) = (fixed.turned_basis(first, turn), fixed.turned_basis(second, turn))
   first_ahead = squared_to(rough_first.ahead, fixed.ahead)
   second_ahead = squared_to_both(rough_second.ahead, fixed.ahead, first_ahead)
@@ -71,6 +92,9 @@ fn Basis.turned(self, v: Vec3, turn: Vec2) -> Vec3 {
 
 // Squares a basis to a normal that's nearly its own.
 fn Basis.facing(self, ahead: Vec3) -> Basis {
+  claim identical(result.ahead, ahead)
+  claim if is_unit(ahead) { result.is_square() }
+
   right = squared_to(@right, ahead)
   Basis { right, down: squared_to_both(@down, ahead, right), ahead }
 }
@@ -96,6 +120,8 @@ fn signed(axis: Axis, sign: F64) -> Vec3 {
 // Pairs each world axis with a grid axis. They're chosen together, since in a grid that's turned by
 // 45 degrees two world axes could each pick the same one.
 fn nearest_grid_axes(axes: [Vec3; 3]) -> [Axis; 3] {
+  claim result[0] != result[1] and result[1] != result[2] and result[0] != result[2]
+
   orders: [[Axis; 3]; 6] = [[0, 1, 2], [0, 2, 1], [1, 0, 2], [1, 2, 0], [2, 0, 1], [2, 1, 0]]
   orders.max_by(order => axes[order[0]].x.abs() + axes[order[1]].y.abs() + axes[order[2]].z.abs())
     else panic("there are six orders")

@@ -1,6 +1,11 @@
 // What a caller needs in order to fill a pane with samples of the volume.
 
-import ./space { Vec3 }
+import vectors { vec2 }
+import ./camera { Camera }
+import ./crosshair { Crosshair, Stride }
+import ./frame { Basis }
+import ./space { Vec2, Vec3 }
+import ./volume { Volume }
 
 // `first` is the position at the center of the top left pixel. `right` and `down` lead to the next
 // pixel, and `ahead` to the next slice.
@@ -29,4 +34,58 @@ pub data Plane {
   // A thick slice combines the layers from `-side_layers` to `side_layers`, which are a step apart.
   thickness: F64,
   side_layers: Int,
+}
+
+// All that one pane's picture depends on.
+internal data View {
+  volume: Volume,
+  crosshair: Crosshair,
+  basis: Basis,
+  camera: Camera,
+  thickness: F64,
+}
+
+internal fn View.crosshair_place(self) -> Vec2 {
+  @basis.project(@volume.cells_to_grid(@crosshair.position()))
+}
+
+internal fn View.crosshair_point(self) -> Vec2 { @camera.point_of(@crosshair_place()) }
+
+internal fn View.stride(self) -> Stride { Stride.toward(@volume.heading(@basis.ahead)) }
+
+internal fn View.plane(self) -> Plane {
+  pixel_size = @camera.pixel_size()
+  to_first = @basis.lift(vec2(0.5, 0.5) - @crosshair_point()) * pixel_size
+  cells = Lattice {
+    first: @crosshair.position() + @volume.grid_to_cells(to_first),
+    right: @volume.grid_to_cells(@basis.right * pixel_size),
+    down: @volume.grid_to_cells(@basis.down * pixel_size),
+    ahead: @stride().shift(),
+  }
+
+  step = @volume.cells_to_grid(cells.ahead).length()
+  normal = @volume.direction_in_world(@basis.ahead)
+  world = Lattice {
+    first: @volume.cells_to_world(cells.first),
+    right: @volume.direction_in_world(@basis.right * pixel_size),
+    down: @volume.direction_in_world(@basis.down * pixel_size),
+    ahead: normal * step,
+  }
+
+  Plane {
+    width: @camera.width,
+    height: @camera.height,
+    world,
+    cells,
+    normal,
+    pixel_size,
+    step,
+    thickness: @thickness,
+    side_layers: side_layers(@thickness, step),
+  }
+}
+
+// A layer that's right on the slice's face counts, though rounding may put it a hair outside.
+fn side_layers(thickness: F64, step: F64) -> Int {
+  (thickness / 2.0 / step + 1e-9).to_int() else panic("a step is at least the finest spacing")
 }

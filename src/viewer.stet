@@ -5,12 +5,12 @@ part events
 
 import vectors { vec2 }
 import ./camera { Camera, PixelCount, max_pixels }
-import ./crosshair { Crosshair, Stride }
+import ./crosshair { Crosshair }
 import ./frame { Basis, Frame, Pane }
 import ./guides { Action, Cut, Guide, Overlay }
 import ./labels { AxisNames, Labels, xyz }
-import ./plane { Lattice, Plane }
-import ./space { Vec2, Vec3, without_traces }
+import ./plane { Plane, View }
+import ./space { Vec2, Vec3 }
 import ./volume { Cell, Volume }
 
 pub type BadInput = bad_pane_size | bad_point | bad_amount | outside_volume
@@ -79,61 +79,22 @@ pub fn Viewer.cell(self) -> Cell {
 pub fn Viewer.position(self) -> Vec3 { @volume.cells_to_world(@crosshair.position()) }
 
 // Where the crosshair is in a pane, in pixels from its top left corner. It may be out of sight.
-pub fn Viewer.crosshair_in(self, pane: Pane) -> Vec2 {
-  @cameras[Int(pane)].point_of(@crosshair_place(pane))
-}
+pub fn Viewer.crosshair_in(self, pane: Pane) -> Vec2 { @view(pane).crosshair_point() }
 
-fn Viewer.crosshair_place(self, pane: Pane) -> Vec2 {
-  @frame.basis(pane).project(@volume.cells_to_grid(@crosshair.position()))
+// Where to sample the volume for each of a pane's pixels.
+pub fn Viewer.plane(self, pane: Pane) -> Plane { @view(pane).plane() }
+
+fn Viewer.view(self, pane: Pane) -> View {
+  View {
+    volume: @volume,
+    crosshair: @crosshair,
+    basis: @frame.basis(pane),
+    camera: @cameras[Int(pane)],
+    thickness: @thicknesses[Int(pane)],
+  }
 }
 
 fn Viewer.pixel_size(self, pane: Pane) -> F64 { @cameras[Int(pane)].pixel_size() }
-
-fn Viewer.stride(self, pane: Pane) -> Stride { Stride.toward(@heading(@frame.basis(pane).ahead)) }
-
-// How far the crosshair moves in cell space for each unit of length in a direction.
-fn Viewer.heading(self, direction: Vec3) -> Vec3 {
-  @volume.grid_to_cells(without_traces(direction))
-}
-
-pub fn Viewer.plane(self, pane: Pane) -> Plane {
-  (basis, camera) = (@frame.basis(pane), @cameras[Int(pane)])
-  pixel_size = camera.pixel_size()
-  to_first = basis.lift(vec2(0.5, 0.5) - @crosshair_in(pane)) * pixel_size
-  cells = Lattice {
-    first: @crosshair.position() + @volume.grid_to_cells(to_first),
-    right: @volume.grid_to_cells(basis.right * pixel_size),
-    down: @volume.grid_to_cells(basis.down * pixel_size),
-    ahead: @stride(pane).shift(),
-  }
-
-  step = @volume.cells_to_grid(cells.ahead).length()
-  normal = @volume.direction_in_world(basis.ahead)
-  world = Lattice {
-    first: @volume.cells_to_world(cells.first),
-    right: @volume.direction_in_world(basis.right * pixel_size),
-    down: @volume.direction_in_world(basis.down * pixel_size),
-    ahead: normal * step,
-  }
-
-  thickness = @thicknesses[Int(pane)]
-  Plane {
-    width: camera.width,
-    height: camera.height,
-    world,
-    cells,
-    normal,
-    pixel_size,
-    step,
-    thickness,
-    side_layers: side_layers(thickness, step),
-  }
-}
-
-// A layer that's right on the slice's face counts, though rounding may put it a hair outside.
-fn side_layers(thickness: F64, step: F64) -> Int {
-  (thickness / 2.0 / step + 1e-9).to_int() else panic("a step is at least the finest spacing")
-}
 
 // The lines and handles to draw over a pane, for each of the other two.
 pub fn Viewer.guides(self, pane: Pane) -> [Guide; 2] {
@@ -189,7 +150,7 @@ pub fn Viewer.move_to(edit self, position: Vec3) fails BadInput {
 
 // Moves a pane's plane that many steps into the screen, or as many as stay inside the volume.
 pub fn Viewer.page(edit self, pane: Pane, steps: Int) {
-  @crosshair = @crosshair.stepped(@volume, @stride(pane), steps)
+  @crosshair = @crosshair.stepped(@volume, @view(pane).stride(), steps)
 }
 
 // Slides a pane's picture by that many pixels.
@@ -224,22 +185,27 @@ pub fn Viewer.fit(edit self, pane: Pane) {
 }
 
 // Pans a pane so that the crosshair is in its middle.
-pub fn Viewer.center(edit self, pane: Pane) { @cameras[Int(pane)].center = @crosshair_place(pane) }
+pub fn Viewer.center(edit self, pane: Pane) {
+  @cameras[Int(pane)].center = @view(pane).crosshair_place()
+}
 
 // Turns a pane's guide lines clockwise about the crosshair, which tilts the other two planes.
 pub fn Viewer.tilt(edit self, pane: Pane, radians: F64) fails BadInput {
   claim fails == not radians.is_finite()
   claim if fails { identical(self, old self) }
-  claim identical(@plane(pane), (old self).plane(pane))
-  claim identical(@crosshair, old @crosshair)
+  claim identical(@view(pane), (old self).view(pane))
 
   if not radians.is_finite() { fail :bad_amount }
   @turn_guides(pane, vec2(radians.cos_full_range(), radians.sin_full_range()))
 }
 
 fn Viewer.turn_guides(edit self, pane: Pane, turn: Vec2) {
+  claim identical(@view(pane), (old self).view(pane))
+
   frame = @frame.tilted(pane, turn)
-  for other in pane.others() { @pivot_camera(other, frame) }
+  [first, second] = pane.others()
+  @pivot_camera(first, frame)
+  @pivot_camera(second, frame)
   @frame = frame
 }
 
@@ -252,8 +218,9 @@ pub fn Viewer.untilt(edit self) {
 
 // Pans a pane so that changing to `frame` will leave the crosshair at the same point in it.
 fn Viewer.pivot_camera(edit self, pane: Pane, frame: Frame) {
-  place = frame.basis(pane).project(@volume.cells_to_grid(@crosshair.position()))
-  @cameras[Int(pane)].center += place - @crosshair_place(pane)
+  before = @view(pane)
+  after = View { ..before, basis: frame.basis(pane) }
+  @cameras[Int(pane)].center += after.crosshair_place() - before.crosshair_place()
 }
 
 // Sets the thickness of a pane's slice, as a length in the world. It stops growing at twice the

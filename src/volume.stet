@@ -6,7 +6,7 @@
 // - World space is the caller's.
 
 import vectors { vec3 }
-import ./space { Axis, Vec3, squared_to, squared_to_both, vector_by, x_y_z }
+import ./space { Axis, Vec3, squared_to, squared_to_both, vector_by, without_traces, x_y_z }
 
 // A volume's sides may be this many times its finest spacing. Beyond that, an F64 couldn't place
 // the crosshair to a millionth of a cell.
@@ -109,6 +109,11 @@ internal fn Volume.cells_to_grid(self, v: Vec3) -> Vec3 {
 
 internal fn Volume.grid_to_cells(self, v: Vec3) -> Vec3 {
   vector_by(axis => v.component(axis) / @spacing[axis])
+}
+
+// How far a move goes in cell space for each unit of length along a unit vector in grid space.
+internal fn Volume.heading(self, direction: Vec3) -> Vec3 {
+  @grid_to_cells(without_traces(direction))
 }
 
 internal fn Volume.direction_in_world(self, v: Vec3) -> Vec3 {
