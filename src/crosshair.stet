@@ -80,6 +80,9 @@ fn Coordinate.shifted(self, count: CellCount, shift: F64) -> Coordinate {
 pub fn Crosshair.stepped(self, volume: Volume, stride: Stride, steps: Int) -> Crosshair {
   require volume.has(@cell())
   claim volume.has(result.cell())
+  claim if stride.drift == vec3(0.0, 0.0, 0.0) {
+    result.is_cells_from(self, volume, stride.axis, if stride.is_rising { steps } else { -steps })
+  }
 
   cell = @along[stride.axis].cell
   above = volume.size[stride.axis] - 1 - cell
@@ -89,6 +92,22 @@ pub fn Crosshair.stepped(self, volume: Volume, stride: Stride, steps: Int) -> Cr
   var moved = self
   moved.along[stride.axis].cell += if stride.is_rising { taken } else { -taken }
   moved.shifted(volume, stride.drift * F64(taken))
+}
+
+// Whether the crosshair has moved by that many cells along an axis, or to the last cell that way,
+// and in no other respect.
+pub spec fn Crosshair.is_cells_from(
+  self,
+  start: Crosshair,
+  volume: Volume,
+  axis: Axis,
+  cells: Int,
+) -> Bool {
+  @along[axis].cell == max(0, min(start.along[axis].cell + cells, volume.size[axis] - 1))
+    and every other in 0..3 {
+      @along[other].offset == start.along[other].offset
+        and (other == axis or @along[other].cell == start.along[other].cell)
+    }
 }
 
 fn Crosshair.steps_that_fit(self, volume: Volume, drift: Vec3, wanted: Int) -> Int {

@@ -32,10 +32,37 @@ type Gesture = carry(Vec2) | slide(Pane, F64) | thicken(Pane, F64) | tilt | pan 
 
 data Drag { pane: Pane, button: Button, gesture: Gesture, last: Vec2 }
 
+spec fn Event.is_valid(self) -> Bool {
+  match self {
+    :press(point, _) | :move(point) | :release(point, _) => is_in_range(point)
+    :cancel => true
+    :wheel(notches) => notches.is_finite()
+    :zoom_wheel(point, notches) => is_in_range(point) and notches.is_finite()
+  }
+}
+
+spec fn is_in_range(point: Vec2) -> Bool { -1e9 <= point.x <= 1e9 and -1e9 <= point.y <= 1e9 }
+
+spec fn Viewer.is_tilting(self, pane: Pane) -> Bool {
+  @drag is some(drag) and drag.pane == pane and drag.gesture is :tilt
+}
+
 pub fn Viewer.is_dragging(self) -> Bool { @drag is not none }
 
 pub fn Viewer.handle(edit self, pane: Pane, event: Event) fails BadInput {
+  claim fails == not event.is_valid()
   claim if fails { identical(self, old self) }
+
+  // Dragging a tilt handle never moves the picture under it, from the press to the release.
+  claim if event is :press(point, :primary)
+      and succeeds
+      and (old self).overlay(pane).action_at(point, @reach) == :tilt {
+    @is_tilting(pane) and identical(@view(pane), (old self).view(pane))
+  }
+
+  claim if (old self).is_tilting(pane) and event is :move(_) | :release(_, _) | :cancel {
+    (@is_tilting(pane) or @drag is none) and identical(@view(pane), (old self).view(pane))
+  }
 
   match event {
     :press(point, button) => {

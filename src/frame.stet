@@ -35,6 +35,27 @@ internal spec fn Basis.is_square(self) -> Bool {
     and are_square(@down, @right)
 }
 
+// Whether a pane looks straight along one of the grid's axes, toward its rising or falling indexes.
+internal spec fn Basis.faces(self, axis: Axis, is_rising: Bool) -> Bool {
+  @ahead.component(axis) == (if is_rising { 1.0 } else { -1.0 })
+    and (axis == 0 or @ahead.x == 0.0)
+    and (axis == 1 or @ahead.y == 0.0)
+    and (axis == 2 or @ahead.z == 0.0)
+}
+
+internal spec fn Basis.is_untilted(self) -> Bool {
+  @faces(0, true)
+    or @faces(1, true)
+    or @faces(2, true)
+    or @faces(0, false)
+    or @faces(1, false)
+    or @faces(2, false)
+}
+
+internal spec fn Frame.is_untilted(self) -> Bool {
+  @top.is_untilted() and @front.is_untilted() and @side.is_untilted()
+}
+
 internal fn Frame.basis(self, pane: Pane) -> Basis {
   match pane {
     :top => @top
@@ -101,6 +122,8 @@ fn Basis.facing(self, ahead: Vec3) -> Basis {
 
 // Returns the frame that's square to a grid with these axes, and as near to the world's as can be.
 internal fn Frame.untilted(axes: [Vec3; 3]) -> Frame {
+  claim result.is_untilted()
+
   [for_x, for_y, for_z] = nearest_grid_axes(axes)
   x = signed(for_x, axes[for_x].x)
   y = signed(for_y, axes[for_y].y)

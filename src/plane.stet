@@ -1,10 +1,10 @@
 // What a caller needs in order to fill a pane with samples of the volume.
 
-import vectors { vec2 }
+import vectors { vec2, vec3 }
 import ./camera { Camera }
 import ./crosshair { Crosshair, Stride }
 import ./frame { Basis }
-import ./space { Vec2, Vec3 }
+import ./space { Axis, Vec2, Vec3 }
 import ./volume { Volume }
 
 // `first` is the position at the center of the top left pixel. `right` and `down` lead to the next
@@ -51,7 +51,15 @@ internal fn View.crosshair_place(self) -> Vec2 {
 
 internal fn View.crosshair_point(self) -> Vec2 { @camera.point_of(@crosshair_place()) }
 
-internal fn View.stride(self) -> Stride { Stride.toward(@volume.heading(@basis.ahead)) }
+internal fn View.stride(self) -> Stride {
+  claim every axis: Axis, is_rising: Bool {
+    if @basis.faces(axis, is_rising) {
+      result.axis == axis and result.is_rising == is_rising and result.drift == vec3(0.0, 0.0, 0.0)
+    }
+  }
+
+  Stride.toward(@volume.heading(@basis.ahead))
+}
 
 internal fn View.plane(self) -> Plane {
   pixel_size = @camera.pixel_size()

@@ -10,7 +10,7 @@ import ./frame { Basis, Frame, Pane }
 import ./guides { Action, Cut, Guide, Overlay }
 import ./labels { AxisNames, Labels, xyz }
 import ./plane { Plane, View }
-import ./space { Vec2, Vec3 }
+import ./space { Axis, Vec2, Vec3 }
 import ./volume { Cell, Volume }
 
 pub type BadInput = bad_pane_size | bad_point | bad_amount | outside_volume
@@ -43,6 +43,8 @@ pub type Viewer {
 // `reach` is how many pixels a pointer may miss a line or a handle by.
 pub fn Viewer.new(volume: Volume, width: Int, height: Int, reach: F64 = 8.0) -> Viewer
     fails BadInput {
+  claim if succeeds { result.frame.is_untilted() }
+
   if not (reach.is_finite() and reach > 0.0) { fail :bad_amount }
   (columns, rows) = (checked_pixels(width), checked_pixels(height))
   frame = Frame.untilted(volume.axes)
@@ -150,6 +152,20 @@ pub fn Viewer.move_to(edit self, position: Vec3) fails BadInput {
 
 // Moves a pane's plane that many steps into the screen, or as many as stay inside the volume.
 pub fn Viewer.page(edit self, pane: Pane, steps: Int) {
+  claim identical(self, Viewer { ..old self, crosshair: @crosshair })
+
+  // In an untilted view each step is exactly one cell, as far as the last one.
+  claim every axis: Axis, is_rising: Bool {
+    if @frame.basis(pane).faces(axis, is_rising) {
+      @crosshair.is_cells_from(
+        old @crosshair,
+        @volume,
+        axis,
+        if is_rising { steps } else { -steps },
+      )
+    }
+  }
+
   @crosshair = @crosshair.stepped(@volume, @view(pane).stride(), steps)
 }
 
@@ -211,6 +227,8 @@ fn Viewer.turn_guides(edit self, pane: Pane, turn: Vec2) {
 
 // Squares all three planes to the grid again, and leaves the crosshair where it is.
 pub fn Viewer.untilt(edit self) {
+  claim @frame.is_untilted() and identical(@crosshair, old @crosshair)
+
   frame = Frame.untilted(@volume.axes)
   for pane in Pane.all { @pivot_camera(pane, frame) }
   @frame = frame
