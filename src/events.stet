@@ -145,9 +145,8 @@ fn Viewer.follow(edit self, pane: Pane, point: Vec2) {
     :tilt => {
       // Near the crosshair a tremor would spin the lines, so they wait for the pointer to leave.
       if offset.length() <= @reach { return }
-      if turn_between(drag.last - @crosshair_in(pane), offset) is some(turn) {
-        @turn_guides(pane, turn)
-      }
+      from = drag.last - @crosshair_in(pane)
+      @turn_guides(pane, from.cross(offset).atan2(from.dot(offset)))
     }
     :pan => @cameras[Int(pane)].pan(point - drag.last)
     :zoom_about(anchor) => {
@@ -163,9 +162,6 @@ fn Viewer.carry(edit self, pane: Pane, pixels: Vec2) {
   wanted = pixels * @pixel_size(pane)
   @crosshair = @crosshair.dragged(@volume, @volume.heading(right), @volume.heading(down), wanted)
 }
-
-// The cosine and sine of the angle from one direction to another, or none if either has no length.
-fn turn_between(from: Vec2, to: Vec2) -> Vec2? { vec2(from.dot(to), from.cross(to)).normalize() }
 
 // A trackpad sends fractions of a notch, which are saved up until they make a step. Turning back
 // forgets them, so that the first whole notch the other way always moves.

@@ -127,3 +127,10 @@ test "a drag ignores other panes' moves and other buttons' releases" {
   viewer.handle(:front, :move(vec2(10.0, 10.0)))
   expect viewer == block()
 }
+
+test "a tilt keeps its angle however close to the crosshair the reach lets it get" {
+  var viewer = Viewer(Volume([9, 9, 9], [1.0, 1.0, 1.0]), 90, 90, 1e-200)
+  viewer.pan(:front, -viewer.crosshair_in(:front))
+  viewer.drag_through([(36.0, 0.0), (2e-81, 0.0), (0.0, 1.3e-81)])
+  expect is_close(viewer.plane(:top).normal, vec3(-1.0, 0.0, 0.0))
+}

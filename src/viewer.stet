@@ -212,13 +212,13 @@ pub fn Viewer.tilt(edit self, pane: Pane, radians: F64) fails BadInput {
   claim identical(@view(pane), (old self).view(pane))
 
   if not radians.is_finite() { fail :bad_amount }
-  @turn_guides(pane, vec2(radians.cos_full_range(), radians.sin_full_range()))
+  @turn_guides(pane, radians)
 }
 
-fn Viewer.turn_guides(edit self, pane: Pane, turn: Vec2) {
+fn Viewer.turn_guides(edit self, pane: Pane, radians: F64) {
   claim identical(@view(pane), (old self).view(pane))
 
-  frame = @frame.tilted(pane, turn)
+  frame = @frame.tilted(pane, vec2(radians.cos_full_range(), radians.sin_full_range()))
   [first, second] = pane.others()
   @pivot_camera(first, frame)
   @pivot_camera(second, frame)

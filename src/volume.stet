@@ -65,7 +65,11 @@ pub fn Volume.new(
 
 fn checked_count(count: Int) -> CellCount { CellCount.of(count) else fail BadVolume.bad_size }
 fn checked_spacing(gap: F64) -> Spacing { Spacing.of(gap) else fail BadVolume.bad_spacing }
-fn checked_axis(axis: Vec3) -> Vec3 { axis.normalize() else fail BadVolume.bad_axis }
+
+// It's scaled first, since the square of a very long or short axis would overflow or lose digits.
+fn checked_axis(axis: Vec3) -> Vec3 {
+  (axis / axis.max_abs_component()).normalize() else fail BadVolume.bad_axis
+}
 
 fn squared_axes(axes: [Vec3; 3]) -> [Vec3; 3] {
   (i, j, k) = (checked_axis(axes[0]), checked_axis(axes[1]), checked_axis(axes[2]))

@@ -31,3 +31,9 @@ test "a description that makes no sense is refused" {
   expect Volume([1, 1, 1], ones, axes: [x, y, vec3(0.0, 0.0, each(0.0, bad))]) fails :bad_axis
   expect Volume([1, 1, 1], ones, axes: [x, y, each(x, vec3(0.0, 0.1, 1.0))]) fails :skewed_axes
 }
+
+test "an axis may have any length" {
+  [_, y, z] = x_y_z
+  long_or_short = vec3(each(3e-162, 5e-324, 1e300), 0.0, 0.0)
+  expect Volume([1, 1, 1], ones, axes: [long_or_short, y, z]).axes == x_y_z
+}
