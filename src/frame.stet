@@ -129,6 +129,10 @@ internal fn Frame.untilted(axes: [Vec3; 3]) -> Frame {
   y = signed(for_y, axes[for_y].y)
   z = signed(for_z, axes[for_z].z)
 
+  // Different axes of the grid are exactly square, whatever their signs.
+  prove x.dot(x) == 1.0 and y.dot(y) == 1.0 and z.dot(z) == 1.0
+  prove x.dot(y) == 0.0 and y.dot(z) == 0.0 and x.dot(z) == 0.0
+
   Frame {
     top: Basis { right: x, down: -y, ahead: -z },
     front: Basis { right: x, down: -z, ahead: y },

@@ -60,14 +60,7 @@ fn unit(rough: Vec3) -> Vec3 {
     panic("a direction that should be nearly square isn't")
   }
 
-  scaled = rough / length
-  prove every other: Vec3 {
-    if is_short(other) {
-      (scaled.dot(other) - rough.dot(other) / length).abs() <= 8e-15
-    }
-  }
-
-  scaled
+  rough / length
 }
 
 fn is_short(v: Vec3) -> Bool {

@@ -72,7 +72,9 @@ fn check_point(point: Vec2) {
 
 // The cell that the crosshair is in.
 pub fn Viewer.cell(self) -> Cell {
-  claim @volume.has(result)
+  claim every axis: Axis {
+    result[axis] == @crosshair.along[axis].cell and 0 <= result[axis] < @volume.size[axis]
+  }
 
   @crosshair.cell()
 }
