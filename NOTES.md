@@ -11,3 +11,19 @@
 4. Tilting the guide lines in a pane never moves that pane's own picture.
 5. The crosshair never leaves the volume.
 6. Bad input is refused, and changes nothing.
+
+## Other rules that a user would notice
+- The crosshair starts at the center of the middle cell. Drags move it smoothly, and don't snap it to a cell's center.
+- The crosshair keeps a millionth of a cell away from cell faces, so that an untilted plane always shows the selected cell's layer.
+- Dragged out of the volume, the crosshair goes to the nearest point of that pane's slice. A dragged guide line stops when the crosshair meets a side.
+- Paging takes whole steps along the normal, and stops when the next would take the crosshair out. In a slanted view that can be before the plane has left the volume.
+- Saved fractions of a wheel notch belong to one pane, and are forgotten when the wheel turns back.
+- Moving the crosshair never pans a pane, so it can go out of sight. Tilting and untilting keep it at the same point in every pane.
+- Each pane has its own zoom, from about one cell across to four times the volume's diagonal. A notch zooms by 20%, and a dragged pixel by 1%. Resizing a pane scales its picture.
+- Thickness handles are 20% of the pane's shorter side from the crosshair, and tilt handles 40%. Where targets overlap, the crosshair wins, then the nearest handle, then the nearest line.
+- A tilt drag pauses while the pointer is on the crosshair.
+- Slices start with no thickness, and thicken equally on both sides, up to twice the volume's diagonal. A face that's dragged to within 2 pixels of its line makes the slice thin again.
+- There's one drag at a time. A new press replaces it, and only its own button's release ends it.
+- A label names each world direction that has a share of at least sin 22.5°, like an eight-point compass.
+- Axes whose cosines are within 0.002 of zero are accepted and squared up, keeping the first as it is.
+- To stay within an F64's range and precision, spacings are from 1e-30 to 1e30, no side of a volume is over 1e9 times its finest spacing, and pane sizes and pointer positions are at most 1e9 pixels.
