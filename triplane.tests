@@ -232,6 +232,48 @@ test "no part of the slice is nearer the pointer than a dragged crosshair" (
   }
 }
 
+// The eight corners of the volume, in the world.
+fn Scan.corners(self) -> List<Vec3> {
+  var corners: List<Vec3> = [origin]
+  for axis in 0..3 {
+    cell = @axes()[axis] * @gap(axis)
+    corners = corners.flat_map(at => [at - cell * 0.5, at + cell * (F64(@size[axis]) - 0.5)])
+  }
+
+  corners
+}
+
+// Where a position is seen in a pane, looking along its normal.
+fn point_showing(plane: Plane, position: Vec3) -> Vec2 {
+  (offset, area) = (position - plane.world.first, plane.pixel_size * plane.pixel_size)
+  vec2(offset.dot(plane.world.right), offset.dot(plane.world.down)) / area + 0.5
+}
+
+test "a fitted pane shows the whole volume as large as it can, however it's tilted" (
+  scan: Scan,
+  deeds: List<(Pane, Deed)>,
+  turns: [Degrees; 2],
+  pane: Pane,
+) {
+  var viewer = played(scan, deeds + [(:top, :tilt(turns[0])), (:side, :tilt(turns[1]))])
+
+  // The width decides the scale of a tall pane, and the height that of a wide one.
+  (width, height) = each((20, 9000), (9000, 20), (320, 240))
+  viewer.resize(pane, width, height)
+  viewer.fit(pane)
+
+  size = vec2(F64(width), F64(height))
+  var before = size, after = size
+  for corner in scan.corners() {
+    point = point_showing(viewer.plane(pane), corner)
+    (before, after) = (before.min(point), after.min(size - point))
+  }
+
+  // The margins are even, none is negative, and one pair is empty.
+  expect (before - after).max_abs_component() < 1e-6
+  expect min(before.x, before.y).is_near(0.0, 1e-6)
+}
+
 fn extreme_volumes() -> List<Volume> {
   [
     Volume([1, 1, 1], [1e-30, 1e-30, 1e-30]),
