@@ -134,3 +134,30 @@ test "a tilt keeps its angle however close to the crosshair the reach lets it ge
   viewer.drag_through([(36.0, 0.0), (2e-81, 0.0), (0.0, 1.3e-81)])
   expect is_close(viewer.plane(:top).normal, vec3(-1.0, 0.0, 0.0))
 }
+
+// The crosshair is against the side where x is least or greatest, and the top plane has been
+// tilted and tilted back, which leaves traces of rounding in its normal.
+fn tilted_back_at_a_side() -> Viewer {
+  var viewer = block()
+  viewer.drag_through([(201.0, 190.0), (each(-5000.0, 5000.0), 190.0)])
+  for _ in 0..1000 { viewer.tilt(:front, 0.001) }
+  viewer.tilt(:front, -1.0)
+  expect viewer.plane(:top).normal.x != 0.0
+  viewer
+}
+
+test "a line that's tilted and tilted back slides along a side, either way" {
+  var viewer = tilted_back_at_a_side()
+  (start, pixels) = (viewer.position(), each(-80.0, 80.0))
+  expect viewer.action_at(:front, vec2(200.0, 190.0)) == :slide(:top)
+  viewer.drag_through([(200.0, 190.0), (200.0, 190.0 + pixels)])
+  expect is_close(viewer.position(), start - vec3(0.0, 0.0, pixels / 4.0))
+}
+
+test "the crosshair is carried along a side in a pane that's been tilted and tilted back" {
+  var viewer = tilted_back_at_a_side()
+  (start, from, pixels) = (viewer.position(), viewer.crosshair_in(:side), each(-80.0, 80.0))
+  viewer.handle(:side, :press(from, :primary))
+  viewer.handle(:side, :release(from + vec2(40.0, pixels), :primary))
+  expect is_close(viewer.position(), start + vec3(0.0, 10.0, -pixels / 4.0))
+}
