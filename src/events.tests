@@ -161,3 +161,11 @@ test "the crosshair is carried along a side in a pane that's been tilted and til
   viewer.handle(:side, :release(from + vec2(40.0, pixels), :primary))
   expect is_close(viewer.position(), start + vec3(0.0, 10.0, -pixels / 4.0))
 }
+
+test "a face that's dragged to within 2 pixels of its line makes the slice thin" {
+  var viewer = block()
+  viewer.thicken(:top, 20.0)
+  (pixels, thickness) = each((1.999, 0.0), (2.001, 1.0005))
+  viewer.drag_through([(20.0, 150.0), (20.0, 190.0 + each(-pixels, pixels))])
+  expect viewer.plane(:top).thickness.is_near(thickness, 1e-9)
+}

@@ -37,3 +37,30 @@ test "an axis may have any length" {
   long_or_short = vec3(each(3e-162, 5e-324, 1e300), 0.0, 0.0)
   expect Volume([1, 1, 1], ones, axes: [long_or_short, y, z]).axes == x_y_z
 }
+
+// The world's axes, but for one that leans toward the next by this cosine.
+fn leaning(axis: Axis, cosine: F64) -> [Vec3; 3] {
+  var axes = x_y_z
+  axes[axis] = x_y_z[axis] * (1.0 - cosine * cosine).sqrt() + x_y_z[(axis + 1) % 3] * cosine
+  axes
+}
+
+test "any two axes may be skewed by a cosine of 0.002, and no more" {
+  (axis, sign) = (each(0..3), each(-1.0, 1.0))
+  axes = leaning(axis, sign * 0.001999)
+  expect (Volume([1, 1, 1], ones, axes: axes).axes[0] - axes[0]).length() < 1e-15
+  expect Volume([1, 1, 1], ones, axes: leaning(axis, sign * 0.002001)) fails :skewed_axes
+}
+
+test "spacings and sides are accepted right up to their limits" {
+  (inside, outside) = each((1e-30, 0.999e-30), (1e30, 1.001e30))
+  expect Volume([1, 1, 1], [inside; 3]).spacing[0] == inside
+  expect Volume([1, 1, 1], [outside; 3]) fails :bad_spacing
+
+  var size = [1, 1, 1], spacing = [2.0; 3]
+  (long, fine) = each((0, 1), (1, 2), (2, 0))
+  (size[long], spacing[fine]) = (500_000_000, 1.0)
+  expect Volume(size, spacing) succeeds
+  size[long] += 1
+  expect Volume(size, spacing) fails :too_fine
+}
