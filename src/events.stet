@@ -5,6 +5,9 @@ part of viewer
 const zoom_per_notch = 1.2
 const zoom_per_pixel = 1.01
 
+// This is more steps than any volume has room for, and still fits in an Int.
+const max_notches = 1e12
+
 // A slice's face that's dragged this close to its guide line, in pixels, makes it thin again.
 const thin_snap = 2.0
 
@@ -47,6 +50,17 @@ spec fn Viewer.is_tilting(self, pane: Pane) -> Bool {
   @drag is some(drag) and drag.pane == pane and drag.gesture is :tilt
 }
 
+// Whether a turn of the wheel has led here from `start`, and has changed nothing else.
+spec fn Viewer.has_rolled(self, start: Viewer, pane: Pane, notches: F64) -> Bool {
+  (steps, left) = whole_steps(start.saved_notches[Int(pane)], notches)
+  @has_paged(start, pane, steps)
+    and identical(self, Viewer { ..start, crosshair: @crosshair, saved_notches: @saved_notches })
+    and every each_pane: Pane {
+      @saved_notches[Int(each_pane)]
+        == if each_pane == pane { left } else { start.saved_notches[Int(each_pane)] }
+    }
+}
+
 pub fn Viewer.is_dragging(self) -> Bool { @drag is not none }
 
 pub fn Viewer.handle(edit self, pane: Pane, event: Event) fails BadInput {
@@ -63,6 +77,8 @@ pub fn Viewer.handle(edit self, pane: Pane, event: Event) fails BadInput {
   claim if (old self).is_tilting(pane) and event is :move(_) | :release(_, _) | :cancel {
     (@is_tilting(pane) or @drag is none) and identical(@view(pane), (old self).view(pane))
   }
+
+  claim if event is :wheel(notches) and succeeds { @has_rolled(old self, pane, notches) }
 
   match event {
     :press(point, button) => {
@@ -163,15 +179,58 @@ fn Viewer.carry(edit self, pane: Pane, pixels: Vec2) {
   @crosshair = @crosshair.dragged(@volume, @volume.heading(right), @volume.heading(down), wanted)
 }
 
-// A trackpad sends fractions of a notch, which are saved up until they make a step. Turning back
-// forgets them, so that the first whole notch the other way always moves.
 fn Viewer.roll(edit self, pane: Pane, notches: F64) {
-  saved = @saved_notches[Int(pane)]
-  total = if saved * notches < 0.0 { notches } else { saved + notches }
+  proved require notches.is_finite()
+  claim @has_rolled(old self, pane, notches)
+
+  (steps, left) = whole_steps(@saved_notches[Int(pane)], notches)
+  @saved_notches[Int(pane)] = left
+  @page(pane, steps)
+}
+
+// Returns the steps to take, and the part of a notch that's left. A trackpad sends fractions of a
+// notch, which are saved up until they make a step. Turning back forgets them, so that the first
+// whole notch the other way always moves.
+fn whole_steps(saved: F64, notches: F64) -> (Int, F64) {
+  proved require saved.abs() < 1.0, notches.is_finite()
+  spec kept = if (saved > 0.0 and notches < 0.0) or (saved < 0.0 and notches > 0.0) {
+    0.0
+  } else {
+    saved
+  }
+
+  claim result.1.abs() < 1.0
+
+  // With nothing saved up, whole notches are exactly that many steps.
+  claim every count in -2_000_000_000..=2_000_000_000 {
+    if kept == 0.0 and notches == F64(count) { result.0 == count and result.1 == 0.0 }
+  }
+
+  // No more than a trace of a notch is lost or made up, and no step is taken early.
+  claim if notches.abs() <= 2e9 {
+    (kept + notches - F64(result.0) - result.1).abs() <= 2e-9 + notches.abs() * 1e-14
+  }
+
+  claim if notches > 0.0 { result.0 >= 0 and result.1 >= 0.0 }
+  claim if notches < 0.0 { result.0 <= 0 and result.1 <= 0.0 }
+
+  // Any more crosses the largest volume.
+  claim if notches > 2e9 { result.0 >= 1_000_000_000 }
+  claim if notches < -2e9 { result.0 <= -1_000_000_000 }
+
+  has_turned_back = (saved > 0.0 and notches < 0.0) or (saved < 0.0 and notches > 0.0)
+  total = (if has_turned_back { 0.0 } else { saved }) + notches.clamp(-max_notches, max_notches)
+  prove if notches > 2e9 { total > 1.5e9 }
+  prove if notches < -2e9 { total < -1.5e9 }
+  prove if notches.abs() <= 2e9 { total == kept + notches }
+  steps = total.to_int_clamped()
+  left = total - F64(steps)
+  prove every count in -2_000_000_000..=2_000_000_000 {
+    if total == F64(count) { steps == count and left == 0.0 }
+  }
 
   // Ten tenths add up to a hair under 1.
-  is_whole = total.is_near(total.round(), 1e-9)
-  steps = if is_whole { total.round() } else { total.trunc() }
-  @saved_notches[Int(pane)] = if is_whole { 0.0 } else { total - steps }
-  @page(pane, steps.to_int_clamped())
+  if left >= 1.0 - 1e-9 { return (steps + 1, 0.0) }
+  if left <= 1e-9 - 1.0 { return (steps - 1, 0.0) }
+  (steps, if left.abs() <= 1e-9 { 0.0 } else { left })
 }

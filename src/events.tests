@@ -25,6 +25,19 @@ test "fractions of a notch add up in each pane, until the wheel turns back" {
   expect viewer.cell() == [100, 51, 11]
 }
 
+test "one turn of the wheel may be any number of steps" {
+  var viewer = Viewer(Volume([1, 1_000_000_000, 1], [1.0, 1.0, 1.0]), 400, 400)
+  steps = each(101, -12_345, 499_999_999)
+  viewer.handle(:front, :wheel(F64(steps)))
+  expect viewer.cell() == [0, 500_000_000 + steps, 0]
+}
+
+test "the least turn back forgets a saved fraction" {
+  var viewer = block()
+  for notches in [0.4, -5e-324, 0.7] { viewer.handle(:front, :wheel(notches)) }
+  expect viewer.cell() == [100, 50, 10]
+}
+
 test "the zoom wheel magnifies about the pointer" {
   var viewer = block()
   viewer.handle(:front, :zoom_wheel(vec2(101.0, 190.0), 2.0))

@@ -39,6 +39,9 @@ pub type Viewer {
   // The crosshair never leaves the volume.
   claim @volume.has(@crosshair.cell())
 
+  // No whole notch of a wheel is ever held back.
+  claim every saved in @saved_notches { saved.abs() < 1.0 }
+
 // Starts untilted, on the middle cell, with the volume fitted to three panes of this size.
 // `reach` is how many pixels a pointer may miss a line or a handle by.
 pub fn Viewer.new(volume: Volume, width: Int, height: Int, reach: F64 = 8.0) -> Viewer
@@ -157,18 +160,24 @@ pub fn Viewer.page(edit self, pane: Pane, steps: Int) {
   claim identical(self, Viewer { ..old self, crosshair: @crosshair })
 
   // In an untilted view each step is exactly one cell, as far as the last one.
-  claim every axis: Axis, is_rising: Bool {
-    if @frame.basis(pane).faces(axis, is_rising) {
+  claim @has_paged(old self, pane, steps)
+
+  @crosshair = @crosshair.stepped(@volume, @view(pane).stride(), steps)
+}
+
+// If the pane is untilted, whether the crosshair is that many cells further into it than at
+// `start`.
+spec fn Viewer.has_paged(self, start: Viewer, pane: Pane, steps: Int) -> Bool {
+  every axis: Axis, is_rising: Bool {
+    if start.frame.basis(pane).faces(axis, is_rising) {
       @crosshair.is_cells_from(
-        old @crosshair,
+        start.crosshair,
         @volume,
         axis,
         if is_rising { steps } else { -steps },
       )
     }
   }
-
-  @crosshair = @crosshair.stepped(@volume, @view(pane).stride(), steps)
 }
 
 // Slides a pane's picture by that many pixels.
