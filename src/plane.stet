@@ -62,6 +62,8 @@ internal fn View.stride(self) -> Stride {
 }
 
 internal fn View.plane(self) -> Plane {
+  claim identical(result.normal, @volume.direction_in_world(@basis.ahead))
+
   pixel_size = @camera.pixel_size()
   to_first = @basis.lift(vec2(0.5, 0.5) - @crosshair_point()) * pixel_size
   cells = Lattice {

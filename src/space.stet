@@ -63,10 +63,20 @@ fn unit(rough: Vec3) -> Vec3 {
   rough / length
 }
 
-fn is_short(v: Vec3) -> Bool {
+pub fn is_short(v: Vec3) -> Bool {
   v.x.abs() <= 1.01 and v.y.abs() <= 1.01 and v.z.abs() <= 1.01
 }
 
 pub spec fn is_unit(v: Vec3) -> Bool { (v.dot(v) - 1.0).abs() <= 1e-14 }
 
 pub spec fn are_square(a: Vec3, b: Vec3) -> Bool { a.dot(b).abs() <= 1e-12 }
+
+// Whether three directions are unit vectors at right angles to each other.
+pub spec fn is_triad(a: Vec3, b: Vec3, c: Vec3) -> Bool {
+  is_unit(a)
+    and is_unit(b)
+    and is_unit(c)
+    and are_square(b, a)
+    and are_square(c, a)
+    and are_square(c, b)
+}

@@ -1,7 +1,7 @@
 // Three panes that share one crosshair. A pane stores no position along its normal, so its plane
 // can't be anywhere but through the crosshair.
 
-part events
+part events, rules
 
 import vectors { vec2 }
 import ./camera { Camera, PixelCount, max_pixels }
@@ -10,8 +10,8 @@ import ./frame { Basis, Frame, Pane }
 import ./guides { Action, Cut, Guide, Overlay }
 import ./labels { AxisNames, Labels, xyz }
 import ./plane { Plane, View }
-import ./space { Axis, Vec2, Vec3 }
-import ./volume { Cell, Volume }
+import ./space { Axis, Vec2, Vec3, is_short, is_unit }
+import ./volume { Cell, Volume, world_keeps_angles }
 
 pub type BadInput = bad_pane_size | bad_point | bad_amount | outside_volume
 

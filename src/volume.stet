@@ -6,7 +6,10 @@
 // - World space is the caller's.
 
 import vectors { vec3 }
-import ./space { Axis, Vec3, squared_to, squared_to_both, vector_by, without_traces, x_y_z }
+import ./space {
+  Axis, Vec3, are_square, is_short, is_triad, is_unit, squared_to, squared_to_both, vector_by,
+  without_traces, x_y_z,
+}
 
 // A volume's sides may be this many times its finest spacing. Beyond that, an F64 couldn't place
 // the crosshair to a millionth of a cell.
@@ -42,6 +45,7 @@ pub type Volume {
   pub readonly origin: Vec3,
   pub readonly axes: [Vec3; 3],
 }
+  claim is_triad(@axes[0], @axes[1], @axes[2])
 
 // Describes a volume. `origin` is the world position of the center of cell [0, 0, 0], and `axes`
 // are the world directions in which each index grows. Their lengths don't matter.
@@ -68,10 +72,17 @@ fn checked_spacing(gap: F64) -> Spacing { Spacing.of(gap) else fail BadVolume.ba
 
 // It's scaled first, since the square of a very long or short axis would overflow or lose digits.
 fn checked_axis(axis: Vec3) -> Vec3 {
-  (axis / axis.max_abs_component()).normalize() else fail BadVolume.bad_axis
+  claim if succeeds { is_unit(result) }
+
+  // Its largest part is now 1, or else NaN.
+  scaled = axis / axis.max_abs_component()
+  if not (0.5 <= scaled.length() <= 2.0) { fail BadVolume.bad_axis }
+  scaled / scaled.length()
 }
 
 fn squared_axes(axes: [Vec3; 3]) -> [Vec3; 3] {
+  claim if succeeds { is_triad(result[0], result[1], result[2]) }
+
   (i, j, k) = (checked_axis(axes[0]), checked_axis(axes[1]), checked_axis(axes[2]))
   if vec3(i.dot(j), j.dot(k), k.dot(i)).max_abs_component() > max_skew {
     fail BadVolume.skewed_axes
@@ -122,6 +133,15 @@ internal fn Volume.heading(self, direction: Vec3) -> Vec3 {
 
 internal fn Volume.direction_in_world(self, v: Vec3) -> Vec3 {
   @axes[0] * v.x + @axes[1] * v.y + @axes[2] * v.z
+}
+
+// Turning two unit vectors into the world's directions keeps the angle between them.
+internal proof fn world_keeps_angles(volume: Volume, a: Vec3, b: Vec3) {
+  require is_unit(a), is_unit(b)
+  claim (volume.direction_in_world(a).dot(volume.direction_in_world(b)) - a.dot(b)).abs() <= 8e-12
+
+  prove is_short(a) and is_short(b)
+  prove is_short(volume.axes[0]) and is_short(volume.axes[1]) and is_short(volume.axes[2])
 }
 
 // The length of each side.
