@@ -1,7 +1,12 @@
 // Which way each of the three panes faces. Directions here are in grid space.
 
+part proofs/turning
+
 import vectors { vec2, vec3 }
-import ./space { Axis, Vec2, Vec3, are_square, is_unit, squared_to, squared_to_both, x_y_z }
+import ./space {
+  Axis, Vec2, Vec3, angle_is_kept, are_square, is_nearly_unit, is_short, is_unit, is_within,
+  squared_to, squared_to_both, x_y_z,
+}
 
 // Untilted, `top` looks down the world's z, `front` looks toward +y, and `side` looks toward -x.
 pub type Pane = top | front | side
@@ -64,9 +69,22 @@ internal fn Frame.basis(self, pane: Pane) -> Basis {
   }
 }
 
+// Whether these are an angle's cosine and sine.
+fn is_turn(turn: Vec2) -> Bool { turn.dot(turn).is_near(1.0, 1e-12) }
+
+// The angle has to be finite. The prover can't follow a sine or a cosine, so they're checked.
+internal fn turn_by(radians: F64) -> Vec2 {
+  claim is_turn(result)
+
+  turn = vec2(radians.cos_full_range(), radians.sin_full_range())
+  if not is_turn(turn) { panic("a finite angle has a cosine and a sine") }
+  turn
+}
+
 // Turns the other two panes about this one's normal, clockwise on its screen. `turn` is the angle's
 // cosine and sine. They're squared to this pane afresh each time, so rounding never builds up.
 internal fn Frame.tilted(self, pane: Pane, turn: Vec2) -> Frame {
+  proved require is_turn(turn)
   claim identical(result.basis(pane), @basis(pane))
 
   match pane {
@@ -86,20 +104,32 @@ internal fn Frame.tilted(self, pane: Pane, turn: Vec2) -> Frame {
 }
 
 fn turned_about(fixed: Basis, first: Basis, second: Basis, turn: Vec2) -> (Basis, Basis) {
+  proved require fixed.is_square(), first.is_square(), second.is_square(), is_turn(turn)
+  proved require are_square(first.ahead, fixed.ahead), are_square(second.ahead, fixed.ahead)
+  proved require are_square(second.ahead, first.ahead)
   claim result.0.is_square() and result.1.is_square()
-  claim if is_unit(fixed.ahead) {
-    are_square(result.0.ahead, fixed.ahead)
-      and are_square(result.1.ahead, fixed.ahead)
-      and are_square(result.1.ahead, result.0.ahead)
-  }
+  claim are_square(result.0.ahead, fixed.ahead) and are_square(result.1.ahead, fixed.ahead)
+  claim are_square(result.1.ahead, result.0.ahead)
 
   (rough_first, rough_second) = (fixed.turned_basis(first, turn), fixed.turned_basis(second, turn))
+  proof turning_keeps_angles(fixed, second.ahead, first.ahead, turn)
+  proof turning_keeps_angles(fixed, first.ahead, first.ahead, turn)
+  prove rough_first.ahead.dot(fixed.ahead).abs() <= 1e-8
+  prove rough_second.ahead.dot(fixed.ahead).abs() <= 1e-8
+  prove rough_second.ahead.dot(rough_first.ahead).abs() <= 1e-8
   first_ahead = squared_to(rough_first.ahead, fixed.ahead)
+  proof angle_is_kept(first_ahead, rough_first.ahead, 1e-7, rough_second.ahead)
   second_ahead = squared_to_both(rough_second.ahead, fixed.ahead, first_ahead)
   (rough_first.facing(first_ahead), rough_second.facing(second_ahead))
 }
 
 fn Basis.turned_basis(self, other: Basis, turn: Vec2) -> Basis {
+  proved require @is_square(), other.is_square(), is_turn(turn)
+  claim result.is_nearly_square()
+
+  proof turning_keeps_square(self, other.right, other.ahead, turn)
+  proof turning_keeps_square(self, other.down, other.ahead, turn)
+  proof turning_keeps_square(self, other.down, other.right, turn)
   Basis {
     right: @turned(other.right, turn),
     down: @turned(other.down, turn),
@@ -111,12 +141,24 @@ fn Basis.turned(self, v: Vec3, turn: Vec2) -> Vec3 {
   @lift(@project(v).rotate(turn)) + @ahead * v.dot(@ahead)
 }
 
+spec fn Basis.is_nearly_square(self) -> Bool {
+  is_nearly_unit(@right)
+    and is_nearly_unit(@down)
+    and is_nearly_unit(@ahead)
+    and @right.dot(@ahead).abs() <= 1e-8
+    and @down.dot(@ahead).abs() <= 1e-8
+    and @down.dot(@right).abs() <= 1e-8
+}
+
 // Squares a basis to a normal that's nearly its own.
 fn Basis.facing(self, ahead: Vec3) -> Basis {
-  claim identical(result.ahead, ahead)
-  claim if is_unit(ahead) { result.is_square() }
+  proved require @is_nearly_square(), is_unit(ahead), is_within(ahead, @ahead, 2e-4)
+  claim identical(result.ahead, ahead) and result.is_square()
 
+  proof angle_is_kept(ahead, @ahead, 2e-4, @right)
+  proof angle_is_kept(ahead, @ahead, 2e-4, @down)
   right = squared_to(@right, ahead)
+  proof angle_is_kept(right, @right, 0.0025, @down)
   Basis { right, down: squared_to_both(@down, ahead, right), ahead }
 }
 

@@ -1,5 +1,7 @@
 // The vector arithmetic that the other modules share.
 
+part proofs/squaring
+
 import vectors { vec3 }
 
 pub type Vec2 = vectors.Vec2<F64>
@@ -21,32 +23,44 @@ pub fn without_traces(direction: Vec3) -> Vec3 {
 // Returns the unit vector nearest to `rough` that's perpendicular to the unit vector `fixed`.
 // This only takes out small errors, so `rough` has to be nearly that already.
 pub fn squared_to(rough: Vec3, fixed: Vec3) -> Vec3 {
-  require is_short(rough)
-  claim is_unit(result)
-  claim if is_unit(fixed) { result.dot(fixed).abs() <= 1e-13 }
+  proved require is_nearly_unit(rough), is_unit(fixed), rough.dot(fixed).abs() <= 0.0021
+  claim is_unit(result) and result.dot(fixed).abs() <= 1e-13
+  claim is_within(result, rough, 0.0025)
+  claim if rough.dot(fixed).abs() <= 1e-8 { is_within(result, rough, 1e-7) }
 
   square = rough - fixed * rough.dot(fixed)
-  prove if is_unit(fixed) { is_short(fixed) }
-  prove if is_unit(fixed) { square.dot(fixed).abs() <= 4e-14 }
+  prove is_short(rough) and is_short(fixed)
+  prove square.dot(fixed).abs() <= 4e-14
+  prove (square.dot(square) - 1.0).abs() <= 1e-4
+  prove is_within(square, rough, 0.0022)
+  prove if rough.dot(fixed).abs() <= 1e-8 { (square.dot(square) - 1.0).abs() <= 2e-8 }
+  prove if rough.dot(fixed).abs() <= 1e-8 { is_within(square, rough, 2e-8) }
+  proof moves_add_up(unit(square), square, rough)
   unit(square)
 }
 
 // The same, for two fixed unit vectors that are perpendicular to each other.
 pub fn squared_to_both(rough: Vec3, first: Vec3, second: Vec3) -> Vec3 {
-  require is_short(rough)
-  spec are_fit = is_unit(first) and is_unit(second) and second.dot(first).abs() <= 1e-13
-  claim is_unit(result)
-  claim if are_fit { are_square(result, first) and are_square(result, second) }
+  spec is_tight = rough.dot(first).abs() <= 1e-6 and rough.dot(second).abs() <= 1e-6
+  proved require is_nearly_unit(rough)
+  proved require rough.dot(first).abs() <= 0.01, rough.dot(second).abs() <= 0.01
+  proved require is_unit(first), is_unit(second), second.dot(first).abs() <= 1e-13
+  claim is_unit(result) and are_square(result, first) and are_square(result, second)
+  claim if is_tight { is_within(result, rough, 2e-4) }
 
   square = rough - first * rough.dot(first) - second * rough.dot(second)
-  prove if are_fit { is_short(first) and is_short(second) }
-  prove if are_fit { square.dot(first).abs() <= 4.5e-13 }
-  prove if are_fit { square.dot(second).abs() <= 4.5e-13 }
+  prove is_short(rough) and is_short(first) and is_short(second)
+  proof leans_are_removed(rough, first, second)
+  proof length_is_kept(square, rough)
+  proof moves_add_up(unit(square), square, rough)
   unit(square)
 }
 
 fn unit(rough: Vec3) -> Vec3 {
-  claim is_unit(result)
+  proved require (rough.dot(rough) - 1.0).abs() <= 0.2
+  claim is_unit(result) and is_short(result)
+  claim if (rough.dot(rough) - 1.0).abs() <= 1e-4 { is_within(result, rough, 1.5e-4) }
+  claim if (rough.dot(rough) - 1.0).abs() <= 2e-8 { is_within(result, rough, 3e-8) }
   claim every other: Vec3 {
     if is_short(other) and rough.dot(other).abs() <= 4e-14 { result.dot(other).abs() <= 1e-13 }
   }
@@ -56,16 +70,22 @@ fn unit(rough: Vec3) -> Vec3 {
   }
 
   length = rough.length()
-  if not (is_short(rough) and length >= 0.5) {
-    panic("a direction that should be nearly square isn't")
-  }
-
+  prove rough.x.abs() <= 1.1 and rough.y.abs() <= 1.1 and rough.z.abs() <= 1.1
+  prove 0.8 <= length <= 1.1
+  prove if (rough.dot(rough) - 1.0).abs() <= 1e-4 { (length - 1.0).abs() <= 1e-4 }
+  prove if (rough.dot(rough) - 1.0).abs() <= 2e-8 { (length - 1.0).abs() <= 2e-8 }
   rough / length
 }
 
-pub fn is_short(v: Vec3) -> Bool {
+pub spec fn is_short(v: Vec3) -> Bool {
   v.x.abs() <= 1.01 and v.y.abs() <= 1.01 and v.z.abs() <= 1.01
 }
+
+pub spec fn is_within(a: Vec3, b: Vec3, slack: F64) -> Bool {
+  (a.x - b.x).abs() <= slack and (a.y - b.y).abs() <= slack and (a.z - b.z).abs() <= slack
+}
+
+pub spec fn is_nearly_unit(v: Vec3) -> Bool { (v.dot(v) - 1.0).abs() <= 1e-8 }
 
 pub spec fn is_unit(v: Vec3) -> Bool { (v.dot(v) - 1.0).abs() <= 1e-14 }
 

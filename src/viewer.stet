@@ -6,7 +6,7 @@ part events, rules
 import vectors { vec2 }
 import ./camera { Camera, PixelCount, max_pixels }
 import ./crosshair { Crosshair }
-import ./frame { Basis, Frame, Pane }
+import ./frame { Basis, Frame, Pane, turn_by }
 import ./guides { Action, Cut, Guide, Overlay }
 import ./labels { AxisNames, Labels, xyz }
 import ./plane { Plane, View }
@@ -229,7 +229,7 @@ pub fn Viewer.tilt(edit self, pane: Pane, radians: F64) fails BadInput {
 fn Viewer.turn_guides(edit self, pane: Pane, radians: F64) {
   claim identical(@view(pane), (old self).view(pane))
 
-  frame = @frame.tilted(pane, vec2(radians.cos_full_range(), radians.sin_full_range()))
+  frame = @frame.tilted(pane, turn_by(radians))
   [first, second] = pane.others()
   @pivot_camera(first, frame)
   @pivot_camera(second, frame)

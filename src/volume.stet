@@ -7,8 +7,8 @@
 
 import vectors { vec3 }
 import ./space {
-  Axis, Vec3, are_square, is_short, is_triad, is_unit, squared_to, squared_to_both, vector_by,
-  without_traces, x_y_z,
+  Axis, Vec3, angle_is_kept, are_square, is_short, is_triad, is_unit, squared_to, squared_to_both,
+  vector_by, without_traces, x_y_z,
 }
 
 // A volume's sides may be this many times its finest spacing. Beyond that, an F64 couldn't place
@@ -88,7 +88,10 @@ fn squared_axes(axes: [Vec3; 3]) -> [Vec3; 3] {
     fail BadVolume.skewed_axes
   }
 
+  prove is_short(i) and is_short(j) and is_short(k)
+  prove j.dot(i).abs() <= 0.00201 and k.dot(j).abs() <= 0.00201 and k.dot(i).abs() <= 0.00201
   square_j = squared_to(j, i)
+  proof angle_is_kept(square_j, j, 0.0025, k)
   [i, square_j, squared_to_both(k, i, square_j)]
 }
 

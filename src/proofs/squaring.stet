@@ -1,0 +1,57 @@
+// Why squaring up a direction hardly moves it.
+
+part of space
+
+proof fn leans_are_removed(rough: Vec3, first: Vec3, second: Vec3) {
+  require is_short(rough), is_short(first), is_short(second)
+  require is_unit(first), is_unit(second), second.dot(first).abs() <= 1e-13
+
+  spec square = rough - first * rough.dot(first) - second * rough.dot(second)
+  claim square.dot(first).abs() <= 4.5e-13
+  claim square.dot(second).abs() <= 4.5e-13
+  claim if rough.dot(first).abs() <= 0.01 and rough.dot(second).abs() <= 0.01 {
+    is_within(square, rough, 0.021)
+  }
+
+  claim if rough.dot(first).abs() <= 1e-6 and rough.dot(second).abs() <= 1e-6 {
+    is_within(square, rough, 3e-6)
+  }
+}
+
+proof fn length_is_kept(moved: Vec3, start: Vec3) {
+  require is_nearly_unit(start), is_short(start), is_within(moved, start, 0.021)
+  claim (moved.dot(moved) - 1.0).abs() <= 0.2
+  claim if is_within(moved, start, 3e-6) { (moved.dot(moved) - 1.0).abs() <= 1e-4 }
+
+  prove moved.x.abs() <= 1.04 and moved.y.abs() <= 1.04 and moved.z.abs() <= 1.04
+}
+
+// A direction that has hardly moved has nearly the same angle to any other.
+pub proof fn angle_is_kept(moved: Vec3, start: Vec3, slack: F64, other: Vec3) {
+  require is_nearly_unit(moved), is_nearly_unit(start), is_nearly_unit(other)
+  require 0.0 <= slack <= 0.01, is_within(moved, start, slack)
+  claim other.dot(moved).abs() <= other.dot(start).abs() + 3.1 * slack + 1e-12
+
+  prove is_short(moved) and is_short(start) and is_short(other)
+  prove other.dot(moved - start).abs() <= 3.05 * slack + 1e-14
+  prove (other.dot(moved) - other.dot(start) - other.dot(moved - start)).abs() <= 1e-13
+}
+
+proof fn moves_add_up(end: Vec3, middle: Vec3, start: Vec3) {
+  require is_short(end),
+    is_short(start),
+    middle.x.abs() <= 2.0,
+    middle.y.abs() <= 2.0,
+    middle.z.abs() <= 2.0
+  claim if is_within(end, middle, 1.5e-4) and is_within(middle, start, 0.0022) {
+    is_within(end, start, 0.0025)
+  }
+
+  claim if is_within(end, middle, 1.5e-4) and is_within(middle, start, 3e-6) {
+    is_within(end, start, 2e-4)
+  }
+
+  claim if is_within(end, middle, 3e-8) and is_within(middle, start, 2e-8) {
+    is_within(end, start, 1e-7)
+  }
+}
