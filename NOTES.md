@@ -26,4 +26,4 @@
 - There's one drag at a time. A new press replaces it, and only its own button's release ends it.
 - A label names each world direction that has a share of at least sin 22.5°, like an eight-point compass.
 - Axes whose cosines are within 0.002 of zero are accepted and squared up, keeping the first as it is.
-- To stay within an F64's range and precision, spacings are from 1e-30 to 1e30, no side of a volume is over 1e9 times its finest spacing, and pane sizes and pointer positions are at most 1e9 pixels.
+- To stay within an F64's range and precision, spacings are from 1e-30 to 1e30, no side of a volume is over 1e9 times its finest spacing, pane sizes and pointer positions are at most 1e9 pixels, and a pane stops panning 1e20 finest spacings from the volume.

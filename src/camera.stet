@@ -1,10 +1,12 @@
 // Which part of its plane a pane shows, and how large. A place on the plane is a position in grid
 // space that has been projected by the pane's basis.
 
+part proofs/ranges
+
 import vectors { vec2 }
 import ./frame { Basis }
-import ./space { Vec2, vector_by }
-import ./volume { Volume }
+import ./space { Vec2, Vec3, is_in_square, is_short, is_unit, vector_by }
+import ./volume { Volume, is_side }
 
 // This is far beyond any screen, and keeps pixels times lengths from overflowing.
 internal const max_pixels = 1_000_000_000
@@ -13,6 +15,10 @@ pub type PixelCount = Int where 1 <= it <= max_pixels
 
 // Zooming out stops when the pane is this many times the volume's diagonal.
 const widest_view = 4.0
+
+// A pane can be carried this many finest spacings from the volume. An F64 loses count of cells long
+// before that, and without a limit, endless panning couldn't be proved not to overflow.
+const farthest_view = 1e20
 
 // `fitted` is the width and height that just fit in the pane at a zoom of 1.
 internal data Camera {
@@ -23,6 +29,49 @@ internal data Camera {
   zoom: F64 = 1.0,
 }
 
+// A camera's numbers stay in ranges where nothing that's worked out from them can overflow. Its
+// lengths are compared with the volume's finest spacing.
+internal spec fn Camera.suits(self, finest: F64) -> Bool {
+  opaque
+  1e-30 <= finest <= 1e30
+    and is_fitted(@fitted.x, finest)
+    and is_fitted(@fitted.y, finest)
+    and is_zoom(@zoom, max(@fitted.x, @fitted.y), finest)
+    and is_place(@center, finest, 1.01 * farthest_view)
+}
+
+spec fn is_zoom(zoom: F64, longest: F64, finest: F64) -> Bool {
+  1e-11 <= zoom <= 1e10 and 0.4 * finest * zoom <= longest <= 9e9 * finest * zoom
+}
+
+spec fn is_fitted(length: F64, finest: F64) -> Bool {
+  1e-31 <= length <= 1e40 and 0.5 * finest <= length <= 4e9 * finest
+}
+
+internal spec fn is_place(place: Vec2, finest: F64, spacings: F64) -> Bool {
+  is_in_square(place, 1e51) and is_in_square(place, spacings * finest)
+}
+
+internal spec fn is_pixel_size(length: F64, finest: F64) -> Bool {
+  1e-40 <= length <= 2e40 and 3e-10 * finest <= length <= 1e10 * finest
+}
+
+// Returns the place that's level with a position in the volume.
+internal fn place_of(position: Vec3, volume: Volume, basis: Basis) -> Vec2 {
+  proved require basis.is_square(), volume.surrounds(position)
+  claim is_place(result, volume.finest_spacing(), 4e9)
+
+  in_grid = volume.cells_to_grid(position)
+  spec finest = volume.finest_spacing()
+  prove is_short(basis.right) and is_short(basis.down)
+  prove in_grid.x.abs() <= 1.1e9 * finest
+  prove in_grid.y.abs() <= 1.1e9 * finest
+  prove in_grid.z.abs() <= 1.1e9 * finest
+  proof dot_is_bounded(in_grid, basis.right, finest)
+  proof dot_is_bounded(in_grid, basis.down, finest)
+  basis.project(in_grid)
+}
+
 // Returns the camera that has room for every slice that faces this way.
 internal fn Camera.fitting(
   volume: Volume,
@@ -30,9 +79,29 @@ internal fn Camera.fitting(
   width: PixelCount,
   height: PixelCount,
 ) -> Camera {
-  middle = volume.cells_to_grid(vector_by(axis => F64(volume.size[axis] - 1) / 2.0))
-  fitted = vec2(volume.extent().dot(basis.right.abs()), volume.extent().dot(basis.down.abs()))
-  Camera { width, height, center: basis.project(middle), fitted }
+  proved require basis.is_square()
+  claim result.suits(volume.finest_spacing())
+
+  middle = vector_by(axis => F64(volume.size[axis] - 1) / 2.0)
+  fitted = vec2(breadth(volume, basis.right), breadth(volume, basis.down))
+  center = place_of(middle, volume, basis)
+  spec finest = volume.finest_spacing()
+  prove 4e9 * finest <= 1.01 * farthest_view * finest
+  prove is_place(center, finest, 1.01 * farthest_view)
+  proof fit_is_a_zoom(fitted, finest)
+  Camera { width, height, center, fitted }
+}
+
+// How far the volume reaches along a direction, from one corner to the opposite one.
+fn breadth(volume: Volume, direction: Vec3) -> F64 {
+  proved require is_unit(direction)
+  claim is_fitted(result, volume.finest_spacing())
+
+  prove is_short(direction)
+  prove direction.x.abs() >= 0.55 or direction.y.abs() >= 0.55 or direction.z.abs() >= 0.55
+  proof dot_is_bounded(volume.extent(), direction.abs(), volume.finest_spacing())
+  proof dot_is_positive(volume.extent(), direction.abs(), volume.finest_spacing())
+  volume.extent().dot(direction.abs())
 }
 
 internal fn Camera.size(self) -> Vec2 { vec2(F64(@width), F64(@height)) }
@@ -43,17 +112,47 @@ internal fn Camera.point_of(self, place: Vec2) -> Vec2 {
   (place - @center) / @pixel_size() + @size() / 2.0
 }
 
-internal fn Camera.place_at(self, point: Vec2) -> Vec2 {
-  @center + (point - @size() / 2.0) * @pixel_size()
+fn Camera.place_at(self, point: Vec2) -> Vec2 { @center + (point - @size() / 2.0) * @pixel_size() }
+
+// Puts a place in the middle of the pane.
+internal fn Camera.look_at(edit self, volume: Volume, place: Vec2) {
+  proved require @suits(volume.finest_spacing()), is_in_square(place, 1e53)
+  claim @suits(volume.finest_spacing())
+
+  limit = farthest_view * volume.finest_spacing()
+  @center = place.map(part => part.clamp(-limit, limit))
 }
 
-internal fn Camera.pan(edit self, pixels: Vec2) { @center -= pixels * @pixel_size() }
+// Pans so that the place `to` is shown where `from` was.
+internal fn Camera.follow(edit self, volume: Volume, from: Vec2, to: Vec2) {
+  proved require @suits(volume.finest_spacing()), is_in_square(from, 1e51), is_in_square(to, 1e51)
+  claim @suits(volume.finest_spacing())
+
+  @look_at(volume, @center + (to - from))
+}
+
+internal fn Camera.pan(edit self, volume: Volume, pixels: Vec2) {
+  proved require @suits(volume.finest_spacing()), is_in_square(pixels, 3e9)
+  claim @suits(volume.finest_spacing())
+
+  proof pixel_is_bounded(self, volume.finest_spacing())
+  @look_at(volume, @center - pixels * @pixel_size())
+}
 
 // Magnifies the picture about a point. Zooming in stops when a cell's finest side fills the pane.
 internal fn Camera.magnify(edit self, volume: Volume, point: Vec2, factor: F64) {
+  proved require @suits(volume.finest_spacing()), is_in_square(point, 1e9), factor >= 0.0
+  claim @suits(volume.finest_spacing())
+
+  spec finest = volume.finest_spacing()
+  proof pixel_is_bounded(self, finest)
   held = @place_at(point)
-  longest = @fitted.max_abs_component()
-  least = longest / (volume.extent().length() * widest_view)
+  prove is_in_square(held, 1e52)
+  longest = max(@fitted.x, @fitted.y)
+  least = longest / (volume.diagonal() * widest_view)
+  proof zoom_is_bounded(longest, volume.diagonal(), finest, @zoom * factor)
   @zoom = (@zoom * factor).clamp(least, longest / volume.finest_spacing())
-  @center += held - @place_at(point)
+  proof pixel_is_bounded(self, finest)
+  prove is_in_square(@place_at(point), 1e52)
+  @look_at(volume, @center + (held - @place_at(point)))
 }

@@ -35,6 +35,15 @@ type Gesture = carry(Vec2) | slide(Pane, F64) | thicken(Pane, F64) | tilt | pan 
 
 data Drag { pane: Pane, button: Button, gesture: Gesture, last: Vec2 }
 
+spec fn Drag.is_in_range(self) -> Bool { is_in_square(@last, 1e9) and @gesture.is_in_range() }
+
+spec fn Gesture.is_in_range(self) -> Bool {
+  match self {
+    :zoom_about(anchor) => is_in_square(anchor, 1e9)
+    else => true
+  }
+}
+
 spec fn Event.is_valid(self) -> Bool {
   match self {
     :press(point, _) | :move(point) | :release(point, _) => is_in_range(point)
@@ -104,7 +113,7 @@ pub fn Viewer.handle(edit self, pane: Pane, event: Event) fails BadInput {
     :zoom_wheel(point, notches) => {
       check_point(point)
       check_notches(notches)
-      @cameras[Int(pane)].magnify(@volume, point, zoom_per_notch.pow(notches))
+      @cameras[Int(pane)].magnify(@volume, point, power(zoom_per_notch, notches))
     }
   }
 }
@@ -114,6 +123,8 @@ fn check_notches(notches: F64) {
 }
 
 fn Viewer.press(edit self, pane: Pane, point: Vec2, button: Button) {
+  proved require is_in_square(point, 1e9)
+
   gesture: Gesture = match button {
     :primary => @grab(pane, point)
     :middle => :pan
@@ -124,6 +135,9 @@ fn Viewer.press(edit self, pane: Pane, point: Vec2, button: Button) {
 }
 
 fn Viewer.grab(edit self, pane: Pane, point: Vec2) -> Gesture {
+  proved require is_in_square(point, 1e9)
+  claim result.is_in_range()
+
   offset = point - @crosshair_in(pane)
   match @overlay(pane).action_at(point, @reach) {
     :place => {
@@ -142,6 +156,8 @@ fn Viewer.grab(edit self, pane: Pane, point: Vec2) -> Gesture {
 }
 
 fn Viewer.follow(edit self, pane: Pane, point: Vec2) {
+  proved require is_in_square(point, 1e9)
+
   drag = @drag else return
 
   // Another pane's points have another origin, so they say nothing about this drag.
@@ -162,11 +178,11 @@ fn Viewer.follow(edit self, pane: Pane, point: Vec2) {
       // Near the crosshair a tremor would spin the lines, so they wait for the pointer to leave.
       if offset.length() <= @reach { return }
       from = drag.last - @crosshair_in(pane)
-      @turn_guides(pane, from.cross(offset).atan2(from.dot(offset)))
+      @turn_guides(pane, angle_of(vec2(from.dot(offset), from.cross(offset))))
     }
-    :pan => @cameras[Int(pane)].pan(point - drag.last)
+    :pan => @cameras[Int(pane)].pan(@volume, point - drag.last)
     :zoom_about(anchor) => {
-      @cameras[Int(pane)].magnify(@volume, anchor, zoom_per_pixel.pow(drag.last.y - point.y))
+      @cameras[Int(pane)].magnify(@volume, anchor, power(zoom_per_pixel, drag.last.y - point.y))
     }
   }
 

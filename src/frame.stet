@@ -3,6 +3,7 @@
 part proofs/turning
 
 import vectors { vec2, vec3 }
+import ./checked_math { is_turn }
 import ./space {
   Axis, Vec2, Vec3, angle_is_kept, are_square, is_nearly_unit, is_short, is_unit, is_within,
   squared_to, squared_to_both, x_y_z,
@@ -62,23 +63,13 @@ internal spec fn Frame.is_untilted(self) -> Bool {
 }
 
 internal fn Frame.basis(self, pane: Pane) -> Basis {
+  claim result.is_square()
+
   match pane {
     :top => @top
     :front => @front
     :side => @side
   }
-}
-
-// Whether these are an angle's cosine and sine.
-fn is_turn(turn: Vec2) -> Bool { turn.dot(turn).is_near(1.0, 1e-12) }
-
-// The angle has to be finite. The prover can't follow a sine or a cosine, so they're checked.
-internal fn turn_by(radians: F64) -> Vec2 {
-  claim is_turn(result)
-
-  turn = vec2(radians.cos_full_range(), radians.sin_full_range())
-  if not is_turn(turn) { panic("a finite angle has a cosine and a sine") }
-  turn
 }
 
 // Turns the other two panes about this one's normal, clockwise on its screen. `turn` is the angle's

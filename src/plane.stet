@@ -1,10 +1,10 @@
 // What a caller needs in order to fill a pane with samples of the volume.
 
 import vectors { vec2, vec3 }
-import ./camera { Camera }
+import ./camera { Camera, is_place, place_of, point_is_bounded }
 import ./crosshair { Crosshair, Stride }
 import ./frame { Basis }
-import ./space { Axis, Vec2, Vec3 }
+import ./space { Axis, Vec2, Vec3, is_in_square }
 import ./volume { Volume }
 
 // `first` is the position at the center of the top left pixel. `right` and `down` lead to the next
@@ -45,11 +45,24 @@ internal data View {
   thickness: F64,
 }
 
-internal fn View.crosshair_place(self) -> Vec2 {
-  @basis.project(@volume.cells_to_grid(@crosshair.position()))
+internal spec fn View.is_sound(self) -> Bool {
+  @volume.has(@crosshair.cell()) and @basis.is_square() and @camera.suits(@volume.finest_spacing())
 }
 
-internal fn View.crosshair_point(self) -> Vec2 { @camera.point_of(@crosshair_place()) }
+internal fn View.crosshair_place(self) -> Vec2 {
+  proved require @is_sound()
+  claim is_place(result, @volume.finest_spacing(), 4e9)
+
+  place_of(@crosshair.position(), @volume, @basis)
+}
+
+internal fn View.crosshair_point(self) -> Vec2 {
+  proved require @is_sound()
+  claim is_in_square(result, 4e29)
+
+  proof point_is_bounded(@camera, @crosshair_place(), @volume.finest_spacing())
+  @camera.point_of(@crosshair_place())
+}
 
 internal fn View.stride(self) -> Stride {
   claim every axis: Axis, is_rising: Bool {
@@ -62,6 +75,7 @@ internal fn View.stride(self) -> Stride {
 }
 
 internal fn View.plane(self) -> Plane {
+  proved require @is_sound()
   claim identical(result.normal, @volume.direction_in_world(@basis.ahead))
 
   pixel_size = @camera.pixel_size()

@@ -4,13 +4,14 @@
 part events, rules
 
 import vectors { vec2 }
-import ./camera { Camera, PixelCount, max_pixels }
+import ./camera { Camera, PixelCount, is_pixel_size, max_pixels, pixel_is_bounded }
+import ./checked_math { angle_of, power, turn_by }
 import ./crosshair { Crosshair }
-import ./frame { Basis, Frame, Pane, turn_by }
+import ./frame { Basis, Frame, Pane }
 import ./guides { Action, Cut, Guide, Overlay }
 import ./labels { AxisNames, Labels, xyz }
 import ./plane { Plane, View }
-import ./space { Axis, Vec2, Vec3, is_short, is_unit }
+import ./space { Axis, Vec2, Vec3, is_in_square, is_short, is_unit }
 import ./volume { Cell, Volume, world_keeps_angles }
 
 pub type BadInput = bad_pane_size | bad_point | bad_amount | outside_volume
@@ -42,6 +43,10 @@ pub type Viewer {
   // No whole notch of a wheel is ever held back.
   claim every saved in @saved_notches { saved.abs() < 1.0 }
 
+  // No number is so large or small that working with it could overflow.
+  claim every camera in @cameras { camera.suits(@volume.finest_spacing()) }
+  claim if @drag is some(drag) { drag.is_in_range() }
+
 // Starts untilted, on the middle cell, with the volume fitted to three panes of this size.
 // `reach` is how many pixels a pointer may miss a line or a handle by.
 pub fn Viewer.new(volume: Volume, width: Int, height: Int, reach: F64 = 8.0) -> Viewer
@@ -69,6 +74,8 @@ fn checked_pixels(count: Int) -> PixelCount {
 }
 
 fn check_point(point: Vec2) {
+  claim succeeds == is_in_square(point, 1e9)
+
   limit = F64(max_pixels)
   if not (point.x.abs() <= limit and point.y.abs() <= limit) { fail BadInput.bad_point }
 }
@@ -86,12 +93,18 @@ pub fn Viewer.cell(self) -> Cell {
 pub fn Viewer.position(self) -> Vec3 { @volume.cells_to_world(@crosshair.position()) }
 
 // Where the crosshair is in a pane, in pixels from its top left corner. It may be out of sight.
-pub fn Viewer.crosshair_in(self, pane: Pane) -> Vec2 { @view(pane).crosshair_point() }
+pub fn Viewer.crosshair_in(self, pane: Pane) -> Vec2 {
+  claim is_in_square(result, 4e29)
+
+  @view(pane).crosshair_point()
+}
 
 // Where to sample the volume for each of a pane's pixels.
 pub fn Viewer.plane(self, pane: Pane) -> Plane { @view(pane).plane() }
 
 fn Viewer.view(self, pane: Pane) -> View {
+  claim result.is_sound()
+
   View {
     volume: @volume,
     crosshair: @crosshair,
@@ -101,7 +114,12 @@ fn Viewer.view(self, pane: Pane) -> View {
   }
 }
 
-fn Viewer.pixel_size(self, pane: Pane) -> F64 { @cameras[Int(pane)].pixel_size() }
+fn Viewer.pixel_size(self, pane: Pane) -> F64 {
+  claim is_pixel_size(result, @volume.finest_spacing())
+
+  proof pixel_is_bounded(@cameras[Int(pane)], @volume.finest_spacing())
+  @cameras[Int(pane)].pixel_size()
+}
 
 // The lines and handles to draw over a pane, for each of the other two.
 pub fn Viewer.guides(self, pane: Pane) -> [Guide; 2] {
@@ -185,7 +203,7 @@ pub fn Viewer.pan(edit self, pane: Pane, pixels: Vec2) fails BadInput {
   claim if fails { identical(self, old self) }
 
   check_point(pixels)
-  @cameras[Int(pane)].pan(pixels)
+  @cameras[Int(pane)].pan(@volume, pixels)
 }
 
 // Magnifies a pane's picture, and keeps what's at `point` where it is.
@@ -213,7 +231,8 @@ pub fn Viewer.fit(edit self, pane: Pane) {
 
 // Pans a pane so that the crosshair is in its middle.
 pub fn Viewer.center(edit self, pane: Pane) {
-  @cameras[Int(pane)].center = @view(pane).crosshair_place()
+  place = @view(pane).crosshair_place()
+  @cameras[Int(pane)].look_at(@volume, place)
 }
 
 // Turns a pane's guide lines clockwise about the crosshair, which tilts the other two planes.
@@ -227,6 +246,7 @@ pub fn Viewer.tilt(edit self, pane: Pane, radians: F64) fails BadInput {
 }
 
 fn Viewer.turn_guides(edit self, pane: Pane, radians: F64) {
+  proved require radians.is_finite()
   claim identical(@view(pane), (old self).view(pane))
 
   frame = @frame.tilted(pane, turn_by(radians))
@@ -249,7 +269,7 @@ pub fn Viewer.untilt(edit self) {
 fn Viewer.pivot_camera(edit self, pane: Pane, frame: Frame) {
   before = @view(pane)
   after = View { ..before, basis: frame.basis(pane) }
-  @cameras[Int(pane)].center += after.crosshair_place() - before.crosshair_place()
+  @cameras[Int(pane)].follow(@volume, before.crosshair_place(), after.crosshair_place())
 }
 
 // Sets the thickness of a pane's slice, as a length in the world. It stops growing at twice the
@@ -263,5 +283,5 @@ pub fn Viewer.thicken(edit self, pane: Pane, thickness: F64) fails BadInput {
 }
 
 fn Viewer.set_thickness(edit self, pane: Pane, thickness: F64) {
-  @thicknesses[Int(pane)] = thickness.clamp(0.0, 2.0 * @volume.extent().length())
+  @thicknesses[Int(pane)] = thickness.clamp(0.0, 2.0 * @volume.diagonal())
 }

@@ -173,3 +173,11 @@ test "rounding doesn't cost a thick slice its outer layers" {
   viewer.thicken(:top, 0.6)
   expect viewer.plane(:top).side_layers == 3
 }
+
+test "panning stops 1e20 finest spacings from the volume" {
+  // Each pan is 1e18 spacings.
+  var viewer = Viewer(Volume([1_000_000_000, 1, 1], [0.5, 0.5, 0.5]), 1, 1)
+  sign = each(-1.0, 1.0)
+  for _ in 0..200 { viewer.pan(:top, vec2(1e9, 1e9) * sign) }
+  expect (viewer.crosshair_in(:top) - vec2(1e11, 1e11) * sign).length() < 2.0
+}

@@ -46,6 +46,7 @@ pub type Volume {
   pub readonly axes: [Vec3; 3],
 }
   claim is_triad(@axes[0], @axes[1], @axes[2])
+  claim is_coarse_enough(@size, @spacing)
 
 // Describes a volume. `origin` is the world position of the center of cell [0, 0, 0], and `axes`
 // are the world directions in which each index grows. Their lengths don't matter.
@@ -59,12 +60,16 @@ pub fn Volume.new(
   gaps = [checked_spacing(spacing[0]), checked_spacing(spacing[1]), checked_spacing(spacing[2])]
   if not origin.is_finite() { fail :bad_origin }
 
-  volume = Volume { size: counts, spacing: gaps, origin, axes: squared_axes(axes) }
-  if volume.extent().max_abs_component() > volume.finest_spacing() * F64(max_detail) {
-    fail :too_fine
-  }
+  square_axes = squared_axes(axes)
+  if not is_coarse_enough(counts, gaps) { fail :too_fine }
+  Volume { size: counts, spacing: gaps, origin, axes: square_axes }
+}
 
-  volume
+fn is_coarse_enough(size: [CellCount; 3], spacing: [Spacing; 3]) -> Bool {
+  longest = min(spacing[0], min(spacing[1], spacing[2])) * F64(max_detail)
+  F64(size[0]) * spacing[0] <= longest
+    and F64(size[1]) * spacing[1] <= longest
+    and F64(size[2]) * spacing[2] <= longest
 }
 
 fn checked_count(count: Int) -> CellCount { CellCount.of(count) else fail BadVolume.bad_size }
@@ -148,6 +153,38 @@ internal proof fn world_keeps_angles(volume: Volume, a: Vec3, b: Vec3) {
 }
 
 // The length of each side.
-internal fn Volume.extent(self) -> Vec3 { @cells_to_grid(vector_by(axis => F64(@size[axis]))) }
+internal fn Volume.extent(self) -> Vec3 {
+  claim is_side(result.x, @finest_spacing())
+  claim is_side(result.y, @finest_spacing())
+  claim is_side(result.z, @finest_spacing())
 
-internal fn Volume.finest_spacing(self) -> F64 { min(@spacing[0], min(@spacing[1], @spacing[2])) }
+  @cells_to_grid(vector_by(axis => F64(@size[axis])))
+}
+
+internal spec fn is_side(length: F64, finest: F64) -> Bool {
+  1e-31 <= length <= 2e39 and 0.99 * finest <= length <= 1.01e9 * finest
+}
+
+// It's measured in finest spacings first, which keeps its square within what can be proved about.
+internal fn Volume.diagonal(self) -> F64 {
+  claim 1e-31 <= result <= 2e39 and @finest_spacing() <= result <= 2e9 * @finest_spacing()
+
+  sides = @extent() / @finest_spacing()
+  prove 0.9 <= sides.x <= 1.1e9 and 0.9 <= sides.y <= 1.1e9 and 0.9 <= sides.z <= 1.1e9
+  prove 1.5 <= sides.length() <= 1.95e9
+  sides.length() * @finest_spacing()
+}
+
+internal fn Volume.finest_spacing(self) -> F64 {
+  claim 1e-30 <= result <= 1e30
+  claim result <= @spacing[0] and result <= @spacing[1] and result <= @spacing[2]
+
+  min(@spacing[0], min(@spacing[1], @spacing[2]))
+}
+
+// Whether a position in cell space is in the volume or on its surface.
+internal spec fn Volume.surrounds(self, position: Vec3) -> Bool {
+  -0.5 <= position.x <= F64(@size[0])
+    and -0.5 <= position.y <= F64(@size[1])
+    and -0.5 <= position.z <= F64(@size[2])
+}
