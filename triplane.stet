@@ -3,6 +3,8 @@
 
 pub module
 
+must only panic explicitly
+
 import ./src/frame
 import ./src/guides
 import ./src/labels

@@ -53,7 +53,7 @@ internal spec fn is_place(place: Vec2, finest: F64, spacings: F64) -> Bool {
 }
 
 internal spec fn is_pixel_size(length: F64, finest: F64) -> Bool {
-  1e-40 <= length <= 2e40 and 3e-10 * finest <= length <= 1e10 * finest
+  1e-40 <= length <= 2e40 and 3.45e-10 * finest <= length <= 1e10 * finest
 }
 
 // Returns the place that's level with a position in the volume.

@@ -2,7 +2,7 @@
 // Positions and directions here are in cell space.
 
 import vectors { vec2, vec3 }
-import ./space { Axis, Vec2, Vec3, vector_by, x_y_z }
+import ./space { Axis, Vec2, Vec3, is_in_cube, is_in_square, vector_by, x_y_z }
 import ./span { Span, whole_line }
 import ./volume { Cell, CellCount, Volume }
 
@@ -22,11 +22,18 @@ pub data Stride { axis: Axis, is_rising: Bool, drift: Vec3 }
 // Returns the step in a direction. It crosses one layer of cells along the axis that it crosses
 // fastest, so paging never skips a layer, and never selects the same cell twice running.
 pub fn Stride.toward(direction: Vec3) -> Stride {
+  proved require direction.is_finite(), direction != vec3(0.0, 0.0, 0.0)
+  claim result.is_sound() and direction.component(result.axis) != 0.0
+
   axis = direction.dominant_axis()
   lead = direction.component(axis)
   drift =
     vector_by(other => if other == axis { 0.0 } else { direction.component(other) / lead.abs() })
   Stride { axis, is_rising: lead > 0.0, drift }
+}
+
+pub spec fn Stride.is_sound(self) -> Bool {
+  is_in_cube(@drift, 1.0) and @drift.component(@axis) == 0.0
 }
 
 pub fn Stride.shift(self) -> Vec3 {
@@ -47,7 +54,8 @@ pub fn Crosshair.position(self) -> Vec3 {
 
 // Moves by `shift`, as far as the volume allows along each axis.
 pub fn Crosshair.shifted(self, volume: Volume, shift: Vec3) -> Crosshair {
-  claim if volume.has(@cell()) { volume.has(result.cell()) }
+  proved require volume.has(@cell()), shift == shift
+  claim volume.has(result.cell())
 
   Crosshair {
     along: [
@@ -59,7 +67,8 @@ pub fn Crosshair.shifted(self, volume: Volume, shift: Vec3) -> Crosshair {
 }
 
 fn Coordinate.shifted(self, count: CellCount, shift: F64) -> Coordinate {
-  claim if 0 <= @cell < count { 0 <= result.cell < count }
+  proved require 0 <= @cell < count, shift == shift
+  claim 0 <= result.cell < count
   claim if shift == 0.0 { identical(result, self) }
 
   if shift == 0.0 { return self }
@@ -70,7 +79,7 @@ fn Coordinate.shifted(self, count: CellCount, shift: F64) -> Coordinate {
   if cell >= F64(count) { return Coordinate { cell: count - 1, offset: max_offset } }
 
   Coordinate {
-    cell: cell.to_int(0, count - 1) else panic("the crosshair's shift isn't a number"),
+    cell: cell.to_int(0, count - 1) else never,
     offset: (offset - whole).clamp(-max_offset, max_offset),
   }
 }
@@ -78,7 +87,8 @@ fn Coordinate.shifted(self, count: CellCount, shift: F64) -> Coordinate {
 // Takes as many of the steps as stay inside the volume. It never takes part of one, so paging back
 // revisits the same slices.
 pub fn Crosshair.stepped(self, volume: Volume, stride: Stride, steps: Int) -> Crosshair {
-  require volume.has(@cell())
+  proved require volume.has(@cell())
+  proved require stride.is_sound()
   claim volume.has(result.cell())
   claim if stride.drift == vec3(0.0, 0.0, 0.0) {
     result.is_cells_from(self, volume, stride.axis, if stride.is_rising { steps } else { -steps })
@@ -111,6 +121,7 @@ pub spec fn Crosshair.is_cells_from(
 }
 
 fn Crosshair.steps_that_fit(self, volume: Volume, drift: Vec3, wanted: Int) -> Int {
+  proved require volume.has(@cell())
   claim min(wanted, 0) <= result <= max(wanted, 0)
 
   if drift == vec3(0.0, 0.0, 0.0) { return wanted }
@@ -123,12 +134,18 @@ fn Crosshair.steps_that_fit(self, volume: Volume, drift: Vec3, wanted: Int) -> I
 
 // Moves by `distance` times `direction`, or stops where that line meets a side of the volume.
 pub fn Crosshair.slid(self, volume: Volume, direction: Vec3, distance: F64) -> Crosshair {
+  proved require volume.has(@cell())
+  proved require direction.is_finite(), distance.is_finite()
+
   @shifted(volume, direction * @room_toward(volume, direction, max_offset).nearest(distance))
 }
 
 // Moves within the plane of `right` and `down` by that many of each, or to the nearest point of the
 // plane that's inside the volume. Limiting each axis alone would push it off a slanted plane.
 pub fn Crosshair.dragged(self, volume: Volume, right: Vec3, down: Vec3, wanted: Vec2) -> Crosshair {
+  proved require volume.has(@cell())
+  proved require is_in_cube(right, 1e11), is_in_cube(down, 1e11), is_in_square(wanted, 6.1e29)
+
   bands = [0, 1, 2].map(axis => Band {
     slope: vec2(right.component(axis), down.component(axis)),
     limits: @room_along(volume, axis, max_offset),
@@ -140,6 +157,9 @@ pub fn Crosshair.dragged(self, volume: Volume, right: Vec3, down: Vec3, wanted: 
 
 // The shifts along an axis that end within `margin` of its outermost cells' centers.
 fn Crosshair.room_along(self, volume: Volume, axis: Axis, margin: F64) -> Span {
+  proved require volume.has(@cell())
+  claim if max_offset <= margin <= 0.5 { result.has(0.0) }
+
   Coordinate { cell, offset } = @along[axis]
   Span {
     low: F64(-cell) - (margin + offset),
@@ -149,8 +169,13 @@ fn Crosshair.room_along(self, volume: Volume, axis: Axis, margin: F64) -> Span {
 
 // The multiples of `direction` that do so on all three axes.
 fn Crosshair.room_toward(self, volume: Volume, direction: Vec3, margin: F64) -> Span {
+  proved require volume.has(@cell())
+  claim if max_offset <= margin <= 0.5 and direction.is_finite() { result.has(0.0) }
+
   var room = whole_line
   for axis in 0..3 {
+    invariant if max_offset <= margin <= 0.5 and direction.is_finite() { room.has(0.0) }
+
     room = room.clipped(0.0, direction.component(axis), @room_along(volume, axis, margin))
   }
 
@@ -162,11 +187,18 @@ data Band { slope: Vec2, limits: Span }
 
 // Returns the point nearest to `wanted` that's in every band. The origin has to be in all of them.
 fn nearest_within(bands: [Band], wanted: Vec2) -> Vec2 {
+  proved require is_in_square(wanted, 6.1e29)
+  claim is_in_square(result, 1e31)
+
   if bands.all(band => band.limits.has(band.slope.dot(wanted))) { return wanted }
 
   var best = vec2(0.0, 0.0)
   for index, band in bands {
+    invariant (best - wanted).length() <= 8.7e29
+
     for limit in [band.limits.low, band.limits.high] {
+      invariant (best - wanted).length() <= 8.7e29
+
       point = nearest_on_edge(bands, index, limit, wanted) else continue
       if (point - wanted).length() < (best - wanted).length() { best = point }
     }
@@ -177,6 +209,8 @@ fn nearest_within(bands: [Band], wanted: Vec2) -> Vec2 {
 
 // The same, on one band's edge. Returns none if the other bands leave nothing of that edge.
 fn nearest_on_edge(bands: [Band], index: Int, limit: F64, wanted: Vec2) -> Vec2? {
+  require 0 <= index < bands.size
+
   slope = bands[index].slope
   outward = try slope.normalize()
   (start, along) = (outward * (limit / slope.length()), outward.perpendicular())

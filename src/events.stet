@@ -39,6 +39,8 @@ spec fn Drag.is_in_range(self) -> Bool { is_in_square(@last, 1e9) and @gesture.i
 
 spec fn Gesture.is_in_range(self) -> Bool {
   match self {
+    :carry(grip) => is_in_square(grip, 3.01e29)
+    :slide(_, grip) | :thicken(_, grip) => grip.abs() <= 1e31
     :zoom_about(anchor) => is_in_square(anchor, 1e9)
     else => true
   }
@@ -70,9 +72,14 @@ spec fn Viewer.has_rolled(self, start: Viewer, pane: Pane, notches: F64) -> Bool
     }
 }
 
-pub fn Viewer.is_dragging(self) -> Bool { @drag is not none }
+pub fn Viewer.is_dragging(self) -> Bool {
+  claim never panics
+
+  @drag is not none
+}
 
 pub fn Viewer.handle(edit self, pane: Pane, event: Event) fails BadInput {
+  claim never panics except [math_is_wrong]
   claim fails == not event.is_valid()
   claim if fails { identical(self, old self) }
 
@@ -138,20 +145,16 @@ fn Viewer.grab(edit self, pane: Pane, point: Vec2) -> Gesture {
   proved require is_in_square(point, 1e9)
   claim result.is_in_range()
 
-  offset = point - @crosshair_in(pane)
+  offset = @offset_of(pane, point)
   match @overlay(pane).action_at(point, @reach) {
     :place => {
       @carry(pane, offset)
       :carry(vec2(0.0, 0.0))
     }
     :move => :carry(offset)
-    :slide(other) => :slide(other, offset.dot(@cut(pane, other).across))
+    :slide(other) => :slide(other, @cut(pane, other).distance_to(offset))
     :tilt => :tilt
-    :thicken(other) => {
-      cut = @cut(pane, other)
-      distance = offset.dot(cut.across)
-      :thicken(other, distance - cut.half_thickness.copysign(distance))
-    }
+    :thicken(other) => :thicken(other, @cut(pane, other).distance_from_face(offset))
   }
 }
 
@@ -163,21 +166,22 @@ fn Viewer.follow(edit self, pane: Pane, point: Vec2) {
   // Another pane's points have another origin, so they say nothing about this drag.
   if drag.pane != pane or point == drag.last { return }
 
-  offset = point - @crosshair_in(pane)
+  offset = @offset_of(pane, point)
   match drag.gesture {
     :carry(grip) => @carry(pane, offset - grip)
     :slide(other, grip) => {
-      length = (offset.dot(@cut(pane, other).across) - grip) * @pixel_size(pane)
-      @crosshair = @crosshair.slid(@volume, @volume.heading(@frame.basis(other).ahead), length)
+      pixels = @cut(pane, other).distance_to(offset) - grip
+      @crosshair = @crosshair.slid(@volume, @per_pixel(pane, @frame.basis(other).ahead), pixels)
     }
     :thicken(other, grip) => {
-      half = (offset.dot(@cut(pane, other).across) - grip).abs()
+      half = (@cut(pane, other).distance_to(offset) - grip).abs()
+      prove half <= 2e31
       @set_thickness(other, if half < thin_snap { 0.0 } else { 2.0 * half * @pixel_size(pane) })
     }
     :tilt => {
       // Near the crosshair a tremor would spin the lines, so they wait for the pointer to leave.
       if offset.length() <= @reach { return }
-      from = drag.last - @crosshair_in(pane)
+      from = @offset_of(pane, drag.last)
       @turn_guides(pane, angle_of(vec2(from.dot(offset), from.cross(offset))))
     }
     :pan => @cameras[Int(pane)].pan(@volume, point - drag.last)
@@ -189,10 +193,29 @@ fn Viewer.follow(edit self, pane: Pane, point: Vec2) {
   @drag = Drag { ..drag, last: point }
 }
 
+// How far a point in a pane is from the crosshair.
+fn Viewer.offset_of(self, pane: Pane, point: Vec2) -> Vec2 {
+  proved require is_in_square(point, 1e9)
+  claim is_in_square(result, 3.01e29)
+
+  point - @crosshair_in(pane)
+}
+
 fn Viewer.carry(edit self, pane: Pane, pixels: Vec2) {
+  proved require is_in_square(pixels, 6.1e29)
+
   Basis { right, down, .. } = @frame.basis(pane)
-  wanted = pixels * @pixel_size(pane)
-  @crosshair = @crosshair.dragged(@volume, @volume.heading(right), @volume.heading(down), wanted)
+  @crosshair = @crosshair.dragged(@volume, @per_pixel(pane, right), @per_pixel(pane, down), pixels)
+}
+
+// How far a move along a unit vector goes in cell space for each of a pane's pixels.
+fn Viewer.per_pixel(self, pane: Pane, direction: Vec3) -> Vec3 {
+  proved require is_unit(direction)
+  claim is_in_cube(result, 1e11)
+
+  spec finest = @volume.finest_spacing()
+  proof cells_are_bounded(@volume.heading(direction), @pixel_size(pane), finest)
+  @volume.heading(direction) * @pixel_size(pane)
 }
 
 fn Viewer.roll(edit self, pane: Pane, notches: F64) {

@@ -184,5 +184,5 @@ fn nearest_grid_axes(axes: [Vec3; 3]) -> [Axis; 3] {
 
   orders: [[Axis; 3]; 6] = [[0, 1, 2], [0, 2, 1], [1, 0, 2], [1, 2, 0], [2, 0, 1], [2, 1, 0]]
   orders.max_by(order => axes[order[0]].x.abs() + axes[order[1]].y.abs() + axes[order[2]].z.abs())
-    else panic("there are six orders")
+    else never
 }

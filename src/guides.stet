@@ -2,7 +2,7 @@
 // Everything here is in pixels.
 
 import ./frame { Pane }
-import ./space { Vec2 }
+import ./space { Vec2, is_in_square }
 import ./span { Span, whole_line }
 
 // How far the handles are from the crosshair, as shares of the pane's shorter side.
@@ -29,6 +29,25 @@ pub type Action = place | move | slide(Pane) | tilt | thicken(Pane)
 
 // `across` is the unit normal of the other pane's plane, as it lies in this pane.
 internal data Cut { pane: Pane, across: Vec2, half_thickness: F64 }
+
+// How far a point is from the line, given its offset from the crosshair. The sign tells the side.
+internal fn Cut.distance_to(self, offset: Vec2) -> F64 {
+  claim if @is_in_range() and is_in_square(offset, 1e30) { result.abs() <= 7e30 }
+
+  offset.dot(@across)
+}
+
+// The same, from the slice's nearer face.
+internal fn Cut.distance_from_face(self, offset: Vec2) -> F64 {
+  claim if @is_in_range() and is_in_square(offset, 1e30) { result.abs() <= 1e31 }
+
+  distance = @distance_to(offset)
+  distance - @half_thickness.copysign(distance)
+}
+
+internal spec fn Cut.is_in_range(self) -> Bool {
+  is_in_square(@across, 3.1) and 0.0 <= @half_thickness <= 1e20
+}
 
 internal data Overlay { size: Vec2, crosshair: Vec2, cuts: [Cut; 2] }
 
@@ -86,7 +105,7 @@ internal fn Overlay.action_at(self, point: Vec2, reach: F64) -> Action {
     }
 
     // On a thin slice these tie, and the first one wins.
-    distance = (point - @crosshair).dot(cut.across).abs()
+    distance = cut.distance_to(point - @crosshair).abs()
     lines.push(Target { action: :slide(cut.pane), distance })
     lines.push(Target {
       action: :thicken(cut.pane),

@@ -1,10 +1,12 @@
 // What a caller needs in order to fill a pane with samples of the volume.
 
+part proofs/scaling
+
 import vectors { vec2, vec3 }
-import ./camera { Camera, is_place, place_of, point_is_bounded }
+import ./camera { Camera, is_pixel_size, is_place, place_of, point_is_bounded }
 import ./crosshair { Crosshair, Stride }
 import ./frame { Basis }
-import ./space { Axis, Vec2, Vec3, is_in_square }
+import ./space { Axis, Vec2, Vec3, is_in_cube, is_in_square, is_short }
 import ./volume { Volume }
 
 // `first` is the position at the center of the top left pixel. `right` and `down` lead to the next
@@ -13,6 +15,8 @@ pub data Lattice { first: Vec3, right: Vec3, down: Vec3, ahead: Vec3 }
 
 // Returns the position to sample for a pixel. Layer 0 is the plane through the crosshair.
 pub fn Lattice.at(self, column: Int, row: Int, layer: Int = 0) -> Vec3 {
+  claim never panics
+
   @first + @right * F64(column) + @down * F64(row) + @ahead * F64(layer)
 }
 
@@ -46,7 +50,14 @@ internal data View {
 }
 
 internal spec fn View.is_sound(self) -> Bool {
-  @volume.has(@crosshair.cell()) and @basis.is_square() and @camera.suits(@volume.finest_spacing())
+  @volume.has(@crosshair.cell())
+    and @basis.is_square()
+    and @camera.suits(@volume.finest_spacing())
+    and is_thickness(@thickness, @volume.finest_spacing())
+}
+
+internal spec fn is_thickness(length: F64, finest: F64) -> Bool {
+  0.0 <= length <= 5e39 and length <= 4.1e9 * finest
 }
 
 internal fn View.crosshair_place(self) -> Vec2 {
@@ -58,13 +69,15 @@ internal fn View.crosshair_place(self) -> Vec2 {
 
 internal fn View.crosshair_point(self) -> Vec2 {
   proved require @is_sound()
-  claim is_in_square(result, 4e29)
+  claim is_in_square(result, 3e29)
 
   proof point_is_bounded(@camera, @crosshair_place(), @volume.finest_spacing())
   @camera.point_of(@crosshair_place())
 }
 
 internal fn View.stride(self) -> Stride {
+  proved require @basis.is_square()
+  claim result.is_sound() and @basis.ahead.component(result.axis).abs() >= 1e-12
   claim every axis: Axis, is_rising: Bool {
     if @basis.faces(axis, is_rising) {
       result.axis == axis and result.is_rising == is_rising and result.drift == vec3(0.0, 0.0, 0.0)
@@ -87,7 +100,7 @@ internal fn View.plane(self) -> Plane {
     ahead: @stride().shift(),
   }
 
-  step = @volume.cells_to_grid(cells.ahead).length()
+  step = @step()
   normal = @volume.direction_in_world(@basis.ahead)
   world = Lattice {
     first: @volume.cells_to_world(cells.first),
@@ -105,11 +118,30 @@ internal fn View.plane(self) -> Plane {
     pixel_size,
     step,
     thickness: @thickness,
-    side_layers: side_layers(@thickness, step),
+    side_layers: @side_layers(),
   }
 }
 
+// The distance along the normal that crosses one cell on the stride's axis.
+fn View.step(self) -> F64 {
+  proved require @is_sound()
+  claim 1e-31 <= result <= 2e42 and result >= 0.9 * @volume.finest_spacing()
+
+  axis = @stride().axis
+  prove is_short(@basis.ahead)
+  prove 1e-12 <= @basis.ahead.component(axis).abs() <= 1.01
+  proof step_is_bounded(
+    @volume.spacing[axis],
+    @basis.ahead.component(axis).abs(),
+    @volume.finest_spacing(),
+  )
+  @volume.spacing[axis] / @basis.ahead.component(axis).abs()
+}
+
 // A layer that's right on the slice's face counts, though rounding may put it a hair outside.
-fn side_layers(thickness: F64, step: F64) -> Int {
-  (thickness / 2.0 / step + 1e-9).to_int() else panic("a step is at least the finest spacing")
+fn View.side_layers(self) -> Int {
+  proved require @is_sound()
+
+  proof layers_are_bounded(@thickness, @step(), @volume.finest_spacing())
+  (@thickness / 2.0 / @step() + 1e-9).to_int() else never
 }

@@ -83,6 +83,10 @@ pub spec fn is_short(v: Vec3) -> Bool {
 
 pub spec fn is_in_square(v: Vec2, limit: F64) -> Bool { v.x.abs() <= limit and v.y.abs() <= limit }
 
+pub spec fn is_in_cube(v: Vec3, limit: F64) -> Bool {
+  v.x.abs() <= limit and v.y.abs() <= limit and v.z.abs() <= limit
+}
+
 pub spec fn is_within(a: Vec3, b: Vec3, slack: F64) -> Bool {
   (a.x - b.x).abs() <= slack and (a.y - b.y).abs() <= slack and (a.z - b.z).abs() <= slack
 }

@@ -5,13 +5,15 @@ part events, rules
 
 import vectors { vec2 }
 import ./camera { Camera, PixelCount, is_pixel_size, max_pixels, pixel_is_bounded }
-import ./checked_math { angle_of, power, turn_by }
+import ./checked_math { angle_of, math_is_wrong, power, turn_by }
 import ./crosshair { Crosshair }
 import ./frame { Basis, Frame, Pane }
 import ./guides { Action, Cut, Guide, Overlay }
 import ./labels { AxisNames, Labels, xyz }
-import ./plane { Plane, View }
-import ./space { Axis, Vec2, Vec3, is_in_square, is_short, is_unit }
+import ./plane {
+  Plane, View, cells_are_bounded, clamp_is_a_thickness, half_is_bounded, is_thickness,
+}
+import ./space { Axis, Vec2, Vec3, is_in_cube, is_in_square, is_short, is_unit }
 import ./volume { Cell, Volume, world_keeps_angles }
 
 pub type BadInput = bad_pane_size | bad_point | bad_amount | outside_volume
@@ -45,12 +47,14 @@ pub type Viewer {
 
   // No number is so large or small that working with it could overflow.
   claim every camera in @cameras { camera.suits(@volume.finest_spacing()) }
+  claim every thickness in @thicknesses { is_thickness(thickness, @volume.finest_spacing()) }
   claim if @drag is some(drag) { drag.is_in_range() }
 
 // Starts untilted, on the middle cell, with the volume fitted to three panes of this size.
 // `reach` is how many pixels a pointer may miss a line or a handle by.
 pub fn Viewer.new(volume: Volume, width: Int, height: Int, reach: F64 = 8.0) -> Viewer
     fails BadInput {
+  claim never panics
   claim if succeeds { result.frame.is_untilted() }
 
   if not (reach.is_finite() and reach > 0.0) { fail :bad_amount }
@@ -82,6 +86,7 @@ fn check_point(point: Vec2) {
 
 // The cell that the crosshair is in.
 pub fn Viewer.cell(self) -> Cell {
+  claim never panics
   claim every axis: Axis {
     result[axis] == @crosshair.along[axis].cell and 0 <= result[axis] < @volume.size[axis]
   }
@@ -90,17 +95,26 @@ pub fn Viewer.cell(self) -> Cell {
 }
 
 // Where the crosshair is in the world.
-pub fn Viewer.position(self) -> Vec3 { @volume.cells_to_world(@crosshair.position()) }
+pub fn Viewer.position(self) -> Vec3 {
+  claim never panics
+
+  @volume.cells_to_world(@crosshair.position())
+}
 
 // Where the crosshair is in a pane, in pixels from its top left corner. It may be out of sight.
 pub fn Viewer.crosshair_in(self, pane: Pane) -> Vec2 {
-  claim is_in_square(result, 4e29)
+  claim never panics
+  claim is_in_square(result, 3e29)
 
   @view(pane).crosshair_point()
 }
 
 // Where to sample the volume for each of a pane's pixels.
-pub fn Viewer.plane(self, pane: Pane) -> Plane { @view(pane).plane() }
+pub fn Viewer.plane(self, pane: Pane) -> Plane {
+  claim never panics
+
+  @view(pane).plane()
+}
 
 fn Viewer.view(self, pane: Pane) -> View {
   claim result.is_sound()
@@ -123,12 +137,16 @@ fn Viewer.pixel_size(self, pane: Pane) -> F64 {
 
 // The lines and handles to draw over a pane, for each of the other two.
 pub fn Viewer.guides(self, pane: Pane) -> [Guide; 2] {
+  claim never panics
+
   overlay = @overlay(pane)
   [overlay.guide(overlay.cuts[0]), overlay.guide(overlay.cuts[1])]
 }
 
 // What a drag with the primary button would do from this point, as for choosing a cursor.
 pub fn Viewer.action_at(self, pane: Pane, point: Vec2) -> Action fails BadInput {
+  claim never panics
+
   check_point(point)
   @overlay(pane).action_at(point, @reach)
 }
@@ -143,6 +161,11 @@ fn Viewer.overlay(self, pane: Pane) -> Overlay {
 }
 
 fn Viewer.cut(self, pane: Pane, other: Pane) -> Cut {
+  claim result.is_in_range()
+
+  prove is_short(@frame.basis(pane).right) and is_short(@frame.basis(pane).down)
+  prove is_short(@frame.basis(other).ahead)
+  proof half_is_bounded(@thicknesses[Int(other)], @pixel_size(pane), @volume.finest_spacing())
   Cut {
     pane: other,
     across: @frame.basis(pane).project(@frame.basis(other).ahead),
@@ -151,12 +174,15 @@ fn Viewer.cut(self, pane: Pane, other: Pane) -> Cut {
 }
 
 pub fn Viewer.labels(self, pane: Pane, names: [AxisNames] = xyz) -> Labels {
+  claim never panics
+
   Basis { right, down, .. } = @frame.basis(pane)
   Labels.facing(@volume.direction_in_world(right), @volume.direction_in_world(down), names)
 }
 
 // Puts the crosshair at the center of a cell.
 pub fn Viewer.select(edit self, cell: Cell) fails BadInput {
+  claim never panics
   claim fails == not @volume.has(cell)
   claim if succeeds { @cell() == cell } else { identical(self, old self) }
 
@@ -166,6 +192,7 @@ pub fn Viewer.select(edit self, cell: Cell) fails BadInput {
 
 // Puts the crosshair at a position in the world.
 pub fn Viewer.move_to(edit self, position: Vec3) fails BadInput {
+  claim never panics
   claim if fails { identical(self, old self) }
 
   target = @volume.world_to_cells(position)
@@ -175,6 +202,7 @@ pub fn Viewer.move_to(edit self, position: Vec3) fails BadInput {
 
 // Moves a pane's plane that many steps into the screen, or as many as stay inside the volume.
 pub fn Viewer.page(edit self, pane: Pane, steps: Int) {
+  claim never panics
   claim identical(self, Viewer { ..old self, crosshair: @crosshair })
 
   // In an untilted view each step is exactly one cell, as far as the last one.
@@ -200,6 +228,7 @@ spec fn Viewer.has_paged(self, start: Viewer, pane: Pane, steps: Int) -> Bool {
 
 // Slides a pane's picture by that many pixels.
 pub fn Viewer.pan(edit self, pane: Pane, pixels: Vec2) fails BadInput {
+  claim never panics
   claim if fails { identical(self, old self) }
 
   check_point(pixels)
@@ -208,6 +237,7 @@ pub fn Viewer.pan(edit self, pane: Pane, pixels: Vec2) fails BadInput {
 
 // Magnifies a pane's picture, and keeps what's at `point` where it is.
 pub fn Viewer.zoom(edit self, pane: Pane, point: Vec2, factor: F64) fails BadInput {
+  claim never panics
   claim if fails { identical(self, old self) }
 
   check_point(point)
@@ -217,6 +247,7 @@ pub fn Viewer.zoom(edit self, pane: Pane, point: Vec2, factor: F64) fails BadInp
 
 // Changes a pane's size. Its picture keeps its center, and grows or shrinks with the pane.
 pub fn Viewer.resize(edit self, pane: Pane, width: Int, height: Int) fails BadInput {
+  claim never panics
   claim if fails { identical(self, old self) }
 
   (columns, rows) = (checked_pixels(width), checked_pixels(height))
@@ -225,18 +256,23 @@ pub fn Viewer.resize(edit self, pane: Pane, width: Int, height: Int) fails BadIn
 
 // Pans and zooms a pane so that the whole volume is in view.
 pub fn Viewer.fit(edit self, pane: Pane) {
+  claim never panics
+
   edit camera = @cameras[Int(pane)]
   camera = Camera.fitting(@volume, @frame.basis(pane), camera.width, camera.height)
 }
 
 // Pans a pane so that the crosshair is in its middle.
 pub fn Viewer.center(edit self, pane: Pane) {
+  claim never panics
+
   place = @view(pane).crosshair_place()
   @cameras[Int(pane)].look_at(@volume, place)
 }
 
 // Turns a pane's guide lines clockwise about the crosshair, which tilts the other two planes.
 pub fn Viewer.tilt(edit self, pane: Pane, radians: F64) fails BadInput {
+  claim never panics except [math_is_wrong]
   claim fails == not radians.is_finite()
   claim if fails { identical(self, old self) }
   claim identical(@view(pane), (old self).view(pane))
@@ -258,6 +294,7 @@ fn Viewer.turn_guides(edit self, pane: Pane, radians: F64) {
 
 // Squares all three planes to the grid again, and leaves the crosshair where it is.
 pub fn Viewer.untilt(edit self) {
+  claim never panics
   claim @frame.is_untilted() and identical(@crosshair, old @crosshair)
 
   frame = Frame.untilted(@volume.axes)
@@ -275,6 +312,7 @@ fn Viewer.pivot_camera(edit self, pane: Pane, frame: Frame) {
 // Sets the thickness of a pane's slice, as a length in the world. It stops growing at twice the
 // volume's diagonal, where it takes in every cell wherever the crosshair is.
 pub fn Viewer.thicken(edit self, pane: Pane, thickness: F64) fails BadInput {
+  claim never panics
   claim fails == not (thickness.is_finite() and thickness >= 0.0)
   claim if fails { identical(self, old self) }
 
@@ -283,5 +321,8 @@ pub fn Viewer.thicken(edit self, pane: Pane, thickness: F64) fails BadInput {
 }
 
 fn Viewer.set_thickness(edit self, pane: Pane, thickness: F64) {
+  proved require thickness == thickness
+
+  proof clamp_is_a_thickness(thickness, @volume.diagonal(), @volume.finest_spacing())
   @thicknesses[Int(pane)] = thickness.clamp(0.0, 2.0 * @volume.diagonal())
 }

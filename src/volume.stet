@@ -5,10 +5,12 @@
 //   and distances are true in it even if the cells are uneven.
 // - World space is the caller's.
 
+must not panic
+
 import vectors { vec3 }
 import ./space {
-  Axis, Vec3, angle_is_kept, are_square, is_short, is_triad, is_unit, squared_to, squared_to_both,
-  vector_by, without_traces, x_y_z,
+  Axis, Vec3, angle_is_kept, are_square, is_in_cube, is_short, is_triad, is_unit, squared_to,
+  squared_to_both, vector_by, without_traces, x_y_z,
 }
 
 // A volume's sides may be this many times its finest spacing. Beyond that, an F64 couldn't place
@@ -136,6 +138,15 @@ internal fn Volume.grid_to_cells(self, v: Vec3) -> Vec3 {
 
 // How far a move goes in cell space for each unit of length along a unit vector in grid space.
 internal fn Volume.heading(self, direction: Vec3) -> Vec3 {
+  proved require is_unit(direction)
+  claim is_in_cube(result, 2e30) and is_in_cube(result * @finest_spacing(), 1.1)
+  claim result != vec3(0.0, 0.0, 0.0)
+  claim every axis: Axis {
+    result.component(axis) == 0.0 or direction.component(axis).abs() >= 1e-12
+  }
+
+  prove is_short(direction)
+  prove direction.x.abs() >= 0.55 or direction.y.abs() >= 0.55 or direction.z.abs() >= 0.55
   @grid_to_cells(without_traces(direction))
 }
 

@@ -49,12 +49,12 @@ proof fn quotient_is_bounded(unzoomed: F64, longest: F64, zoom: F64, finest: F64
   prove unzoomed / zoom <= 1.02 * (longest / zoom)
   prove unzoomed / zoom >= 0.89e-9 * (longest / zoom)
   prove unzoomed / zoom <= 1e10 * finest
-  prove unzoomed / zoom >= 3e-10 * finest
+  prove unzoomed / zoom >= 3.45e-10 * finest
 }
 
 internal proof fn point_is_bounded(camera: Camera, place: Vec2, finest: F64) {
   require camera.suits(finest), is_place(place, finest, 4e9)
-  claim is_in_square(camera.point_of(place), 4e29)
+  claim is_in_square(camera.point_of(place), 3e29)
 
   pixel_is_bounded(camera, finest)
   pixels_are_bounded(place.x, camera.center.x, camera.pixel_size(), finest)
@@ -65,10 +65,10 @@ proof fn pixels_are_bounded(place: F64, center: F64, pixel_size: F64, finest: F6
   require 1e-30 <= finest <= 1e30, is_pixel_size(pixel_size, finest)
   require place.abs() <= 1e51, place.abs() <= 4e9 * finest
   require center.abs() <= 1e51, center.abs() <= 1.01 * farthest_view * finest
-  claim ((place - center) / pixel_size).abs() <= 3.9e29
+  claim ((place - center) / pixel_size).abs() <= 2.98e29
 
   prove (place - center).abs() <= 1.02e20 * finest
-  prove (place - center).abs() <= 3.5e29 * pixel_size
+  prove (place - center).abs() <= 2.97e29 * pixel_size
 }
 
 proof fn fit_is_a_zoom(fitted: Vec2, finest: F64) {
