@@ -3,10 +3,10 @@
 part proofs/scaling
 
 import vectors { vec2, vec3 }
-import ./camera { Camera, is_pixel_size, is_place, place_of, point_is_bounded }
+import ./camera { Camera, is_pixel_size, is_place, pixel_is_bounded, place_of, point_is_bounded }
 import ./crosshair { Crosshair, Stride }
 import ./frame { Basis }
-import ./space { Axis, Vec2, Vec3, is_in_cube, is_in_square, is_short }
+import ./space { Axis, Vec2, Vec3, is_in_cube, is_in_square, is_short, is_unit }
 import ./volume { Volume }
 
 // `first` is the position at the center of the top left pixel. `right` and `down` lead to the next
@@ -18,6 +18,34 @@ pub fn Lattice.at(self, column: Int, row: Int, layer: Int = 0) -> Vec3 {
   claim never panics
 
   @first + @right * F64(column) + @down * F64(row) + @ahead * F64(layer)
+}
+
+// Returns the lattice that has `position` at a point of its pane.
+fn Lattice.through(position: Vec3, point: Vec2, right: Vec3, down: Vec3, ahead: Vec3) -> Lattice {
+  spec is_in_range = is_in_cube(position, 1e51)
+    and ((is_in_square(point, 3e29) and is_in_cube(right, 1e11) and is_in_cube(down, 1e11))
+      or (is_in_square(point, 1e17) and is_in_cube(right, 1e41) and is_in_cube(down, 1e41)))
+  claim identical(result.right, right) and identical(result.down, down)
+  claim if is_in_range { result.shows(position, point) }
+
+  proof way_back(position.x, right.x, down.x, point)
+  proof way_back(position.y, right.y, down.y, point)
+  proof way_back(position.z, right.z, down.z, point)
+  Lattice { first: position - right * (point.x - 0.5) - down * (point.y - 0.5), right, down, ahead }
+}
+
+// Whether a point of the pane samples this position, to within rounding.
+internal spec fn Lattice.shows(self, position: Vec3, point: Vec2) -> Bool {
+  opaque
+  (across, below) = (@right * (point.x - 0.5), @down * (point.y - 0.5))
+  adds_up(@first.x, across.x, below.x, position.x)
+    and adds_up(@first.y, across.y, below.y, position.y)
+    and adds_up(@first.z, across.z, below.z, position.z)
+}
+
+spec fn adds_up(first: F64, across: F64, below: F64, total: F64) -> Bool {
+  (first + across + below - total).abs()
+    <= 1e-14 * (total.abs() + across.abs() + below.abs()) + 1e-50
 }
 
 pub data Plane {
@@ -89,25 +117,21 @@ internal fn View.stride(self) -> Stride {
 
 internal fn View.plane(self) -> Plane {
   proved require @is_sound()
+  spec position = @crosshair.position()
+  spec point = @crosshair_point()
   claim identical(result.normal, @volume.direction_in_world(@basis.ahead))
-
-  pixel_size = @camera.pixel_size()
-  to_first = @basis.lift(vec2(0.5, 0.5) - @crosshair_point()) * pixel_size
-  cells = Lattice {
-    first: @crosshair.position() + @volume.grid_to_cells(to_first),
-    right: @volume.grid_to_cells(@basis.right * pixel_size),
-    down: @volume.grid_to_cells(@basis.down * pixel_size),
-    ahead: @stride().shift(),
+  claim identical(result.pixel_size, @camera.pixel_size())
+  claim identical(result.world.right, @volume.direction_in_world(@basis.right) * result.pixel_size)
+  claim identical(result.world.down, @volume.direction_in_world(@basis.down) * result.pixel_size)
+  claim result.cells.shows(position, point)
+  claim if is_in_cube(@volume.origin, 1e50) and is_in_square(point, 1e17) {
+    result.world.shows(@volume.cells_to_world(position), point)
   }
 
-  step = @step()
+  (pixel_size, step) = (@camera.pixel_size(), @step())
   normal = @volume.direction_in_world(@basis.ahead)
-  world = Lattice {
-    first: @volume.cells_to_world(cells.first),
-    right: @volume.direction_in_world(@basis.right * pixel_size),
-    down: @volume.direction_in_world(@basis.down * pixel_size),
-    ahead: normal * step,
-  }
+  cells = @cell_lattice()
+  world = @world_lattice(normal * step)
 
   Plane {
     width: @camera.width,
@@ -118,8 +142,63 @@ internal fn View.plane(self) -> Plane {
     pixel_size,
     step,
     thickness: @thickness,
-    side_layers: @side_layers(),
+    side_layers: @side_layers(step),
   }
+}
+
+fn View.cell_lattice(self) -> Lattice {
+  proved require @is_sound()
+  claim result.shows(@crosshair.position(), @crosshair_point())
+
+  Lattice.through(
+    @crosshair.position(),
+    @crosshair_point(),
+    @pixel_in_cells(@basis.right),
+    @pixel_in_cells(@basis.down),
+    @stride().shift(),
+  )
+}
+
+fn View.pixel_in_cells(self, direction: Vec3) -> Vec3 {
+  proved require @is_sound(), is_unit(direction)
+  claim is_in_cube(result, 1e11)
+
+  prove is_short(direction)
+  proof pixel_is_bounded(@camera, @volume.finest_spacing())
+  proof cells_are_bounded(
+    @volume.grid_to_cells(direction),
+    @camera.pixel_size(),
+    @volume.finest_spacing(),
+  )
+  @volume.grid_to_cells(direction) * @camera.pixel_size()
+}
+
+fn View.world_lattice(self, ahead: Vec3) -> Lattice {
+  proved require @is_sound()
+  claim identical(result.right, @pixel_in_world(@basis.right))
+  claim identical(result.down, @pixel_in_world(@basis.down))
+  claim if is_in_cube(@volume.origin, 1e50) and is_in_square(@crosshair_point(), 1e17) {
+    result.shows(@volume.cells_to_world(@crosshair.position()), @crosshair_point())
+  }
+
+  proof position_is_bounded(@volume, @crosshair.position())
+  Lattice.through(
+    @volume.cells_to_world(@crosshair.position()),
+    @crosshair_point(),
+    @pixel_in_world(@basis.right),
+    @pixel_in_world(@basis.down),
+    ahead,
+  )
+}
+
+fn View.pixel_in_world(self, direction: Vec3) -> Vec3 {
+  proved require @is_sound(), is_unit(direction)
+  claim is_in_cube(result, 1e41)
+
+  prove is_short(direction)
+  prove is_short(@volume.axes[0]) and is_short(@volume.axes[1]) and is_short(@volume.axes[2])
+  proof pixel_is_bounded(@camera, @volume.finest_spacing())
+  @volume.direction_in_world(direction) * @camera.pixel_size()
 }
 
 // The distance along the normal that crosses one cell on the stride's axis.
@@ -139,9 +218,9 @@ fn View.step(self) -> F64 {
 }
 
 // A layer that's right on the slice's face counts, though rounding may put it a hair outside.
-fn View.side_layers(self) -> Int {
-  proved require @is_sound()
+fn View.side_layers(self, step: F64) -> Int {
+  proved require @is_sound(), identical(step, @step())
 
-  proof layers_are_bounded(@thickness, @step(), @volume.finest_spacing())
-  (@thickness / 2.0 / @step() + 1e-9).to_int() else never
+  proof layers_are_bounded(@thickness, step, @volume.finest_spacing())
+  (@thickness / 2.0 / step + 1e-9).to_int() else never
 }

@@ -2,6 +2,24 @@
 
 part of viewer
 
+// Each plane samples the crosshair at the point where it's drawn, in cells and in the world.
+// - In the world, it leaves out an origin beyond 1e50 and a crosshair over 1e17 pixels away.
+pub proof fn planes_pass_through_the_crosshair(viewer: Viewer, pane: Pane) {
+  spec plane = viewer.plane(pane)
+  spec point = viewer.crosshair_in(pane)
+  claim plane.cells.shows(viewer.crosshair.position(), point)
+  claim if is_in_cube(viewer.volume.origin, 1e50) and is_in_square(point, 1e17) {
+    plane.world.shows(viewer.position(), point)
+  }
+}
+
+// The crosshair's position is inside the selected cell, clear of its faces, and so in the volume.
+pub proof fn crosshair_is_in_its_cell(viewer: Viewer, axis: Axis) {
+  spec position = viewer.crosshair.position()
+  claim (position.component(axis) - F64(viewer.cell()[axis])).abs() <= 0.4999995 by { cases axis }
+  claim identical(viewer.position(), viewer.volume.cells_to_world(position))
+}
+
 // The three planes' normals are unit vectors at right angles in the world.
 pub proof fn planes_are_perpendicular(viewer: Viewer, pane: Pane, other: Pane) {
   spec cosine = if pane == other { 1.0 } else { 0.0 }

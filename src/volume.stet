@@ -133,6 +133,10 @@ internal fn Volume.cells_to_grid(self, v: Vec3) -> Vec3 {
 }
 
 internal fn Volume.grid_to_cells(self, v: Vec3) -> Vec3 {
+  claim if is_short(v) {
+    is_in_cube(result, 2e30) and is_in_cube(result * @finest_spacing(), 1.1)
+  }
+
   vector_by(axis => v.component(axis) / @spacing[axis])
 }
 
