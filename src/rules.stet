@@ -23,9 +23,7 @@ pub proof fn crosshair_is_in_its_cell(viewer: Viewer, axis: Axis) {
 // The three planes' normals are unit vectors at right angles in the world.
 pub proof fn planes_are_perpendicular(viewer: Viewer, pane: Pane, other: Pane) {
   spec cosine = if pane == other { 1.0 } else { 0.0 }
-  claim if viewer.plane(pane) returns first {
-    if viewer.plane(other) returns second { first.normal.dot(second.normal).is_near(cosine, 1e-11) }
-  }
+  claim viewer.plane(pane).normal.dot(viewer.plane(other).normal).is_near(cosine, 1e-11)
 
   spec (a, b) = (viewer.frame.basis(pane).ahead, viewer.frame.basis(other).ahead)
   prove is_unit(a) and is_unit(b)
@@ -35,4 +33,35 @@ pub proof fn planes_are_perpendicular(viewer: Viewer, pane: Pane, other: Pane) {
   prove viewer.volume.direction_in_world(a)
     .dot(viewer.volume.direction_in_world(b))
     .is_near(cosine, 1e-11)
+}
+
+// A pane's rows and columns are square to its normal, so its samples lie in the plane that it
+// names.
+pub proof fn pixels_lie_in_their_plane(viewer: Viewer, pane: Pane) {
+  spec plane = viewer.plane(pane)
+  claim plane.world.right.dot(plane.normal).abs() <= 2e-11 * plane.pixel_size
+  claim plane.world.down.dot(plane.normal).abs() <= 2e-11 * plane.pixel_size
+
+  spec basis = viewer.frame.basis(pane)
+  scaling_keeps_square(viewer.volume, basis.right, basis.ahead, viewer.pixel_size(pane))
+  scaling_keeps_square(viewer.volume, basis.down, basis.ahead, viewer.pixel_size(pane))
+}
+
+proof fn scaling_keeps_square(volume: Volume, along: Vec3, ahead: Vec3, pixel_size: F64) {
+  require is_unit(along), is_unit(ahead), are_square(along, ahead), 1e-40 <= pixel_size <= 2e40
+
+  spec a = volume.direction_in_world(along)
+  spec b = volume.direction_in_world(ahead)
+  claim (a * pixel_size).dot(b).abs() <= 2e-11 * pixel_size
+
+  prove is_short(along) and is_short(ahead)
+  prove is_short(volume.axes[0]) and is_short(volume.axes[1]) and is_short(volume.axes[2])
+  world_keeps_angles(volume, along, ahead)
+  prove a.dot(b).abs() <= 1e-11
+  dot_scales(a, b, pixel_size)
+}
+
+proof fn dot_scales(a: Vec3, b: Vec3, scale: F64) {
+  require is_in_cube(a, 3.1), is_in_cube(b, 3.1), a.dot(b).abs() <= 1e-11, 1e-40 <= scale <= 2e40
+  claim (a * scale).dot(b).abs() <= 2e-11 * scale by { cases scale <= 1.0 }
 }

@@ -13,7 +13,7 @@ import ./labels { AxisNames, Labels, xyz }
 import ./plane {
   Plane, View, cells_are_bounded, clamp_is_a_thickness, half_is_bounded, is_thickness,
 }
-import ./space { Axis, Vec2, Vec3, is_in_cube, is_in_square, is_short, is_unit }
+import ./space { Axis, Vec2, Vec3, are_square, is_in_cube, is_in_square, is_short, is_unit }
 import ./volume { Cell, Volume, world_keeps_angles }
 
 pub type BadInput = bad_pane_size | bad_point | bad_amount | outside_volume
