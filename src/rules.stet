@@ -20,6 +20,13 @@ pub proof fn crosshair_is_in_its_cell(viewer: Viewer, axis: Axis) {
   claim identical(viewer.position(), viewer.volume.cells_to_world(position))
 }
 
+// A pane's plane depends on its view alone, so a tilt that keeps the view keeps the picture.
+pub proof fn a_view_decides_its_plane(before: Viewer, after: Viewer, pane: Pane) {
+  require identical(before.view(pane), after.view(pane))
+  claim identical(before.plane(pane), after.plane(pane))
+  claim identical(before.crosshair_in(pane), after.crosshair_in(pane))
+}
+
 // The three planes' normals are unit vectors at right angles in the world.
 pub proof fn planes_are_perpendicular(viewer: Viewer, pane: Pane, other: Pane) {
   spec cosine = if pane == other { 1.0 } else { 0.0 }

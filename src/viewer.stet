@@ -55,6 +55,7 @@ pub type Viewer {
 pub fn Viewer.new(volume: Volume, width: Int, height: Int, reach: F64 = 8.0) -> Viewer
     fails BadInput {
   claim never panics
+  claim fails == not (is_pane_size(width, height) and reach.is_finite() and reach > 0.0)
   claim if succeeds { result.frame.is_untilted() }
 
   if not (reach.is_finite() and reach > 0.0) { fail :bad_amount }
@@ -71,6 +72,10 @@ pub fn Viewer.new(volume: Volume, width: Int, height: Int, reach: F64 = 8.0) -> 
       Camera.fitting(volume, frame.basis(:side), columns, rows),
     ],
   }
+}
+
+spec fn is_pane_size(width: Int, height: Int) -> Bool {
+  1 <= width <= 1_000_000_000 and 1 <= height <= 1_000_000_000
 }
 
 fn checked_pixels(count: Int) -> PixelCount {
@@ -146,6 +151,7 @@ pub fn Viewer.guides(self, pane: Pane) -> [Guide; 2] {
 // What a drag with the primary button would do from this point, as for choosing a cursor.
 pub fn Viewer.action_at(self, pane: Pane, point: Vec2) -> Action fails BadInput {
   claim never panics
+  claim fails == not is_in_range(point)
 
   check_point(point)
   @overlay(pane).action_at(point, @reach)
@@ -229,6 +235,8 @@ spec fn Viewer.has_paged(self, start: Viewer, pane: Pane, steps: Int) -> Bool {
 // Slides a pane's picture by that many pixels.
 pub fn Viewer.pan(edit self, pane: Pane, pixels: Vec2) fails BadInput {
   claim never panics
+  claim fails == not is_in_range(pixels)
+  claim identical(self, Viewer { ..old self, cameras: @cameras })
   claim if fails { identical(self, old self) }
 
   check_point(pixels)
@@ -238,6 +246,8 @@ pub fn Viewer.pan(edit self, pane: Pane, pixels: Vec2) fails BadInput {
 // Magnifies a pane's picture, and keeps what's at `point` where it is.
 pub fn Viewer.zoom(edit self, pane: Pane, point: Vec2, factor: F64) fails BadInput {
   claim never panics
+  claim fails == not (is_in_range(point) and factor.is_finite() and factor > 0.0)
+  claim identical(self, Viewer { ..old self, cameras: @cameras })
   claim if fails { identical(self, old self) }
 
   check_point(point)
@@ -248,6 +258,8 @@ pub fn Viewer.zoom(edit self, pane: Pane, point: Vec2, factor: F64) fails BadInp
 // Changes a pane's size. Its picture keeps its center, and grows or shrinks with the pane.
 pub fn Viewer.resize(edit self, pane: Pane, width: Int, height: Int) fails BadInput {
   claim never panics
+  claim fails == not is_pane_size(width, height)
+  claim identical(self, Viewer { ..old self, cameras: @cameras })
   claim if fails { identical(self, old self) }
 
   (columns, rows) = (checked_pixels(width), checked_pixels(height))
@@ -257,6 +269,7 @@ pub fn Viewer.resize(edit self, pane: Pane, width: Int, height: Int) fails BadIn
 // Pans and zooms a pane so that the whole volume is in view.
 pub fn Viewer.fit(edit self, pane: Pane) {
   claim never panics
+  claim identical(self, Viewer { ..old self, cameras: @cameras })
 
   edit camera = @cameras[Int(pane)]
   camera = Camera.fitting(@volume, @frame.basis(pane), camera.width, camera.height)
@@ -265,6 +278,7 @@ pub fn Viewer.fit(edit self, pane: Pane) {
 // Pans a pane so that the crosshair is in its middle.
 pub fn Viewer.center(edit self, pane: Pane) {
   claim never panics
+  claim identical(self, Viewer { ..old self, cameras: @cameras })
 
   place = @view(pane).crosshair_place()
   @cameras[Int(pane)].look_at(@volume, place)
@@ -313,6 +327,7 @@ fn Viewer.pivot_camera(edit self, pane: Pane, frame: Frame) {
 // volume's diagonal, where it takes in every cell wherever the crosshair is.
 pub fn Viewer.thicken(edit self, pane: Pane, thickness: F64) fails BadInput {
   claim never panics
+  claim identical(self, Viewer { ..old self, thicknesses: @thicknesses })
   claim fails == not (thickness.is_finite() and thickness >= 0.0)
   claim if fails { identical(self, old self) }
 
