@@ -321,3 +321,29 @@ test "a volume that has been zoomed far out of sight can be brought back" {
   viewer.fit(:side)
   expect viewer.plane(:side) == start
 }
+
+test "each pane starts along the grid axis that's nearest to its own" (scan: Scan) {
+  viewer = scan.viewer()
+  normals = [Pane.side, :front, :top].map(pane => viewer.plane(pane).normal)
+  expect normals[0].x <= 0.0 and normals[1].y >= 0.0 and normals[2].z <= 0.0
+
+  // No other way of giving each pane an axis comes nearer.
+  nearness = -normals[0].x + normals[1].y - normals[2].z
+  axes = scan.axes()
+  for [i, j, k] in [[0, 1, 2], [0, 2, 1], [1, 0, 2], [1, 2, 0], [2, 0, 1], [2, 1, 0]] {
+    expect axes[i].x.abs() + axes[j].y.abs() + axes[k].z.abs() <= nearness + 1e-12
+  }
+}
+
+test "tilting and untilting keep the crosshair at the same point in every pane" (
+  scan: Scan,
+  turns: List<(Pane, Degrees)>,
+) {
+  var viewer = scan.viewer()
+  viewer.select([0, 0, 0])
+  points = Pane.all.map(pane => viewer.crosshair_in(pane))
+  for deed in turns.map(((pane, turn)) => (pane, Deed.tilt(turn))) + [(Pane.top, Deed.untilt)] {
+    act(edit viewer, deed.0, deed.1)
+    expect Pane.all.all(pane => (viewer.crosshair_in(pane) - points[Int(pane)]).length() < 1e-6)
+  }
+}

@@ -182,3 +182,23 @@ test "a face that's dragged to within 2 pixels of its line makes the slice thin"
   viewer.drag_through([(20.0, 150.0), (20.0, 190.0 + each(-pixels, pixels))])
   expect viewer.plane(:top).thickness.is_near(thickness, 1e-9)
 }
+
+test "fractions of a notch add up either way, and a step waits for all of one" {
+  var viewer = block()
+  way = each(-1, 1)
+  for _ in 0..10 { viewer.handle(:front, :wheel(0.1 * F64(way))) }
+  expect viewer.cell() == [100, 50 + way, 10]
+  viewer.handle(:front, :wheel(0.99999998 * F64(way)))
+  expect viewer.cell() == [100, 50 + way, 10]
+  viewer.handle(:front, :wheel(0.00000002 * F64(way)))
+  expect viewer.cell() == [100, 50 + 2 * way, 10]
+}
+
+test "a drag is measured at the zoom of the pane that it's in" {
+  var viewer = block()
+  viewer.zoom(:front, vec2(201.0, 190.0), 2.0)
+  viewer.drag_through([(281.0, 190.0), (281.0, 150.0)])
+  expect viewer.plane(:top).thickness.is_near(10.0, 1e-9)
+  viewer.drag_through([(240.0, 190.0), (240.0, 110.0)])
+  expect is_close(viewer.position(), vec3(50.0, 50.0, 60.0))
+}

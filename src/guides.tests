@@ -59,3 +59,22 @@ test "a longer reach suits a finger" {
   expect Viewer(block().volume, 400, 400, 20.0).action_at(:front, vec2(41.0, 209.0)) == :tilt
   expect Viewer(block().volume, 400, 400, each(0.0, F64.nan())) fails :bad_amount
 }
+
+test "handles are placed by the shorter side of their own pane" {
+  var viewer = block()
+  (width, height) = each((1000, 200), (200, 1000))
+  viewer.resize(:front, width, height)
+  viewer.center(:front)
+  viewer.thicken(:top, 10.0)
+
+  middle = vec2(F64(width), F64(height)) / 2.0
+  guide = viewer.guides(:front)[0]
+  expect guide.tilt_handles.map(handle => handle - middle) == [vec2(80.0, 0.0), vec2(-80.0, 0.0)]
+  expect guide.thickness_handles.map(handle => handle - middle)
+    == [vec2(40.0, -10.0), vec2(-40.0, -10.0), vec2(40.0, 10.0), vec2(-40.0, 10.0)]
+}
+
+test "a pointer may miss by 8 pixels, and no more" {
+  expect block().action_at(:front, vec2(209.0, 190.0)) == :move
+  expect block().action_at(:front, vec2(209.001, 190.0)) == :slide(:top)
+}

@@ -11,7 +11,7 @@ test "untilted panes are labeled like an engineering drawing" {
 
 test "labels go round the compass as a plane is tilted" {
   var viewer = block()
-  (degrees, right) = each((22.0, "E"), (23.0, "SE"), (67.0, "SE"), (68.0, "S"), (-135.0, "NW"))
+  (degrees, right) = each((22.49, "E"), (22.51, "SE"), (67.49, "SE"), (67.51, "S"), (-135.0, "NW"))
   viewer.tilt(:top, degrees.to_radians())
   expect viewer.labels(:front, compass).right == right
   expect viewer.labels(:front, compass).top == "U"

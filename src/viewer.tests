@@ -181,3 +181,29 @@ test "panning stops 1e20 finest spacings from the volume" {
   for _ in 0..200 { viewer.pan(:top, vec2(1e9, 1e9) * sign) }
   expect (viewer.crosshair_in(:top) - vec2(1e11, 1e11) * sign).length() < 2.0
 }
+
+test "zooming has the same limits in a long pane as in a tall one" {
+  // The diagonal is 13.
+  size = each([24, 6, 8], [6, 24, 8])
+  var viewer = Viewer(Volume(size, [0.5, 0.5, 0.5]), 100, 100)
+  (factor, across) = each((1e300, 0.5), (1e-300, 52.0))
+  viewer.zoom(:top, vec2(0.0, 0.0), factor)
+  expect (viewer.plane(:top).pixel_size * 100.0).is_near(across, 1e-9)
+}
+
+test "any pane can be centered on the crosshair" {
+  var viewer = block()
+  viewer.select([10, 20, 19])
+  pane = each(Pane.all)
+  viewer.center(pane)
+  expect is_at(viewer.crosshair_in(pane), 200.0, 200.0)
+}
+
+test "an untilted plane shows the selected cell's layer, even from next to a face" {
+  var viewer = block()
+  viewer.move_to(viewer.volume.cells_to_world(vec3(7.0, 7.0, 7.0) + each(-0.5, 0.4999999999)))
+  (pane, axis) = each((Pane.top, 2), (Pane.front, 1), (Pane.side, 0))
+  sample = viewer.plane(pane).cells.at(each(0, 399), each(0, 399))
+  expect (sample.component(axis) - 7.0).abs().is_near(0.499999, 1e-12)
+  expect viewer.cell() == [7, 7, 7] and viewer.volume.cell_at(sample)?.get(axis) == 7
+}
