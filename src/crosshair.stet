@@ -174,8 +174,6 @@ fn Crosshair.room_toward(self, volume: Volume, direction: Vec3, margin: F64) -> 
 
   var room = whole_line
   for axis in 0..3 {
-    invariant if max_offset <= margin <= 0.5 and direction.is_finite() { room.has(0.0) }
-
     room = room.clipped(0.0, direction.component(axis), @room_along(volume, axis, margin))
   }
 

@@ -70,5 +70,5 @@ proof fn scaling_keeps_square(volume: Volume, along: Vec3, ahead: Vec3, pixel_si
 
 proof fn dot_scales(a: Vec3, b: Vec3, scale: F64) {
   require is_in_cube(a, 3.1), is_in_cube(b, 3.1), a.dot(b).abs() <= 1e-11, 1e-40 <= scale <= 2e40
-  claim (a * scale).dot(b).abs() <= 2e-11 * scale by { cases scale <= 1.0 }
+  claim (a * scale).dot(b).abs() <= 2e-11 * scale
 }

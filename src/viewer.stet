@@ -10,9 +10,7 @@ import ./crosshair { Crosshair }
 import ./frame { Basis, Frame, Pane }
 import ./guides { Action, Cut, Guide, Overlay }
 import ./labels { AxisNames, Labels, xyz }
-import ./plane {
-  Plane, View, cells_are_bounded, clamp_is_a_thickness, half_is_bounded, is_thickness,
-}
+import ./plane { Plane, View, cells_are_bounded, half_is_bounded, is_thickness }
 import ./space { Axis, Vec2, Vec3, are_square, is_in_cube, is_in_square, is_short, is_unit }
 import ./volume { Cell, Volume, world_keeps_angles }
 
@@ -338,6 +336,5 @@ pub fn Viewer.thicken(edit self, pane: Pane, thickness: F64) fails BadInput {
 fn Viewer.set_thickness(edit self, pane: Pane, thickness: F64) {
   proved require thickness == thickness
 
-  proof clamp_is_a_thickness(thickness, @volume.diagonal(), @volume.finest_spacing())
   @thicknesses[Int(pane)] = thickness.clamp(0.0, 2.0 * @volume.diagonal())
 }

@@ -8,16 +8,6 @@ proof fn dot_is_bounded(v: Vec3, direction: Vec3, finest: F64) {
   require v.x.abs() <= 2e39, v.y.abs() <= 2e39, v.z.abs() <= 2e39
   require v.x.abs() <= 1.1e9 * finest, v.y.abs() <= 1.1e9 * finest, v.z.abs() <= 1.1e9 * finest
   claim v.dot(direction).abs() <= 1e40 and v.dot(direction).abs() <= 4e9 * finest
-
-  product_is_bounded(v.x, direction.x, finest)
-  product_is_bounded(v.y, direction.y, finest)
-  product_is_bounded(v.z, direction.z, finest)
-}
-
-proof fn product_is_bounded(length: F64, share: F64, finest: F64) {
-  require 1e-30 <= finest <= 1e30, share.abs() <= 1.01
-  require length.abs() <= 2e39, length.abs() <= 1.1e9 * finest
-  claim (length * share).abs() <= 1.2e9 * finest
 }
 
 proof fn dot_is_positive(sides: Vec3, shares: Vec3, finest: F64) {
@@ -48,8 +38,6 @@ proof fn quotient_is_bounded(unzoomed: F64, longest: F64, zoom: F64, finest: F64
   prove 0.39 * finest <= longest / zoom <= 9.1e9 * finest
   prove unzoomed / zoom <= 1.02 * (longest / zoom)
   prove unzoomed / zoom >= 0.89e-9 * (longest / zoom)
-  prove unzoomed / zoom <= 1e10 * finest
-  prove unzoomed / zoom >= 3.45e-10 * finest
 }
 
 internal proof fn point_is_bounded(camera: Camera, place: Vec2, finest: F64) {
@@ -66,18 +54,11 @@ proof fn pixels_are_bounded(place: F64, center: F64, pixel_size: F64, finest: F6
   require place.abs() <= 1e51, place.abs() <= 4e9 * finest
   require center.abs() <= 1e51, center.abs() <= 1.01 * farthest_view * finest
   claim ((place - center) / pixel_size).abs() <= 2.98e29
-
-  prove (place - center).abs() <= 1.02e20 * finest
-  prove (place - center).abs() <= 2.97e29 * pixel_size
 }
 
 proof fn fit_is_a_zoom(fitted: Vec2, finest: F64) {
   require 1e-30 <= finest <= 1e30, is_fitted(fitted.x, finest), is_fitted(fitted.y, finest)
   claim is_zoom(1.0, max(fitted.x, fitted.y), finest)
-
-  prove is_fitted(max(fitted.x, fitted.y), finest)
-  prove 0.4 * finest * 1.0 <= 0.5 * finest
-  prove 4e9 * finest <= 9e9 * finest * 1.0
 }
 
 proof fn zoom_is_bounded(longest: F64, diagonal: F64, finest: F64, wanted: F64) {
@@ -87,10 +68,6 @@ proof fn zoom_is_bounded(longest: F64, diagonal: F64, finest: F64, wanted: F64) 
   spec (least, most) = (longest / (diagonal * widest_view), longest / finest)
   claim is_zoom(wanted.clamp(least, most), longest, finest)
 
-  prove 1e-11 <= least <= 1e10
-  prove 1e-11 <= most <= 1e10
   prove least <= most
-  prove longest <= 8.5e9 * finest * least
-  prove 0.9 * finest * most <= longest
   prove least <= wanted.clamp(least, most) <= most
 }

@@ -11,8 +11,6 @@ proof fn layers_are_bounded(thickness: F64, step: F64, finest: F64) {
   require 1e-30 <= finest <= 1e30, is_thickness(thickness, finest)
   require 1e-31 <= step <= 2e42, step >= 0.9 * finest
   claim 0.0 <= thickness / 2.0 / step <= 3e9
-
-  prove thickness / 2.0 <= 2.5e9 * step
 }
 
 internal proof fn half_is_bounded(thickness: F64, pixel_size: F64, finest: F64) {
@@ -20,14 +18,6 @@ internal proof fn half_is_bounded(thickness: F64, pixel_size: F64, finest: F64) 
     is_pixel_size(pixel_size, finest),
     is_thickness(thickness, finest)
   claim 0.0 <= thickness / 2.0 / pixel_size <= 1e20
-
-  prove thickness / 2.0 <= 1e19 * pixel_size
-}
-
-internal proof fn clamp_is_a_thickness(wanted: F64, diagonal: F64, finest: F64) {
-  require 1e-30 <= finest <= 1e30, wanted == wanted
-  require 1e-31 <= diagonal <= 2e39, diagonal <= 2e9 * finest
-  claim is_thickness(wanted.clamp(0.0, 2.0 * diagonal), finest)
 }
 
 internal proof fn cells_are_bounded(heading: Vec3, pixel_size: F64, finest: F64) {

@@ -22,8 +22,6 @@ proof fn length_is_kept(moved: Vec3, start: Vec3) {
   require is_nearly_unit(start), is_short(start), is_within(moved, start, 0.021)
   claim (moved.dot(moved) - 1.0).abs() <= 0.2
   claim if is_within(moved, start, 3e-6) { (moved.dot(moved) - 1.0).abs() <= 1e-4 }
-
-  prove moved.x.abs() <= 1.04 and moved.y.abs() <= 1.04 and moved.z.abs() <= 1.04
 }
 
 // A direction that has hardly moved has nearly the same angle to any other.

@@ -35,10 +35,9 @@ proof fn nothing_is_left(basis: Basis, rest: Vec3) {
   claim rest.z.abs() <= 6e-11
 
   spec solved = d.cross(a) * rest.dot(r) + a.cross(r) * rest.dot(d) + r.cross(d) * rest.dot(a)
-  prove solved.x.abs() <= 4.5e-11
-  prove solved.y.abs() <= 4.5e-11
-  prove solved.z.abs() <= 4.5e-11
   cramers_rule(basis, rest)
+
+  // Each part of `rest` is that of `solved`, which is tiny, divided by the box, which isn't.
   factor_is_small(rest.x, basis.box(), solved.x)
   factor_is_small(rest.y, basis.box(), solved.y)
   factor_is_small(rest.z, basis.box(), solved.z)
@@ -57,7 +56,7 @@ proof fn cramers_rule(basis: Basis, v: Vec3) {
 proof fn factor_is_small(factor: F64, box: F64, product: F64) {
   require factor.abs() <= 11.0, 0.9 <= box.abs() <= 7.0, product.abs() <= 4.5e-11
   require (factor * box - product).abs() <= 5e-12
-  claim factor.abs() <= 6e-11 by { cases box >= 0.0 }
+  claim factor.abs() <= 6e-11
 }
 
 spec fn Basis.parts(self, v: Vec3) -> Vec3 { vec3(v.dot(@right), v.dot(@down), v.dot(@ahead)) }
