@@ -11,6 +11,7 @@
 4. Tilting the guide lines in a pane never moves that pane's own picture.
 5. The crosshair never leaves the volume.
 6. Bad input is refused, and changes nothing.
+7. No input causes a panic.
 
 ## Other rules that a user would notice
 - The crosshair starts at the center of the middle cell. Drags move it smoothly, and don't snap it to a cell's center.
