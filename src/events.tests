@@ -202,3 +202,11 @@ test "a drag is measured at the zoom of the pane that it's in" {
   viewer.drag_through([(240.0, 190.0), (240.0, 110.0)])
   expect is_close(viewer.position(), vec3(50.0, 50.0, 60.0))
 }
+
+test "the crosshair follows the pointer along the side of a cube's diagonal slice" {
+  // The slice is 31.5 tall, so 40 pixels are 3.15.
+  var viewer = Viewer(Volume([105, 105, 105], [0.3, 0.3, 0.3]), 400, 400)
+  viewer.tilt(:top, pi / 4.0)
+  viewer.drag_through([(200.0, 200.0), (600.0, 240.0)])
+  expect is_close(viewer.position(), vec3(31.35, -0.15, 15.6 - 3.15))
+}
