@@ -1,3 +1,5 @@
+import arrays
+
 fn cube() -> Volume { Volume([10, 10, 10], [1.0, 1.0, 1.0]) }
 
 fn Crosshair.is_near(self, x: F64, y: F64, z: F64) -> Bool {
@@ -40,4 +42,60 @@ test "a drag can end on an edge that cuts a corner off" {
   (right, down) = (vec3(1.0, -1.0, 0.0) / (2.0).sqrt(), vec3(1.0, 1.0, -2.0) / (6.0).sqrt())
   end = Crosshair.on([4, 4, 4]).dragged(cube(), right, down, vec2(0.0, 99.0))
   expect end.is_near(6.25, 6.25, -0.5)
+}
+
+// Where a coordinate is: against either side of the volume, or at a cell's center between them.
+type Stop = low | high | inside
+
+const stops: List<[Stop; 3]> =
+  Stop.all.flat_map(x => { Stop.all.flat_map(y => Stop.all.map(z => [x, y, z])) })
+
+// Which way is out of the volume, along each axis that's against a side.
+fn way_out(stop: [Stop; 3]) -> Vec3 {
+  vector_by(axis => match stop[axis] {
+    :low => -1.0
+    :high => 1.0
+    :inside => 0.0
+  })
+}
+
+type Count = Int where 2 <= it <= 300
+type Tenths = Int where 1 <= it <= 90
+type Degrees = Int where 0 <= it < 360
+
+// Random planes never meet an edge or a corner exactly, so these are built from their answers. A
+// pointer that's straight out from a point on the surface has that point as its nearest.
+test "a drag ends at the nearest point, on any side, edge or corner that its slice runs through" (
+  size: [Count; 3],
+  tenths: [Tenths; 3],
+  spin: Degrees,
+) {
+  volume = Volume(arrays.map(size, n => Int(n)), arrays.map(tenths, n => F64(n) / 10.0))
+  turn = vec2(F64(spin).to_radians().cos(), F64(spin).to_radians().sin())
+  for from in stops {
+    for to in stops {
+      start = Crosshair.on([0, 0, 0]).shifted(volume, way_out(from) * 1e9)
+      end = Crosshair.on([1, 1, 1]).shifted(volume, way_out(to) * 1e9)
+      path = volume.cells_to_grid(end.position() - start.position())
+
+      // A slice that's parallel to an axis takes in the whole of an edge that runs that way.
+      for other in [x_y_z[0], x_y_z[1], x_y_z[2], vec3(1.0, 2.0, 3.0)] {
+        second = path.cross(other).cross(path).normalize() else continue
+        first = path / path.length()
+        (right, down) = (first * turn.x + second * turn.y, second * turn.x - first * turn.y)
+
+        pointer = path + way_out(to) * 7.0
+        dragged = start.dragged(
+          volume,
+          volume.heading(right),
+          volume.heading(down),
+          vec2(pointer.dot(right), pointer.dot(down)),
+        )
+
+        // Points that are closer together than this are equally near, to within rounding.
+        miss = volume.cells_to_grid(dragged.position() - end.position())
+        expect miss.length() < 1e-6 * pointer.length()
+      }
+    }
+  }
 }
