@@ -213,10 +213,15 @@ fn nearest_on_edge(bands: [Band], index: Int, limit: F64, wanted: Vec2) -> Vec2?
   outward = try slope.normalize()
   (start, along) = (outward * (limit / slope.length()), outward.perpendicular())
 
+  // Where the plane runs through an edge of the volume, two bands end on the same line. Each is
+  // widened by more than rounding can move it, or else they could both cut the other's edge away.
+  slack = wanted.length() * 1e-14
+
   var edge = whole_line
   for other, band in bands {
     if other != index {
-      edge = edge.clipped(band.slope.dot(start), band.slope.dot(along), band.limits)
+      limits = band.limits.widened(slack * band.slope.length())
+      edge = edge.clipped(band.slope.dot(start), band.slope.dot(along), limits)
     }
   }
 

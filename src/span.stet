@@ -10,6 +10,8 @@ pub fn Span.has(self, t: F64) -> Bool { @low <= t <= @high }
 
 pub fn Span.nearest(self, t: F64) -> F64 { t.clamp(@low, @high) }
 
+pub fn Span.widened(self, margin: F64) -> Span { Span { low: @low - margin, high: @high + margin } }
+
 // Keeps each t for which `start + rate * t` is within `limits`.
 pub fn Span.clipped(self, start: F64, rate: F64, limits: Span) -> Span {
   claim if @has(0.0) and start == 0.0 and rate.is_finite() and limits.has(0.0) { result.has(0.0) }
