@@ -207,3 +207,14 @@ test "an untilted plane shows the selected cell's layer, even from next to a fac
   expect (sample.component(axis) - 7.0).abs().is_near(0.499999, 1e-12)
   expect viewer.cell() == [7, 7, 7] and viewer.volume.cell_at(sample)?.get(axis) == 7
 }
+
+test "a crosshair at the side of a fine scan in map coordinates can be put back where it is" {
+  // A drill core with cells of 0.1 mm, in meters from the equator.
+  volume = Volume([each(100..110); 3], [0.0001; 3], vec3(512_345.0, 6_712_345.0, -1500.0))
+  var viewer = Viewer(volume, 400, 400)
+  viewer.handle(:top, :press(vec2(100.0, 100.0), :primary))
+  viewer.handle(:top, :release(vec2(100.0, each(-900.0, 900.0)), :primary))
+  cell = viewer.cell()
+  expect viewer.move_to(viewer.position()) succeeds
+  expect viewer.cell() == cell
+}
