@@ -1,5 +1,6 @@
 // Random sessions, which check the rules in NOTES.md against only what a caller can see.
 
+import arrays
 import vectors { vec2, vec3 }
 
 type Count = Int where 1 <= it <= 40
@@ -345,5 +346,46 @@ test "tilting and untilting keep the crosshair at the same point in every pane" 
   for deed in turns.map(((pane, turn)) => (pane, Deed.tilt(turn))) + [(Pane.top, Deed.untilt)] {
     act(edit viewer, deed.0, deed.1)
     expect Pane.all.all(pane => (viewer.crosshair_in(pane) - points[Int(pane)]).length() < 1e-6)
+  }
+}
+
+// The origin is up to 1e13 finest spacings away, which is 6,700 km for cells of a micron.
+type Digits = Int where 0 <= it <= 13
+
+test "positions in the world are in the selected cell, however far off the volume is" (
+  scan: Scan,
+  digits: Digits,
+  is_huge: Bool,
+) {
+  size = arrays.map(scan.size, count => if is_huge { count * 250_000 } else { count })
+  spacing = [scan.gap(0), scan.gap(1), scan.gap(2)]
+  distance = (spacing.min() else never) * (10.0).powi(digits)
+  volume = Volume(size, spacing, vec3(0.1, 1.0, -0.7) * distance, scan.axes())
+
+  var viewer = Viewer(volume, 320, 240)
+  for pointer in [vec2(-1e6, -1e6), vec2(1e6, -1e6), vec2(1e6, 1e6), vec2(-1e6, 1e6)] {
+    for pane in Pane.all {
+      // The crosshair goes to a corner, and then keeps its place in the cell as it's paged away.
+      viewer.handle(pane, :press(viewer.crosshair_in(pane), :primary))
+      viewer.handle(pane, :release(pointer, :primary))
+      for each_pane in Pane.all {
+        expect_world_is_in_cell(viewer, each_pane)
+        viewer.page(each_pane, 1)
+      }
+    }
+  }
+}
+
+fn expect_world_is_in_cell(viewer: Viewer, pane: Pane) {
+  var restored = copy viewer
+  expect restored.move_to(viewer.position()) succeeds
+  expect restored.cell() == viewer.cell()
+
+  // All of an untilted plane is in the selected cell's layer.
+  plane = viewer.plane(pane)
+  axis = plane.cells.ahead.dominant_axis()
+  for (column, row) in [(0, 0), (319, 0), (160, 120), (7, 239)] {
+    sample = viewer.volume.world_to_cells(plane.world.at(column, row))
+    expect (sample.component(axis) - F64(viewer.cell()[axis])).abs() < 0.5
   }
 }
