@@ -15,7 +15,7 @@
 
 ## Other rules that a user would notice
 - The crosshair starts at the center of the middle cell. Drags move it smoothly, and don't snap it to a cell's center.
-- The crosshair keeps a millionth of a cell away from cell faces, so that an untilted plane always shows the selected cell's layer.
+- The crosshair keeps a millionth of a cell away from cell faces, so that an untilted plane always shows the selected cell's layer. Where rounding is coarser than that, `position()` and the `world` lattices keep further away, by 2e-15 of the origin's largest coordinate.
 - Dragged out of the volume, the crosshair goes to the nearest point of that pane's slice. A dragged guide line stops when the crosshair meets a side.
 - Paging takes whole steps along the normal, and stops when the next would take the crosshair out. In a slanted view that can be before the plane has left the volume.
 - Saved fractions of a wheel notch belong to one pane, and are forgotten when the wheel turns back.

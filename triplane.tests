@@ -381,6 +381,12 @@ fn expect_world_is_in_cell(viewer: Viewer, pane: Pane) {
   expect restored.move_to(viewer.position()) succeeds
   expect restored.cell() == viewer.cell()
 
+  // Keeping it there moves it by no more than a little rounding.
+  (point, cells) = (viewer.crosshair_in(pane) - 0.5, viewer.plane(pane).cells)
+  exact = viewer.volume.cells_to_world(cells.first + cells.right * point.x + cells.down * point.y)
+  expect (viewer.position() - exact).length()
+    < 1e-14 * exact.length() + 1e-11 * viewer.plane(pane).pixel_size
+
   // All of an untilted plane is in the selected cell's layer.
   plane = viewer.plane(pane)
   axis = plane.cells.ahead.dominant_axis()

@@ -52,6 +52,34 @@ pub fn Crosshair.position(self) -> Vec3 {
   vector_by(axis => F64(@along[axis].cell) + @along[axis].offset)
 }
 
+pub fn Crosshair.in_world(self, volume: Volume) -> Vec3 {
+  volume.cells_to_world(@clear_of_rounding(volume).position())
+}
+
+// Far from the world's origin, an F64 is coarser than a millionth of a cell. This moves just far
+// enough from the cell's faces that rounding to a position in the world can't cross one.
+pub fn Crosshair.clear_of_rounding(self, volume: Volume) -> Crosshair {
+  claim result.cell() == @cell()
+  claim if is_in_cube(volume.origin, 1e8 * volume.finest_spacing()) { identical(result, self) }
+
+  Crosshair {
+    along: [
+      @along[0].clear_of_faces(volume.world_rounding(0)),
+      @along[1].clear_of_faces(volume.world_rounding(1)),
+      @along[2].clear_of_faces(volume.world_rounding(2)),
+    ],
+  }
+}
+
+fn Coordinate.clear_of_faces(self, margin: F64) -> Coordinate {
+  proved require margin >= 0.0
+  claim result.cell == @cell
+  claim if margin <= 5e-7 { identical(result, self) }
+
+  limit = max(0.5 - margin, 0.0)
+  Coordinate { cell: @cell, offset: @offset.clamp(-limit, limit) }
+}
+
 // Moves by `shift`, as far as the volume allows along each axis.
 pub fn Crosshair.shifted(self, volume: Volume, shift: Vec3) -> Crosshair {
   proved require volume.has(@cell()), shift == shift

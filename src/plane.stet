@@ -117,15 +117,14 @@ internal fn View.stride(self) -> Stride {
 
 internal fn View.plane(self) -> Plane {
   proved require @is_sound()
-  spec position = @crosshair.position()
   spec point = @crosshair_point()
   claim identical(result.normal, @volume.direction_in_world(@basis.ahead))
   claim identical(result.pixel_size, @camera.pixel_size())
   claim identical(result.world.right, @volume.direction_in_world(@basis.right) * result.pixel_size)
   claim identical(result.world.down, @volume.direction_in_world(@basis.down) * result.pixel_size)
-  claim result.cells.shows(position, point)
+  claim result.cells.shows(@crosshair.position(), point)
   claim if is_in_cube(@volume.origin, 1e50) and is_in_square(point, 1e17) {
-    result.world.shows(@volume.cells_to_world(position), point)
+    result.world.shows(@crosshair.in_world(@volume), point)
   }
 
   (pixel_size, step) = (@camera.pixel_size(), @step())
@@ -178,12 +177,12 @@ fn View.world_lattice(self, ahead: Vec3) -> Lattice {
   claim identical(result.right, @pixel_in_world(@basis.right))
   claim identical(result.down, @pixel_in_world(@basis.down))
   claim if is_in_cube(@volume.origin, 1e50) and is_in_square(@crosshair_point(), 1e17) {
-    result.shows(@volume.cells_to_world(@crosshair.position()), @crosshair_point())
+    result.shows(@crosshair.in_world(@volume), @crosshair_point())
   }
 
-  proof position_is_bounded(@volume, @crosshair.position())
+  proof position_is_bounded(@volume, @crosshair.clear_of_rounding(@volume).position())
   Lattice.through(
-    @volume.cells_to_world(@crosshair.position()),
+    @crosshair.in_world(@volume),
     @crosshair_point(),
     @pixel_in_world(@basis.right),
     @pixel_in_world(@basis.down),

@@ -14,10 +14,18 @@ pub proof fn planes_pass_through_the_crosshair(viewer: Viewer, pane: Pane) {
 }
 
 // The crosshair's position is inside the selected cell, clear of its faces, and so in the volume.
+// - Far from the world's origin, `position` gives a point of that cell that may be further from
+//   them.
 pub proof fn crosshair_is_in_its_cell(viewer: Viewer, axis: Axis) {
   spec position = viewer.crosshair.position()
   claim (position.component(axis) - F64(viewer.cell()[axis])).abs() <= 0.4999995 by { cases axis }
-  claim identical(viewer.position(), viewer.volume.cells_to_world(position))
+
+  spec reported = viewer.crosshair.clear_of_rounding(viewer.volume).position()
+  claim identical(viewer.position(), viewer.volume.cells_to_world(reported))
+  claim (reported.component(axis) - F64(viewer.cell()[axis])).abs() <= 0.4999995 by { cases axis }
+  claim if is_in_cube(viewer.volume.origin, 1e8 * viewer.volume.finest_spacing()) {
+    identical(reported, position)
+  }
 }
 
 // A pane's plane depends on its view alone, so a tilt that keeps the view keeps the picture.

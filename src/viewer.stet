@@ -101,7 +101,7 @@ pub fn Viewer.cell(self) -> Cell {
 pub fn Viewer.position(self) -> Vec3 {
   claim never panics
 
-  @volume.cells_to_world(@crosshair.position())
+  @crosshair.in_world(@volume)
 }
 
 // Where the crosshair is in a pane, in pixels from its top left corner. It may be out of sight.

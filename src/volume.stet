@@ -49,6 +49,7 @@ pub type Volume {
 }
   claim is_triad(@axes[0], @axes[1], @axes[2])
   claim is_coarse_enough(@size, @spacing)
+  claim @origin.is_finite()
 
 // Describes a volume. `origin` is the world position of the center of cell [0, 0, 0], and `axes`
 // are the world directions in which each index grows. Their lengths don't matter.
@@ -124,6 +125,27 @@ pub fn Volume.cells_to_world(self, position: Vec3) -> Vec3 {
 
 pub fn Volume.world_to_cells(self, position: Vec3) -> Vec3 {
   @grid_to_cells(vector_by(axis => (position - @origin).dot(@axes[axis])))
+}
+
+// How many cells along an axis the origin's size can cost a position in the world. It allows for
+// the several roundings that go into a lattice's sample.
+internal fn Volume.world_rounding(self, axis: Axis) -> F64 {
+  claim result >= 0.0
+  claim if is_in_cube(@origin, 1e8 * @finest_spacing()) { result <= 5e-7 }
+
+  distance = @origin.max_abs_component()
+  prove distance >= 0.0
+  prove if is_in_cube(@origin, 1e8 * @finest_spacing()) { distance <= 1e8 * @finest_spacing() }
+  proof near_origin_rounds_little(distance, @spacing[axis], @finest_spacing())
+  distance * 2e-15 / @spacing[axis]
+}
+
+proof fn near_origin_rounds_little(distance: F64, spacing: F64, finest: F64) {
+  require distance >= 0.0, 1e-30 <= finest <= spacing <= 1e30
+  claim distance * 2e-15 / spacing >= 0.0
+  claim if distance <= 1e8 * finest { distance * 2e-15 / spacing <= 5e-7 } by {
+    cases distance <= 1e39
+  }
 }
 
 // Grid space stays inside the package, so these aren't methods that its users see.
