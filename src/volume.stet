@@ -143,9 +143,7 @@ internal fn Volume.world_rounding(self, axis: Axis) -> F64 {
 proof fn near_origin_rounds_little(distance: F64, spacing: F64, finest: F64) {
   require distance >= 0.0, 1e-30 <= finest <= spacing <= 1e30
   claim distance * 2e-15 / spacing >= 0.0
-  claim if distance <= 1e8 * finest { distance * 2e-15 / spacing <= 5e-7 } by {
-    cases distance <= 1e39
-  }
+  claim if distance <= 1e8 * finest { distance * 2e-15 / spacing <= 5e-7 }
 }
 
 // Grid space stays inside the package, so these aren't methods that its users see.
