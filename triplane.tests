@@ -1,6 +1,5 @@
 // Random sessions, which check the rules in NOTES.md against only what a caller can see.
 
-import arrays
 import vectors { vec2, vec3 }
 
 type Count = Int where 1 <= it <= 40
@@ -357,7 +356,8 @@ test "positions in the world are in the selected cell, however far off the volum
   digits: Digits,
   is_huge: Bool,
 ) {
-  size = arrays.map(scan.size, count => if is_huge { count * 250_000 } else { count })
+  scale = if is_huge { 250_000 } else { 1 }
+  size = [scan.size[0] * scale, scan.size[1] * scale, scan.size[2] * scale]
   spacing = [scan.gap(0), scan.gap(1), scan.gap(2)]
   distance = (spacing.min() else never) * (10.0).powi(digits)
   volume = Volume(size, spacing, vec3(0.1, 1.0, -0.7) * distance, scan.axes())

@@ -1,5 +1,3 @@
-import arrays
-
 fn cube() -> Volume { Volume([10, 10, 10], [1.0, 1.0, 1.0]) }
 
 fn Crosshair.is_near(self, x: F64, y: F64, z: F64) -> Bool {
@@ -70,7 +68,8 @@ test "a drag ends at the nearest point, on any side, edge or corner that its sli
   tenths: [Tenths; 3],
   spin: Degrees,
 ) {
-  volume = Volume(arrays.map(size, n => Int(n)), arrays.map(tenths, n => F64(n) / 10.0))
+  spacing = [F64(tenths[0]) / 10.0, F64(tenths[1]) / 10.0, F64(tenths[2]) / 10.0]
+  volume = Volume([Int(size[0]), Int(size[1]), Int(size[2])], spacing)
   turn = vec2(F64(spin).to_radians().cos(), F64(spin).to_radians().sin())
   for from in stops {
     for to in stops {
