@@ -218,3 +218,78 @@ test "a crosshair at the side of a fine scan in map coordinates can be put back 
   expect viewer.move_to(viewer.position()) succeeds
   expect viewer.cell() == cell
 }
+
+// The front pane's normal is (0.6, 0.8, 0), and a step there is 1.25.
+fn slanted_cube(cell: Cell) -> Viewer {
+  var viewer = Viewer(Volume([100, 100, 100], [1.0, 1.0, 1.0]), 400, 400)
+  viewer.tilt(:top, (0.75).atan())
+  viewer.select(cell)
+  viewer
+}
+
+fn survey() -> Viewer { Viewer(Volume([600, 400, 100], [25.0, 25.0, 4.0]), 400, 400) }
+
+fn Viewer.is_near(self, x: F64, y: F64, z: F64) -> Bool {
+  (@position() - vec3(x, y, z)).max_abs_component() < 0.001
+}
+
+// Pages, and returns how many steps the plane moved.
+fn Viewer.steps_paged(edit self, pane: Pane, steps: Int) -> F64 {
+  (start, plane) = (@position(), @plane(pane))
+  @page(pane, steps)
+  (@position() - start).dot(plane.normal) / plane.step
+}
+
+test "slanted paging slides the crosshair along a side, and comes back to the same plane" {
+  var viewer = slanted_cube([90, 20, 50])
+  if each(true, false) {
+    viewer.page(:front, 20)
+  } else {
+    for _ in 0..20 { viewer.handle(:front, :wheel(1.0)) }
+  }
+
+  expect viewer.is_near(99.5, 44.125, 50.0) and viewer.cell() == [99, 44, 50]
+  viewer.page(:front, -20)
+  expect viewer.is_near(84.5, 24.125, 50.0)
+}
+
+test "slanted paging stops at the last whole step that leaves the plane in the volume" {
+  var viewer = slanted_cube([90, 20, 50])
+  expect viewer.steps_paged(:front, each(1000, Int.max_value())).is_near(55.0, 1e-5)
+  expect viewer.is_near(99.5, 98.8125, 50.0)
+  last = viewer
+  viewer.page(:front, 1)
+  expect viewer == last
+}
+
+test "slanted paging leaves a corner either way" {
+  var viewer = slanted_cube([99, 0, 50])
+  (steps, x, y) = each((1, 99.5, 1.1875), (-1, 97.583, -0.5))
+  viewer.page(:front, steps)
+  expect viewer.is_near(x, y, 50.0)
+}
+
+test "a survey can be paged from end to end along dipping beds" {
+  var viewer = survey()
+  viewer.tilt(:front, (10.0).to_radians())
+  expect viewer.steps_paged(:top, 10000).is_near(370.0, 1e-5) and viewer.cell() == [0, 200, 0]
+  expect viewer.steps_paged(:top, each(-10000, Int.min_value())).is_near(-738.0, 1e-5)
+  expect viewer.cell() == [599, 200, 99]
+}
+
+test "the crosshair slides to the point that's nearest in the world, and not in cells" {
+  var viewer = survey()
+  viewer.tilt(:front, (10.0).to_radians())
+  viewer.tilt(:side, (20.0).to_radians())
+  viewer.page(:top, 100)
+  expect viewer.is_near(7221.264, 4415.764, -2.0) and viewer.cell() == [289, 177, 0]
+}
+
+test "a slight tilt doesn't stop the wheel when the crosshair is against a side" {
+  var viewer = block()
+  viewer.move_to(vec3(-0.25, 50.0, 50.0))
+  viewer.tilt(:front, (0.1).to_radians())
+  steps = each(-9, 9)
+  viewer.handle(:top, :wheel(F64(steps)))
+  expect viewer.cell() == [0, 50, 10 - steps]
+}
