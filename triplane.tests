@@ -207,6 +207,101 @@ test "a slanted step skips no cells, and can be taken back" (
   expect (viewer.position() - start).length() < 1e-4
 }
 
+// Where paging has to leave the crosshair, worked out from the volume's corners and sides.
+fn Scan.paged(self, start: Vec3, plane: Plane, steps: Int) -> Vec3 {
+  heights = @corners().map(corner => (corner - start).dot(plane.normal))
+  (lowest, highest) = (heights.min() else never, heights.max() else never)
+
+  // A slanted plane may miss the volume by two of these, and the crosshair keeps one inside it.
+  depths = [0, 1, 2].map(axis => @axes()[axis].dot(plane.normal).abs() * @gap(axis))
+  millionth = depths.sum() * 1e-6
+  slack = if depths.count(depth => depth > 1e-12) > 1 { 2.0 * millionth } else { 0.0 }
+
+  step = plane.step * F64(steps.sign())
+  var height = 0.0
+  for _ in 0..steps.abs() {
+    if lowest - slack <= height + step <= highest + slack { height += step }
+  }
+
+  @nearest_at(start, plane.normal, height.clamp(lowest + millionth, highest - millionth))
+}
+
+// The nearest point that's `height` above `start`, of those that the crosshair can be at. It tries
+// the inside of the volume, and each of its sides, edges and corners.
+fn Scan.nearest_at(self, start: Vec3, normal: Vec3, height: F64) -> Vec3 {
+  var flats: List<(Vec3, Vec3)> = [(start, vec3(0.0, 0.0, 0.0))]
+  for axis in 0..3 {
+    (along, index) = (@axes()[axis], @indexes(start).component(axis))
+    flats = flats.flat_map(((point, uphill)) => [
+      (point, uphill + along * along.dot(normal)),
+      (point + along * ((-0.499999 - index) * @gap(axis)), uphill),
+      (point + along * ((F64(@size[axis]) - 0.500001 - index) * @gap(axis)), uphill),
+    ])
+  }
+
+  points = flats.map(((point, uphill)) => {
+    rise = height - (point - start).dot(normal)
+    if rise.abs() < 1e-10 { point } else { point + uphill * (rise / uphill.dot(uphill)) }
+  })
+
+  points
+      .filter(point => [0, 1, 2].all(axis => {
+        -0.49999901 <= @indexes(point).component(axis) <= F64(@size[axis]) - 0.50000099
+      }))
+      .min_by(point => (point - start).length())
+    else panic("the plane meets the volume")
+}
+
+// Pages by `steps` and back, both at once and a notch at a time.
+fn expect_paging(scan: Scan, start: Viewer, pane: Pane, steps: Int) {
+  plane = start.plane(pane)
+  expected = scan.paged(start.position(), plane, steps)
+
+  var at_once = start, singly = start
+  at_once.page(pane, steps)
+  for _ in 0..steps.abs() { singly.handle(pane, :wheel(F64(steps.sign()))) }
+
+  for viewer in [at_once, singly] {
+    expect (viewer.position() - expected).length() < 1e-4
+    var back = copy viewer
+    back.page(
+      pane,
+      -((expected - start.position()).dot(plane.normal) / plane.step).round().to_int_clamped(),
+    )
+    expect (back.position() - start.position()).dot(plane.normal).abs() < 1e-4
+  }
+}
+
+type Steps = Int where -70 <= it <= 70
+
+test "paging takes every step that fits, to the nearest point of the new slice" (
+  scan: Scan,
+  deeds: List<(Pane, Deed)>,
+  turns: [Degrees; 2],
+  pane: Pane,
+  steps: Steps,
+) {
+  viewer = played(scan, deeds + [(:top, :tilt(turns[0])), (:side, :tilt(turns[1]))])
+  expect_paging(scan, viewer, pane, steps)
+}
+
+// Random slopes seldom bring the crosshair exactly to a cell's face, or a plane exactly to an edge.
+test "paging follows the same rule where it ends on a face or an edge" {
+  scan = Scan { size: [8, 9, 2], spacing: [10, 10, 10], yaw: 0, dip: 0, is_mirrored: false }
+  var viewer = scan.viewer()
+  viewer.tilt(:top, each(1.0, -1.0, 0.75, 0.5, -1.0 / 3.0).atan())
+  for x in 0..8 {
+    for y in 0..9 {
+      viewer.select([x, y, 0])
+      for steps in [-3, 3, -20, 20] { expect_paging(scan, viewer, :front, steps) }
+
+      // From one end to the other.
+      viewer.page(:front, 20)
+      expect_paging(scan, viewer, :front, -20)
+    }
+  }
+}
+
 test "no part of the slice is nearer the pointer than a dragged crosshair" (
   scan: Scan,
   turns: [Degrees; 2],
