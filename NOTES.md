@@ -1,7 +1,6 @@
 # Notes
 
 ## Open questions about the spec
-- **Should slanted paging go on once the crosshair meets a side?** Here it stops, since only moving along the normal leaves the other two planes still. So with the crosshair against a side, a tilt of 0.1° stops the wheel one way with half the volume still ahead, and in a corner it can stop both ways. Dragging the guide line stops too. The crosshair could instead slide along the side, which would move the other planes.
 - **Should the guide line win over the faces of a slice that's only a pixel or two thick?** Here the nearest wins. So with a slice 3 cells thick, and 1,000 cells across 400 pixels, one row of pixels moves the plane and the others in reach thicken it. Such a slice could instead count as thin, and be thickened only by its handles.
 - **Should a volume be refused if its origin is too far off to tell its cells apart?** Here it's accepted, since all that's in cells still works. But from about 1e15 spacings away, `position()`, `move_to` and the `world` lattices mix cells up without warning.
 - **What is "untilted" in a volume that's turned in the world?** Here it means square to the volume's own grid, since only then can a step be one cell. Each pane takes the grid axis that's nearest to its world axis.
@@ -15,12 +14,13 @@
 5. The crosshair never leaves the volume.
 6. Bad input is refused, and changes nothing.
 7. No input causes a panic.
+8. Each step of paging moves the plane by exactly one step, unless that would take it out of the volume. Several steps at once end where as many single steps do, apart from rounding.
 
 ## Other rules that a user would notice
 - The crosshair starts at the center of the middle cell. Drags move it smoothly, and don't snap it to a cell's center.
 - The crosshair keeps a millionth of a cell away from cell faces, so that an untilted plane always shows the selected cell's layer. Where rounding is coarser than that, `position()` and the `world` lattices keep further away, by 2e-15 of the origin's largest coordinate.
 - Dragged out of the volume, the crosshair goes to the nearest point of that pane's slice. A dragged guide line stops when the crosshair meets a side.
-- Paging takes whole steps along the normal, and stops when the next would take the crosshair out. In a slanted view that can be before the plane has left the volume.
+- For paging, a slanted plane that only touches the volume, or misses it by up to two millionths of a cell, is still in it. The crosshair then stops at its millionth from the sides, unless that would cut the step short by over a thousandth, in which case the step isn't taken.
 - Saved fractions of a wheel notch belong to one pane, and are forgotten when the wheel turns back.
 - Moving the crosshair never pans a pane, so it can go out of sight. Tilting and untilting keep it at the same point in every pane.
 - Each pane has its own zoom, from about one cell across to four times the volume's diagonal. A notch zooms by 20%, and a dragged pixel by 1%. Resizing a pane scales its picture.

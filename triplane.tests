@@ -188,19 +188,16 @@ test "an untilted step is exactly one cell" (scan: Scan, deeds: List<(Pane, Deed
   expect viewer.position() == last
 }
 
-test "a slanted step skips no cells, and can be taken back" (
+test "a slanted step that meets no side skips no cells, and can be taken back" (
   scan: Scan,
   deeds: List<(Pane, Deed)>,
   pane: Pane,
 ) {
   var viewer = played(scan, deeds)
   (cell, start, step) = (viewer.cell(), viewer.position(), viewer.plane(pane).world.ahead)
-  viewer.page(pane, 1)
-  if viewer.position() == start {
-    expect not scan.holds(start + step * 1.000001)
-    return
-  }
+  if not scan.holds(start + step * 1.000001) { return }
 
+  viewer.page(pane, 1)
   expect (center_of(viewer.cell()) - center_of(cell)).max_abs_component() == 1.0
   expect (viewer.position() - start - step).length() < 1e-4
   viewer.page(pane, -1)

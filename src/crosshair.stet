@@ -10,6 +10,12 @@ import ./volume { Cell, CellCount, Volume }
 // could be sampled from either side of it, or from outside the volume.
 const max_offset = 0.499999
 
+// A plane that just touches the volume counts as in it, though the crosshair can't quite get there.
+// So paging measures to a little past the sides, which leaves room for `max_offset` at both ends,
+// as long as that cuts the last step short by no more than this share of it.
+const touching_offset = 0.500002
+const max_shortfall = 0.001
+
 type Offset = F64 where -max_offset <= it <= max_offset
 
 // The cell is kept apart from the position inside it, so that a step of one cell is exact.
@@ -20,7 +26,7 @@ pub data Crosshair { along: [Coordinate; 3] }
 pub data Stride { axis: Axis, is_rising: Bool, drift: Vec3 }
 
 // Returns the step in a direction. It crosses one layer of cells along the axis that it crosses
-// fastest, so paging never skips a layer, and never selects the same cell twice running.
+// fastest, so the plane never skips a layer of cells.
 pub fn Stride.toward(direction: Vec3) -> Stride {
   proved require direction.is_finite(), direction != vec3(0.0, 0.0, 0.0)
   claim result.is_sound() and direction.component(result.axis) != 0.0
@@ -112,8 +118,8 @@ fn Coordinate.shifted(self, count: CellCount, shift: F64) -> Coordinate {
   }
 }
 
-// Takes as many of the steps as stay inside the volume. It never takes part of one, so paging back
-// revisits the same slices.
+// Takes as many of the steps as keep the plane that's square to them in the volume, and ends at the
+// nearest point of that plane. It never takes part of one, so paging back revisits the same slices.
 pub fn Crosshair.stepped(self, volume: Volume, stride: Stride, steps: Int) -> Crosshair {
   proved require volume.has(@cell())
   proved require stride.is_sound()
@@ -129,7 +135,11 @@ pub fn Crosshair.stepped(self, volume: Volume, stride: Stride, steps: Int) -> Cr
 
   var moved = self
   moved.along[stride.axis].cell += if stride.is_rising { taken } else { -taken }
-  moved.shifted(volume, stride.drift * F64(taken))
+  moved = moved.shifted(volume, stride.drift * F64(taken))
+  if taken == steps or stride.drift == vec3(0.0, 0.0, 0.0) { return moved }
+
+  left = F64(steps - taken)
+  moved.stepped_along_sides(volume, stride.shift() * left.sign(), left.abs())
 }
 
 // Whether the crosshair has moved by that many cells along an axis, or to the last cell that way,
@@ -154,10 +164,49 @@ fn Crosshair.steps_that_fit(self, volume: Volume, drift: Vec3, wanted: Int) -> I
 
   if drift == vec3(0.0, 0.0, 0.0) { return wanted }
 
-  // This measures to the volume's faces, so that rounding can't refuse a step back to where a
-  // drag had left the crosshair.
-  room = @room_toward(volume, drift, 0.5)
+  room = @room_toward(volume, drift)
   room.nearest(F64(wanted)).to_int_clamped(min(wanted, 0), max(wanted, 0))
+}
+
+// Takes steps that would carry the crosshair out through a side. The nearest point of the new slice
+// is then where it ends up if it goes further along the normal, but stops on each axis at the side.
+fn Crosshair.stepped_along_sides(self, volume: Volume, step: Vec3, steps: F64) -> Crosshair {
+  proved require volume.has(@cell()), step.is_finite()
+  claim volume.has(result.cell())
+
+  parts = @parts_of(volume, step, max_offset)
+  to_touch = steps_to_end(@parts_of(volume, step, touching_offset))
+  taken = min(steps, min(to_touch, steps_to_end(parts) + max_shortfall).floor())
+  if not (taken >= 1.0) { return self }
+
+  // As each axis stops, those that still move have to make up its share.
+  var distance = taken, left = taken
+  for index, part in parts {
+    distance = distance.max_ignoring_nan(left / parts[index..].sum(moving => moving.share))
+    left -= part.share * part.room
+  }
+
+  @shifted(volume, step.map(cells => if cells == 0.0 { 0.0 } else { cells * distance }))
+}
+
+// One axis's part in moving a plane. It gives this share of each step, until the crosshair has gone
+// `room` steps along the normal and meets a side.
+data Part { share: F64, room: F64 }
+
+fn steps_to_end(parts: [Part]) -> F64 { parts.sum(part => part.share * part.room) }
+
+// The parts of the axes that a step moves along, in the order in which they meet their sides.
+fn Crosshair.parts_of(self, volume: Volume, step: Vec3, margin: F64) -> List<Part> {
+  proved require volume.has(@cell())
+
+  in_grid = volume.cells_to_grid(step)
+  [0, 1, 2]
+    .filter(axis => step.component(axis) != 0.0)
+    .map(axis => Part {
+      share: in_grid.component(axis).powi(2) / in_grid.length_squared(),
+      room: whole_line.clipped(0.0, step.component(axis), @room_along(volume, axis, margin)).high,
+    })
+    .sorted_by(part => part.room)
 }
 
 // Moves by `distance` times `direction`, or stops where that line meets a side of the volume.
@@ -165,7 +214,7 @@ pub fn Crosshair.slid(self, volume: Volume, direction: Vec3, distance: F64) -> C
   proved require volume.has(@cell())
   proved require direction.is_finite(), distance.is_finite()
 
-  @shifted(volume, direction * @room_toward(volume, direction, max_offset).nearest(distance))
+  @shifted(volume, direction * @room_toward(volume, direction).nearest(distance))
 }
 
 // Moves within the plane of `right` and `down` by that many of each, or to the nearest point of the
@@ -195,14 +244,14 @@ fn Crosshair.room_along(self, volume: Volume, axis: Axis, margin: F64) -> Span {
   }
 }
 
-// The multiples of `direction` that do so on all three axes.
-fn Crosshair.room_toward(self, volume: Volume, direction: Vec3, margin: F64) -> Span {
+// The multiples of `direction` that the crosshair can move by before it meets a side.
+fn Crosshair.room_toward(self, volume: Volume, direction: Vec3) -> Span {
   proved require volume.has(@cell())
-  claim if max_offset <= margin <= 0.5 and direction.is_finite() { result.has(0.0) }
+  claim if direction.is_finite() { result.has(0.0) }
 
   var room = whole_line
   for axis in 0..3 {
-    room = room.clipped(0.0, direction.component(axis), @room_along(volume, axis, margin))
+    room = room.clipped(0.0, direction.component(axis), @room_along(volume, axis, max_offset))
   }
 
   room

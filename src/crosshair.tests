@@ -17,8 +17,12 @@ test "slanted steps stop at the last whole one that fits" {
   stride = Stride.toward(vec3(3.0, -1.2, 0.0))
   start = Crosshair.on([2, 1, 5])
   expect start.stepped(cube(), stride, 1).is_near(3.0, 0.6, 5.0)
-  expect start.stepped(cube(), stride, 99).is_near(5.0, -0.2, 5.0)
-  expect start.stepped(cube(), stride, -99).is_near(0.0, 1.8, 5.0)
+  expect start.stepped(cube(), stride, 3).is_near(5.0, -0.2, 5.0)
+  expect start.stepped(cube(), stride, -2).is_near(0.0, 1.8, 5.0)
+
+  // Each step adds 1.16 to x - 0.4 * y, which starts at 1.6 and has room from -4.3 to 9.7.
+  expect start.stepped(cube(), stride, 99).is_near(8.36, -0.5, 5.0)
+  expect start.stepped(cube(), stride, -99).is_near(-0.5, 9.25, 5.0)
 }
 
 test "a slide stops on its line" {

@@ -253,9 +253,9 @@ fn whole_steps(saved: F64, notches: F64) -> (Int, F64) {
   claim if notches > 0.0 { result.0 >= 0 and result.1 >= 0.0 }
   claim if notches < 0.0 { result.0 <= 0 and result.1 <= 0.0 }
 
-  // Any more crosses the largest volume.
-  claim if notches > 2e9 { result.0 >= 1_000_000_000 }
-  claim if notches < -2e9 { result.0 <= -1_000_000_000 }
+  // Any more crosses the largest volume, which takes under 1.4e9 steps at any slant.
+  claim if notches > 2e9 { result.0 >= 1_400_000_000 }
+  claim if notches < -2e9 { result.0 <= -1_400_000_000 }
 
   has_turned_back = (saved > 0.0 and notches < 0.0) or (saved < 0.0 and notches > 0.0)
   total = (if has_turned_back { 0.0 } else { saved }) + notches.clamp(-max_notches, max_notches)

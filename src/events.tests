@@ -93,6 +93,16 @@ test "dragging a line moves that plane alone" {
   expect is_close(viewer.position(), vec3(50.0, 50.0, 70.0))
 }
 
+test "a slanted line stops when the crosshair meets a side, though paging would go on" {
+  var viewer = block()
+  viewer.tilt(:front, (0.75).atan())
+  viewer.move_to(vec3(2.75, 50.0, 50.0))
+  (from, side) = (viewer.crosshair_in(:front) + vec2(32.0, 24.0), viewer.plane(:side))
+  viewer.drag_through([(from.x, from.y), (from.x - 60.0, from.y + 80.0)])
+  expect is_close(viewer.position(), vec3(-0.25, 50.0, 46.0))
+  expect is_close(viewer.plane(:side).world.first, side.world.first)
+}
+
 test "the guide lines follow a tilt handle, and the picture under them stays still" {
   var viewer = block()
   viewer.drag_through([

@@ -204,7 +204,8 @@ pub fn Viewer.move_to(edit self, position: Vec3) fails BadInput {
   @crosshair = center.shifted(@volume, target - center.position())
 }
 
-// Moves a pane's plane that many steps into the screen, or as many as stay inside the volume.
+// Moves a pane's plane that many steps into the screen, or as many as keep it in the volume. The
+// crosshair goes to the nearest point of the new slice, so it slides along any side that it meets.
 pub fn Viewer.page(edit self, pane: Pane, steps: Int) {
   claim never panics
   claim identical(self, Viewer { ..old self, crosshair: @crosshair })

@@ -285,6 +285,32 @@ test "the crosshair slides to the point that's nearest in the world, and not in 
   expect viewer.is_near(7221.264, 4415.764, -2.0) and viewer.cell() == [289, 177, 0]
 }
 
+test "a slanted plane may end where it just touches the volume, at both ends" {
+  var viewer = Viewer(Volume([100, 100, 100], [1.0, 1.0, 1.0]), 400, 400)
+  viewer.tilt(:top, pi / 4.0)
+  viewer.select([50, 51, 50])
+  expect viewer.steps_paged(:front, 1000).is_near(49.0, 1e-5) and viewer.is_near(99.5, 99.5, 50.0)
+  expect viewer.steps_paged(:front, -1000).is_near(-100.0, 1e-5)
+}
+
+test "the last step is a whole one, even if a millionth of a cell is many steps" {
+  var viewer = Viewer(Volume([1, 10, 1], [1.00001e8, 1.0, 1.0]), 400, 400)
+  viewer.tilt(:top, 0.7)
+  taken = viewer.steps_paged(:front, each(Int.min_value(), Int.max_value()))
+  expect taken.abs() > 2e7 and taken.is_near(taken.round(), 1e-6)
+}
+
+test "one turn of the wheel crosses the largest volume at the slant that has the most steps" {
+  var viewer = Viewer(Volume([1_000_000_000; 3], [1.0, 1.0, 1.0]), 400, 400)
+  viewer.tilt(:top, 0.351)
+  viewer.tilt(:side, 0.331)
+  viewer.handle(:front, :wheel(-1e300))
+  var paged = copy viewer
+  expect paged.steps_paged(:front, Int.max_value()).is_near(1.366e9, 1e6)
+  viewer.handle(:front, :wheel(1e300))
+  expect viewer == paged
+}
+
 test "a slight tilt doesn't stop the wheel when the crosshair is against a side" {
   var viewer = block()
   viewer.move_to(vec3(-0.25, 50.0, 50.0))
