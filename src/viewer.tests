@@ -319,3 +319,20 @@ test "a slight tilt doesn't stop the wheel when the crosshair is against a side"
   viewer.handle(:top, :wheel(F64(steps)))
   expect viewer.cell() == [0, 50, 10 - steps]
 }
+
+test "single steps cross a cell's face, however little each moves toward it" {
+  // Each step moves half a millionth of a cell along x, and the crosshair starts at a face.
+  var viewer = Viewer(Volume([2, 20_000, 1], [10_000.0, 1.0, 1.0]), 400, 400)
+  viewer.move_to(vec3(4999.99, 0.0, 0.0))
+  viewer.tilt(:top, (0.005).atan())
+  for _ in 0..10_000 { viewer.page(:front, 1) }
+  expect viewer.is_near(5049.99, 10_000.0, 0.0) and viewer.cell() == [1, 10_000, 0]
+}
+
+test "single steps don't jam at the face of a very long cell" {
+  var viewer = Viewer(Volume([2, 10, 1], [1e7, 1.0, 1.0]), 400, 400)
+  viewer.move_to(vec3(5e6 - 20.0, 9.0, 0.0))
+  viewer.tilt(:top, pi / 4.0)
+  for _ in 0..100 { viewer.page(:front, 1) }
+  expect viewer.is_near(5e6 + 179.5, 9.5, 0.0)
+}
