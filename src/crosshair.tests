@@ -102,3 +102,29 @@ test "a drag ends at the nearest point, on any side, edge or corner that its sli
     }
   }
 }
+
+// A power of ten, so that cells can be very uneven and slopes very slight.
+type Digits = Int where 0 <= it <= 7
+type Steps = Int where -300 <= it <= 300
+
+test "single steps end where as many at once do, however uneven the cells or slight the slope" (
+  lengths: [Digits; 3],
+  slopes: [(Digits, Bool); 3],
+  place: [Stop; 3],
+  steps: Steps,
+) {
+  spacing = vector_by(axis => (10.0).powi(lengths[axis]))
+  volume = Volume([100, 100, 100], [spacing.x, spacing.y, spacing.z])
+  normal =
+    vector_by(axis => (if slopes[axis].1 { 1.0 } else { -1.0 }) * (0.13).powi(slopes[axis].0))
+  stride = Stride.toward(volume.grid_to_cells(normal))
+
+  // It starts at a cell's center, or next to its faces.
+  start = Crosshair.on([50, 1, 98]).shifted(volume, way_out(place) * 0.4999999)
+  var singly = start
+  for _ in 0..steps.abs() { singly = singly.stepped(volume, stride, steps.sign()) }
+
+  // On a face, rounding may put them a millionth of a cell to either side.
+  gap = singly.position() - start.stepped(volume, stride, steps).position()
+  expect gap.max_abs_component() < 2.1e-6
+}
