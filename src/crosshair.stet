@@ -16,7 +16,9 @@ const max_offset = 0.499999
 const touching_offset = 0.500002
 const max_shortfall = 0.001
 
-type Offset = F64 where -max_offset <= it <= max_offset
+// Paging can leave an offset that's nearer a face than `max_offset`, so that small steps add up.
+// Only paging sees that, and all else starts from `as_shown`.
+type Offset = F64 where -0.5 <= it <= 0.5
 
 // The cell is kept apart from the position inside it, so that a step of one cell is exact.
 pub data Coordinate { cell: Int, offset: Offset }
@@ -55,7 +57,15 @@ fn centered(cell: Int) -> Coordinate { Coordinate { cell, offset: 0.0 } }
 pub fn Crosshair.cell(self) -> Cell { [@along[0].cell, @along[1].cell, @along[2].cell] }
 
 pub fn Crosshair.position(self) -> Vec3 {
-  vector_by(axis => F64(@along[axis].cell) + @along[axis].offset)
+  vector_by(axis => F64(@along[axis].cell) + @along[axis].as_shown().offset)
+}
+
+fn Crosshair.as_shown(self) -> Crosshair {
+  Crosshair { along: [@along[0].as_shown(), @along[1].as_shown(), @along[2].as_shown()] }
+}
+
+fn Coordinate.as_shown(self) -> Coordinate {
+  Coordinate { cell: @cell, offset: @offset.clamp(-max_offset, max_offset) }
 }
 
 pub fn Crosshair.in_world(self, volume: Volume) -> Vec3 {
@@ -66,7 +76,9 @@ pub fn Crosshair.in_world(self, volume: Volume) -> Vec3 {
 // enough from the cell's faces that rounding to a position in the world can't cross one.
 pub fn Crosshair.clear_of_rounding(self, volume: Volume) -> Crosshair {
   claim result.cell() == @cell()
-  claim if is_in_cube(volume.origin, 1e8 * volume.finest_spacing()) { identical(result, self) }
+  claim if is_in_cube(volume.origin, 1e8 * volume.finest_spacing()) {
+    identical(result.position(), @position())
+  }
 
   Crosshair {
     along: [
@@ -80,7 +92,7 @@ pub fn Crosshair.clear_of_rounding(self, volume: Volume) -> Crosshair {
 fn Coordinate.clear_of_faces(self, margin: F64) -> Coordinate {
   proved require margin >= 0.0
   claim result.cell == @cell
-  claim if margin <= 5e-7 { identical(result, self) }
+  claim if margin <= 5e-7 { identical(result.as_shown(), @as_shown()) }
 
   limit = max(0.5 - margin, 0.0)
   Coordinate { cell: @cell, offset: @offset.clamp(-limit, limit) }
@@ -88,6 +100,14 @@ fn Coordinate.clear_of_faces(self, margin: F64) -> Coordinate {
 
 // Moves by `shift`, as far as the volume allows along each axis.
 pub fn Crosshair.shifted(self, volume: Volume, shift: Vec3) -> Crosshair {
+  proved require volume.has(@cell()), shift == shift
+  claim volume.has(result.cell())
+
+  @as_shown().shifted_exactly(volume, shift).as_shown()
+}
+
+// The same, but it may start and end right next to a face between two cells.
+fn Crosshair.shifted_exactly(self, volume: Volume, shift: Vec3) -> Crosshair {
   proved require volume.has(@cell()), shift == shift
   claim volume.has(result.cell())
 
@@ -112,9 +132,11 @@ fn Coordinate.shifted(self, count: CellCount, shift: F64) -> Coordinate {
   if cell < 0.0 { return Coordinate { cell: 0, offset: -max_offset } }
   if cell >= F64(count) { return Coordinate { cell: count - 1, offset: max_offset } }
 
+  low = if cell == 0.0 { -max_offset } else { -0.5 }
+  high = if cell == F64(count - 1) { max_offset } else { 0.5 }
   Coordinate {
     cell: cell.to_int(0, count - 1) else never,
-    offset: (offset - whole).clamp(-max_offset, max_offset),
+    offset: (offset - whole).clamp(low, high),
   }
 }
 
@@ -135,7 +157,7 @@ pub fn Crosshair.stepped(self, volume: Volume, stride: Stride, steps: Int) -> Cr
 
   var moved = self
   moved.along[stride.axis].cell += if stride.is_rising { taken } else { -taken }
-  moved = moved.shifted(volume, stride.drift * F64(taken))
+  moved = moved.shifted_exactly(volume, stride.drift * F64(taken))
   if taken == steps or stride.drift == vec3(0.0, 0.0, 0.0) { return moved }
 
   left = F64(steps - taken)
@@ -186,7 +208,7 @@ fn Crosshair.stepped_along_sides(self, volume: Volume, step: Vec3, steps: F64) -
     left -= part.share * part.room
   }
 
-  @shifted(volume, step.map(cells => if cells == 0.0 { 0.0 } else { cells * distance }))
+  @shifted_exactly(volume, step.map(cells => if cells == 0.0 { 0.0 } else { cells * distance }))
 }
 
 // One axis's part in moving a plane. It gives this share of each step, until the crosshair has gone
@@ -214,7 +236,7 @@ pub fn Crosshair.slid(self, volume: Volume, direction: Vec3, distance: F64) -> C
   proved require volume.has(@cell())
   proved require direction.is_finite(), distance.is_finite()
 
-  @shifted(volume, direction * @room_toward(volume, direction).nearest(distance))
+  @shifted(volume, direction * @as_shown().room_toward(volume, direction).nearest(distance))
 }
 
 // Moves within the plane of `right` and `down` by that many of each, or to the nearest point of the
@@ -225,22 +247,23 @@ pub fn Crosshair.dragged(self, volume: Volume, right: Vec3, down: Vec3, wanted: 
 
   bands = [0, 1, 2].map(axis => Band {
     slope: vec2(right.component(axis), down.component(axis)),
-    limits: @room_along(volume, axis, max_offset),
+    limits: @as_shown().room_along(volume, axis, max_offset),
   })
 
   nearest = nearest_within(bands, wanted)
   @shifted(volume, right * nearest.x + down * nearest.y)
 }
 
-// The shifts along an axis that end within `margin` of its outermost cells' centers.
+// The shifts along an axis that end within `margin` of its outermost cells' centers. There's always
+// room to stay put, even if whole steps have carried an offset there that's beyond the margin.
 fn Crosshair.room_along(self, volume: Volume, axis: Axis, margin: F64) -> Span {
   proved require volume.has(@cell())
-  claim if max_offset <= margin <= 0.5 { result.has(0.0) }
+  claim if max_offset <= margin <= touching_offset { result.has(0.0) }
 
   Coordinate { cell, offset } = @along[axis]
   Span {
-    low: F64(-cell) - (margin + offset),
-    high: F64(volume.size[axis] - 1 - cell) + (margin - offset),
+    low: min(F64(-cell) - (margin + offset), 0.0),
+    high: max(F64(volume.size[axis] - 1 - cell) + (margin - offset), 0.0),
   }
 }
 
