@@ -1,6 +1,7 @@
 import vectors { vec2 }
 import ./samples { block, is_at }
 import ./viewer { Viewer }
+import ./volume { Volume }
 
 test "guide lines cross the pane through the crosshair" {
   [level, upright] = block().guides(:front)
@@ -53,6 +54,25 @@ test "a thick slice's face can be grabbed anywhere, and the nearer line wins" {
   viewer.thicken(:top, 5.0)
   expect viewer.action_at(:front, vec2(10.0, 194.0)) == :slide(:top)
   expect viewer.action_at(:front, vec2(10.0, each(184.0, 196.0))) == :thicken(:top)
+}
+
+// What a drag would do in the top pane, from this far right of the crosshair and below it.
+fn action_near(viewer: Viewer, right: F64, below: F64) -> Action {
+  viewer.action_at(:top, viewer.crosshair_in(:top) + vec2(right, below))
+}
+
+test "a barely thick slice is moved by its line, and thickened only by its handles" {
+  // A pixel is 2.5 cells.
+  var viewer = Viewer(Volume([1000, 1000, 1000], [1.0, 1.0, 1.0]), 400, 400)
+  viewer.thicken(:front, 3.0)
+  expect action_near(viewer, 120.0, each(1.0, 7.0)) == :slide(:front)
+  expect action_near(viewer, 120.0, 9.0) == :place
+  expect action_near(viewer, 80.0, 0.0) == :thicken(:front)
+  expect viewer.guides(:top)[0].faces.size == 2
+
+  viewer.thicken(:front, 50.0)
+  expect action_near(viewer, 120.0, 4.0) == :slide(:front)
+  expect action_near(viewer, 120.0, each(7.0, 12.0)) == :thicken(:front)
 }
 
 test "a longer reach suits a finger" {
