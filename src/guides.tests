@@ -75,6 +75,35 @@ test "a barely thick slice is moved by its line, and thickened only by its handl
   expect action_near(viewer, 120.0, each(7.0, 12.0)) == :thicken(:front)
 }
 
+type Reach = Int where 1 <= it <= 20
+type Quarters = Int where 0 <= it <= 160
+
+test "a face is a target only if it's out of reach of its line, at that pane's zoom" (
+  reach: Reach,
+  quarters: Quarters,
+) {
+  var viewer = Viewer(block().volume, 400, 400, F64(reach))
+  viewer.zoom(:top, vec2(0.0, 0.0), each(0.5, 1.0, 4.0))
+
+  // How far the faces are from the line, in pixels. The second is just on the limit.
+  face = each(F64(quarters) / 4.0, F64(reach))
+  viewer.thicken(:front, 2.0 * face * viewer.plane(:top).pixel_size)
+
+  // These points are out of reach of every handle.
+  for row in -70..=70 {
+    (to_line, to_face) = (F64(row.abs()), (F64(row.abs()) - face).abs())
+    expected: Action = if face > F64(reach) and to_face <= F64(reach) and to_face < to_line {
+      :thicken(:front)
+    } else if to_line <= F64(reach) {
+      :slide(:front)
+    } else {
+      :place
+    }
+
+    expect action_near(viewer, 120.0, F64(row)) == expected
+  }
+}
+
 test "a longer reach suits a finger" {
   expect Viewer(block().volume, 400, 400, 20.0).action_at(:front, vec2(41.0, 209.0)) == :tilt
   expect Viewer(block().volume, 400, 400, each(0.0, F64.nan())) fails :bad_amount
