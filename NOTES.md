@@ -1,7 +1,6 @@
 # Notes
 
 ## Open questions about the spec
-- **Should the guide line win over the faces of a slice that's only a pixel or two thick?** Here the nearest wins. So with a slice 3 cells thick, and 1,000 cells across 400 pixels, one row of pixels moves the plane and the others in reach thicken it. Such a slice could instead count as thin, and be thickened only by its handles.
 - **Should a volume be refused if its origin is too far off to tell its cells apart?** Here it's accepted, since all that's in cells still works. But from about 1e15 spacings away, `position()`, `move_to` and the `world` lattices mix cells up without warning.
 - **What is "untilted" in a volume that's turned in the world?** Here it means square to the volume's own grid, since only then can a step be one cell. Each pane takes the grid axis that's nearest to its world axis.
 - **May a volume's axes be skewed?** Here they may not, since three perpendicular planes couldn't all follow such a grid. A mirrored volume is fine. A slight skew is squared up without warning, which can misplace the far end of 2,000 cells by 4 cells in the world.

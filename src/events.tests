@@ -193,6 +193,13 @@ test "a face that's dragged to within 2 pixels of its line makes the slice thin"
   expect viewer.plane(:top).thickness.is_near(thickness, 1e-9)
 }
 
+test "a face that's being dragged is held while it's within reach of its line" {
+  var viewer = block()
+  viewer.thicken(:top, 20.0)
+  viewer.drag_through([(20.0, 150.0), (20.0, 186.0), (20.0, 184.0)])
+  expect viewer.plane(:top).thickness == 3.0 and viewer.position() == block().position()
+}
+
 test "fractions of a notch add up either way, and a step waits for all of one" {
   var viewer = block()
   way = each(-1, 1)

@@ -104,13 +104,16 @@ internal fn Overlay.action_at(self, point: Vec2, reach: F64) -> Action {
       handles.push(Target { action: :thicken(cut.pane), distance: (point - handle).length() })
     }
 
-    // On a thin slice these tie, and the first one wins.
     distance = cut.distance_to(point - @crosshair).abs()
     lines.push(Target { action: :slide(cut.pane), distance })
-    lines.push(Target {
-      action: :thicken(cut.pane),
-      distance: (distance - cut.half_thickness).abs(),
-    })
+
+    // Faces that are within reach of their line would take the presses that are meant for it.
+    if cut.half_thickness > reach {
+      lines.push(Target {
+        action: :thicken(cut.pane),
+        distance: (distance - cut.half_thickness).abs(),
+      })
+    }
   }
 
   nearest(handles, reach) else nearest(lines, reach) else :place
