@@ -64,3 +64,14 @@ test "spacings and sides are accepted right up to their limits" {
   size[long] += 1
   expect Volume(size, spacing) fails :too_fine
 }
+
+test "a slight skew is refused if it would misplace a cell by half a cell" {
+  axes = [vec3(1.0, 0.0, 0.0), vec3(0.0019, 1.0, 0.0), vec3(0.0, 0.0, 1.0)]
+  expect Volume([2000, 2000, 10], ones, axes: axes) fails :skewed_axes
+  expect Volume([2000, 200, 10], ones, axes: axes) succeeds
+  expect Volume([2000, 200, 10], [0.1, 1.0, 1.0], axes: axes) fails :skewed_axes
+
+  // It's the last cell's center that counts, and 263 * 0.0019 is just under a half.
+  expect Volume([1, 264, 1], ones, axes: axes) succeeds
+  expect Volume([1, 265, 1], ones, axes: axes) fails :skewed_axes
+}
