@@ -75,3 +75,49 @@ test "a slight skew is refused if it would misplace a cell by half a cell" {
   expect Volume([1, 264, 1], ones, axes: axes) succeeds
   expect Volume([1, 265, 1], ones, axes: axes) fails :skewed_axes
 }
+
+type Count = Int where 1 <= it <= 600
+type Tenths = Int where 1 <= it <= 30
+
+// In ten-thousandths. Two of these stay within the limit on cosines.
+type Lean = Int where -9 <= it <= 9
+
+test "a volume is accepted just when each cell is found where its description puts it" (
+  counts: [Count; 3],
+  tenths: [Tenths; 3],
+  leans: [[Lean; 3]; 3],
+) {
+  size = [Int(counts[0]), Int(counts[1]), Int(counts[2])]
+  spacing = [F64(tenths[0]) / 10.0, F64(tenths[1]) / 10.0, F64(tenths[2]) / 10.0]
+  turned = [vec3(2.0, 2.0, 1.0) / 3.0, vec3(-2.0, 1.0, 2.0) / 3.0, vec3(-1.0, 2.0, -2.0) / 3.0]
+  square = each(x_y_z, turned)
+  lean = [0, 1, 2].map(axis => {
+    by = vector_by(other => F64(leans[axis][other]) / 10_000.0)
+    square[axis] + square[0] * by.x + square[1] * by.y + square[2] * by.z
+  })
+
+  axes = [lean[0] * 7.0, lean[1] * 0.01, lean[2]]
+
+  // One cell can't be misplaced, so this shows how the axes are squared up.
+  squared = Volume([1, 1, 1], spacing, axes: axes)
+  var worst = 0.0
+  for i in [0, size[0] - 1] {
+    for j in [0, size[1] - 1] {
+      for k in [0, size[2] - 1] {
+        cell = vec3(F64(i), F64(j), F64(k))
+        var described = vec3(0.0, 0.0, 0.0)
+        for axis in 0..3 {
+          described += axes[axis] / axes[axis].length() * (cell.component(axis) * spacing[axis])
+        }
+
+        worst = max(worst, (squared.world_to_cells(described) - cell).max_abs_component())
+      }
+    }
+  }
+
+  if worst < 0.5 {
+    expect Volume(size, spacing, axes: axes).axes == squared.axes
+  } else {
+    expect Volume(size, spacing, axes: axes) fails :skewed_axes
+  }
+}
