@@ -3,7 +3,6 @@
 ## Open questions about the spec
 - **Should a volume be refused if its origin is too far off to tell its cells apart?** Here it's accepted, since all that's in cells still works. But from about 1e15 spacings away, `position()`, `move_to` and the `world` lattices mix cells up without warning.
 - **What is "untilted" in a volume that's turned in the world?** Here it means square to the volume's own grid, since only then can a step be one cell. Each pane takes the grid axis that's nearest to its world axis.
-- **May a volume's axes be skewed?** Here they may not, since three perpendicular planes couldn't all follow such a grid. A mirrored volume is fine. A slight skew is squared up without warning, which can misplace the far end of 2,000 cells by 4 cells in the world.
 
 ## Rules that must always hold
 1. All three planes pass through the crosshair.
@@ -28,5 +27,5 @@
 - Slices start with no thickness, and thicken equally on both sides, up to twice the volume's diagonal. A face that's dragged to within 2 pixels of its line makes the slice thin again.
 - There's one drag at a time. A new press replaces it, and only its own button's release ends it.
 - A label names each world direction that has a share of at least sin 22.5°, like an eight-point compass.
-- Axes whose cosines are within 0.002 of zero are accepted and squared up, keeping the first as it is.
+- Squaring up a volume's axes keeps the first as it is, and the second in the plane of those two.
 - To stay within an F64's range and precision, spacings are from 1e-30 to 1e30, no side of a volume is over 1e9 times its finest spacing, pane sizes and pointer positions are at most 1e9 pixels, and a pane stops panning 1e20 finest spacings from the volume.

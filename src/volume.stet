@@ -17,7 +17,8 @@ import ./space {
 // the crosshair to a millionth of a cell.
 const max_detail = 1_000_000_000
 
-// Scan headers round their directions, so axes whose cosine is within this of 0 count as square.
+// Scan headers round their directions, so axes whose cosine is within this of 0 are squared up, as
+// long as that moves no cell's center by half a cell.
 const max_skew = 0.002
 
 pub type Cell = [Int; 3]
@@ -65,7 +66,24 @@ pub fn Volume.new(
 
   square_axes = squared_axes(axes)
   if not is_coarse_enough(counts, gaps) { fail :too_fine }
-  Volume { size: counts, spacing: gaps, origin, axes: square_axes }
+
+  volume = Volume { size: counts, spacing: gaps, origin, axes: square_axes }
+  if volume.misplacement(axes) >= 0.5 { fail :skewed_axes }
+  volume
+}
+
+// The most cells by which squaring up the given axes has moved any cell's center, along any axis.
+fn Volume.misplacement(self, given: [Vec3; 3]) -> F64 {
+  // The moves along the three sides add up, so each is greatest at a corner.
+  var most = vec3(0.0, 0.0, 0.0), least = vec3(0.0, 0.0, 0.0)
+  for side in 0..3 {
+    length = F64(@size[side] - 1) * @spacing[side]
+    moved = (@axes[side] - checked_axis(given[side])) * length
+    in_cells = @grid_to_cells(vector_by(axis => moved.dot(@axes[axis])))
+    (most, least) = (most.max(most + in_cells), least.min(least + in_cells))
+  }
+
+  max(most.max_abs_component(), least.max_abs_component())
 }
 
 fn is_coarse_enough(size: [CellCount; 3], spacing: [Spacing; 3]) -> Bool {
