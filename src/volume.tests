@@ -121,3 +121,11 @@ test "a volume is accepted just when each cell is found where its description pu
     expect Volume(size, spacing, axes: axes) fails :skewed_axes
   }
 }
+
+test "an origin may be 1e13 finest spacings from zero, and no further" {
+  expect Volume([9, 9, 9], ones, vec3(1e13, 0.0, 0.0)) succeeds
+  expect Volume([9, 9, 9], [0.0001; 3], vec3(500_000.0, 6_712_345.0, 0.0)) succeeds
+  far = each(vec3(1e17, 0.0, 0.0), vec3(0.0, -2e13, 0.0))
+  expect Volume([9, 9, 9], ones, far) fails :bad_origin
+  expect "{BadVolume.bad_origin}".contains("1e13 times the finest spacing")
+}
