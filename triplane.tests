@@ -487,3 +487,42 @@ fn expect_world_is_in_cell(viewer: Viewer, pane: Pane) {
     expect (sample.component(axis) - F64(viewer.cell()[axis])).abs() < 0.5
   }
 }
+
+type OriginDigits = Int where 0 <= it <= 20
+
+test "move_to(position()) keeps the selected cell in every volume that's accepted" (
+  scan: Scan,
+  digits: OriginDigits,
+  is_largest: Bool,
+) {
+  spacing = [scan.gap(0), scan.gap(1), scan.gap(2)]
+  finest = spacing.min() else never
+  counts = [0, 1, 2].map(axis => {
+    if is_largest {
+      (999_999_999.0 * finest / spacing[axis]).to_int_clamped()
+    } else {
+      scan.size[axis]
+    }
+  })
+
+  size = [counts[0], counts[1], counts[2]]
+  far_origin = vec3(0.1, 1.0, -0.7) * finest * (10.0).powi(digits)
+  volume = Volume(size, spacing, far_origin, scan.axes()) catch e {
+    expect e == :bad_origin and digits > 13
+    return
+  }
+
+  // The crosshair goes to the last cells' faces, where rounding is coarsest, and is paged away.
+  var viewer = Viewer(volume, 320, 240)
+  for pointer in [vec2(-1e6, -1e6), vec2(1e6, -1e6), vec2(1e6, 1e6), vec2(-1e6, 1e6)] {
+    for pane in Pane.all {
+      drag(edit viewer, pane, viewer.crosshair_in(pane), pointer)
+      for step in 0..30 {
+        var restored = copy viewer
+        expect restored.move_to(viewer.position()) succeeds
+        expect restored.cell() == viewer.cell()
+        viewer.page(Pane.all[step % 3], if step < 15 { 1 } else { -1 })
+      }
+    }
+  }
+}
