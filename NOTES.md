@@ -1,7 +1,6 @@
 # Notes
 
 ## Open questions about the spec
-- **Should a volume be refused if its origin is too far off to tell its cells apart?** Here it's accepted, since all that's in cells still works. But from about 1e15 spacings away, `position()`, `move_to` and the `world` lattices mix cells up without warning.
 - **What is "untilted" in a volume that's turned in the world?** Here it means square to the volume's own grid, since only then can a step be one cell. Each pane takes the grid axis that's nearest to its world axis.
 
 ## Rules that must always hold
@@ -13,6 +12,7 @@
 6. Bad input is refused, and changes nothing.
 7. No input causes a panic.
 8. Each step of paging moves the plane by exactly one step, unless that would take it out of the volume. Several steps at once end where as many single steps do, apart from rounding.
+9. In every volume that's accepted, `move_to(position())` keeps the selected cell.
 
 ## Other rules that a user would notice
 - The crosshair starts at the center of the middle cell. Drags move it smoothly, and don't snap it to a cell's center.

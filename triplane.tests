@@ -369,15 +369,16 @@ test "a fitted pane shows the whole volume as large as it can, however it's tilt
 fn extreme_volumes() -> List<Volume> {
   [
     Volume([1, 1, 1], [1e-30, 1e-30, 1e-30]),
-    Volume([1, 1, 1], [1.0, 1e9, 1.0], vec3(1e300, 0.0, 0.0)),
+    Volume([1, 1, 1], [1.0, 1e9, 1.0], vec3(1e13, 0.0, 0.0)),
     Volume([1_000_000_000, 1_000_000_000, 1_000_000_000], [1e30, 1e30, 1e30]),
     Volume([1_000_000_000, 1, 7], [1.0, 1e9, 3.0]),
+    Volume([1, 1, 1], [1e30, 1e30, 1e30], vec3(0.0, -1e30 * 1e13, 0.0)),
   ]
 }
 
 test "any event is refused whole, or leaves a usable view" (events: List<(Pane, Event, F64)>) {
   side = each(1, 500, 1_000_000_000)
-  var viewer = Viewer(extreme_volumes()[each(0..4)], side, side)
+  var viewer = Viewer(extreme_volumes()[each(0..5)], side, side)
   for (pane, event, amount) in events {
     before = viewer
     viewer.handle(pane, event) catch _ { expect viewer == before }

@@ -17,6 +17,10 @@ import ./space {
 // the crosshair to a millionth of a cell.
 const max_detail = 1_000_000_000
 
+// Each of the origin's coordinates may be this many finest spacings from zero. Much further off, an
+// F64 couldn't tell one cell's position in the world from the next.
+const max_remoteness = 1e13
+
 // Scan headers round their directions, so axes whose cosine is within this of 0 are squared up, as
 // long as that moves no cell's center by half a cell.
 const max_skew = 0.002
@@ -35,7 +39,8 @@ BadVolume is Shown {
       :bad_size => "a volume needs from 1 to 1e9 cells along each axis"
       :bad_spacing => "each spacing has to be from 1e-30 to 1e30"
       :too_fine => "no side of a volume may be more than 1e9 times its finest spacing"
-      :bad_origin => "the origin isn't finite"
+      :bad_origin =>
+        "the origin's coordinates have to be within 1e13 times the finest spacing of zero"
       :bad_axis => "an axis has no length, or isn't finite"
       :skewed_axes => "the axes aren't perpendicular"
     }
@@ -50,7 +55,7 @@ pub type Volume {
 }
   claim is_triad(@axes[0], @axes[1], @axes[2])
   claim is_coarse_enough(@size, @spacing)
-  claim @origin.is_finite()
+  claim is_near_enough(@origin, @spacing)
 
 // Describes a volume. `origin` is the world position of the center of cell [0, 0, 0], and `axes`
 // are the world directions in which each index grows. Their lengths don't matter.
@@ -62,7 +67,7 @@ pub fn Volume.new(
 ) -> Volume fails BadVolume {
   counts = [checked_count(size[0]), checked_count(size[1]), checked_count(size[2])]
   gaps = [checked_spacing(spacing[0]), checked_spacing(spacing[1]), checked_spacing(spacing[2])]
-  if not origin.is_finite() { fail :bad_origin }
+  if not is_near_enough(origin, gaps) { fail :bad_origin }
 
   square_axes = squared_axes(axes)
   if not is_coarse_enough(counts, gaps) { fail :too_fine }
@@ -91,6 +96,11 @@ fn is_coarse_enough(size: [CellCount; 3], spacing: [Spacing; 3]) -> Bool {
   F64(size[0]) * spacing[0] <= longest
     and F64(size[1]) * spacing[1] <= longest
     and F64(size[2]) * spacing[2] <= longest
+}
+
+fn is_near_enough(origin: Vec3, spacing: [Spacing; 3]) -> Bool {
+  limit = min(spacing[0], min(spacing[1], spacing[2])) * max_remoteness
+  origin.x.abs() <= limit and origin.y.abs() <= limit and origin.z.abs() <= limit
 }
 
 fn checked_count(count: Int) -> CellCount { CellCount.of(count) else fail BadVolume.bad_size }

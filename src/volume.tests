@@ -129,3 +129,11 @@ test "an origin may be 1e13 finest spacings from zero, and no further" {
   expect Volume([9, 9, 9], ones, far) fails :bad_origin
   expect "{BadVolume.bad_origin}".contains("1e13 times the finest spacing")
 }
+
+test "the origin's limit is on each coordinate, and goes by the finest spacing on any axis" {
+  var spacing = [3.0; 3]
+  spacing[each(0..3)] = 0.5
+  expect Volume([9, 9, 9], spacing, vec3(5e12, -5e12, 5e12)) succeeds
+  beyond = x_y_z[each(0..3)] * each(-5.000000000001e12, 5.000000000001e12)
+  expect Volume([9, 9, 9], spacing, beyond) fails :bad_origin
+}
