@@ -336,3 +336,17 @@ test "single steps don't jam at the face of a very long cell" {
   for _ in 0..100 { viewer.page(:front, 1) }
   expect viewer.is_near(5e6 + 179.5, 9.5, 0.0)
 }
+
+test "a crosshair at the far corner of the largest turned volume can be put back where it is" {
+  i = vec3(0.23118052787180288, -0.21513099039358663, -0.33181512206853103)
+  j = vec3(0.13452476421363768, 0.15588611524711105, -0.007342728516387537)
+  origin = vec3(696918119.8536763, -796910621.141554, -580171524.6269497)
+  volume = Volume([999_999_657; 3], [2.5213246614398073; 3], origin, [i, j, i.cross(j)])
+
+  var viewer = Viewer(volume, 400, 400)
+  cell = [999_999_656, 999_999_656, 999_999_654]
+  corner = vec3(each(-1.0, 1.0), each(-1.0, 1.0), each(-1.0, 1.0)) * 0.499999
+  viewer.crosshair = Crosshair.on(cell).shifted(volume, corner)
+  expect viewer.move_to(viewer.position()) succeeds
+  expect viewer.cell() == cell
+}
