@@ -522,6 +522,10 @@ test "move_to(position()) keeps the selected cell in every volume that's accepte
         var restored = copy viewer
         expect restored.move_to(viewer.position()) succeeds
         expect restored.cell() == viewer.cell()
+
+        // The worst rounding is too rare to draw, so there has to be room to spare.
+        offset = volume.world_to_cells(viewer.position()) - center_of(viewer.cell())
+        expect offset.max_abs_component() < 0.4999995
         viewer.page(Pane.all[step % 3], if step < 15 { 1 } else { -1 })
       }
     }
