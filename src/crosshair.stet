@@ -69,22 +69,23 @@ fn Coordinate.as_shown(self) -> Coordinate {
 }
 
 pub fn Crosshair.in_world(self, volume: Volume) -> Vec3 {
+  proved require volume.has(@cell())
+
   volume.cells_to_world(@clear_of_rounding(volume).position())
 }
 
 // Far from the world's origin, an F64 is coarser than a millionth of a cell. This moves just far
 // enough from the cell's faces that rounding to a position in the world can't cross one.
 pub fn Crosshair.clear_of_rounding(self, volume: Volume) -> Crosshair {
+  proved require volume.has(@cell())
   claim result.cell() == @cell()
-  claim if is_in_cube(volume.origin, 1e8 * volume.finest_spacing()) {
-    identical(result.position(), @position())
-  }
+  claim if volume.is_near_zero(@position()) { identical(result.position(), @position()) }
 
   Crosshair {
     along: [
-      @along[0].clear_of_faces(volume.world_rounding(0)),
-      @along[1].clear_of_faces(volume.world_rounding(1)),
-      @along[2].clear_of_faces(volume.world_rounding(2)),
+      @along[0].clear_of_faces(volume.world_rounding(@position(), 0)),
+      @along[1].clear_of_faces(volume.world_rounding(@position(), 1)),
+      @along[2].clear_of_faces(volume.world_rounding(@position(), 2)),
     ],
   }
 }

@@ -23,9 +23,7 @@ pub proof fn crosshair_is_in_its_cell(viewer: Viewer, axis: Axis) {
   spec reported = viewer.crosshair.clear_of_rounding(viewer.volume).position()
   claim identical(viewer.position(), viewer.volume.cells_to_world(reported))
   claim (reported.component(axis) - F64(viewer.cell()[axis])).abs() <= 0.4999995 by { cases axis }
-  claim if is_in_cube(viewer.volume.origin, 1e8 * viewer.volume.finest_spacing()) {
-    identical(reported, position)
-  }
+  claim if viewer.volume.is_near_zero(position) { identical(reported, position) }
 }
 
 // A pane's plane depends on its view alone, so a tilt that keeps the view keeps the picture.

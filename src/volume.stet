@@ -155,23 +155,30 @@ pub fn Volume.world_to_cells(self, position: Vec3) -> Vec3 {
   @grid_to_cells(vector_by(axis => (position - @origin).dot(@axes[axis])))
 }
 
-// How many cells along an axis the origin's size can cost a position in the world. It allows for
-// the several roundings that go into a lattice's sample.
-internal fn Volume.world_rounding(self, axis: Axis) -> F64 {
+// How many cells along an axis it can cost to convert a position in cell space to the world and
+// back. It allows for the several roundings that go into a lattice's sample.
+internal fn Volume.world_rounding(self, position: Vec3, axis: Axis) -> F64 {
+  proved require @surrounds(position)
   claim result >= 0.0
-  claim if is_in_cube(@origin, 1e8 * @finest_spacing()) { result <= 5e-7 }
+  claim if @is_near_zero(position) { result <= 5e-7 }
 
-  distance = @origin.max_abs_component()
+  distance = @origin.max_abs_component() + @cells_to_grid(position).length()
   prove distance >= 0.0
-  prove if is_in_cube(@origin, 1e8 * @finest_spacing()) { distance <= 1e8 * @finest_spacing() }
-  proof near_origin_rounds_little(distance, @spacing[axis], @finest_spacing())
+  prove if @is_near_zero(position) { distance <= 2.1e8 * @finest_spacing() }
+  proof near_zero_rounds_little(distance, @spacing[axis], @finest_spacing())
   distance * 2e-15 / @spacing[axis]
 }
 
-proof fn near_origin_rounds_little(distance: F64, spacing: F64, finest: F64) {
+// Whether the origin is within 1e8 finest spacings of zero, and a position within as many of it.
+internal spec fn Volume.is_near_zero(self, position: Vec3) -> Bool {
+  limit = 1e8 * @finest_spacing()
+  is_in_cube(@origin, limit) and @cells_to_grid(position).length() <= limit
+}
+
+proof fn near_zero_rounds_little(distance: F64, spacing: F64, finest: F64) {
   require distance >= 0.0, 1e-30 <= finest <= spacing <= 1e30
   claim distance * 2e-15 / spacing >= 0.0
-  claim if distance <= 1e8 * finest { distance * 2e-15 / spacing <= 5e-7 }
+  claim if distance <= 2.1e8 * finest { distance * 2e-15 / spacing <= 5e-7 }
 }
 
 // Grid space stays inside the package, so these aren't methods that its users see.
