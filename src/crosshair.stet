@@ -158,11 +158,13 @@ pub fn Crosshair.stepped(self, volume: Volume, stride: Stride, steps: Int) -> Cr
 
   var moved = self
   moved.along[stride.axis].cell += if stride.is_rising { taken } else { -taken }
-  moved = moved.shifted_exactly(volume, stride.drift * F64(taken))
-  if taken == steps or stride.drift == vec3(0.0, 0.0, 0.0) { return moved }
+  if stride.drift == vec3(0.0, 0.0, 0.0) { return moved }
 
-  left = F64(steps - taken)
-  moved.stepped_along_sides(volume, stride.shift() * left.sign(), left.abs())
+  moved = moved.shifted_exactly(volume, stride.drift * F64(taken))
+  if taken == steps { return moved }
+
+  step = if steps > 0 { stride.shift() } else { -stride.shift() }
+  moved.stepped_along_sides(volume, step, F64(steps - taken).abs())
 }
 
 // Whether the crosshair has moved by that many cells along an axis, or to the last cell that way,
@@ -226,7 +228,7 @@ fn Crosshair.parts_of(self, volume: Volume, step: Vec3, margin: F64) -> List<Par
   [0, 1, 2]
     .filter(axis => step.component(axis) != 0.0)
     .map(axis => Part {
-      share: in_grid.component(axis).powi(2) / in_grid.length_squared(),
+      share: in_grid.times(in_grid).component(axis) / in_grid.length_squared(),
       room: whole_line.clipped(0.0, step.component(axis), @room_along(volume, axis, margin)).high,
     })
     .sorted_by(part => part.room)
