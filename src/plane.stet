@@ -123,9 +123,7 @@ internal fn View.plane(self) -> Plane {
   claim identical(result.world.right, @volume.direction_in_world(@basis.right) * result.pixel_size)
   claim identical(result.world.down, @volume.direction_in_world(@basis.down) * result.pixel_size)
   claim result.cells.shows(@crosshair.position(), point)
-  claim if is_in_cube(@volume.origin, 1e50) and is_in_square(point, 1e17) {
-    result.world.shows(@crosshair.in_world(@volume), point)
-  }
+  claim if is_in_square(point, 1e17) { result.world.shows(@crosshair.in_world(@volume), point) }
 
   (pixel_size, step) = (@camera.pixel_size(), @step())
   normal = @volume.direction_in_world(@basis.ahead)
@@ -176,7 +174,7 @@ fn View.world_lattice(self, ahead: Vec3) -> Lattice {
   proved require @is_sound()
   claim identical(result.right, @pixel_in_world(@basis.right))
   claim identical(result.down, @pixel_in_world(@basis.down))
-  claim if is_in_cube(@volume.origin, 1e50) and is_in_square(@crosshair_point(), 1e17) {
+  claim if is_in_square(@crosshair_point(), 1e17) {
     result.shows(@crosshair.in_world(@volume), @crosshair_point())
   }
 

@@ -3,14 +3,12 @@
 part of viewer
 
 // Each plane samples the crosshair at the point where it's drawn, in cells and in the world.
-// - In the world, it leaves out an origin beyond 1e50 and a crosshair over 1e17 pixels away.
+// - In the world, it leaves out a crosshair over 1e17 pixels away.
 pub proof fn planes_pass_through_the_crosshair(viewer: Viewer, pane: Pane) {
   spec plane = viewer.plane(pane)
   spec point = viewer.crosshair_in(pane)
   claim plane.cells.shows(viewer.crosshair.position(), point)
-  claim if is_in_cube(viewer.volume.origin, 1e50) and is_in_square(point, 1e17) {
-    plane.world.shows(viewer.position(), point)
-  }
+  claim if is_in_square(point, 1e17) { plane.world.shows(viewer.position(), point) }
 }
 
 // The crosshair's position is inside the selected cell, clear of its faces, and so in the volume.

@@ -48,8 +48,9 @@ proof fn sum_is_undone(total: F64, across: F64, below: F64) {
 
 proof fn position_is_bounded(volume: Volume, position: Vec3) {
   require volume.surrounds(position)
-  claim if is_in_cube(volume.origin, 1e50) { is_in_cube(volume.cells_to_world(position), 1e51) }
+  claim is_in_cube(volume.cells_to_world(position), 1e51)
 
+  prove is_in_cube(volume.origin, 1e50)
   prove is_short(volume.axes[0]) and is_short(volume.axes[1]) and is_short(volume.axes[2])
   prove is_in_cube(volume.cells_to_grid(position), 2e39)
 }
