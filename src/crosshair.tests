@@ -124,7 +124,12 @@ test "single steps end where as many at once do, however uneven the cells or sli
   var singly = start
   for _ in 0..steps.abs() { singly = singly.stepped(volume, stride, steps.sign()) }
 
-  // On a face, rounding may put them a millionth of a cell to either side.
+  // On a face, rounding may put them a millionth of a cell to either side. And a slice that all but
+  // lies along a side crosses it at a place which moves far for a last digit of the plane's height.
   gap = singly.position() - start.stepped(volume, stride, steps).position()
-  expect gap.max_abs_component() < 2.1e-6
+  cell_heights = normal.times(spacing)
+  rounding = 1e-14 * F64(steps.abs()) * cell_heights.dot(stride.shift())
+  for axis in 0..3 {
+    expect gap.component(axis).abs() < 2.1e-6 + rounding / cell_heights.component(axis).abs()
+  }
 }
