@@ -16,7 +16,7 @@
 
 ## Other rules that a user would notice
 - The crosshair starts at the center of the middle cell. Drags move it smoothly, and don't snap it to a cell's center.
-- The crosshair keeps a millionth of a cell away from cell faces, so that an untilted plane always shows the selected cell's layer. A slanted step that lands on a face is off by that much, and the next step makes it up. Where rounding is coarser than that, `position()` and the `world` lattices keep further away, by 2e-15 of the origin's largest coordinate plus the crosshair's distance from the origin.
+- The crosshair keeps a millionth of a cell away from cell faces, so that an untilted plane always shows the selected cell's layer. A slanted step that lands on a face is off by that much, and the next step makes it up. Where rounding is coarser than that, `position()` and the `world` lattices keep further away, by 2e-15 of the origin's largest coordinate or of the crosshair's distance from the origin, whichever is more.
 - Dragged out of the volume, the crosshair goes to the nearest point of that pane's slice. A dragged guide line stops when the crosshair meets a side.
 - For paging, a slanted plane that only touches the volume, or misses it by up to two millionths of a cell, is still in it. The crosshair then stops at its millionth from the sides, unless that would cut the step short by over a thousandth, in which case the step isn't taken.
 - Saved fractions of a wheel notch belong to one pane, and are forgotten when the wheel turns back.

@@ -449,6 +449,15 @@ test "positions in the world are in the selected cell, however far off the volum
   digits: Digits,
   is_huge: Bool,
 ) {
+  expect_corners_are_in_their_cells(scan, digits, is_huge)
+}
+
+test "positions keep their digits in a long volume that reaches back toward zero" {
+  scan = Scan { size: [1, 1, 40], spacing: [1, 1, 90], yaw: 0, dip: 44, is_mirrored: false }
+  expect_corners_are_in_their_cells(scan, 9, true)
+}
+
+fn expect_corners_are_in_their_cells(scan: Scan, digits: Digits, is_huge: Bool) {
   scale = if is_huge { 250_000 } else { 1 }
   size = [scan.size[0] * scale, scan.size[1] * scale, scan.size[2] * scale]
   spacing = [scan.gap(0), scan.gap(1), scan.gap(2)]

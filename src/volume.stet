@@ -162,11 +162,11 @@ internal fn Volume.world_rounding(self, position: Vec3, axis: Axis) -> F64 {
   claim result >= 0.0
   claim if @is_near_zero(position) { result <= 5e-7 }
 
-  (to_origin, beyond) = (@origin.max_abs_component(), @cells_to_grid(position).length())
-  prove to_origin >= 0.0 and beyond >= 0.0
-  prove if @is_near_zero(position) { to_origin <= 1e8 * @finest_spacing() }
-  proof near_zero_rounds_little(to_origin, beyond, @spacing[axis], @finest_spacing())
-  (to_origin + beyond) * 2e-15 / @spacing[axis]
+  distance = max(@origin.max_abs_component(), @cells_to_grid(position).length())
+  prove distance >= 0.0
+  prove if @is_near_zero(position) { distance <= 1e8 * @finest_spacing() }
+  proof near_zero_rounds_little(distance, @spacing[axis], @finest_spacing())
+  distance * 2e-15 / @spacing[axis]
 }
 
 // Whether the origin is within 1e8 finest spacings of zero, and a position within as many of it.
@@ -175,12 +175,10 @@ internal spec fn Volume.is_near_zero(self, position: Vec3) -> Bool {
   is_in_cube(@origin, limit) and @cells_to_grid(position).length() <= limit
 }
 
-proof fn near_zero_rounds_little(to_origin: F64, beyond: F64, spacing: F64, finest: F64) {
-  require to_origin >= 0.0, beyond >= 0.0, 1e-30 <= finest <= spacing <= 1e30
-
-  spec cells = (to_origin + beyond) * 2e-15 / spacing
-  claim cells >= 0.0
-  claim if to_origin <= 1e8 * finest and beyond <= 1e8 * finest { cells <= 5e-7 }
+proof fn near_zero_rounds_little(distance: F64, spacing: F64, finest: F64) {
+  require distance >= 0.0, 1e-30 <= finest <= spacing <= 1e30
+  claim distance * 2e-15 / spacing >= 0.0
+  claim if distance <= 1e8 * finest { distance * 2e-15 / spacing <= 5e-7 }
 }
 
 // Grid space stays inside the package, so these aren't methods that its users see.
