@@ -236,14 +236,18 @@ fn Scan.nearest_at(self, start: Vec3, normal: Vec3, height: F64) -> Vec3 {
     ])
   }
 
+  // This has to be small, since a slight slope turns it into a long way along a side.
+  rounding = 5e-12
   points = flats.map(((point, uphill)) => {
     rise = height - (point - start).dot(normal)
-    if rise.abs() < 1e-10 { point } else { point + uphill * (rise / uphill.dot(uphill)) }
+    if rise.abs() < rounding { point } else { point + uphill * (rise / uphill.dot(uphill)) }
   })
 
   points
       .filter(point => [0, 1, 2].all(axis => {
-        -0.49999901 <= @indexes(point).component(axis) <= F64(@size[axis]) - 0.50000099
+        margin = 0.499999 + rounding / @gap(axis)
+        index = @indexes(point).component(axis)
+        index >= -margin and index <= F64(@size[axis] - 1) + margin
       }))
       .min_by(point => (point - start).length())
     else panic("the plane meets the volume")
@@ -280,6 +284,16 @@ test "paging takes every step that fits, to the nearest point of the new slice" 
 ) {
   viewer = played(scan, deeds + [(:top, :tilt(turns[0])), (:side, :tilt(turns[1]))])
   expect_paging(scan, viewer, pane, steps)
+}
+
+test "paging follows the same rule when a dragged handle leaves the slightest tilt" {
+  scan = Scan { size: [1, 1, 1], spacing: [19, 1, 1], yaw: 0, dip: 0, is_mirrored: false }
+  viewer = played(scan, [
+    (:front, :drag(:crosshair, 0, 0)),
+    (:top, :resize(2, 2)),
+    (:top, :drag(:line(false), 0, -86)),
+  ])
+  expect_paging(scan, viewer, :side, 1)
 }
 
 // Random slopes seldom bring the crosshair exactly to a cell's face, or a plane exactly to an edge.
