@@ -1,8 +1,5 @@
 # Notes
 
-## Open questions about the spec
-- **What is "untilted" in a volume that's turned in the world?** Here it means square to the volume's own grid, since only then can a step be one cell. Each pane takes the grid axis that's nearest to its world axis.
-
 ## Rules that must always hold
 1. All three planes pass through the crosshair.
 2. The three planes stay perpendicular, however long people go on tilting them.
@@ -17,7 +14,7 @@
 ## Other rules that a user would notice
 - The crosshair starts at the center of the middle cell. Drags move it smoothly, and don't snap it to a cell's center.
 - The crosshair keeps a millionth of a cell away from cell faces, so that an untilted plane always shows the selected cell's layer. A slanted step that lands on a face is off by that much, and the next step makes it up. Where rounding is coarser than that, `position()` and the `world` lattices keep further away, by 2e-15 of the origin's largest coordinate or of the crosshair's distance from the origin, whichever is more.
-- Dragged out of the volume, the crosshair goes to the nearest point of that pane's slice. A dragged guide line stops when the crosshair meets a side.
+- Dragged out of the volume, the crosshair goes to the nearest point of that pane's slice.
 - For paging, a slanted plane that only touches the volume, or misses it by up to two millionths of a cell, is still in it. The crosshair then stops at its millionth from the sides, unless that would cut the step short by over a thousandth, in which case the step isn't taken.
 - Saved fractions of a wheel notch belong to one pane, and are forgotten when the wheel turns back.
 - Moving the crosshair never pans a pane, so it can go out of sight. Tilting and untilting keep it at the same point in every pane.
