@@ -22,6 +22,15 @@ pub proof fn crosshair_is_in_its_cell(viewer: Viewer, axis: Axis) {
   claim identical(viewer.position(), viewer.volume.cells_to_world(reported))
   claim (reported.component(axis) - F64(viewer.cell()[axis])).abs() <= 0.4999995 by { cases axis }
   claim if viewer.volume.is_near_zero(position) { identical(reported, position) }
+
+  position_is_in_its_cell(viewer.crosshair.clear_of_rounding(viewer.volume), viewer.volume, axis)
+}
+
+proof fn position_is_in_its_cell(crosshair: Crosshair, volume: Volume, axis: Axis) {
+  require volume.has(crosshair.cell())
+  claim (crosshair.position().component(axis) - F64(crosshair.cell()[axis])).abs() <= 0.4999995 by {
+    cases axis
+  }
 }
 
 // A pane's plane depends on its view alone, so a tilt that keeps the view keeps the picture.
