@@ -28,9 +28,7 @@ pub proof fn crosshair_is_in_its_cell(viewer: Viewer, axis: Axis) {
 
 proof fn position_is_in_its_cell(crosshair: Crosshair, volume: Volume, axis: Axis) {
   require volume.has(crosshair.cell())
-  claim (crosshair.position().component(axis) - F64(crosshair.cell()[axis])).abs() <= 0.4999995 by {
-    cases axis
-  }
+  claim (crosshair.position().component(axis) - F64(crosshair.cell()[axis])).abs() <= 0.4999995
 }
 
 // A pane's plane depends on its view alone, so a tilt that keeps the view keeps the picture.
