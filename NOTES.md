@@ -1,6 +1,8 @@
 # Notes
 
 ## Rules that must always hold
+They hold at any vertical exaggeration, k.
+
 1. All three planes pass through the crosshair.
 2. The three planes stay perpendicular, however long people go on tilting them.
 3. In an untilted view, one step moves exactly one cell, whatever shape the cells have.
@@ -10,18 +12,22 @@
 7. No input causes a panic.
 8. Each step of paging moves the plane by exactly one step, unless that would take it out of the volume. Several steps at once end where as many single steps do, apart from rounding.
 9. In every volume that's accepted, `move_to(position())` keeps the selected cell.
+10. Exaggeration changes only how things are drawn. Setting it never moves the crosshair, turns a plane, or alters a step or a thickness, and setting it straight back gives the old pictures, apart from rounding.
+11. Every sample lies in its pane's true plane, and the pixels under a guide line sample the other pane's plane.
 
 ## Other rules that a user would notice
 - The crosshair starts at the center of the middle cell. Drags move it smoothly, and don't snap it to a cell's center.
 - The crosshair keeps a millionth of a cell away from cell faces, so that an untilted plane always shows the selected cell's layer. A slanted step that lands on a face is off by that much, and the next step makes it up. Where rounding is coarser than that, `position()` and the `world` lattices keep further away, by 2e-15 of the origin's largest coordinate or of the crosshair's distance from the origin, whichever is more.
-- Dragged out of the volume, the crosshair goes to the nearest point of that pane's slice.
+- Dragged out of the volume, the crosshair goes to the point of that pane's slice that's nearest on screen.
 - For paging, a slanted plane that only touches the volume, or misses it by up to two millionths of a cell, is still in it. The crosshair then stops at its millionth from the sides, unless that would cut the step short by over a thousandth, in which case the step isn't taken.
 - Saved fractions of a wheel notch belong to one pane, and are forgotten when the wheel turns back.
-- Moving the crosshair never pans a pane, so it can go out of sight. Tilting and untilting keep it at the same point in every pane.
-- Each pane has its own zoom, from about one cell across to four times the volume's diagonal. A notch zooms by 20%, and a dragged pixel by 1%. Resizing a pane scales its picture.
-- Thickness handles are 20% of the pane's shorter side from the crosshair, and tilt handles 40%. Where targets overlap, the crosshair wins, then the nearest handle, then the nearest line.
-- A tilt drag pauses while the pointer is on the crosshair.
-- Slices start with no thickness, and thicken equally on both sides, up to twice the volume's diagonal. A face that's dragged to within 2 pixels of its line makes the slice thin again.
+- Moving the crosshair never pans a pane, so it can go out of sight. Tilting, untilting and setting k keep it at the same point in every pane.
+- Each pane has its own zoom, from about one cell across to four times the stretched volume's diagonal. A pane that's past that, because k was lowered, can zoom in but no further out. A notch zooms by 20%, and a dragged pixel by 1%. Resizing a pane scales its picture.
+- In a pane that isn't square, the shape of the picture at its last fit decides whether those limits are measured across its width, its height or something between. Setting k doesn't fit a pane.
+- Setting k ends any drag, even if k is what it already was. A k that's refused doesn't.
+- Thickness handles are 20% of the pane's shorter side from the crosshair, and tilt handles 40%. Those, the pointer's reach and a face's distance from its line are measured on screen, the last square to the line. Where targets overlap, the crosshair wins, then the nearest handle, then the nearest line.
+- In a tilt drag, the line whose handle was grabbed turns on screen as far as the pointer does, and the other keeps the planes perpendicular in the world. The drag pauses while the pointer is on the crosshair.
+- Slices start with no thickness, and thicken equally on both sides, up to twice the volume's true diagonal. A face that's dragged to within 2 pixels of its line makes the slice thin again.
 - There's one drag at a time. A new press replaces it, and only its own button's release ends it.
 - A label names each world direction that has a share of at least sin 22.5°, like an eight-point compass.
 - Squaring up a volume's axes keeps the first as it is, and the second in the plane of those two.
