@@ -1,10 +1,10 @@
 // Which part of its plane a pane shows, and how large. A place on the plane is a position in grid
-// space that has been projected by the pane's basis.
+// space that has been projected by the pane's lens.
 
 part proofs/ranges
 
 import vectors { vec2 }
-import ./frame { Basis }
+import ./exaggeration { Lens }
 import ./space { Vec2, Vec3, is_in_square, is_short, is_unit, vector_by }
 import ./volume { Volume, is_side }
 
@@ -56,35 +56,33 @@ internal spec fn is_pixel_size(length: F64, finest: F64) -> Bool {
   1e-40 <= length <= 2e40 and 3.45e-10 * finest <= length <= 1e10 * finest
 }
 
-// Returns the place that's level with a position in the volume.
-internal fn place_of(position: Vec3, volume: Volume, basis: Basis) -> Vec2 {
-  proved require basis.is_square(), volume.surrounds(position)
+// Returns the place where a position in the volume is seen.
+internal fn place_of(position: Vec3, volume: Volume, lens: Lens) -> Vec2 {
+  proved require volume.surrounds(position)
   claim is_place(result, volume.finest_spacing(), 4e9)
 
   in_grid = volume.cells_to_grid(position)
   spec finest = volume.finest_spacing()
-  prove is_short(basis.right) and is_short(basis.down)
   prove in_grid.x.abs() <= 1.1e9 * finest
   prove in_grid.y.abs() <= 1.1e9 * finest
   prove in_grid.z.abs() <= 1.1e9 * finest
-  proof dot_is_bounded(in_grid, basis.right, finest)
-  proof dot_is_bounded(in_grid, basis.down, finest)
-  basis.project(in_grid)
+  proof dot_is_bounded(in_grid, lens.to_x, finest)
+  proof dot_is_bounded(in_grid, lens.to_y, finest)
+  lens.project(in_grid)
 }
 
 // Returns the camera that has room for every slice that faces this way.
 internal fn Camera.fitting(
   volume: Volume,
-  basis: Basis,
+  lens: Lens,
   width: PixelCount,
   height: PixelCount,
 ) -> Camera {
-  proved require basis.is_square()
   claim result.suits(volume.finest_spacing())
 
   middle = vector_by(axis => F64(volume.size[axis] - 1) / 2.0)
-  fitted = vec2(breadth(volume, basis.right), breadth(volume, basis.down))
-  center = place_of(middle, volume, basis)
+  fitted = vec2(breadth(volume, lens.to_x), breadth(volume, lens.to_y))
+  center = place_of(middle, volume, lens)
   spec finest = volume.finest_spacing()
   prove 4e9 * finest <= 1.01 * farthest_view * finest
   prove is_place(center, finest, 1.01 * farthest_view)
@@ -92,7 +90,7 @@ internal fn Camera.fitting(
   Camera { width, height, center, fitted }
 }
 
-// How far the volume reaches along a direction, from one corner to the opposite one.
+// How far the volume reaches along one of a picture's axes, from one corner to the opposite one.
 fn breadth(volume: Volume, direction: Vec3) -> F64 {
   proved require is_unit(direction)
   claim is_fitted(result, volume.finest_spacing())

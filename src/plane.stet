@@ -5,6 +5,7 @@ part proofs/scaling
 import vectors { vec2, vec3 }
 import ./camera { Camera, is_pixel_size, is_place, pixel_is_bounded, place_of, point_is_bounded }
 import ./crosshair { Crosshair, Stride }
+import ./exaggeration { Exaggeration, Lens }
 import ./frame { Basis }
 import ./space { Axis, Vec2, Vec3, is_in_cube, is_in_square, is_short, is_unit }
 import ./volume { Volume }
@@ -59,9 +60,12 @@ pub data Plane {
   // The unit vector in the world that points into the screen.
   normal: Vec3,
 
-  // The lengths in the world of a pixel's side, and of one step of paging.
+  // The lengths in the world of a pixel along a level line, and of one step of paging.
   pixel_size: F64,
   step: F64,
+
+  // How many times the slice is stretched down its dip, where a pixel is `pixel_size / stretch`.
+  stretch: F64,
 
   // A thick slice combines the layers from `-side_layers` to `side_layers`, which are a step apart.
   thickness: F64,
@@ -73,6 +77,7 @@ internal data View {
   volume: Volume,
   crosshair: Crosshair,
   basis: Basis,
+  exaggeration: Exaggeration,
   camera: Camera,
   thickness: F64,
 }
@@ -88,11 +93,13 @@ internal spec fn is_thickness(length: F64, finest: F64) -> Bool {
   0.0 <= length <= 5e39 and length <= 4.1e9 * finest
 }
 
+internal fn View.lens(self) -> Lens { @exaggeration.lens(@basis) }
+
 internal fn View.crosshair_place(self) -> Vec2 {
   proved require @is_sound()
   claim is_place(result, @volume.finest_spacing(), 4e9)
 
-  place_of(@crosshair.position(), @volume, @basis)
+  place_of(@crosshair.position(), @volume, @lens())
 }
 
 internal fn View.crosshair_point(self) -> Vec2 {
@@ -120,8 +127,8 @@ internal fn View.plane(self) -> Plane {
   spec point = @crosshair_point()
   claim identical(result.normal, @volume.direction_in_world(@basis.ahead))
   claim identical(result.pixel_size, @camera.pixel_size())
-  claim identical(result.world.right, @volume.direction_in_world(@basis.right) * result.pixel_size)
-  claim identical(result.world.down, @volume.direction_in_world(@basis.down) * result.pixel_size)
+  claim identical(result.world.right, @volume.direction_in_world(@lens().right) * result.pixel_size)
+  claim identical(result.world.down, @volume.direction_in_world(@lens().down) * result.pixel_size)
   claim result.cells.shows(@crosshair.position(), point)
   claim if is_in_square(point, 1e17) { result.world.shows(@crosshair.in_world(@volume), point) }
 
@@ -138,6 +145,7 @@ internal fn View.plane(self) -> Plane {
     normal,
     pixel_size,
     step,
+    stretch: @lens().stretch,
     thickness: @thickness,
     side_layers: @side_layers(step),
   }
@@ -150,8 +158,8 @@ fn View.cell_lattice(self) -> Lattice {
   Lattice.through(
     @crosshair.position(),
     @crosshair_point(),
-    @pixel_in_cells(@basis.right),
-    @pixel_in_cells(@basis.down),
+    @pixel_in_cells(@lens().right),
+    @pixel_in_cells(@lens().down),
     @stride().shift(),
   )
 }
@@ -172,8 +180,8 @@ fn View.pixel_in_cells(self, direction: Vec3) -> Vec3 {
 
 fn View.world_lattice(self, ahead: Vec3) -> Lattice {
   proved require @is_sound()
-  claim identical(result.right, @pixel_in_world(@basis.right))
-  claim identical(result.down, @pixel_in_world(@basis.down))
+  claim identical(result.right, @pixel_in_world(@lens().right))
+  claim identical(result.down, @pixel_in_world(@lens().down))
   claim if is_in_square(@crosshair_point(), 1e17) {
     result.shows(@crosshair.in_world(@volume), @crosshair_point())
   }
@@ -182,8 +190,8 @@ fn View.world_lattice(self, ahead: Vec3) -> Lattice {
   Lattice.through(
     @crosshair.in_world(@volume),
     @crosshair_point(),
-    @pixel_in_world(@basis.right),
-    @pixel_in_world(@basis.down),
+    @pixel_in_world(@lens().right),
+    @pixel_in_world(@lens().down),
     ahead,
   )
 }

@@ -1,5 +1,6 @@
 // Volumes and comparisons that several modules' tests share.
 
+import vectors { vec2, vec3 }
 import ./space { Vec2, Vec3 }
 import ./viewer { Viewer }
 import ./volume { Volume }
@@ -12,4 +13,29 @@ pub fn is_close(a: Vec3, b: Vec3) -> Bool { (a - b).length() < 1e-5 }
 
 pub fn is_at(point: Vec2, x: F64, y: F64) -> Bool {
   point.x.is_near(x, 1e-4) and point.y.is_near(y, 1e-4)
+}
+
+// It's 10 km wide and 40 m thick, and its crosshair starts at (5000, 3750, 20).
+pub fn reservoir(exaggeration: F64 = 100.0) -> Viewer {
+  var viewer = Viewer(Volume([200, 150, 40], [50.0, 50.0, 1.0]), 800, 400)
+  viewer.exaggerate(exaggeration)
+  viewer
+}
+
+// A cube at an exaggeration of 3, whose top plane dips at a slant to its pane's sides.
+pub fn dipping_cube() -> Viewer {
+  var viewer = Viewer(Volume([100, 100, 100], [1.0, 1.0, 1.0]), 400, 400)
+  viewer.exaggerate(3.0)
+  viewer.tilt(:top, (3.0 / 4.0).atan())
+  viewer.tilt(:front, (4.0 / 3.0).atan())
+  viewer
+}
+
+// Whether a point or a position is right to that many decimal places.
+pub fn is_drawn_at(point: Vec2, x: F64, y: F64, places: Int = 2) -> Bool {
+  (point - vec2(x, y)).max_abs_component() <= 0.5 / (10.0).powi(places)
+}
+
+pub fn rounds_to(v: Vec3, x: F64, y: F64, z: F64, places: Int = 2) -> Bool {
+  (v - vec3(x, y, z)).max_abs_component() <= 0.5 / (10.0).powi(places)
 }

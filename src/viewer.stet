@@ -7,6 +7,7 @@ import vectors { vec2 }
 import ./camera { Camera, PixelCount, is_pixel_size, max_pixels, pixel_is_bounded }
 import ./checked_math { angle_of, math_is_wrong, power, turn_by }
 import ./crosshair { Crosshair }
+import ./exaggeration { Exaggeration, Factor, Lens }
 import ./frame { Basis, Frame, Pane }
 import ./guides { Action, Cut, Guide, Overlay }
 import ./labels { AxisNames, Labels, xyz }
@@ -21,7 +22,7 @@ BadInput is Shown {
     match self {
       :bad_pane_size => "a pane's width and height have to be from 1 to 1e9 pixels"
       :bad_point => "a point has to be within 1e9 pixels of the pane's corner"
-      :bad_amount => "an amount isn't finite, or has the wrong sign"
+      :bad_amount => "an amount isn't finite, or is out of its range"
       :outside_volume => "that place is outside the volume"
     }
   }
@@ -31,6 +32,7 @@ pub type Viewer {
   pub readonly volume: Volume,
   crosshair: Crosshair,
   frame: Frame,
+  stretching: Exaggeration,
   cameras: [Camera; 3],
   thicknesses: [F64; 3] = [0.0; 3],
   reach: F64,
@@ -54,20 +56,22 @@ pub fn Viewer.new(volume: Volume, width: Int, height: Int, reach: F64 = 8.0) -> 
     fails BadInput {
   claim never panics
   claim fails == not (is_pane_size(width, height) and reach.is_finite() and reach > 0.0)
-  claim if succeeds { result.frame.is_untilted() }
+  claim if succeeds { result.frame.is_untilted() and result.exaggeration() == 1.0 }
 
   if not (reach.is_finite() and reach > 0.0) { fail :bad_amount }
   (columns, rows) = (checked_pixels(width), checked_pixels(height))
   frame = Frame.untilted(volume.axes)
+  stretching = Exaggeration { vertical: frame.basis(:top).ahead.dominant_axis(), factor: 1.0 }
   Viewer {
     volume,
     crosshair: Crosshair.on([volume.size[0] / 2, volume.size[1] / 2, volume.size[2] / 2]),
     frame,
+    stretching,
     reach,
     cameras: [
-      Camera.fitting(volume, frame.basis(:top), columns, rows),
-      Camera.fitting(volume, frame.basis(:front), columns, rows),
-      Camera.fitting(volume, frame.basis(:side), columns, rows),
+      Camera.fitting(volume, stretching.lens(frame.basis(:top)), columns, rows),
+      Camera.fitting(volume, stretching.lens(frame.basis(:front)), columns, rows),
+      Camera.fitting(volume, stretching.lens(frame.basis(:side)), columns, rows),
     ],
   }
 }
@@ -126,10 +130,13 @@ fn Viewer.view(self, pane: Pane) -> View {
     volume: @volume,
     crosshair: @crosshair,
     basis: @frame.basis(pane),
+    exaggeration: @stretching,
     camera: @cameras[Int(pane)],
     thickness: @thicknesses[Int(pane)],
   }
 }
+
+fn Viewer.lens(self, pane: Pane) -> Lens { @stretching.lens(@frame.basis(pane)) }
 
 fn Viewer.pixel_size(self, pane: Pane) -> F64 {
   claim is_pixel_size(result, @volume.finest_spacing())
@@ -270,8 +277,9 @@ pub fn Viewer.fit(edit self, pane: Pane) {
   claim never panics
   claim identical(self, Viewer { ..old self, cameras: @cameras })
 
+  lens = @lens(pane)
   edit camera = @cameras[Int(pane)]
-  camera = Camera.fitting(@volume, @frame.basis(pane), camera.width, camera.height)
+  camera = Camera.fitting(@volume, lens, camera.width, camera.height)
 }
 
 // Pans a pane so that the crosshair is in its middle.
@@ -300,8 +308,8 @@ fn Viewer.turn_guides(edit self, pane: Pane, radians: F64) {
 
   frame = @frame.tilted(pane, turn_by(radians))
   [first, second] = pane.others()
-  @pivot_camera(first, frame)
-  @pivot_camera(second, frame)
+  @pivot_camera(first, frame, @stretching)
+  @pivot_camera(second, frame, @stretching)
   @frame = frame
 }
 
@@ -311,14 +319,35 @@ pub fn Viewer.untilt(edit self) {
   claim @frame.is_untilted() and identical(@crosshair, old @crosshair)
 
   frame = Frame.untilted(@volume.axes)
-  for pane in Pane.all { @pivot_camera(pane, frame) }
+  for pane in Pane.all { @pivot_camera(pane, frame, @stretching) }
   @frame = frame
 }
 
-// Pans a pane so that changing to `frame` will leave the crosshair at the same point in it.
-fn Viewer.pivot_camera(edit self, pane: Pane, frame: Frame) {
+// How many times taller than it really is the volume is drawn.
+pub fn Viewer.exaggeration(self) -> F64 {
+  claim never panics
+
+  @stretching.factor
+}
+
+// Draws the volume from 1 to 1,000 times as tall, along the axis that the untilted top pane looks
+// down. Each pane keeps its pixel size, and the crosshair at the same point. It ends any drag.
+pub fn Viewer.exaggerate(edit self, factor: F64) fails BadInput {
+  claim never panics
+  claim fails == not (1.0 <= factor <= 1000.0)
+  claim if fails { identical(self, old self) }
+  claim if succeeds { @exaggeration() == factor and not @is_dragging() }
+
+  stretching = Exaggeration { ..@stretching, factor: Factor.of(factor) else fail :bad_amount }
+  for pane in Pane.all { @pivot_camera(pane, @frame, stretching) }
+  @stretching = stretching
+  @drag = none
+}
+
+// Pans a pane so that the crosshair will be at the same point in it with this frame and stretching.
+fn Viewer.pivot_camera(edit self, pane: Pane, frame: Frame, stretching: Exaggeration) {
   before = @view(pane)
-  after = View { ..before, basis: frame.basis(pane) }
+  after = View { ..before, basis: frame.basis(pane), exaggeration: stretching }
   @cameras[Int(pane)].follow(@volume, before.crosshair_place(), after.crosshair_place())
 }
 

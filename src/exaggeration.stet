@@ -1,0 +1,66 @@
+// How a pane's picture lies over the volume when that's drawn stretched vertically. Directions here
+// are in grid space.
+
+import vectors { vec2 }
+import ./frame { Basis }
+import ./space { Axis, Vec2, Vec3, x_y_z }
+
+internal type Factor = F64 where 1.0 <= it <= 1000.0
+
+// The volume is drawn `factor` times as long along the grid's `vertical` axis.
+internal data Exaggeration { vertical: Axis, factor: Factor }
+
+// Converts between the true volume and one pane's picture of it, in which level lines have their
+// true lengths.
+internal data Lens {
+  // How many times longer the slice is drawn down its dip.
+  stretch: F64,
+
+  // The true moves within the slice that go one unit right and one unit down in the picture.
+  right: Vec3,
+  down: Vec3,
+
+  // How far right and down a position is drawn, for each unit along each axis. They look square on
+  // to the stretched slice, and not to the true one, so the stretched volume holds still in paging.
+  to_x: Vec3,
+  to_y: Vec3,
+}
+
+// Where any position or move is seen in the picture.
+internal fn Lens.project(self, v: Vec3) -> Vec2 { vec2(v.dot(@to_x), v.dot(@to_y)) }
+
+internal fn Exaggeration.lens(self, basis: Basis) -> Lens {
+  Basis { right, down, .. } = basis
+  if @factor == 1.0 {
+    return Lens { stretch: 1.0, right, down, to_x: right, to_y: down }
+  }
+
+  // Both of these are as long as the sine of the dip.
+  up = x_y_z[@vertical]
+  uphill = basis.project(up)
+  level = uphill.perpendicular()
+  stretch = @stretch(uphill.length_squared())
+
+  // Shrinking the whole picture by `stretch`, and growing it back along `level`, undoes the stretch
+  // without dividing by a sine that may be zero.
+  growth = @gain() / (stretch + 1.0)
+  true_right = basis.lift((vec2(1.0, 0.0) + level * (level.x * growth)) / stretch)
+  true_down = basis.lift((vec2(0.0, 1.0) + level * (level.y * growth)) / stretch)
+
+  // A position and the picture's axis are both stretched, so their vertical parts' product counts
+  // `gain` more times. Those two moves rise by `uphill / stretch`.
+  extra = uphill * (@gain() / stretch)
+  Lens {
+    stretch,
+    right: true_right,
+    down: true_down,
+    to_x: true_right + up * extra.x,
+    to_y: true_down + up * extra.y,
+  }
+}
+
+// How many times longer a line is drawn, given the square of the sine of its slope.
+fn Exaggeration.stretch(self, sine_squared: F64) -> F64 { (1.0 + @gain() * sine_squared).sqrt() }
+
+// What stretching adds to the square of a vertical unit's length.
+fn Exaggeration.gain(self) -> F64 { @factor * @factor - 1.0 }

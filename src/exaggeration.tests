@@ -1,0 +1,72 @@
+import vectors { vec3 }
+import ./frame { Pane }
+import ./samples { dipping_cube, is_at, is_drawn_at, reservoir, rounds_to }
+import ./viewer { Viewer }
+import ./volume { Volume }
+
+test "an upright slice is stretched about the crosshair, and a level one looks as before" {
+  var viewer = reservoir(1.0)
+  top = viewer.plane(:top)
+  expect is_at(viewer.crosshair_in(:front), 402.0, 199.96)
+  viewer.exaggerate(100.0)
+  expect viewer.exaggeration() == 100.0 and is_at(viewer.crosshair_in(:front), 402.0, 199.96)
+
+  front = viewer.plane(:front)
+  expect front.world.right == vec3(12.5, 0.0, 0.0) and front.world.down == vec3(0.0, 0.0, -0.125)
+  expect front.pixel_size == 12.5 and front.stretch == 100.0
+  expect viewer.plane(:top) == top and top.stretch == 1.0
+  viewer.handle(:top, :wheel(1.0))
+  expect viewer.cell() == [100, 75, 19]
+}
+
+test "an exaggeration from 1 to 1,000 ends any drag, and any other is refused" {
+  var viewer = reservoir()
+  viewer.handle(:front, :press(viewer.crosshair_in(:front), :primary))
+  before = viewer
+  expect viewer.exaggerate(each(0.5, 1001.0, F64.nan(), F64.infinity(), -2.0)) fails :bad_amount
+  expect viewer == before and viewer.is_dragging()
+
+  factor = each(1.0, 1.1, 100.0, 1000.0)
+  viewer.exaggerate(factor)
+  expect viewer.plane(:side).stretch == factor and not viewer.is_dragging()
+}
+
+test "a dipping slice is stretched down its dip, whichever way that lies in its pane" {
+  top = dipping_cube().plane(:top)
+  expect rounds_to(top.normal, -0.64, 0.48, -0.6, 9) and top.stretch.is_near(2.474, 0.0005)
+  expect rounds_to(top.world.right, 0.1288, 0.0909, -0.0647, 4)
+  expect rounds_to(top.world.down, -0.0909, -0.1818, -0.0485, 4)
+}
+
+test "vertical is the grid's axis that the untilted top pane looks along" {
+  // The first index runs down, though not quite straight down.
+  axes = [vec3(0.0, 0.28, -0.96), vec3(-1.0, 0.0, 0.0), vec3(0.0, 0.96, 0.28)]
+  var viewer = Viewer(Volume([9, 9, 9], [1.0, 2.0, 3.0], axes: axes), 100, 100)
+  viewer.tilt(:front, 1.0)
+  viewer.exaggerate(10.0)
+  viewer.untilt()
+  expect Pane.all.map(pane => viewer.plane(pane).stretch) == [1.0, 10.0, 10.0]
+}
+
+test "fitting shows the whole stretched volume" {
+  var viewer = reservoir(250.0)
+  viewer.fit(:front)
+  expect viewer.plane(:front).pixel_size == 25.0
+  expect is_at(viewer.crosshair_in(:front), 401.0, 195.0)
+}
+
+test "paging moves through the stretched volume, so the crosshair travels across a fitted pane" {
+  var viewer = reservoir()
+  viewer.tilt(:front, (2.0).to_radians())
+  expect viewer.plane(:top).stretch.is_near(3.630, 0.0005)
+  viewer.fit(:side)
+  expect viewer.plane(:side).pixel_size.is_near(10.009, 0.0005)
+  expect is_drawn_at(viewer.crosshair_in(:side), 402.5, 195.0)
+
+  viewer.page(:side, 10)
+  expect rounds_to(viewer.position(), 4713.64, 3750.0, 30.0)
+  expect is_drawn_at(viewer.crosshair_in(:side), 402.5, 95.1)
+  viewer.page(:side, 10000)
+  expect rounds_to(viewer.position(), -16.77, 3750.0, 39.5)
+  expect is_drawn_at(viewer.crosshair_in(:side), 402.5, 0.35)
+}
