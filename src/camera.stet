@@ -4,7 +4,7 @@
 part proofs/ranges
 
 import vectors { vec2 }
-import ./exaggeration { Lens }
+import ./exaggeration { Exaggeration, Lens }
 import ./space { Vec2, Vec3, is_in_square, is_short, is_unit, vector_by }
 import ./volume { Volume, is_side }
 
@@ -13,7 +13,7 @@ internal const max_pixels = 1_000_000_000
 
 pub type PixelCount = Int where 1 <= it <= max_pixels
 
-// Zooming out stops when the pane is this many times the volume's diagonal.
+// Zooming out stops when the pane is this many times the stretched volume's diagonal.
 const widest_view = 4.0
 
 // A pane can be carried this many finest spacings from the volume. An F64 loses count of cells long
@@ -138,7 +138,13 @@ internal fn Camera.pan(edit self, volume: Volume, pixels: Vec2) {
 }
 
 // Magnifies the picture about a point. Zooming in stops when a cell's finest side fills the pane.
-internal fn Camera.magnify(edit self, volume: Volume, point: Vec2, factor: F64) {
+internal fn Camera.magnify(
+  edit self,
+  volume: Volume,
+  stretching: Exaggeration,
+  point: Vec2,
+  factor: F64,
+) {
   proved require @suits(volume.finest_spacing()), is_in_square(point, 1e9), factor >= 0.0
   claim @suits(volume.finest_spacing())
 
@@ -147,8 +153,11 @@ internal fn Camera.magnify(edit self, volume: Volume, point: Vec2, factor: F64) 
   held = @place_at(point)
   prove is_in_square(held, 1e52)
   longest = max(@fitted.x, @fitted.y)
-  least = longest / (volume.diagonal() * widest_view)
-  proof zoom_is_bounded(longest, volume.diagonal(), finest, @zoom * factor)
+  diagonal = stretching.diagonal(volume)
+
+  // Lowering the exaggeration can leave a pane past the limit, and it mustn't jump back to it.
+  least = min(longest / (diagonal * widest_view), @zoom)
+  proof zoom_is_bounded(longest, diagonal, finest, @zoom * factor)
   @zoom = (@zoom * factor).clamp(least, longest / volume.finest_spacing())
   proof pixel_is_bounded(self, finest)
   prove is_in_square(@place_at(point), 1e52)

@@ -120,7 +120,7 @@ pub fn Viewer.handle(edit self, pane: Pane, event: Event) fails BadInput {
     :zoom_wheel(point, notches) => {
       check_point(point)
       check_notches(notches)
-      @cameras[Int(pane)].magnify(@volume, point, power(zoom_per_notch, notches))
+      @cameras[Int(pane)].magnify(@volume, @stretching, point, power(zoom_per_notch, notches))
     }
   }
 }
@@ -186,7 +186,8 @@ fn Viewer.follow(edit self, pane: Pane, point: Vec2) {
     }
     :pan => @cameras[Int(pane)].pan(@volume, point - drag.last)
     :zoom_about(anchor) => {
-      @cameras[Int(pane)].magnify(@volume, anchor, power(zoom_per_pixel, drag.last.y - point.y))
+      factor = power(zoom_per_pixel, drag.last.y - point.y)
+      @cameras[Int(pane)].magnify(@volume, @stretching, anchor, factor)
     }
   }
 

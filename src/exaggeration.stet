@@ -3,7 +3,8 @@
 
 import vectors { vec2 }
 import ./frame { Basis }
-import ./space { Axis, Vec2, Vec3, x_y_z }
+import ./space { Axis, Vec2, Vec3, vector_by, x_y_z }
+import ./volume { Volume }
 
 internal type Factor = F64 where 1.0 <= it <= 1000.0
 
@@ -57,6 +58,13 @@ internal fn Exaggeration.lens(self, basis: Basis) -> Lens {
     to_x: true_right + up * extra.x,
     to_y: true_down + up * extra.y,
   }
+}
+
+// The length of the stretched volume's diagonal, measured as `Volume.diagonal` is.
+internal fn Exaggeration.diagonal(self, volume: Volume) -> F64 {
+  sides = volume.extent() / volume.finest_spacing()
+  stretched = sides.times(vector_by(axis => if axis == @vertical { @factor } else { 1.0 }))
+  stretched.length() * volume.finest_spacing()
 }
 
 // How many times longer a line is drawn, given the square of the sine of its slope.

@@ -1,6 +1,6 @@
 import vectors { vec3 }
 import ./frame { Pane }
-import ./samples { dipping_cube, is_at, is_drawn_at, reservoir, rounds_to }
+import ./samples { dipping_cube, is_at, is_close, is_drawn_at, reservoir, rounds_to }
 import ./viewer { Viewer }
 import ./volume { Volume }
 
@@ -69,4 +69,40 @@ test "paging moves through the stretched volume, so the crosshair travels across
   viewer.page(:side, 10000)
   expect rounds_to(viewer.position(), -16.77, 3750.0, 39.5)
   expect is_drawn_at(viewer.crosshair_in(:side), 402.5, 0.35)
+}
+
+test "zooming out stops at the stretched volume's limit, and a pane past it can only zoom in" {
+  var viewer = reservoir(250.0)
+  viewer.fit(:front)
+  point = vec2(30.0, 70.0)
+  if each(true, false) {
+    viewer.zoom(:front, point, 1e-9)
+  } else {
+    viewer.handle(:front, :zoom_wheel(point, -100.0))
+  }
+
+  expect viewer.plane(:front).pixel_size.is_near(160.078, 0.0005)
+  viewer.exaggerate(1.0)
+  widest = viewer.plane(:front)
+  expect widest.pixel_size.is_near(160.078, 0.0005)
+  viewer.zoom(:front, point, 0.5)
+  expect viewer.plane(:front) == widest
+
+  // It's still past the limit, which is now at 125.
+  var nearer = copy viewer
+  nearer.zoom(:front, point, 1.1)
+  nearer.zoom(:front, point, 0.5)
+  expect nearer.plane(:front).pixel_size.is_near(160.078 / 1.1, 0.0005)
+
+  viewer.zoom(:front, point, 2.0)
+  expect viewer.plane(:front).pixel_size.is_near(80.039, 0.0005)
+}
+
+test "zooming holds its point in a stretched pane, and stops going in where it always did" {
+  var viewer = dipping_cube()
+  held = viewer.plane(:top).world.at(30, 300)
+  (factor, pixel_size) = each((2.0, 0.125), (1e300, 1.0 / 400.0))
+  viewer.zoom(:top, vec2(30.5, 300.5), factor)
+  expect viewer.plane(:top).pixel_size.is_near(pixel_size, 1e-12)
+  expect is_close(viewer.plane(:top).world.at(30, 300), held)
 }

@@ -258,7 +258,7 @@ pub fn Viewer.zoom(edit self, pane: Pane, point: Vec2, factor: F64) fails BadInp
 
   check_point(point)
   if not (factor.is_finite() and factor > 0.0) { fail :bad_amount }
-  @cameras[Int(pane)].magnify(@volume, point, factor)
+  @cameras[Int(pane)].magnify(@volume, @stretching, point, factor)
 }
 
 // Changes a pane's size. Its picture keeps its center, and grows or shrinks with the pane.
