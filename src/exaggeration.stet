@@ -60,6 +60,16 @@ internal fn Exaggeration.lens(self, basis: Basis) -> Lens {
   }
 }
 
+// How far it truly is from one to the other of two lines that are a unit apart in the picture,
+// where planes with this normal cut it. That normal has to lie in the pane's plane.
+internal fn Exaggeration.line_spacing(self, basis: Basis, normal: Vec3) -> F64 {
+  if @factor == 1.0 { return 1.0 }
+
+  // The strip between them grows in area as the slice does, and in length as the lines do.
+  rise = basis.ahead.cross(normal).component(@vertical)
+  @stretch(rise * rise) / @stretch(basis.project(x_y_z[@vertical]).length_squared())
+}
+
 // The length of the stretched volume's diagonal, measured as `Volume.diagonal` is.
 internal fn Exaggeration.diagonal(self, volume: Volume) -> F64 {
   sides = volume.extent() / volume.finest_spacing()

@@ -27,7 +27,8 @@ pub data Guide {
 // where it is. `slide` and `thicken` name the pane whose slice they change.
 pub type Action = place | move | slide(Pane) | tilt | thicken(Pane)
 
-// `across` is the unit normal of the other pane's plane, as it lies in this pane.
+// `across` is the unit vector that's square to the line on screen, and points to the side of it
+// that's ahead of the other pane's plane.
 internal data Cut { pane: Pane, across: Vec2, half_thickness: F64 }
 
 // How far a point is from the line, given its offset from the crosshair. The sign tells the side.

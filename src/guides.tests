@@ -1,5 +1,5 @@
 import vectors { vec2 }
-import ./samples { block, is_at }
+import ./samples { block, is_at, reservoir, slope_of }
 import ./viewer { Viewer }
 import ./volume { Volume }
 
@@ -126,4 +126,37 @@ test "handles are placed by the shorter side of their own pane" {
 test "a pointer may miss by 8 pixels, and no more" {
   expect block().action_at(:front, vec2(209.0, 190.0)) == :move
   expect block().action_at(:front, vec2(209.001, 190.0)) == :slide(:top)
+}
+
+test "a stretched pane shows a slight dip as a steep line, with its handles as far off as ever" {
+  var viewer = reservoir()
+  viewer.tilt(:front, (2.0).to_radians())
+  [top, side] = viewer.guides(:front)
+  expect slope_of(top).is_near(74.02, 0.005) and slope_of(side).is_near(-89.98, 0.005)
+
+  handles = (if each(true, false) { top } else { side }).tilt_handles
+  expect handles.all(at => (at - viewer.crosshair_in(:front)).length().is_near(160.0, 1e-9))
+}
+
+test "in a stretched pane, a face's distance and the pointer's reach are measured on screen" {
+  var viewer = reservoir()
+  viewer.thicken(:top, 10.0)
+  faces = viewer.guides(:front)[0].faces
+  expect is_at(faces[0].from, 800.0, 159.96) and is_at(faces[1].from, 800.0, 239.96)
+
+  // The line is now at 45 degrees, and its faces are still 40 pixels above and below it.
+  viewer.tilt(:front, (0.01).atan())
+  (along, across) = (vec2(1.0, 1.0) / (2.0).sqrt(), vec2(-1.0, 1.0) / (2.0).sqrt())
+  face = 40.0 * (1.0001).sqrt() / (2.0).sqrt()
+  handle = viewer.guides(:front)[0].thickness_handles[2] - viewer.crosshair_in(:front)
+  expect handle.dot(along).is_near(80.0, 1e-9) and handle.dot(across).is_near(face, 1e-9)
+
+  (distance, action) = each(
+    (7.9, Action.slide(:top)),
+    (8.1, Action.place),
+    (face + 7.9, Action.thicken(:top)),
+    (face + 8.1, Action.place),
+  )
+  point = viewer.crosshair_in(:front) + along * 120.0 + across * distance
+  expect viewer.action_at(:front, point) == action
 }

@@ -1,6 +1,7 @@
 // Volumes and comparisons that several modules' tests share.
 
 import vectors { vec2, vec3 }
+import ./guides { Guide }
 import ./space { Vec2, Vec3 }
 import ./viewer { Viewer }
 import ./volume { Volume }
@@ -38,4 +39,10 @@ pub fn is_drawn_at(point: Vec2, x: F64, y: F64, places: Int = 2) -> Bool {
 
 pub fn rounds_to(v: Vec3, x: F64, y: F64, z: F64, places: Int = 2) -> Bool {
   (v - vec3(x, y, z)).max_abs_component() <= 0.5 / (10.0).powi(places)
+}
+
+// How many degrees a guide's line is clockwise from level on screen, from -90 to 90.
+pub fn slope_of(guide: Guide) -> F64 {
+  along = guide.tilt_handles[1] - guide.tilt_handles[0]
+  (along.y / along.x).atan().to_degrees()
 }

@@ -174,14 +174,19 @@ fn Viewer.overlay(self, pane: Pane) -> Overlay {
 fn Viewer.cut(self, pane: Pane, other: Pane) -> Cut {
   claim result.is_in_range()
 
-  prove is_short(@frame.basis(pane).right) and is_short(@frame.basis(pane).down)
-  prove is_short(@frame.basis(other).ahead)
+  (lens, normal) = (@lens(pane), @frame.basis(other).ahead)
+  spacing = @line_spacing(pane, other)
   proof half_is_bounded(@thicknesses[Int(other)], @pixel_size(pane), @volume.finest_spacing())
   Cut {
     pane: other,
-    across: @frame.basis(pane).project(@frame.basis(other).ahead),
-    half_thickness: @thicknesses[Int(other)] / 2.0 / @pixel_size(pane),
+    across: vec2(normal.dot(lens.right), normal.dot(lens.down)) / spacing,
+    half_thickness: @thicknesses[Int(other)] / 2.0 / @pixel_size(pane) / spacing,
   }
+}
+
+// How many pixel sizes it truly is from the other pane's plane, for each pixel from its line.
+fn Viewer.line_spacing(self, pane: Pane, other: Pane) -> F64 {
+  @stretching.line_spacing(@frame.basis(pane), @frame.basis(other).ahead)
 }
 
 pub fn Viewer.labels(self, pane: Pane, names: [AxisNames] = xyz) -> Labels {
