@@ -171,12 +171,16 @@ fn Viewer.follow(edit self, pane: Pane, point: Vec2) {
     :carry(grip) => @carry(pane, offset - grip)
     :slide(other, grip) => {
       pixels = @cut(pane, other).distance_to(offset) - grip
-      @crosshair = @crosshair.slid(@volume, @per_pixel(pane, @frame.basis(other).ahead), pixels)
+
+      // Only the true normal lies in both of the other planes, though it may slant on screen.
+      normal = @per_pixel(pane, @frame.basis(other).ahead)
+      @crosshair = @crosshair.slid(@volume, normal, pixels * @line_spacing(pane, other))
     }
     :thicken(other, grip) => {
       half = (@cut(pane, other).distance_to(offset) - grip).abs()
       prove half <= 2e31
-      @set_thickness(other, if half < thin_snap { 0.0 } else { 2.0 * half * @pixel_size(pane) })
+      thickness = 2.0 * half * @line_spacing(pane, other) * @pixel_size(pane)
+      @set_thickness(other, if half < thin_snap { 0.0 } else { thickness })
     }
     :tilt => {
       // Near the crosshair a tremor would spin the lines, so they wait for the pointer to leave.
@@ -205,11 +209,11 @@ fn Viewer.offset_of(self, pane: Pane, point: Vec2) -> Vec2 {
 fn Viewer.carry(edit self, pane: Pane, pixels: Vec2) {
   proved require is_in_square(pixels, 6.1e29)
 
-  Basis { right, down, .. } = @frame.basis(pane)
+  Lens { right, down, .. } = @lens(pane)
   @crosshair = @crosshair.dragged(@volume, @per_pixel(pane, right), @per_pixel(pane, down), pixels)
 }
 
-// How far a move along a unit vector goes in cell space for each of a pane's pixels.
+// How far a move goes in cell space, given that it's measured in a pane's pixel sizes.
 fn Viewer.per_pixel(self, pane: Pane, direction: Vec3) -> Vec3 {
   proved require is_unit(direction)
   claim is_in_cube(result, 1e11)

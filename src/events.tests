@@ -1,6 +1,6 @@
 import math { pi }
 import vectors { vec3 }
-import ./samples { block, is_at, is_close }
+import ./samples { block, dipping_cube, is_at, is_close, is_drawn_at, reservoir, rounds_to }
 
 test "each notch of the wheel is a step" {
   var viewer = block()
@@ -226,4 +226,70 @@ test "the crosshair follows the pointer along the side of a cube's diagonal slic
   viewer.tilt(:top, pi / 4.0)
   viewer.drag_through([(200.0, 200.0), (600.0, 240.0)])
   expect is_close(viewer.position(), vec3(31.35, -0.15, 15.6 - 3.15))
+}
+
+// Drags between two points that are given as offsets from the crosshair.
+fn Viewer.drag_near(edit self, pane: Pane, from: Vec2, to: Vec2, button: Button = :primary) {
+  start = @crosshair_in(pane)
+  @handle(pane, :press(start + from, button))
+  @handle(pane, :move(start + to))
+  @handle(pane, :release(start + to, button))
+}
+
+test "the crosshair and a face follow the pointer in a stretched pane" {
+  var viewer = reservoir()
+  viewer.drag_near(:front, each(vec2(0.0, 0.0), vec2(40.0, -80.0)), vec2(40.0, -80.0))
+  expect is_close(viewer.position(), vec3(5500.0, 3750.0, 30.0))
+
+  viewer.thicken(:top, 10.0)
+  heights = viewer.guides(:front)[0].faces.map(face => face.from.y - viewer.crosshair_in(:front).y)
+  expect heights[0].is_near(-40.0, 1e-9) and heights[1].is_near(40.0, 1e-9)
+  viewer.drag_near(:front, vec2(120.0, 40.0), vec2(120.0, 24.0))
+  expect viewer.plane(:top).thickness.is_near(6.0, 1e-9)
+}
+
+test "the 2 pixels that make a slice thin are on screen" {
+  var viewer = reservoir()
+  viewer.thicken(:top, 10.0)
+  (pixels, thickness) = each((1.999, 0.0), (2.001, 0.50025))
+  viewer.drag_near(:front, vec2(120.0, 40.0), vec2(120.0, pixels))
+  expect viewer.plane(:top).thickness.is_near(thickness, 1e-9)
+}
+
+test "a line that's dragged in a stretched pane runs the crosshair along the other line" {
+  var viewer = reservoir()
+  viewer.tilt(:front, (1.0).to_radians())
+  (before, start) = (viewer, viewer.crosshair_in(:front))
+  expect viewer.action_at(:front, start + vec2(0.0, -120.0)) == :slide(:side)
+  viewer.drag_near(:front, vec2(0.0, -120.0), vec2(20.0, -120.0))
+  expect rounds_to(viewer.position(), 5249.92, 3750.0, 15.64)
+  expect is_drawn_at(viewer.crosshair_in(:front) - start, 19.99, 34.9)
+
+  pane = each(Pane.top, Pane.front)
+  expect is_close(viewer.plane(pane).world.first, before.plane(pane).world.first)
+  expect viewer.plane(pane).normal == before.plane(pane).normal
+}
+
+test "a crosshair that's dragged out of a stretched slice goes to the nearest point on screen" {
+  var viewer = dipping_cube()
+  start = viewer.crosshair_in(:top)
+  viewer.drag_near(:top, vec2(0.0, 0.0), vec2(0.0, 400.0))
+  expect is_drawn_at(viewer.crosshair_in(:top) - start, 48.9, 302.18)
+  expect rounds_to(viewer.position(), 28.83, -0.5, 32.18)
+}
+
+test "a stretched picture follows the pointer as it's panned" {
+  var viewer = dipping_cube()
+  held = viewer.plane(:top).world.at(10, 20)
+  viewer.drag_near(:top, vec2(0.0, 0.0), vec2(30.0, 70.0), :middle)
+  expect is_close(viewer.plane(:top).world.at(40, 90), held)
+}
+
+test "a plane that's tilted and tilted back doesn't jam drags at the greatest exaggeration" {
+  var viewer = tilted_back_at_a_side()
+  viewer.exaggerate(1000.0)
+  (start, pixels) = (viewer.position(), each(-80.0, 80.0))
+  (pane, from) = each((Pane.front, vec2(40.0, 0.0)), (Pane.side, vec2(0.0, 0.0)))
+  viewer.drag_near(pane, from, from + vec2(0.0, pixels))
+  expect is_close(viewer.position(), start - vec3(0.0, 0.0, pixels / 4000.0))
 }
