@@ -31,7 +31,13 @@ pub type Event =
   | zoom_wheel(Vec2, F64)
 
 // A grip is how far the pointer was from the thing that it grabbed, which keeps that from jumping.
-type Gesture = carry(Vec2) | slide(Pane, F64) | thicken(Pane, F64) | tilt | pan | zoom_about(Vec2)
+type Gesture =
+  | carry(Vec2)
+  | slide(Pane, F64)
+  | thicken(Pane, F64)
+  | tilt(Pane)
+  | pan
+  | zoom_about(Vec2)
 
 data Drag { pane: Pane, button: Button, gesture: Gesture, last: Vec2 }
 
@@ -58,7 +64,7 @@ spec fn Event.is_valid(self) -> Bool {
 spec fn is_in_range(point: Vec2) -> Bool { -1e9 <= point.x <= 1e9 and -1e9 <= point.y <= 1e9 }
 
 spec fn Viewer.is_tilting(self, pane: Pane) -> Bool {
-  @drag is some(drag) and drag.pane == pane and drag.gesture is :tilt
+  @drag is some(drag) and drag.pane == pane and drag.gesture is :tilt(_)
 }
 
 // Whether a turn of the wheel has led here from `start`, and has changed nothing else.
@@ -153,7 +159,7 @@ fn Viewer.grab(edit self, pane: Pane, point: Vec2) -> Gesture {
     }
     :move => :carry(offset)
     :slide(other) => :slide(other, @cut(pane, other).distance_to(offset))
-    :tilt => :tilt
+    :tilt => :tilt(@overlay(pane).nearest_tilt(point))
     :thicken(other) => :thicken(other, @cut(pane, other).distance_from_face(offset))
   }
 }
@@ -182,11 +188,11 @@ fn Viewer.follow(edit self, pane: Pane, point: Vec2) {
       thickness = 2.0 * half * @line_spacing(pane, other) * @pixel_size(pane)
       @set_thickness(other, if half < thin_snap { 0.0 } else { thickness })
     }
-    :tilt => {
+    :tilt(other) => {
       // Near the crosshair a tremor would spin the lines, so they wait for the pointer to leave.
       if offset.length() <= @reach { return }
-      from = @offset_of(pane, drag.last)
-      @turn_guides(pane, angle_of(vec2(from.dot(offset), from.cross(offset))))
+      on_screen = angle_between(@offset_of(pane, drag.last), offset)
+      @turn_guides(pane, @true_turn(pane, other, on_screen))
     }
     :pan => @cameras[Int(pane)].pan(@volume, point - drag.last)
     :zoom_about(anchor) => {
@@ -196,6 +202,27 @@ fn Viewer.follow(edit self, pane: Pane, point: Vec2) {
   }
 
   @drag = Drag { ..drag, last: point }
+}
+
+// The tilt that turns the line of `other` by this angle on a pane's screen.
+fn Viewer.true_turn(self, pane: Pane, other: Pane, on_screen: F64) -> F64 {
+  proved require on_screen.is_finite()
+  claim result.is_finite()
+
+  lens = @lens(pane)
+  if lens.stretch == 1.0 { return on_screen }
+
+  basis = @frame.basis(pane)
+  before = @cut(pane, other).across.perpendicular()
+  after = before.rotate(turn_by(on_screen))
+  angle_between(basis.project(lens.lift(before)), basis.project(lens.lift(after)))
+}
+
+fn angle_between(from: Vec2, to: Vec2) -> F64 {
+  proved require is_in_square(from, 3.01e29), is_in_square(to, 3.01e29)
+  claim result.is_finite()
+
+  angle_of(vec2(from.dot(to), from.cross(to)))
 }
 
 // How far a point in a pane is from the crosshair.

@@ -1,6 +1,8 @@
 import math { pi }
 import vectors { vec3 }
-import ./samples { block, dipping_cube, is_at, is_close, is_drawn_at, reservoir, rounds_to }
+import ./samples {
+  block, dipping_cube, is_at, is_close, is_drawn_at, reservoir, rounds_to, slope_of,
+}
 
 test "each notch of the wheel is a step" {
   var viewer = block()
@@ -292,4 +294,38 @@ test "a plane that's tilted and tilted back doesn't jam drags at the greatest ex
   (pane, from) = each((Pane.front, vec2(40.0, 0.0)), (Pane.side, vec2(0.0, 0.0)))
   viewer.drag_near(pane, from, from + vec2(0.0, pixels))
   expect is_close(viewer.position(), start - vec3(0.0, 0.0, pixels / 4000.0))
+}
+
+test "the line whose tilt handle was grabbed turns with the pointer in a stretched pane" {
+  var viewer = reservoir()
+  viewer.drag_near(:front, vec2(160.0, 0.0), vec2(100.0, 100.0))
+  [top, side] = viewer.guides(:front)
+  expect slope_of(top).is_near(45.0, 1e-9) and slope_of(side).is_near(0.0057 - 90.0, 0.00005)
+
+  plane = viewer.plane(:top)
+  expect (-plane.normal.z).acos().to_degrees().is_near(0.573, 0.0005)
+  expect plane.stretch.is_near(1.414, 0.0005)
+  expect viewer.plane(:front) == reservoir().plane(:front)
+}
+
+test "a tilt drag keeps hold of its own line, past the other one and all the way round" {
+  var viewer = reservoir(1000.0)
+  (index, start) = each((0, 0), (0, 180), (1, 90), (1, 270))
+  middle = viewer.crosshair_in(:front)
+  for degrees in start..=start + 720 by 15 {
+    toward = vec2(F64(degrees).to_radians().cos(), F64(degrees).to_radians().sin())
+    pointer = middle + toward * 160.0
+    viewer.handle(:front, if degrees == start { :press(pointer, :primary) } else { :move(pointer) })
+    expect viewer.guides(:front)[index].tilt_handles.any(at => (at - pointer).length() < 1e-6)
+  }
+}
+
+test "where two lines' tilt handles overlap, the nearer one is grabbed" {
+  // The lines are at about 89.4 and 90.6 degrees, so their handles are 3 pixels apart.
+  var viewer = reservoir()
+  viewer.tilt(:front, pi / 4.0)
+  (index, middle) = (each(0, 1), viewer.crosshair_in(:front))
+  from = viewer.guides(:front)[index].tilt_handles[each(0, 1)] - middle
+  viewer.drag_near(:front, from, vec2(100.0, 100.0))
+  expect slope_of(viewer.guides(:front)[index]).is_near(45.0, 1e-9)
 }

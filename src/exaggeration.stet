@@ -30,6 +30,9 @@ internal data Lens {
 // Where any position or move is seen in the picture.
 internal fn Lens.project(self, v: Vec3) -> Vec2 { vec2(v.dot(@to_x), v.dot(@to_y)) }
 
+// The true move within the slice that's drawn as this one.
+internal fn Lens.lift(self, v: Vec2) -> Vec3 { @right * v.x + @down * v.y }
+
 internal fn Exaggeration.lens(self, basis: Basis) -> Lens {
   Basis { right, down, .. } = basis
   if @factor == 1.0 {

@@ -120,6 +120,18 @@ internal fn Overlay.action_at(self, point: Vec2, reach: F64) -> Action {
   nearest(handles, reach) else nearest(lines, reach) else :place
 }
 
+// The pane whose line has the tilt handle that's nearest to a point.
+internal fn Overlay.nearest_tilt(self, point: Vec2) -> Pane {
+  [first, second] = @cuts
+  is_second = @distance_to_tilt(second, point) < @distance_to_tilt(first, point)
+  if is_second { second.pane } else { first.pane }
+}
+
+fn Overlay.distance_to_tilt(self, cut: Cut, point: Vec2) -> F64 {
+  handles = @guide(cut).tilt_handles
+  min((point - handles[0]).length(), (point - handles[1]).length())
+}
+
 fn nearest(targets: [Target], reach: F64) -> Action? {
   best = try targets.min_by(target => target.distance)
   if best.distance <= reach { best.action } else { none }
