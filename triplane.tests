@@ -7,6 +7,7 @@ type Tenths = Int where 1 <= it <= 90
 type Degrees = Int where -180 <= it <= 180
 type Pixel = Int where -200 <= it <= 500
 type Few = Int where -6 <= it <= 6
+type Quarters = Int where 4 <= it <= 4000
 
 data Scan { size: [Count; 3], spacing: [Tenths; 3], yaw: Degrees, dip: Degrees, is_mirrored: Bool }
 
@@ -36,6 +37,13 @@ fn Scan.holds(self, position: Vec3) -> Bool {
   [0, 1, 2].all(axis => -0.5 < @indexes(position).component(axis) < F64(@size[axis]) - 0.5)
 }
 
+// A move in the world, as it would be if the whole volume were stretched as a viewer draws it.
+fn Scan.stretched(self, viewer: Viewer, move: Vec3) -> Vec3 {
+  move + @vertical() * (move.dot(@vertical()) * (viewer.exaggeration() - 1.0))
+}
+
+fn Scan.vertical(self) -> Vec3 { @viewer().plane(:top).normal }
+
 // Random points would seldom hit a line or a handle, so a press aims at one.
 type Aim =
   | anywhere(Pixel, Pixel)
@@ -55,6 +63,7 @@ type Deed =
   | resize(Count, Count)
   | fit
   | untilt
+  | exaggerate(Quarters)
 
 fn aimed(viewer: Viewer, pane: Pane, aim: Aim) -> Vec2 {
   guides = viewer.guides(pane)
@@ -90,6 +99,7 @@ fn act(edit viewer: Viewer, pane: Pane, deed: Deed) {
     :resize(width, height) => viewer.resize(pane, width * 20, height * 20)
     :fit => viewer.fit(pane)
     :untilt => viewer.untilt()
+    :exaggerate(quarters) => viewer.exaggerate(F64(quarters) / 4.0)
   }
 }
 
@@ -111,6 +121,16 @@ fn played(scan: Scan, deeds: [(Pane, Deed)]) -> Viewer {
   viewer
 }
 
+// Every plane is slanted, and the front pane is fitted.
+fn slanted(scan: Scan, turns: [Degrees; 2], quarters: Quarters) -> Viewer {
+  played(scan, [
+    (:top, :tilt(turns[0])),
+    (:side, :tilt(turns[1])),
+    (:top, :exaggerate(quarters)),
+    (:front, :fit),
+  ])
+}
+
 fn shown_at(plane: Plane, point: Vec2) -> Vec3 {
   plane.world.first + plane.world.right * (point.x - 0.5) + plane.world.down * (point.y - 0.5)
 }
@@ -127,10 +147,9 @@ fn expect_linked(scan: Scan, viewer: Viewer, pane: Pane) {
   slack = rounding_in(viewer, pane)
   expect (shown_at(plane, viewer.crosshair_in(pane)) - viewer.position()).length() < slack
 
-  // The pixels are square, the picture isn't mirrored, and both lattices are the same samples.
-  (right, down) = (plane.world.right / plane.pixel_size, plane.world.down / plane.pixel_size)
-  expect (right.cross(down) - plane.normal).length() < 1e-12
-  expect right.length().is_near(1.0, 1e-12) and down.length().is_near(1.0, 1e-12)
+  expect_face_on(scan, viewer, pane)
+
+  // Both lattices are the same samples.
   expect (scan.indexes(plane.world.at(70, 30, 2)) - plane.cells.at(70, 30, 2)).length() < slack
 
   for guide in viewer.guides(pane) {
@@ -153,12 +172,38 @@ fn expect_linked(scan: Scan, viewer: Viewer, pane: Pane) {
   }
 }
 
+// The pixels lie in the true plane, they're square in the stretched volume, and the picture isn't
+// mirrored. Stretching a pixel magnifies its rounding too.
+fn expect_face_on(scan: Scan, viewer: Viewer, pane: Pane) {
+  (plane, k) = (viewer.plane(pane), viewer.exaggeration())
+  (right, down) = (plane.world.right / plane.pixel_size, plane.world.down / plane.pixel_size)
+  expect (right.cross(down) * plane.stretch - plane.normal).length() < 1e-12 * k
+  expect scan.stretched(viewer, right).length().is_near(1.0, 1e-12 * k)
+  expect scan.stretched(viewer, down).length().is_near(1.0, 1e-12 * k)
+  expect scan.stretched(viewer, right).dot(scan.stretched(viewer, down)).abs() < 1e-12 * k
+
+  level = plane.normal.cross(scan.vertical())
+  (cosine, sine) = (plane.normal.dot(scan.vertical()), level.length())
+  expect plane.stretch.is_near((cosine * cosine + k * k * sine * sine).sqrt(), 1e-12 * k)
+
+  // A level line has the scale and the angle that it would have without exaggeration.
+  var plain = copy viewer
+  plain.exaggerate(1.0)
+  true_plane = plain.plane(pane).world
+  on_screen = vec2(level.dot(true_plane.right), level.dot(true_plane.down)) / plane.pixel_size
+  expect (right * on_screen.x + down * on_screen.y - level).length() < 1e-12
+}
+
 fn height_above(plane: Plane, position: Vec3) -> F64 {
   (position - plane.world.first).dot(plane.normal).abs()
 }
 
-test "the panes stay linked through any session" (scan: Scan, deeds: List<(Pane, Deed)>) {
-  var viewer = scan.viewer()
+test "the panes stay linked through any session" (
+  scan: Scan,
+  deeds: List<(Pane, Deed)>,
+  quarters: Quarters,
+) {
+  var viewer = played(scan, [(:top, :exaggerate(each(4, quarters)))])
   for (pane, deed) in deeds {
     act(edit viewer, pane, deed)
     expect scan.holds(viewer.position())
@@ -318,8 +363,9 @@ test "no part of the slice is nearer the pointer than a dragged crosshair" (
   turns: [Degrees; 2],
   x: Pixel,
   y: Pixel,
+  quarters: Quarters,
 ) {
-  var viewer = played(scan, [(:top, :tilt(turns[0])), (:side, :tilt(turns[1])), (:front, :fit)])
+  var viewer = slanted(scan, turns, each(4, quarters))
   pointer = vec2(F64(x), F64(y))
   drag(edit viewer, :front, viewer.crosshair_in(:front), pointer)
 
@@ -349,10 +395,12 @@ fn Scan.corners(self) -> List<Vec3> {
   corners
 }
 
-// Where a position is seen in a pane, looking along its normal.
-fn point_showing(plane: Plane, position: Vec3) -> Vec2 {
-  (offset, area) = (position - plane.world.first, plane.pixel_size * plane.pixel_size)
-  vec2(offset.dot(plane.world.right), offset.dot(plane.world.down)) / area + 0.5
+// Where a position is seen in a pane, looking square on at its slice of the stretched volume.
+fn Scan.point_showing(self, viewer: Viewer, pane: Pane, position: Vec3) -> Vec2 {
+  plane = viewer.plane(pane)
+  (right, down) = (@stretched(viewer, plane.world.right), @stretched(viewer, plane.world.down))
+  offset = @stretched(viewer, position - plane.world.first)
+  vec2(offset.dot(right), offset.dot(down)) / (plane.pixel_size * plane.pixel_size) + 0.5
 }
 
 test "a fitted pane shows the whole volume as large as it can, however it's tilted" (
@@ -371,13 +419,117 @@ test "a fitted pane shows the whole volume as large as it can, however it's tilt
   size = vec2(F64(width), F64(height))
   var before = size, after = size
   for corner in scan.corners() {
-    point = point_showing(viewer.plane(pane), corner)
+    point = scan.point_showing(viewer, pane, corner)
     (before, after) = (before.min(point), after.min(size - point))
   }
 
   // The margins are even, none is negative, and one pair is empty.
   expect (before - after).max_abs_component() < 1e-6
   expect min(before.x, before.y).is_near(0.0, 1e-6)
+}
+
+test "the stretched volume holds still in every pane as one of them is paged" (
+  scan: Scan,
+  turns: [Degrees; 2],
+  quarters: Quarters,
+  pane: Pane,
+  steps: Steps,
+) {
+  before = slanted(scan, turns, quarters)
+  var viewer = copy before
+  viewer.page(pane, steps)
+  for each_pane in Pane.all {
+    point = scan.point_showing(before, each_pane, viewer.position())
+    expect (viewer.crosshair_in(each_pane) - point).length() < 1e-4
+  }
+}
+
+test "setting the exaggeration changes only the pictures, and setting it back restores them" (
+  scan: Scan,
+  deeds: List<(Pane, Deed)>,
+  quarters: Quarters,
+  pane: Pane,
+) {
+  start = played(scan, deeds)
+  var viewer = copy start
+  viewer.exaggerate(F64(quarters) / 4.0)
+
+  (before, after) = (start.plane(pane), viewer.plane(pane))
+  expect Plane { ..after, world: before.world, cells: before.cells, stretch: before.stretch }
+    == before
+  expect after.world.ahead == before.world.ahead and after.cells.ahead == before.cells.ahead
+  expect viewer.position() == start.position() and viewer.labels(pane) == start.labels(pane)
+  expect (viewer.crosshair_in(pane) - start.crosshair_in(pane)).length() * before.pixel_size
+    < rounding_in(start, pane)
+
+  viewer.exaggerate(start.exaggeration())
+  restored = viewer.plane(pane).world
+  expect restored.right == before.world.right and restored.down == before.world.down
+  expect (restored.first - before.world.first).length() < rounding_in(start, pane)
+}
+
+// How far a point is from a guide's line on screen. The sign tells the side.
+fn distance_from(guide: Guide, point: Vec2) -> F64 {
+  along = guide.tilt_handles[1] - guide.tilt_handles[0]
+  along.cross(point - guide.tilt_handles[0]) / along.length()
+}
+
+test "whatever is grabbed follows the pointer on screen, at any exaggeration" (
+  scan: Scan,
+  turns: [Degrees; 2],
+  quarters: Quarters,
+  aim: Aim,
+  x: Pixel,
+  y: Pixel,
+) {
+  var viewer = slanted(scan, turns, quarters)
+  (start, middle) = (viewer, viewer.crosshair_in(:front))
+  (from, to) = (aimed(viewer, :front, aim), vec2(F64(x), F64(y)))
+  drag(edit viewer, :front, from, to)
+
+  (before, after) = (start.guides(:front), viewer.guides(:front))
+  is_at_a_side = [-2e-6, 2e-6].any(nudge => {
+    viewer.volume.cell_at(scan.indexes(viewer.position()) + vec3(nudge, nudge, nudge)) is none
+  })
+
+  match start.action_at(:front, from) {
+    :place => {
+      expect is_at_a_side or (viewer.crosshair_in(:front) - to).length() < 0.01
+    }
+    :move => {
+      expect is_at_a_side or (viewer.crosshair_in(:front) - middle - (to - from)).length() < 0.01
+    }
+    :slide(other) => {
+      grip = distance_from(pick(before, other == :top), from)
+      expect is_at_a_side or distance_from(pick(after, other == :top), to).is_near(grip, 0.01)
+      for pane in Pane.all.filter(pane => pane != other) {
+        expect height_above(start.plane(pane), viewer.position()) < 1e-4
+      }
+    }
+    :thicken(other) => {
+      guide = pick(after, other == :top)
+      wanted = distance_from(guide, to) - distance_from(guide, from)
+      face = distance_from(guide, guide.thickness_handles[0]).abs()
+      diagonal = (scan.corners()[7] - scan.corners()[0]).length()
+      expect viewer.plane(other).thickness.is_near(2.0 * diagonal, 1e-9)
+        or face.is_near(wanted.abs(), 1e-6)
+        or (face < 1e-6 and wanted.abs() < 2.0 + 1e-6)
+    }
+    :tilt => {
+      if (to - middle).length() <= 8.0 + 1e-6 { return }
+
+      // The nearest handle, or either of two that are as near, has turned as the pointer did.
+      turn = vec2((from - middle).dot(to - middle), (from - middle).cross(to - middle))
+      handles = [0, 1].flat_map(line => [(line, 0), (line, 1)])
+      gaps = handles.map(((line, end)) => (before[line].tilt_handles[end] - from).length())
+      expect [0, 1, 2, 3].any(at => {
+        (line, end) = handles[at]
+        turned = (before[line].tilt_handles[end] - middle).rotate(turn / turn.length())
+        gaps[at] < (gaps.min() else never) + 1e-9
+          and (after[line].tilt_handles[end] - middle - turned).length() < 1e-6
+      })
+    }
+  }
 }
 
 fn extreme_volumes() -> List<Volume> {
@@ -393,6 +545,11 @@ fn extreme_volumes() -> List<Volume> {
 test "any event is refused whole, or leaves a usable view" (events: List<(Pane, Event, F64)>) {
   side = each(1, 500, 1_000_000_000)
   var viewer = Viewer(extreme_volumes()[each(0..5)], side, side)
+  viewer.exaggerate(each(1.0, 1000.0))
+  if each(false, true) {
+    for pane in Pane.all { viewer.fit(pane) }
+  }
+
   for (pane, event, amount) in events {
     before = viewer
     viewer.handle(pane, event) catch _ { expect viewer == before }
@@ -445,8 +602,9 @@ test "each pane starts along the grid axis that's nearest to its own" (scan: Sca
 test "tilting and untilting keep the crosshair at the same point in every pane" (
   scan: Scan,
   turns: List<(Pane, Degrees)>,
+  quarters: Quarters,
 ) {
-  var viewer = scan.viewer()
+  var viewer = played(scan, [(:top, :exaggerate(each(4, quarters)))])
   viewer.select([0, 0, 0])
   points = Pane.all.map(pane => viewer.crosshair_in(pane))
   for deed in turns.map(((pane, turn)) => (pane, Deed.tilt(turn))) + [(Pane.top, Deed.untilt)] {
