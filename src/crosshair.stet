@@ -244,7 +244,15 @@ pub fn Crosshair.slid(self, volume: Volume, direction: Vec3, distance: F64) -> C
 
 // Moves within the plane of `right` and `down` by that many of each, or to the nearest point of the
 // plane that's inside the volume. Limiting each axis alone would push it off a slanted plane.
-pub fn Crosshair.dragged(self, volume: Volume, right: Vec3, down: Vec3, wanted: Vec2) -> Crosshair {
+// `stretch` is that of the picture whose pixels these are.
+pub fn Crosshair.dragged(
+  self,
+  volume: Volume,
+  right: Vec3,
+  down: Vec3,
+  wanted: Vec2,
+  stretch: F64 = 1.0,
+) -> Crosshair {
   proved require volume.has(@cell())
   proved require is_in_cube(right, 1e11), is_in_cube(down, 1e11), is_in_square(wanted, 6.1e29)
 
@@ -253,7 +261,7 @@ pub fn Crosshair.dragged(self, volume: Volume, right: Vec3, down: Vec3, wanted: 
     limits: @as_shown().room_along(volume, axis, max_offset),
   })
 
-  nearest = nearest_within(bands, wanted)
+  nearest = nearest_within(bands, wanted, stretch)
   @shifted(volume, right * nearest.x + down * nearest.y)
 }
 
@@ -287,7 +295,7 @@ fn Crosshair.room_toward(self, volume: Volume, direction: Vec3) -> Span {
 data Band { slope: Vec2, limits: Span }
 
 // Returns the point nearest to `wanted` that's in every band. The origin has to be in all of them.
-fn nearest_within(bands: [Band], wanted: Vec2) -> Vec2 {
+fn nearest_within(bands: [Band], wanted: Vec2, stretch: F64) -> Vec2 {
   proved require is_in_square(wanted, 6.1e29)
   claim is_in_square(result, 1e31)
 
@@ -300,7 +308,7 @@ fn nearest_within(bands: [Band], wanted: Vec2) -> Vec2 {
     for limit in [band.limits.low, band.limits.high] {
       invariant (best - wanted).length() <= 8.7e29
 
-      point = nearest_on_edge(bands, index, limit, wanted) else continue
+      point = nearest_on_edge(bands, index, limit, wanted, stretch) else continue
       if (point - wanted).length() < (best - wanted).length() { best = point }
     }
   }
@@ -309,7 +317,7 @@ fn nearest_within(bands: [Band], wanted: Vec2) -> Vec2 {
 }
 
 // The same, on one band's edge. Returns none if the other bands leave nothing of that edge.
-fn nearest_on_edge(bands: [Band], index: Int, limit: F64, wanted: Vec2) -> Vec2? {
+fn nearest_on_edge(bands: [Band], index: Int, limit: F64, wanted: Vec2, stretch: F64) -> Vec2? {
   require 0 <= index < bands.size
 
   slope = bands[index].slope
@@ -318,7 +326,8 @@ fn nearest_on_edge(bands: [Band], index: Int, limit: F64, wanted: Vec2) -> Vec2?
 
   // Where the plane runs through an edge of the volume, two bands end on the same line. Each is
   // widened by more than rounding can move it, or else they could both cut the other's edge away.
-  slack = wanted.length() * 1e-14
+  // A stretched picture magnifies that rounding.
+  slack = wanted.length() * 1e-14 * stretch
 
   var edge = whole_line
   for other, band in bands {

@@ -1,3 +1,6 @@
+import ./exaggeration { Exaggeration }
+import ./frame { Basis }
+
 fn cube() -> Volume { Volume([10, 10, 10], [1.0, 1.0, 1.0]) }
 
 fn Crosshair.is_near(self, x: F64, y: F64, z: F64) -> Bool {
@@ -64,6 +67,7 @@ fn way_out(stop: [Stop; 3]) -> Vec3 {
 type Count = Int where 2 <= it <= 300
 type Tenths = Int where 1 <= it <= 90
 type Degrees = Int where 0 <= it < 360
+type Times = Int where 1 <= it <= 1000
 
 // Random planes never meet an edge or a corner exactly, so these are built from their answers. A
 // pointer that's straight out from a point on the surface has that point as its nearest.
@@ -71,7 +75,18 @@ test "a drag ends at the nearest point, on any side, edge or corner that its sli
   size: [Count; 3],
   tenths: [Tenths; 3],
   spin: Degrees,
+  times: Times,
 ) {
+  expect_nearest_drags(size, tenths, spin, each(1, times))
+}
+
+test "a drag follows an edge that a much stretched slice only touches" {
+  expect_nearest_drags([11, 2, 2], [9, 1, 1], 4, 768)
+}
+
+fn expect_nearest_drags(size: [Count; 3], tenths: [Tenths; 3], spin: Degrees, times: Times) {
+  stretching = Exaggeration { vertical: 2, factor: F64(times) }
+  scales = vec3(1.0, 1.0, stretching.factor)
   spacing = [F64(tenths[0]) / 10.0, F64(tenths[1]) / 10.0, F64(tenths[2]) / 10.0]
   volume = Volume([Int(size[0]), Int(size[1]), Int(size[2])], spacing)
   turn = vec2(F64(spin).to_radians().cos(), F64(spin).to_radians().sin())
@@ -87,16 +102,19 @@ test "a drag ends at the nearest point, on any side, edge or corner that its sli
         first = path / path.length()
         (right, down) = (first * turn.x + second * turn.y, second * turn.x - first * turn.y)
 
-        pointer = path + way_out(to) * 7.0
+        // The pointer, and the miss below, are measured in the stretched volume.
+        lens = stretching.lens(Basis { right, down, ahead: right.cross(down) })
+        pointer = path.times(scales) + way_out(to) * 7.0
         dragged = start.dragged(
           volume,
-          volume.heading(right),
-          volume.heading(down),
-          vec2(pointer.dot(right), pointer.dot(down)),
+          volume.heading(lens.right),
+          volume.heading(lens.down),
+          lens.project(pointer.over(scales)),
+          lens.stretch,
         )
 
         // Points that are closer together than this are equally near, to within rounding.
-        miss = volume.cells_to_grid(dragged.position() - end.position())
+        miss = volume.cells_to_grid(dragged.position() - end.position()).times(scales)
         expect miss.length() < 1e-6 * pointer.length()
       }
     }

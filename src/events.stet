@@ -236,8 +236,9 @@ fn Viewer.offset_of(self, pane: Pane, point: Vec2) -> Vec2 {
 fn Viewer.carry(edit self, pane: Pane, pixels: Vec2) {
   proved require is_in_square(pixels, 6.1e29)
 
-  Lens { right, down, .. } = @lens(pane)
-  @crosshair = @crosshair.dragged(@volume, @per_pixel(pane, right), @per_pixel(pane, down), pixels)
+  lens = @lens(pane)
+  (right, down) = (@per_pixel(pane, lens.right), @per_pixel(pane, lens.down))
+  @crosshair = @crosshair.dragged(@volume, right, down, pixels, lens.stretch)
 }
 
 // How far a move goes in cell space, given that it's measured in a pane's pixel sizes.
