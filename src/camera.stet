@@ -4,8 +4,8 @@
 part proofs/ranges
 
 import vectors { vec2 }
-import ./exaggeration { Exaggeration, Lens }
-import ./space { Vec2, Vec3, is_in_square, is_short, is_unit, vector_by }
+import ./exaggeration { Exaggeration, Lens, is_picture_axis }
+import ./space { Vec2, Vec3, is_in_cube, is_in_square, vector_by }
 import ./volume { Volume, is_side }
 
 // This is far beyond any screen, and keeps pixels times lengths from overflowing.
@@ -41,11 +41,11 @@ internal spec fn Camera.suits(self, finest: F64) -> Bool {
 }
 
 spec fn is_zoom(zoom: F64, longest: F64, finest: F64) -> Bool {
-  1e-11 <= zoom <= 1e10 and 0.4 * finest * zoom <= longest <= 9e9 * finest * zoom
+  1e-14 <= zoom <= 1e13 and 0.4 * finest * zoom <= longest <= 9e12 * finest * zoom
 }
 
 spec fn is_fitted(length: F64, finest: F64) -> Bool {
-  1e-31 <= length <= 1e40 and 0.5 * finest <= length <= 4e9 * finest
+  1e-31 <= length <= 1e43 and 0.5 * finest <= length <= 4e12 * finest
 }
 
 internal spec fn is_place(place: Vec2, finest: F64, spacings: F64) -> Bool {
@@ -53,13 +53,13 @@ internal spec fn is_place(place: Vec2, finest: F64, spacings: F64) -> Bool {
 }
 
 internal spec fn is_pixel_size(length: F64, finest: F64) -> Bool {
-  1e-40 <= length <= 2e40 and 3.45e-10 * finest <= length <= 1e10 * finest
+  1e-40 <= length <= 2e43 and 3.45e-10 * finest <= length <= 1e13 * finest
 }
 
 // Returns the place where a position in the volume is seen.
 internal fn place_of(position: Vec3, volume: Volume, lens: Lens) -> Vec2 {
-  proved require volume.surrounds(position)
-  claim is_place(result, volume.finest_spacing(), 4e9)
+  proved require lens.is_sound(), volume.surrounds(position)
+  claim is_place(result, volume.finest_spacing(), 4e12)
 
   in_grid = volume.cells_to_grid(position)
   spec finest = volume.finest_spacing()
@@ -78,13 +78,14 @@ internal fn Camera.fitting(
   width: PixelCount,
   height: PixelCount,
 ) -> Camera {
+  proved require lens.is_sound()
   claim result.suits(volume.finest_spacing())
 
   middle = vector_by(axis => F64(volume.size[axis] - 1) / 2.0)
   fitted = vec2(breadth(volume, lens.to_x), breadth(volume, lens.to_y))
   center = place_of(middle, volume, lens)
   spec finest = volume.finest_spacing()
-  prove 4e9 * finest <= 1.01 * farthest_view * finest
+  prove 4e12 * finest <= 1.01 * farthest_view * finest
   prove is_place(center, finest, 1.01 * farthest_view)
   proof fit_is_a_zoom(fitted, finest)
   Camera { width, height, center, fitted }
@@ -92,11 +93,9 @@ internal fn Camera.fitting(
 
 // How far the volume reaches along one of a picture's axes, from one corner to the opposite one.
 fn breadth(volume: Volume, direction: Vec3) -> F64 {
-  proved require is_unit(direction)
+  proved require is_picture_axis(direction)
   claim is_fitted(result, volume.finest_spacing())
 
-  prove is_short(direction)
-  prove direction.x.abs() >= 0.55 or direction.y.abs() >= 0.55 or direction.z.abs() >= 0.55
   proof dot_is_bounded(volume.extent(), direction.abs(), volume.finest_spacing())
   proof dot_is_positive(volume.extent(), direction.abs(), volume.finest_spacing())
   volume.extent().dot(direction.abs())
@@ -151,15 +150,15 @@ internal fn Camera.magnify(
   spec finest = volume.finest_spacing()
   proof pixel_is_bounded(self, finest)
   held = @place_at(point)
-  prove is_in_square(held, 1e52)
+  prove is_in_square(held, 4e52)
   longest = max(@fitted.x, @fitted.y)
   diagonal = stretching.diagonal(volume)
 
   // Lowering the exaggeration can leave a pane past the limit, and it mustn't jump back to it.
   least = min(longest / (diagonal * widest_view), @zoom)
-  proof zoom_is_bounded(longest, diagonal, finest, @zoom * factor)
+  proof zoom_is_bounded(longest, diagonal, finest, @zoom, @zoom * factor)
   @zoom = (@zoom * factor).clamp(least, longest / volume.finest_spacing())
   proof pixel_is_bounded(self, finest)
-  prove is_in_square(@place_at(point), 1e52)
+  prove is_in_square(@place_at(point), 4e52)
   @look_at(volume, @center + (held - @place_at(point)))
 }

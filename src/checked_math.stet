@@ -1,7 +1,7 @@
 // The prover can't follow sines, arctangents or powers, so what's assumed of them is checked here.
 
 import vectors { vec2 }
-import ./space { Vec2 }
+import ./space { Vec2, is_in_square }
 
 pub fn math_is_wrong() -> never {
   panic("a sine, cosine, arctangent or power is out of its range")
@@ -12,10 +12,15 @@ pub fn is_turn(turn: Vec2) -> Bool { turn.dot(turn).is_near(1.0, 1e-12) }
 
 pub fn turn_by(radians: F64) -> Vec2 {
   proved require radians.is_finite()
-  claim is_turn(result)
+  claim is_turn(result) and is_in_square(result, 1.01)
 
   turn = vec2(radians.cos_full_range(), radians.sin_full_range())
+  proof turn_is_short(turn)
   if is_turn(turn) { turn } else { math_is_wrong() }
+}
+
+proof fn turn_is_short(turn: Vec2) {
+  claim if is_turn(turn) { is_in_square(turn, 1.01) }
 }
 
 // The angle of a vector from the x axis.

@@ -254,7 +254,7 @@ pub fn Crosshair.dragged(
   stretch: F64 = 1.0,
 ) -> Crosshair {
   proved require volume.has(@cell())
-  proved require is_in_cube(right, 1e11), is_in_cube(down, 1e11), is_in_square(wanted, 6.1e29)
+  proved require is_in_cube(right, 1e14), is_in_cube(down, 1e14), is_in_square(wanted, 6.1e29)
 
   bands = [0, 1, 2].map(axis => Band {
     slope: vec2(right.component(axis), down.component(axis)),

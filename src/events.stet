@@ -46,7 +46,7 @@ spec fn Drag.is_in_range(self) -> Bool { is_in_square(@last, 1e9) and @gesture.i
 spec fn Gesture.is_in_range(self) -> Bool {
   match self {
     :carry(grip) => is_in_square(grip, 3.01e29)
-    :slide(_, grip) | :thicken(_, grip) => grip.abs() <= 1e31
+    :slide(_, grip) | :thicken(_, grip) => grip.abs() <= 3e34
     :zoom_about(anchor) => is_in_square(anchor, 1e9)
     else => true
   }
@@ -166,6 +166,9 @@ fn Viewer.grab(edit self, pane: Pane, point: Vec2) -> Gesture {
 
 fn Viewer.follow(edit self, pane: Pane, point: Vec2) {
   proved require is_in_square(point, 1e9)
+  claim if (old self).is_tilting(pane) {
+    @is_tilting(pane) and identical(@view(pane), (old self).view(pane))
+  }
 
   drag = @drag else return
 
@@ -179,12 +182,13 @@ fn Viewer.follow(edit self, pane: Pane, point: Vec2) {
       pixels = @cut(pane, other).distance_to(offset) - grip
 
       // Only the true normal lies in both of the other planes, though it may slant on screen.
+      prove is_short(@frame.basis(other).ahead)
       normal = @per_pixel(pane, @frame.basis(other).ahead)
       @crosshair = @crosshair.slid(@volume, normal, pixels * @line_spacing(pane, other))
     }
     :thicken(other, grip) => {
       half = (@cut(pane, other).distance_to(offset) - grip).abs()
-      prove half <= 2e31
+      prove half <= 6e34
       thickness = 2.0 * half * @line_spacing(pane, other) * @pixel_size(pane)
       @set_thickness(other, if half < thin_snap { 0.0 } else { thickness })
     }
@@ -213,6 +217,7 @@ fn Viewer.true_turn(self, pane: Pane, other: Pane, on_screen: F64) -> F64 {
   if lens.stretch == 1.0 { return on_screen }
 
   basis = @frame.basis(pane)
+  prove is_short(basis.right) and is_short(basis.down)
   before = @cut(pane, other).across.perpendicular()
   after = before.rotate(turn_by(on_screen))
   angle_between(basis.project(lens.lift(before)), basis.project(lens.lift(after)))
@@ -243,8 +248,8 @@ fn Viewer.carry(edit self, pane: Pane, pixels: Vec2) {
 
 // How far a move goes in cell space, given that it's measured in a pane's pixel sizes.
 fn Viewer.per_pixel(self, pane: Pane, direction: Vec3) -> Vec3 {
-  proved require is_unit(direction)
-  claim is_in_cube(result, 1e11)
+  proved require is_short(direction)
+  claim is_in_cube(result, 1e14)
 
   spec finest = @volume.finest_spacing()
   proof cells_are_bounded(@volume.heading(direction), @pixel_size(pane), finest)

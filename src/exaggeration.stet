@@ -1,9 +1,11 @@
 // How a pane's picture lies over the volume when that's drawn stretched vertically. Directions here
 // are in grid space.
 
+part proofs/stretching
+
 import vectors { vec2 }
 import ./frame { Basis }
-import ./space { Axis, Vec2, Vec3, vector_by, x_y_z }
+import ./space { Axis, Vec2, Vec3, is_in_cube, is_short, vector_by, x_y_z }
 import ./volume { Volume }
 
 internal type Factor = F64 where 1.0 <= it <= 1000.0
@@ -27,6 +29,18 @@ internal data Lens {
   to_y: Vec3,
 }
 
+internal spec fn Lens.is_sound(self) -> Bool {
+  1.0 <= @stretch <= 1500.0
+    and is_short(@right)
+    and is_short(@down)
+    and is_picture_axis(@to_x)
+    and is_picture_axis(@to_y)
+}
+
+internal spec fn is_picture_axis(v: Vec3) -> Bool {
+  is_in_cube(v, 1010.0) and v.x.abs() + v.y.abs() + v.z.abs() >= 0.55
+}
+
 // Where any position or move is seen in the picture.
 internal fn Lens.project(self, v: Vec3) -> Vec2 { vec2(v.dot(@to_x), v.dot(@to_y)) }
 
@@ -34,7 +48,13 @@ internal fn Lens.project(self, v: Vec3) -> Vec2 { vec2(v.dot(@to_x), v.dot(@to_y
 internal fn Lens.lift(self, v: Vec2) -> Vec3 { @right * v.x + @down * v.y }
 
 internal fn Exaggeration.lens(self, basis: Basis) -> Lens {
+  proved require basis.is_square()
+  claim result.is_sound()
+  claim result.right.dot(basis.ahead).abs() <= 2.5e-12
+  claim result.down.dot(basis.ahead).abs() <= 2.5e-12
+
   Basis { right, down, .. } = basis
+  prove is_short(right) and is_short(down) and is_short(basis.ahead)
   if @factor == 1.0 {
     return Lens { stretch: 1.0, right, down, to_x: right, to_y: down }
   }
@@ -50,10 +70,17 @@ internal fn Exaggeration.lens(self, basis: Basis) -> Lens {
   growth = @gain() / (stretch + 1.0)
   true_right = basis.lift((vec2(1.0, 0.0) + level * (level.x * growth)) / stretch)
   true_down = basis.lift((vec2(0.0, 1.0) + level * (level.y * growth)) / stretch)
+  proof shrinking_is_bounded(@gain(), uphill)
+  spec in_x = (vec2(1.0, 0.0) + level * (level.x * growth)) / stretch
+  spec in_y = (vec2(0.0, 1.0) + level * (level.y * growth)) / stretch
+  proof lift_is_in_plane(basis, in_x)
+  proof lift_is_in_plane(basis, in_y)
 
   // A position and the picture's axis are both stretched, so their vertical parts' product counts
   // `gain` more times. Those two moves rise by `uphill / stretch`.
   extra = uphill * (@gain() / stretch)
+  proof axis_is_bounded(true_right, right, @vertical, extra.x, in_x.x)
+  proof axis_is_bounded(true_down, down, @vertical, extra.y, in_y.y)
   Lens {
     stretch,
     right: true_right,
@@ -66,7 +93,11 @@ internal fn Exaggeration.lens(self, basis: Basis) -> Lens {
 // How far it truly is from one to the other of two lines that are a unit apart in the picture,
 // where planes with this normal cut it. That normal has to lie in the pane's plane.
 internal fn Exaggeration.line_spacing(self, basis: Basis, normal: Vec3) -> F64 {
+  proved require basis.is_square(), is_short(normal)
+  claim 6e-4 <= result <= 2100.0
+
   if @factor == 1.0 { return 1.0 }
+  prove is_short(basis.right) and is_short(basis.down) and is_short(basis.ahead)
 
   // The strip between them grows in area as the slice does, and in length as the lines do.
   rise = basis.ahead.cross(normal).component(@vertical)
@@ -75,8 +106,13 @@ internal fn Exaggeration.line_spacing(self, basis: Basis, normal: Vec3) -> F64 {
 
 // The length of the stretched volume's diagonal, measured as `Volume.diagonal` is.
 internal fn Exaggeration.diagonal(self, volume: Volume) -> F64 {
+  claim 1e-31 <= result <= 2e42
+  claim volume.finest_spacing() <= result <= 2e12 * volume.finest_spacing()
+
   sides = volume.extent() / volume.finest_spacing()
+  prove 0.9 <= sides.x <= 1.1e9 and 0.9 <= sides.y <= 1.1e9 and 0.9 <= sides.z <= 1.1e9
   stretched = sides.times(vector_by(axis => if axis == @vertical { @factor } else { 1.0 }))
+  prove 1.5 <= stretched.length() <= 1.95e12
   stretched.length() * volume.finest_spacing()
 }
 

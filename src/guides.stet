@@ -33,21 +33,21 @@ internal data Cut { pane: Pane, across: Vec2, half_thickness: F64 }
 
 // How far a point is from the line, given its offset from the crosshair. The sign tells the side.
 internal fn Cut.distance_to(self, offset: Vec2) -> F64 {
-  claim if @is_in_range() and is_in_square(offset, 1e30) { result.abs() <= 7e30 }
+  claim if @is_in_range() and is_in_square(offset, 1e30) { result.abs() <= 2e34 }
 
   offset.dot(@across)
 }
 
 // The same, from the slice's nearer face.
 internal fn Cut.distance_from_face(self, offset: Vec2) -> F64 {
-  claim if @is_in_range() and is_in_square(offset, 1e30) { result.abs() <= 1e31 }
+  claim if @is_in_range() and is_in_square(offset, 1e30) { result.abs() <= 3e34 }
 
   distance = @distance_to(offset)
   distance - @half_thickness.copysign(distance)
 }
 
 internal spec fn Cut.is_in_range(self) -> Bool {
-  is_in_square(@across, 3.1) and 0.0 <= @half_thickness <= 1e20
+  is_in_square(@across, 6000.0) and 0.0 <= @half_thickness <= 2e23
 }
 
 internal data Overlay { size: Vec2, crosshair: Vec2, cuts: [Cut; 2] }

@@ -24,14 +24,15 @@ pub fn Lattice.at(self, column: Int, row: Int, layer: Int = 0) -> Vec3 {
 // Returns the lattice that has `position` at a point of its pane.
 fn Lattice.through(position: Vec3, point: Vec2, right: Vec3, down: Vec3, ahead: Vec3) -> Lattice {
   spec is_in_range = is_in_cube(position, 1e51)
-    and ((is_in_square(point, 3e29) and is_in_cube(right, 1e11) and is_in_cube(down, 1e11))
-      or (is_in_square(point, 1e17) and is_in_cube(right, 1e41) and is_in_cube(down, 1e41)))
+    and is_in_cube(right * (point.x - 0.5), 2e58)
+    and is_in_cube(down * (point.y - 0.5), 2e58)
   claim identical(result.right, right) and identical(result.down, down)
   claim if is_in_range { result.shows(position, point) }
 
-  proof way_back(position.x, right.x, down.x, point)
-  proof way_back(position.y, right.y, down.y, point)
-  proof way_back(position.z, right.z, down.z, point)
+  spec (across, below) = (right * (point.x - 0.5), down * (point.y - 0.5))
+  proof sum_is_undone(position.x, across.x, below.x)
+  proof sum_is_undone(position.y, across.y, below.y)
+  proof sum_is_undone(position.z, across.z, below.z)
   Lattice { first: position - right * (point.x - 0.5) - down * (point.y - 0.5), right, down, ahead }
 }
 
@@ -93,11 +94,15 @@ internal spec fn is_thickness(length: F64, finest: F64) -> Bool {
   0.0 <= length <= 5e39 and length <= 4.1e9 * finest
 }
 
-internal fn View.lens(self) -> Lens { @exaggeration.lens(@basis) }
+internal fn View.lens(self) -> Lens {
+  proved require @basis.is_square()
+
+  @exaggeration.lens(@basis)
+}
 
 internal fn View.crosshair_place(self) -> Vec2 {
   proved require @is_sound()
-  claim is_place(result, @volume.finest_spacing(), 4e9)
+  claim is_place(result, @volume.finest_spacing(), 4e12)
 
   place_of(@crosshair.position(), @volume, @lens())
 }
@@ -119,6 +124,7 @@ internal fn View.stride(self) -> Stride {
     }
   }
 
+  prove is_short(@basis.ahead)
   Stride.toward(@volume.heading(@basis.ahead))
 }
 
@@ -130,7 +136,7 @@ internal fn View.plane(self) -> Plane {
   claim identical(result.world.right, @volume.direction_in_world(@lens().right) * result.pixel_size)
   claim identical(result.world.down, @volume.direction_in_world(@lens().down) * result.pixel_size)
   claim result.cells.shows(@crosshair.position(), point)
-  claim if is_in_square(point, 1e17) { result.world.shows(@crosshair.in_world(@volume), point) }
+  claim result.world.shows(@crosshair.in_world(@volume), point)
 
   (pixel_size, step) = (@camera.pixel_size(), @step())
   normal = @volume.direction_in_world(@basis.ahead)
@@ -155,6 +161,9 @@ fn View.cell_lattice(self) -> Lattice {
   proved require @is_sound()
   claim result.shows(@crosshair.position(), @crosshair_point())
 
+  proof cells_add_up(@pixel_in_cells(@lens().right), @crosshair_point().x)
+  proof cells_add_up(@pixel_in_cells(@lens().down), @crosshair_point().y)
+  prove is_in_cube(@crosshair.position(), 1e51)
   Lattice.through(
     @crosshair.position(),
     @crosshair_point(),
@@ -165,10 +174,9 @@ fn View.cell_lattice(self) -> Lattice {
 }
 
 fn View.pixel_in_cells(self, direction: Vec3) -> Vec3 {
-  proved require @is_sound(), is_unit(direction)
-  claim is_in_cube(result, 1e11)
+  proved require @is_sound(), is_short(direction)
+  claim is_in_cube(result, 1e14)
 
-  prove is_short(direction)
   proof pixel_is_bounded(@camera, @volume.finest_spacing())
   proof cells_are_bounded(
     @volume.grid_to_cells(direction),
@@ -182,10 +190,10 @@ fn View.world_lattice(self, ahead: Vec3) -> Lattice {
   proved require @is_sound()
   claim identical(result.right, @pixel_in_world(@lens().right))
   claim identical(result.down, @pixel_in_world(@lens().down))
-  claim if is_in_square(@crosshair_point(), 1e17) {
-    result.shows(@crosshair.in_world(@volume), @crosshair_point())
-  }
+  claim result.shows(@crosshair.in_world(@volume), @crosshair_point())
 
+  proof way_is_bounded(self, @lens().right)
+  proof way_is_bounded(self, @lens().down)
   proof position_is_bounded(@volume, @crosshair.clear_of_rounding(@volume).position())
   Lattice.through(
     @crosshair.in_world(@volume),
@@ -197,12 +205,6 @@ fn View.world_lattice(self, ahead: Vec3) -> Lattice {
 }
 
 fn View.pixel_in_world(self, direction: Vec3) -> Vec3 {
-  proved require @is_sound(), is_unit(direction)
-  claim is_in_cube(result, 1e41)
-
-  prove is_short(direction)
-  prove is_short(@volume.axes[0]) and is_short(@volume.axes[1]) and is_short(@volume.axes[2])
-  proof pixel_is_bounded(@camera, @volume.finest_spacing())
   @volume.direction_in_world(direction) * @camera.pixel_size()
 }
 

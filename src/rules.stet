@@ -3,12 +3,11 @@
 part of viewer
 
 // Each plane samples the crosshair at the point where it's drawn, in cells and in the world.
-// - In the world, it leaves out a crosshair over 1e17 pixels away.
 pub proof fn planes_pass_through_the_crosshair(viewer: Viewer, pane: Pane) {
   spec plane = viewer.plane(pane)
   spec point = viewer.crosshair_in(pane)
   claim plane.cells.shows(viewer.crosshair.position(), point)
-  claim if is_in_square(point, 1e17) { plane.world.shows(viewer.position(), point) }
+  claim plane.world.shows(viewer.position(), point)
 }
 
 // The crosshair's position is inside the selected cell, clear of its faces, and so in the volume.
@@ -60,26 +59,29 @@ pub proof fn pixels_lie_in_their_plane(viewer: Viewer, pane: Pane) {
   claim plane.world.right.dot(plane.normal).abs() <= 2e-11 * plane.pixel_size
   claim plane.world.down.dot(plane.normal).abs() <= 2e-11 * plane.pixel_size
 
-  spec basis = viewer.frame.basis(pane)
-  scaling_keeps_square(viewer.volume, basis.right, basis.ahead, viewer.pixel_size(pane))
-  scaling_keeps_square(viewer.volume, basis.down, basis.ahead, viewer.pixel_size(pane))
+  spec (basis, lens) = (viewer.frame.basis(pane), viewer.lens(pane))
+  prove is_short(basis.ahead)
+  scaling_keeps_square(viewer.volume, lens.right, basis.ahead, viewer.pixel_size(pane))
+  scaling_keeps_square(viewer.volume, lens.down, basis.ahead, viewer.pixel_size(pane))
 }
 
 proof fn scaling_keeps_square(volume: Volume, along: Vec3, ahead: Vec3, pixel_size: F64) {
-  require is_unit(along), is_unit(ahead), are_square(along, ahead), 1e-40 <= pixel_size <= 2e40
+  require is_short(along),
+    is_short(ahead),
+    along.dot(ahead).abs() <= 2.5e-12,
+    1e-40 <= pixel_size <= 2e43
 
   spec a = volume.direction_in_world(along)
   spec b = volume.direction_in_world(ahead)
   claim (a * pixel_size).dot(b).abs() <= 2e-11 * pixel_size
 
-  prove is_short(along) and is_short(ahead)
   prove is_short(volume.axes[0]) and is_short(volume.axes[1]) and is_short(volume.axes[2])
   world_keeps_angles(volume, along, ahead)
-  prove a.dot(b).abs() <= 1e-11
+  prove a.dot(b).abs() <= 1.1e-11
   dot_scales(a, b, pixel_size)
 }
 
 proof fn dot_scales(a: Vec3, b: Vec3, scale: F64) {
-  require is_in_cube(a, 3.1), is_in_cube(b, 3.1), a.dot(b).abs() <= 1e-11, 1e-40 <= scale <= 2e40
+  require is_in_cube(a, 3.1), is_in_cube(b, 3.1), a.dot(b).abs() <= 1.1e-11, 1e-40 <= scale <= 2e43
   claim (a * scale).dot(b).abs() <= 2e-11 * scale
 }

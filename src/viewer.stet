@@ -176,6 +176,7 @@ fn Viewer.cut(self, pane: Pane, other: Pane) -> Cut {
 
   (lens, normal) = (@lens(pane), @frame.basis(other).ahead)
   spacing = @line_spacing(pane, other)
+  prove is_short(normal)
   proof half_is_bounded(@thicknesses[Int(other)], @pixel_size(pane), @volume.finest_spacing())
   Cut {
     pane: other,
@@ -186,6 +187,9 @@ fn Viewer.cut(self, pane: Pane, other: Pane) -> Cut {
 
 // How many pixel sizes it truly is from the other pane's plane, for each pixel from its line.
 fn Viewer.line_spacing(self, pane: Pane, other: Pane) -> F64 {
+  claim 6e-4 <= result <= 2100.0
+
+  prove is_short(@frame.basis(other).ahead)
   @stretching.line_spacing(@frame.basis(pane), @frame.basis(other).ahead)
 }
 

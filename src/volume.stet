@@ -195,17 +195,16 @@ internal fn Volume.grid_to_cells(self, v: Vec3) -> Vec3 {
   vector_by(axis => v.component(axis) / @spacing[axis])
 }
 
-// How far a move goes in cell space for each unit of length along a unit vector in grid space.
+// How far a move goes in cell space for each multiple of a short vector in grid space.
 internal fn Volume.heading(self, direction: Vec3) -> Vec3 {
-  proved require is_unit(direction)
+  proved require is_short(direction)
   claim is_in_cube(result, 2e30) and is_in_cube(result * @finest_spacing(), 1.1)
-  claim result != vec3(0.0, 0.0, 0.0)
+  claim if is_unit(direction) { result != vec3(0.0, 0.0, 0.0) }
   claim every axis: Axis {
     result.component(axis) == 0.0 or direction.component(axis).abs() >= 1e-12
   }
 
-  prove is_short(direction)
-  prove direction.x.abs() >= 0.55 or direction.y.abs() >= 0.55 or direction.z.abs() >= 0.55
+  prove if is_unit(direction) { direction.max_abs_component() >= 0.55 }
   @grid_to_cells(without_traces(direction))
 }
 
@@ -213,12 +212,11 @@ internal fn Volume.direction_in_world(self, v: Vec3) -> Vec3 {
   @axes[0] * v.x + @axes[1] * v.y + @axes[2] * v.z
 }
 
-// Turning two unit vectors into the world's directions keeps the angle between them.
+// Turning two short vectors into the world's directions keeps the angle between them.
 internal proof fn world_keeps_angles(volume: Volume, a: Vec3, b: Vec3) {
-  require is_unit(a), is_unit(b)
+  require is_short(a), is_short(b)
   claim (volume.direction_in_world(a).dot(volume.direction_in_world(b)) - a.dot(b)).abs() <= 8e-12
 
-  prove is_short(a) and is_short(b)
   prove is_short(volume.axes[0]) and is_short(volume.axes[1]) and is_short(volume.axes[2])
 }
 

@@ -23,19 +23,45 @@ internal proof fn half_is_bounded(thickness: F64, pixel_size: F64, finest: F64) 
 internal proof fn cells_are_bounded(heading: Vec3, pixel_size: F64, finest: F64) {
   require 1e-30 <= finest <= 1e30, is_pixel_size(pixel_size, finest)
   require is_in_cube(heading, 2e30), is_in_cube(heading * finest, 1.1)
-  claim is_in_cube(heading * pixel_size, 1e11)
+  claim is_in_cube(heading * pixel_size, 1e14)
 }
 
-proof fn way_back(position: F64, right: F64, down: F64, point: Vec2) {
-  spec across = right * (point.x - 0.5)
-  spec below = down * (point.y - 0.5)
-  claim if position.abs() <= 1e51
-      and ((is_in_square(point, 3e29) and right.abs() <= 1e11 and down.abs() <= 1e11)
-        or (is_in_square(point, 1e17) and right.abs() <= 1e41 and down.abs() <= 1e41)) {
-    adds_up(position - across - below, across, below, position)
-  }
+proof fn cells_add_up(pixel: Vec3, point: F64) {
+  require is_in_cube(pixel, 1e14), point.abs() <= 3e29
+  claim is_in_cube(pixel * (point - 0.5), 2e58)
+}
 
-  sum_is_undone(position, across, below)
+// The crosshair can be very many pixels away, and a pixel very long, but not both at once.
+proof fn way_is_bounded(view: View, direction: Vec3) {
+  require view.is_sound(), is_short(direction)
+
+  spec (pixel, point) = (view.pixel_in_world(direction), view.crosshair_point())
+  claim is_in_cube(pixel * (point.x - 0.5), 2e58) and is_in_cube(pixel * (point.y - 0.5), 2e58)
+
+  spec (axes, camera) = (view.volume.axes, view.camera)
+  prove is_short(axes[0]) and is_short(axes[1]) and is_short(axes[2])
+  pixel_is_bounded(camera, view.volume.finest_spacing())
+  spec way = view.volume.direction_in_world(direction)
+  spec (gap, middle) = (view.crosshair_place() - camera.center, camera.size() / 2.0)
+  point_is_bounded(camera, view.crosshair_place(), view.volume.finest_spacing())
+  prove identical(point.x, gap.x / camera.pixel_size() + middle.x)
+  prove identical(point.y, gap.y / camera.pixel_size() + middle.y)
+  pixels_undo_their_size(way, camera.pixel_size(), gap.x, middle.x)
+  pixels_undo_their_size(way, camera.pixel_size(), gap.y, middle.y)
+}
+
+proof fn pixels_undo_their_size(way: Vec3, size: F64, gap: F64, middle: F64) {
+  spec point = gap / size + middle
+
+  require is_in_cube(way, 3.1), 1e-40 <= size <= 2e43, gap.abs() <= 3e51, 0.0 <= middle <= 1e9
+  require point.abs() <= 3e29
+
+  claim is_in_cube(way * size * (point - 0.5), 2e58) by {
+    prove if size <= 1e28 { is_in_cube(way * size * (point - 0.5), 2e58) }
+    prove if 1e28 <= size <= 1e34 { is_in_cube(way * size * (point - 0.5), 2e58) }
+    prove if 1e34 <= size <= 1e40 { is_in_cube(way * size * (point - 0.5), 2e58) }
+    prove if 1e40 <= size { is_in_cube(way * size * (point - 0.5), 2e58) }
+  }
 }
 
 proof fn sum_is_undone(total: F64, across: F64, below: F64) {
