@@ -85,3 +85,71 @@ proof fn dot_scales(a: Vec3, b: Vec3, scale: F64) {
   require is_in_cube(a, 3.1), is_in_cube(b, 3.1), a.dot(b).abs() <= 1.1e-11, 1e-40 <= scale <= 2e43
   claim (a * scale).dot(b).abs() <= 2e-11 * scale
 }
+
+// A guide line starts at the crosshair, and each pixel along it rises next to nothing from the
+// other pane's plane. `along` is the direction in which it's drawn, and rises are in pixel sizes.
+// - That `along` is a unit vector is only tested.
+pub proof fn guides_run_along_their_planes(viewer: Viewer, pane: Pane, other: Pane) {
+  spec (plane, normal) = (viewer.plane(pane), viewer.plane(other).normal)
+  spec rises = vec2(plane.world.right.dot(normal), plane.world.down.dot(normal)) / plane.pixel_size
+  spec along = viewer.cut(pane, other).across.perpendicular()
+  claim rises.dot(along).abs() <= 2e-7
+  claim if is_in_square(along, 1.01) { rises.dot(along).abs() <= 1e-10 }
+
+  spec (lens, ahead) = (viewer.lens(pane), viewer.frame.basis(other).ahead)
+  prove is_short(ahead)
+  pixel_rises_as_in_grid(viewer.volume, lens.right, ahead, viewer.pixel_size(pane))
+  pixel_rises_as_in_grid(viewer.volume, lens.down, ahead, viewer.pixel_size(pane))
+  rises_cancel(
+    rises,
+    vec2(ahead.dot(lens.right), ahead.dot(lens.down)),
+    viewer.line_spacing(pane, other),
+  )
+}
+
+proof fn pixel_rises_as_in_grid(volume: Volume, along: Vec3, ahead: Vec3, size: F64) {
+  require is_short(along), is_short(ahead), 1e-40 <= size <= 2e43
+
+  spec (a, b) = (volume.direction_in_world(along), volume.direction_in_world(ahead))
+  claim ((a * size).dot(b) / size - ahead.dot(along)).abs() <= 1e-11
+
+  prove is_short(volume.axes[0]) and is_short(volume.axes[1]) and is_short(volume.axes[2])
+  world_keeps_angles(volume, along, ahead)
+  scaling_is_undone(a, b, size)
+}
+
+proof fn scaling_is_undone(a: Vec3, b: Vec3, scale: F64) {
+  require is_in_cube(a, 3.1), is_in_cube(b, 3.1), 1e-40 <= scale <= 2e43
+  claim ((a * scale).dot(b) / scale - a.dot(b)).abs() <= 1e-12
+
+  prove ((a * scale).dot(b) - a.dot(b) * scale).abs() <= 1e-13 * scale
+}
+
+proof fn rises_cancel(rises: Vec2, slope: Vec2, spacing: F64) {
+  require is_in_square(slope, 3.1), 6e-4 <= spacing <= 2100.0
+  require (rises.x - slope.x).abs() <= 1e-11, (rises.y - slope.y).abs() <= 1e-11
+
+  spec along = (slope / spacing).perpendicular()
+  claim rises.dot(along).abs() <= 2e-7
+  claim if is_in_square(along, 1.01) { rises.dot(along).abs() <= 1e-10 }
+
+  prove is_in_square(along, 6000.0)
+  prove slope.dot(along).abs() <= 5e-11
+}
+
+// `exaggerate` leaves two viewers related like this, however often it's called. So it changes
+// nothing that's true to the world, and setting it back restores each pixel's exact size and shape.
+pub proof fn exaggeration_is_only_drawn(before: Viewer, after: Viewer, pane: Pane) {
+  require after.differs_only_in_drawing(before)
+
+  spec (a, b) = (before.plane(pane), after.plane(pane))
+  claim identical(after.position(), before.position()) and after.cell() == before.cell()
+  claim identical(b, Plane { ..a, world: b.world, cells: b.cells, stretch: b.stretch })
+  claim identical(b.world.ahead, a.world.ahead) and identical(b.cells.ahead, a.cells.ahead)
+  claim every names: List<AxisNames> { after.labels(pane, names) == before.labels(pane, names) }
+  claim if identical(after.exaggeration(), before.exaggeration()) {
+    identical(b.world, Lattice { ..a.world, first: b.world.first })
+      and identical(b.cells, Lattice { ..a.cells, first: b.cells.first })
+      and identical(b.stretch, a.stretch)
+  }
+}

@@ -11,7 +11,7 @@ import ./exaggeration { Exaggeration, Factor, Lens }
 import ./frame { Basis, Frame, Pane }
 import ./guides { Action, Cut, Guide, Overlay }
 import ./labels { AxisNames, Labels, xyz }
-import ./plane { Plane, View, cells_are_bounded, half_is_bounded, is_thickness }
+import ./plane { Lattice, Plane, View, cells_are_bounded, half_is_bounded, is_thickness }
 import ./space { Axis, Vec2, Vec3, are_square, is_in_cube, is_in_square, is_short, is_unit }
 import ./volume { Cell, Volume, world_keeps_angles }
 
@@ -49,6 +49,9 @@ pub type Viewer {
   claim every camera in @cameras { camera.suits(@volume.finest_spacing()) }
   claim every thickness in @thicknesses { is_thickness(thickness, @volume.finest_spacing()) }
   claim if @drag is some(drag) { drag.is_in_range() }
+
+  // Nothing else changes the exaggeration.
+  claim every pub method except [exaggerate] { identical(@stretching, old @stretching) }
 
 // Starts untilted, on the middle cell, with the volume fitted to three panes of this size.
 // `reach` is how many pixels a pointer may miss a line or a handle by.
@@ -346,11 +349,22 @@ pub fn Viewer.exaggerate(edit self, factor: F64) fails BadInput {
   claim fails == not (1.0 <= factor <= 1000.0)
   claim if fails { identical(self, old self) }
   claim if succeeds { @exaggeration() == factor and not @is_dragging() }
+  claim @differs_only_in_drawing(old self)
 
   stretching = Exaggeration { ..@stretching, factor: Factor.of(factor) else fail :bad_amount }
   for pane in Pane.all { @pivot_camera(pane, @frame, stretching) }
   @stretching = stretching
   @drag = none
+}
+
+// Whether nothing has changed since `start` but the exaggeration, the drag and each pane's center.
+spec fn Viewer.differs_only_in_drawing(self, start: Viewer) -> Bool {
+  identical(self, Viewer { ..start, stretching: @stretching, drag: @drag, cameras: @cameras })
+    and @stretching.vertical == start.stretching.vertical
+    and every pane: Pane {
+      camera = @cameras[Int(pane)]
+      identical(camera, Camera { ..start.cameras[Int(pane)], center: camera.center })
+    }
 }
 
 // Pans a pane so that the crosshair will be at the same point in it with this frame and stretching.
