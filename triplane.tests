@@ -576,6 +576,19 @@ test "a step is one cell at the far end of the largest volume" {
   expect viewer.volume.cell_at(viewer.plane(:side).cells.at(499, 249))?.get(0) == 999_999_998
 }
 
+test "the largest volume can be fitted, dragged across and paged at the greatest exaggeration" {
+  var viewer = Viewer(extreme_volumes()[2], 500, 500)
+  viewer.exaggerate(1000.0)
+  viewer.fit(:front)
+  expect viewer.plane(:front).pixel_size.is_near(2e39, 1e25)
+  drag(edit viewer, :front, viewer.crosshair_in(:front), vec2(1e9, -1e9))
+  expect viewer.cell() == [999_999_999, 500_000_000, 999_999_999]
+  expect (viewer.crosshair_in(:front) - vec2(250.25, 0.0)).length() < 1e-6
+  viewer.page(:top, 1)
+  viewer.move_to(viewer.position())
+  expect viewer.cell() == [999_999_999, 500_000_000, 999_999_998]
+}
+
 test "a volume that has been zoomed far out of sight can be brought back" {
   var viewer = Viewer(Volume([1, 8, 1], [2.0, 0.1, 0.1]), 20, 20)
   start = viewer.plane(:side)
