@@ -121,8 +121,6 @@ proof fn pixel_rises_as_in_grid(volume: Volume, along: Vec3, ahead: Vec3, size: 
 proof fn scaling_is_undone(a: Vec3, b: Vec3, scale: F64) {
   require is_in_cube(a, 3.1), is_in_cube(b, 3.1), 1e-40 <= scale <= 2e43
   claim ((a * scale).dot(b) / scale - a.dot(b)).abs() <= 1e-12
-
-  prove ((a * scale).dot(b) - a.dot(b) * scale).abs() <= 1e-13 * scale
 }
 
 proof fn rises_cancel(rises: Vec2, slope: Vec2, spacing: F64) {
@@ -132,9 +130,6 @@ proof fn rises_cancel(rises: Vec2, slope: Vec2, spacing: F64) {
   spec along = (slope / spacing).perpendicular()
   claim rises.dot(along).abs() <= 2e-7
   claim if is_in_square(along, 1.01) { rises.dot(along).abs() <= 1e-10 }
-
-  prove is_in_square(along, 6000.0)
-  prove slope.dot(along).abs() <= 5e-11
 }
 
 // `exaggerate` leaves two viewers related like this, however often it's called. So it changes

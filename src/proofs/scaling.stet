@@ -58,9 +58,6 @@ proof fn pixels_undo_their_size(way: Vec3, size: F64, gap: F64, middle: F64) {
 
   claim is_in_cube(way * size * (point - 0.5), 2e58) by {
     prove if size <= 1e28 { is_in_cube(way * size * (point - 0.5), 2e58) }
-    prove if 1e28 <= size <= 1e34 { is_in_cube(way * size * (point - 0.5), 2e58) }
-    prove if 1e34 <= size <= 1e40 { is_in_cube(way * size * (point - 0.5), 2e58) }
-    prove if 1e40 <= size { is_in_cube(way * size * (point - 0.5), 2e58) }
   }
 }
 
