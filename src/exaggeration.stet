@@ -59,7 +59,7 @@ internal fn Exaggeration.lens(self, basis: Basis) -> Lens {
     return Lens { stretch: 1.0, right, down, to_x: right, to_y: down }
   }
 
-  // Both of these are as long as the sine of the dip.
+  // `uphill` and `level` are as long as the sine of the dip.
   up = x_y_z[@vertical]
   uphill = basis.project(up)
   level = uphill.perpendicular()
@@ -68,11 +68,10 @@ internal fn Exaggeration.lens(self, basis: Basis) -> Lens {
   // Shrinking the whole picture by `stretch`, and growing it back along `level`, undoes the stretch
   // without dividing by a sine that may be zero.
   growth = @gain() / (stretch + 1.0)
-  true_right = basis.lift((vec2(1.0, 0.0) + level * (level.x * growth)) / stretch)
-  true_down = basis.lift((vec2(0.0, 1.0) + level * (level.y * growth)) / stretch)
+  in_x = (vec2(1.0, 0.0) + level * (level.x * growth)) / stretch
+  in_y = (vec2(0.0, 1.0) + level * (level.y * growth)) / stretch
+  (true_right, true_down) = (basis.lift(in_x), basis.lift(in_y))
   proof shrinking_is_bounded(@gain(), uphill)
-  spec in_x = (vec2(1.0, 0.0) + level * (level.x * growth)) / stretch
-  spec in_y = (vec2(0.0, 1.0) + level * (level.y * growth)) / stretch
   proof lift_is_in_plane(basis, in_x)
   proof lift_is_in_plane(basis, in_y)
 

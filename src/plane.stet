@@ -192,9 +192,9 @@ fn View.world_lattice(self, ahead: Vec3) -> Lattice {
   claim identical(result.down, @pixel_in_world(@lens().down))
   claim result.shows(@crosshair.in_world(@volume), @crosshair_point())
 
+  proof position_is_bounded(@volume, @crosshair.clear_of_rounding(@volume))
   proof way_is_bounded(self, @lens().right)
   proof way_is_bounded(self, @lens().down)
-  proof position_is_bounded(@volume, @crosshair.clear_of_rounding(@volume).position())
   Lattice.through(
     @crosshair.in_world(@volume),
     @crosshair_point(),

@@ -179,13 +179,20 @@ fn Viewer.cut(self, pane: Pane, other: Pane) -> Cut {
 
   (lens, normal) = (@lens(pane), @frame.basis(other).ahead)
   spacing = @line_spacing(pane, other)
+  slope = vec2(normal.dot(lens.right), normal.dot(lens.down))
+  half = @thicknesses[Int(other)] / 2.0 / @pixel_size(pane)
   prove is_short(normal)
   proof half_is_bounded(@thicknesses[Int(other)], @pixel_size(pane), @volume.finest_spacing())
-  Cut {
-    pane: other,
-    across: vec2(normal.dot(lens.right), normal.dot(lens.down)) / spacing,
-    half_thickness: @thicknesses[Int(other)] / 2.0 / @pixel_size(pane) / spacing,
-  }
+  proof cut_is_bounded(other, normal, lens, half, spacing)
+  Cut { pane: other, across: slope / spacing, half_thickness: half / spacing }
+}
+
+proof fn cut_is_bounded(pane: Pane, normal: Vec3, lens: Lens, half: F64, spacing: F64) {
+  require is_short(normal), is_short(lens.right), is_short(lens.down)
+  require 0.0 <= half <= 1e20, 6e-4 <= spacing <= 2100.0
+
+  spec slope = vec2(normal.dot(lens.right), normal.dot(lens.down))
+  claim Cut { pane, across: slope / spacing, half_thickness: half / spacing }.is_in_range()
 }
 
 // How many pixel sizes it truly is from the other pane's plane, for each pixel from its line.

@@ -69,10 +69,13 @@ proof fn sum_is_undone(total: F64, across: F64, below: F64) {
   }
 }
 
-proof fn position_is_bounded(volume: Volume, position: Vec3) {
-  require volume.surrounds(position)
+proof fn position_is_bounded(volume: Volume, crosshair: Crosshair) {
+  require volume.has(crosshair.cell())
+
+  spec position = crosshair.position()
   claim is_in_cube(volume.cells_to_world(position), 1e51)
 
+  prove volume.surrounds(position)
   prove is_in_cube(volume.origin, 1e50)
   prove is_short(volume.axes[0]) and is_short(volume.axes[1]) and is_short(volume.axes[2])
   prove is_in_cube(volume.cells_to_grid(position), 2e39)
