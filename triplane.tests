@@ -384,6 +384,14 @@ test "no part of the slice is nearer the pointer than a dragged crosshair" (
   }
 }
 
+test "a crosshair that's dragged far out of a much stretched slice stays in its plane" {
+  scan = Scan { size: [1, 1, 26], spacing: [1, 1, 56], yaw: 0, dip: 0, is_mirrored: false }
+  var viewer = played(scan, [(:top, :exaggerate(4000)), (:top, :tilt(30)), (:front, :fit)])
+  before = viewer.plane(:front)
+  drag(edit viewer, :front, viewer.crosshair_in(:front), vec2(1e6, 0.0))
+  expect height_above(before, viewer.position()) < 1e-5
+}
+
 // The eight corners of the volume, in the world.
 fn Scan.corners(self) -> List<Vec3> {
   var corners: List<Vec3> = [origin]

@@ -244,24 +244,26 @@ pub fn Crosshair.slid(self, volume: Volume, direction: Vec3, distance: F64) -> C
 
 // Moves within the plane of `right` and `down` by that many of each, or to the nearest point of the
 // plane that's inside the volume. Limiting each axis alone would push it off a slanted plane.
-// `stretch` is that of the picture whose pixels these are.
+// In a stretched picture, `unstretched` is what `right` and `down` would be without the stretch.
 pub fn Crosshair.dragged(
   self,
   volume: Volume,
   right: Vec3,
   down: Vec3,
   wanted: Vec2,
-  stretch: F64 = 1.0,
+  unstretched: (Vec3, Vec3)? = none,
 ) -> Crosshair {
   proved require volume.has(@cell())
   proved require is_in_cube(right, 1e14), is_in_cube(down, 1e14), is_in_square(wanted, 6.1e29)
 
+  (full_right, full_down) = unstretched else (right, down)
   bands = [0, 1, 2].map(axis => Band {
     slope: vec2(right.component(axis), down.component(axis)),
+    full_slope: vec2(full_right.component(axis), full_down.component(axis)).length(),
     limits: @as_shown().room_along(volume, axis, max_offset),
   })
 
-  nearest = nearest_within(bands, wanted, stretch)
+  nearest = nearest_within(bands, wanted)
   @shifted(volume, right * nearest.x + down * nearest.y)
 }
 
@@ -291,11 +293,12 @@ fn Crosshair.room_toward(self, volume: Volume, direction: Vec3) -> Span {
   room
 }
 
-// The points of a plane that lie between two opposite sides of the volume.
-data Band { slope: Vec2, limits: Span }
+// The points of a plane that lie between two opposite sides of the volume. Stretching the picture
+// shrinks a slope but not its rounding, which goes by `full_slope`, the length that it had before.
+data Band { slope: Vec2, full_slope: F64, limits: Span }
 
 // Returns the point nearest to `wanted` that's in every band. The origin has to be in all of them.
-fn nearest_within(bands: [Band], wanted: Vec2, stretch: F64) -> Vec2 {
+fn nearest_within(bands: [Band], wanted: Vec2) -> Vec2 {
   proved require is_in_square(wanted, 6.1e29)
   claim is_in_square(result, 1e31)
 
@@ -308,7 +311,7 @@ fn nearest_within(bands: [Band], wanted: Vec2, stretch: F64) -> Vec2 {
     for limit in [band.limits.low, band.limits.high] {
       invariant (best - wanted).length() <= 8.7e29
 
-      point = nearest_on_edge(bands, index, limit, wanted, stretch) else continue
+      point = nearest_on_edge(bands, index, limit, wanted) else continue
       if (point - wanted).length() < (best - wanted).length() { best = point }
     }
   }
@@ -317,7 +320,7 @@ fn nearest_within(bands: [Band], wanted: Vec2, stretch: F64) -> Vec2 {
 }
 
 // The same, on one band's edge. Returns none if the other bands leave nothing of that edge.
-fn nearest_on_edge(bands: [Band], index: Int, limit: F64, wanted: Vec2, stretch: F64) -> Vec2? {
+fn nearest_on_edge(bands: [Band], index: Int, limit: F64, wanted: Vec2) -> Vec2? {
   require 0 <= index < bands.size
 
   slope = bands[index].slope
@@ -326,13 +329,12 @@ fn nearest_on_edge(bands: [Band], index: Int, limit: F64, wanted: Vec2, stretch:
 
   // Where the plane runs through an edge of the volume, two bands end on the same line. Each is
   // widened by more than rounding can move it, or else they could both cut the other's edge away.
-  // A stretched picture magnifies that rounding.
-  slack = wanted.length() * 1e-14 * stretch
+  slack = wanted.length() * 1e-14
 
   var edge = whole_line
   for other, band in bands {
     if other != index {
-      limits = band.limits.widened(slack * band.slope.length())
+      limits = band.limits.widened(slack * band.full_slope)
       edge = edge.clipped(band.slope.dot(start), band.slope.dot(along), limits)
     }
   }

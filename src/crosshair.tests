@@ -110,7 +110,7 @@ fn expect_nearest_drags(size: [Count; 3], tenths: [Tenths; 3], spin: Degrees, ti
           volume.heading(lens.right),
           volume.heading(lens.down),
           lens.project(pointer.over(scales)),
-          lens.stretch,
+          (volume.heading(right), volume.heading(down)),
         )
 
         // Points that are closer together than this are equally near, to within rounding.

@@ -241,9 +241,11 @@ fn Viewer.offset_of(self, pane: Pane, point: Vec2) -> Vec2 {
 fn Viewer.carry(edit self, pane: Pane, pixels: Vec2) {
   proved require is_in_square(pixels, 6.1e29)
 
-  lens = @lens(pane)
+  (lens, basis) = (@lens(pane), @frame.basis(pane))
+  prove is_short(basis.right) and is_short(basis.down)
+  unstretched = (@per_pixel(pane, basis.right), @per_pixel(pane, basis.down))
   (right, down) = (@per_pixel(pane, lens.right), @per_pixel(pane, lens.down))
-  @crosshair = @crosshair.dragged(@volume, right, down, pixels, lens.stretch)
+  @crosshair = @crosshair.dragged(@volume, right, down, pixels, unstretched)
 }
 
 // How far a move goes in cell space, given that it's measured in a pane's pixel sizes.
