@@ -111,8 +111,16 @@ fn drag(edit viewer: Viewer, pane: Pane, from: Vec2, to: Vec2) {
   viewer.handle(pane, :release(to, :primary))
 
   if action is :tilt | :thicken(_) { expect viewer.plane(pane) == before }
-  expect (viewer.plane(pane).cells.first - before.cells.first).length()
-    < 1e-4 + rounding_in(viewer, pane)
+
+  // Keeping clear of a face can take the crosshair a millionth of a cell off its plane. That's like
+  // paging through the stretched volume, which shifts a slice sideways by up to k times as far.
+  moved = viewer.plane(pane).cells.first - before.cells.first
+  square = before.cells.right.cross(before.cells.down)
+  steps = (moved.dot(square) / before.cells.ahead.dot(square)).abs()
+  finest = viewer.volume.spacing.min() else never
+  sideways = steps * before.step / finest * (viewer.exaggeration() - 1.0)
+  expect steps * before.cells.ahead.length() < 1e-4 + rounding_in(viewer, pane)
+  expect moved.length() < 1e-4 + sideways + rounding_in(viewer, pane)
 }
 
 fn played(scan: Scan, deeds: [(Pane, Deed)]) -> Viewer {
@@ -390,6 +398,28 @@ test "a crosshair that's dragged far out of a much stretched slice stays in its 
   before = viewer.plane(:front)
   drag(edit viewer, :front, viewer.crosshair_in(:front), vec2(1e6, 0.0))
   expect height_above(before, viewer.position()) < 1e-5
+}
+
+test "a dragged line may leave the crosshair at a face, in a stretched slice that barely dips" {
+  scan = Scan { size: [2, 2, 2], spacing: [2, 2, 2], yaw: 0, dip: 0, is_mirrored: false }
+  viewer = played(scan, [
+    (:top, :resize(1, 1)),
+    (:front, :drag(:crosshair, 0, 0)),
+    (:top, :zoom(1)),
+    (:top, :resize(2, 2)),
+    (:top, :zoom(1)),
+    (:top, :drag(:line(true), 0, 0)),
+    (:top, :resize(1, 1)),
+    (:top, :wheel(2)),
+    (:top, :drag(:line(false), 0, 0)),
+    (:top, :exaggerate(1618)),
+    (:side, :untilt),
+    (:front, :drag(:tilt_handle(true), 1, 0)),
+    (:top, :resize(9, 2)),
+    (:top, :tilt(2)),
+    (:top, :drag(:anywhere(0, 1), 2, 2)),
+  ])
+  expect scan.indexes(viewer.position()).z.is_near(0.500001, 1e-9)
 }
 
 // The eight corners of the volume, in the world.
