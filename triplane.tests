@@ -441,6 +441,15 @@ fn Scan.point_showing(self, viewer: Viewer, pane: Pane, position: Vec3) -> Vec2 
   vec2(offset.dot(right), offset.dot(down)) / (plane.pixel_size * plane.pixel_size) + 0.5
 }
 
+test "a thin turned volume is fitted at a great exaggeration" {
+  scan = Scan { size: [1, 1, 2], spacing: [1, 1, 41], yaw: 2, dip: 32, is_mirrored: false }
+  viewer = played(scan, [(:top, :exaggerate(3535)), (:top, :fit)])
+  expect viewer.plane(:top) == scan.viewer().plane(:top)
+}
+
+// `point_showing` stretches directions in the world, and their rounding with them.
+fn rounding_on_screen(viewer: Viewer) -> F64 { 1e-6 * viewer.exaggeration() }
+
 test "a fitted pane shows the whole volume as large as it can, however it's tilted" (
   scan: Scan,
   deeds: List<(Pane, Deed)>,
@@ -462,8 +471,8 @@ test "a fitted pane shows the whole volume as large as it can, however it's tilt
   }
 
   // The margins are even, none is negative, and one pair is empty.
-  expect (before - after).max_abs_component() < 1e-6
-  expect min(before.x, before.y).is_near(0.0, 1e-6)
+  expect (before - after).max_abs_component() < rounding_on_screen(viewer)
+  expect min(before.x, before.y).is_near(0.0, rounding_on_screen(viewer))
 }
 
 test "the stretched volume holds still in every pane as one of them is paged" (
@@ -478,7 +487,7 @@ test "the stretched volume holds still in every pane as one of them is paged" (
   viewer.page(pane, steps)
   for each_pane in Pane.all {
     point = scan.point_showing(before, each_pane, viewer.position())
-    expect (viewer.crosshair_in(each_pane) - point).length() < 1e-4
+    expect (viewer.crosshair_in(each_pane) - point).length() < rounding_on_screen(viewer)
   }
 }
 
@@ -497,13 +506,15 @@ test "setting the exaggeration changes only the pictures, and setting it back re
     == before
   expect after.world.ahead == before.world.ahead and after.cells.ahead == before.cells.ahead
   expect viewer.position() == start.position() and viewer.labels(pane) == start.labels(pane)
-  expect (viewer.crosshair_in(pane) - start.crosshair_in(pane)).length() * before.pixel_size
-    < rounding_in(start, pane)
+
+  // The pane has been carried up to k times as far through the stretched volume as in the world.
+  slack = rounding_in(start, pane) * start.exaggeration()
+  expect (viewer.crosshair_in(pane) - start.crosshair_in(pane)).length() * before.pixel_size < slack
 
   viewer.exaggerate(start.exaggeration())
   restored = viewer.plane(pane).world
   expect restored.right == before.world.right and restored.down == before.world.down
-  expect (restored.first - before.world.first).length() < rounding_in(start, pane)
+  expect (restored.first - before.world.first).length() < slack
 }
 
 // How far a point is from a guide's line on screen. The sign tells the side.
