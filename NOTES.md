@@ -14,6 +14,9 @@ They hold at any vertical exaggeration, k.
 9. In every volume that's accepted, `move_to(position())` keeps the selected cell.
 10. Exaggeration changes only how things are drawn. Setting it never moves the crosshair, turns a plane, or alters a step or a thickness, and setting it straight back gives the old pictures, apart from rounding.
 11. Every sample lies in its pane's true plane, and the pixels under a guide line sample the other pane's plane.
+12. A slice that has snapped square is exactly square, and one step in it moves exactly one cell.
+13. A slow tilt drag of many small moves ends where one large move does, apart from rounding.
+14. While the snap angle has always been 0, every answer is what it would be if there were no snapping.
 
 ## Other rules that a user would notice
 - The crosshair starts at the center of the middle cell. Drags move it smoothly, and don't snap it to a cell's center.
@@ -26,7 +29,10 @@ They hold at any vertical exaggeration, k.
 - In a pane that isn't square, the shape of the picture at its last fit decides whether those limits are measured across its width, its height or something between. Setting k doesn't fit a pane.
 - Setting k ends any drag, even if k is what it already was. A k that's refused doesn't.
 - Thickness handles are 20% of the pane's shorter side from the crosshair, and tilt handles 40%. Those, the pointer's reach and a face's distance from its line are measured on screen, the last square to the line. Where targets overlap, the crosshair wins, then the nearest handle, then the nearest line.
-- In a tilt drag, the line whose handle was grabbed turns on screen as far as the pointer does, and the other keeps the planes perpendicular in the world. The drag pauses while the pointer is on the crosshair.
+- In a tilt drag, the line whose handle was grabbed turns on screen as far as the pointer does, unless it snaps, and the other keeps the planes perpendicular in the world. The drag pauses while the pointer is on the crosshair, so nothing snaps or leaves a snap there.
+- Only the grabbed line snaps, and only to an axis of the grid that lies in the plane of the pane where it's dragged, since that plane can't move. An axis that's under 1e-12 radians out of that plane counts as in it. So a pane that's slanted to all three axes has nowhere to snap.
+- A move or a release at the very point where the line last followed the pointer doesn't count as a move, so it neither snaps nor leaves a snap.
+- `tilt` during a snapped drag turns the planes from where they're shown, and the pointer's next move adds the true angle that the snap held back. `untilt` forgets that angle.
 - Slices start with no thickness, and thicken equally on both sides, up to twice the volume's true diagonal. A face that's dragged to within 2 pixels of its line makes the slice thin again.
 - There's one drag at a time. A new press replaces it, and only its own button's release ends it.
 - A label names each world direction that has a share of at least sin 22.5°, like an eight-point compass.
