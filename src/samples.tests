@@ -23,6 +23,13 @@ pub fn reservoir(exaggeration: F64 = 100.0) -> Viewer {
   viewer
 }
 
+// A cube of even cells, whose lines snap within 2 degrees. Its crosshair starts at (50, 50, 50).
+pub fn snapping_cube() -> Viewer {
+  var viewer = Viewer(Volume([100, 100, 100], [1.0, 1.0, 1.0]), 400, 400)
+  viewer.set_snap_angle((2.0).to_radians())
+  viewer
+}
+
 // A cube at an exaggeration of 3, whose top plane dips at a slant to its pane's sides.
 pub fn dipping_cube() -> Viewer {
   var viewer = Viewer(Volume([100, 100, 100], [1.0, 1.0, 1.0]), 400, 400)

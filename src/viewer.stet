@@ -1,7 +1,7 @@
 // Three panes that share one crosshair. A pane stores no position along its normal, so its plane
 // can't be anywhere but through the crosshair.
 
-part events, rules
+part events, rules, snapping
 
 import vectors { vec2 }
 import ./camera { Camera, PixelCount, is_pixel_size, max_pixels, pixel_is_bounded }
@@ -36,6 +36,7 @@ pub type Viewer {
   cameras: [Camera; 3],
   thicknesses: [F64; 3] = [0.0; 3],
   reach: F64,
+  snap: SnapAngle = 0.0,
   drag: Drag? = none,
   saved_notches: [F64; 3] = [0.0; 3],
 }
@@ -53,6 +54,9 @@ pub type Viewer {
   // Nothing else changes the exaggeration.
   claim every pub method except [exaggerate] { identical(@stretching, old @stretching) }
 
+  // Nothing else changes the snap angle.
+  claim every pub method except [set_snap_angle] { identical(@snap, old @snap) }
+
 // Starts untilted, on the middle cell, with the volume fitted to three panes of this size.
 // `reach` is how many pixels a pointer may miss a line or a handle by.
 pub fn Viewer.new(volume: Volume, width: Int, height: Int, reach: F64 = 8.0) -> Viewer
@@ -60,6 +64,7 @@ pub fn Viewer.new(volume: Volume, width: Int, height: Int, reach: F64 = 8.0) -> 
   claim never panics
   claim fails == not (is_pane_size(width, height) and reach.is_finite() and reach > 0.0)
   claim if succeeds { result.frame.is_untilted() and result.exaggeration() == 1.0 }
+  claim if succeeds { result.snap_angle() == 0.0 }
 
   if not (reach.is_finite() and reach > 0.0) { fail :bad_amount }
   (columns, rows) = (checked_pixels(width), checked_pixels(height))
