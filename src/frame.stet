@@ -6,7 +6,7 @@ import vectors { vec2, vec3 }
 import ./checked_math { is_turn }
 import ./space {
   Axis, Vec2, Vec3, angle_is_kept, are_square, is_nearly_unit, is_short, is_unit, is_within,
-  squared_to, squared_to_both, x_y_z,
+  squared_to, squared_to_both, unit, without_traces, x_y_z,
 }
 
 // Untilted, `top` looks down the world's z, `front` looks toward +y, and `side` looks toward -x.
@@ -151,6 +151,54 @@ fn Basis.facing(self, ahead: Vec3) -> Basis {
   right = squared_to(@right, ahead)
   proof angle_is_kept(right, @right, 0.0025, @down)
   Basis { right, down: squared_to_both(@down, ahead, right), ahead }
+}
+
+// Turns the other two panes about this one's normal, until `other` looks exactly along an axis of
+// the grid. That axis has to lie in this pane's plane.
+internal fn Frame.squared(self, pane: Pane, other: Pane, axis: Axis, sign: F64) -> Frame {
+  proved require other != pane, @basis(pane).holds(axis)
+  claim identical(result.basis(pane), @basis(pane))
+
+  [first, second] = pane.others()
+  third = if other == first { second } else { first }
+  var bases = [@top, @front, @side]
+  (bases[Int(other)], bases[Int(third)]) =
+    squared_about(@basis(pane), @basis(other), @basis(third), signed(axis, sign))
+  Frame { top: bases[0], front: bases[1], side: bases[2] }
+}
+
+// Whether an axis of the grid lies in a pane's plane, but for a trace of rounding.
+internal fn Basis.holds(self, axis: Axis) -> Bool { without_traces(@ahead).component(axis) == 0.0 }
+
+fn squared_about(fixed: Basis, first: Basis, second: Basis, ahead: Vec3) -> (Basis, Basis) {
+  // A pane's normal mustn't flip, and a mirrored grid has them the other way round.
+  is_reversed = fixed.ahead.cross(first.ahead).dot(second.ahead) < 0.0
+  across = fixed.square_to(if is_reversed { -ahead } else { ahead })
+
+  // Rounding mustn't stir the pictures of a line that stays snapped.
+  if first.ahead == ahead and second.ahead == across { return (first, second) }
+
+  (
+    first.swung(fixed.ahead, second.ahead, across, ahead),
+    second.swung(fixed.ahead, first.ahead, ahead, across),
+  )
+}
+
+// The direction in a pane's plane that's square to an axis there. If that's another of the grid's
+// axes, it's exactly that one.
+fn Basis.square_to(self, along: Vec3) -> Vec3 {
+  across = @ahead.cross(along)
+  axis = across.dominant_axis()
+  if @holds(axis) { signed(axis, across.component(axis)) } else { unit(across) }
+}
+
+// Swings a pane about `pivot` to face `ahead`, which takes the direction `from` in its plane to
+// `to`.
+fn Basis.swung(self, pivot: Vec3, from: Vec3, to: Vec3, ahead: Vec3) -> Basis {
+  before = Basis { right: from, down: pivot, ahead: @ahead }
+  after = Basis { right: to, down: pivot, ahead }
+  (right, down) = (after.lift(before.project(@right)), after.lift(before.project(@down)))
+  Basis { right, down, ahead }.facing(ahead)
 }
 
 // Returns the frame that's square to a grid with these axes, and as near to the world's as can be.

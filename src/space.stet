@@ -56,7 +56,7 @@ pub fn squared_to_both(rough: Vec3, first: Vec3, second: Vec3) -> Vec3 {
   unit(square)
 }
 
-fn unit(rough: Vec3) -> Vec3 {
+pub fn unit(rough: Vec3) -> Vec3 {
   proved require (rough.dot(rough) - 1.0).abs() <= 0.2
   claim is_unit(result) and is_short(result)
   claim if (rough.dot(rough) - 1.0).abs() <= 1e-4 { is_within(result, rough, 1.5e-4) }
