@@ -35,7 +35,8 @@ type Gesture =
   | carry(Vec2)
   | slide(Pane, F64)
   | thicken(Pane, F64)
-  | tilt(Pane)
+  // While its line is snapped, this has the tilt that the snap is holding back, as a true angle.
+  | tilt(Pane, F64?)
   | pan
   | zoom_about(Vec2)
 
@@ -64,7 +65,7 @@ spec fn Event.is_valid(self) -> Bool {
 spec fn is_in_range(point: Vec2) -> Bool { -1e9 <= point.x <= 1e9 and -1e9 <= point.y <= 1e9 }
 
 spec fn Viewer.is_tilting(self, pane: Pane) -> Bool {
-  @drag is some(drag) and drag.pane == pane and drag.gesture is :tilt(_)
+  @drag is some(drag) and drag.pane == pane and drag.gesture is :tilt(_, _)
 }
 
 // Whether a turn of the wheel has led here from `start`, and has changed nothing else.
@@ -159,7 +160,7 @@ fn Viewer.grab(edit self, pane: Pane, point: Vec2) -> Gesture {
     }
     :move => :carry(offset)
     :slide(other) => :slide(other, @cut(pane, other).distance_to(offset))
-    :tilt => :tilt(@overlay(pane).nearest_tilt(point))
+    :tilt => :tilt(@overlay(pane).nearest_tilt(point), none)
     :thicken(other) => :thicken(other, @cut(pane, other).distance_from_face(offset))
   }
 }
@@ -170,7 +171,7 @@ fn Viewer.follow(edit self, pane: Pane, point: Vec2) {
     @is_tilting(pane) and identical(@view(pane), (old self).view(pane))
   }
 
-  drag = @drag else return
+  var drag = copy @drag else return
 
   // Another pane's points have another origin, so they say nothing about this drag.
   if drag.pane != pane or point == drag.last { return }
@@ -192,11 +193,11 @@ fn Viewer.follow(edit self, pane: Pane, point: Vec2) {
       thickness = 2.0 * half * @line_spacing(pane, other) * @pixel_size(pane)
       @set_thickness(other, if half < thin_snap { 0.0 } else { thickness })
     }
-    :tilt(other) => {
+    :tilt(other, held) => {
       // Near the crosshair a tremor would spin the lines, so they wait for the pointer to leave.
       if offset.length() <= @reach { return }
       on_screen = angle_between(@offset_of(pane, drag.last), offset)
-      @turn_guides(pane, @true_turn(pane, other, on_screen))
+      drag.gesture = :tilt(other, @turn_line(pane, other, held, on_screen))
     }
     :pan => @cameras[Int(pane)].pan(@volume, point - drag.last)
     :zoom_about(anchor) => {

@@ -47,6 +47,10 @@ internal fn Lens.project(self, v: Vec3) -> Vec2 { vec2(v.dot(@to_x), v.dot(@to_y
 // The true move within the slice that's drawn as this one.
 internal fn Lens.lift(self, v: Vec2) -> Vec3 { @right * v.x + @down * v.y }
 
+// How far a plane with this normal is left behind, for each unit right and down in the picture.
+// It's square to the line where that plane cuts the picture.
+internal fn Lens.slope(self, normal: Vec3) -> Vec2 { vec2(normal.dot(@right), normal.dot(@down)) }
+
 internal fn Exaggeration.lens(self, basis: Basis) -> Lens {
   proved require basis.is_square()
   claim result.is_sound()

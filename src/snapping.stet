@@ -21,3 +21,50 @@ pub fn Viewer.set_snap_angle(edit self, radians: F64) fails BadInput {
 
   @snap = SnapAngle.of(radians) else fail :bad_amount
 }
+
+// Turns the line of `other` as far as the pointer has turned on screen, from where it would be
+// without snapping. `held` is the tilt that a snap has been holding back, and the result is the one
+// that's held back now. They're none while the line is free.
+fn Viewer.turn_line(edit self, pane: Pane, other: Pane, held: F64?, on_screen: F64) -> F64? {
+  var wanted = on_screen
+  if held is some(radians) { wanted += @screen_turn(pane, other, radians) }
+
+  if @snap_after(pane, other, wanted) is some(snap) {
+    @turn_guides_to(pane, @frame.squared(pane, other, snap.axis, snap.sign))
+    return @true_turn(pane, other, snap.miss)
+  }
+
+  @turn_guides(pane, @true_turn(pane, other, wanted))
+  none
+}
+
+// A slice's normal would lie along `axis`, the way that `sign` says, if its line weren't `miss`
+// radians too far clockwise on screen.
+data Snap { axis: Axis, sign: F64, miss: F64 }
+
+// Where the line of `other` snaps, once it has turned by this angle on a pane's screen. Two places
+// are a right angle apart there at any exaggeration, so only the nearer can be within 0.5 radians.
+fn Viewer.snap_after(self, pane: Pane, other: Pane, on_screen: F64) -> Snap? {
+  if @snap == 0.0 { return none }
+
+  lens = @lens(pane)
+  across = lens.slope(@frame.basis(other).ahead).rotate(turn_by(on_screen))
+  for axis in 0..3 {
+    // The slice turns about this pane's normal, so it can't face an axis that leans toward that.
+    if not @frame.basis(pane).holds(axis) { continue }
+
+    square = lens.slope(x_y_z[axis])
+    sign = (1.0).copysign(square.dot(across))
+    miss = angle_between(square * sign, across)
+    if miss.abs() <= @snap { return Snap { axis, sign, miss } }
+  }
+
+  none
+}
+
+// How far a tilt turns the line of `other` on a pane's screen. It's the inverse of `true_turn`.
+fn Viewer.screen_turn(self, pane: Pane, other: Pane, radians: F64) -> F64 {
+  (lens, basis, normal) = (@lens(pane), @frame.basis(pane), @frame.basis(other).ahead)
+  turned = basis.lift(basis.project(normal).rotate(turn_by(radians)))
+  angle_between(lens.slope(normal), lens.slope(turned))
+}

@@ -12,7 +12,7 @@ import ./frame { Basis, Frame, Pane }
 import ./guides { Action, Cut, Guide, Overlay }
 import ./labels { AxisNames, Labels, xyz }
 import ./plane { Lattice, Plane, View, cells_are_bounded, half_is_bounded, is_thickness }
-import ./space { Axis, Vec2, Vec3, are_square, is_in_cube, is_in_square, is_short, is_unit }
+import ./space { Axis, Vec2, Vec3, are_square, is_in_cube, is_in_square, is_short, is_unit, x_y_z }
 import ./volume { Cell, Volume, world_keeps_angles }
 
 pub type BadInput = bad_pane_size | bad_point | bad_amount | outside_volume
@@ -184,7 +184,7 @@ fn Viewer.cut(self, pane: Pane, other: Pane) -> Cut {
 
   (lens, normal) = (@lens(pane), @frame.basis(other).ahead)
   spacing = @line_spacing(pane, other)
-  slope = vec2(normal.dot(lens.right), normal.dot(lens.down))
+  slope = lens.slope(normal)
   half = @thicknesses[Int(other)] / 2.0 / @pixel_size(pane)
   prove is_short(normal)
   proof half_is_bounded(@thicknesses[Int(other)], @pixel_size(pane), @volume.finest_spacing())
@@ -330,7 +330,13 @@ fn Viewer.turn_guides(edit self, pane: Pane, radians: F64) {
   proved require radians.is_finite()
   claim identical(@view(pane), (old self).view(pane))
 
-  frame = @frame.tilted(pane, turn_by(radians))
+  @turn_guides_to(pane, @frame.tilted(pane, turn_by(radians)))
+}
+
+fn Viewer.turn_guides_to(edit self, pane: Pane, frame: Frame) {
+  proved require identical(frame.basis(pane), @frame.basis(pane))
+  claim identical(@view(pane), (old self).view(pane))
+
   [first, second] = pane.others()
   @pivot_camera(first, frame, @stretching)
   @pivot_camera(second, frame, @stretching)
