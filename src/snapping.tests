@@ -1,3 +1,4 @@
+import arrays
 import vectors { vec3 }
 import ./labels { compass }
 import ./samples { block, is_close, reservoir, rounds_to, slope_of, snapping_cube }
@@ -179,4 +180,36 @@ test "a snap waits while the pointer is on the crosshair, and a new press starts
   if is_new { viewer.press_at(:top, 160.0, 5.0) }
   viewer.move_at(:top, 160.0, 6.0)
   expect viewer.front_slope().is_near(if is_new { 0.0 } else { 2.148 }, 0.0005)
+}
+
+test "an angle that's passed to tilt never snaps" {
+  var viewer = snapping_cube()
+  if each(true, false) { viewer.press_at(:top, 160.0, 0.0) }
+  viewer.tilt(:top, (1.0).to_radians())
+  expect viewer.front_slope().is_near(1.0, 1e-9)
+}
+
+test "after a tilt or an untilt in a snapped drag, a move goes where it would without snapping" {
+  is_untilt = each(true, false)
+  [free, snapped] = arrays.map([0.0, 0.05], radians => {
+    var viewer = reservoir()
+    viewer.set_snap_angle(radians)
+    viewer.press_at(:front, 160.0, 0.0)
+    viewer.move_at(:front, 160.0, 5.0)
+    if is_untilt { viewer.untilt() } else { viewer.tilt(:front, 0.02) }
+    viewer.move_at(:front, 160.0, 25.0)
+    slope_of(viewer.guides(:front)[0])
+  })
+
+  expect snapped.is_near(free, 1e-9) and snapped > 7.0
+}
+
+test "a line leaves its snap if its pane is slanted during the drag, and that pane stays still" {
+  var viewer = snapping_cube()
+  viewer.press_at(:top, 160.0, 0.0)
+  viewer.move_at(:top, 160.0, 3.0)
+  viewer.tilt(:side, 0.3)
+  top = viewer.plane(:top)
+  viewer.move_at(:top, 160.0, 4.0)
+  expect viewer.plane(:top) == top and viewer.front_slope().is_near(1.432, 0.0005)
 }

@@ -351,6 +351,11 @@ pub fn Viewer.untilt(edit self) {
   frame = Frame.untilted(@volume.axes)
   for pane in Pane.all { @pivot_camera(pane, frame, @stretching) }
   @frame = frame
+
+  // A drag that was snapped goes on from here, as one that wasn't would.
+  if edit @drag is some(drag) and drag.gesture is :tilt(other, _) {
+    drag.gesture = :tilt(other, none)
+  }
 }
 
 // How many times taller than it really is the volume is drawn.
