@@ -150,7 +150,8 @@ fn rounding_in(viewer: Viewer, pane: Pane) -> F64 {
 
 fn center_of(cell: Cell) -> Vec3 { vec3(F64(cell[0]), F64(cell[1]), F64(cell[2])) }
 
-fn expect_linked(scan: Scan, viewer: Viewer, pane: Pane) {
+// `lean` is the most that the cosine between two planes may be.
+fn expect_linked(scan: Scan, viewer: Viewer, pane: Pane, lean: F64 = 1e-14) {
   plane = viewer.plane(pane)
   slack = rounding_in(viewer, pane)
   expect (shown_at(plane, viewer.crosshair_in(pane)) - viewer.position()).length() < slack
@@ -162,7 +163,7 @@ fn expect_linked(scan: Scan, viewer: Viewer, pane: Pane) {
 
   for guide in viewer.guides(pane) {
     other = viewer.plane(guide.pane)
-    expect plane.normal.dot(other.normal).abs() < 1e-14
+    expect plane.normal.dot(other.normal).abs() < lean
 
     // What's drawn for another pane lies in that pane's slice.
     var on_plane: List<Vec2> = copy guide.tilt_handles
@@ -581,6 +582,171 @@ test "whatever is grabbed follows the pointer on screen, at any exaggeration" (
   }
 }
 
+type Hundredths = Int where 0 <= it <= 50
+
+test "the panes stay linked through any session with snapping" (
+  scan: Scan,
+  deeds: List<(Pane, Deed, Hundredths)>,
+) {
+  var viewer = scan.viewer()
+  for (pane, deed, hundredths) in deeds {
+    viewer.set_snap_angle(F64(hundredths) / 100.0)
+    act(edit viewer, pane, deed)
+    expect viewer.snap_angle() == F64(hundredths) / 100.0 and scan.holds(viewer.position())
+
+    // A slice may snap to an axis that's up to 1e-12 out of the plane that it's dragged in.
+    for each_pane in Pane.all { expect_linked(scan, viewer, each_pane, 1.01e-12) }
+  }
+}
+
+// Plays a session, brings the crosshair into sight, and presses on one line's tilt handle.
+fn holding_handle(scan: Scan, deeds: [(Pane, Deed)], pane: Pane, is_first: Bool) -> Viewer {
+  var viewer = played(scan, deeds + [(pane, :resize(16, 12)), (pane, :fit)])
+  viewer.handle(pane, :press(pick(viewer.guides(pane), is_first).tilt_handles[1], :primary))
+  viewer
+}
+
+fn swing(edit viewer: Viewer, pane: Pane, degrees: F64) {
+  toward = vec2(degrees.to_radians().cos(), degrees.to_radians().sin())
+  viewer.handle(pane, :move(viewer.crosshair_in(pane) + toward * 90.0))
+}
+
+// The grid axis in a pane's plane whose square slice would be drawn nearest to a guide, and how
+// many radians from it. That's worked out from where the slice lies in the stretched volume.
+fn Scan.nearest_square(self, viewer: Viewer, pane: Pane, guide: Guide) -> (Int, F64)? {
+  (plane, along) = (viewer.plane(pane), guide.tilt_handles[1] - guide.tilt_handles[0])
+  (right, down) = (@stretched(viewer, plane.world.right), @stretched(viewer, plane.world.down))
+  [0, 1, 2]
+    .filter(axis => @axes()[axis].dot(plane.normal).abs() < 1e-12)
+    .map(axis => {
+      line = @stretched(viewer, @axes()[axis].cross(plane.normal))
+      square = vec2(line.dot(right), line.dot(down))
+      (axis, (along.cross(square) / along.dot(square)).atan().abs())
+    })
+    .min_by(((_, radians)) => radians)
+}
+
+// The grabbed line is in the same place on screen. With or without snapping, a drag can magnify
+// rounding k times onto the screen and k times back, and the other pictures' stretch does so again.
+fn expect_same_tilt(viewer: Viewer, other: Viewer, pane: Pane, is_first: Bool) {
+  (line, other_line) = (pick(viewer.guides(pane), is_first), pick(other.guides(pane), is_first))
+  expect (line.tilt_handles[1] - other_line.tilt_handles[1]).length() < 1e-6
+
+  k = viewer.exaggeration()
+  for each_pane in Pane.all {
+    (a, b) = (viewer.plane(each_pane), other.plane(each_pane))
+    expect (a.normal - b.normal).length() < 1e-12 * k * k
+    expect (a.world.right - b.world.right).length() < 1e-12 * k * k * k * a.pixel_size
+    expect (a.world.down - b.world.down).length() < 1e-12 * k * k * k * a.pixel_size
+  }
+}
+
+// Every sample is in the selected layer of cells, and a step goes to the next layer, if there's
+// one.
+fn expect_exactly_square(viewer: Viewer, pane: Pane, axis: Int) {
+  cells = viewer.plane(pane).cells
+  expect cells.right.component(axis) == 0.0 and cells.down.component(axis) == 0.0
+  expect cells.ahead.component(axis).abs() == 1.0 and cells.ahead.length() == 1.0
+  expect viewer.plane(pane).normal == viewer.volume.axes[axis] * cells.ahead.component(axis)
+
+  var paged = copy viewer
+  paged.page(pane, 1)
+  expect paged.cell()
+    == (viewer.volume.cell_at(center_of(viewer.cell()) + cells.ahead) else viewer.cell())
+}
+
+// What else may happen before each move of a tilt drag.
+type Aside = nothing | snap(Hundredths) | tilt(Degrees) | untilt | zoom(Few) | wheel(Few)
+
+test "a dragged line is exactly square, or else where it would be without snapping" (
+  scan: Scan,
+  deeds: List<(Pane, Deed)>,
+  quarters: Quarters,
+  pane: Pane,
+  is_first: Bool,
+  hundredths: Hundredths,
+  moves: List<(Aside, Degrees)>,
+) {
+  var free = holding_handle(scan, deeds + [(pane, :exaggerate(each(4, quarters)))], pane, is_first)
+  var viewer = copy free
+  viewer.set_snap_angle(F64(hundredths) / 100.0)
+  for index, (aside, degrees) in moves {
+    deed: Deed? = match aside {
+      :nothing => none
+      :snap(new) => {
+        viewer.set_snap_angle(F64(new) / 100.0)
+        none
+      }
+      :tilt(turn) => :tilt(turn)
+      :untilt => :untilt
+      :zoom(notches) => :zoom(notches)
+      :wheel(halves) => :wheel(halves)
+    }
+
+    if deed is some(both) {
+      act(edit free, pane, both)
+      act(edit viewer, pane, both)
+    }
+
+    // No two moves are to the same point.
+    swing(edit free, pane, F64(degrees) + F64(index) / 1000.0)
+    swing(edit viewer, pane, F64(degrees) + F64(index) / 1000.0)
+    expect viewer.position() == free.position()
+
+    guide = pick(free.guides(pane), is_first)
+    if scan.nearest_square(free, pane, guide) is some((axis, radians))
+        and radians < viewer.snap_angle() {
+      expect_exactly_square(viewer, guide.pane, axis)
+
+      // It's the near end of the line that the handle has gone to.
+      handle = pick(viewer.guides(pane), is_first).tilt_handles[1]
+      expect (handle - guide.tilt_handles[1]).length() < 96.0 * radians + 1e-6
+    } else {
+      expect_same_tilt(viewer, free, pane, is_first)
+    }
+  }
+}
+
+test "a slow tilt drag ends where one large move does" (
+  scan: Scan,
+  deeds: List<(Pane, Deed)>,
+  quarters: Quarters,
+  pane: Pane,
+  is_first: Bool,
+  hundredths: Hundredths,
+  from: Degrees,
+  to: Degrees,
+) {
+  var slow = holding_handle(scan, deeds + [(pane, :exaggerate(each(4, quarters)))], pane, is_first)
+  slow.set_snap_angle(F64(hundredths) / 100.0)
+  var fast = copy slow
+  for step in 0..200 {
+    swing(edit slow, pane, F64(from) + F64((to - from) * step) / 200.0)
+  }
+
+  swing(edit slow, pane, F64(to))
+  swing(edit fast, pane, F64(to))
+
+  expect_same_tilt(slow, fast, pane, is_first)
+  for each_pane in Pane.all {
+    gap = (slow.crosshair_in(each_pane) - fast.crosshair_in(each_pane)).length()
+    expect gap * fast.plane(each_pane).pixel_size
+      < rounding_in(fast, each_pane) * fast.exaggeration()
+  }
+}
+
+test "a slow drag ends where a large move does in a much stretched slice that dips" {
+  scan = Scan { size: [1, 1, 1], spacing: [1, 1, 1], yaw: 0, dip: 0, is_mirrored: false }
+  stretch = Deed.exaggerate(each(688, 4000))
+  var slow =
+    holding_handle(scan, [(:top, :tilt(-126)), (:front, :tilt(-78)), (:top, stretch)], :top, false)
+  slow.set_snap_angle(each(0.0, 0.5))
+  var fast = copy slow
+  for step in 0..=200 { swing(edit slow, :top, F64(-126 * step) / 200.0) }
+  swing(edit fast, :top, -126.0)
+  expect_same_tilt(slow, fast, :top, false)
+}
+
 fn extreme_volumes() -> List<Volume> {
   [
     Volume([1, 1, 1], [1e-30, 1e-30, 1e-30]),
@@ -636,6 +802,20 @@ test "the largest volume can be fitted, dragged across and paged at the greatest
   viewer.page(:top, 1)
   viewer.move_to(viewer.position())
   expect viewer.cell() == [999_999_999, 500_000_000, 999_999_998]
+}
+
+test "a line snaps square in the most extreme volumes and panes" {
+  side = each(500, 1_000_000_000)
+  var viewer = Viewer(extreme_volumes()[each(0..5)], side, side)
+  viewer.exaggerate(each(1.0, 1000.0))
+  viewer.tilt(:front, 0.3)
+  viewer.center(:front)
+  viewer.set_snap_angle(0.5)
+  viewer.handle(:front, :press(viewer.guides(:front)[0].tilt_handles[1], :primary))
+  (degrees, axis) = each((28.0, 2), (62.0, 0))
+  swing(edit viewer, :front, degrees)
+  expect_exactly_square(viewer, :top, axis)
+  expect_exactly_square(viewer, :side, 2 - axis)
 }
 
 test "a volume that has been zoomed far out of sight can be brought back" {
