@@ -26,10 +26,10 @@ proof fn turn_is_short(turn: Vec2) {
 // The angle of a vector from the x axis.
 pub fn angle_of(v: Vec2) -> F64 {
   proved require v.is_finite()
-  claim result.is_finite()
+  claim result.abs() < 3.15
 
   radians = v.y.atan2(v.x)
-  if radians.is_finite() { radians } else { math_is_wrong() }
+  if radians.abs() < 3.15 { radians } else { math_is_wrong() }
 }
 
 // The result may be zero or infinite.

@@ -42,12 +42,13 @@ type Gesture =
 
 data Drag { pane: Pane, button: Button, gesture: Gesture, last: Vec2 }
 
-spec fn Drag.is_in_range(self) -> Bool { is_in_square(@last, 1e9) and @gesture.is_in_range() }
+spec fn Drag.is_in_range(self) -> Bool { is_in_square(@last, 1e9) and @gesture.is_in_range(@pane) }
 
-spec fn Gesture.is_in_range(self) -> Bool {
+spec fn Gesture.is_in_range(self, pane: Pane) -> Bool {
   match self {
     :carry(grip) => is_in_square(grip, 3.01e29)
     :slide(_, grip) | :thicken(_, grip) => grip.abs() <= 3e34
+    :tilt(other, held) => other != pane and (held else 0.0).is_finite()
     :zoom_about(anchor) => is_in_square(anchor, 1e9)
     else => true
   }
@@ -101,6 +102,19 @@ pub fn Viewer.handle(edit self, pane: Pane, event: Event) fails BadInput {
     (@is_tilting(pane) or @drag is none) and identical(@view(pane), (old self).view(pane))
   }
 
+  // A move that snaps leaves its slice exactly square. A press turns nothing, and nor does a
+  // cancel.
+  claim if event is :move(_) and (old self).is_tilting(pane) {
+    identical(self, old self) or @has_snapped_rightly()
+  }
+
+  claim if event is :press(_, _) | :cancel { identical(@frame, old @frame) }
+
+  // Nor does a release where the pointer already is, whatever the snap angle is by then.
+  claim if event is :release(point, _) and (old @drag) is some(drag) and point == drag.last {
+    identical(@frame, old @frame)
+  }
+
   claim if event is :wheel(notches) and succeeds { @has_rolled(old self, pane, notches) }
 
   match event {
@@ -150,7 +164,7 @@ fn Viewer.press(edit self, pane: Pane, point: Vec2, button: Button) {
 
 fn Viewer.grab(edit self, pane: Pane, point: Vec2) -> Gesture {
   proved require is_in_square(point, 1e9)
-  claim result.is_in_range()
+  claim result.is_in_range(pane)
 
   offset = @offset_of(pane, point)
   match @overlay(pane).action_at(point, @reach) {
@@ -170,6 +184,8 @@ fn Viewer.follow(edit self, pane: Pane, point: Vec2) {
   claim if (old self).is_tilting(pane) {
     @is_tilting(pane) and identical(@view(pane), (old self).view(pane))
   }
+
+  claim if (old self).is_tilting(pane) { identical(self, old self) or @has_snapped_rightly() }
 
   var drag = copy @drag else return
 
@@ -226,7 +242,7 @@ fn Viewer.true_turn(self, pane: Pane, other: Pane, on_screen: F64) -> F64 {
 
 fn angle_between(from: Vec2, to: Vec2) -> F64 {
   proved require is_in_square(from, 3.01e29), is_in_square(to, 3.01e29)
-  claim result.is_finite()
+  claim result.abs() < 3.15
 
   angle_of(vec2(from.dot(to), from.cross(to)))
 }

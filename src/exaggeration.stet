@@ -5,7 +5,7 @@ part proofs/stretching
 
 import vectors { vec2 }
 import ./frame { Basis }
-import ./space { Axis, Vec2, Vec3, is_in_cube, is_short, vector_by, x_y_z }
+import ./space { Axis, Vec2, Vec3, is_in_cube, is_in_square, is_short, vector_by, x_y_z }
 import ./volume { Volume }
 
 internal type Factor = F64 where 1.0 <= it <= 1000.0
@@ -49,7 +49,11 @@ internal fn Lens.lift(self, v: Vec2) -> Vec3 { @right * v.x + @down * v.y }
 
 // How far a plane with this normal is left behind, for each unit right and down in the picture.
 // It's square to the line where that plane cuts the picture.
-internal fn Lens.slope(self, normal: Vec3) -> Vec2 { vec2(normal.dot(@right), normal.dot(@down)) }
+internal fn Lens.slope(self, normal: Vec3) -> Vec2 {
+  claim if @is_sound() and is_in_cube(normal, 20.0) { is_in_square(result, 61.0) }
+
+  vec2(normal.dot(@right), normal.dot(@down))
+}
 
 internal fn Exaggeration.lens(self, basis: Basis) -> Lens {
   proved require basis.is_square()

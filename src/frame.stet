@@ -5,8 +5,8 @@ part proofs/turning
 import vectors { vec2, vec3 }
 import ./checked_math { is_turn }
 import ./space {
-  Axis, Vec2, Vec3, angle_is_kept, are_square, is_nearly_unit, is_short, is_unit, is_within,
-  squared_to, squared_to_both, unit, without_traces, x_y_z,
+  Axis, Vec2, Vec3, angle_is_kept, are_square, is_nearly_unit, is_short, is_triad, is_unit,
+  is_within, squared_to, squared_to_both, unit, without_traces, x_y_z,
 }
 
 // Untilted, `top` looks down the world's z, `front` looks toward +y, and `side` looks toward -x.
@@ -158,12 +158,20 @@ fn Basis.facing(self, ahead: Vec3) -> Basis {
 internal fn Frame.squared(self, pane: Pane, other: Pane, axis: Axis, sign: F64) -> Frame {
   proved require other != pane, @basis(pane).holds(axis)
   claim identical(result.basis(pane), @basis(pane))
+  claim result.basis(other).faces(axis, not (sign < 0.0))
 
   [first, second] = pane.others()
   third = if other == first { second } else { first }
+  proof panes_are_square(self, other, pane)
+  proof panes_are_square(self, third, pane)
+  proof panes_are_square(self, third, other)
+  proof held_axis_is_square(@basis(pane), axis, sign)
   var bases = [@top, @front, @side]
   (bases[Int(other)], bases[Int(third)]) =
     squared_about(@basis(pane), @basis(other), @basis(third), signed(axis, sign))
+  proof square_is_mutual(bases[0].ahead, bases[1].ahead)
+  proof square_is_mutual(bases[0].ahead, bases[2].ahead)
+  proof square_is_mutual(bases[1].ahead, bases[2].ahead)
   Frame { top: bases[0], front: bases[1], side: bases[2] }
 }
 
@@ -171,13 +179,28 @@ internal fn Frame.squared(self, pane: Pane, other: Pane, axis: Axis, sign: F64) 
 internal fn Basis.holds(self, axis: Axis) -> Bool { without_traces(@ahead).component(axis) == 0.0 }
 
 fn squared_about(fixed: Basis, first: Basis, second: Basis, ahead: Vec3) -> (Basis, Basis) {
+  proved require fixed.is_square(), first.is_square(), second.is_square()
+  proved require are_square(first.ahead, fixed.ahead), are_square(second.ahead, fixed.ahead)
+  proved require are_square(second.ahead, first.ahead)
+  proved require is_axis(ahead), are_square(ahead, fixed.ahead)
+  claim result.0.is_square() and result.1.is_square() and result.0.ahead == ahead
+  claim are_square(result.0.ahead, fixed.ahead) and are_square(result.1.ahead, fixed.ahead)
+  claim are_square(result.1.ahead, result.0.ahead)
+
   // A pane's normal mustn't flip, and a mirrored grid has them the other way round.
   is_reversed = fixed.ahead.cross(first.ahead).dot(second.ahead) < 0.0
-  across = fixed.square_to(if is_reversed { -ahead } else { ahead })
+  across = fixed.square_to(ahead, is_reversed)
 
   // Rounding mustn't stir the pictures of a line that stays snapped.
   if first.ahead == ahead and second.ahead == across { return (first, second) }
 
+  proof axis_is_unit(ahead)
+  proof square_is_mutual(fixed.ahead, first.ahead)
+  proof square_is_mutual(fixed.ahead, second.ahead)
+  proof square_is_mutual(first.ahead, second.ahead)
+  proof square_is_mutual(fixed.ahead, ahead)
+  proof square_is_mutual(fixed.ahead, across)
+  proof square_is_mutual(ahead, across)
   (
     first.swung(fixed.ahead, second.ahead, across, ahead),
     second.swung(fixed.ahead, first.ahead, ahead, across),
@@ -186,18 +209,35 @@ fn squared_about(fixed: Basis, first: Basis, second: Basis, ahead: Vec3) -> (Bas
 
 // The direction in a pane's plane that's square to an axis there. If that's another of the grid's
 // axes, it's exactly that one.
-fn Basis.square_to(self, along: Vec3) -> Vec3 {
-  across = @ahead.cross(along)
+fn Basis.square_to(self, along: Vec3, is_reversed: Bool) -> Vec3 {
+  proved require @is_square(), is_axis(along), are_square(along, @ahead)
+  claim is_unit(result) and are_square(result, @ahead) and are_square(result, along)
+
+  prove is_short(@ahead)
+  across = if is_reversed { along.cross(@ahead) } else { @ahead.cross(along) }
   axis = across.dominant_axis()
+  proof axis_is_unit(along)
+  proof square_is_mutual(along, @ahead)
+  proof cross_is_square(along, @ahead)
+  proof cross_is_square(@ahead, along)
+  proof dominant_axis_is_square(across, along, across.component(axis))
   if @holds(axis) { signed(axis, across.component(axis)) } else { unit(across) }
 }
 
 // Swings a pane about `pivot` to face `ahead`, which takes the direction `from` in its plane to
 // `to`.
 fn Basis.swung(self, pivot: Vec3, from: Vec3, to: Vec3, ahead: Vec3) -> Basis {
+  proved require @is_square(), is_triad(from, pivot, @ahead), is_triad(to, pivot, ahead)
+  claim result.is_square() and identical(result.ahead, ahead)
+
   before = Basis { right: from, down: pivot, ahead: @ahead }
   after = Basis { right: to, down: pivot, ahead }
   (right, down) = (after.lift(before.project(@right)), after.lift(before.project(@down)))
+  proof swinging_keeps_angles(before, after, @right, @right)
+  proof swinging_keeps_angles(before, after, @down, @down)
+  proof swinging_keeps_angles(before, after, @down, @right)
+  prove is_nearly_unit(right) and is_nearly_unit(down)
+  prove down.dot(right).abs() <= 1e-8
   Basis { right, down, ahead }.facing(ahead)
 }
 
@@ -219,6 +259,12 @@ internal fn Frame.untilted(axes: [Vec3; 3]) -> Frame {
     front: Basis { right: x, down: -z, ahead: y },
     side: Basis { right: y, down: -z, ahead: -x },
   }
+}
+
+spec fn is_axis(v: Vec3) -> Bool {
+  (v.x.abs() == 1.0 and v.y == 0.0 and v.z == 0.0)
+    or (v.x == 0.0 and v.y.abs() == 1.0 and v.z == 0.0)
+    or (v.x == 0.0 and v.y == 0.0 and v.z.abs() == 1.0)
 }
 
 fn signed(axis: Axis, sign: F64) -> Vec3 {

@@ -22,10 +22,25 @@ pub fn Viewer.set_snap_angle(edit self, radians: F64) fails BadInput {
   @snap = SnapAngle.of(radians) else fail :bad_amount
 }
 
+// If the line that's being dragged is snapped, whether snapping is on and its slice exactly square.
+spec fn Viewer.has_snapped_rightly(self) -> Bool {
+  if @drag is some(drag) and drag.gesture is :tilt(other, some(_)) {
+    @snap > 0.0 and @frame.basis(other).is_untilted()
+  } else {
+    true
+  }
+}
+
 // Turns the line of `other` as far as the pointer has turned on screen, from where it would be
 // without snapping. `held` is the tilt that a snap has been holding back, and the result is the one
 // that's held back now. They're none while the line is free.
 fn Viewer.turn_line(edit self, pane: Pane, other: Pane, held: F64?, on_screen: F64) -> F64? {
+  proved require other != pane, (held else 0.0).is_finite(), on_screen.abs() < 3.15
+  claim identical(@view(pane), (old self).view(pane))
+  claim if result is some(radians) {
+    radians.is_finite() and @snap > 0.0 and @frame.basis(other).is_untilted()
+  }
+
   var wanted = on_screen
   if held is some(radians) { wanted += @screen_turn(pane, other, radians) }
 
@@ -45,16 +60,24 @@ data Snap { axis: Axis, sign: F64, miss: F64 }
 // Where the line of `other` snaps, once it has turned by this angle on a pane's screen. Two places
 // are a right angle apart there at any exaggeration, so only the nearer can be within 0.5 radians.
 fn Viewer.snap_after(self, pane: Pane, other: Pane, on_screen: F64) -> Snap? {
+  proved require on_screen.is_finite()
+  claim if result is some(snap) {
+    @snap > 0.0 and snap.miss.abs() <= @snap and @frame.basis(pane).holds(snap.axis)
+  }
+
   if @snap == 0.0 { return none }
 
   lens = @lens(pane)
+  prove is_short(@frame.basis(other).ahead)
   across = lens.slope(@frame.basis(other).ahead).rotate(turn_by(on_screen))
+  prove is_in_square(across, 130.0)
   for axis in 0..3 {
     // The slice turns about this pane's normal, so it can't face an axis that leans toward that.
     if not @frame.basis(pane).holds(axis) { continue }
 
     square = lens.slope(x_y_z[axis])
-    sign = (1.0).copysign(square.dot(across))
+    prove is_in_square(square, 61.0)
+    sign = if square.dot(across) < 0.0 { -1.0 } else { 1.0 }
     miss = angle_between(square * sign, across)
     if miss.abs() <= @snap { return Snap { axis, sign, miss } }
   }
@@ -64,7 +87,12 @@ fn Viewer.snap_after(self, pane: Pane, other: Pane, on_screen: F64) -> Snap? {
 
 // How far a tilt turns the line of `other` on a pane's screen. It's the inverse of `true_turn`.
 fn Viewer.screen_turn(self, pane: Pane, other: Pane, radians: F64) -> F64 {
+  proved require radians.is_finite()
+  claim result.abs() < 3.15
+
   (lens, basis, normal) = (@lens(pane), @frame.basis(pane), @frame.basis(other).ahead)
+  prove is_short(basis.right) and is_short(basis.down) and is_short(normal)
   turned = basis.lift(basis.project(normal).rotate(turn_by(radians)))
+  prove is_in_cube(turned, 20.0)
   angle_between(lens.slope(normal), lens.slope(turned))
 }

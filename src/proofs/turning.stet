@@ -177,3 +177,73 @@ proof fn turning_keeps_square(basis: Basis, u: Vec3, v: Vec3, turn: Vec2) {
   turning_keeps_angles(basis, v, v, turn)
   turning_keeps_angles(basis, u, v, turn)
 }
+
+// So does carrying directions from one basis's plane to the same places in another's.
+proof fn swinging_keeps_angles(before: Basis, after: Basis, u: Vec3, v: Vec3) {
+  require before.is_square(), after.is_square(), is_unit(u), is_unit(v)
+  require are_square(u, before.ahead), are_square(v, before.ahead)
+
+  spec (p, q) = (before.project(u), before.project(v))
+  claim after.lift(p).dot(after.lift(q)).is_near(u.dot(v), 1e-9)
+  claim after.lift(p).dot(after.ahead).abs() <= 1e-9
+
+  prove is_short(u) and is_short(v) and before.is_short() and after.is_short()
+  parts_keep_angles(before, u, u)
+  parts_keep_angles(before, v, v)
+  parts_keep_angles(before, u, v)
+  prove is_nearly_unit(before.parts(u)) and is_nearly_unit(before.parts(v))
+  prove is_short(before.parts(u)) and is_short(before.parts(v))
+  prove p.dot(q).is_near(before.parts(u).dot(before.parts(v)), 1e-11)
+  lifting_keeps_angles(after, p, q)
+}
+
+proof fn lifting_keeps_angles(basis: Basis, p: Vec2, q: Vec2) {
+  require basis.is_square(), basis.is_short()
+  require p.x.abs() <= 1.01, p.y.abs() <= 1.01, q.x.abs() <= 1.01, q.y.abs() <= 1.01
+  claim basis.lift(p).dot(basis.lift(q)).is_near(p.dot(q), 1e-11)
+  claim basis.lift(p).dot(basis.ahead).abs() <= 1e-11
+}
+
+proof fn panes_are_square(frame: Frame, pane: Pane, other: Pane) {
+  require pane != other
+  claim are_square(frame.basis(pane).ahead, frame.basis(other).ahead)
+}
+
+proof fn held_axis_is_square(basis: Basis, axis: Axis, sign: F64) {
+  require basis.is_square(), basis.holds(axis)
+  claim is_axis(signed(axis, sign)) and are_square(signed(axis, sign), basis.ahead)
+
+  prove is_short(basis.ahead)
+}
+
+proof fn axis_is_unit(axis: Vec3) {
+  require is_axis(axis)
+  claim is_unit(axis)
+}
+
+proof fn square_is_mutual(a: Vec3, b: Vec3) { claim are_square(a, b) == are_square(b, a) }
+
+proof fn cross_is_square(a: Vec3, b: Vec3) {
+  require is_unit(a), is_unit(b), are_square(a, b)
+
+  spec across = a.cross(b)
+  claim is_nearly_unit(across)
+  claim across.dot(a).abs() <= 4e-14 and across.dot(b).abs() <= 4e-14
+
+  // This is Lagrange's identity.
+  prove is_short(a) and is_short(b)
+  prove across.dot(across).is_near(a.dot(a) * b.dot(b) - a.dot(b) * a.dot(b), 1e-11)
+}
+
+// A direction that's square to one of the grid's axes is longest along another.
+proof fn dominant_axis_is_square(v: Vec3, along: Vec3, sign: F64) {
+  require is_nearly_unit(v), is_axis(along), v.dot(along).abs() <= 4e-14
+  claim are_square(signed(v.dominant_axis(), sign), along)
+
+  prove is_short(v)
+  prove v.component(v.dominant_axis()).abs() >= 0.5
+  prove if along.x != 0.0 { v.x.abs() <= 0.1 }
+  prove if along.y != 0.0 { v.y.abs() <= 0.1 }
+  prove if along.z != 0.0 { v.z.abs() <= 0.1 }
+  prove along.component(v.dominant_axis()) == 0.0
+}
