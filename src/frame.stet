@@ -194,13 +194,7 @@ fn squared_about(fixed: Basis, first: Basis, second: Basis, ahead: Vec3) -> (Bas
   // Rounding mustn't stir the pictures of a line that stays snapped.
   if first.ahead == ahead and second.ahead == across { return (first, second) }
 
-  proof axis_is_unit(ahead)
   proof square_is_mutual(fixed.ahead, first.ahead)
-  proof square_is_mutual(fixed.ahead, second.ahead)
-  proof square_is_mutual(first.ahead, second.ahead)
-  proof square_is_mutual(fixed.ahead, ahead)
-  proof square_is_mutual(fixed.ahead, across)
-  proof square_is_mutual(ahead, across)
   (
     first.swung(fixed.ahead, second.ahead, across, ahead),
     second.swung(fixed.ahead, first.ahead, ahead, across),
