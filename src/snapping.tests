@@ -1,4 +1,3 @@
-import arrays
 import vectors { vec3 }
 import ./labels { compass }
 import ./samples { block, is_close, reservoir, rounds_to, slope_of, snapping_cube }
@@ -191,7 +190,7 @@ test "an angle that's passed to tilt never snaps" {
 
 test "after a tilt or an untilt in a snapped drag, a move goes where it would without snapping" {
   is_untilt = each(true, false)
-  [free, snapped] = arrays.map([0.0, 0.05], radians => {
+  slopes = [0.0, 0.05].map(radians => {
     var viewer = reservoir()
     viewer.set_snap_angle(radians)
     viewer.press_at(:front, 160.0, 0.0)
@@ -201,7 +200,7 @@ test "after a tilt or an untilt in a snapped drag, a move goes where it would wi
     slope_of(viewer.guides(:front)[0])
   })
 
-  expect snapped.is_near(free, 1e-9) and snapped > 7.0
+  expect slopes[1].is_near(slopes[0], 1e-9) and slopes[1] > 7.0
 }
 
 test "a line leaves its snap if its pane is slanted during the drag, and that pane stays still" {
