@@ -31,7 +31,7 @@ They hold at any vertical exaggeration, k.
 - Thickness handles are 20% of the pane's shorter side from the crosshair, and tilt handles 40%. Those, the pointer's reach and a face's distance from its line are measured on screen, the last square to the line. Where targets overlap, the crosshair wins, then the nearest handle, then the nearest line.
 - In a tilt drag, the line whose handle was grabbed turns on screen as far as the pointer does, unless it snaps, and the other keeps the planes perpendicular in the world. The drag pauses while the pointer is on the crosshair, so nothing snaps or leaves a snap there.
 - Only the grabbed line snaps, and only to an axis of the grid that lies in the plane of the pane where it's dragged, since that plane can't move. An axis that's under 1e-12 radians out of that plane counts as in it. So a pane that's slanted to all three axes has nowhere to snap.
-- A move or a release at the very point where the line last followed the pointer doesn't count as a move, so it neither snaps nor leaves a snap.
+- A move or a release at the point where the pointer already is doesn't count as a move, so it neither snaps nor leaves a snap. A release anywhere else does.
 - `tilt` during a snapped drag turns the planes from where they're shown, and the pointer's next move adds the true angle that the snap held back. `untilt` forgets that angle.
 - Slices start with no thickness, and thicken equally on both sides, up to twice the volume's true diagonal. A face that's dragged to within 2 pixels of its line makes the slice thin again.
 - There's one drag at a time. A new press replaces it, and only its own button's release ends it.

@@ -40,7 +40,10 @@ type Gesture =
   | pan
   | zoom_about(Vec2)
 
-data Drag { pane: Pane, button: Button, gesture: Gesture, last: Vec2 }
+// While a tilt is paused, `last` is where the pointer was before it went onto the crosshair.
+data Drag { pane: Pane, button: Button, gesture: Gesture, last: Vec2, is_paused: Bool = false }
+
+fn Drag.has_pointer_at(self, point: Vec2) -> Bool { point == @last and not @is_paused }
 
 spec fn Drag.is_in_range(self) -> Bool { is_in_square(@last, 1e9) and @gesture.is_in_range(@pane) }
 
@@ -104,14 +107,14 @@ pub fn Viewer.handle(edit self, pane: Pane, event: Event) fails BadInput {
 
   // A move that snaps leaves its slice exactly square. A press turns nothing, and nor does a
   // cancel.
-  claim if event is :move(_) and (old self).is_tilting(pane) {
-    identical(self, old self) or @has_snapped_rightly()
-  }
+  claim if event is :move(_) and (old self).is_tilting(pane) { @has_snapped_rightly(old self) }
 
   claim if event is :press(_, _) | :cancel { identical(@frame, old @frame) }
 
   // Nor does a release where the pointer already is, whatever the snap angle is by then.
-  claim if event is :release(point, _) and (old @drag) is some(drag) and point == drag.last {
+  claim if event is :release(point, _)
+      and (old @drag) is some(drag)
+      and drag.has_pointer_at(point) {
     identical(@frame, old @frame)
   }
 
@@ -185,12 +188,12 @@ fn Viewer.follow(edit self, pane: Pane, point: Vec2) {
     @is_tilting(pane) and identical(@view(pane), (old self).view(pane))
   }
 
-  claim if (old self).is_tilting(pane) { identical(self, old self) or @has_snapped_rightly() }
+  claim if (old self).is_tilting(pane) { @has_snapped_rightly(old self) }
 
   var drag = copy @drag else return
 
   // Another pane's points have another origin, so they say nothing about this drag.
-  if drag.pane != pane or point == drag.last { return }
+  if drag.pane != pane or drag.has_pointer_at(point) { return }
 
   offset = @offset_of(pane, point)
   match drag.gesture {
@@ -211,9 +214,16 @@ fn Viewer.follow(edit self, pane: Pane, point: Vec2) {
     }
     :tilt(other, held) => {
       // Near the crosshair a tremor would spin the lines, so they wait for the pointer to leave.
-      if offset.length() <= @reach { return }
-      on_screen = angle_between(@offset_of(pane, drag.last), offset)
-      drag.gesture = :tilt(other, @turn_line(pane, other, held, on_screen))
+      if offset.length() <= @reach {
+        @drag = Drag { ..drag, is_paused: true }
+        return
+      }
+
+      // Coming back to the very same point can only snap the line, or free it.
+      if point != drag.last or @snap > 0.0 or held is not none {
+        on_screen = angle_between(@offset_of(pane, drag.last), offset)
+        drag.gesture = :tilt(other, @turn_line(pane, other, held, on_screen))
+      }
     }
     :pan => @cameras[Int(pane)].pan(@volume, point - drag.last)
     :zoom_about(anchor) => {
@@ -222,7 +232,7 @@ fn Viewer.follow(edit self, pane: Pane, point: Vec2) {
     }
   }
 
-  @drag = Drag { ..drag, last: point }
+  @drag = Drag { ..drag, last: point, is_paused: false }
 }
 
 // The tilt that turns the line of `other` by this angle on a pane's screen.

@@ -22,13 +22,14 @@ pub fn Viewer.set_snap_angle(edit self, radians: F64) fails BadInput {
   @snap = SnapAngle.of(radians) else fail :bad_amount
 }
 
-// If the line that's being dragged is snapped, whether snapping is on and its slice exactly square.
-spec fn Viewer.has_snapped_rightly(self) -> Bool {
-  if @drag is some(drag) and drag.gesture is :tilt(other, some(_)) {
-    @snap > 0.0 and @frame.basis(other).is_untilted()
-  } else {
-    true
-  }
+// If a move from `start` has snapped a line, whether snapping is on and its slice exactly square.
+// A move that's ignored, or that pauses the drag, has to leave the planes as they were.
+spec fn Viewer.has_snapped_rightly(self, start: Viewer) -> Bool {
+  drag = @drag else return false
+  if drag.is_paused or identical(self, start) { return identical(@frame, start.frame) }
+
+  :tilt(other, some(_)) = drag.gesture else return true
+  @snap > 0.0 and @frame.basis(other).is_untilted()
 }
 
 // Turns the line of `other` as far as the pointer has turned on screen, from where it would be

@@ -212,3 +212,20 @@ test "a line leaves its snap if its pane is slanted during the drag, and that pa
   viewer.move_at(:top, 160.0, 4.0)
   expect viewer.plane(:top) == top and viewer.front_slope().is_near(1.432, 0.0005)
 }
+
+test "coming back from the crosshair to the very same point is a move" {
+  var viewer = cube_tilted_by(1.0)
+  viewer.press_at(:top, 159.98, 2.79)
+  for (radians, slope) in [(0.1, 0.0), (0.0, 1.0)] {
+    viewer.set_snap_angle(radians)
+    viewer.move_at(:top, 3.0, 3.0)
+    viewer.move_at(:top, 159.98, 2.79)
+    expect viewer.front_slope().is_near(slope, 1e-9)
+  }
+
+  // With no snap to enter or leave, it doesn't even add rounding.
+  before = viewer
+  viewer.move_at(:top, 3.0, 3.0)
+  viewer.move_at(:top, 159.98, 2.79)
+  expect viewer == before
+}
