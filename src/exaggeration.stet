@@ -47,8 +47,8 @@ internal fn Lens.project(self, v: Vec3) -> Vec2 { vec2(v.dot(@to_x), v.dot(@to_y
 // The true move within the slice that's drawn as this one.
 internal fn Lens.lift(self, v: Vec2) -> Vec3 { @right * v.x + @down * v.y }
 
-// How far a plane with this normal is left behind, for each unit right and down in the picture.
-// It's square to the line where that plane cuts the picture.
+// How far along a plane's normal it goes to move one unit right, and one unit down, in the picture.
+// As a direction there, that's square to the line where the plane cuts the picture.
 internal fn Lens.slope(self, normal: Vec3) -> Vec2 {
   claim if @is_sound() and is_in_cube(normal, 20.0) { is_in_square(result, 61.0) }
 
