@@ -1,0 +1,27 @@
+# Reviews
+
+## 2027-01-09, at e97ba21
+I drove the package from a caller that isn't committed. About 24,000 random sessions of 25 actions were compared with a separate model of paging, drags, snapping, thickness, guides, fitting and zooming. They used turned, mirrored, uneven and one-cell volumes, at k from 1 to 1,000. The only disagreements were a few drags in slices that graze a side by about a millionth of a cell. I also ran README.md's examples and the demo, and tried NaN, infinite and huge numbers, a drag that comes back to where it began, and which cells the slices really sample. Nothing panicked.
+
+Below, "the cube" is a new viewer of 100 × 100 × 100 cells of spacing 1, in panes of 400 × 400. "The reservoir" is 200 × 150 × 40 cells of 50 × 50 × 1, in panes of 800 × 400.
+
+### Bugs
+**1. At 45°, paging skips every other sheet of cells, and a thick slice leaves them out too.**
+- Input: in the cube, call `tilt(:top, 45°)` and `fit(:front)`. Page the front pane by -1000, and then forward a step at a time to the far end. At each step, look up `volume.cell_at(plane.cells.at(column, row))` for every pixel. Or else don't page, but call `thicken(:front, 1000.0)` and look up every layer of every pixel.
+- Right answer: every sheet of cells shows up. README.md says "the plane skips no layer of cells, however uneven they are", and a slice that's thicker than the whole volume has every cell in it.
+- What it did: either way, only 5,000 of the 10,000 cells [i, j, 50] are ever sampled. None with i + j = 101 is, though they're the next sheet parallel to the plane. So a crack that's one cell thick, in a slice that was turned to follow it, is never seen, and nothing warns of that.
+- It's the same at -45°, and after dragging the tilt handle from (160, 0) to (100, 100) from the crosshair. At 44°, 902 of the cells are missed, and at 40°, 542. At 0°, 10° and 30°, none is.
+- The step is the length that README.md defines, and the paging ticket said "A step keeps its length". So the owner may need to say which of the two promises gives way.
+
+**2. At a large exaggeration, a tilt handle that's dragged away and exactly back can jam a guide line and stop a snap.**
+- Input: in the reservoir, set k to 100 and leave the snap angle at 0. In the front pane, with points from its corner, press at (402, 40), move to (442, 200), move back to (402, 40) and release. Drag the crosshair from (402, 200) to (-100, 200), so that it stops at the left side. Then drag the top slice's line from (300, 200) to (300, 160).
+- Right answer: the crosshair's z goes from 20 to 25, as it does without the first drag. README.md says that "a plane which was tilted and tilted back pages and slides like an untilted one".
+- What it did: z stays at 20. The line can be dragged down but not up. The top pane's normal is (1.05e-12, 0, -1).
+- Snapping fails too. After that first drag alone, set the snap angle to 2°. In the top pane, drag the handle that's 160 pixels above the crosshair 3 pixels right. It should snap, as it does without the first drag, but the side pane's normal is left at (-0.99982, 0.01875, 0).
+- Of 117 such drags away and back, 7 left a lean of over 1e-12 at k = 100, 83 at k = 250 and 112 at k = 1,000. `untilt` cures it.
+
+### For the owner to decide
+These follow the notes, but could hurt a user.
+- **Three small tilts can leave no way to snap back.** In the cube, tilt the top, front and side panes by 1° each, and set the snap angle to 2°. Every line looks nearly square, but none of the six snaps, since each pane is now slanted to all three axes.
+- **A slow tilt drag that ends on the crosshair doesn't end where one large move does,** though rule 13 in NOTES.md has no exception. In the cube's top pane, drag from (160, 0) to (0, 7), measured from the crosshair. One move turns nothing, and 160 small moves along the same straight line turn the planes by 53.6°.
+- **A thick slice's layers aren't limited to the volume.** In the reservoir's front pane at k = 1, drag the top slice's thickness handle 150 pixels down. `side_layers` is 1,875, so README.md has the caller sample 3,751 layers, of which 40 are in the volume. That took over 10 seconds for one picture.
