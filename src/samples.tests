@@ -23,9 +23,12 @@ pub fn reservoir(exaggeration: F64 = 100.0) -> Viewer {
   viewer
 }
 
-// A cube of even cells, whose lines snap within 2 degrees. Its crosshair starts at (50, 50, 50).
+// Its cells are even, and its crosshair starts at (50, 50, 50).
+pub fn cube() -> Viewer { Viewer(Volume([100, 100, 100], [1.0, 1.0, 1.0]), 400, 400) }
+
+// A cube whose lines snap within 2 degrees.
 pub fn snapping_cube() -> Viewer {
-  var viewer = Viewer(Volume([100, 100, 100], [1.0, 1.0, 1.0]), 400, 400)
+  var viewer = cube()
   viewer.set_snap_angle((2.0).to_radians())
   viewer
 }

@@ -1,6 +1,6 @@
 import math { pi }
 import vectors { vec3 }
-import ./samples { block, is_at, is_close }
+import ./samples { block, cube, is_at, is_close }
 
 test "each pane starts with the whole volume in view, in square pixels" {
   viewer = block()
@@ -132,6 +132,36 @@ test "a slanted step crosses one layer of the cells that it crosses fastest" {
   viewer.page(:top, 6)
   expect viewer.cell() == [94, 50, 9]
   expect is_close(viewer.position(), vec3(47.0, 50.0, 50.0 - (27.0).sqrt()))
+}
+
+// The cells [i, j, 50] that a layer of the cube's upright front slice shows.
+fn Viewer.middle_cells(self, layer: Int = 0) -> List<Cell> {
+  (cells, row) = (@plane(:front).cells, @crosshair_in(:front).y.to_int_clamped())
+  List
+    .filled_by(400, column => cells.at(column, row, layer))
+    .filter_map(at => @volume.cell_at(at))
+    .filter(cell => cell[2] == 50)
+}
+
+test "paging through a slanted cube shows every cell, and so does a thick slice" {
+  var viewer = cube(), seen = Set<Cell>()
+  (degrees, step) = each((45.0, 0.7071), (-45.0, 0.7071), (44.0, 0.7193), (40.0, 0.7660))
+  viewer.tilt(:top, degrees.to_radians())
+  viewer.fit(:front)
+  if each(true, false) {
+    viewer.page(:front, -1000)
+    for _ in 0..1000 {
+      seen.extend(viewer.middle_cells())
+      viewer.page(:front, 1)
+    }
+  } else {
+    viewer.thicken(:front, 1000.0)
+    layers = viewer.plane(:front).side_layers
+    for layer in -layers..=layers { seen.extend(viewer.middle_cells(layer)) }
+  }
+
+  expect seen.size == 10_000
+  expect viewer.plane(:front).step.is_near(step, 0.00005)
 }
 
 test "a plane that's tilted and tilted back pages as if it never had been" {
