@@ -367,6 +367,81 @@ test "paging follows the same rule where it ends on a face or an edge" {
   }
 }
 
+// Each cell has one of these planes through its inside. `heights` are theirs along `normal`, from
+// the origin and in order.
+fn expect_every_cell_is_cut(scan: Scan, normal: Vec3, heights: [F64]) {
+  rises = [0, 1, 2].map(axis => scan.axes()[axis].dot(normal) * scan.gap(axis))
+  half_depth = rises.sum(rise => rise.abs()) / 2.0 - 1e-10
+  for i in 0..scan.size[0] {
+    for j in 0..scan.size[1] {
+      for k in 0..scan.size[2] {
+        center = center_of([i, j, k]).dot(vec3(rises[0], rises[1], rises[2]))
+        next = heights.get(heights.partition_point(height => height <= center - half_depth))
+        expect next is some(height) and height < center + half_depth
+      }
+    }
+  }
+}
+
+fn expect_no_hidden_cell(scan: Scan, start: Viewer, pane: Pane) {
+  var viewer = start
+  viewer.fit(pane)
+  viewer.thicken(pane, 1e9)
+  plane = viewer.plane(pane)
+  layers = List.filled_by(2 * plane.side_layers + 1, layer => {
+    (plane.world.at(0, 0, layer - plane.side_layers) - origin).dot(plane.normal)
+  })
+
+  expect_every_cell_is_cut(scan, plane.normal, layers)
+
+  // It pages from either end to the other.
+  for way in [1, -1] {
+    var paged = copy viewer, heights = List<F64>()
+    paged.page(pane, -way * 1_000_000)
+    loop {
+      before = paged
+      heights.push((paged.plane(pane).world.first - origin).dot(plane.normal))
+      paged.page(pane, way)
+      if paged == before { break }
+    }
+
+    expect_every_cell_is_cut(scan, plane.normal, heights.sorted_by(height => height))
+  }
+}
+
+test "paging from end to end cuts every cell, and so do a thick enough slice's layers" (
+  scan: Scan,
+  deeds: List<(Pane, Deed)>,
+  turns: [Degrees; 2],
+  pane: Pane,
+) {
+  // Even cells are the thinnest for their step.
+  each_scan = each(scan, Scan { ..scan, spacing: [scan.spacing[0]; 3] })
+  viewer = played(each_scan, deeds + [(:top, :tilt(turns[0])), (:side, :tilt(turns[1]))])
+  expect_no_hidden_cell(each_scan, viewer, pane)
+}
+
+// There a cell is hardly deeper than a step, so a millionth of a cell could decide it.
+test "a barely slanted plane cuts every cell, from next to a face and along a side" (
+  scan: Scan,
+  turn: Degrees,
+  steps: Few,
+  digits: Digits,
+  pointer: Pixel,
+) {
+  even = Scan { ..scan, spacing: [scan.spacing[0]; 3] }
+
+  // Paging at 45 degrees leaves the crosshair on a face, to within rounding.
+  var viewer = played(even, [
+    (:front, :drag(:line(true), 0, pointer)),
+    (:top, :tilt(each(45, -45, 135, turn))),
+  ])
+  viewer.page(:front, steps)
+  viewer.untilt()
+  viewer.tilt(:front, each(1.0, -1.0) * (0.13).powi(digits))
+  expect_no_hidden_cell(even, viewer, :side)
+}
+
 test "no part of the slice is nearer the pointer than a dragged crosshair" (
   scan: Scan,
   turns: [Degrees; 2],
