@@ -17,6 +17,7 @@ They hold at any vertical exaggeration, k.
 12. A slice that has snapped square is exactly square, and one step in it moves exactly one cell.
 13. A slow tilt drag of many small moves ends where one large move does, apart from rounding.
 14. While the snap angle has always been 0, every answer is what it would be if there were no snapping.
+15. At any slant, paging from end to end cuts through the inside of every cell, and so do the layers of a thick enough slice.
 
 ## Other rules that a user would notice
 - The crosshair starts at the center of the middle cell. Drags move it smoothly, and don't snap it to a cell's center.

@@ -251,11 +251,26 @@ test "a slanted step that meets no side skips no cells, and can be taken back" (
   (cell, start, step) = (viewer.cell(), viewer.position(), viewer.plane(pane).world.ahead)
   if not scan.holds(start + step * 1.000001) { return }
 
+  cells = viewer.plane(pane).cells.ahead
   viewer.page(pane, 1)
-  expect (center_of(viewer.cell()) - center_of(cell)).max_abs_component() == 1.0
+  crossed = (center_of(viewer.cell()) - center_of(cell)).max_abs_component()
+  expect crossed == 1.0 or (crossed == 0.0 and cells.max_abs_component() < 1.0)
   expect (viewer.position() - start - step).length() < 1e-4
   viewer.page(pane, -1)
   expect (viewer.position() - start).length() < 1e-4
+}
+
+test "a step crosses one cell, or else reaches the neighbor that's furthest along the normal" (
+  scan: Scan,
+  deeds: List<(Pane, Deed)>,
+  turns: [Degrees; 2],
+  pane: Pane,
+) {
+  plane = played(scan, deeds + [(:top, :tilt(turns[0])), (:side, :tilt(turns[1]))]).plane(pane)
+  shares = [0, 1, 2].map(axis => scan.axes()[axis].dot(plane.normal).abs())
+  to_cross = [0, 1, 2].map(axis => scan.gap(axis) / shares[axis]).min() else never
+  to_neighbor = [0, 1, 2].map(axis => scan.gap(axis) * shares[axis]).max() else never
+  expect plane.step.is_near(min(to_cross, to_neighbor), 1e-12)
 }
 
 // Where paging has to leave the crosshair, worked out from the volume's corners and sides.

@@ -24,14 +24,15 @@ type Offset = F64 where -0.5 <= it <= 0.5
 pub data Coordinate { cell: Int, offset: Offset }
 pub data Crosshair { along: [Coordinate; 3] }
 
-// A step that moves exactly one cell along `axis`, and by `drift` along the other two.
+// A step that moves exactly one cell along `axis`, and then by `drift`. That leads along the other
+// two axes, and back along this one if the step is shorter than a cell.
 pub data Stride { axis: Axis, is_rising: Bool, drift: Vec3 }
 
-// Returns the step in a direction. It crosses one layer of cells along the axis that it crosses
-// fastest, so the plane never skips a layer of cells.
+// Returns the step in a direction that crosses one cell, along the axis that it crosses fastest.
 pub fn Stride.toward(direction: Vec3) -> Stride {
   proved require direction.is_finite(), direction != vec3(0.0, 0.0, 0.0)
   claim result.is_sound() and direction.component(result.axis) != 0.0
+  claim result.drift.component(result.axis) == 0.0
 
   axis = direction.dominant_axis()
   lead = direction.component(axis)
@@ -40,12 +41,20 @@ pub fn Stride.toward(direction: Vec3) -> Stride {
   Stride { axis, is_rising: lead > 0.0, drift }
 }
 
-pub spec fn Stride.is_sound(self) -> Bool {
-  is_in_cube(@drift, 1.0) and @drift.component(@axis) == 0.0
+pub spec fn Stride.is_sound(self) -> Bool { is_in_cube(@drift, 1.0) }
+
+// Returns that share of a whole cell's step.
+pub fn Stride.shortened(self, share: F64) -> Stride {
+  proved require @is_sound(), @drift.component(@axis) == 0.0, 0.0 <= share <= 1.0
+  claim result.is_sound()
+
+  Stride { ..self, drift: @drift * share + @whole_cell() * (share - 1.0) }
 }
 
-pub fn Stride.shift(self) -> Vec3 {
-  @drift + x_y_z[@axis] * (if @is_rising { 1.0 } else { -1.0 })
+pub fn Stride.shift(self) -> Vec3 { @drift + @whole_cell() }
+
+fn Stride.whole_cell(self) -> Vec3 {
+  x_y_z[@axis] * (if @is_rising { 1.0 } else { -1.0 })
 }
 
 pub fn Crosshair.on(cell: Cell) -> Crosshair {
@@ -193,7 +202,7 @@ fn Crosshair.steps_that_fit(self, volume: Volume, drift: Vec3, wanted: Int) -> I
   room.nearest(F64(wanted)).to_int_clamped(min(wanted, 0), max(wanted, 0))
 }
 
-// Takes steps that would carry the crosshair out through a side. The nearest point of the new slice
+// Takes steps that may carry the crosshair out through a side. The nearest point of the new slice
 // is then where it ends up if it goes further along the normal, but stops on each axis at the side.
 fn Crosshair.stepped_along_sides(self, volume: Volume, step: Vec3, steps: F64) -> Crosshair {
   proved require volume.has(@cell()), step.is_finite()

@@ -308,30 +308,30 @@ fn whole_steps(saved: F64, notches: F64) -> (Int, F64) {
   claim result.1.abs() < 1.0
 
   // With nothing saved up, whole notches are exactly that many steps.
-  claim every count in -2_000_000_000..=2_000_000_000 {
+  claim every count in -4_000_000_000..=4_000_000_000 {
     if kept == 0.0 and notches == F64(count) { result.0 == count and result.1 == 0.0 }
   }
 
   // No more than a trace of a notch is lost or made up, and no step is taken early.
-  claim if notches.abs() <= 2e9 {
+  claim if notches.abs() <= 4e9 {
     (kept + notches - F64(result.0) - result.1).abs() <= 2e-9 + notches.abs() * 1e-14
   }
 
   claim if notches > 0.0 { result.0 >= 0 and result.1 >= 0.0 }
   claim if notches < 0.0 { result.0 <= 0 and result.1 <= 0.0 }
 
-  // Any more crosses the largest volume, which takes under 1.4e9 steps at any slant.
-  claim if notches > 2e9 { result.0 >= 1_400_000_000 }
-  claim if notches < -2e9 { result.0 <= -1_400_000_000 }
+  // Any more crosses the largest volume, which takes under 3.1e9 steps at any slant.
+  claim if notches > 4e9 { result.0 >= 3_100_000_000 }
+  claim if notches < -4e9 { result.0 <= -3_100_000_000 }
 
   has_turned_back = (saved > 0.0 and notches < 0.0) or (saved < 0.0 and notches > 0.0)
   total = (if has_turned_back { 0.0 } else { saved }) + notches.clamp(-max_notches, max_notches)
-  prove if notches > 2e9 { total > 1.5e9 }
-  prove if notches < -2e9 { total < -1.5e9 }
-  prove if notches.abs() <= 2e9 { total == kept + notches }
+  prove if notches > 4e9 { total > 3.5e9 }
+  prove if notches < -4e9 { total < -3.5e9 }
+  prove if notches.abs() <= 4e9 { total == kept + notches }
   steps = total.to_int_clamped()
   left = total - F64(steps)
-  prove every count in -2_000_000_000..=2_000_000_000 {
+  prove every count in -4_000_000_000..=4_000_000_000 {
     if total == F64(count) { steps == count and left == 0.0 }
   }
 

@@ -115,17 +115,31 @@ internal fn View.crosshair_point(self) -> Vec2 {
   @camera.point_of(@crosshair_place())
 }
 
-internal fn View.stride(self) -> Stride {
+// One step of paging, in cells and as a length along the normal. It crosses at most one cell on
+// each axis. A slanted one also goes no further than the neighboring cell that's furthest along the
+// normal, so no cell fits between two slices.
+internal fn View.step(self) -> (Stride, F64) {
   proved require @basis.is_square()
-  claim result.is_sound() and @basis.ahead.component(result.axis).abs() >= 1e-12
+  claim result.0.is_sound()
+  claim 1e-31 <= result.1 <= 2e42 and result.1 >= 0.5 * @volume.finest_spacing()
   claim every axis: Axis, is_rising: Bool {
     if @basis.faces(axis, is_rising) {
-      result.axis == axis and result.is_rising == is_rising and result.drift == vec3(0.0, 0.0, 0.0)
+      result.0.axis == axis
+        and result.0.is_rising == is_rising
+        and result.0.drift == vec3(0.0, 0.0, 0.0)
     }
   }
 
   prove is_short(@basis.ahead)
-  Stride.toward(@volume.heading(@basis.ahead))
+  stride = Stride.toward(@volume.heading(@basis.ahead))
+  (spacing, share) = (@volume.spacing[stride.axis], @basis.ahead.component(stride.axis).abs())
+  prove 1e-12 <= share <= 1.01
+  proof step_is_bounded(spacing, share, @volume.finest_spacing())
+  to_cross = spacing / share
+  to_neighbor = @volume.cells_to_grid(@basis.ahead).max_abs_component()
+  if stride.drift == vec3(0.0, 0.0, 0.0) or to_cross <= to_neighbor { return (stride, to_cross) }
+
+  (stride.shortened(to_neighbor / to_cross), to_neighbor)
 }
 
 internal fn View.plane(self) -> Plane {
@@ -138,9 +152,10 @@ internal fn View.plane(self) -> Plane {
   claim result.cells.shows(@crosshair.position(), point)
   claim result.world.shows(@crosshair.in_world(@volume), point)
 
-  (pixel_size, step) = (@camera.pixel_size(), @step())
+  pixel_size = @camera.pixel_size()
+  (stride, step) = @step()
   normal = @volume.direction_in_world(@basis.ahead)
-  cells = @cell_lattice()
+  cells = @cell_lattice(stride.shift())
   world = @world_lattice(normal * step)
 
   Plane {
@@ -157,7 +172,7 @@ internal fn View.plane(self) -> Plane {
   }
 }
 
-fn View.cell_lattice(self) -> Lattice {
+fn View.cell_lattice(self, ahead: Vec3) -> Lattice {
   proved require @is_sound()
   claim result.shows(@crosshair.position(), @crosshair_point())
 
@@ -169,7 +184,7 @@ fn View.cell_lattice(self) -> Lattice {
     @crosshair_point(),
     @pixel_in_cells(@lens().right),
     @pixel_in_cells(@lens().down),
-    @stride().shift(),
+    ahead,
   )
 }
 
@@ -208,25 +223,9 @@ fn View.pixel_in_world(self, direction: Vec3) -> Vec3 {
   @volume.direction_in_world(direction) * @camera.pixel_size()
 }
 
-// The distance along the normal that crosses one cell on the stride's axis.
-fn View.step(self) -> F64 {
-  proved require @is_sound()
-  claim 1e-31 <= result <= 2e42 and result >= 0.9 * @volume.finest_spacing()
-
-  axis = @stride().axis
-  prove is_short(@basis.ahead)
-  prove 1e-12 <= @basis.ahead.component(axis).abs() <= 1.01
-  proof step_is_bounded(
-    @volume.spacing[axis],
-    @basis.ahead.component(axis).abs(),
-    @volume.finest_spacing(),
-  )
-  @volume.spacing[axis] / @basis.ahead.component(axis).abs()
-}
-
 // A layer that's right on the slice's face counts, though rounding may put it a hair outside.
 fn View.side_layers(self, step: F64) -> Int {
-  proved require @is_sound(), identical(step, @step())
+  proved require @is_sound(), identical(step, @step().1)
 
   proof layers_are_bounded(@thickness, step, @volume.finest_spacing())
   (@thickness / 2.0 / step + 1e-9).to_int() else never

@@ -244,7 +244,8 @@ pub fn Viewer.page(edit self, pane: Pane, steps: Int) {
   // In an untilted view each step is exactly one cell, as far as the last one.
   claim @has_paged(old self, pane, steps)
 
-  @crosshair = @crosshair.stepped(@volume, @view(pane).stride(), steps)
+  (stride, _) = @view(pane).step()
+  @crosshair = @crosshair.stepped(@volume, stride, steps)
 }
 
 // If the pane is untilted, whether the crosshair is that many cells further into it than at

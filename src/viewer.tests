@@ -249,9 +249,9 @@ test "a crosshair at the side of a fine scan in map coordinates can be put back 
   expect viewer.cell() == cell
 }
 
-// The front pane's normal is (0.6, 0.8, 0), and a step there is 1.25.
+// The front pane's normal is (0.6, 0.8, 0), and a step there is 0.8.
 fn slanted_cube(cell: Cell) -> Viewer {
-  var viewer = Viewer(Volume([100, 100, 100], [1.0, 1.0, 1.0]), 400, 400)
+  var viewer = cube()
   viewer.tilt(:top, (0.75).atan())
   viewer.select(cell)
   viewer
@@ -270,6 +270,15 @@ fn Viewer.steps_paged(edit self, pane: Pane, steps: Int) -> F64 {
   (@position() - start).dot(plane.normal) / plane.step
 }
 
+test "a slanted step is no longer than the way to the neighboring cell that's furthest ahead" {
+  expect slanted_cube([0, 0, 0]).plane(:front).step.is_near(0.8, 1e-12)
+
+  var viewer = survey()
+  (degrees, step) = each((10.0, 4.0617), (5.0, 3.9848))
+  viewer.tilt(:front, degrees.to_radians())
+  expect viewer.plane(:top).step.is_near(step, 0.00005)
+}
+
 test "slanted paging slides the crosshair along a side, and comes back to the same plane" {
   var viewer = slanted_cube([90, 20, 50])
   if each(true, false) {
@@ -278,15 +287,15 @@ test "slanted paging slides the crosshair along a side, and comes back to the sa
     for _ in 0..20 { viewer.handle(:front, :wheel(1.0)) }
   }
 
-  expect viewer.is_near(99.5, 44.125, 50.0) and viewer.cell() == [99, 44, 50]
+  expect viewer.is_near(99.5, 32.875, 50.0) and viewer.cell() == [99, 33, 50]
   viewer.page(:front, -20)
-  expect viewer.is_near(84.5, 24.125, 50.0)
+  expect viewer.is_near(89.9, 20.075, 50.0)
 }
 
 test "slanted paging stops at the last whole step that leaves the plane in the volume" {
   var viewer = slanted_cube([90, 20, 50])
-  expect viewer.steps_paged(:front, each(1000, Int.max_value())).is_near(55.0, 1e-5)
-  expect viewer.is_near(99.5, 98.8125, 50.0)
+  expect viewer.steps_paged(:front, each(1000, Int.max_value())).is_near(86.0, 1e-5)
+  expect viewer.is_near(99.5, 98.875, 50.0)
   last = viewer
   viewer.page(:front, 1)
   expect viewer == last
@@ -294,7 +303,7 @@ test "slanted paging stops at the last whole step that leaves the plane in the v
 
 test "slanted paging leaves a corner either way" {
   var viewer = slanted_cube([99, 0, 50])
-  (steps, x, y) = each((1, 99.5, 1.1875), (-1, 97.583, -0.5))
+  (steps, x, y) = each((1, 99.48, 0.64), (2, 99.5, 1.625), (-1, 98.333, -0.5))
   viewer.page(:front, steps)
   expect viewer.is_near(x, y, 50.0)
 }
@@ -319,8 +328,8 @@ test "a slanted plane may end where it just touches the volume, at both ends" {
   var viewer = Viewer(Volume([100, 100, 100], [1.0, 1.0, 1.0]), 400, 400)
   viewer.tilt(:top, pi / 4.0)
   viewer.select([50, 51, 50])
-  expect viewer.steps_paged(:front, 1000).is_near(49.0, 1e-5) and viewer.is_near(99.5, 99.5, 50.0)
-  expect viewer.steps_paged(:front, -1000).is_near(-100.0, 1e-5)
+  expect viewer.steps_paged(:front, 1000).is_near(98.0, 1e-5) and viewer.is_near(99.5, 99.5, 50.0)
+  expect viewer.steps_paged(:front, -1000).is_near(-200.0, 1e-5)
 }
 
 test "the last step is a whole one, even if a millionth of a cell is many steps" {
@@ -332,11 +341,11 @@ test "the last step is a whole one, even if a millionth of a cell is many steps"
 
 test "one turn of the wheel crosses the largest volume at the slant that has the most steps" {
   var viewer = Viewer(Volume([1_000_000_000; 3], [1.0, 1.0, 1.0]), 400, 400)
-  viewer.tilt(:top, 0.351)
-  viewer.tilt(:side, 0.331)
+  viewer.tilt(:top, pi / 4.0)
+  viewer.tilt(:side, (0.5).sqrt().atan())
   viewer.handle(:front, :wheel(-1e300))
   var paged = copy viewer
-  expect paged.steps_paged(:front, Int.max_value()).is_near(1.366e9, 1e6)
+  expect paged.steps_paged(:front, Int.max_value()).is_near(3e9, 1e6)
   viewer.handle(:front, :wheel(1e300))
   expect viewer == paged
 }

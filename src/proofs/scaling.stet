@@ -9,8 +9,8 @@ proof fn step_is_bounded(spacing: F64, share: F64, finest: F64) {
 
 proof fn layers_are_bounded(thickness: F64, step: F64, finest: F64) {
   require 1e-30 <= finest <= 1e30, is_thickness(thickness, finest)
-  require 1e-31 <= step <= 2e42, step >= 0.9 * finest
-  claim 0.0 <= thickness / 2.0 / step <= 3e9
+  require 1e-31 <= step <= 2e42, step >= 0.5 * finest
+  claim 0.0 <= thickness / 2.0 / step <= 5e9
 }
 
 internal proof fn half_is_bounded(thickness: F64, pixel_size: F64, finest: F64) {
