@@ -1,6 +1,6 @@
 import math { pi }
 import vectors { vec3 }
-import ./samples { block, cube, is_at, is_close }
+import ./samples { block, cube, is_at, is_close, reservoir }
 
 test "each pane starts with the whole volume in view, in square pixels" {
   viewer = block()
@@ -196,6 +196,17 @@ test "a thick slice has the layers that lie within it" {
   expect viewer.plane(:top).side_layers == side_layers
   expect viewer.plane(:side) == block().plane(:side)
   expect viewer.thicken(:top, each(-1.0, F64.nan())) fails :bad_amount
+}
+
+test "a thick slice has no more layers on a side than the volume is deep" {
+  var viewer = reservoir(1.0)
+  (thickness, side_layers) = each((3750.0, 40), (10.0, 5))
+  viewer.thicken(:top, thickness)
+  expect viewer.plane(:top).thickness == thickness and viewer.plane(:top).side_layers == side_layers
+
+  var slanted = slanted_cube([50, 50, 50])
+  slanted.thicken(:front, 1000.0)
+  expect slanted.plane(:front).side_layers == 175
 }
 
 test "rounding doesn't cost a thick slice its outer layers" {
