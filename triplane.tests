@@ -457,6 +457,30 @@ test "a barely slanted plane cuts every cell, from next to a face and along a si
   expect_no_hidden_cell(even, viewer, :side)
 }
 
+test "a thick slice's layers reach its faces, or across the whole volume if that's less" (
+  scan: Scan,
+  deeds: List<(Pane, Deed)>,
+  pane: Pane,
+  quarters: Quarters,
+) {
+  var viewer = played(scan, deeds)
+  viewer.thicken(pane, each(F64(quarters) / 40.0, 1e9))
+  plane = viewer.plane(pane)
+  heights = scan.corners().map(corner => (corner - origin).dot(plane.normal))
+  depth = (heights.max() else never) - (heights.min() else never)
+  spare_steps = min(plane.thickness / 2.0, depth) / plane.step - F64(plane.side_layers)
+  expect -2e-9 < spare_steps < 1.0 - 5e-10
+}
+
+test "rounding doesn't cost a layer in the depth of a large volume" (tenths: Tenths, less: Count) {
+  (count, gap) = (400_000_000 - less, F64(tenths) / 10.0)
+  var viewer = Viewer(Volume([count, count, 999_999_999], [gap; 3]), 320, 240)
+  (slope, steps) = each((0.0, count), (1.0, 2 * count), (1e300, count))
+  viewer.tilt(:top, slope.atan())
+  viewer.thicken(:front, 1e30)
+  expect viewer.plane(:front).side_layers == steps
+}
+
 test "no part of the slice is nearer the pointer than a dragged crosshair" (
   scan: Scan,
   turns: [Degrees; 2],
