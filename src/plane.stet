@@ -223,10 +223,13 @@ fn View.pixel_in_world(self, direction: Vec3) -> Vec3 {
   @volume.direction_in_world(direction) * @camera.pixel_size()
 }
 
-// A layer that's right on the slice's face counts, though rounding may put it a hair outside.
+// No layer is further from the crosshair than the volume is deep. One that's just that far counts,
+// and so does one that's right on the slice's face, though rounding may put them a hair outside.
 fn View.side_layers(self, step: F64) -> Int {
   proved require @is_sound(), identical(step, @step().1)
 
-  proof layers_are_bounded(@thickness, step, @volume.finest_spacing())
-  (@thickness / 2.0 / step + 1e-9).to_int() else never
+  depth = @volume.extent().dot(@basis.ahead.abs()) * (1.0 + 1e-13)
+  prove is_short(@basis.ahead)
+  proof layers_are_bounded(@thickness, depth, step, @volume.finest_spacing())
+  (min(@thickness / 2.0, depth) / step + 1e-9).to_int() else never
 }

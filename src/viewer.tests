@@ -191,8 +191,9 @@ test "any finite angle is accepted, and no other" {
 
 test "a thick slice has the layers that lie within it" {
   var viewer = block()
-  (thickness, side_layers) = each((0.0, 0), (9.9, 0), (10.0, 1), (25.0, 2), (1e300, 34))
+  (thickness, side_layers) = each((0.0, 0), (9.9, 0), (10.0, 1), (25.0, 2), (1e300, 20))
   viewer.thicken(:top, thickness)
+  expect viewer.plane(:top).thickness.is_near(min(thickness, 200.0 * (3.0).sqrt()), 1e-9)
   expect viewer.plane(:top).side_layers == side_layers
   expect viewer.plane(:side) == block().plane(:side)
   expect viewer.thicken(:top, each(-1.0, F64.nan())) fails :bad_amount

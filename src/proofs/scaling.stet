@@ -7,10 +7,10 @@ proof fn step_is_bounded(spacing: F64, share: F64, finest: F64) {
   claim 1e-31 <= spacing / share <= 2e42 and spacing / share >= 0.9 * finest
 }
 
-proof fn layers_are_bounded(thickness: F64, step: F64, finest: F64) {
-  require 1e-30 <= finest <= 1e30, is_thickness(thickness, finest)
+proof fn layers_are_bounded(thickness: F64, depth: F64, step: F64, finest: F64) {
+  require 1e-30 <= finest <= 1e30, is_thickness(thickness, finest), depth >= 0.0
   require 1e-31 <= step <= 2e42, step >= 0.5 * finest
-  claim 0.0 <= thickness / 2.0 / step <= 5e9
+  claim 0.0 <= min(thickness / 2.0, depth) / step <= 5e9
 }
 
 internal proof fn half_is_bounded(thickness: F64, pixel_size: F64, finest: F64) {
