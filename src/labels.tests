@@ -1,5 +1,5 @@
 import vectors { vec3 }
-import ./samples { block }
+import ./samples { block, reservoir, rounds_to }
 import ./viewer { Viewer }
 import ./volume { Volume }
 
@@ -21,4 +21,28 @@ test "labels name the world's directions, and not the grid's" {
   axes = [vec3(0.8, 0.6, 0.0), vec3(-0.6, 0.8, 0.0), vec3(0.0, 0.0, -1.0)]
   viewer = Viewer(Volume([9, 9, 9], [1.0, 50.0, 1.0], axes: axes), 100, 100)
   expect viewer.labels(:front, compass) == Labels { left: "SW", right: "NE", top: "U", bottom: "D" }
+}
+
+fn reservoir_tilted_by(top: F64, front: F64, side: F64) -> Viewer {
+  var viewer = reservoir()
+  viewer.tilt(:top, top.to_radians())
+  viewer.tilt(:front, front.to_radians())
+  viewer.tilt(:side, side.to_radians())
+  viewer
+}
+
+test "a stretched pane's label leaves out a direction that its edge leads away from" {
+  var viewer = reservoir_tilted_by(-30.0, 10.0, 45.0)
+  expect rounds_to(viewer.plane(:front).world.down * 20.0, -11.84, -13.04, -2.49)
+  labels = viewer.labels(:front, compass)
+  expect labels == Labels { left: "SW", right: "NE", top: "NU", bottom: "SD" }
+
+  viewer.exaggerate(1.0)
+  expect viewer.labels(:front, compass) == Labels { ..labels, top: "NWU", bottom: "SED" }
+}
+
+test "an edge that's left with no name is labeled by where it truly leads" {
+  viewer = reservoir_tilted_by(30.0, 10.0, 70.0)
+  expect rounds_to(viewer.plane(:front).world.down * 20.0, -74.46, 0.01, -2.39)
+  expect viewer.labels(:front, compass).bottom == "W"
 }
