@@ -632,6 +632,47 @@ test "setting the exaggeration changes only the pictures, and setting it back re
   expect (restored.first - before.world.first).length() < slack
 }
 
+// Each edge's label, and the move in the world for a pixel straight toward that edge.
+fn edges(viewer: Viewer, pane: Pane) -> [(Text, Vec3); 4] {
+  (labels, world) = (viewer.labels(pane, compass), viewer.plane(pane).world)
+  [
+    (labels.left, -world.right),
+    (labels.right, world.right),
+    (labels.top, -world.down),
+    (labels.bottom, world.down),
+  ]
+}
+
+// How far a move goes toward each name, in the order in which a label has them.
+fn bearings(move: Vec3) -> [(Str, F64); 6] {
+  [("S", -move.y), ("N", move.y), ("W", -move.x), ("E", move.x), ("D", -move.z), ("U", move.z)]
+}
+
+fn compass_point(move: Vec3) -> Text {
+  least = move.length() * (22.5).to_radians().sin()
+  bearings(move).filter(((_, length)) => length >= least).map(((name, _)) => name).join("")
+}
+
+test "a label names only directions that its edge leads in, and keeps all that it can" (
+  scan: Scan,
+  turns: List<(Pane, Degrees)>,
+  quarters: Quarters,
+  pane: Pane,
+) {
+  plain = played(scan, turns.map(((about, turn)) => (about, Deed.tilt(turn))))
+  var viewer = copy plain
+  viewer.exaggerate(F64(quarters) / 4.0)
+  for index, (label, move) in edges(viewer, pane) {
+    truly = bearings(move).filter(((_, length)) => length >= 1e-12 * viewer.plane(pane).pixel_size)
+    expect label.size > 0 and truly.count(((name, _)) => label.contains(name)) == label.size
+
+    (plain_label, plain_move) = edges(plain, pane)[index]
+    expect plain_label == compass_point(plain_move)
+    kept = truly.map(((name, _)) => name).filter(name => plain_label.contains(name)).join("")
+    expect label == if kept.is_empty() { compass_point(move) } else { kept }
+  }
+}
+
 // How far a point is from a guide's line on screen. The sign tells the side.
 fn distance_from(guide: Guide, point: Vec2) -> F64 {
   along = guide.tilt_handles[1] - guide.tilt_handles[0]
