@@ -18,6 +18,7 @@ They hold at any vertical exaggeration, k.
 13. A slow tilt drag of many small moves ends where one large move does, apart from rounding.
 14. While the snap angle has always been 0, every answer is what it would be if there were no snapping.
 15. At any slant, paging from end to end cuts through the inside of every cell, and so do the layers of a thick enough slice.
+16. A label never names a direction that its edge leads away from.
 
 ## Other rules that a user would notice
 - The crosshair starts at the center of the middle cell. Drags move it smoothly, and don't snap it to a cell's center.

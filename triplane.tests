@@ -620,13 +620,14 @@ test "setting the exaggeration changes only the pictures, and setting it back re
   expect Plane { ..after, world: before.world, cells: before.cells, stretch: before.stretch }
     == before
   expect after.world.ahead == before.world.ahead and after.cells.ahead == before.cells.ahead
-  expect viewer.position() == start.position() and viewer.labels(pane) == start.labels(pane)
+  expect viewer.position() == start.position()
 
   // The pane has been carried up to k times as far through the stretched volume as in the world.
   slack = rounding_in(start, pane) * start.exaggeration()
   expect (viewer.crosshair_in(pane) - start.crosshair_in(pane)).length() * before.pixel_size < slack
 
   viewer.exaggerate(start.exaggeration())
+  expect viewer.labels(pane) == start.labels(pane)
   restored = viewer.plane(pane).world
   expect restored.right == before.world.right and restored.down == before.world.down
   expect (restored.first - before.world.first).length() < slack

@@ -133,7 +133,8 @@ proof fn rises_cancel(rises: Vec2, slope: Vec2, spacing: F64) {
 }
 
 // `exaggerate` leaves two viewers related like this, however often it's called. So it changes
-// nothing that's true to the world, and setting it back restores each pixel's exact size and shape.
+// nothing that's true to the world, and setting it back restores the labels, and each pixel's exact
+// size and shape.
 pub proof fn exaggeration_is_only_drawn(before: Viewer, after: Viewer, pane: Pane) {
   require after.differs_only_in_drawing(before)
 
@@ -141,10 +142,10 @@ pub proof fn exaggeration_is_only_drawn(before: Viewer, after: Viewer, pane: Pan
   claim identical(after.position(), before.position()) and after.cell() == before.cell()
   claim identical(b, Plane { ..a, world: b.world, cells: b.cells, stretch: b.stretch })
   claim identical(b.world.ahead, a.world.ahead) and identical(b.cells.ahead, a.cells.ahead)
-  claim every names: List<AxisNames> { after.labels(pane, names) == before.labels(pane, names) }
   claim if identical(after.exaggeration(), before.exaggeration()) {
     identical(b.world, Lattice { ..a.world, first: b.world.first })
       and identical(b.cells, Lattice { ..a.cells, first: b.cells.first })
       and identical(b.stretch, a.stretch)
+      and every names: List<AxisNames> { after.labels(pane, names) == before.labels(pane, names) }
   }
 }

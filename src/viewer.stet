@@ -10,7 +10,7 @@ import ./crosshair { Crosshair }
 import ./exaggeration { Exaggeration, Factor, Lens }
 import ./frame { Basis, Frame, Pane }
 import ./guides { Action, Cut, Guide, Overlay }
-import ./labels { AxisNames, Labels, xyz }
+import ./labels { AxisNames, Edge, Labels, xyz }
 import ./plane { Lattice, Plane, View, cells_are_bounded, half_is_bounded, is_thickness }
 import ./space { Axis, Vec2, Vec3, are_square, is_in_cube, is_in_square, is_short, is_unit, x_y_z }
 import ./volume { Cell, Volume, world_keeps_angles }
@@ -211,8 +211,15 @@ fn Viewer.line_spacing(self, pane: Pane, other: Pane) -> F64 {
 pub fn Viewer.labels(self, pane: Pane, names: [AxisNames] = xyz) -> Labels {
   claim never panics
 
-  Basis { right, down, .. } = @frame.basis(pane)
-  Labels.facing(@volume.direction_in_world(right), @volume.direction_in_world(down), names)
+  (lens, basis) = (@lens(pane), @frame.basis(pane))
+  Labels.facing(@edge(lens.right, basis.right), @edge(lens.down, basis.down), names)
+}
+
+fn Viewer.edge(self, move: Vec3, unstretched: Vec3) -> Edge {
+  Edge {
+    move: @volume.direction_in_world(move),
+    unstretched: @volume.direction_in_world(unstretched),
+  }
 }
 
 // Puts the crosshair at the center of a cell.
