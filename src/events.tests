@@ -296,6 +296,26 @@ test "a plane that's tilted and tilted back doesn't jam drags at the greatest ex
   expect is_close(viewer.position(), start - vec3(0.0, 0.0, pixels / 4000.0))
 }
 
+fn dragged_away_and_back(exaggeration: F64) -> Viewer {
+  var viewer = reservoir(exaggeration)
+  viewer.drag_through([(402.0, 40.0), (442.0, 200.0), (402.0, 40.0)])
+  viewer
+}
+
+test "a tilt handle that's dragged away and back doesn't jam a line at a side" {
+  var viewer = dragged_away_and_back(100.0)
+  viewer.drag_through([(402.0, 200.0), (-100.0, 200.0)])
+  viewer.drag_through([(300.0, 200.0), (300.0, 160.0)])
+  expect viewer.position().z.is_near(25.0, 1e-9)
+}
+
+test "a tilt handle that's dragged away and back doesn't stop a snap" {
+  var viewer = dragged_away_and_back(each(100.0, 250.0, 1000.0))
+  viewer.set_snap_angle((2.0).to_radians())
+  viewer.drag_near(:top, vec2(0.0, -160.0), vec2(3.0, -160.0))
+  expect viewer.plane(:side).normal == vec3(-1.0, 0.0, 0.0)
+}
+
 test "the line whose tilt handle was grabbed turns with the pointer in a stretched pane" {
   var viewer = reservoir()
   viewer.drag_near(:front, vec2(160.0, 0.0), vec2(100.0, 100.0))
