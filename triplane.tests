@@ -891,6 +891,69 @@ test "a slow tilt drag ends where one large move does" (
   }
 }
 
+// Where the planes lie, and how they page. That's all that a later slide or snap goes by.
+fn slices(viewer: Viewer) -> List<(Vec3, Vec3, Vec3)> {
+  Pane.all.map(
+    pane => (viewer.position(), viewer.plane(pane).normal, viewer.plane(pane).cells.ahead)
+  )
+}
+
+test "a tilt drag that comes exactly back leaves the slices as if it had never happened" (
+  scan: Scan,
+  deeds: List<(Pane, Deed)>,
+  quarters: Quarters,
+  pane: Pane,
+  is_first: Bool,
+  moves: List<(Hundredths, Pixel, Pixel)>,
+) {
+  var viewer = holding_handle(scan, deeds + [(pane, :exaggerate(quarters))], pane, is_first)
+  (before, home) = (slices(viewer), pick(viewer.guides(pane), is_first).tilt_handles[1])
+
+  // It may snap on the way, or pause on the crosshair.
+  for (hundredths, x, y) in moves {
+    viewer.set_snap_angle(F64(hundredths) / 100.0)
+    viewer.handle(pane, :move(viewer.crosshair_in(pane) + vec2(F64(x), F64(y))))
+  }
+
+  viewer.set_snap_angle(0.0)
+  swing(edit viewer, pane, 0.5)
+  viewer.handle(pane, :release(home, :primary))
+  expect slices(viewer) == before
+}
+
+// How else a line may come back to where it was.
+type Return = nearer | after_paging | in_a_second_drag
+
+test "a level slice stays square when a line comes back to where it was by another way" (
+  scan: Scan,
+  spin: Degrees,
+  quarters: Quarters,
+  is_first: Bool,
+  away: List<Degrees>,
+) {
+  deeds: List<(Pane, Deed)> = [(:top, :tilt(spin)), (:top, :exaggerate(each(4000, quarters)))]
+  var viewer = holding_handle(scan, deeds, :front, is_first)
+  var home = pick(viewer.guides(:front), is_first).tilt_handles[1]
+  before = viewer.plane(:top).cells.ahead
+  for degrees in away { swing(edit viewer, :front, F64(degrees) / 7.0) }
+
+  middle = viewer.crosshair_in(:front)
+  match each(Return.all) {
+    :nearer => home = home.mix(middle, 0.5)
+    :after_paging => {
+      viewer.page(:front, 1)
+      if (viewer.crosshair_in(:front) - middle).length() > 1e-10 { return }
+    }
+    :in_a_second_drag => {
+      viewer.handle(:front, :release(middle + vec2(96.0, 0.4), :primary))
+      viewer.handle(:front, :press(middle + vec2(96.0, 0.4), :primary))
+    }
+  }
+
+  viewer.handle(:front, :release(home, :primary))
+  expect viewer.plane(:top).cells.ahead == before
+}
+
 test "a slow drag ends where a large move does in a much stretched slice that dips" {
   scan = Scan { size: [1, 1, 1], spacing: [1, 1, 1], yaw: 0, dip: 0, is_mirrored: false }
   stretch = Deed.exaggerate(each(688, 4000))
