@@ -32,6 +32,7 @@ They hold at any vertical exaggeration, k.
 - Setting k ends any drag, even if k is what it already was. A k that's refused doesn't.
 - Thickness handles are 20% of the pane's shorter side from the crosshair, and tilt handles 40%. Those, the pointer's reach and a face's distance from its line are measured on screen, the last square to the line. Where targets overlap, the crosshair wins, then the nearest handle, then the nearest line.
 - In a tilt drag, the line whose handle was grabbed turns on screen as far as the pointer does, unless it snaps, and the other keeps the planes perpendicular in the world. The drag pauses while the pointer is on the crosshair, so nothing snaps or leaves a snap there.
+- A tilt drag that comes back to the point where it was pressed leaves the planes exactly as they were, unless its line snaps there, or a call has turned them or moved the crosshair on screen in the meantime.
 - Only the grabbed line snaps, and only to an axis of the grid that lies in the plane of the pane where it's dragged, since that plane can't move. An axis that's under 1e-12 radians out of that plane counts as in it. So a pane that's slanted to all three axes has nowhere to snap.
 - A move or a release at the point where the pointer already is doesn't count as a move, so it neither snaps nor leaves a snap. A release anywhere else does.
 - `tilt` during a snapped drag turns the planes from where they're shown, and the pointer's next move adds the true angle that the snap held back. `untilt` forgets that angle.

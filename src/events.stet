@@ -35,23 +35,40 @@ type Gesture =
   | carry(Vec2)
   | slide(Pane, F64)
   | thicken(Pane, F64)
-  // While its line is snapped, this has the tilt that the snap is holding back, as a true angle.
-  | tilt(Pane, F64?)
+  // While its line is snapped, this has the true turn that the snap is holding back.
+  | tilt(Pane, Vec2?)
   | pan
   | zoom_about(Vec2)
 
 // While a tilt is paused, `last` is where the pointer was before it went onto the crosshair.
-data Drag { pane: Pane, button: Button, gesture: Gesture, last: Vec2, is_paused: Bool = false }
+data Drag {
+  pane: Pane,
+  button: Button,
+  gesture: Gesture,
+  last: Vec2,
+  is_paused: Bool = false,
+  start: TiltStart? = none,
+}
+
+// Each move of a tilt drag turns the planes afresh from here. A stretch can magnify a turn's
+// rounding k² times, so turns that built on each other wouldn't come back to where they began.
+data TiltStart { frame: Frame, held: Vec2?, pointer: Vec2, crosshair: Vec2 }
 
 fn Drag.has_pointer_at(self, point: Vec2) -> Bool { point == @last and not @is_paused }
 
 spec fn Drag.is_in_range(self) -> Bool { is_in_square(@last, 1e9) and @gesture.is_in_range(@pane) }
 
+spec fn TiltStart.suits(self, frame: Frame, pane: Pane) -> Bool {
+  identical(@frame.basis(pane), frame.basis(pane))
+    and is_in_square(@pointer, 1e9)
+    and if @held is some(turn) { is_turn(turn) }
+}
+
 spec fn Gesture.is_in_range(self, pane: Pane) -> Bool {
   match self {
     :carry(grip) => is_in_square(grip, 3.01e29)
     :slide(_, grip) | :thicken(_, grip) => grip.abs() <= 3e34
-    :tilt(other, held) => other != pane and (held else 0.0).is_finite()
+    :tilt(other, held) => other != pane and if held is some(turn) { is_turn(turn) }
     :zoom_about(anchor) => is_in_square(anchor, 1e9)
     else => true
   }
@@ -219,11 +236,11 @@ fn Viewer.follow(edit self, pane: Pane, point: Vec2) {
         return
       }
 
-      // Coming back to the very same point can only snap the line, or free it.
-      if point != drag.last or @snap > 0.0 or held is not none {
-        on_screen = angle_between(@offset_of(pane, drag.last), offset)
-        drag.gesture = :tilt(other, @turn_line(pane, other, held, on_screen))
-      }
+      start = @tilt_start(drag, held)
+      on_screen = angle_between(@offset_of(pane, start.pointer), offset)
+      (frame, now_held) = @with_frame(start.frame).turned_line(pane, other, start.held, on_screen)
+      @turn_guides_to(pane, frame)
+      drag = Drag { ..drag, gesture: :tilt(other, now_held), start }
     }
     :pan => @cameras[Int(pane)].pan(@volume, point - drag.last)
     :zoom_about(anchor) => {
@@ -235,19 +252,43 @@ fn Viewer.follow(edit self, pane: Pane, point: Vec2) {
   @drag = Drag { ..drag, last: point, is_paused: false }
 }
 
-// The tilt that turns the line of `other` by this angle on a pane's screen.
-fn Viewer.true_turn(self, pane: Pane, other: Pane, on_screen: F64) -> F64 {
+// The pointer turns about the crosshair, so if that has moved on screen by more than rounding, the
+// drag starts again from where the pointer last was.
+fn Viewer.tilt_start(self, drag: Drag, held: Vec2?) -> TiltStart {
+  crosshair = @crosshair_in(drag.pane)
+  if drag.start is some(start)
+      and (crosshair - start.crosshair).length() < 1e-11 * (start.pointer - crosshair).length() {
+    return start
+  }
+
+  TiltStart { frame: @frame, held, pointer: drag.last, crosshair }
+}
+
+fn Viewer.with_frame(self, frame: Frame) -> Viewer { Viewer { ..self, frame, drag: none } }
+
+// The cosine and sine of the tilt that turns the line of `other` by this angle on a pane's screen.
+// As an angle, a near right angle would lose the last digits that a stretch magnifies.
+fn Viewer.true_turn(self, pane: Pane, other: Pane, on_screen: F64) -> Vec2 {
   proved require on_screen.is_finite()
-  claim result.is_finite()
+  claim is_turn(result)
 
   lens = @lens(pane)
-  if lens.stretch == 1.0 { return on_screen }
+  if lens.stretch == 1.0 { return turn_by(on_screen) }
 
   basis = @frame.basis(pane)
   prove is_short(basis.right) and is_short(basis.down)
   before = @cut(pane, other).across.perpendicular()
   after = before.rotate(turn_by(on_screen))
-  angle_between(basis.project(lens.lift(before)), basis.project(lens.lift(after)))
+  turn_between(basis.project(lens.lift(before)), basis.project(lens.lift(after)))
+}
+
+// Directions that have no length make no turn.
+fn turn_between(from: Vec2, to: Vec2) -> Vec2 {
+  proved require is_in_square(from, 1e6), is_in_square(to, 1e6)
+  claim is_turn(result)
+
+  turn = vec2(from.dot(to), from.cross(to))
+  if turn.length() < 1e-30 { vec2(1.0, 0.0) } else { turn / turn.length() }
 }
 
 fn angle_between(from: Vec2, to: Vec2) -> F64 {

@@ -33,25 +33,33 @@ spec fn Viewer.has_snapped_rightly(self, start: Viewer) -> Bool {
 }
 
 // Turns the line of `other` as far as the pointer has turned on screen, from where it would be
-// without snapping. `held` is the tilt that a snap has been holding back, and the result is the one
-// that's held back now. They're none while the line is free.
-fn Viewer.turn_line(edit self, pane: Pane, other: Pane, held: F64?, on_screen: F64) -> F64? {
-  proved require other != pane, (held else 0.0).is_finite(), on_screen.abs() < 3.15
-  claim identical(@view(pane), (old self).view(pane))
-  claim if result is some(radians) {
-    radians.is_finite() and @snap > 0.0 and @frame.basis(other).is_untilted()
+// without snapping. `held` is the turn that a snap has been holding back, and the new frame comes
+// with the one that's held back now. They're none while the line is free.
+fn Viewer.turned_line(
+  self,
+  pane: Pane,
+  other: Pane,
+  held: Vec2?,
+  on_screen: F64,
+) -> (Frame, Vec2?) {
+  proved require other != pane, on_screen.abs() < 3.15
+  proved require if held is some(turn) { is_turn(turn) }
+  claim identical(result.0.basis(pane), @frame.basis(pane))
+  claim if result.1 is some(turn) {
+    is_turn(turn) and @snap > 0.0 and result.0.basis(other).is_untilted()
   }
 
   var wanted = on_screen
-  if held is some(radians) { wanted += @screen_turn(pane, other, radians) }
+  if held is some(turn) { wanted += @screen_turn(pane, other, turn) }
 
   if @snap_after(pane, other, wanted) is some(snap) {
-    @turn_guides_to(pane, @frame.squared(pane, other, snap.axis, snap.sign))
-    return @true_turn(pane, other, snap.miss)
+    frame = @frame.squared(pane, other, snap.axis, snap.sign)
+    return (frame, @with_frame(frame).true_turn(pane, other, snap.miss))
   }
 
-  @turn_guides(pane, @true_turn(pane, other, wanted))
-  none
+  // A line that's back where it was doesn't even add rounding.
+  if wanted == 0.0 { return (@frame, none) }
+  (@frame.tilted(pane, @true_turn(pane, other, wanted)), none)
 }
 
 // A slice's normal would lie along `axis`, the way that `sign` says, if its line weren't `miss`
@@ -87,13 +95,13 @@ fn Viewer.snap_after(self, pane: Pane, other: Pane, on_screen: F64) -> Snap? {
 }
 
 // How far a tilt turns the line of `other` on a pane's screen. It's the inverse of `true_turn`.
-fn Viewer.screen_turn(self, pane: Pane, other: Pane, radians: F64) -> F64 {
-  proved require radians.is_finite()
+fn Viewer.screen_turn(self, pane: Pane, other: Pane, turn: Vec2) -> F64 {
+  proved require is_turn(turn)
   claim result.abs() < 3.15
 
   (lens, basis, normal) = (@lens(pane), @frame.basis(pane), @frame.basis(other).ahead)
   prove is_short(basis.right) and is_short(basis.down) and is_short(normal)
-  turned = basis.lift(basis.project(normal).rotate(turn_by(radians)))
+  turned = basis.lift(basis.project(normal).rotate(turn))
   prove is_in_cube(turned, 20.0)
   angle_between(lens.slope(normal), lens.slope(turned))
 }

@@ -5,7 +5,7 @@ part events, rules, snapping
 
 import vectors { vec2 }
 import ./camera { Camera, PixelCount, is_pixel_size, max_pixels, pixel_is_bounded }
-import ./checked_math { angle_of, math_is_wrong, power, turn_by }
+import ./checked_math { angle_of, is_turn, math_is_wrong, power, turn_by }
 import ./crosshair { Crosshair }
 import ./exaggeration { Exaggeration, Factor, Lens }
 import ./frame { Basis, Frame, Pane }
@@ -50,6 +50,9 @@ pub type Viewer {
   claim every camera in @cameras { camera.suits(@volume.finest_spacing()) }
   claim every thickness in @thicknesses { is_thickness(thickness, @volume.finest_spacing()) }
   claim if @drag is some(drag) { drag.is_in_range() }
+
+  // A tilt drag never goes back to a frame in which its own pane was turned.
+  claim if @drag is some(drag) and drag.start is some(start) { start.suits(@frame, drag.pane) }
 
   // Nothing else changes the exaggeration.
   claim every pub method except [exaggerate] { identical(@stretching, old @stretching) }
@@ -331,14 +334,13 @@ pub fn Viewer.tilt(edit self, pane: Pane, radians: F64) fails BadInput {
   claim identical(@view(pane), (old self).view(pane))
 
   if not radians.is_finite() { fail :bad_amount }
-  @turn_guides(pane, radians)
+  @restart_tilt_drag()
+  @turn_guides_to(pane, @frame.tilted(pane, turn_by(radians)))
 }
 
-fn Viewer.turn_guides(edit self, pane: Pane, radians: F64) {
-  proved require radians.is_finite()
-  claim identical(@view(pane), (old self).view(pane))
-
-  @turn_guides_to(pane, @frame.tilted(pane, turn_by(radians)))
+// Has a tilt drag go on from wherever the planes are turned to next, and not from its own start.
+fn Viewer.restart_tilt_drag(edit self) {
+  if edit @drag is some(drag) { drag.start = none }
 }
 
 fn Viewer.turn_guides_to(edit self, pane: Pane, frame: Frame) {
@@ -356,6 +358,7 @@ pub fn Viewer.untilt(edit self) {
   claim never panics
   claim @frame.is_untilted() and identical(@crosshair, old @crosshair)
 
+  @restart_tilt_drag()
   frame = Frame.untilted(@volume.axes)
   for pane in Pane.all { @pivot_camera(pane, frame, @stretching) }
   @frame = frame
