@@ -282,13 +282,13 @@ fn Viewer.true_turn(self, pane: Pane, other: Pane, on_screen: F64) -> Vec2 {
   turn_between(basis.project(lens.lift(before)), basis.project(lens.lift(after)))
 }
 
-// Directions that have no length make no turn.
 fn turn_between(from: Vec2, to: Vec2) -> Vec2 {
-  proved require is_in_square(from, 1e6), is_in_square(to, 1e6)
   claim is_turn(result)
 
+  // The larger part is scaled to 1. It's NaN if a direction has no length, and that makes no turn.
   turn = vec2(from.dot(to), from.cross(to))
-  if turn.length() < 1e-30 { vec2(1.0, 0.0) } else { turn / turn.length() }
+  scaled = turn / turn.max_abs_component()
+  if 0.5 <= scaled.length() <= 2.0 { scaled / scaled.length() } else { vec2(1.0, 0.0) }
 }
 
 fn angle_between(from: Vec2, to: Vec2) -> F64 {

@@ -115,31 +115,61 @@ internal fn View.crosshair_point(self) -> Vec2 {
   @camera.point_of(@crosshair_place())
 }
 
-// One step of paging, in cells and as a length along the normal. It crosses at most one cell on
-// each axis. A slanted one also goes no further than the neighboring cell that's furthest along the
-// normal, so no cell fits between two slices.
-internal fn View.step(self) -> (Stride, F64) {
-  proved require @basis.is_square()
-  claim result.0.is_sound()
-  claim 1e-31 <= result.1 <= 2e42 and result.1 >= 0.5 * @volume.finest_spacing()
+// One step of paging, in cells.
+internal fn View.stride(self) -> Stride {
+  proved require @is_sound()
+  claim result.is_sound()
   claim every axis: Axis, is_rising: Bool {
     if @basis.faces(axis, is_rising) {
-      result.0.axis == axis
-        and result.0.is_rising == is_rising
-        and result.0.drift == vec3(0.0, 0.0, 0.0)
+      result.axis == axis and result.is_rising == is_rising and result.drift == vec3(0.0, 0.0, 0.0)
+    }
+  }
+
+  crossing = @crossing()
+  if crossing.drift == vec3(0.0, 0.0, 0.0) { return crossing }
+  proof share_is_bounded(@step(), @crossing_length())
+  crossing.shortened(@step() / @crossing_length())
+}
+
+// The length of one step. A slanted one goes no further than the neighboring cell that's furthest
+// along the normal, so no cell fits between two slices.
+fn View.step(self) -> F64 {
+  proved require @is_sound()
+  claim 1e-31 <= result <= @crossing_length() and result >= 0.5 * @volume.finest_spacing()
+
+  if @crossing().drift == vec3(0.0, 0.0, 0.0) { return @crossing_length() }
+  proof neighbor_is_bounded(@volume, @basis.ahead)
+  min(@crossing_length(), @volume.cells_to_grid(@basis.ahead).max_abs_component())
+}
+
+// The move along the normal that crosses one cell on one axis, and no more on the others.
+fn View.crossing(self) -> Stride {
+  proved require @basis.is_square()
+  claim result.is_sound() and @basis.ahead.component(result.axis).abs() >= 1e-12
+  claim result.drift.component(result.axis) == 0.0
+  claim every axis: Axis, is_rising: Bool {
+    if @basis.faces(axis, is_rising) {
+      result.axis == axis and result.is_rising == is_rising and result.drift == vec3(0.0, 0.0, 0.0)
     }
   }
 
   prove is_short(@basis.ahead)
-  stride = Stride.toward(@volume.heading(@basis.ahead))
-  (spacing, share) = (@volume.spacing[stride.axis], @basis.ahead.component(stride.axis).abs())
-  prove 1e-12 <= share <= 1.01
-  proof step_is_bounded(spacing, share, @volume.finest_spacing())
-  to_cross = spacing / share
-  to_neighbor = @volume.cells_to_grid(@basis.ahead).max_abs_component()
-  if stride.drift == vec3(0.0, 0.0, 0.0) or to_cross <= to_neighbor { return (stride, to_cross) }
+  Stride.toward(@volume.heading(@basis.ahead))
+}
 
-  (stride.shortened(to_neighbor / to_cross), to_neighbor)
+fn View.crossing_length(self) -> F64 {
+  proved require @is_sound()
+  claim 1e-31 <= result <= 2e42 and result >= 0.9 * @volume.finest_spacing()
+
+  axis = @crossing().axis
+  prove is_short(@basis.ahead)
+  prove 1e-12 <= @basis.ahead.component(axis).abs() <= 1.01
+  proof step_is_bounded(
+    @volume.spacing[axis],
+    @basis.ahead.component(axis).abs(),
+    @volume.finest_spacing(),
+  )
+  @volume.spacing[axis] / @basis.ahead.component(axis).abs()
 }
 
 internal fn View.plane(self) -> Plane {
@@ -152,10 +182,9 @@ internal fn View.plane(self) -> Plane {
   claim result.cells.shows(@crosshair.position(), point)
   claim result.world.shows(@crosshair.in_world(@volume), point)
 
-  pixel_size = @camera.pixel_size()
-  (stride, step) = @step()
+  (pixel_size, step) = (@camera.pixel_size(), @step())
   normal = @volume.direction_in_world(@basis.ahead)
-  cells = @cell_lattice(stride.shift())
+  cells = @cell_lattice()
   world = @world_lattice(normal * step)
 
   Plane {
@@ -172,7 +201,7 @@ internal fn View.plane(self) -> Plane {
   }
 }
 
-fn View.cell_lattice(self, ahead: Vec3) -> Lattice {
+fn View.cell_lattice(self) -> Lattice {
   proved require @is_sound()
   claim result.shows(@crosshair.position(), @crosshair_point())
 
@@ -184,7 +213,7 @@ fn View.cell_lattice(self, ahead: Vec3) -> Lattice {
     @crosshair_point(),
     @pixel_in_cells(@lens().right),
     @pixel_in_cells(@lens().down),
-    ahead,
+    @stride().shift(),
   )
 }
 
@@ -226,7 +255,7 @@ fn View.pixel_in_world(self, direction: Vec3) -> Vec3 {
 // No layer is further from the crosshair than the volume is deep. One that's just that far counts,
 // and so does one that's right on the slice's face, though rounding may put them a hair outside.
 fn View.side_layers(self, step: F64) -> Int {
-  proved require @is_sound(), identical(step, @step().1)
+  proved require @is_sound(), identical(step, @step())
 
   depth = @volume.extent().dot(@basis.ahead.abs()) * (1.0 + 1e-13)
   prove is_short(@basis.ahead)

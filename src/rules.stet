@@ -98,6 +98,8 @@ pub proof fn guides_run_along_their_planes(viewer: Viewer, pane: Pane, other: Pa
 
   spec (lens, ahead) = (viewer.lens(pane), viewer.frame.basis(other).ahead)
   prove is_short(ahead)
+  slope_is_bounded(ahead, lens.right)
+  slope_is_bounded(ahead, lens.down)
   pixel_rises_as_in_grid(viewer.volume, lens.right, ahead, viewer.pixel_size(pane))
   pixel_rises_as_in_grid(viewer.volume, lens.down, ahead, viewer.pixel_size(pane))
   rises_cancel(
@@ -105,6 +107,11 @@ pub proof fn guides_run_along_their_planes(viewer: Viewer, pane: Pane, other: Pa
     vec2(ahead.dot(lens.right), ahead.dot(lens.down)),
     viewer.line_spacing(pane, other),
   )
+}
+
+proof fn slope_is_bounded(ahead: Vec3, along: Vec3) {
+  require is_short(ahead), is_short(along)
+  claim ahead.dot(along).abs() <= 3.1
 }
 
 proof fn pixel_rises_as_in_grid(volume: Volume, along: Vec3, ahead: Vec3, size: F64) {

@@ -254,8 +254,7 @@ pub fn Viewer.page(edit self, pane: Pane, steps: Int) {
   // In an untilted view each step is exactly one cell, as far as the last one.
   claim @has_paged(old self, pane, steps)
 
-  (stride, _) = @view(pane).step()
-  @crosshair = @crosshair.stepped(@volume, stride, steps)
+  @crosshair = @crosshair.stepped(@volume, @view(pane).stride(), steps)
 }
 
 // If the pane is untilted, whether the crosshair is that many cells further into it than at
@@ -345,6 +344,7 @@ fn Viewer.restart_tilt_drag(edit self) {
 
 fn Viewer.turn_guides_to(edit self, pane: Pane, frame: Frame) {
   proved require identical(frame.basis(pane), @frame.basis(pane))
+  proved require if @drag is some(drag) { drag.start is none or drag.pane == pane }
   claim identical(@view(pane), (old self).view(pane))
 
   [first, second] = pane.others()
