@@ -349,3 +349,43 @@ test "where two lines' tilt handles overlap, the nearer one is grabbed" {
   viewer.drag_near(:front, from, vec2(100.0, 100.0))
   expect slope_of(viewer.guides(:front)[index]).is_near(45.0, 1e-9)
 }
+
+// Each pixel is two cells wide, and its center is on their faces.
+fn scan_at_half_size(spacing: F64) -> Viewer { Viewer(Volume([512; 3], [spacing; 3]), 256, 256) }
+
+fn Viewer.cell_in_top_pane(self, column: Int, row: Int) -> Cell? {
+  @volume.cell_at(@plane(:top).cells.at(column, row))
+}
+
+fn Viewer.top_picture(self) -> List<Cell?> {
+  cells = @plane(:top).cells
+  List.filled_by(256 * 256, pixel => @volume.cell_at(cells.at(pixel % 256, pixel / 256)))
+}
+
+test "paging the side pane leaves every pixel of the top pane on its cell" {
+  var viewer = scan_at_half_size(0.3)
+  (cell, picture) = (viewer.cell_in_top_pane(50, 128), viewer.top_picture())
+  for _ in 0..100 {
+    viewer.handle(:side, :wheel(1.0))
+    expect viewer.cell_in_top_pane(50, 128) == cell
+    expect viewer.top_picture() == picture
+  }
+}
+
+test "dragging the crosshair leaves every pixel of its pane on its cell" {
+  var viewer = scan_at_half_size(0.7)
+  picture = viewer.top_picture()
+  viewer.handle(:top, :press(vec2(128.0, 128.0), :primary))
+  for x in 129..=228 {
+    viewer.handle(:top, :move(vec2(F64(x), 128.0)))
+    expect viewer.top_picture() == picture
+  }
+}
+
+test "a click on a pixel that's on a face selects the cell that's drawn there" {
+  var viewer = scan_at_half_size(0.3)
+  drawn = viewer.cell_in_top_pane(50, 30)
+  viewer.handle(:top, :press(vec2(50.5, 30.5), :primary))
+  viewer.handle(:top, :release(vec2(50.5, 30.5), :primary))
+  expect drawn == viewer.cell() and viewer.cell_in_top_pane(50, 30) == drawn
+}
