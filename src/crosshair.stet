@@ -77,6 +77,20 @@ fn Coordinate.as_shown(self) -> Coordinate {
   Coordinate { cell: @cell, offset: @offset.clamp(-max_offset, max_offset) }
 }
 
+// Moves to the nearest point of a cell.
+pub fn Crosshair.kept_in(self, cell: Cell) -> Crosshair {
+  claim result.cell() == cell
+
+  Crosshair {
+    along: [@along[0].kept_in(cell[0]), @along[1].kept_in(cell[1]), @along[2].kept_in(cell[2])],
+  }
+}
+
+fn Coordinate.kept_in(self, cell: Int) -> Coordinate {
+  if cell == @cell { return self }
+  Coordinate { cell, offset: if cell < @cell { max_offset } else { -max_offset } }
+}
+
 pub fn Crosshair.in_world(self, volume: Volume) -> Vec3 {
   proved require volume.has(@cell())
 

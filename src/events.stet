@@ -189,7 +189,7 @@ fn Viewer.grab(edit self, pane: Pane, point: Vec2) -> Gesture {
   offset = @offset_of(pane, point)
   match @overlay(pane).action_at(point, @reach) {
     :place => {
-      @carry(pane, offset)
+      @carry(pane, point, vec2(0.0, 0.0))
       :carry(vec2(0.0, 0.0))
     }
     :move => :carry(offset)
@@ -214,7 +214,7 @@ fn Viewer.follow(edit self, pane: Pane, point: Vec2) {
 
   offset = @offset_of(pane, point)
   match drag.gesture {
-    :carry(grip) => @carry(pane, offset - grip)
+    :carry(grip) => @carry(pane, point, grip)
     :slide(other, grip) => {
       pixels = @cut(pane, other).distance_to(offset) - grip
 
@@ -306,14 +306,18 @@ fn Viewer.offset_of(self, pane: Pane, point: Vec2) -> Vec2 {
   point - @crosshair_in(pane)
 }
 
-fn Viewer.carry(edit self, pane: Pane, pixels: Vec2) {
-  proved require is_in_square(pixels, 6.1e29)
+fn Viewer.carry(edit self, pane: Pane, point: Vec2, grip: Vec2) {
+  proved require is_in_square(point, 1e9), is_in_square(grip, 3.01e29)
 
+  pixels = @offset_of(pane, point) - grip
   (lens, basis) = (@lens(pane), @frame.basis(pane))
   prove is_short(basis.right) and is_short(basis.down)
   unstretched = (@per_pixel(pane, basis.right), @per_pixel(pane, basis.down))
   (right, down) = (@per_pixel(pane, lens.right), @per_pixel(pane, lens.down))
   @crosshair = @crosshair.dragged(@volume, right, down, pixels, unstretched)
+
+  // On a face, the picture's rounding may have picked the other cell.
+  if @view(pane).cell_drawn_at(point - grip) is some(cell) { @crosshair = @crosshair.kept_in(cell) }
 }
 
 // How far a move goes in cell space, given that it's measured in a pane's pixel sizes.

@@ -178,6 +178,13 @@ internal fn Frame.squared(self, pane: Pane, other: Pane, axis: Axis, sign: F64) 
 // Whether an axis of the grid lies in a pane's plane, but for a trace of rounding.
 internal fn Basis.holds(self, axis: Axis) -> Bool { without_traces(@ahead).component(axis) == 0.0 }
 
+// The axis of the grid that a pane looks along, if its slice is square.
+internal fn Basis.square_axis(self) -> Axis? {
+  if @holds(1) and @holds(2) { return 0 }
+  if @holds(0) and @holds(2) { return 1 }
+  if @holds(0) and @holds(1) { 2 } else { none }
+}
+
 fn squared_about(fixed: Basis, first: Basis, second: Basis, ahead: Vec3) -> (Basis, Basis) {
   proved require fixed.is_square(), first.is_square(), second.is_square()
   proved require are_square(first.ahead, fixed.ahead), are_square(second.ahead, fixed.ahead)

@@ -7,8 +7,8 @@ import ./camera { Camera, is_pixel_size, is_place, pixel_is_bounded, place_of, p
 import ./crosshair { Crosshair, Stride }
 import ./exaggeration { Exaggeration, Lens }
 import ./frame { Basis }
-import ./space { Axis, Vec2, Vec3, is_in_cube, is_in_square, is_short, is_unit }
-import ./volume { Volume }
+import ./space { Axis, Vec2, Vec3, is_in_cube, is_in_square, is_short, is_unit, vector_by }
+import ./volume { Cell, Volume }
 
 // `first` is the position at the center of the top left pixel. `right` and `down` lead to the next
 // pixel, and `ahead` to the next slice.
@@ -172,6 +172,29 @@ fn View.crossing_length(self) -> F64 {
   @volume.spacing[axis] / @basis.ahead.component(axis).abs()
 }
 
+// The view that a pane's lattices are laid out from. Rounding decides which cell a pixel on a face
+// shows, so in a square slice they don't start from the crosshair, but from the slice's last cell.
+// That's where the world rounds most coarsely, so it keeps as clear of a face as any point must.
+internal fn View.anchored(self) -> View {
+  proved require @is_sound()
+  claim result.is_sound() and identical(result, View { ..self, crosshair: result.crosshair })
+
+  axis = @basis.square_axis() else return self
+  var anchor = Crosshair.on([@volume.size[0] - 1, @volume.size[1] - 1, @volume.size[2] - 1])
+  anchor.along[axis] = @crosshair.along[axis]
+  View { ..self, crosshair: anchor }
+}
+
+// The cell that a square slice shows at a point, if that's a pixel's center.
+internal fn View.cell_drawn_at(self, point: Vec2) -> Cell? {
+  proved require @is_sound()
+  claim if result is some(cell) { @volume.has(cell) }
+
+  pixel = point.map(F64.floor)
+  if @basis.square_axis() is none or point != pixel + 0.5 { return none }
+  @volume.cell_at(@anchored().cell_lattice().at(try pixel.x.to_int(), try pixel.y.to_int()))
+}
+
 internal fn View.plane(self) -> Plane {
   proved require @is_sound()
   spec point = @crosshair_point()
@@ -227,7 +250,11 @@ fn View.pixel_in_cells(self, direction: Vec3) -> Vec3 {
     @camera.pixel_size(),
     @volume.finest_spacing(),
   )
-  @volume.grid_to_cells(direction) * @camera.pixel_size()
+  cells = @volume.grid_to_cells(direction) * @camera.pixel_size()
+
+  // No trace of a lean may carry a square slice out of the crosshair's layer.
+  square = @basis.square_axis() else return cells
+  vector_by(axis => if axis == square { 0.0 } else { cells.component(axis) })
 }
 
 fn View.world_lattice(self, ahead: Vec3) -> Lattice {

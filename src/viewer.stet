@@ -131,7 +131,7 @@ pub fn Viewer.crosshair_in(self, pane: Pane) -> Vec2 {
 pub fn Viewer.plane(self, pane: Pane) -> Plane {
   claim never panics
 
-  @view(pane).plane()
+  @view(pane).anchored().plane()
 }
 
 fn Viewer.view(self, pane: Pane) -> View {
