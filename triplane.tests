@@ -1123,6 +1123,28 @@ test "the largest volume can be fitted, dragged across and paged at the greatest
   expect viewer.cell() == [999_999_999, 500_000_000, 999_999_998]
 }
 
+test "a square pane holds still in the most extreme volumes, and a click selects what's drawn" {
+  var viewer = Viewer(extreme_volumes()[each(0..5)], 500, 500)
+  viewer.tilt(:front, each(0.0, 0.5))
+  viewer.tilt(:side, each(0.0, 90.0).to_radians())
+  viewer.exaggerate(each(1.0, 1000.0))
+  factor = each(1.0, 1e7)
+  for pane in Pane.all.filter(pane => viewer.plane(pane).normal.max_abs_component() > 0.99) {
+    viewer.center(pane)
+    viewer.zoom(pane, vec2(250.0, 250.0), factor)
+    before = viewer.plane(pane)
+    for (column, row) in [(13, 27), (262, 237), (410, 389)] {
+      point = vec2(F64(column), F64(row)) + 0.5
+      is_placed = viewer.action_at(pane, point) == :place
+      viewer.handle(pane, :press(point, :primary))
+      expect viewer.plane(pane) == before
+      if is_placed and viewer.volume.cell_at(before.cells.at(column, row)) is some(cell) {
+        expect viewer.cell() == cell
+      }
+    }
+  }
+}
+
 test "a line snaps square in the most extreme volumes and panes" {
   side = each(500, 1_000_000_000)
   var viewer = Viewer(extreme_volumes()[each(0..5)], side, side)

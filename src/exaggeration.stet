@@ -4,8 +4,11 @@
 part proofs/stretching
 
 import vectors { vec2 }
-import ./frame { Basis }
-import ./space { Axis, Vec2, Vec3, is_in_cube, is_in_square, is_short, vector_by, x_y_z }
+import ./frame { Basis, held_axis_is_in_plane }
+import ./space {
+  Axis, Vec2, Vec3, gaps_add_up, is_in_cube, is_in_square, is_short, is_within, lifts_are_near,
+  vector_by, x_y_z,
+}
 import ./volume { Volume }
 
 internal type Factor = F64 where 1.0 <= it <= 1000.0

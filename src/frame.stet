@@ -5,8 +5,8 @@ part proofs/turning
 import vectors { vec2, vec3 }
 import ./checked_math { is_turn }
 import ./space {
-  Axis, Vec2, Vec3, angle_is_kept, are_square, is_nearly_unit, is_short, is_triad, is_unit,
-  is_within, squared_to, squared_to_both, unit, without_traces, x_y_z,
+  Axis, Vec2, Vec3, angle_is_kept, are_square, gaps_add_up, is_nearly_unit, is_short, is_triad,
+  is_unit, is_within, squared_to, squared_to_both, unit, without_traces, x_y_z,
 }
 
 // Untilted, `top` looks down the world's z, `front` looks toward +y, and `side` looks toward -x.

@@ -1,13 +1,16 @@
 // What a caller needs in order to fill a pane with samples of the volume.
 
-part proofs/scaling
+part proofs/anchoring, proofs/scaling
 
 import vectors { vec2, vec3 }
 import ./camera { Camera, is_pixel_size, is_place, pixel_is_bounded, place_of, point_is_bounded }
 import ./crosshair { Crosshair, Stride }
-import ./exaggeration { Exaggeration, Lens }
+import ./exaggeration { Exaggeration, Lens, lens_is_undone }
 import ./frame { Basis }
-import ./space { Axis, Vec2, Vec3, is_in_cube, is_in_square, is_short, is_unit, vector_by }
+import ./space {
+  Axis, Vec2, Vec3, gaps_add_up, is_in_cube, is_in_square, is_short, is_unit, is_within,
+  lifts_are_near, vector_by, x_y_z,
+}
 import ./volume { Cell, Volume }
 
 // `first` is the position at the center of the top left pixel. `right` and `down` lead to the next
@@ -43,6 +46,19 @@ internal spec fn Lattice.shows(self, position: Vec3, point: Vec2) -> Bool {
   adds_up(@first.x, across.x, below.x, position.x)
     and adds_up(@first.y, across.y, below.y, position.y)
     and adds_up(@first.z, across.z, below.z, position.z)
+}
+
+// The same along one axis, to within 4e-12 of a length along it.
+internal spec fn Lattice.nearly_shows(
+  self,
+  position: Vec3,
+  point: Vec2,
+  axis: Axis,
+  scale: F64,
+) -> Bool {
+  (across, below) =
+    (@right.component(axis) * (point.x - 0.5), @down.component(axis) * (point.y - 0.5))
+  (@first.component(axis) + across + below - position.component(axis)).abs() <= 4e-12 * scale
 }
 
 spec fn adds_up(first: F64, across: F64, below: F64, total: F64) -> Bool {
@@ -88,6 +104,15 @@ internal spec fn View.is_sound(self) -> Bool {
     and @basis.is_square()
     and @camera.suits(@volume.finest_spacing())
     and is_thickness(@thickness, @volume.finest_spacing())
+}
+
+// Whether a length covers the pane, how far it has been panned, and any place in a picture of the
+// volume at any exaggeration. Some length always does.
+internal spec fn View.is_within(self, scale: F64) -> Bool {
+  is_in_square(@camera.size() * @camera.pixel_size(), scale)
+    and is_in_square(@camera.center, scale)
+    and is_in_cube(@volume.extent(), scale / 3200.0)
+    and 0.0 <= scale <= 1e23 * @volume.finest_spacing()
 }
 
 internal spec fn is_thickness(length: F64, finest: F64) -> Bool {

@@ -2,12 +2,53 @@
 
 part of viewer
 
-// Each plane samples the crosshair at the point where it's drawn, in cells and in the world.
-pub proof fn planes_pass_through_the_crosshair(viewer: Viewer, pane: Pane) {
+// A slanted plane samples the crosshair at the point where it's drawn, in cells and in the world.
+pub proof fn slanted_planes_pass_through_the_crosshair(viewer: Viewer, pane: Pane) {
+  require viewer.frame.basis(pane).square_axis() is none
+
   spec plane = viewer.plane(pane)
   spec point = viewer.crosshair_in(pane)
   claim plane.cells.shows(viewer.crosshair.position(), point)
   claim plane.world.shows(viewer.position(), point)
+}
+
+// So does a square one, all of whose `cells` are exactly level with the crosshair. Its lattices
+// start from elsewhere, so their rounding goes by a `scale` that covers the whole view.
+pub proof fn square_planes_pass_through_the_crosshair(
+  viewer: Viewer,
+  pane: Pane,
+  square: Axis,
+  axis: Axis,
+  scale: F64,
+) {
+  spec (view, volume, plane) = (viewer.view(pane), viewer.volume, viewer.plane(pane))
+  spec (position, point) = (viewer.crosshair.position(), viewer.crosshair_in(pane))
+  spec is_world_within = volume.is_within(position, scale)
+    and volume.is_within(view.anchored().crosshair.position(), scale)
+
+  require view.basis.square_axis() == square, view.is_within(scale)
+
+  claim plane.cells.first.component(square) == position.component(square)
+  claim plane.cells.right.component(square) == 0.0 and plane.cells.down.component(square) == 0.0
+  claim axis == square
+    or plane.cells.nearly_shows(position, point, axis, scale / volume.spacing[axis])
+  claim if is_world_within {
+    plane.world.nearly_shows(viewer.position(), point, axis, scale)
+  }
+
+  cells_are_level(view, square)
+  if axis != square { cells_show_the_crosshair(view, square, axis, scale) }
+  if is_world_within { world_shows_the_crosshair(view, square, axis, scale) }
+}
+
+// Wherever the crosshair goes within a square slice, every sample stays exactly where it was.
+pub proof fn square_pictures_hold_still(before: Viewer, after: Viewer, pane: Pane, square: Axis) {
+  require identical(after.view(pane), View { ..before.view(pane), crosshair: after.crosshair })
+  require before.frame.basis(pane).square_axis() == square
+  require identical(after.crosshair.along[square], before.crosshair.along[square])
+  claim identical(after.plane(pane), before.plane(pane))
+
+  prove identical(after.view(pane).anchored(), before.view(pane).anchored())
 }
 
 // The crosshair's position is inside the selected cell, clear of its faces, and so in the volume.

@@ -175,6 +175,11 @@ internal spec fn Volume.is_near_zero(self, position: Vec3) -> Bool {
   is_in_cube(@origin, limit) and @cells_to_grid(position).length() <= limit
 }
 
+// Whether a length covers the origin's distance from zero, and a position's from the origin.
+internal spec fn Volume.is_within(self, position: Vec3, scale: F64) -> Bool {
+  is_in_cube(@origin, scale) and @cells_to_grid(position).length() <= scale
+}
+
 proof fn near_zero_rounds_little(distance: F64, spacing: F64, finest: F64) {
   require distance >= 0.0, 1e-30 <= finest <= spacing <= 1e30
   claim distance * 2e-15 / spacing >= 0.0

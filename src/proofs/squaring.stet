@@ -53,3 +53,16 @@ proof fn moves_add_up(end: Vec3, middle: Vec3, start: Vec3) {
     is_within(end, start, 1e-7)
   }
 }
+
+// Nearly the same multiples of two directions add up to nearly the same move.
+pub proof fn lifts_are_near(right: Vec3, down: Vec3, a: Vec2, b: Vec2, slack: F64) {
+  require is_short(right), is_short(down), is_in_square(b, 9.0)
+  require 0.0 <= slack <= 1e-9, is_in_square(a - b, slack)
+  claim is_within(right * a.x + down * a.y, right * b.x + down * b.y, 2.03 * slack + 3e-14)
+}
+
+pub proof fn gaps_add_up(a: Vec3, b: Vec3, c: Vec3, first: F64, second: F64) {
+  require is_in_cube(c, 2.0), 0.0 <= first <= 1e-9, 0.0 <= second <= 1e-9
+  require is_within(a, b, first), is_within(b, c, second)
+  claim is_within(a, c, first + second + 1e-14)
+}

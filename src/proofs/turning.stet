@@ -247,3 +247,27 @@ proof fn dominant_axis_is_square(v: Vec3, along: Vec3, sign: F64) {
   prove if along.z != 0.0 { v.z.abs() <= 0.1 }
   prove along.component(v.dominant_axis()) == 0.0
 }
+
+// An axis that a pane holds is made of its parts along the pane's rows and columns.
+internal proof fn held_axis_is_in_plane(basis: Basis, axis: Axis) {
+  require basis.is_square(), basis.holds(axis)
+
+  spec (along, own) = (x_y_z[axis], vec2(basis.right.component(axis), basis.down.component(axis)))
+  claim is_within(basis.lift(own), along, 7e-11)
+
+  prove basis.is_short() and is_short(along)
+  rest_has_no_parts(basis, along)
+  box_is_not_flat(basis)
+  nothing_is_left(basis, along - basis.joined(basis.parts(along)))
+  prove basis.ahead.component(axis).abs() <= 1e-12
+  prove is_within(basis.parts(along), Vec3.of(own, 0.0), 1.1e-12) by { cases axis }
+  flat_parts_are_lifted(basis, basis.parts(along), own)
+  prove is_within(basis.joined(basis.parts(along)), along, 6.1e-11)
+  gaps_add_up(basis.lift(own), basis.joined(basis.parts(along)), along, 4e-12, 6.1e-11)
+}
+
+proof fn flat_parts_are_lifted(basis: Basis, parts: Vec3, own: Vec2) {
+  require basis.is_short(), own.x.abs() <= 1.01, own.y.abs() <= 1.01
+  require is_within(parts, Vec3.of(own, 0.0), 1.1e-12)
+  claim is_within(basis.lift(own), basis.joined(parts), 4e-12)
+}
