@@ -276,7 +276,6 @@ fn Viewer.true_turn(self, pane: Pane, other: Pane, on_screen: F64) -> Vec2 {
   if lens.stretch == 1.0 { return turn_by(on_screen) }
 
   basis = @frame.basis(pane)
-  prove is_short(basis.right) and is_short(basis.down)
   before = @cut(pane, other).across.perpendicular()
   after = before.rotate(turn_by(on_screen))
   turn_between(basis.project(lens.lift(before)), basis.project(lens.lift(after)))

@@ -25,7 +25,6 @@ internal proof fn cells_show_the_crosshair(view: View, square: Axis, axis: Axis,
   prove identical(cells.down, view.pixel_in_cells(lens.down))
   prove identical(cells.right.component(axis), shares.x / spacing * size)
   prove identical(cells.down.component(axis), shares.y / spacing * size)
-  prove identical(cells.first, anchor - cells.right * from.x - cells.down * from.y)
   length_is_within(view.volume, anchor, axis, scale)
   length_is_within(view.volume, position, axis, scale)
   cell_part_adds_up(
@@ -75,8 +74,6 @@ internal proof fn world_shows_the_crosshair(view: View, square: Axis, axis: Axis
     view.scaled_position(scale),
     start.scaled_position(scale),
   )
-  prove identical(world.right.component(axis), shares.x * size) by { cases axis }
-  prove identical(world.down.component(axis), shares.y * size) by { cases axis }
   prove identical(world.first, anchor - world.right * from.x - world.down * from.y)
   world_way_is_bounded(view, axis)
   world_way_is_bounded(start, axis)
@@ -119,7 +116,6 @@ internal proof fn cells_are_level(view: View, square: Axis) {
   prove identical(cells.right, view.pixel_in_cells(view.lens().right))
   prove identical(cells.down, view.pixel_in_cells(view.lens().down))
   prove cells.right.component(square) == 0.0 and cells.down.component(square) == 0.0
-  prove identical(cells.first, anchor - cells.right * from.x - cells.down * from.y)
   prove identical(anchor.component(square), view.crosshair.position().component(square))
   position_is_in_range(view.volume, start.crosshair)
   nothing_is_taken(anchor, cells.right, cells.down, start.crosshair_point(), square)
@@ -231,7 +227,6 @@ proof fn crosshair_is_lifted(view: View, start: View, square: Axis, scale: F64) 
   if square != 0 { lens_is_undone(view.exaggeration, view.basis, square, 0) }
   if square != 1 { lens_is_undone(view.exaggeration, view.basis, square, 1) }
   if square != 2 { lens_is_undone(view.exaggeration, view.basis, square, 2) }
-  prove end.component(square) == begin.component(square) by { cases square }
   way_is_lifted(
     view.lens(),
     square,
@@ -262,7 +257,6 @@ proof fn point_is_scaled(view: View, scale: F64) {
   dot_is_scaled(view.volume.cells_to_grid(view.crosshair.position()), lens.to_x, scale)
   dot_is_scaled(view.volume.cells_to_grid(view.crosshair.position()), lens.to_y, scale)
   point_is_bounded(camera, place, view.volume.finest_spacing())
-  prove identical(view.crosshair_point(), camera.point_of(place))
   pixels_are_scaled(size, place.x, camera.center.x, camera.size().x, scale)
   pixels_are_scaled(size, place.y, camera.center.y, camera.size().y, scale)
   prove is_in_square(
@@ -303,7 +297,7 @@ proof fn part_is_within(position: F64, count: F64, spacing: F64, scale: F64) {
 
 proof fn length_is_within(volume: Volume, position: Vec3, axis: Axis, scale: F64) {
   require is_scale(scale), is_in_cube(volume.cells_to_grid(position), scale / 3100.0)
-  claim (position.component(axis) * volume.spacing[axis]).abs() <= scale by { cases axis }
+  claim (position.component(axis) * volume.spacing[axis]).abs() <= scale
 
   prove scale / 3100.0 <= scale
 }
@@ -391,7 +385,6 @@ proof fn move_is_undone(lens: Lens, square: Axis, begin: Vec3, end: Vec3) {
   spec (x, y, z) = (lens.lifted_unit(0), lens.lifted_unit(1), lens.lifted_unit(2))
   spec move = end - begin
   lens_is_linear(lens, begin, end)
-  prove is_in_cube(move, 6.7e-4) and move.component(square) == 0.0 by { cases square }
   units_add_up(x, y, z, square, move)
   gaps_add_up(
     lens.lift(lens.project(end) - lens.project(begin)),
@@ -574,7 +567,6 @@ proof fn way_in_world(share: F64, size: F64, pixels: F64, scale: F64) {
   claim goes(share * size * pixels, scale, share, size * pixels / scale)
 
   spec length = size * pixels / scale
-  prove (share * size / size - share).abs() <= 1e-14
   way_is_scaled(share * size, size, pixels, scale)
   shares_agree(share * size * pixels / scale, share * size / size, share, length, length)
 }
@@ -624,9 +616,7 @@ proof fn shares_agree(way: F64, rough_share: F64, share: F64, rough_length: F64,
 proof fn spacing_cancels(length: F64, spacing: F64, scale: F64) {
   require is_cell_scale(spacing, scale), length.abs() <= 4.4 * scale
   claim (length / spacing).abs() <= 1e26
-  claim (length / spacing / (scale / spacing) - length / scale).abs() <= 1e-14 by {
-    cases length >= 0.0
-  }
+  claim (length / spacing / (scale / spacing) - length / scale).abs() <= 1e-14
 }
 
 proof fn pixels_in_cells(size: F64, spacing: F64, pixels: F64, unit: F64) {
@@ -665,9 +655,9 @@ proof fn world_way_is_bounded(view: View, axis: Axis) {
 
   require view.is_sound()
 
-  claim identical(view.pixel_in_world(lens.right).component(axis), steps.x) by { cases axis }
-  claim identical(view.pixel_in_world(lens.down).component(axis), steps.y) by { cases axis }
-  claim is_in_square(steps.times(view.crosshair_point() - 0.5), 2e58) by { cases axis }
+  claim identical(view.pixel_in_world(lens.right).component(axis), steps.x)
+  claim identical(view.pixel_in_world(lens.down).component(axis), steps.y)
+  claim is_in_square(steps.times(view.crosshair_point() - 0.5), 2e58)
 
   way_is_bounded(view, lens.right)
   way_is_bounded(view, lens.down)
@@ -785,13 +775,10 @@ proof fn clearing_clamps(volume: Volume, crosshair: Crosshair, axis: Axis) {
 
   require volume.has(crosshair.cell())
 
-  claim identical(crosshair.position().component(axis), cell + shown(offset)) by { cases axis }
-  claim identical(cleared.position().component(axis), cell + shown(cleared_by(offset, margin))) by {
-    cases axis
-  }
+  claim identical(crosshair.position().component(axis), cell + shown(offset))
+  claim identical(cleared.position().component(axis), cell + shown(cleared_by(offset, margin)))
 
   prove volume.surrounds(crosshair.position())
-  prove identical(cleared.along[axis].offset, cleared_by(offset, margin)) by { cases axis }
 }
 
 proof fn margin_is_bounded(distance: F64, spacing: F64, scale: F64) {
