@@ -220,6 +220,7 @@ internal fn View.cell_drawn_at(self, point: Vec2) -> Cell? {
   @volume.cell_at(@anchored().cell_lattice().at(try pixel.x.to_int(), try pixel.y.to_int()))
 }
 
+// Its lattices start from this view's crosshair, so a pane's own are those of its `anchored` view.
 internal fn View.plane(self) -> Plane {
   proved require @is_sound()
   spec point = @crosshair_point()

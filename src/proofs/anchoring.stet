@@ -203,8 +203,7 @@ spec fn leads(start: F64, from: Vec2, to: Vec2, end: F64, scale: F64) -> Bool {
   (start - from.x - from.y + to.x + to.y - end).abs() <= 4e-12 * scale
 }
 
-// ---- From pixels to positions in the grid
-
+// From pixels to positions in the grid.
 proof fn crosshair_is_lifted(view: View, start: View, square: Axis, scale: F64) {
   spec (from, to) = (start.crosshair_point() - 0.5, view.crosshair_point() - 0.5)
   spec size = view.camera.pixel_size()
@@ -414,7 +413,7 @@ proof fn units_add_up(x: Vec3, y: Vec3, z: Vec3, square: Axis, move: Vec3) {
   claim is_within(x * move.x + y * move.y + z * move.z, move, 4.2e-13) by { cases square }
 }
 
-// ---- From the grid to each lattice's own units
+// The rest goes from the grid to each lattice's own units.
 
 proof fn spacing_is_in_scale(volume: Volume, axis: Axis, size: F64, scale: F64) {
   spec (spacing, finest) = (volume.spacing[axis], volume.finest_spacing())
