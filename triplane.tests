@@ -351,8 +351,26 @@ test "paging takes every step that fits, to the nearest point of the new slice" 
   pane: Pane,
   steps: Steps,
 ) {
-  viewer = played(scan, deeds + [(:top, :tilt(turns[0])), (:side, :tilt(turns[1]))])
+  var viewer = played(scan, deeds + [(:top, :tilt(turns[0])), (:side, :tilt(turns[1]))])
+
+  // The model can't see the millionth that an earlier step onto a face has left to be made up.
+  viewer.move_to(viewer.position())
   expect_paging(scan, viewer, pane, steps)
+}
+
+test "a barely slanted step makes up the millionth by which the last one kept off a face" {
+  scan = Scan { size: [2, 4, 1], spacing: [5, 5, 1], yaw: 0, dip: 0, is_mirrored: false }
+  var viewer = played(scan, [
+    (:top, :drag(:crosshair, 0, 0)),
+    (:top, :drag(:tilt_handle(true), 0, 4)),
+    (:side, :wheel(5)),
+    (:top, :drag(:tilt_handle(false), 3, 2)),
+  ])
+  expected = scan.paged(viewer.position(), viewer.plane(:side), 4)
+  viewer.page(:side, 3)
+  expect scan.indexes(viewer.position()).y.is_near(0.499999, 1e-9)
+  viewer.page(:side, 1)
+  expect (viewer.position() - expected).length() < 1e-6
 }
 
 test "paging follows the same rule when a dragged handle leaves the slightest tilt" {
