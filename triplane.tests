@@ -373,6 +373,16 @@ test "a barely slanted step makes up the millionth by which the last one kept of
   expect (viewer.position() - expected).length() < 1e-6
 }
 
+test "paging follows the same rule when a step that's just short of a cell ends at a side" {
+  scan = Scan { size: [3, 1, 1], spacing: [7, 1, 1], yaw: 0, dip: 0, is_mirrored: false }
+  viewer = played(scan, [
+    (:top, :exaggerate(2913)),
+    (:front, :drag(:tilt_handle(false), 373, 0)),
+    (:front, :drag(:crosshair, 322, 0)),
+  ])
+  expect_paging(scan, viewer, :top, 3)
+}
+
 test "paging follows the same rule when a dragged handle leaves the slightest tilt" {
   scan = Scan { size: [1, 1, 1], spacing: [19, 1, 1], yaw: 0, dip: 0, is_mirrored: false }
   viewer = played(scan, [

@@ -177,7 +177,7 @@ pub fn Crosshair.stepped(self, volume: Volume, stride: Stride, steps: Int) -> Cr
   cell = @along[stride.axis].cell
   above = volume.size[stride.axis] - 1 - cell
   wanted = if stride.is_rising { steps.clamp(-cell, above) } else { steps.clamp(-above, cell) }
-  taken = @steps_that_fit(volume, stride.drift, wanted)
+  taken = @steps_that_fit(volume, stride, wanted)
 
   var moved = self
   moved.along[stride.axis].cell += if stride.is_rising { taken } else { -taken }
@@ -206,13 +206,13 @@ pub spec fn Crosshair.is_cells_from(
     }
 }
 
-fn Crosshair.steps_that_fit(self, volume: Volume, drift: Vec3, wanted: Int) -> Int {
-  proved require volume.has(@cell())
+fn Crosshair.steps_that_fit(self, volume: Volume, stride: Stride, wanted: Int) -> Int {
+  proved require volume.has(@cell()), stride.is_sound()
   claim min(wanted, 0) <= result <= max(wanted, 0)
 
-  if drift == vec3(0.0, 0.0, 0.0) { return wanted }
+  if stride.drift == vec3(0.0, 0.0, 0.0) { return wanted }
 
-  room = @room_toward(volume, drift)
+  room = @room_toward(volume, stride.shift())
   room.nearest(F64(wanted)).to_int_clamped(min(wanted, 0), max(wanted, 0))
 }
 
