@@ -158,8 +158,17 @@ fn expect_linked(scan: Scan, viewer: Viewer, pane: Pane, lean: F64 = 1e-14) {
 
   expect_face_on(scan, viewer, pane)
 
-  // Both lattices are the same samples.
-  expect (scan.indexes(plane.world.at(70, 30, 2)) - plane.cells.at(70, 30, 2)).length() < slack
+  // Both lattices are the same samples, but a square slice's `cells` leave out any trace of a lean.
+  var gap = scan.indexes(plane.world.at(70, 30, 2)) - plane.cells.at(70, 30, 2)
+  axis = plane.cells.ahead.dominant_axis()
+  along = scan.axes()[axis]
+  if 1e-15 < along.cross(plane.normal).length() < 1e-12 {
+    run = plane.world.at(70, 30) - viewer.position()
+    rise = -(run - along * run.dot(along)).dot(plane.normal) / scan.gap(axis)
+    gap = gap - plane.cells.ahead * rise
+  }
+
+  expect gap.length() < slack
 
   for guide in viewer.guides(pane) {
     other = viewer.plane(guide.pane)
@@ -219,6 +228,14 @@ test "the panes stay linked through any session" (
     expect (scan.indexes(viewer.position()) - center_of(viewer.cell())).max_abs_component() < 0.5
     for each_pane in Pane.all { expect_linked(scan, viewer, each_pane) }
   }
+}
+
+test "the panes stay linked far outside a slice that's square but for a trace" {
+  scan = Scan { size: [1, 2, 1], spacing: [1, 1, 3], yaw: 0, dip: 0, is_mirrored: false }
+  var viewer = played(scan, [(:front, :resize(1, 1)), (:front, :exaggerate(3410)), (:front, :fit)])
+  viewer.tilt(:top, each(-9e-13, 2.3e-13))
+  expect viewer.plane(:front).cells.right.y == 0.0
+  expect_linked(scan, viewer, :front)
 }
 
 test "an untilted step is exactly one cell" (scan: Scan, deeds: List<(Pane, Deed)>, pane: Pane) {
