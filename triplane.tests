@@ -259,12 +259,19 @@ test "an untilted step is exactly one cell" (scan: Scan, deeds: List<(Pane, Deed
   expect viewer.position() == last
 }
 
+// Forgets the millionth that a step onto a face leaves for the next to make up, which no test can
+// see.
+fn as_shown(take viewer: Viewer) -> Viewer {
+  viewer.move_to(viewer.position())
+  viewer
+}
+
 test "a slanted step that meets no side skips no cells, and can be taken back" (
   scan: Scan,
   deeds: List<(Pane, Deed)>,
   pane: Pane,
 ) {
-  var viewer = played(scan, deeds)
+  var viewer = as_shown(played(scan, deeds))
   (cell, start, step) = (viewer.cell(), viewer.position(), viewer.plane(pane).world.ahead)
   if not scan.holds(start + step * 1.000001) { return }
 
@@ -368,11 +375,8 @@ test "paging takes every step that fits, to the nearest point of the new slice" 
   pane: Pane,
   steps: Steps,
 ) {
-  var viewer = played(scan, deeds + [(:top, :tilt(turns[0])), (:side, :tilt(turns[1]))])
-
-  // The model can't see the millionth that an earlier step onto a face has left to be made up.
-  viewer.move_to(viewer.position())
-  expect_paging(scan, viewer, pane, steps)
+  viewer = played(scan, deeds + [(:top, :tilt(turns[0])), (:side, :tilt(turns[1]))])
+  expect_paging(scan, as_shown(viewer), pane, steps)
 }
 
 test "a barely slanted step makes up the millionth by which the last one kept off a face" {
