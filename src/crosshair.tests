@@ -1,11 +1,8 @@
 import ./exaggeration { Exaggeration }
 import ./frame { Basis }
+import ./nearness { is_near }
 
 fn cube() -> Volume { Volume([10, 10, 10], [1.0, 1.0, 1.0]) }
-
-fn Crosshair.is_near(self, x: F64, y: F64, z: F64) -> Bool {
-  (@position() - vec3(x, y, z)).max_abs_component() < 1e-5
-}
 
 test "a straight step moves one cell, and keeps the place inside it" {
   start = Crosshair.on([4, 4, 4]).shifted(cube(), vec3(0.1, 0.2, each(-0.5, 0.3, 0.49999999)))
@@ -19,34 +16,37 @@ test "a straight step moves one cell, and keeps the place inside it" {
 test "slanted steps stop at the last whole one that fits" {
   stride = Stride.toward(vec3(3.0, -1.2, 0.0))
   start = Crosshair.on([2, 1, 5])
-  expect start.stepped(cube(), stride, 1).is_near(3.0, 0.6, 5.0)
-  expect start.stepped(cube(), stride, 3).is_near(5.0, -0.2, 5.0)
-  expect start.stepped(cube(), stride, -2).is_near(0.0, 1.8, 5.0)
+  expect is_near(start.stepped(cube(), stride, 1).position(), vec3(3.0, 0.6, 5.0), 1e-5)
+  expect is_near(start.stepped(cube(), stride, 3).position(), vec3(5.0, -0.2, 5.0), 1e-5)
+  expect is_near(start.stepped(cube(), stride, -2).position(), vec3(0.0, 1.8, 5.0), 1e-5)
 
   // Each step adds 1.16 to x - 0.4 * y, which starts at 1.6 and has room from -4.3 to 9.7.
-  expect start.stepped(cube(), stride, 99).is_near(8.36, -0.5, 5.0)
-  expect start.stepped(cube(), stride, -99).is_near(-0.5, 9.25, 5.0)
+  expect is_near(start.stepped(cube(), stride, 99).position(), vec3(8.36, -0.5, 5.0), 1e-5)
+  expect is_near(start.stepped(cube(), stride, -99).position(), vec3(-0.5, 9.25, 5.0), 1e-5)
 }
 
 test "a slide stops on its line" {
-  start = Crosshair.on([2, 1, 5])
-  expect start.slid(cube(), vec3(2.0, -1.0, 0.0), 0.25).is_near(2.5, 0.75, 5.0)
-  expect start.slid(cube(), vec3(2.0, -1.0, 0.0), 99.0).is_near(5.0, -0.5, 5.0)
+  (distance, expected) = each((0.25, vec3(2.5, 0.75, 5.0)), (99.0, vec3(5.0, -0.5, 5.0)))
+  end = Crosshair.on([2, 1, 5]).slid(cube(), vec3(2.0, -1.0, 0.0), distance)
+  expect is_near(end.position(), expected, 1e-5)
 }
 
 test "a drag out of the volume follows the edge of a slanted slice" {
   (right, down) = (vec3(0.6, 0.0, 0.8), vec3(0.0, 1.0, 0.0))
-  start = Crosshair.on([2, 2, 7])
-  expect start.dragged(cube(), right, down, vec2(1.0, 1.0)).is_near(2.6, 3.0, 7.8)
-  expect start.dragged(cube(), right, down, vec2(50.0, 3.0)).is_near(3.875, 5.0, 9.5)
-  expect start.dragged(cube(), right, down, vec2(-50.0, -50.0)).is_near(-0.5, -0.5, 11.0 / 3.0)
+  (wanted, expected) = each(
+    (vec2(1.0, 1.0), vec3(2.6, 3.0, 7.8)),
+    (vec2(50.0, 3.0), vec3(3.875, 5.0, 9.5)),
+    (vec2(-50.0, -50.0), vec3(-0.5, -0.5, 11.0 / 3.0)),
+  )
+  end = Crosshair.on([2, 2, 7]).dragged(cube(), right, down, wanted)
+  expect is_near(end.position(), expected, 1e-5)
 }
 
 test "a drag can end on an edge that cuts a corner off" {
   // This plane meets the cube in a hexagon.
   (right, down) = (vec3(1.0, -1.0, 0.0) / (2.0).sqrt(), vec3(1.0, 1.0, -2.0) / (6.0).sqrt())
   end = Crosshair.on([4, 4, 4]).dragged(cube(), right, down, vec2(0.0, 99.0))
-  expect end.is_near(6.25, 6.25, -0.5)
+  expect is_near(end.position(), vec3(6.25, 6.25, -0.5), 1e-5)
 }
 
 // Where a coordinate is: against either side of the volume, or at a cell's center between them.

@@ -1,8 +1,7 @@
 import math { pi }
 import vectors { vec3 }
-import ./samples {
-  block, dipping_cube, is_at, is_close, is_drawn_at, reservoir, rounds_to, slope_of,
-}
+import ./nearness { is_close, is_near }
+import ./samples { block, dipping_cube, reservoir, slope_of }
 
 test "each notch of the wheel is a step" {
   var viewer = block()
@@ -43,7 +42,7 @@ test "the least turn back forgets a saved fraction" {
 test "the zoom wheel magnifies about the pointer" {
   var viewer = block()
   viewer.handle(:front, :zoom_wheel(vec2(101.0, 190.0), 2.0))
-  expect is_at(viewer.crosshair_in(:front), 245.0, 190.0)
+  expect is_near(viewer.crosshair_in(:front), vec2(245.0, 190.0), 1e-4)
   viewer.handle(:front, :zoom_wheel(vec2(101.0, 190.0), each(1e300, -1e300)))
   expect viewer.crosshair_in(:front).is_finite()
 }
@@ -67,7 +66,8 @@ fn Viewer.drag_through(edit self, points: [(F64, F64)], button: Button = :primar
 test "a click on the picture brings the crosshair there" {
   var viewer = block()
   viewer.drag_through([(101.0, 50.0)])
-  expect viewer.cell() == [50, 50, 17] and is_at(viewer.crosshair_in(:front), 101.0, 50.0)
+  expect viewer.cell() == [50, 50, 17]
+    and is_near(viewer.crosshair_in(:front), vec2(101.0, 50.0), 1e-4)
   expect not viewer.is_dragging()
 }
 
@@ -134,9 +134,9 @@ test "a handle thickens the slice on both sides, and thins it again" {
 test "the middle button pans and the secondary one zooms, whatever they're over" {
   var viewer = block()
   viewer.drag_through([(201.0, 190.0), (0.0, 0.0), (211.0, 170.0)], :middle)
-  expect is_at(viewer.crosshair_in(:front), 211.0, 170.0)
+  expect is_near(viewer.crosshair_in(:front), vec2(211.0, 170.0), 1e-4)
   viewer.drag_through([(211.0, 170.0), (0.0, 120.0), (0.0, 70.0)], :secondary)
-  expect is_at(viewer.crosshair_in(:front), 211.0, 170.0)
+  expect is_near(viewer.crosshair_in(:front), vec2(211.0, 170.0), 1e-4)
   expect viewer.plane(:front).pixel_size.is_near(0.25 / (1.01).powi(100), 1e-12)
   expect viewer.position() == block().position()
 }
@@ -264,8 +264,8 @@ test "a line that's dragged in a stretched pane runs the crosshair along the oth
   (before, start) = (viewer, viewer.crosshair_in(:front))
   expect viewer.action_at(:front, start + vec2(0.0, -120.0)) == :slide(:side)
   viewer.drag_near(:front, vec2(0.0, -120.0), vec2(20.0, -120.0))
-  expect rounds_to(viewer.position(), 5249.92, 3750.0, 15.64)
-  expect is_drawn_at(viewer.crosshair_in(:front) - start, 19.99, 34.9)
+  expect is_near(viewer.position(), vec3(5249.92, 3750.0, 15.64), 0.005)
+  expect is_near(viewer.crosshair_in(:front) - start, vec2(19.99, 34.9), 0.005)
 
   pane = each(Pane.top, Pane.front)
   expect is_close(viewer.plane(pane).world.first, before.plane(pane).world.first)
@@ -276,8 +276,8 @@ test "a crosshair that's dragged out of a stretched slice goes to the nearest po
   var viewer = dipping_cube()
   start = viewer.crosshair_in(:top)
   viewer.drag_near(:top, vec2(0.0, 0.0), vec2(0.0, 400.0))
-  expect is_drawn_at(viewer.crosshair_in(:top) - start, 48.9, 302.18)
-  expect rounds_to(viewer.position(), 28.83, -0.5, 32.18)
+  expect is_near(viewer.crosshair_in(:top) - start, vec2(48.9, 302.18), 0.005)
+  expect is_near(viewer.position(), vec3(28.83, -0.5, 32.18), 0.005)
 }
 
 test "a stretched picture follows the pointer as it's panned" {

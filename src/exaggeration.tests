@@ -1,15 +1,17 @@
 import vectors { vec3 }
 import ./frame { Pane }
-import ./samples { dipping_cube, is_at, is_close, is_drawn_at, reservoir, rounds_to }
+import ./nearness { is_close, is_near }
+import ./samples { dipping_cube, reservoir }
 import ./viewer { Viewer }
 import ./volume { Volume }
 
 test "an upright slice is stretched about the crosshair, and a level one looks as before" {
   var viewer = reservoir(1.0)
   top = viewer.plane(:top)
-  expect is_at(viewer.crosshair_in(:front), 402.0, 199.96)
+  expect is_near(viewer.crosshair_in(:front), vec2(402.0, 199.96), 1e-4)
   viewer.exaggerate(100.0)
-  expect viewer.exaggeration() == 100.0 and is_at(viewer.crosshair_in(:front), 402.0, 199.96)
+  expect viewer.exaggeration() == 100.0
+    and is_near(viewer.crosshair_in(:front), vec2(402.0, 199.96), 1e-4)
 
   front = viewer.plane(:front)
   expect front.world.right == vec3(12.5, 0.0, 0.0) and front.world.down == vec3(0.0, 0.0, -0.125)
@@ -33,9 +35,9 @@ test "an exaggeration from 1 to 1,000 ends any drag, and any other is refused" {
 
 test "a dipping slice is stretched down its dip, whichever way that lies in its pane" {
   top = dipping_cube().plane(:top)
-  expect rounds_to(top.normal, -0.64, 0.48, -0.6, 9) and top.stretch.is_near(2.474, 0.0005)
-  expect rounds_to(top.world.right, 0.1288, 0.0909, -0.0647, 4)
-  expect rounds_to(top.world.down, -0.0909, -0.1818, -0.0485, 4)
+  expect is_near(top.normal, vec3(-0.64, 0.48, -0.6), 5e-10) and top.stretch.is_near(2.474, 0.0005)
+  expect is_near(top.world.right, vec3(0.1288, 0.0909, -0.0647), 0.00005)
+  expect is_near(top.world.down, vec3(-0.0909, -0.1818, -0.0485), 0.00005)
 }
 
 test "vertical is the grid's axis that the untilted top pane looks along" {
@@ -52,7 +54,7 @@ test "fitting shows the whole stretched volume" {
   var viewer = reservoir(250.0)
   viewer.fit(:front)
   expect viewer.plane(:front).pixel_size == 25.0
-  expect is_at(viewer.crosshair_in(:front), 401.0, 195.0)
+  expect is_near(viewer.crosshair_in(:front), vec2(401.0, 195.0), 1e-4)
 }
 
 test "paging moves through the stretched volume, so the crosshair travels across a fitted pane" {
@@ -61,14 +63,14 @@ test "paging moves through the stretched volume, so the crosshair travels across
   expect viewer.plane(:top).stretch.is_near(3.630, 0.0005)
   viewer.fit(:side)
   expect viewer.plane(:side).pixel_size.is_near(10.009, 0.0005)
-  expect is_drawn_at(viewer.crosshair_in(:side), 402.5, 195.0)
+  expect is_near(viewer.crosshair_in(:side), vec2(402.5, 195.0), 0.005)
 
   viewer.page(:side, 10)
-  expect rounds_to(viewer.position(), 4713.64, 3750.0, 30.0)
-  expect is_drawn_at(viewer.crosshair_in(:side), 402.5, 95.1)
+  expect is_near(viewer.position(), vec3(4713.64, 3750.0, 30.0), 0.005)
+  expect is_near(viewer.crosshair_in(:side), vec2(402.5, 95.1), 0.005)
   viewer.page(:side, 10000)
-  expect rounds_to(viewer.position(), -16.77, 3750.0, 39.5)
-  expect is_drawn_at(viewer.crosshair_in(:side), 402.5, 0.35)
+  expect is_near(viewer.position(), vec3(-16.77, 3750.0, 39.5), 0.005)
+  expect is_near(viewer.crosshair_in(:side), vec2(402.5, 0.35), 0.005)
 }
 
 test "zooming out stops at the stretched volume's limit, and a pane past it can only zoom in" {

@@ -1,5 +1,6 @@
 import vectors { vec2 }
-import ./samples { block, is_at, reservoir, slope_of }
+import ./nearness { is_near }
+import ./samples { block, reservoir, slope_of }
 import ./viewer { Viewer }
 import ./volume { Volume }
 
@@ -17,7 +18,7 @@ test "a tilt turns the lines clockwise by its true angle, though the cells are u
   viewer.center(:front)
   viewer.tilt(:front, (0.5).atan())
   line = viewer.guides(:front)[0].line else panic("the line is in sight")
-  expect is_at(line.from, 400.0, 300.0) and is_at(line.to, 0.0, 100.0)
+  expect is_near(line.from, vec2(400.0, 300.0), 1e-4) and is_near(line.to, vec2(0.0, 100.0), 1e-4)
 }
 
 test "a thick slice shows its faces, and they carry its handles" {
@@ -142,7 +143,8 @@ test "in a stretched pane, a face's distance and the pointer's reach are measure
   var viewer = reservoir()
   viewer.thicken(:top, 10.0)
   faces = viewer.guides(:front)[0].faces
-  expect is_at(faces[0].from, 800.0, 159.96) and is_at(faces[1].from, 800.0, 239.96)
+  expect is_near(faces[0].from, vec2(800.0, 159.96), 1e-4)
+    and is_near(faces[1].from, vec2(800.0, 239.96), 1e-4)
 
   // The line is now at 45 degrees, and its faces are still 40 pixels above and below it.
   viewer.tilt(:front, (0.01).atan())

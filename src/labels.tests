@@ -1,5 +1,6 @@
 import vectors { vec3 }
-import ./samples { block, reservoir, rounds_to }
+import ./nearness { is_near }
+import ./samples { block, reservoir }
 import ./viewer { Viewer }
 import ./volume { Volume }
 
@@ -33,7 +34,7 @@ fn reservoir_tilted_by(top: F64, front: F64, side: F64) -> Viewer {
 
 test "a stretched pane's label leaves out a direction that its edge leads away from" {
   var viewer = reservoir_tilted_by(-30.0, 10.0, 45.0)
-  expect rounds_to(viewer.plane(:front).world.down * 20.0, -11.84, -13.04, -2.49)
+  expect is_near(viewer.plane(:front).world.down * 20.0, vec3(-11.84, -13.04, -2.49), 0.005)
   labels = viewer.labels(:front, compass)
   expect labels == Labels { left: "SW", right: "NE", top: "NU", bottom: "SD" }
 
@@ -43,6 +44,6 @@ test "a stretched pane's label leaves out a direction that its edge leads away f
 
 test "an edge that's left with no name is labeled by where it truly leads" {
   viewer = reservoir_tilted_by(30.0, 10.0, 70.0)
-  expect rounds_to(viewer.plane(:front).world.down * 20.0, -74.46, 0.01, -2.39)
+  expect is_near(viewer.plane(:front).world.down * 20.0, vec3(-74.46, 0.01, -2.39), 0.005)
   expect viewer.labels(:front, compass).bottom == "W"
 }

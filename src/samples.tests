@@ -1,20 +1,12 @@
-// Volumes and comparisons that several modules' tests share.
+// The viewers that several modules' tests start from.
 
-import vectors { vec2, vec3 }
 import ./guides { Guide }
-import ./space { Vec2, Vec3 }
 import ./viewer { Viewer }
 import ./volume { Volume }
 
 // A cube of side 100 with uneven cells, in panes of 400 pixels, so a pixel is a quarter of a unit.
 // The crosshair starts on cell [100, 50, 10], which is at (50, 50, 50).
 pub fn block() -> Viewer { Viewer(Volume([200, 100, 20], [0.5, 1.0, 5.0]), 400, 400) }
-
-pub fn is_close(a: Vec3, b: Vec3) -> Bool { (a - b).length() < 1e-5 }
-
-pub fn is_at(point: Vec2, x: F64, y: F64) -> Bool {
-  point.x.is_near(x, 1e-4) and point.y.is_near(y, 1e-4)
-}
 
 // It's 10 km wide and 40 m thick, and its crosshair starts at (5000, 3750, 20).
 pub fn reservoir(exaggeration: F64 = 100.0) -> Viewer {
@@ -40,15 +32,6 @@ pub fn dipping_cube() -> Viewer {
   viewer.tilt(:top, (3.0 / 4.0).atan())
   viewer.tilt(:front, (4.0 / 3.0).atan())
   viewer
-}
-
-// Whether a point or a position is right to that many decimal places.
-pub fn is_drawn_at(point: Vec2, x: F64, y: F64, places: Int = 2) -> Bool {
-  (point - vec2(x, y)).max_abs_component() <= 0.5 / (10.0).powi(places)
-}
-
-pub fn rounds_to(v: Vec3, x: F64, y: F64, z: F64, places: Int = 2) -> Bool {
-  (v - vec3(x, y, z)).max_abs_component() <= 0.5 / (10.0).powi(places)
 }
 
 // How many degrees a guide's line is clockwise from level on screen, from -90 to 90.

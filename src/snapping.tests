@@ -1,6 +1,7 @@
 import vectors { vec3 }
 import ./labels { compass }
-import ./samples { block, is_close, reservoir, rounds_to, slope_of, snapping_cube }
+import ./nearness { is_near }
+import ./samples { block, reservoir, slope_of, snapping_cube }
 
 test "the snap angle starts at 0, and may be set from 0 to 0.5" {
   var viewer = block()
@@ -47,7 +48,7 @@ test "a snap angle of 0 never snaps" {
   viewer.set_snap_angle(0.0)
   viewer.press_at(:top, 160.0, 0.0)
   viewer.release_at(:top, 160.0, 1.0)
-  expect rounds_to(viewer.plane(:front).normal, 0.00625, 0.99998, 0.0, 5)
+  expect is_near(viewer.plane(:front).normal, vec3(0.00625, 0.99998, 0.0), 0.000005)
 }
 
 test "a line that's dragged near square is exactly square, and a step is then one cell" {
@@ -98,7 +99,7 @@ test "snapping one slice keeps the tilts that were wanted" {
   viewer.press_at(:front, 157.57, 27.78)
   viewer.release_at(:front, 160.0, -2.0)
   expect viewer.plane(:top).normal == vec3(0.0, 0.0, -1.0)
-  expect rounds_to(viewer.plane(:side).normal, -0.866, 0.5, 0.0, 3)
+  expect is_near(viewer.plane(:side).normal, vec3(-0.866, 0.5, 0.0), 0.0005)
 }
 
 test "a line doesn't snap where only the other line's slice would be square" {

@@ -1,11 +1,12 @@
 import math { pi }
 import vectors { vec3 }
-import ./samples { block, cube, is_at, is_close, reservoir }
+import ./nearness { is_close, is_near }
+import ./samples { block, cube, reservoir }
 
 test "each pane starts with the whole volume in view, in square pixels" {
   viewer = block()
   expect viewer.cell() == [100, 50, 10] and viewer.position() == vec3(50.0, 50.0, 50.0)
-  expect is_at(viewer.crosshair_in(:front), 201.0, 190.0)
+  expect is_near(viewer.crosshair_in(:front), vec2(201.0, 190.0), 1e-4)
 
   plane = viewer.plane(:front)
   expect plane.pixel_size == 0.25 and plane.normal == vec3(0.0, 1.0, 0.0)
@@ -71,10 +72,10 @@ expect Viewer(block().volume, 0, 10) fails :bad_pane_size
 test "panning slides one picture, and centering or fitting brings it back" {
   var viewer = block()
   viewer.pan(:top, vec2(30.0, -500.0))
-  expect is_at(viewer.crosshair_in(:top), 231.0, -302.0)
+  expect is_near(viewer.crosshair_in(:top), vec2(231.0, -302.0), 1e-4)
   expect viewer.position() == block().position() and viewer.plane(:side) == block().plane(:side)
   viewer.center(:top)
-  expect is_at(viewer.crosshair_in(:top), 200.0, 200.0)
+  expect is_near(viewer.crosshair_in(:top), vec2(200.0, 200.0), 1e-4)
   viewer.fit(:top)
   expect viewer.plane(:top) == block().plane(:top)
 }
@@ -93,7 +94,7 @@ test "a resized pane keeps its center and its zoom" {
   viewer.zoom(:top, vec2(200.0, 200.0), 2.0)
   viewer.resize(:top, 1000, 800)
   expect viewer.plane(:top).pixel_size == 0.0625
-  expect is_at(viewer.crosshair_in(:top), 504.0, 392.0)
+  expect is_near(viewer.crosshair_in(:top), vec2(504.0, 392.0), 1e-4)
 }
 
 test "pans, zooms and sizes that make no sense are refused" {
@@ -112,7 +113,7 @@ test "a tilt turns the other planes about the crosshair, and leaves its own pane
   expect is_close(viewer.plane(:front).normal, vec3(0.5, (0.75).sqrt(), 0.0))
   expect is_close(viewer.plane(:side).normal, vec3(-((3.0).sqrt()), 1.0, 0.0) / 2.0)
   expect is_close(viewer.plane(:front).world.down, vec3(0.0, 0.0, -0.25))
-  expect is_at(viewer.crosshair_in(:front), 201.0, 190.0)
+  expect is_near(viewer.crosshair_in(:front), vec2(201.0, 190.0), 1e-4)
 
   tilted = viewer.plane(:front)
   viewer.tilt(:front, 1.0)
@@ -238,7 +239,7 @@ test "any pane can be centered on the crosshair" {
   viewer.select([10, 20, 19])
   pane = each(Pane.all)
   viewer.center(pane)
-  expect is_at(viewer.crosshair_in(pane), 200.0, 200.0)
+  expect is_near(viewer.crosshair_in(pane), vec2(200.0, 200.0), 1e-4)
 }
 
 test "an untilted plane shows the selected cell's layer, even from next to a face" {
@@ -271,10 +272,6 @@ fn slanted_cube(cell: Cell) -> Viewer {
 
 fn survey() -> Viewer { Viewer(Volume([600, 400, 100], [25.0, 25.0, 4.0]), 400, 400) }
 
-fn Viewer.is_near(self, x: F64, y: F64, z: F64) -> Bool {
-  (@position() - vec3(x, y, z)).max_abs_component() < 0.001
-}
-
 // Pages, and returns how many steps the plane moved.
 fn Viewer.steps_paged(edit self, pane: Pane, steps: Int) -> F64 {
   (start, plane) = (@position(), @plane(pane))
@@ -299,15 +296,16 @@ test "slanted paging slides the crosshair along a side, and comes back to the sa
     for _ in 0..20 { viewer.handle(:front, :wheel(1.0)) }
   }
 
-  expect viewer.is_near(99.5, 32.875, 50.0) and viewer.cell() == [99, 33, 50]
+  expect is_near(viewer.position(), vec3(99.5, 32.875, 50.0), 0.001)
+    and viewer.cell() == [99, 33, 50]
   viewer.page(:front, -20)
-  expect viewer.is_near(89.9, 20.075, 50.0)
+  expect is_near(viewer.position(), vec3(89.9, 20.075, 50.0), 0.001)
 }
 
 test "slanted paging stops at the last whole step that leaves the plane in the volume" {
   var viewer = slanted_cube([90, 20, 50])
   expect viewer.steps_paged(:front, each(1000, Int.max_value())).is_near(86.0, 1e-5)
-  expect viewer.is_near(99.5, 98.875, 50.0)
+  expect is_near(viewer.position(), vec3(99.5, 98.875, 50.0), 0.001)
   last = viewer
   viewer.page(:front, 1)
   expect viewer == last
@@ -317,7 +315,7 @@ test "slanted paging leaves a corner either way" {
   var viewer = slanted_cube([99, 0, 50])
   (steps, x, y) = each((1, 99.48, 0.64), (2, 99.5, 1.625), (-1, 98.333, -0.5))
   viewer.page(:front, steps)
-  expect viewer.is_near(x, y, 50.0)
+  expect is_near(viewer.position(), vec3(x, y, 50.0), 0.001)
 }
 
 test "a survey can be paged from end to end along dipping beds" {
@@ -333,14 +331,16 @@ test "the crosshair slides to the point that's nearest in the world, and not in 
   viewer.tilt(:front, (10.0).to_radians())
   viewer.tilt(:side, (20.0).to_radians())
   viewer.page(:top, 100)
-  expect viewer.is_near(7221.264, 4415.764, -2.0) and viewer.cell() == [289, 177, 0]
+  expect is_near(viewer.position(), vec3(7221.264, 4415.764, -2.0), 0.001)
+    and viewer.cell() == [289, 177, 0]
 }
 
 test "a slanted plane may end where it just touches the volume, at both ends" {
   var viewer = Viewer(Volume([100, 100, 100], [1.0, 1.0, 1.0]), 400, 400)
   viewer.tilt(:top, pi / 4.0)
   viewer.select([50, 51, 50])
-  expect viewer.steps_paged(:front, 1000).is_near(98.0, 1e-5) and viewer.is_near(99.5, 99.5, 50.0)
+  expect viewer.steps_paged(:front, 1000).is_near(98.0, 1e-5)
+    and is_near(viewer.position(), vec3(99.5, 99.5, 50.0), 0.001)
   expect viewer.steps_paged(:front, -1000).is_near(-200.0, 1e-5)
 }
 
@@ -377,7 +377,8 @@ test "single steps cross a cell's face, however little each moves toward it" {
   viewer.move_to(vec3(4999.99, 0.0, 0.0))
   viewer.tilt(:top, (0.005).atan())
   for _ in 0..10_000 { viewer.page(:front, 1) }
-  expect viewer.is_near(5049.99, 10_000.0, 0.0) and viewer.cell() == [1, 10_000, 0]
+  expect is_near(viewer.position(), vec3(5049.99, 10_000.0, 0.0), 0.001)
+    and viewer.cell() == [1, 10_000, 0]
 }
 
 test "single steps don't jam at the face of a very long cell" {
@@ -385,7 +386,7 @@ test "single steps don't jam at the face of a very long cell" {
   viewer.move_to(vec3(5e6 - 20.0, 9.0, 0.0))
   viewer.tilt(:top, pi / 4.0)
   for _ in 0..100 { viewer.page(:front, 1) }
-  expect viewer.is_near(5e6 + 179.5, 9.5, 0.0)
+  expect is_near(viewer.position(), vec3(5e6 + 179.5, 9.5, 0.0), 0.001)
 }
 
 test "a crosshair at the far corner of the largest turned volume can be put back where it is" {
