@@ -1,6 +1,7 @@
 // Random sessions, which check the rules in NOTES.md against only what a caller can see.
 
 import vectors { vec2, vec3 }
+import ./src/pointer { drag }
 
 type Count = Int where 1 <= it <= 40
 type Tenths = Int where 1 <= it <= 90
@@ -91,7 +92,8 @@ fn act(edit viewer: Viewer, pane: Pane, deed: Deed) {
   match deed {
     :press(aim, button) => viewer.handle(pane, :press(aimed(viewer, pane, aim), button))
     :move(x, y) => viewer.handle(pane, :move(vec2(F64(x), F64(y))))
-    :drag(aim, x, y) => drag(edit viewer, pane, aimed(viewer, pane, aim), vec2(F64(x), F64(y)))
+    :drag(aim, x, y) =>
+      checked_drag(edit viewer, pane, aimed(viewer, pane, aim), vec2(F64(x), F64(y)))
     :release(button) => viewer.handle(pane, :release(vec2(7.0, 9.0), button))
     :wheel(halves) => viewer.handle(pane, :wheel(F64(halves) / 2.0))
     :zoom(notches) => viewer.handle(pane, :zoom_wheel(vec2(90.0, 60.0), F64(notches)))
@@ -103,12 +105,11 @@ fn act(edit viewer: Viewer, pane: Pane, deed: Deed) {
   }
 }
 
-// Whatever the primary button does in a pane, that pane's picture stays still.
-fn drag(edit viewer: Viewer, pane: Pane, from: Vec2, to: Vec2) {
+// Drags, and checks that whatever the primary button does in a pane, that pane's picture stays
+// still.
+fn checked_drag(edit viewer: Viewer, pane: Pane, from: Vec2, to: Vec2) {
   (before, action) = (viewer.plane(pane), viewer.action_at(pane, from))
-  viewer.handle(pane, :press(from, :primary))
-  viewer.handle(pane, :move(to))
-  viewer.handle(pane, :release(to, :primary))
+  drag(edit viewer, pane, [from, to])
 
   if action is :tilt | :thicken(_) { expect viewer.plane(pane) == before }
 
@@ -539,7 +540,7 @@ test "no part of the slice is nearer the pointer than a dragged crosshair" (
 ) {
   var viewer = slanted(scan, turns, each(4, quarters))
   pointer = vec2(F64(x), F64(y))
-  drag(edit viewer, :front, viewer.crosshair_in(:front), pointer)
+  checked_drag(edit viewer, :front, viewer.crosshair_in(:front), pointer)
 
   (plane, gap) = (viewer.plane(:front), (viewer.crosshair_in(:front) - pointer).length())
   for row in 0..240 by 6 {
@@ -560,7 +561,7 @@ test "a crosshair that's dragged far out of a much stretched slice stays in its 
   scan = Scan { size: [1, 1, 26], spacing: [1, 1, 56], yaw: 0, dip: 0, is_mirrored: false }
   var viewer = played(scan, [(:top, :exaggerate(4000)), (:top, :tilt(30)), (:front, :fit)])
   before = viewer.plane(:front)
-  drag(edit viewer, :front, viewer.crosshair_in(:front), vec2(1e6, 0.0))
+  checked_drag(edit viewer, :front, viewer.crosshair_in(:front), vec2(1e6, 0.0))
   expect height_above(before, viewer.position()) < 1e-5
 }
 
@@ -626,9 +627,14 @@ type Shift =
 fn shift_within(edit viewer: Viewer, pane: Pane, shift: Shift) {
   match shift {
     :page(is_first, steps) => viewer.page(pick(viewer.guides(pane), is_first).pane, steps)
-    :carry(x, y) => drag(edit viewer, pane, viewer.crosshair_in(pane), vec2(F64(x), F64(y)) / 3.0)
-    :slide(is_first, x, y) =>
-      drag(edit viewer, pane, aimed(viewer, pane, :line(is_first)), vec2(F64(x), F64(y)) / 3.0)
+    :carry(x, y) =>
+      checked_drag(edit viewer, pane, viewer.crosshair_in(pane), vec2(F64(x), F64(y)) / 3.0)
+    :slide(is_first, x, y) => checked_drag(
+      edit viewer,
+      pane,
+      aimed(viewer, pane, :line(is_first)),
+      vec2(F64(x), F64(y)) / 3.0,
+    )
     :select(i, j) => {
       axis = viewer.plane(pane).cells.ahead.dominant_axis()
       var cell = viewer.cell()
@@ -840,7 +846,7 @@ test "whatever is grabbed follows the pointer on screen, at any exaggeration" (
   var viewer = slanted(scan, turns, quarters)
   (start, middle) = (viewer, viewer.crosshair_in(:front))
   (from, to) = (aimed(viewer, :front, aim), vec2(F64(x), F64(y)))
-  drag(edit viewer, :front, from, to)
+  checked_drag(edit viewer, :front, from, to)
 
   (before, after) = (start.guides(:front), viewer.guides(:front))
   is_at_a_side = [-2e-6, 2e-6].any(nudge => {
@@ -1152,7 +1158,7 @@ test "any event is refused whole, or leaves a usable view" (events: List<(Pane, 
 
 test "a step is one cell at the far end of the largest volume" {
   var viewer = Viewer(extreme_volumes()[2], 500, 500)
-  drag(edit viewer, :top, viewer.crosshair_in(:top), vec2(1e9, -1e9))
+  checked_drag(edit viewer, :top, viewer.crosshair_in(:top), vec2(1e9, -1e9))
   expect viewer.cell() == [999_999_999, 999_999_999, 500_000_000]
   viewer.page(:side, 1)
   expect viewer.cell() == [999_999_998, 999_999_999, 500_000_000]
@@ -1164,7 +1170,7 @@ test "the largest volume can be fitted, dragged across and paged at the greatest
   viewer.exaggerate(1000.0)
   viewer.fit(:front)
   expect viewer.plane(:front).pixel_size.is_near(2e39, 1e25)
-  drag(edit viewer, :front, viewer.crosshair_in(:front), vec2(1e9, -1e9))
+  checked_drag(edit viewer, :front, viewer.crosshair_in(:front), vec2(1e9, -1e9))
   expect viewer.cell() == [999_999_999, 500_000_000, 999_999_999]
   expect (viewer.crosshair_in(:front) - vec2(250.25, 0.0)).length() < 1e-6
   viewer.page(:top, 1)
@@ -1330,7 +1336,7 @@ test "move_to(position()) keeps the selected cell in every volume that's accepte
   var viewer = Viewer(volume, 320, 240)
   for pointer in [vec2(-1e6, -1e6), vec2(1e6, -1e6), vec2(1e6, 1e6), vec2(-1e6, 1e6)] {
     for pane in Pane.all {
-      drag(edit viewer, pane, viewer.crosshair_in(pane), pointer)
+      checked_drag(edit viewer, pane, viewer.crosshair_in(pane), pointer)
       for step in 0..30 {
         var restored = copy viewer
         expect restored.move_to(viewer.position()) succeeds

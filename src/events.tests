@@ -1,6 +1,7 @@
 import math { pi }
 import vectors { vec3 }
 import ./nearness { is_close, is_near }
+import ./pointer { drag }
 import ./samples { block, dipping_cube, reservoir, slope_of }
 
 test "each notch of the wheel is a step" {
@@ -55,17 +56,10 @@ test "a wheel that makes no sense is refused" {
   expect viewer.handle(:top, :zoom_wheel(vec2(0.0, bad), 1.0)) fails :bad_point
 }
 
-// The drags below are in the front pane, where the crosshair starts at (201, 190).
-fn Viewer.drag_through(edit self, points: [(F64, F64)], button: Button = :primary) {
-  path = points.map(((x, y)) => vec2(x, y))
-  @handle(:front, :press(path[0], button))
-  for point in path[1..] { @handle(:front, :move(point)) }
-  @handle(:front, :release(path[path.size - 1], button))
-}
-
+// In the block's front pane, the crosshair starts at (201, 190).
 test "a click on the picture brings the crosshair there" {
   var viewer = block()
-  viewer.drag_through([(101.0, 50.0)])
+  drag(edit viewer, :front, [vec2(101.0, 50.0)])
   expect viewer.cell() == [50, 50, 17]
     and is_near(viewer.crosshair_in(:front), vec2(101.0, 50.0), 1e-4)
   expect not viewer.is_dragging()
@@ -75,23 +69,23 @@ test "a click on the crosshair, a line or a handle changes nothing" {
   var viewer = block()
   viewer.thicken(:top, each(0.0, 0.1))
   before = viewer
-  viewer.drag_through([(each(203.0, 240.0, 283.0, 363.0), 193.0)])
+  drag(edit viewer, :front, [vec2(each(203.0, 240.0, 283.0, 363.0), 193.0)])
   expect viewer == before
 }
 
 test "the crosshair is carried without a jump, and waits at the side for the pointer" {
   var viewer = block()
-  viewer.drag_through([(204.0, 193.0), (5000.0, 233.0)])
+  drag(edit viewer, :front, [vec2(204.0, 193.0), vec2(5000.0, 233.0)])
   expect viewer.cell() == [199, 50, 8]
 
   viewer = block()
-  viewer.drag_through([(204.0, 193.0), (5000.0, -5000.0), (244.0, 233.0)])
+  drag(edit viewer, :front, [vec2(204.0, 193.0), vec2(5000.0, -5000.0), vec2(244.0, 233.0)])
   expect is_close(viewer.position(), vec3(60.0, 50.0, 40.0))
 }
 
 test "dragging a line moves that plane alone" {
   var viewer = block()
-  viewer.drag_through([(240.0, 193.0), (20.0, 113.0)])
+  drag(edit viewer, :front, [vec2(240.0, 193.0), vec2(20.0, 113.0)])
   expect is_close(viewer.position(), vec3(50.0, 50.0, 70.0))
 }
 
@@ -100,19 +94,19 @@ test "a slanted line stops when the crosshair meets a side, though paging would 
   viewer.tilt(:front, (0.75).atan())
   viewer.move_to(vec3(2.75, 50.0, 50.0))
   (from, side) = (viewer.crosshair_in(:front) + vec2(32.0, 24.0), viewer.plane(:side))
-  viewer.drag_through([(from.x, from.y), (from.x - 60.0, from.y + 80.0)])
+  drag(edit viewer, :front, [from, from + vec2(-60.0, 80.0)])
   expect is_close(viewer.position(), vec3(-0.25, 50.0, 46.0))
   expect is_close(viewer.plane(:side).world.first, side.world.first)
 }
 
 test "the guide lines follow a tilt handle, and the picture under them stays still" {
   var viewer = block()
-  viewer.drag_through([
-    (361.0, 190.0),
-    (300.0, 100.0),
-    (201.0, 190.0),
-    (301.0, 290.0),
-    (199.0, 191.0),
+  drag(edit viewer, :front, [
+    vec2(361.0, 190.0),
+    vec2(300.0, 100.0),
+    vec2(201.0, 190.0),
+    vec2(301.0, 290.0),
+    vec2(199.0, 191.0),
   ])
   expect viewer.plane(:front) == block().plane(:front)
 
@@ -123,19 +117,19 @@ test "the guide lines follow a tilt handle, and the picture under them stays sti
 
 test "a handle thickens the slice on both sides, and thins it again" {
   var viewer = block()
-  viewer.drag_through([(281.0, 193.0), (300.0, 153.0)])
+  drag(edit viewer, :front, [vec2(281.0, 193.0), vec2(300.0, 153.0)])
   expect viewer.plane(:top).thickness == 20.0 and viewer.position() == block().position()
-  viewer.drag_through([(20.0, 147.0), (20.0, 127.0)])
+  drag(edit viewer, :front, [vec2(20.0, 147.0), vec2(20.0, 127.0)])
   expect viewer.plane(:top).thickness == 30.0
-  viewer.drag_through([(281.0, 250.0), (281.0, 191.0)])
+  drag(edit viewer, :front, [vec2(281.0, 250.0), vec2(281.0, 191.0)])
   expect viewer.plane(:top).thickness == 0.0
 }
 
 test "the middle button pans and the secondary one zooms, whatever they're over" {
   var viewer = block()
-  viewer.drag_through([(201.0, 190.0), (0.0, 0.0), (211.0, 170.0)], :middle)
+  drag(edit viewer, :front, [vec2(201.0, 190.0), vec2(0.0, 0.0), vec2(211.0, 170.0)], :middle)
   expect is_near(viewer.crosshair_in(:front), vec2(211.0, 170.0), 1e-4)
-  viewer.drag_through([(211.0, 170.0), (0.0, 120.0), (0.0, 70.0)], :secondary)
+  drag(edit viewer, :front, [vec2(211.0, 170.0), vec2(0.0, 120.0), vec2(0.0, 70.0)], :secondary)
   expect is_near(viewer.crosshair_in(:front), vec2(211.0, 170.0), 1e-4)
   expect viewer.plane(:front).pixel_size.is_near(0.25 / (1.01).powi(100), 1e-12)
   expect viewer.position() == block().position()
@@ -156,7 +150,7 @@ test "a drag ignores other panes' moves and other buttons' releases" {
 test "a tilt keeps its angle however close to the crosshair the reach lets it get" {
   var viewer = Viewer(Volume([9, 9, 9], [1.0, 1.0, 1.0]), 90, 90, 1e-200)
   viewer.pan(:front, -viewer.crosshair_in(:front))
-  viewer.drag_through([(36.0, 0.0), (2e-81, 0.0), (0.0, 1.3e-81)])
+  drag(edit viewer, :front, [vec2(36.0, 0.0), vec2(2e-81, 0.0), vec2(0.0, 1.3e-81)])
   expect is_close(viewer.plane(:top).normal, vec3(-1.0, 0.0, 0.0))
 }
 
@@ -164,7 +158,7 @@ test "a tilt keeps its angle however close to the crosshair the reach lets it ge
 // tilted and tilted back, which leaves traces of rounding in its normal.
 fn tilted_back_at_a_side() -> Viewer {
   var viewer = block()
-  viewer.drag_through([(201.0, 190.0), (each(-5000.0, 5000.0), 190.0)])
+  drag(edit viewer, :front, [vec2(201.0, 190.0), vec2(each(-5000.0, 5000.0), 190.0)])
   for _ in 0..1000 { viewer.tilt(:front, 0.001) }
   viewer.tilt(:front, -1.0)
   expect viewer.plane(:top).normal.x != 0.0
@@ -175,7 +169,7 @@ test "a line that's tilted and tilted back slides along a side, either way" {
   var viewer = tilted_back_at_a_side()
   (start, pixels) = (viewer.position(), each(-80.0, 80.0))
   expect viewer.action_at(:front, vec2(200.0, 190.0)) == :slide(:top)
-  viewer.drag_through([(200.0, 190.0), (200.0, 190.0 + pixels)])
+  drag(edit viewer, :front, [vec2(200.0, 190.0), vec2(200.0, 190.0 + pixels)])
   expect is_close(viewer.position(), start - vec3(0.0, 0.0, pixels / 4.0))
 }
 
@@ -191,14 +185,14 @@ test "a face that's dragged to within 2 pixels of its line makes the slice thin"
   var viewer = block()
   viewer.thicken(:top, 20.0)
   (pixels, thickness) = each((1.999, 0.0), (2.001, 1.0005))
-  viewer.drag_through([(20.0, 150.0), (20.0, 190.0 + each(-pixels, pixels))])
+  drag(edit viewer, :front, [vec2(20.0, 150.0), vec2(20.0, 190.0 + each(-pixels, pixels))])
   expect viewer.plane(:top).thickness.is_near(thickness, 1e-9)
 }
 
 test "a face that's being dragged is held while it's within reach of its line" {
   var viewer = block()
   viewer.thicken(:top, 20.0)
-  viewer.drag_through([(20.0, 150.0), (20.0, 186.0), (20.0, 184.0)])
+  drag(edit viewer, :front, [vec2(20.0, 150.0), vec2(20.0, 186.0), vec2(20.0, 184.0)])
   expect viewer.plane(:top).thickness == 3.0 and viewer.position() == block().position()
 }
 
@@ -216,9 +210,9 @@ test "fractions of a notch add up either way, and a step waits for all of one" {
 test "a drag is measured at the zoom of the pane that it's in" {
   var viewer = block()
   viewer.zoom(:front, vec2(201.0, 190.0), 2.0)
-  viewer.drag_through([(281.0, 190.0), (281.0, 150.0)])
+  drag(edit viewer, :front, [vec2(281.0, 190.0), vec2(281.0, 150.0)])
   expect viewer.plane(:top).thickness.is_near(10.0, 1e-9)
-  viewer.drag_through([(240.0, 190.0), (240.0, 110.0)])
+  drag(edit viewer, :front, [vec2(240.0, 190.0), vec2(240.0, 110.0)])
   expect is_close(viewer.position(), vec3(50.0, 50.0, 60.0))
 }
 
@@ -226,27 +220,24 @@ test "the crosshair follows the pointer along the side of a cube's diagonal slic
   // The slice is 31.5 tall, so 40 pixels are 3.15.
   var viewer = Viewer(Volume([105, 105, 105], [0.3, 0.3, 0.3]), 400, 400)
   viewer.tilt(:top, pi / 4.0)
-  viewer.drag_through([(200.0, 200.0), (600.0, 240.0)])
+  drag(edit viewer, :front, [vec2(200.0, 200.0), vec2(600.0, 240.0)])
   expect is_close(viewer.position(), vec3(31.35, -0.15, 15.6 - 3.15))
-}
-
-// Drags between two points that are given as offsets from the crosshair.
-fn Viewer.drag_near(edit self, pane: Pane, from: Vec2, to: Vec2, button: Button = :primary) {
-  start = @crosshair_in(pane)
-  @handle(pane, :press(start + from, button))
-  @handle(pane, :move(start + to))
-  @handle(pane, :release(start + to, button))
 }
 
 test "the crosshair and a face follow the pointer in a stretched pane" {
   var viewer = reservoir()
-  viewer.drag_near(:front, each(vec2(0.0, 0.0), vec2(40.0, -80.0)), vec2(40.0, -80.0))
+  drag(
+    edit viewer,
+    :front,
+    [each(vec2(0.0, 0.0), vec2(40.0, -80.0)), vec2(40.0, -80.0)],
+    origin: :crosshair,
+  )
   expect is_close(viewer.position(), vec3(5500.0, 3750.0, 30.0))
 
   viewer.thicken(:top, 10.0)
   heights = viewer.guides(:front)[0].faces.map(face => face.from.y - viewer.crosshair_in(:front).y)
   expect heights[0].is_near(-40.0, 1e-9) and heights[1].is_near(40.0, 1e-9)
-  viewer.drag_near(:front, vec2(120.0, 40.0), vec2(120.0, 24.0))
+  drag(edit viewer, :front, [vec2(120.0, 40.0), vec2(120.0, 24.0)], origin: :crosshair)
   expect viewer.plane(:top).thickness.is_near(6.0, 1e-9)
 }
 
@@ -254,7 +245,7 @@ test "the 2 pixels that make a slice thin are on screen" {
   var viewer = reservoir()
   viewer.thicken(:top, 10.0)
   (pixels, thickness) = each((1.999, 0.0), (2.001, 0.50025))
-  viewer.drag_near(:front, vec2(120.0, 40.0), vec2(120.0, pixels))
+  drag(edit viewer, :front, [vec2(120.0, 40.0), vec2(120.0, pixels)], origin: :crosshair)
   expect viewer.plane(:top).thickness.is_near(thickness, 1e-9)
 }
 
@@ -263,7 +254,7 @@ test "a line that's dragged in a stretched pane runs the crosshair along the oth
   viewer.tilt(:front, (1.0).to_radians())
   (before, start) = (viewer, viewer.crosshair_in(:front))
   expect viewer.action_at(:front, start + vec2(0.0, -120.0)) == :slide(:side)
-  viewer.drag_near(:front, vec2(0.0, -120.0), vec2(20.0, -120.0))
+  drag(edit viewer, :front, [vec2(0.0, -120.0), vec2(20.0, -120.0)], origin: :crosshair)
   expect is_near(viewer.position(), vec3(5249.92, 3750.0, 15.64), 0.005)
   expect is_near(viewer.crosshair_in(:front) - start, vec2(19.99, 34.9), 0.005)
 
@@ -275,7 +266,7 @@ test "a line that's dragged in a stretched pane runs the crosshair along the oth
 test "a crosshair that's dragged out of a stretched slice goes to the nearest point on screen" {
   var viewer = dipping_cube()
   start = viewer.crosshair_in(:top)
-  viewer.drag_near(:top, vec2(0.0, 0.0), vec2(0.0, 400.0))
+  drag(edit viewer, :top, [vec2(0.0, 0.0), vec2(0.0, 400.0)], origin: :crosshair)
   expect is_near(viewer.crosshair_in(:top) - start, vec2(48.9, 302.18), 0.005)
   expect is_near(viewer.position(), vec3(28.83, -0.5, 32.18), 0.005)
 }
@@ -283,7 +274,7 @@ test "a crosshair that's dragged out of a stretched slice goes to the nearest po
 test "a stretched picture follows the pointer as it's panned" {
   var viewer = dipping_cube()
   held = viewer.plane(:top).world.at(10, 20)
-  viewer.drag_near(:top, vec2(0.0, 0.0), vec2(30.0, 70.0), :middle)
+  drag(edit viewer, :top, [vec2(0.0, 0.0), vec2(30.0, 70.0)], :middle, origin: :crosshair)
   expect is_close(viewer.plane(:top).world.at(40, 90), held)
 }
 
@@ -292,33 +283,33 @@ test "a plane that's tilted and tilted back doesn't jam drags at the greatest ex
   viewer.exaggerate(1000.0)
   (start, pixels) = (viewer.position(), each(-80.0, 80.0))
   (pane, from) = each((Pane.front, vec2(40.0, 0.0)), (Pane.side, vec2(0.0, 0.0)))
-  viewer.drag_near(pane, from, from + vec2(0.0, pixels))
+  drag(edit viewer, pane, [from, from + vec2(0.0, pixels)], origin: :crosshair)
   expect is_close(viewer.position(), start - vec3(0.0, 0.0, pixels / 4000.0))
 }
 
 fn dragged_away_and_back(exaggeration: F64) -> Viewer {
   var viewer = reservoir(exaggeration)
-  viewer.drag_through([(402.0, 40.0), (442.0, 200.0), (402.0, 40.0)])
+  drag(edit viewer, :front, [vec2(402.0, 40.0), vec2(442.0, 200.0), vec2(402.0, 40.0)])
   viewer
 }
 
 test "a tilt handle that's dragged away and back doesn't jam a line at a side" {
   var viewer = dragged_away_and_back(100.0)
-  viewer.drag_through([(402.0, 200.0), (-100.0, 200.0)])
-  viewer.drag_through([(300.0, 200.0), (300.0, 160.0)])
+  drag(edit viewer, :front, [vec2(402.0, 200.0), vec2(-100.0, 200.0)])
+  drag(edit viewer, :front, [vec2(300.0, 200.0), vec2(300.0, 160.0)])
   expect viewer.position().z.is_near(25.0, 1e-9)
 }
 
 test "a tilt handle that's dragged away and back doesn't stop a snap" {
   var viewer = dragged_away_and_back(each(100.0, 250.0, 1000.0))
   viewer.set_snap_angle((2.0).to_radians())
-  viewer.drag_near(:top, vec2(0.0, -160.0), vec2(3.0, -160.0))
+  drag(edit viewer, :top, [vec2(0.0, -160.0), vec2(3.0, -160.0)], origin: :crosshair)
   expect viewer.plane(:side).normal == vec3(-1.0, 0.0, 0.0)
 }
 
 test "the line whose tilt handle was grabbed turns with the pointer in a stretched pane" {
   var viewer = reservoir()
-  viewer.drag_near(:front, vec2(160.0, 0.0), vec2(100.0, 100.0))
+  drag(edit viewer, :front, [vec2(160.0, 0.0), vec2(100.0, 100.0)], origin: :crosshair)
   [top, side] = viewer.guides(:front)
   expect slope_of(top).is_near(45.0, 1e-9) and slope_of(side).is_near(0.0057 - 90.0, 0.00005)
 
@@ -346,7 +337,7 @@ test "where two lines' tilt handles overlap, the nearer one is grabbed" {
   viewer.tilt(:front, pi / 4.0)
   (index, middle) = (each(0, 1), viewer.crosshair_in(:front))
   from = viewer.guides(:front)[index].tilt_handles[each(0, 1)] - middle
-  viewer.drag_near(:front, from, vec2(100.0, 100.0))
+  drag(edit viewer, :front, [from, vec2(100.0, 100.0)], origin: :crosshair)
   expect slope_of(viewer.guides(:front)[index]).is_near(45.0, 1e-9)
 }
 

@@ -1,6 +1,7 @@
 import vectors { vec3 }
 import ./labels { compass }
 import ./nearness { is_near }
+import ./pointer { grab_tilt_handle, off_crosshair }
 import ./samples { block, reservoir, slope_of, snapping_cube }
 
 test "the snap angle starts at 0, and may be set from 0 to 0.5" {
@@ -17,21 +18,6 @@ test "any other snap angle is refused, and changes nothing" {
   expect viewer == snapping_cube()
 }
 
-// These take points in pixels right and down from the crosshair.
-fn Viewer.press_at(edit self, pane: Pane, x: F64, y: F64) {
-  point = @crosshair_in(pane) + vec2(x, y)
-  expect @action_at(pane, point) == :tilt
-  @handle(pane, :press(point, :primary))
-}
-
-fn Viewer.move_at(edit self, pane: Pane, x: F64, y: F64) {
-  @handle(pane, :move(@crosshair_in(pane) + vec2(x, y)))
-}
-
-fn Viewer.release_at(edit self, pane: Pane, x: F64, y: F64) {
-  @handle(pane, :release(@crosshair_in(pane) + vec2(x, y), :primary))
-}
-
 fn Viewer.planes(self) -> List<Plane> { Pane.all.map(pane => @plane(pane)) }
 
 // How many degrees the front slice's line is clockwise from level in the top pane.
@@ -46,16 +32,19 @@ fn cube_tilted_by(degrees: F64) -> Viewer {
 test "a snap angle of 0 never snaps" {
   var viewer = snapping_cube()
   viewer.set_snap_angle(0.0)
-  viewer.press_at(:top, 160.0, 0.0)
-  viewer.release_at(:top, 160.0, 1.0)
+  grab_tilt_handle(edit viewer, :top, off_crosshair(viewer, :top, 160.0, 0.0))
+  viewer.handle(:top, :release(off_crosshair(viewer, :top, 160.0, 1.0), :primary))
   expect is_near(viewer.plane(:front).normal, vec3(0.00625, 0.99998, 0.0), 0.000005)
 }
 
 test "a line that's dragged near square is exactly square, and a step is then one cell" {
   var viewer = cube_tilted_by(30.0)
-  viewer.press_at(:top, 138.56, 80.0)
-  if each(true, false) { viewer.move_at(:top, 160.0, 3.0) }
-  viewer.release_at(:top, 160.0, 3.0)
+  grab_tilt_handle(edit viewer, :top, off_crosshair(viewer, :top, 138.56, 80.0))
+  if each(true, false) {
+    viewer.handle(:top, :move(off_crosshair(viewer, :top, 160.0, 3.0)))
+  }
+
+  viewer.handle(:top, :release(off_crosshair(viewer, :top, 160.0, 3.0), :primary))
   expect viewer.plane(:front).normal == vec3(0.0, 1.0, 0.0)
   expect viewer.plane(:side).normal == vec3(-1.0, 0.0, 0.0)
   expect viewer.plane(:top) == snapping_cube().plane(:top)
@@ -66,15 +55,15 @@ test "a line that's dragged near square is exactly square, and a step is then on
 
 test "a slow drag leaves the snap, where it would have been without one, and can come back" {
   var viewer = snapping_cube()
-  viewer.press_at(:top, 160.0, 0.0)
+  grab_tilt_handle(edit viewer, :top, off_crosshair(viewer, :top, 160.0, 0.0))
   for y in 1..=5 {
-    viewer.move_at(:top, 160.0, F64(y))
+    viewer.handle(:top, :move(off_crosshair(viewer, :top, 160.0, F64(y))))
     expect viewer.planes() == snapping_cube().planes()
   }
 
-  viewer.move_at(:top, 160.0, 6.0)
+  viewer.handle(:top, :move(off_crosshair(viewer, :top, 160.0, 6.0)))
   expect viewer.front_slope().is_near(2.148, 0.0005)
-  viewer.move_at(:top, 160.0, 5.0)
+  viewer.handle(:top, :move(off_crosshair(viewer, :top, 160.0, 5.0)))
   expect viewer.plane(:front).normal == vec3(0.0, 1.0, 0.0)
   viewer.handle(:top, :cancel)
   expect viewer.plane(:front).normal == vec3(0.0, 1.0, 0.0) and not viewer.is_dragging()
@@ -87,8 +76,8 @@ test "a line snaps to any axis, either way" {
     (-160.0, 4.0, vec3(0.0, -1.0, 0.0), vec3(1.0, 0.0, 0.0), "W"),
     (4.0, -160.0, vec3(-1.0, 0.0, 0.0), vec3(0.0, -1.0, 0.0), "N"),
   )
-  viewer.press_at(:top, 160.0, 0.0)
-  viewer.release_at(:top, x, y)
+  grab_tilt_handle(edit viewer, :top, off_crosshair(viewer, :top, 160.0, 0.0))
+  viewer.handle(:top, :release(off_crosshair(viewer, :top, x, y), :primary))
   expect viewer.plane(:front).normal == front and viewer.plane(:side).normal == side
   expect viewer.labels(:front, compass).right == right
 }
@@ -96,16 +85,19 @@ test "a line snaps to any axis, either way" {
 test "snapping one slice keeps the tilts that were wanted" {
   var viewer = cube_tilted_by(30.0)
   viewer.tilt(:front, (10.0).to_radians())
-  viewer.press_at(:front, 157.57, 27.78)
-  viewer.release_at(:front, 160.0, -2.0)
+  grab_tilt_handle(edit viewer, :front, off_crosshair(viewer, :front, 157.57, 27.78))
+  viewer.handle(:front, :release(off_crosshair(viewer, :front, 160.0, -2.0), :primary))
   expect viewer.plane(:top).normal == vec3(0.0, 0.0, -1.0)
   expect is_near(viewer.plane(:side).normal, vec3(-0.866, 0.5, 0.0), 0.0005)
 }
 
 test "a line doesn't snap where only the other line's slice would be square" {
   var viewer = cube_tilted_by(30.0)
-  viewer.press_at(:front, 0.0, 160.0)
-  viewer.release_at(:front, 160.0 * (0.01).sin(), 160.0 * (0.01).cos())
+  grab_tilt_handle(edit viewer, :front, off_crosshair(viewer, :front, 0.0, 160.0))
+  viewer.handle(
+    :front,
+    :release(off_crosshair(viewer, :front, 160.0 * (0.01).sin(), 160.0 * (0.01).cos()), :primary),
+  )
   expect slope_of(viewer.guides(:front)[0]).to_radians().is_near(-0.01, 1e-12)
 }
 
@@ -114,8 +106,8 @@ test "a line doesn't snap in a pane that's slanted by more than a trace of round
   (lean, snaps) = each((9e-13, true), (2e-12, false), (0.001, false))
   viewer.tilt(:side, lean)
   top = viewer.plane(:top)
-  viewer.press_at(:top, 160.0, 0.0)
-  viewer.release_at(:top, 160.0, 1.0)
+  grab_tilt_handle(edit viewer, :top, off_crosshair(viewer, :top, 160.0, 0.0))
+  viewer.handle(:top, :release(off_crosshair(viewer, :top, 160.0, 1.0), :primary))
   expect viewer.plane(:top) == top
   if snaps {
     expect viewer.plane(:front).normal == vec3(0.0, 1.0, 0.0)
@@ -127,16 +119,16 @@ test "a line doesn't snap in a pane that's slanted by more than a trace of round
 test "the snap angle is measured on screen in a stretched pane" {
   var viewer = reservoir()
   viewer.set_snap_angle((2.0).to_radians())
-  viewer.press_at(:front, 160.0, 0.0)
-  viewer.move_at(:front, 160.0, 5.0)
+  grab_tilt_handle(edit viewer, :front, off_crosshair(viewer, :front, 160.0, 0.0))
+  viewer.handle(:front, :move(off_crosshair(viewer, :front, 160.0, 5.0)))
   expect viewer.plane(:top).normal == vec3(0.0, 0.0, -1.0)
 
-  viewer.move_at(:front, 160.0, 8.0)
+  viewer.handle(:front, :move(off_crosshair(viewer, :front, 160.0, 8.0)))
   expect slope_of(viewer.guides(:front)[0]).is_near(2.862, 0.0005)
   expect (-viewer.plane(:top).normal.z).acos().to_degrees().is_near(0.0286, 0.00005)
 
   // This is 72 true degrees from upright, and so nearer to level.
-  viewer.move_at(:front, 5.0, 160.0)
+  viewer.handle(:front, :move(off_crosshair(viewer, :front, 5.0, 160.0)))
   expect viewer.plane(:top).normal == vec3(-1.0, 0.0, 0.0)
 }
 
@@ -145,46 +137,52 @@ test "only a move snaps, and a new snap angle counts from the next one" {
   var viewer = cube_tilted_by(1.0)
   handle = viewer.guides(:top)[0].tilt_handles[1] - viewer.crosshair_in(:top)
   (press, slope) = each((handle, 1.0742), (vec2(159.98, 2.79), 1.0751))
-  viewer.press_at(:top, press.x, press.y)
+  grab_tilt_handle(edit viewer, :top, off_crosshair(viewer, :top, press.x, press.y))
   expect viewer.front_slope().is_near(1.0, 1e-9)
-  viewer.move_at(:top, 160.0, 4.0)
+  viewer.handle(:top, :move(off_crosshair(viewer, :top, 160.0, 4.0)))
   expect viewer.plane(:front).normal == vec3(0.0, 1.0, 0.0)
 
   viewer.set_snap_angle(0.0)
   expect viewer.plane(:front).normal == vec3(0.0, 1.0, 0.0) and viewer.is_dragging()
-  viewer.move_at(:top, 160.0, 3.0)
+  viewer.handle(:top, :move(off_crosshair(viewer, :top, 160.0, 3.0)))
   expect viewer.front_slope().is_near(slope, 0.0001)
 }
 
 test "a click on a handle doesn't snap, and a release where the pointer is doesn't leave a snap" {
   var viewer = cube_tilted_by(1.0)
-  viewer.press_at(:top, 159.98, 2.79)
-  viewer.release_at(:top, 159.98, 2.79)
+  grab_tilt_handle(edit viewer, :top, off_crosshair(viewer, :top, 159.98, 2.79))
+  viewer.handle(:top, :release(off_crosshair(viewer, :top, 159.98, 2.79), :primary))
   expect viewer == cube_tilted_by(1.0)
 
-  viewer.press_at(:top, 159.98, 2.79)
-  viewer.move_at(:top, 160.0, 4.0)
+  grab_tilt_handle(edit viewer, :top, off_crosshair(viewer, :top, 159.98, 2.79))
+  viewer.handle(:top, :move(off_crosshair(viewer, :top, 160.0, 4.0)))
   viewer.set_snap_angle(0.0)
-  viewer.release_at(:top, 160.0, 4.0)
+  viewer.handle(:top, :release(off_crosshair(viewer, :top, 160.0, 4.0), :primary))
   expect viewer.plane(:front).normal == vec3(0.0, 1.0, 0.0)
 }
 
 test "a snap waits while the pointer is on the crosshair, and a new press starts from square" {
   var viewer = snapping_cube()
-  viewer.press_at(:top, 160.0, 0.0)
-  viewer.move_at(:top, 160.0, 5.0)
-  viewer.move_at(:top, 3.0, 3.0)
+  grab_tilt_handle(edit viewer, :top, off_crosshair(viewer, :top, 160.0, 0.0))
+  viewer.handle(:top, :move(off_crosshair(viewer, :top, 160.0, 5.0)))
+  viewer.handle(:top, :move(off_crosshair(viewer, :top, 3.0, 3.0)))
   expect viewer.planes() == snapping_cube().planes()
 
   is_new = each(true, false)
-  if is_new { viewer.press_at(:top, 160.0, 5.0) }
-  viewer.move_at(:top, 160.0, 6.0)
+  if is_new {
+    grab_tilt_handle(edit viewer, :top, off_crosshair(viewer, :top, 160.0, 5.0))
+  }
+
+  viewer.handle(:top, :move(off_crosshair(viewer, :top, 160.0, 6.0)))
   expect viewer.front_slope().is_near(if is_new { 0.0 } else { 2.148 }, 0.0005)
 }
 
 test "an angle that's passed to tilt never snaps" {
   var viewer = snapping_cube()
-  if each(true, false) { viewer.press_at(:top, 160.0, 0.0) }
+  if each(true, false) {
+    grab_tilt_handle(edit viewer, :top, off_crosshair(viewer, :top, 160.0, 0.0))
+  }
+
   viewer.tilt(:top, (1.0).to_radians())
   expect viewer.front_slope().is_near(1.0, 1e-9)
 }
@@ -194,10 +192,10 @@ test "after a tilt or an untilt in a snapped drag, a move goes where it would wi
   slopes = [0.0, 0.05].map(radians => {
     var viewer = reservoir()
     viewer.set_snap_angle(radians)
-    viewer.press_at(:front, 160.0, 0.0)
-    viewer.move_at(:front, 160.0, 5.0)
+    grab_tilt_handle(edit viewer, :front, off_crosshair(viewer, :front, 160.0, 0.0))
+    viewer.handle(:front, :move(off_crosshair(viewer, :front, 160.0, 5.0)))
     if is_untilt { viewer.untilt() } else { viewer.tilt(:front, 0.02) }
-    viewer.move_at(:front, 160.0, 25.0)
+    viewer.handle(:front, :move(off_crosshair(viewer, :front, 160.0, 25.0)))
     slope_of(viewer.guides(:front)[0])
   })
 
@@ -206,27 +204,27 @@ test "after a tilt or an untilt in a snapped drag, a move goes where it would wi
 
 test "a line leaves its snap if its pane is slanted during the drag, and that pane stays still" {
   var viewer = snapping_cube()
-  viewer.press_at(:top, 160.0, 0.0)
-  viewer.move_at(:top, 160.0, 3.0)
+  grab_tilt_handle(edit viewer, :top, off_crosshair(viewer, :top, 160.0, 0.0))
+  viewer.handle(:top, :move(off_crosshair(viewer, :top, 160.0, 3.0)))
   viewer.tilt(:side, 0.3)
   top = viewer.plane(:top)
-  viewer.move_at(:top, 160.0, 4.0)
+  viewer.handle(:top, :move(off_crosshair(viewer, :top, 160.0, 4.0)))
   expect viewer.plane(:top) == top and viewer.front_slope().is_near(1.432, 0.0005)
 }
 
 test "coming back from the crosshair to the very same point is a move" {
   var viewer = cube_tilted_by(1.0)
-  viewer.press_at(:top, 159.98, 2.79)
+  grab_tilt_handle(edit viewer, :top, off_crosshair(viewer, :top, 159.98, 2.79))
   for (radians, slope) in [(0.1, 0.0), (0.0, 1.0)] {
     viewer.set_snap_angle(radians)
-    viewer.move_at(:top, 3.0, 3.0)
-    viewer.move_at(:top, 159.98, 2.79)
+    viewer.handle(:top, :move(off_crosshair(viewer, :top, 3.0, 3.0)))
+    viewer.handle(:top, :move(off_crosshair(viewer, :top, 159.98, 2.79)))
     expect viewer.front_slope().is_near(slope, 1e-9)
   }
 
   // With no snap to enter or leave, it doesn't even add rounding.
   before = viewer
-  viewer.move_at(:top, 3.0, 3.0)
-  viewer.move_at(:top, 159.98, 2.79)
+  viewer.handle(:top, :move(off_crosshair(viewer, :top, 3.0, 3.0)))
+  viewer.handle(:top, :move(off_crosshair(viewer, :top, 159.98, 2.79)))
   expect viewer == before
 }
