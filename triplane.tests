@@ -2,15 +2,17 @@
 
 import vectors { vec2, vec3 }
 import ./src/pointer { drag }
+import ./src/ranges {
+  Count, Degrees, Digits, Few, Hundredths, ManyDigits, Pixel, Quarters, ShortSide, Steps, Tenths,
+}
 
-type Count = Int where 1 <= it <= 40
-type Tenths = Int where 1 <= it <= 90
-type Degrees = Int where -180 <= it <= 180
-type Pixel = Int where -200 <= it <= 500
-type Few = Int where -6 <= it <= 6
-type Quarters = Int where 4 <= it <= 4000
-
-data Scan { size: [Count; 3], spacing: [Tenths; 3], yaw: Degrees, dip: Degrees, is_mirrored: Bool }
+data Scan {
+  size: [ShortSide; 3],
+  spacing: [Tenths; 3],
+  yaw: Degrees,
+  dip: Degrees,
+  is_mirrored: Bool,
+}
 
 const origin = vec3(1000.0, -70.0, 3.0)
 
@@ -366,8 +368,6 @@ fn expect_paging(scan: Scan, start: Viewer, pane: Pane, steps: Int) {
     expect (back.position() - start.position()).dot(plane.normal).abs() < 1e-4
   }
 }
-
-type Steps = Int where -70 <= it <= 70
 
 test "paging takes every step that fits, to the nearest point of the new slice" (
   scan: Scan,
@@ -893,8 +893,6 @@ test "whatever is grabbed follows the pointer on screen, at any exaggeration" (
   }
 }
 
-type Hundredths = Int where 0 <= it <= 50
-
 test "the panes stay linked through any session with snapping" (
   scan: Scan,
   deeds: List<(Pane, Deed, Hundredths)>,
@@ -1251,9 +1249,6 @@ test "tilting and untilting keep the crosshair at the same point in every pane" 
   }
 }
 
-// The origin is up to 1e13 finest spacings away, which is 6,700 km for cells of a micron.
-type Digits = Int where 0 <= it <= 13
-
 test "positions in the world are in the selected cell, however far off the volume is" (
   scan: Scan,
   digits: Digits,
@@ -1308,11 +1303,9 @@ fn expect_world_is_in_cell(viewer: Viewer, pane: Pane) {
   }
 }
 
-type OriginDigits = Int where 0 <= it <= 20
-
 test "move_to(position()) keeps the selected cell in every volume that's accepted" (
   scan: Scan,
-  digits: OriginDigits,
+  digits: ManyDigits,
   is_largest: Bool,
 ) {
   spacing = [scan.gap(0), scan.gap(1), scan.gap(2)]

@@ -1,33 +1,34 @@
 import ./exaggeration { Exaggeration }
 import ./frame { Basis }
 import ./nearness { is_near }
+import ./ranges { Bearing, FewDigits, ManySteps, MiddlingSide, Tenths, Times }
 
-fn cube() -> Volume { Volume([10, 10, 10], [1.0, 1.0, 1.0]) }
+fn small_grid() -> Volume { Volume([10, 10, 10], [1.0, 1.0, 1.0]) }
 
 test "a straight step moves one cell, and keeps the place inside it" {
-  start = Crosshair.on([4, 4, 4]).shifted(cube(), vec3(0.1, 0.2, each(-0.5, 0.3, 0.49999999)))
+  start = Crosshair.on([4, 4, 4]).shifted(small_grid(), vec3(0.1, 0.2, each(-0.5, 0.3, 0.49999999)))
   stride = Stride.toward(vec3(0.0, 0.0, -0.37))
-  expect start.stepped(cube(), stride, 1).cell() == [4, 4, 3]
-  expect start.stepped(cube(), stride, 3).stepped(cube(), stride, -3) == start
-  expect start.stepped(cube(), stride, Int.max_value()).cell() == [4, 4, 0]
-  expect start.stepped(cube(), stride, Int.min_value()).cell() == [4, 4, 9]
+  expect start.stepped(small_grid(), stride, 1).cell() == [4, 4, 3]
+  expect start.stepped(small_grid(), stride, 3).stepped(small_grid(), stride, -3) == start
+  expect start.stepped(small_grid(), stride, Int.max_value()).cell() == [4, 4, 0]
+  expect start.stepped(small_grid(), stride, Int.min_value()).cell() == [4, 4, 9]
 }
 
 test "slanted steps stop at the last whole one that fits" {
   stride = Stride.toward(vec3(3.0, -1.2, 0.0))
   start = Crosshair.on([2, 1, 5])
-  expect is_near(start.stepped(cube(), stride, 1).position(), vec3(3.0, 0.6, 5.0), 1e-5)
-  expect is_near(start.stepped(cube(), stride, 3).position(), vec3(5.0, -0.2, 5.0), 1e-5)
-  expect is_near(start.stepped(cube(), stride, -2).position(), vec3(0.0, 1.8, 5.0), 1e-5)
+  expect is_near(start.stepped(small_grid(), stride, 1).position(), vec3(3.0, 0.6, 5.0), 1e-5)
+  expect is_near(start.stepped(small_grid(), stride, 3).position(), vec3(5.0, -0.2, 5.0), 1e-5)
+  expect is_near(start.stepped(small_grid(), stride, -2).position(), vec3(0.0, 1.8, 5.0), 1e-5)
 
   // Each step adds 1.16 to x - 0.4 * y, which starts at 1.6 and has room from -4.3 to 9.7.
-  expect is_near(start.stepped(cube(), stride, 99).position(), vec3(8.36, -0.5, 5.0), 1e-5)
-  expect is_near(start.stepped(cube(), stride, -99).position(), vec3(-0.5, 9.25, 5.0), 1e-5)
+  expect is_near(start.stepped(small_grid(), stride, 99).position(), vec3(8.36, -0.5, 5.0), 1e-5)
+  expect is_near(start.stepped(small_grid(), stride, -99).position(), vec3(-0.5, 9.25, 5.0), 1e-5)
 }
 
 test "a slide stops on its line" {
   (distance, expected) = each((0.25, vec3(2.5, 0.75, 5.0)), (99.0, vec3(5.0, -0.5, 5.0)))
-  end = Crosshair.on([2, 1, 5]).slid(cube(), vec3(2.0, -1.0, 0.0), distance)
+  end = Crosshair.on([2, 1, 5]).slid(small_grid(), vec3(2.0, -1.0, 0.0), distance)
   expect is_near(end.position(), expected, 1e-5)
 }
 
@@ -38,14 +39,14 @@ test "a drag out of the volume follows the edge of a slanted slice" {
     (vec2(50.0, 3.0), vec3(3.875, 5.0, 9.5)),
     (vec2(-50.0, -50.0), vec3(-0.5, -0.5, 11.0 / 3.0)),
   )
-  end = Crosshair.on([2, 2, 7]).dragged(cube(), right, down, wanted)
+  end = Crosshair.on([2, 2, 7]).dragged(small_grid(), right, down, wanted)
   expect is_near(end.position(), expected, 1e-5)
 }
 
 test "a drag can end on an edge that cuts a corner off" {
   // This plane meets the cube in a hexagon.
   (right, down) = (vec3(1.0, -1.0, 0.0) / (2.0).sqrt(), vec3(1.0, 1.0, -2.0) / (6.0).sqrt())
-  end = Crosshair.on([4, 4, 4]).dragged(cube(), right, down, vec2(0.0, 99.0))
+  end = Crosshair.on([4, 4, 4]).dragged(small_grid(), right, down, vec2(0.0, 99.0))
   expect is_near(end.position(), vec3(6.25, 6.25, -0.5), 1e-5)
 }
 
@@ -64,17 +65,12 @@ fn way_out(stop: [Stop; 3]) -> Vec3 {
   })
 }
 
-type Count = Int where 2 <= it <= 300
-type Tenths = Int where 1 <= it <= 90
-type Degrees = Int where 0 <= it < 360
-type Times = Int where 1 <= it <= 1000
-
 // Random planes never meet an edge or a corner exactly, so these are built from their answers. A
 // pointer that's straight out from a point on the surface has that point as its nearest.
 test "a drag ends at the nearest point, on any side, edge or corner that its slice runs through" (
-  size: [Count; 3],
+  size: [MiddlingSide; 3],
   tenths: [Tenths; 3],
-  spin: Degrees,
+  spin: Bearing,
   times: Times,
 ) {
   expect_nearest_drags(size, tenths, spin, each(1, times))
@@ -84,7 +80,7 @@ test "a drag follows an edge that a much stretched slice only touches" {
   expect_nearest_drags([11, 2, 2], [9, 1, 1], 4, 768)
 }
 
-fn expect_nearest_drags(size: [Count; 3], tenths: [Tenths; 3], spin: Degrees, times: Times) {
+fn expect_nearest_drags(size: [MiddlingSide; 3], tenths: [Tenths; 3], spin: Bearing, times: Times) {
   stretching = Exaggeration { vertical: 2, factor: F64(times) }
   scales = vec3(1.0, 1.0, stretching.factor)
   spacing = [F64(tenths[0]) / 10.0, F64(tenths[1]) / 10.0, F64(tenths[2]) / 10.0]
@@ -121,15 +117,11 @@ fn expect_nearest_drags(size: [Count; 3], tenths: [Tenths; 3], spin: Degrees, ti
   }
 }
 
-// A power of ten, so that cells can be very uneven and slopes very slight.
-type Digits = Int where 0 <= it <= 7
-type Steps = Int where -300 <= it <= 300
-
 test "single steps end where as many at once do, however uneven the cells or slight the slope" (
-  lengths: [Digits; 3],
-  slopes: [(Digits, Bool); 3],
+  lengths: [FewDigits; 3],
+  slopes: [(FewDigits, Bool); 3],
   place: [Stop; 3],
-  steps: Steps,
+  steps: ManySteps,
 ) {
   spacing = vector_by(axis => (10.0).powi(lengths[axis]))
   volume = Volume([100, 100, 100], [spacing.x, spacing.y, spacing.z])

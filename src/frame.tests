@@ -1,6 +1,5 @@
 import ./checked_math { turn_by }
-
-type Degrees = Int where -180 <= it <= 180
+import ./ranges { Degrees }
 
 fn Frame.tilted_by(self, pane: Pane, degrees: F64) -> Frame {
   @tilted(pane, turn_by(degrees.to_radians()))

@@ -1,5 +1,6 @@
 import vectors { vec2 }
 import ./nearness { is_near }
+import ./ranges { QuarterPixels, Reach }
 import ./samples { block, reservoir, slope_of }
 import ./viewer { Viewer }
 import ./volume { Volume }
@@ -76,12 +77,9 @@ test "a barely thick slice is moved by its line, and thickened only by its handl
   expect action_near(viewer, 120.0, each(7.0, 12.0)) == :thicken(:front)
 }
 
-type Reach = Int where 1 <= it <= 20
-type Quarters = Int where 0 <= it <= 160
-
 test "a face is a target only if it's out of reach of its line, at that pane's zoom" (
   reach: Reach,
-  quarters: Quarters,
+  quarters: QuarterPixels,
 ) {
   var viewer = Viewer(block().volume, 400, 400, F64(reach))
   viewer.zoom(:top, vec2(0.0, 0.0), each(0.5, 1.0, 4.0))

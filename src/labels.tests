@@ -1,6 +1,6 @@
 import vectors { vec3 }
 import ./nearness { is_near }
-import ./samples { block, reservoir }
+import ./samples { block, reservoir, tilted }
 import ./viewer { Viewer }
 import ./volume { Volume }
 
@@ -24,16 +24,8 @@ test "labels name the world's directions, and not the grid's" {
   expect viewer.labels(:front, compass) == Labels { left: "SW", right: "NE", top: "U", bottom: "D" }
 }
 
-fn reservoir_tilted_by(top: F64, front: F64, side: F64) -> Viewer {
-  var viewer = reservoir()
-  viewer.tilt(:top, top.to_radians())
-  viewer.tilt(:front, front.to_radians())
-  viewer.tilt(:side, side.to_radians())
-  viewer
-}
-
 test "a stretched pane's label leaves out a direction that its edge leads away from" {
-  var viewer = reservoir_tilted_by(-30.0, 10.0, 45.0)
+  var viewer = tilted(reservoir(), top: -30.0, front: 10.0, side: 45.0)
   expect is_near(viewer.plane(:front).world.down * 20.0, vec3(-11.84, -13.04, -2.49), 0.005)
   labels = viewer.labels(:front, compass)
   expect labels == Labels { left: "SW", right: "NE", top: "NU", bottom: "SD" }
@@ -43,7 +35,7 @@ test "a stretched pane's label leaves out a direction that its edge leads away f
 }
 
 test "an edge that's left with no name is labeled by where it truly leads" {
-  viewer = reservoir_tilted_by(30.0, 10.0, 70.0)
+  viewer = tilted(reservoir(), top: 30.0, front: 10.0, side: 70.0)
   expect is_near(viewer.plane(:front).world.down * 20.0, vec3(-74.46, 0.01, -2.39), 0.005)
   expect viewer.labels(:front, compass).bottom == "W"
 }

@@ -1,5 +1,6 @@
 // The viewers that several modules' tests start from.
 
+import ./frame { Pane }
 import ./guides { Guide }
 import ./viewer { Viewer }
 import ./volume { Volume }
@@ -25,13 +26,28 @@ pub fn snapping_cube() -> Viewer {
   viewer
 }
 
+// Tilts the guides in the top, front and side panes, in that order, by these angles in degrees.
+pub fn tilted(
+  take viewer: Viewer,
+  top: F64? = none,
+  front: F64? = none,
+  side: F64? = none,
+) -> Viewer {
+  for index, angle in [top, front, side] {
+    if angle is some(degrees) { viewer.tilt(Pane.all[index], degrees.to_radians()) }
+  }
+
+  viewer
+}
+
+// The angle in degrees whose sine is 0.6 and whose cosine is 0.8.
+pub const three_four_five = (0.75).atan().to_degrees()
+
 // A cube at an exaggeration of 3, whose top plane dips at a slant to its pane's sides.
 pub fn dipping_cube() -> Viewer {
-  var viewer = Viewer(Volume([100, 100, 100], [1.0, 1.0, 1.0]), 400, 400)
+  var viewer = cube()
   viewer.exaggerate(3.0)
-  viewer.tilt(:top, (3.0 / 4.0).atan())
-  viewer.tilt(:front, (4.0 / 3.0).atan())
-  viewer
+  tilted(viewer, top: three_four_five, front: (4.0 / 3.0).atan().to_degrees())
 }
 
 // How many degrees a guide's line is clockwise from level on screen, from -90 to 90.

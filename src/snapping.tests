@@ -2,7 +2,7 @@ import vectors { vec3 }
 import ./labels { compass }
 import ./nearness { is_near }
 import ./pointer { grab_tilt_handle, off_crosshair }
-import ./samples { block, reservoir, slope_of, snapping_cube }
+import ./samples { block, reservoir, slope_of, snapping_cube, tilted }
 
 test "the snap angle starts at 0, and may be set from 0 to 0.5" {
   var viewer = block()
@@ -23,12 +23,6 @@ fn Viewer.planes(self) -> List<Plane> { Pane.all.map(pane => @plane(pane)) }
 // How many degrees the front slice's line is clockwise from level in the top pane.
 fn Viewer.front_slope(self) -> F64 { slope_of(@guides(:top)[0]) }
 
-fn cube_tilted_by(degrees: F64) -> Viewer {
-  var viewer = snapping_cube()
-  viewer.tilt(:top, degrees.to_radians())
-  viewer
-}
-
 test "a snap angle of 0 never snaps" {
   var viewer = snapping_cube()
   viewer.set_snap_angle(0.0)
@@ -38,7 +32,7 @@ test "a snap angle of 0 never snaps" {
 }
 
 test "a line that's dragged near square is exactly square, and a step is then one cell" {
-  var viewer = cube_tilted_by(30.0)
+  var viewer = tilted(snapping_cube(), top: 30.0)
   grab_tilt_handle(edit viewer, :top, off_crosshair(viewer, :top, 138.56, 80.0))
   if each(true, false) {
     viewer.handle(:top, :move(off_crosshair(viewer, :top, 160.0, 3.0)))
@@ -83,7 +77,7 @@ test "a line snaps to any axis, either way" {
 }
 
 test "snapping one slice keeps the tilts that were wanted" {
-  var viewer = cube_tilted_by(30.0)
+  var viewer = tilted(snapping_cube(), top: 30.0)
   viewer.tilt(:front, (10.0).to_radians())
   grab_tilt_handle(edit viewer, :front, off_crosshair(viewer, :front, 157.57, 27.78))
   viewer.handle(:front, :release(off_crosshair(viewer, :front, 160.0, -2.0), :primary))
@@ -92,7 +86,7 @@ test "snapping one slice keeps the tilts that were wanted" {
 }
 
 test "a line doesn't snap where only the other line's slice would be square" {
-  var viewer = cube_tilted_by(30.0)
+  var viewer = tilted(snapping_cube(), top: 30.0)
   grab_tilt_handle(edit viewer, :front, off_crosshair(viewer, :front, 0.0, 160.0))
   viewer.handle(
     :front,
@@ -134,7 +128,7 @@ test "the snap angle is measured on screen in a stretched pane" {
 
 test "only a move snaps, and a new snap angle counts from the next one" {
   // The line keeps the 0.0009 degrees by which a press at the rounded point misses the handle.
-  var viewer = cube_tilted_by(1.0)
+  var viewer = tilted(snapping_cube(), top: 1.0)
   handle = viewer.guides(:top)[0].tilt_handles[1] - viewer.crosshair_in(:top)
   (press, slope) = each((handle, 1.0742), (vec2(159.98, 2.79), 1.0751))
   grab_tilt_handle(edit viewer, :top, off_crosshair(viewer, :top, press.x, press.y))
@@ -149,10 +143,10 @@ test "only a move snaps, and a new snap angle counts from the next one" {
 }
 
 test "a click on a handle doesn't snap, and a release where the pointer is doesn't leave a snap" {
-  var viewer = cube_tilted_by(1.0)
+  var viewer = tilted(snapping_cube(), top: 1.0)
   grab_tilt_handle(edit viewer, :top, off_crosshair(viewer, :top, 159.98, 2.79))
   viewer.handle(:top, :release(off_crosshair(viewer, :top, 159.98, 2.79), :primary))
-  expect viewer == cube_tilted_by(1.0)
+  expect viewer == tilted(snapping_cube(), top: 1.0)
 
   grab_tilt_handle(edit viewer, :top, off_crosshair(viewer, :top, 159.98, 2.79))
   viewer.handle(:top, :move(off_crosshair(viewer, :top, 160.0, 4.0)))
@@ -213,7 +207,7 @@ test "a line leaves its snap if its pane is slanted during the drag, and that pa
 }
 
 test "coming back from the crosshair to the very same point is a move" {
-  var viewer = cube_tilted_by(1.0)
+  var viewer = tilted(snapping_cube(), top: 1.0)
   grab_tilt_handle(edit viewer, :top, off_crosshair(viewer, :top, 159.98, 2.79))
   for (radians, slope) in [(0.1, 0.0), (0.0, 1.0)] {
     viewer.set_snap_angle(radians)

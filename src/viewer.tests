@@ -1,7 +1,7 @@
 import math { pi }
 import vectors { vec3 }
 import ./nearness { is_close, is_near }
-import ./samples { block, cube, reservoir }
+import ./samples { block, cube, reservoir, three_four_five, tilted }
 
 test "each pane starts with the whole volume in view, in square pixels" {
   viewer = block()
@@ -206,7 +206,8 @@ test "a thick slice has no more layers on a side than the volume is deep" {
   viewer.thicken(:top, thickness)
   expect viewer.plane(:top).thickness == thickness and viewer.plane(:top).side_layers == side_layers
 
-  var slanted = slanted_cube([50, 50, 50])
+  var slanted = tilted(cube(), top: three_four_five)
+  slanted.select([50, 50, 50])
   slanted.thicken(:front, 1000.0)
   expect slanted.plane(:front).side_layers == 175
 }
@@ -262,14 +263,6 @@ test "a crosshair at the side of a fine scan in map coordinates can be put back 
   expect viewer.cell() == cell
 }
 
-// The front pane's normal is (0.6, 0.8, 0), and a step there is 0.8.
-fn slanted_cube(cell: Cell) -> Viewer {
-  var viewer = cube()
-  viewer.tilt(:top, (0.75).atan())
-  viewer.select(cell)
-  viewer
-}
-
 fn survey() -> Viewer { Viewer(Volume([600, 400, 100], [25.0, 25.0, 4.0]), 400, 400) }
 
 // Pages, and returns how many steps the plane moved.
@@ -280,7 +273,10 @@ fn Viewer.steps_paged(edit self, pane: Pane, steps: Int) -> F64 {
 }
 
 test "a slanted step is no longer than the way to the neighboring cell that's furthest ahead" {
-  expect slanted_cube([0, 0, 0]).plane(:front).step.is_near(0.8, 1e-12)
+  // The front pane's normal is (0.6, 0.8, 0).
+  var slanted = tilted(cube(), top: three_four_five)
+  slanted.select([0, 0, 0])
+  expect slanted.plane(:front).step.is_near(0.8, 1e-12)
 
   var viewer = survey()
   (degrees, step) = each((10.0, 4.0617), (5.0, 3.9848))
@@ -289,7 +285,8 @@ test "a slanted step is no longer than the way to the neighboring cell that's fu
 }
 
 test "slanted paging slides the crosshair along a side, and comes back to the same plane" {
-  var viewer = slanted_cube([90, 20, 50])
+  var viewer = tilted(cube(), top: three_four_five)
+  viewer.select([90, 20, 50])
   if each(true, false) {
     viewer.page(:front, 20)
   } else {
@@ -303,7 +300,8 @@ test "slanted paging slides the crosshair along a side, and comes back to the sa
 }
 
 test "slanted paging stops at the last whole step that leaves the plane in the volume" {
-  var viewer = slanted_cube([90, 20, 50])
+  var viewer = tilted(cube(), top: three_four_five)
+  viewer.select([90, 20, 50])
   expect viewer.steps_paged(:front, each(1000, Int.max_value())).is_near(86.0, 1e-5)
   expect is_near(viewer.position(), vec3(99.5, 98.875, 50.0), 0.001)
   last = viewer
@@ -312,7 +310,8 @@ test "slanted paging stops at the last whole step that leaves the plane in the v
 }
 
 test "slanted paging leaves a corner either way" {
-  var viewer = slanted_cube([99, 0, 50])
+  var viewer = tilted(cube(), top: three_four_five)
+  viewer.select([99, 0, 50])
   (steps, x, y) = each((1, 99.48, 0.64), (2, 99.5, 1.625), (-1, 98.333, -0.5))
   viewer.page(:front, steps)
   expect is_near(viewer.position(), vec3(x, y, 50.0), 0.001)

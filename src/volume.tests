@@ -1,3 +1,5 @@
+import ./ranges { FewTenths, Lean, LongSide }
+
 const ones = [1.0, 1.0, 1.0]
 
 test "a cell's center is placed by the origin, the spacing and the axes" {
@@ -76,15 +78,9 @@ test "a slight skew is refused if it would misplace a cell by half a cell" {
   expect Volume([1, 265, 1], ones, axes: axes) fails :skewed_axes
 }
 
-type Count = Int where 1 <= it <= 600
-type Tenths = Int where 1 <= it <= 30
-
-// In ten-thousandths. Two of these stay within the limit on cosines.
-type Lean = Int where -9 <= it <= 9
-
 test "a volume is accepted just when each cell is found where its description puts it" (
-  counts: [Count; 3],
-  tenths: [Tenths; 3],
+  counts: [LongSide; 3],
+  tenths: [FewTenths; 3],
   leans: [[Lean; 3]; 3],
 ) {
   size = [Int(counts[0]), Int(counts[1]), Int(counts[2])]
