@@ -1222,7 +1222,7 @@ test "a volume that has been zoomed far out of sight can be brought back" {
   expect viewer.plane(:side) == start
 }
 
-test "each pane starts along the grid axis that's nearest to its own" (scan: Scan) {
+test "the panes start by sharing out the grid's axes by the best match overall" (scan: Scan) {
   viewer = scan.viewer()
   normals = [Pane.side, :front, :top].map(pane => viewer.plane(pane).normal)
   expect normals[0].x <= 0.0 and normals[1].y >= 0.0 and normals[2].z <= 0.0

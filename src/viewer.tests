@@ -124,7 +124,7 @@ test "a tilt turns the other planes about the crosshair, and leaves its own pane
   }
 }
 
-test "a slanted step crosses one layer of the cells that it crosses fastest" {
+test "a slanted step goes no further than one cell on the axis whose cells it crosses fastest" {
   var viewer = block()
 
   // The normal is still nearest to z, but z's cells are ten times as long as x's.
