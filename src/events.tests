@@ -1,8 +1,8 @@
 import math { pi }
 import vectors { vec3 }
 import ./nearness { is_close, is_near }
-import ./pointer { drag }
-import ./samples { block, dipping_cube, reservoir, slope_of }
+import ./pointer { drag, grab_tilt_handle }
+import ./samples { block, cube, dipping_cube, reservoir, slope_of, snapping_cube }
 
 test "each notch of the wheel is a step" {
   var viewer = block()
@@ -379,4 +379,43 @@ test "a click on a pixel that's on a face selects the cell that's drawn there" {
   viewer.handle(:top, :press(vec2(50.5, 30.5), :primary))
   viewer.handle(:top, :release(vec2(50.5, 30.5), :primary))
   expect drawn == viewer.cell() and viewer.cell_in_top_pane(50, 30) == drawn
+}
+
+test "an untilt in a tilt drag has the drag go on from where the pointer is" {
+  var viewer = each(cube(), snapping_cube())
+  grab_tilt_handle(edit viewer, :top, vec2(362.0, 198.0))
+  viewer.handle(:top, :move(vec2(362.0, 203.0)))
+  viewer.untilt()
+  viewer.handle(:top, :move(vec2(362.0, 243.0)))
+  expect slope_of(viewer.guides(:top)[0]).is_near(13.919, 0.0005)
+}
+
+test "a tilt drag goes on about the crosshair's new point, if its pane is panned" {
+  var viewer = cube()
+  grab_tilt_handle(edit viewer, :top, vec2(362.0, 198.0))
+  viewer.handle(:top, :move(vec2(302.0, 298.0)))
+  expect slope_of(viewer.guides(:top)[0]).is_near(45.0, 1e-9)
+  viewer.pan(:top, vec2(0.0, 100.0))
+  expect slope_of(viewer.guides(:top)[0]).is_near(45.0, 1e-9)
+  viewer.handle(:top, :release(vec2(362.0, 198.0), :primary))
+  expect slope_of(viewer.guides(:top)[0]).is_near(12.995, 0.0005)
+}
+
+test "a tilt drag that ends on the crosshair stays where it paused" {
+  var viewer = cube()
+  (from, to) = (vec2(362.0, 198.0), vec2(202.0, 205.0))
+  drag(edit viewer, :top, [from, to])
+  expect viewer == cube()
+
+  drag(edit viewer, :top, List.filled_by(161, step => from.mix(to, F64(step) / 160.0)))
+  expect slope_of(viewer.guides(:top)[0]).is_near(53.598, 0.0005)
+}
+
+test "a crosshair that's carried off center selects the cell that's drawn under it" {
+  var viewer = cube()
+  viewer.handle(:top, :press(vec2(206.0, 198.0), :primary))
+  viewer.handle(:top, :release(vec2(104.5, 50.5), :primary))
+  expect is_near(viewer.position(), vec3(24.625, 86.875, 50.0), 1e-9)
+  expect viewer.cell() == [25, 87, 50] and viewer.cell_in_top_pane(100, 50) == [25, 87, 50]
+  expect viewer.cell_in_top_pane(104, 50) == [26, 87, 50]
 }

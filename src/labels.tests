@@ -39,3 +39,11 @@ test "an edge that's left with no name is labeled by where it truly leads" {
   expect is_near(viewer.plane(:front).world.down * 20.0, vec3(-74.46, 0.01, -2.39), 0.005)
   expect viewer.labels(:front, compass).bottom == "W"
 }
+
+test "a move goes a name's way only by at least 1e-12 of the pixel size" {
+  (exaggeration, south, label) = each((99.88151806, 1.7e-12, "S"), (99.881518065, 5.6e-13, "W"))
+  viewer = tilted(reservoir(exaggeration), top: 30.0, front: 10.0, side: 70.0)
+  plane = viewer.plane(:front)
+  expect (-plane.world.down.y / plane.pixel_size).is_near(south, 5e-14)
+  expect viewer.labels(:front, compass).bottom == label
+}

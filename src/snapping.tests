@@ -1,7 +1,7 @@
 import vectors { vec3 }
 import ./labels { compass }
 import ./nearness { is_near }
-import ./pointer { grab_tilt_handle, off_crosshair }
+import ./pointer { drag, grab_tilt_handle, off_crosshair }
 import ./samples { block, reservoir, slope_of, snapping_cube, tilted }
 
 test "the snap angle starts at 0, and may be set from 0 to 0.5" {
@@ -221,4 +221,17 @@ test "coming back from the crosshair to the very same point is a move" {
   viewer.handle(:top, :move(off_crosshair(viewer, :top, 3.0, 3.0)))
   viewer.handle(:top, :move(off_crosshair(viewer, :top, 159.98, 2.79)))
   expect viewer == before
+}
+
+test "small tilts in all three panes leave nothing to snap to" {
+  var viewer = tilted(snapping_cube(), top: 1.0, front: 1.0, side: 1.0)
+  pane = each(Pane.all)
+  handle = viewer.guides(pane)[each(0, 1)].tilt_handles[each(0, 1)]
+  expect viewer.action_at(pane, handle) == :tilt
+  var free = copy viewer
+  free.set_snap_angle(0.0)
+  drag(edit viewer, pane, [handle, handle + 0.1])
+  drag(edit free, pane, [handle, handle + 0.1])
+  expect viewer.planes() == free.planes()
+  expect viewer.planes().all(plane => plane.normal.max_abs_component().acos().to_degrees() > 1.0)
 }

@@ -401,3 +401,33 @@ test "a crosshair at the far corner of the largest turned volume can be put back
   expect viewer.move_to(viewer.position()) succeeds
   expect viewer.cell() == cell
 }
+
+test "the largest volume's lattices show the crosshair to a millionth of a cell, at full zoom" {
+  volume = Volume([1_000_000_000; 3], [0.3; 3])
+  var viewer = Viewer(volume, 400, 400)
+  viewer.exaggerate(each(1.0, 1000.0))
+  cell = each([0, 0, 0], [123_456_789, 7, 987_654_321])
+  viewer.select(cell)
+  pane = each(Pane.all)
+  viewer.center(pane)
+  viewer.zoom(pane, viewer.crosshair_in(pane), 1e300)
+
+  (plane, pixels) = (viewer.plane(pane), viewer.crosshair_in(pane) - 0.5)
+  shown = [plane.cells, plane.world].map(
+    lattice => lattice.first + lattice.right * pixels.x + lattice.down * pixels.y
+  )
+  center = vec3(F64(cell[0]), F64(cell[1]), F64(cell[2]))
+  expect (shown[0] - center).length() < 1e-6
+  expect (volume.world_to_cells(shown[1]) - center).length() < 1e-6
+}
+
+test "in a much turned grid, the top pane may give way, and its axis is the one that's stretched" {
+  axes = [vec3(-8.0, 12.0, -9.0), vec3(-12.0, 1.0, 12.0), vec3(9.0, 12.0, 8.0)]
+  var viewer = Viewer(Volume([10, 10, 10], [1.0, 1.0, 1.0], axes: axes), 400, 400)
+  viewer.exaggerate(10.0)
+  expect is_near(viewer.plane(:top).normal, axes[0] / 17.0, 1e-15)
+  expect Pane.all.map(pane => viewer.plane(pane).stretch) == [1.0, 10.0, 10.0]
+  expect viewer.cell() == [5, 5, 5]
+  viewer.page(:top, 1)
+  expect viewer.cell() == [6, 5, 5]
+}
