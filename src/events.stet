@@ -35,40 +35,23 @@ type Gesture =
   | carry(Vec2)
   | slide(Pane, F64)
   | thicken(Pane, F64)
-  // While its line is snapped, this has the true turn that the snap is holding back.
-  | tilt(Pane, Vec2?)
+  | tilt(TiltDrag)
   | pan
   | zoom_about(Vec2)
 
-// While a tilt is paused, `last` is where the pointer was before it went onto the crosshair.
-data Drag {
-  pane: Pane,
-  button: Button,
-  gesture: Gesture,
-  last: Vec2,
-  is_paused: Bool = false,
-  start: TiltStart? = none,
-}
+data Drag { pane: Pane, button: Button, gesture: Gesture, last: Vec2 }
 
-// Each move of a tilt drag turns the planes afresh from here. A stretch can magnify a turn's
-// rounding k² times, so turns that built on each other wouldn't come back to where they began.
-data TiltStart { frame: Frame, held: Vec2?, pointer: Vec2, crosshair: Vec2 }
+fn Drag.is_paused(self) -> Bool { @gesture is :tilt(tilt) and tilt.is_paused }
 
-fn Drag.has_pointer_at(self, point: Vec2) -> Bool { point == @last and not @is_paused }
+fn Drag.has_pointer_at(self, point: Vec2) -> Bool { point == @last and not @is_paused() }
 
 spec fn Drag.is_in_range(self) -> Bool { is_in_square(@last, 1e9) and @gesture.is_in_range(@pane) }
-
-spec fn TiltStart.suits(self, frame: Frame, pane: Pane) -> Bool {
-  identical(@frame.basis(pane), frame.basis(pane))
-    and is_in_square(@pointer, 1e9)
-    and if @held is some(turn) { is_turn(turn) }
-}
 
 spec fn Gesture.is_in_range(self, pane: Pane) -> Bool {
   match self {
     :carry(grip) => is_in_square(grip, 3.01e29)
     :slide(_, grip) | :thicken(_, grip) => grip.abs() <= 3e34
-    :tilt(other, held) => other != pane and if held is some(turn) { is_turn(turn) }
+    :tilt(tilt) => tilt.is_in_range(pane)
     :zoom_about(anchor) => is_in_square(anchor, 1e9)
     else => true
   }
@@ -84,10 +67,6 @@ spec fn Event.is_valid(self) -> Bool {
 }
 
 spec fn is_in_range(point: Vec2) -> Bool { -1e9 <= point.x <= 1e9 and -1e9 <= point.y <= 1e9 }
-
-spec fn Viewer.is_tilting(self, pane: Pane) -> Bool {
-  @drag is some(drag) and drag.pane == pane and drag.gesture is :tilt(_, _)
-}
 
 // Whether a turn of the wheel has led here from `start`, and has changed nothing else.
 spec fn Viewer.has_rolled(self, start: Viewer, pane: Pane, notches: F64) -> Bool {
@@ -194,7 +173,7 @@ fn Viewer.grab(edit self, pane: Pane, point: Vec2) -> Gesture {
     }
     :move => :carry(offset)
     :slide(other) => :slide(other, @cut(pane, other).distance_to(offset))
-    :tilt => :tilt(@overlay(pane).nearest_tilt(point), none)
+    :tilt => :tilt(TiltDrag { other: @overlay(pane).nearest_tilt(point) })
     :thicken(other) => :thicken(other, @cut(pane, other).distance_from_face(offset))
   }
 }
@@ -207,7 +186,7 @@ fn Viewer.follow(edit self, pane: Pane, point: Vec2) {
 
   claim if (old self).is_tilting(pane) { @has_snapped_rightly(old self) }
 
-  var drag = copy @drag else return
+  drag = @drag else return
 
   // Another pane's points have another origin, so they say nothing about this drag.
   if drag.pane != pane or drag.has_pointer_at(point) { return }
@@ -229,19 +208,7 @@ fn Viewer.follow(edit self, pane: Pane, point: Vec2) {
       thickness = 2.0 * half * @line_spacing(pane, other) * @pixel_size(pane)
       @set_thickness(other, if half < thin_snap { 0.0 } else { thickness })
     }
-    :tilt(other, held) => {
-      // Near the crosshair a tremor would spin the lines, so they wait for the pointer to leave.
-      if offset.length() <= @reach {
-        @drag = Drag { ..drag, is_paused: true }
-        return
-      }
-
-      start = @tilt_start(drag, held)
-      on_screen = angle_between(@offset_of(pane, start.pointer), offset)
-      (frame, now_held) = @with_frame(start.frame).turned_line(pane, other, start.held, on_screen)
-      @turn_guides_to(pane, frame)
-      drag = Drag { ..drag, gesture: :tilt(other, now_held), start }
-    }
+    :tilt(tilt) => return @follow_tilt(drag, tilt, point)
     :pan => @cameras[Int(pane)].pan(@volume, point - drag.last)
     :zoom_about(anchor) => {
       factor = power(zoom_per_pixel, drag.last.y - point.y)
@@ -249,52 +216,7 @@ fn Viewer.follow(edit self, pane: Pane, point: Vec2) {
     }
   }
 
-  @drag = Drag { ..drag, last: point, is_paused: false }
-}
-
-// The pointer turns about the crosshair, so if that has moved on screen by more than rounding, the
-// drag starts again from where the pointer last was.
-fn Viewer.tilt_start(self, drag: Drag, held: Vec2?) -> TiltStart {
-  crosshair = @crosshair_in(drag.pane)
-  if drag.start is some(start)
-      and (crosshair - start.crosshair).length() < 1e-11 * (start.pointer - crosshair).length() {
-    return start
-  }
-
-  TiltStart { frame: @frame, held, pointer: drag.last, crosshair }
-}
-
-fn Viewer.with_frame(self, frame: Frame) -> Viewer { Viewer { ..self, frame, drag: none } }
-
-// The cosine and sine of the tilt that turns the line of `other` by this angle on a pane's screen.
-// As an angle, a near right angle would lose the last digits that a stretch magnifies.
-fn Viewer.true_turn(self, pane: Pane, other: Pane, on_screen: F64) -> Vec2 {
-  proved require on_screen.is_finite()
-  claim is_turn(result)
-
-  lens = @lens(pane)
-  if lens.stretch == 1.0 { return turn_by(on_screen) }
-
-  basis = @frame.basis(pane)
-  before = @cut(pane, other).across.perpendicular()
-  after = before.rotate(turn_by(on_screen))
-  turn_between(basis.project(lens.lift(before)), basis.project(lens.lift(after)))
-}
-
-fn turn_between(from: Vec2, to: Vec2) -> Vec2 {
-  claim is_turn(result)
-
-  // The larger part is scaled to 1. It's NaN if a direction has no length, and that makes no turn.
-  turn = vec2(from.dot(to), from.cross(to))
-  scaled = turn / turn.max_abs_component()
-  if 0.5 <= scaled.length() <= 2.0 { scaled / scaled.length() } else { vec2(1.0, 0.0) }
-}
-
-fn angle_between(from: Vec2, to: Vec2) -> F64 {
-  proved require is_in_square(from, 3.01e29), is_in_square(to, 3.01e29)
-  claim result.abs() < 3.15
-
-  angle_of(vec2(from.dot(to), from.cross(to)))
+  if edit @drag is some(moved) { moved.last = point }
 }
 
 // How far a point in a pane is from the crosshair.

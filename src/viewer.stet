@@ -1,7 +1,7 @@
 // Three panes that share one crosshair. A pane stores no position along its normal, so its plane
 // can't be anywhere but through the crosshair.
 
-part events, rules, snapping
+part events, rules, snapping, tilt_drag
 
 import vectors { vec2 }
 import ./camera { Camera, PixelCount, is_pixel_size, max_pixels, pixel_is_bounded }
@@ -55,7 +55,7 @@ pub type Viewer {
   claim if @drag is some(drag) { drag.is_in_range() }
 
   // A tilt drag never goes back to a frame in which its own pane was turned.
-  claim if @drag is some(drag) and drag.start is some(start) { start.suits(@frame, drag.pane) }
+  claim if @drag is some(drag) and drag.gesture is :tilt(tilt) { tilt.suits(@frame, drag.pane) }
 
   // Nothing else changes the exaggeration.
   claim every pub method except [exaggerate] { identical(@stretching, old @stretching) }
@@ -336,18 +336,16 @@ pub fn Viewer.tilt(edit self, pane: Pane, radians: F64) fails BadInput {
   claim identical(@view(pane), (old self).view(pane))
 
   if not radians.is_finite() { fail :bad_amount }
-  @restart_tilt_drag()
+  @restart_tilt_drag(held_turn: :kept)
   @turn_guides_to(pane, @frame.tilted(pane, turn_by(radians)))
-}
-
-// Has a tilt drag go on from wherever the planes are turned to next, and not from its own start.
-fn Viewer.restart_tilt_drag(edit self) {
-  if edit @drag is some(drag) { drag.start = none }
 }
 
 fn Viewer.turn_guides_to(edit self, pane: Pane, frame: Frame) {
   proved require identical(frame.basis(pane), @frame.basis(pane))
-  proved require if @drag is some(drag) { drag.start is none or drag.pane == pane }
+  proved require if @drag is some(drag) and drag.gesture is :tilt(tilt) {
+    tilt.start is none or drag.pane == pane
+  }
+
   claim identical(@view(pane), (old self).view(pane))
 
   [first, second] = pane.others()
@@ -361,15 +359,11 @@ pub fn Viewer.untilt(edit self) {
   claim never panics
   claim @frame.is_untilted() and identical(@crosshair, old @crosshair)
 
-  @restart_tilt_drag()
+  // A drag that was snapped goes on from here, as one that wasn't would.
+  @restart_tilt_drag(held_turn: :forgotten)
   frame = Frame.untilted(@volume.axes)
   for pane in Pane.all { @pivot_camera(pane, frame, @stretching) }
   @frame = frame
-
-  // A drag that was snapped goes on from here, as one that wasn't would.
-  if edit @drag is some(drag) and drag.gesture is :tilt(other, _) {
-    drag.gesture = :tilt(other, none)
-  }
 }
 
 // How many times taller than it really is the volume is drawn.
