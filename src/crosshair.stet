@@ -1,20 +1,18 @@
 // The point where the three planes meet, and the ways in which it moves without leaving the volume.
-// Positions and directions here are in cell space.
+// Positions and directions here are in cell space. step.stet has how paging moves it.
+
+part step, proofs/step_length
 
 import vectors { vec2, vec3 }
-import ./space { Axis, Vec2, Vec3, is_in_cube, is_in_square, vector_by, x_y_z }
+import ./space {
+  Axis, Vec2, Vec3, is_in_cube, is_in_square, is_short, is_unit, points_along, vector_by, x_y_z,
+}
 import ./span { Span, whole_line }
 import ./volume { Cell, CellCount, Volume }
 
 // The crosshair keeps a millionth of a cell away from its cell's faces. A plane that lay on a face
 // could be sampled from either side of it, or from outside the volume.
 const max_offset = 0.499999
-
-// A plane that just touches the volume counts as in it, though the crosshair can't quite get there.
-// So paging measures to a little past the sides, which leaves room for `max_offset` at both ends,
-// as long as that cuts the last step short by no more than this share of it.
-const touching_offset = 0.500002
-const max_shortfall = 0.001
 
 // Paging can leave an offset that's nearer a face than `max_offset`, so that small steps add up.
 // Only paging sees that, and all else starts from `as_shown`.
@@ -23,39 +21,6 @@ type Offset = F64 where -0.5 <= it <= 0.5
 // The cell is kept apart from the position inside it, so that a step of one cell is exact.
 pub data Coordinate { cell: Int, offset: Offset }
 pub data Crosshair { along: [Coordinate; 3] }
-
-// A step that moves exactly one cell along `axis`, and then by `drift`. That leads along the other
-// two axes, and back along this one if the step is shorter than a cell.
-pub data Stride { axis: Axis, is_rising: Bool, drift: Vec3 }
-
-// Returns the step in a direction that crosses one cell, along the axis that it crosses fastest.
-pub fn Stride.toward(direction: Vec3) -> Stride {
-  proved require direction.is_finite(), direction != vec3(0.0, 0.0, 0.0)
-  claim result.is_sound() and direction.component(result.axis) != 0.0
-  claim result.drift.component(result.axis) == 0.0
-
-  axis = direction.dominant_axis()
-  lead = direction.component(axis)
-  drift =
-    vector_by(other => if other == axis { 0.0 } else { direction.component(other) / lead.abs() })
-  Stride { axis, is_rising: lead > 0.0, drift }
-}
-
-pub spec fn Stride.is_sound(self) -> Bool { is_in_cube(@drift, 1.0) }
-
-// Returns that share of a whole cell's step.
-pub fn Stride.shortened(self, share: F64) -> Stride {
-  proved require @is_sound(), @drift.component(@axis) == 0.0, 0.0 <= share <= 1.0
-  claim result.is_sound()
-
-  Stride { ..self, drift: @drift * share + @whole_cell() * (share - 1.0) }
-}
-
-pub fn Stride.shift(self) -> Vec3 { @drift + @whole_cell() }
-
-fn Stride.whole_cell(self) -> Vec3 {
-  x_y_z[@axis] * (if @is_rising { 1.0 } else { -1.0 })
-}
 
 pub fn Crosshair.on(cell: Cell) -> Crosshair {
   Crosshair { along: [centered(cell[0]), centered(cell[1]), centered(cell[2])] }
@@ -164,99 +129,6 @@ fn Coordinate.shifted(self, count: CellCount, shift: F64) -> Coordinate {
   }
 }
 
-// Takes as many of the steps as keep the plane that's square to them in the volume, and ends at the
-// nearest point of that plane. It never takes part of one, so paging back revisits the same slices.
-pub fn Crosshair.stepped(self, volume: Volume, stride: Stride, steps: Int) -> Crosshair {
-  proved require volume.has(@cell())
-  proved require stride.is_sound()
-  claim volume.has(result.cell())
-  claim if stride.drift == vec3(0.0, 0.0, 0.0) {
-    result.is_cells_from(self, volume, stride.axis, if stride.is_rising { steps } else { -steps })
-  }
-
-  cell = @along[stride.axis].cell
-  above = volume.size[stride.axis] - 1 - cell
-  wanted = if stride.is_rising { steps.clamp(-cell, above) } else { steps.clamp(-above, cell) }
-  taken = @steps_that_fit(volume, stride, wanted)
-
-  var moved = self
-  moved.along[stride.axis].cell += if stride.is_rising { taken } else { -taken }
-  if stride.drift == vec3(0.0, 0.0, 0.0) { return moved }
-
-  moved = moved.shifted_exactly(volume, stride.drift * F64(taken))
-  if taken == steps { return moved }
-
-  step = if steps > 0 { stride.shift() } else { -stride.shift() }
-  moved.stepped_along_sides(volume, step, F64(steps - taken).abs())
-}
-
-// Whether the crosshair has moved by that many cells along an axis, or to the last cell that way,
-// and in no other respect.
-pub spec fn Crosshair.is_cells_from(
-  self,
-  start: Crosshair,
-  volume: Volume,
-  axis: Axis,
-  cells: Int,
-) -> Bool {
-  @along[axis].cell == max(0, min(start.along[axis].cell + cells, volume.size[axis] - 1))
-    and every other in 0..3 {
-      @along[other].offset == start.along[other].offset
-        and (other == axis or @along[other].cell == start.along[other].cell)
-    }
-}
-
-fn Crosshair.steps_that_fit(self, volume: Volume, stride: Stride, wanted: Int) -> Int {
-  proved require volume.has(@cell()), stride.is_sound()
-  claim min(wanted, 0) <= result <= max(wanted, 0)
-
-  if stride.drift == vec3(0.0, 0.0, 0.0) { return wanted }
-
-  room = @room_toward(volume, stride.shift())
-  room.nearest(F64(wanted)).to_int_clamped(min(wanted, 0), max(wanted, 0))
-}
-
-// Takes steps that may carry the crosshair out through a side. The nearest point of the new slice
-// is then where it ends up if it goes further along the normal, but stops on each axis at the side.
-fn Crosshair.stepped_along_sides(self, volume: Volume, step: Vec3, steps: F64) -> Crosshair {
-  proved require volume.has(@cell()), step.is_finite()
-  claim volume.has(result.cell())
-
-  parts = @parts_of(volume, step, max_offset)
-  to_touch = steps_to_end(@parts_of(volume, step, touching_offset))
-  taken = min(steps, min(to_touch, steps_to_end(parts) + max_shortfall).floor())
-  if not (taken >= 1.0) { return self }
-
-  // As each axis stops, those that still move have to make up its share.
-  var distance = taken, left = taken
-  for index, part in parts {
-    distance = distance.max_ignoring_nan(left / parts[index..].sum(moving => moving.share))
-    left -= part.share * part.room
-  }
-
-  @shifted_exactly(volume, step.map(cells => if cells == 0.0 { 0.0 } else { cells * distance }))
-}
-
-// One axis's part in moving a plane. It gives this share of each step, until the crosshair has gone
-// `room` steps along the normal and meets a side.
-data Part { share: F64, room: F64 }
-
-fn steps_to_end(parts: [Part]) -> F64 { parts.sum(part => part.share * part.room) }
-
-// The parts of the axes that a step moves along, in the order in which they meet their sides.
-fn Crosshair.parts_of(self, volume: Volume, step: Vec3, margin: F64) -> List<Part> {
-  proved require volume.has(@cell())
-
-  in_grid = volume.cells_to_grid(step)
-  [0, 1, 2]
-    .filter(axis => step.component(axis) != 0.0)
-    .map(axis => Part {
-      share: in_grid.times(in_grid).component(axis) / in_grid.length_squared(),
-      room: whole_line.clipped(0.0, step.component(axis), @room_along(volume, axis, margin)).high,
-    })
-    .sorted_by(part => part.room)
-}
-
 // Moves by `distance` times `direction`, or stops where that line meets a side of the volume.
 pub fn Crosshair.slid(self, volume: Volume, direction: Vec3, distance: F64) -> Crosshair {
   proved require volume.has(@cell())
@@ -267,19 +139,19 @@ pub fn Crosshair.slid(self, volume: Volume, direction: Vec3, distance: F64) -> C
 
 // Moves within the plane of `right` and `down` by that many of each, or to the nearest point of the
 // plane that's inside the volume. Limiting each axis alone would push it off a slanted plane.
-// In a stretched picture, `unstretched` is what `right` and `down` would be without the stretch.
+// `unstretched` is what `right` and `down` would be without exaggeration.
 pub fn Crosshair.dragged(
   self,
   volume: Volume,
   right: Vec3,
   down: Vec3,
   wanted: Vec2,
-  unstretched: (Vec3, Vec3)? = none,
+  unstretched: (Vec3, Vec3),
 ) -> Crosshair {
   proved require volume.has(@cell())
   proved require is_in_cube(right, 1e14), is_in_cube(down, 1e14), is_in_square(wanted, 6.1e29)
 
-  (full_right, full_down) = unstretched else (right, down)
+  (full_right, full_down) = unstretched
   bands = [0, 1, 2].map(axis => Band {
     slope: vec2(right.component(axis), down.component(axis)),
     full_slope: vec2(full_right.component(axis), full_down.component(axis)).length(),

@@ -39,14 +39,14 @@ test "a drag out of the volume follows the edge of a slanted slice" {
     (vec2(50.0, 3.0), vec3(3.875, 5.0, 9.5)),
     (vec2(-50.0, -50.0), vec3(-0.5, -0.5, 11.0 / 3.0)),
   )
-  end = Crosshair.on([2, 2, 7]).dragged(small_grid(), right, down, wanted)
+  end = Crosshair.on([2, 2, 7]).dragged(small_grid(), right, down, wanted, (right, down))
   expect is_near(end.position(), expected, 1e-5)
 }
 
 test "a drag can end on an edge that cuts a corner off" {
   // This plane meets the cube in a hexagon.
   (right, down) = (vec3(1.0, -1.0, 0.0) / (2.0).sqrt(), vec3(1.0, 1.0, -2.0) / (6.0).sqrt())
-  end = Crosshair.on([4, 4, 4]).dragged(small_grid(), right, down, vec2(0.0, 99.0))
+  end = Crosshair.on([4, 4, 4]).dragged(small_grid(), right, down, vec2(0.0, 99.0), (right, down))
   expect is_near(end.position(), vec3(6.25, 6.25, -0.5), 1e-5)
 }
 

@@ -6,7 +6,7 @@ import vectors { vec2, vec3 }
 import ./checked_math { is_turn }
 import ./space {
   Axis, Vec2, Vec3, angle_is_kept, are_square, gaps_add_up, is_nearly_unit, is_short, is_triad,
-  is_unit, is_within, squared_to, squared_to_both, unit, without_traces, x_y_z,
+  is_unit, is_within, points_along, squared_to, squared_to_both, unit, without_traces, x_y_z,
 }
 
 // Untilted, `top` looks down the world's z, `front` looks toward +y, and `side` looks toward -x.
@@ -43,10 +43,7 @@ internal spec fn Basis.is_square(self) -> Bool {
 
 // Whether a pane looks straight along one of the grid's axes, toward its rising or falling indexes.
 internal spec fn Basis.faces(self, axis: Axis, is_rising: Bool) -> Bool {
-  @ahead.component(axis) == (if is_rising { 1.0 } else { -1.0 })
-    and (axis == 0 or @ahead.x == 0.0)
-    and (axis == 1 or @ahead.y == 0.0)
-    and (axis == 2 or @ahead.z == 0.0)
+  points_along(@ahead, axis, is_rising)
 }
 
 internal spec fn Basis.is_untilted(self) -> Bool {

@@ -4,7 +4,7 @@ part proofs/anchoring, proofs/scaling
 
 import vectors { vec2, vec3 }
 import ./camera { Camera, is_pixel_size, is_place, pixel_is_bounded, place_of, point_is_bounded }
-import ./crosshair { Crosshair, Stride }
+import ./crosshair { Crosshair, Step }
 import ./exaggeration { Exaggeration, Lens, lens_is_undone }
 import ./frame { Basis }
 import ./space {
@@ -140,61 +140,10 @@ internal fn View.crosshair_point(self) -> Vec2 {
   @camera.point_of(@crosshair_place())
 }
 
-// One step of paging, in cells.
-internal fn View.stride(self) -> Stride {
+fn View.step(self) -> Step {
   proved require @is_sound()
-  claim result.is_sound()
-  claim every axis: Axis, is_rising: Bool {
-    if @basis.faces(axis, is_rising) {
-      result.axis == axis and result.is_rising == is_rising and result.drift == vec3(0.0, 0.0, 0.0)
-    }
-  }
 
-  crossing = @crossing()
-  if crossing.drift == vec3(0.0, 0.0, 0.0) { return crossing }
-  proof share_is_bounded(@step(), @crossing_length())
-  crossing.shortened(@step() / @crossing_length())
-}
-
-// The length of one step. A slanted one goes no further than the neighboring cell that's furthest
-// along the normal, so no cell fits between two slices.
-fn View.step(self) -> F64 {
-  proved require @is_sound()
-  claim 1e-31 <= result <= @crossing_length() and result >= 0.5 * @volume.finest_spacing()
-
-  if @crossing().drift == vec3(0.0, 0.0, 0.0) { return @crossing_length() }
-  proof neighbor_is_bounded(@volume, @basis.ahead)
-  min(@crossing_length(), @volume.cells_to_grid(@basis.ahead).max_abs_component())
-}
-
-// The move along the normal that crosses one cell on one axis, and no more on the others.
-fn View.crossing(self) -> Stride {
-  proved require @basis.is_square()
-  claim result.is_sound() and @basis.ahead.component(result.axis).abs() >= 1e-12
-  claim result.drift.component(result.axis) == 0.0
-  claim every axis: Axis, is_rising: Bool {
-    if @basis.faces(axis, is_rising) {
-      result.axis == axis and result.is_rising == is_rising and result.drift == vec3(0.0, 0.0, 0.0)
-    }
-  }
-
-  prove is_short(@basis.ahead)
-  Stride.toward(@volume.heading(@basis.ahead))
-}
-
-fn View.crossing_length(self) -> F64 {
-  proved require @is_sound()
-  claim 1e-31 <= result <= 2e42 and result >= 0.9 * @volume.finest_spacing()
-
-  axis = @crossing().axis
-  prove is_short(@basis.ahead)
-  prove 1e-12 <= @basis.ahead.component(axis).abs() <= 1.01
-  proof step_is_bounded(
-    @volume.spacing[axis],
-    @basis.ahead.component(axis).abs(),
-    @volume.finest_spacing(),
-  )
-  @volume.spacing[axis] / @basis.ahead.component(axis).abs()
+  Step.along(@volume, @basis.ahead)
 }
 
 // The view that a pane's lattices are laid out from. Rounding decides which cell a pixel on a face
@@ -231,7 +180,7 @@ internal fn View.plane(self) -> Plane {
   claim result.cells.shows(@crosshair.position(), point)
   claim result.world.shows(@crosshair.in_world(@volume), point)
 
-  (pixel_size, step) = (@camera.pixel_size(), @step())
+  (pixel_size, step) = (@camera.pixel_size(), @step().length)
   normal = @volume.direction_in_world(@basis.ahead)
   cells = @cell_lattice()
   world = @world_lattice(normal * step)
@@ -262,7 +211,7 @@ fn View.cell_lattice(self) -> Lattice {
     @crosshair_point(),
     @pixel_in_cells(@lens().right),
     @pixel_in_cells(@lens().down),
-    @stride().shift(),
+    @step().stride.shift(),
   )
 }
 
@@ -308,7 +257,7 @@ fn View.pixel_in_world(self, direction: Vec3) -> Vec3 {
 // No layer is further from the crosshair than the volume is deep. One that's just that far counts,
 // and so does one that's right on the slice's face, though rounding may put them a hair outside.
 fn View.side_layers(self, step: F64) -> Int {
-  proved require @is_sound(), identical(step, @step())
+  proved require @is_sound(), identical(step, @step().length)
 
   depth = @volume.extent().dot(@basis.ahead.abs()) * (1.0 + 1e-13)
   prove is_short(@basis.ahead)

@@ -97,6 +97,14 @@ pub spec fn is_unit(v: Vec3) -> Bool { (v.dot(v) - 1.0).abs() <= 1e-14 }
 
 pub spec fn are_square(a: Vec3, b: Vec3) -> Bool { a.dot(b).abs() <= 1e-12 }
 
+// Whether a vector is exactly one unit along an axis, up it or down it.
+pub spec fn points_along(v: Vec3, axis: Axis, is_rising: Bool) -> Bool {
+  v.component(axis) == (if is_rising { 1.0 } else { -1.0 })
+    and (axis == 0 or v.x == 0.0)
+    and (axis == 1 or v.y == 0.0)
+    and (axis == 2 or v.z == 0.0)
+}
+
 // Whether three directions are unit vectors at right angles to each other.
 pub spec fn is_triad(a: Vec3, b: Vec3, c: Vec3) -> Bool {
   is_unit(a)

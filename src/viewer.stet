@@ -6,7 +6,7 @@ part events, rules, snapping, tilt_drag
 import vectors { vec2 }
 import ./camera { Camera, PixelCount, is_pixel_size, max_pixels, pixel_is_bounded }
 import ./checked_math { angle_of, is_turn, math_is_wrong, power, turn_by }
-import ./crosshair { Crosshair }
+import ./crosshair { Crosshair, Step }
 import ./exaggeration { Exaggeration, Factor, Lens }
 import ./frame { Basis, Frame, Pane }
 import ./guides { Action, Cut, Guide, Overlay }
@@ -257,7 +257,8 @@ pub fn Viewer.page(edit self, pane: Pane, steps: Int) {
   // In an untilted view each step is exactly one cell, as far as the last one.
   claim @has_paged(old self, pane, steps)
 
-  @crosshair = @crosshair.stepped(@volume, @view(pane).stride(), steps)
+  step = Step.along(@volume, @frame.basis(pane).ahead)
+  @crosshair = @crosshair.stepped(@volume, step.stride, steps)
 }
 
 // If the pane is untilted, whether the crosshair is that many cells further into it than at
