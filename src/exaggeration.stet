@@ -6,7 +6,7 @@ part proofs/stretching
 import vectors { vec2 }
 import ./frame { Basis, held_axis_is_in_plane }
 import ./space {
-  Axis, Vec2, Vec3, gaps_add_up, is_in_cube, is_in_square, is_short, is_within, lifts_are_near,
+  Axis, Vec2, Vec3, are_near, gaps_add_up, is_in_cube, is_in_square, is_short, lifts_are_near,
   vector_by, x_y_z,
 }
 import ./volume { Volume }
@@ -59,7 +59,7 @@ internal fn Lens.slope(self, normal: Vec3) -> Vec2 {
 }
 
 internal fn Exaggeration.lens(self, basis: Basis) -> Lens {
-  proved require basis.is_square()
+  proved require basis.is_orthonormal()
   claim result.is_sound()
   claim result.right.dot(basis.ahead).abs() <= 2.5e-12
   claim result.down.dot(basis.ahead).abs() <= 2.5e-12
@@ -103,7 +103,7 @@ internal fn Exaggeration.lens(self, basis: Basis) -> Lens {
 // How far it truly is from one to the other of two lines that are a unit apart in the picture,
 // where planes with this normal cut it. That normal has to lie in the pane's plane.
 internal fn Exaggeration.line_spacing(self, basis: Basis, normal: Vec3) -> F64 {
-  proved require basis.is_square(), is_short(normal)
+  proved require basis.is_orthonormal(), is_short(normal)
   claim 6e-4 <= result <= 2100.0
 
   if @factor == 1.0 { return 1.0 }

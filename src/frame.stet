@@ -5,8 +5,9 @@ part proofs/turning
 import vectors { vec2, vec3 }
 import ./checked_math { is_turn }
 import ./space {
-  Axis, Vec2, Vec3, angle_is_kept, are_square, gaps_add_up, is_nearly_unit, is_short, is_triad,
-  is_unit, is_within, points_along, squared_to, squared_to_both, unit, without_traces, x_y_z,
+  Axis, Vec2, Vec3, angle_is_kept, are_near, are_perpendicular, gaps_add_up, is_nearly_unit,
+  is_short, is_triad, is_unit, points_along, squared_to, squared_to_both, unit, without_traces,
+  x_y_z,
 }
 
 // Untilted, `top` looks down the world's z, `front` looks toward +y, and `side` looks toward -x.
@@ -27,18 +28,19 @@ internal fn Basis.lift(self, v: Vec2) -> Vec3 { @right * v.x + @down * v.y }
 
 internal type Frame { top: Basis, front: Basis, side: Basis }
   // The planes stay perpendicular, and no picture is ever stretched or sheared.
-  claim are_square(@top.ahead, @front.ahead)
-  claim are_square(@top.ahead, @side.ahead)
-  claim are_square(@front.ahead, @side.ahead)
-  claim @top.is_square() and @front.is_square() and @side.is_square()
+  claim are_perpendicular(@top.ahead, @front.ahead)
+  claim are_perpendicular(@top.ahead, @side.ahead)
+  claim are_perpendicular(@front.ahead, @side.ahead)
+  claim @top.is_orthonormal() and @front.is_orthonormal() and @side.is_orthonormal()
 
-internal spec fn Basis.is_square(self) -> Bool {
+// Whether its directions are unit vectors at right angles, as they are in every pane.
+internal spec fn Basis.is_orthonormal(self) -> Bool {
   is_unit(@right)
     and is_unit(@down)
     and is_unit(@ahead)
-    and are_square(@right, @ahead)
-    and are_square(@down, @ahead)
-    and are_square(@down, @right)
+    and are_perpendicular(@right, @ahead)
+    and are_perpendicular(@down, @ahead)
+    and are_perpendicular(@down, @right)
 }
 
 // Whether a pane looks straight along one of the grid's axes, toward its rising or falling indexes.
@@ -60,7 +62,7 @@ internal spec fn Frame.is_untilted(self) -> Bool {
 }
 
 internal fn Frame.basis(self, pane: Pane) -> Basis {
-  claim result.is_square()
+  claim result.is_orthonormal()
 
   match pane {
     :top => @top
@@ -92,12 +94,17 @@ internal fn Frame.tilted(self, pane: Pane, turn: Vec2) -> Frame {
 }
 
 fn turned_about(fixed: Basis, first: Basis, second: Basis, turn: Vec2) -> (Basis, Basis) {
-  proved require fixed.is_square(), first.is_square(), second.is_square(), is_turn(turn)
-  proved require are_square(first.ahead, fixed.ahead), are_square(second.ahead, fixed.ahead)
-  proved require are_square(second.ahead, first.ahead)
-  claim result.0.is_square() and result.1.is_square()
-  claim are_square(result.0.ahead, fixed.ahead) and are_square(result.1.ahead, fixed.ahead)
-  claim are_square(result.1.ahead, result.0.ahead)
+  proved require fixed.is_orthonormal(),
+    first.is_orthonormal(),
+    second.is_orthonormal(),
+    is_turn(turn)
+  proved require are_perpendicular(first.ahead, fixed.ahead),
+    are_perpendicular(second.ahead, fixed.ahead)
+  proved require are_perpendicular(second.ahead, first.ahead)
+  claim result.0.is_orthonormal() and result.1.is_orthonormal()
+  claim are_perpendicular(result.0.ahead, fixed.ahead)
+    and are_perpendicular(result.1.ahead, fixed.ahead)
+  claim are_perpendicular(result.1.ahead, result.0.ahead)
 
   (rough_first, rough_second) = (fixed.turned_basis(first, turn), fixed.turned_basis(second, turn))
   proof turning_keeps_angles(fixed, second.ahead, first.ahead, turn)
@@ -112,12 +119,12 @@ fn turned_about(fixed: Basis, first: Basis, second: Basis, turn: Vec2) -> (Basis
 }
 
 fn Basis.turned_basis(self, other: Basis, turn: Vec2) -> Basis {
-  proved require @is_square(), other.is_square(), is_turn(turn)
-  claim result.is_nearly_square()
+  proved require @is_orthonormal(), other.is_orthonormal(), is_turn(turn)
+  claim result.is_nearly_orthonormal()
 
-  proof turning_keeps_square(self, other.right, other.ahead, turn)
-  proof turning_keeps_square(self, other.down, other.ahead, turn)
-  proof turning_keeps_square(self, other.down, other.right, turn)
+  proof turning_keeps_orthonormal(self, other.right, other.ahead, turn)
+  proof turning_keeps_orthonormal(self, other.down, other.ahead, turn)
+  proof turning_keeps_orthonormal(self, other.down, other.right, turn)
   Basis {
     right: @turned(other.right, turn),
     down: @turned(other.down, turn),
@@ -129,7 +136,7 @@ fn Basis.turned(self, v: Vec3, turn: Vec2) -> Vec3 {
   @lift(@project(v).rotate(turn)) + @ahead * v.dot(@ahead)
 }
 
-spec fn Basis.is_nearly_square(self) -> Bool {
+spec fn Basis.is_nearly_orthonormal(self) -> Bool {
   is_nearly_unit(@right)
     and is_nearly_unit(@down)
     and is_nearly_unit(@ahead)
@@ -140,8 +147,8 @@ spec fn Basis.is_nearly_square(self) -> Bool {
 
 // Squares a basis to a normal that's nearly its own.
 fn Basis.facing(self, ahead: Vec3) -> Basis {
-  proved require @is_nearly_square(), is_unit(ahead), is_within(ahead, @ahead, 2e-4)
-  claim identical(result.ahead, ahead) and result.is_square()
+  proved require @is_nearly_orthonormal(), is_unit(ahead), are_near(ahead, @ahead, 2e-4)
+  claim identical(result.ahead, ahead) and result.is_orthonormal()
 
   proof angle_is_kept(ahead, @ahead, 2e-4, @right)
   proof angle_is_kept(ahead, @ahead, 2e-4, @down)
@@ -159,23 +166,23 @@ internal fn Frame.squared(self, pane: Pane, other: Pane, axis: Axis, sign: F64) 
 
   [first, second] = pane.others()
   third = if other == first { second } else { first }
-  proof panes_are_square(self, other, pane)
-  proof panes_are_square(self, third, pane)
-  proof panes_are_square(self, third, other)
-  proof held_axis_is_square(@basis(pane), axis, sign)
+  proof normals_are_perpendicular(self, other, pane)
+  proof normals_are_perpendicular(self, third, pane)
+  proof normals_are_perpendicular(self, third, other)
+  proof held_axis_is_perpendicular(@basis(pane), axis, sign)
   var bases = [@top, @front, @side]
   (bases[Int(other)], bases[Int(third)]) =
     squared_about(@basis(pane), @basis(other), @basis(third), signed(axis, sign))
-  proof square_is_mutual(bases[0].ahead, bases[1].ahead)
-  proof square_is_mutual(bases[0].ahead, bases[2].ahead)
-  proof square_is_mutual(bases[1].ahead, bases[2].ahead)
+  proof perpendicular_is_mutual(bases[0].ahead, bases[1].ahead)
+  proof perpendicular_is_mutual(bases[0].ahead, bases[2].ahead)
+  proof perpendicular_is_mutual(bases[1].ahead, bases[2].ahead)
   Frame { top: bases[0], front: bases[1], side: bases[2] }
 }
 
 // Whether an axis of the grid lies in a pane's plane, but for a trace of rounding.
 internal fn Basis.holds(self, axis: Axis) -> Bool { without_traces(@ahead).component(axis) == 0.0 }
 
-// The axis of the grid that a pane looks along, if its slice is square.
+// The axis of the grid that a pane looks along, if there's one. Its slice is then called square.
 internal fn Basis.square_axis(self) -> Axis? {
   if @holds(1) and @holds(2) { return 0 }
   if @holds(0) and @holds(2) { return 1 }
@@ -183,50 +190,52 @@ internal fn Basis.square_axis(self) -> Axis? {
 }
 
 fn squared_about(fixed: Basis, first: Basis, second: Basis, ahead: Vec3) -> (Basis, Basis) {
-  proved require fixed.is_square(), first.is_square(), second.is_square()
-  proved require are_square(first.ahead, fixed.ahead), are_square(second.ahead, fixed.ahead)
-  proved require are_square(second.ahead, first.ahead)
-  proved require is_axis(ahead), are_square(ahead, fixed.ahead)
-  claim result.0.is_square() and result.1.is_square() and result.0.ahead == ahead
-  claim are_square(result.0.ahead, fixed.ahead) and are_square(result.1.ahead, fixed.ahead)
-  claim are_square(result.1.ahead, result.0.ahead)
+  proved require fixed.is_orthonormal(), first.is_orthonormal(), second.is_orthonormal()
+  proved require are_perpendicular(first.ahead, fixed.ahead),
+    are_perpendicular(second.ahead, fixed.ahead)
+  proved require are_perpendicular(second.ahead, first.ahead)
+  proved require is_axis(ahead), are_perpendicular(ahead, fixed.ahead)
+  claim result.0.is_orthonormal() and result.1.is_orthonormal() and result.0.ahead == ahead
+  claim are_perpendicular(result.0.ahead, fixed.ahead)
+    and are_perpendicular(result.1.ahead, fixed.ahead)
+  claim are_perpendicular(result.1.ahead, result.0.ahead)
 
   // A pane's normal mustn't flip, and a mirrored grid has them the other way round.
   is_reversed = fixed.ahead.cross(first.ahead).dot(second.ahead) < 0.0
-  across = fixed.square_to(ahead, is_reversed)
+  across = fixed.perpendicular_to(ahead, is_reversed)
 
   // Rounding mustn't stir the pictures of a line that stays snapped.
   if first.ahead == ahead and second.ahead == across { return (first, second) }
 
-  proof square_is_mutual(fixed.ahead, first.ahead)
+  proof perpendicular_is_mutual(fixed.ahead, first.ahead)
   (
     first.swung(fixed.ahead, second.ahead, across, ahead),
     second.swung(fixed.ahead, first.ahead, ahead, across),
   )
 }
 
-// The direction in a pane's plane that's square to an axis there. If that's another of the grid's
-// axes, it's exactly that one.
-fn Basis.square_to(self, along: Vec3, is_reversed: Bool) -> Vec3 {
-  proved require @is_square(), is_axis(along), are_square(along, @ahead)
-  claim is_unit(result) and are_square(result, @ahead) and are_square(result, along)
+// The direction in a pane's plane that's perpendicular to an axis there. If that's another of the
+// grid's axes, it's exactly that one.
+fn Basis.perpendicular_to(self, along: Vec3, is_reversed: Bool) -> Vec3 {
+  proved require @is_orthonormal(), is_axis(along), are_perpendicular(along, @ahead)
+  claim is_unit(result) and are_perpendicular(result, @ahead) and are_perpendicular(result, along)
 
   prove is_short(@ahead)
   across = if is_reversed { along.cross(@ahead) } else { @ahead.cross(along) }
   axis = across.dominant_axis()
   proof axis_is_unit(along)
-  proof square_is_mutual(along, @ahead)
-  proof cross_is_square(along, @ahead)
-  proof cross_is_square(@ahead, along)
-  proof dominant_axis_is_square(across, along, across.component(axis))
+  proof perpendicular_is_mutual(along, @ahead)
+  proof cross_is_perpendicular(along, @ahead)
+  proof cross_is_perpendicular(@ahead, along)
+  proof dominant_axis_is_perpendicular(across, along, across.component(axis))
   if @holds(axis) { signed(axis, across.component(axis)) } else { unit(across) }
 }
 
 // Swings a pane about `pivot` to face `ahead`, which takes the direction `from` in its plane to
 // `to`.
 fn Basis.swung(self, pivot: Vec3, from: Vec3, to: Vec3, ahead: Vec3) -> Basis {
-  proved require @is_square(), is_triad(from, pivot, @ahead), is_triad(to, pivot, ahead)
-  claim result.is_square() and identical(result.ahead, ahead)
+  proved require @is_orthonormal(), is_triad(from, pivot, @ahead), is_triad(to, pivot, ahead)
+  claim result.is_orthonormal() and identical(result.ahead, ahead)
 
   before = Basis { right: from, down: pivot, ahead: @ahead }
   after = Basis { right: to, down: pivot, ahead }

@@ -8,7 +8,7 @@ import ./crosshair { Crosshair, Step }
 import ./exaggeration { Exaggeration, Lens, lens_is_undone }
 import ./frame { Basis }
 import ./space {
-  Axis, Vec2, Vec3, gaps_add_up, is_in_cube, is_in_square, is_short, is_unit, is_within,
+  Axis, Vec2, Vec3, are_near, gaps_add_up, is_in_cube, is_in_square, is_short, is_unit,
   lifts_are_near, vector_by, x_y_z,
 }
 import ./volume { Cell, Volume }
@@ -101,14 +101,14 @@ internal data View {
 
 internal spec fn View.is_sound(self) -> Bool {
   @volume.has(@crosshair.cell())
-    and @basis.is_square()
+    and @basis.is_orthonormal()
     and @camera.suits(@volume.finest_spacing())
     and is_thickness(@thickness, @volume.finest_spacing())
 }
 
 // Whether a length covers the pane, how far it has been panned, and any place in a picture of the
 // volume at any exaggeration. Some length always does.
-internal spec fn View.is_within(self, scale: F64) -> Bool {
+internal spec fn View.fits_scale(self, scale: F64) -> Bool {
   is_in_square(@camera.size() * @camera.pixel_size(), scale)
     and is_in_square(@camera.center, scale)
     and is_in_cube(@volume.extent(), scale / 3200.0)
@@ -120,7 +120,7 @@ internal spec fn is_thickness(length: F64, finest: F64) -> Bool {
 }
 
 internal fn View.lens(self) -> Lens {
-  proved require @basis.is_square()
+  proved require @basis.is_orthonormal()
 
   @exaggeration.lens(@basis)
 }

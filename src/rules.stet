@@ -23,22 +23,22 @@ pub proof fn square_planes_pass_through_the_crosshair(
 ) {
   spec (view, volume, plane) = (viewer.view(pane), viewer.volume, viewer.plane(pane))
   spec (position, point) = (viewer.crosshair.position(), viewer.crosshair_in(pane))
-  spec is_world_within = volume.is_within(position, scale)
-    and volume.is_within(view.anchored().crosshair.position(), scale)
+  spec world_fits = volume.world_fits_scale(position, scale)
+    and volume.world_fits_scale(view.anchored().crosshair.position(), scale)
 
-  require view.basis.square_axis() == square, view.is_within(scale)
+  require view.basis.square_axis() == square, view.fits_scale(scale)
 
   claim plane.cells.first.component(square) == position.component(square)
   claim plane.cells.right.component(square) == 0.0 and plane.cells.down.component(square) == 0.0
   claim axis == square
     or plane.cells.nearly_shows(position, point, axis, scale / volume.spacing[axis])
-  claim if is_world_within {
+  claim if world_fits {
     plane.world.nearly_shows(viewer.position(), point, axis, scale)
   }
 
   cells_are_level(view, square)
   if axis != square { cells_show_the_crosshair(view, square, axis, scale) }
-  if is_world_within { world_shows_the_crosshair(view, square, axis, scale) }
+  if world_fits { world_shows_the_crosshair(view, square, axis, scale) }
 }
 
 // Wherever the crosshair goes within a square slice, every sample stays exactly where it was.
@@ -102,11 +102,11 @@ pub proof fn pixels_lie_in_their_plane(viewer: Viewer, pane: Pane) {
 
   spec (basis, lens) = (viewer.frame.basis(pane), viewer.lens(pane))
   prove is_short(basis.ahead)
-  scaling_keeps_square(viewer.volume, lens.right, basis.ahead, viewer.pixel_size(pane))
-  scaling_keeps_square(viewer.volume, lens.down, basis.ahead, viewer.pixel_size(pane))
+  scaling_keeps_perpendicular(viewer.volume, lens.right, basis.ahead, viewer.pixel_size(pane))
+  scaling_keeps_perpendicular(viewer.volume, lens.down, basis.ahead, viewer.pixel_size(pane))
 }
 
-proof fn scaling_keeps_square(volume: Volume, along: Vec3, ahead: Vec3, pixel_size: F64) {
+proof fn scaling_keeps_perpendicular(volume: Volume, along: Vec3, ahead: Vec3, pixel_size: F64) {
   require is_short(along),
     is_short(ahead),
     along.dot(ahead).abs() <= 2.5e-12,

@@ -25,16 +25,16 @@ pub fn without_traces(direction: Vec3) -> Vec3 {
 pub fn squared_to(rough: Vec3, fixed: Vec3) -> Vec3 {
   proved require is_nearly_unit(rough), is_unit(fixed), rough.dot(fixed).abs() <= 0.0021
   claim is_unit(result) and result.dot(fixed).abs() <= 1e-13
-  claim is_within(result, rough, 0.0025)
-  claim if rough.dot(fixed).abs() <= 1e-8 { is_within(result, rough, 1e-7) }
+  claim are_near(result, rough, 0.0025)
+  claim if rough.dot(fixed).abs() <= 1e-8 { are_near(result, rough, 1e-7) }
 
   square = rough - fixed * rough.dot(fixed)
   prove is_short(rough) and is_short(fixed)
   prove square.dot(fixed).abs() <= 4e-14
   prove (square.dot(square) - 1.0).abs() <= 1e-4
-  prove is_within(square, rough, 0.0022)
+  prove are_near(square, rough, 0.0022)
   prove if rough.dot(fixed).abs() <= 1e-8 { (square.dot(square) - 1.0).abs() <= 2e-8 }
-  prove if rough.dot(fixed).abs() <= 1e-8 { is_within(square, rough, 2e-8) }
+  prove if rough.dot(fixed).abs() <= 1e-8 { are_near(square, rough, 2e-8) }
   proof moves_add_up(unit(square), square, rough)
   unit(square)
 }
@@ -45,8 +45,8 @@ pub fn squared_to_both(rough: Vec3, first: Vec3, second: Vec3) -> Vec3 {
   proved require is_nearly_unit(rough)
   proved require rough.dot(first).abs() <= 0.01, rough.dot(second).abs() <= 0.01
   proved require is_unit(first), is_unit(second), second.dot(first).abs() <= 1e-13
-  claim is_unit(result) and are_square(result, first) and are_square(result, second)
-  claim if is_tight { is_within(result, rough, 2e-4) }
+  claim is_unit(result) and are_perpendicular(result, first) and are_perpendicular(result, second)
+  claim if is_tight { are_near(result, rough, 2e-4) }
 
   square = rough - first * rough.dot(first) - second * rough.dot(second)
   prove is_short(rough) and is_short(first) and is_short(second)
@@ -59,14 +59,14 @@ pub fn squared_to_both(rough: Vec3, first: Vec3, second: Vec3) -> Vec3 {
 pub fn unit(rough: Vec3) -> Vec3 {
   proved require (rough.dot(rough) - 1.0).abs() <= 0.2
   claim is_unit(result) and is_short(result)
-  claim if (rough.dot(rough) - 1.0).abs() <= 1e-4 { is_within(result, rough, 1.5e-4) }
-  claim if (rough.dot(rough) - 1.0).abs() <= 2e-8 { is_within(result, rough, 3e-8) }
+  claim if (rough.dot(rough) - 1.0).abs() <= 1e-4 { are_near(result, rough, 1.5e-4) }
+  claim if (rough.dot(rough) - 1.0).abs() <= 2e-8 { are_near(result, rough, 3e-8) }
   claim every other: Vec3 {
     if is_short(other) and rough.dot(other).abs() <= 4e-14 { result.dot(other).abs() <= 1e-13 }
   }
 
   claim every other: Vec3 {
-    if is_short(other) and rough.dot(other).abs() <= 4.5e-13 { are_square(result, other) }
+    if is_short(other) and rough.dot(other).abs() <= 4.5e-13 { are_perpendicular(result, other) }
   }
 
   length = rough.length()
@@ -87,7 +87,8 @@ pub spec fn is_in_cube(v: Vec3, limit: F64) -> Bool {
   v.x.abs() <= limit and v.y.abs() <= limit and v.z.abs() <= limit
 }
 
-pub spec fn is_within(a: Vec3, b: Vec3, slack: F64) -> Bool {
+// Whether two vectors differ by at most `slack` in each coordinate.
+pub spec fn are_near(a: Vec3, b: Vec3, slack: F64) -> Bool {
   (a.x - b.x).abs() <= slack and (a.y - b.y).abs() <= slack and (a.z - b.z).abs() <= slack
 }
 
@@ -95,7 +96,7 @@ pub spec fn is_nearly_unit(v: Vec3) -> Bool { (v.dot(v) - 1.0).abs() <= 1e-8 }
 
 pub spec fn is_unit(v: Vec3) -> Bool { (v.dot(v) - 1.0).abs() <= 1e-14 }
 
-pub spec fn are_square(a: Vec3, b: Vec3) -> Bool { a.dot(b).abs() <= 1e-12 }
+pub spec fn are_perpendicular(a: Vec3, b: Vec3) -> Bool { a.dot(b).abs() <= 1e-12 }
 
 // Whether a vector is exactly one unit along an axis, up it or down it.
 pub spec fn points_along(v: Vec3, axis: Axis, is_rising: Bool) -> Bool {
@@ -110,7 +111,7 @@ pub spec fn is_triad(a: Vec3, b: Vec3, c: Vec3) -> Bool {
   is_unit(a)
     and is_unit(b)
     and is_unit(c)
-    and are_square(b, a)
-    and are_square(c, a)
-    and are_square(c, b)
+    and are_perpendicular(b, a)
+    and are_perpendicular(c, a)
+    and are_perpendicular(c, b)
 }

@@ -15,7 +15,9 @@ import ./plane {
   Lattice, Plane, View, cells_are_bounded, cells_are_level, cells_show_the_crosshair,
   half_is_bounded, is_thickness, world_shows_the_crosshair,
 }
-import ./space { Axis, Vec2, Vec3, are_square, is_in_cube, is_in_square, is_short, is_unit, x_y_z }
+import ./space {
+  Axis, Vec2, Vec3, are_perpendicular, is_in_cube, is_in_square, is_short, is_unit, x_y_z,
+}
 import ./volume { Cell, Volume, world_keeps_angles }
 
 pub type BadInput = bad_pane_size | bad_point | bad_amount | outside_volume

@@ -9,7 +9,7 @@ must not panic
 
 import vectors { vec3 }
 import ./space {
-  Axis, Vec3, angle_is_kept, are_square, is_in_cube, is_short, is_triad, is_unit, squared_to,
+  Axis, Vec3, angle_is_kept, are_perpendicular, is_in_cube, is_short, is_triad, is_unit, squared_to,
   squared_to_both, vector_by, without_traces, x_y_z,
 }
 
@@ -176,7 +176,7 @@ internal spec fn Volume.is_near_zero(self, position: Vec3) -> Bool {
 }
 
 // Whether a length covers the origin's distance from zero, and a position's from the origin.
-internal spec fn Volume.is_within(self, position: Vec3, scale: F64) -> Bool {
+internal spec fn Volume.world_fits_scale(self, position: Vec3, scale: F64) -> Bool {
   is_in_cube(@origin, scale) and @cells_to_grid(position).length() <= scale
 }
 

@@ -9,7 +9,10 @@ internal proof fn cells_show_the_crosshair(view: View, square: Axis, axis: Axis,
   spec (start, spacing) = (view.anchored(), view.volume.spacing[axis])
   spec (cells, position) = (start.plane().cells, view.crosshair.position())
 
-  require view.is_sound(), view.is_within(scale), view.basis.square_axis() == square, axis != square
+  require view.is_sound(),
+    view.fits_scale(scale),
+    view.basis.square_axis() == square,
+    axis != square
 
   claim cells.nearly_shows(position, view.crosshair_point(), axis, scale / spacing)
 
@@ -52,9 +55,9 @@ internal proof fn world_shows_the_crosshair(view: View, square: Axis, axis: Axis
   spec (start, volume) = (view.anchored(), view.volume)
   spec (world, position) = (start.plane().world, view.crosshair.in_world(volume))
 
-  require view.is_sound(), view.is_within(scale), view.basis.square_axis() == square
-  require volume.is_within(view.crosshair.position(), scale),
-    volume.is_within(start.crosshair.position(), scale)
+  require view.is_sound(), view.fits_scale(scale), view.basis.square_axis() == square
+  require volume.world_fits_scale(view.crosshair.position(), scale),
+    volume.world_fits_scale(start.crosshair.position(), scale)
 
   claim world.nearly_shows(position, view.crosshair_point(), axis, scale)
 
@@ -212,14 +215,14 @@ proof fn crosshair_is_lifted(view: View, start: View, square: Axis, scale: F64) 
 
   require view.is_sound(),
     start.is_sound(),
-    view.is_within(scale),
+    view.fits_scale(scale),
     view.basis.square_axis() == square
   require identical(start, View { ..view, crosshair: start.crosshair })
   require identical(start.crosshair.along[square], view.crosshair.along[square])
 
   claim is_way(size, from.x, scale) and is_way(size, from.y, scale)
   claim is_way(size, to.x, scale) and is_way(size, to.y, scale)
-  claim is_in_square(way, 10.0) and is_within(view.lens().lift(way), end - begin, 7.1e-13)
+  claim is_in_square(way, 10.0) and are_near(view.lens().lift(way), end - begin, 7.1e-13)
 
   point_is_scaled(view, scale)
   point_is_scaled(start, scale)
@@ -241,7 +244,7 @@ proof fn point_is_scaled(view: View, scale: F64) {
   spec (camera, lens, pixels) = (view.camera, view.lens(), view.crosshair_point() - 0.5)
   spec (size, position) = (camera.pixel_size(), view.scaled_position(scale))
 
-  require view.is_sound(), view.is_within(scale)
+  require view.is_sound(), view.fits_scale(scale)
 
   claim is_in_cube(position, 3.3e-4) and is_in_square(corner_of(camera, scale), 2.2)
   claim is_way(size, pixels.x, scale) and is_way(size, pixels.y, scale)
@@ -363,7 +366,7 @@ proof fn way_is_lifted(
   require is_in_square(from, 4.5), is_in_square(to, 4.5), is_in_square(corner, 2.2)
   require is_in_square(from + corner - lens.project(begin), 4.6e-14)
   require is_in_square(to + corner - lens.project(end), 4.6e-14)
-  claim is_in_square(to - from, 10.0) and is_within(lens.lift(to - from), end - begin, 7.1e-13)
+  claim is_in_square(to - from, 10.0) and are_near(lens.lift(to - from), end - begin, 7.1e-13)
 
   spec (move, seen) = (end - begin, lens.project(end) - lens.project(begin))
   prove is_in_square(lens.project(begin), 1.1) and is_in_square(lens.project(end), 1.1)
@@ -379,7 +382,7 @@ proof fn move_is_undone(lens: Lens, square: Axis, begin: Vec3, end: Vec3) {
   require square == 0 or lens.undoes(0),
     square == 1 or lens.undoes(1),
     square == 2 or lens.undoes(2)
-  claim is_within(lens.lift(lens.project(end) - lens.project(begin)), end - begin, 4.6e-13)
+  claim are_near(lens.lift(lens.project(end) - lens.project(begin)), end - begin, 4.6e-13)
 
   spec (x, y, z) = (lens.lifted_unit(0), lens.lifted_unit(1), lens.lifted_unit(2))
   spec move = end - begin
@@ -401,16 +404,16 @@ proof fn lens_is_linear(lens: Lens, begin: Vec3, end: Vec3) {
   require lens.is_sound(), is_in_cube(begin, 3.3e-4), is_in_cube(end, 3.3e-4)
 
   claim is_in_cube(x, 2100.0) and is_in_cube(y, 2100.0) and is_in_cube(z, 2100.0)
-  claim is_within(lifted, x * move.x + y * move.y + z * move.z, 2e-14)
+  claim are_near(lifted, x * move.x + y * move.y + z * move.z, 2e-14)
 }
 
 proof fn units_add_up(x: Vec3, y: Vec3, z: Vec3, square: Axis, move: Vec3) {
   require is_in_cube(x, 2100.0), is_in_cube(y, 2100.0), is_in_cube(z, 2100.0)
   require is_in_cube(move, 6.7e-4), move.component(square) == 0.0
-  require square == 0 or is_within(x, x_y_z[0], 3e-10)
-  require square == 1 or is_within(y, x_y_z[1], 3e-10)
-  require square == 2 or is_within(z, x_y_z[2], 3e-10)
-  claim is_within(x * move.x + y * move.y + z * move.z, move, 4.2e-13) by { cases square }
+  require square == 0 or are_near(x, x_y_z[0], 3e-10)
+  require square == 1 or are_near(y, x_y_z[1], 3e-10)
+  require square == 2 or are_near(z, x_y_z[2], 3e-10)
+  claim are_near(x * move.x + y * move.y + z * move.z, move, 4.2e-13) by { cases square }
 }
 
 // The rest goes from the grid to each lattice's own units.
@@ -668,7 +671,7 @@ proof fn world_turns_way(row: Vec3, lens: Lens, way: Vec2, end: Vec3, begin: Vec
   require is_short(row), is_short(lens.right), is_short(lens.down), is_in_square(way, 10.0)
   require is_in_cube(begin, 3.3e-4),
     is_in_cube(end, 3.3e-4),
-    is_within(lens.lift(way), end - begin, 7.1e-13)
+    are_near(lens.lift(way), end - begin, 7.1e-13)
 
   claim is_in_square(shares, 3.1)
   claim (shares.dot(way) - (row.dot(end) - row.dot(begin))).abs() <= 2.31e-12
@@ -692,7 +695,9 @@ proof fn position_in_world(view: View, axis: Axis, scale: F64) {
   spec (part, origin) =
     (view.crosshair.in_world(volume).component(axis), volume.origin.component(axis))
 
-  require view.is_sound(), view.is_within(scale), volume.is_within(view.crosshair.position(), scale)
+  require view.is_sound(),
+    view.fits_scale(scale),
+    volume.world_fits_scale(view.crosshair.position(), scale)
 
   claim is_scale(scale) and is_short(row) and is_in_cube(view.scaled_position(scale), 3.3e-4)
   claim part.abs() <= 1e51 and (part / scale).abs() <= 2.0 and (origin / scale).abs() <= 1.1
@@ -716,7 +721,7 @@ proof fn origin_is_scaled(origin: F64, v: Vec3, near: Vec3, row: Vec3, scale: F6
   spec part = (origin + row.dot(v)) / scale
 
   require is_scale(scale), is_short(row), origin.abs() <= scale, is_in_cube(near, 3.3e-4)
-  require is_in_cube(v, 2e39), is_in_cube(v, scale / 3100.0), is_within(v / scale, near, 3.2e-14)
+  require is_in_cube(v, 2e39), is_in_cube(v, scale / 3100.0), are_near(v / scale, near, 3.2e-14)
 
   claim part.abs() <= 2.0 and (origin / scale).abs() <= 1.1
   claim (part - (origin / scale + row.dot(near))).abs() <= 1.2e-13
@@ -731,7 +736,7 @@ proof fn clearing_is_slight(view: View, axis: Axis, scale: F64) {
   spec cleared = view.crosshair.clear_of_rounding(volume).position()
   spec (a, b, spacing) = (cleared.component(axis), position.component(axis), volume.spacing[axis])
 
-  require view.is_sound(), view.is_within(scale), volume.is_within(position, scale)
+  require view.is_sound(), view.fits_scale(scale), volume.world_fits_scale(position, scale)
 
   claim (a * spacing / scale - b * spacing / scale).abs() <= 3.2e-14
 

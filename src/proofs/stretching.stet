@@ -22,7 +22,7 @@ proof fn shrinking_is_bounded(gain: F64, uphill: Vec2) {
 }
 
 proof fn lift_is_in_plane(basis: Basis, v: Vec2) {
-  require basis.is_square(), v.dot(v) <= 1.001
+  require basis.is_orthonormal(), v.dot(v) <= 1.001
   claim is_short(basis.lift(v))
   claim basis.lift(v).dot(basis.ahead).abs() <= 2.5e-12
   claim basis.lift(v).dot(basis.right).is_near(v.x, 1e-11)
@@ -49,12 +49,12 @@ internal spec fn Lens.lifted_unit(self, axis: Axis) -> Vec3 {
 
 // Whether that move is the unit itself.
 internal spec fn Lens.undoes(self, axis: Axis) -> Bool {
-  is_within(@lifted_unit(axis), x_y_z[axis], 3e-10)
+  are_near(@lifted_unit(axis), x_y_z[axis], 3e-10)
 }
 
 // That's so of both axes that lie in a square slice.
 internal proof fn lens_is_undone(stretching: Exaggeration, basis: Basis, square: Axis, axis: Axis) {
-  require basis.is_square(), basis.square_axis() == square, axis != square
+  require basis.is_orthonormal(), basis.square_axis() == square, axis != square
   claim stretching.lens(basis).undoes(axis)
 
   spec own = vec2(basis.right.component(axis), basis.down.component(axis))
@@ -86,14 +86,14 @@ proof fn own_part_rises(basis: Basis, own: Vec2, uphill: Vec2, axis: Axis, verti
     uphill - vec2(basis.right.component(vertical), basis.down.component(vertical)),
     1e-15,
   )
-  require is_within(basis.lift(own), x_y_z[axis], 7e-11)
+  require are_near(basis.lift(own), x_y_z[axis], 7e-11)
   claim (uphill.dot(own) - (if axis == vertical { 1.0 } else { 0.0 })).abs() <= 7.1e-11
 
   prove (uphill.dot(own) - basis.lift(own).component(vertical)).abs() <= 1e-14 by { cases vertical }
 }
 
 proof fn dip_is_none_or_full(basis: Basis, square: Axis, vertical: Axis) {
-  require basis.is_square(), basis.square_axis() == square
+  require basis.is_orthonormal(), basis.square_axis() == square
 
   spec uphill = basis.project(x_y_z[vertical])
   claim is_in_square(
@@ -155,10 +155,10 @@ proof fn lifts_add_up(
     is_short(basis.down),
     in_x.dot(in_x) <= 1.001,
     in_y.dot(in_y) <= 1.001
-  require is_in_square(extra, 1005.0), is_within(basis.lift(own), x_y_z[axis], 7e-11)
+  require is_in_square(extra, 1005.0), are_near(basis.lift(own), x_y_z[axis], 7e-11)
   require is_in_square(in_x * seen.x + in_y * seen.y - own, 1e-10)
 
-  claim is_within(right * drawn.x + down * drawn.y, x_y_z[axis], 3e-10)
+  claim are_near(right * drawn.x + down * drawn.y, x_y_z[axis], 3e-10)
 
   prove is_in_square(in_x, 1.01) and is_in_square(in_y, 1.01)
   prove is_in_square(seen, 1010.0)
@@ -180,13 +180,9 @@ proof fn lifts_compose(basis: Basis, in_x: Vec2, in_y: Vec2, seen: Vec2, drawn: 
     is_in_square(in_y, 1.01)
   require is_in_square(seen, 1010.0), is_in_square(drawn - seen, 1e-12)
 
-  claim is_within(
-    right * drawn.x + down * drawn.y,
-    basis.lift(in_x * seen.x + in_y * seen.y),
-    2e-11,
-  )
+  claim are_near(right * drawn.x + down * drawn.y, basis.lift(in_x * seen.x + in_y * seen.y), 2e-11)
 
-  prove is_within(right * seen.x + down * seen.y, basis.lift(in_x * seen.x + in_y * seen.y), 1e-11)
+  prove are_near(right * seen.x + down * seen.y, basis.lift(in_x * seen.x + in_y * seen.y), 1e-11)
   prove is_in_cube(right, 2.1) and is_in_cube(down, 2.1)
-  prove is_within(right * drawn.x + down * drawn.y, right * seen.x + down * seen.y, 9e-12)
+  prove are_near(right * drawn.x + down * drawn.y, right * seen.x + down * seen.y, 9e-12)
 }

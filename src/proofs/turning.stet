@@ -8,7 +8,7 @@ spec fn Basis.box(self) -> F64 { @right.dot(@down.cross(@ahead)) }
 spec fn Basis.is_short(self) -> Bool { is_short(@right) and is_short(@down) and is_short(@ahead) }
 
 proof fn box_is_not_flat(basis: Basis) {
-  require basis.is_square(), basis.is_short()
+  require basis.is_orthonormal(), basis.is_short()
   claim 0.9 <= basis.box().abs() <= 7.0
 
   // Its square is the determinant of the dot products.
@@ -67,7 +67,7 @@ spec fn Basis.joined(self, parts: Vec3) -> Vec3 {
 
 // Taking two directions apart along a basis keeps the angle between them.
 proof fn parts_keep_angles(basis: Basis, u: Vec3, v: Vec3) {
-  require basis.is_square(), is_unit(u), is_unit(v)
+  require basis.is_orthonormal(), is_unit(u), is_unit(v)
   claim basis.parts(u).dot(basis.parts(v)).is_near(u.dot(v), 2e-10)
 
   prove is_short(basis.right) and is_short(basis.down) and is_short(basis.ahead)
@@ -83,7 +83,7 @@ proof fn parts_keep_angles(basis: Basis, u: Vec3, v: Vec3) {
 }
 
 proof fn rest_has_no_parts(basis: Basis, v: Vec3) {
-  require basis.is_square(), basis.is_short(), is_short(v)
+  require basis.is_orthonormal(), basis.is_short(), is_short(v)
 
   spec rest = v - basis.joined(basis.parts(v))
   claim rest.dot(basis.right).abs() <= 7e-12
@@ -94,7 +94,7 @@ proof fn rest_has_no_parts(basis: Basis, v: Vec3) {
 }
 
 proof fn join_has_its_parts(basis: Basis, parts: Vec3) {
-  require basis.is_square(), basis.is_short()
+  require basis.is_orthonormal(), basis.is_short()
   require parts.x.abs() <= 3.1, parts.y.abs() <= 3.1, parts.z.abs() <= 3.1
   claim basis.joined(parts).dot(basis.right).is_near(parts.x, 6.5e-12)
   claim basis.joined(parts).dot(basis.down).is_near(parts.y, 6.5e-12)
@@ -117,7 +117,7 @@ proof fn difference_is_small(before: F64, after: F64, rest: Vec3, v: Vec3) {
 
 // So does putting them together again.
 proof fn joining_keeps_angles(basis: Basis, p: Vec3, q: Vec3) {
-  require basis.is_square(), is_short(p), is_short(q)
+  require basis.is_orthonormal(), is_short(p), is_short(q)
   claim basis.joined(p).dot(basis.joined(q)).is_near(p.dot(q), 1e-11)
   claim basis.joined(p).dot(basis.ahead).is_near(p.z, 1e-11)
 
@@ -134,7 +134,7 @@ proof fn spinning_keeps_angles(p: Vec3, q: Vec3, turn: Vec2) {
 }
 
 proof fn turning_keeps_angles(basis: Basis, u: Vec3, v: Vec3, turn: Vec2) {
-  require basis.is_square(), is_unit(u), is_unit(v), is_turn(turn)
+  require basis.is_orthonormal(), is_unit(u), is_unit(v), is_turn(turn)
   claim basis.turned(u, turn).dot(basis.turned(v, turn)).is_near(u.dot(v), 1e-9)
   claim basis.turned(u, turn).dot(basis.ahead).is_near(u.dot(basis.ahead), 1e-11)
 
@@ -166,9 +166,9 @@ proof fn errors_add_up(a: F64, b: F64, c: F64, d: F64) {
   claim d.is_near(a, 1e-9)
 }
 
-// A unit vector stays nearly one, and nearly square to another that was square to it.
-proof fn turning_keeps_square(basis: Basis, u: Vec3, v: Vec3, turn: Vec2) {
-  require basis.is_square(), is_unit(u), is_unit(v), are_square(u, v), is_turn(turn)
+// A unit vector stays nearly one, and nearly perpendicular to another that was so.
+proof fn turning_keeps_orthonormal(basis: Basis, u: Vec3, v: Vec3, turn: Vec2) {
+  require basis.is_orthonormal(), is_unit(u), is_unit(v), are_perpendicular(u, v), is_turn(turn)
   claim is_nearly_unit(basis.turned(u, turn))
   claim is_nearly_unit(basis.turned(v, turn))
   claim basis.turned(u, turn).dot(basis.turned(v, turn)).abs() <= 1e-8
@@ -180,8 +180,8 @@ proof fn turning_keeps_square(basis: Basis, u: Vec3, v: Vec3, turn: Vec2) {
 
 // So does carrying directions from one basis's plane to the same places in another's.
 proof fn swinging_keeps_angles(before: Basis, after: Basis, u: Vec3, v: Vec3) {
-  require before.is_square(), after.is_square(), is_unit(u), is_unit(v)
-  require are_square(u, before.ahead), are_square(v, before.ahead)
+  require before.is_orthonormal(), after.is_orthonormal(), is_unit(u), is_unit(v)
+  require are_perpendicular(u, before.ahead), are_perpendicular(v, before.ahead)
 
   spec (p, q) = (before.project(u), before.project(v))
   claim after.lift(p).dot(after.lift(q)).is_near(u.dot(v), 1e-9)
@@ -198,20 +198,20 @@ proof fn swinging_keeps_angles(before: Basis, after: Basis, u: Vec3, v: Vec3) {
 }
 
 proof fn lifting_keeps_angles(basis: Basis, p: Vec2, q: Vec2) {
-  require basis.is_square(), basis.is_short()
+  require basis.is_orthonormal(), basis.is_short()
   require p.x.abs() <= 1.01, p.y.abs() <= 1.01, q.x.abs() <= 1.01, q.y.abs() <= 1.01
   claim basis.lift(p).dot(basis.lift(q)).is_near(p.dot(q), 1e-11)
   claim basis.lift(p).dot(basis.ahead).abs() <= 1e-11
 }
 
-proof fn panes_are_square(frame: Frame, pane: Pane, other: Pane) {
+proof fn normals_are_perpendicular(frame: Frame, pane: Pane, other: Pane) {
   require pane != other
-  claim are_square(frame.basis(pane).ahead, frame.basis(other).ahead)
+  claim are_perpendicular(frame.basis(pane).ahead, frame.basis(other).ahead)
 }
 
-proof fn held_axis_is_square(basis: Basis, axis: Axis, sign: F64) {
-  require basis.is_square(), basis.holds(axis)
-  claim is_axis(signed(axis, sign)) and are_square(signed(axis, sign), basis.ahead)
+proof fn held_axis_is_perpendicular(basis: Basis, axis: Axis, sign: F64) {
+  require basis.is_orthonormal(), basis.holds(axis)
+  claim is_axis(signed(axis, sign)) and are_perpendicular(signed(axis, sign), basis.ahead)
 
   prove is_short(basis.ahead)
 }
@@ -221,10 +221,12 @@ proof fn axis_is_unit(axis: Vec3) {
   claim is_unit(axis)
 }
 
-proof fn square_is_mutual(a: Vec3, b: Vec3) { claim are_square(a, b) == are_square(b, a) }
+proof fn perpendicular_is_mutual(a: Vec3, b: Vec3) {
+  claim are_perpendicular(a, b) == are_perpendicular(b, a)
+}
 
-proof fn cross_is_square(a: Vec3, b: Vec3) {
-  require is_unit(a), is_unit(b), are_square(a, b)
+proof fn cross_is_perpendicular(a: Vec3, b: Vec3) {
+  require is_unit(a), is_unit(b), are_perpendicular(a, b)
 
   spec across = a.cross(b)
   claim is_nearly_unit(across)
@@ -235,10 +237,10 @@ proof fn cross_is_square(a: Vec3, b: Vec3) {
   prove across.dot(across).is_near(a.dot(a) * b.dot(b) - a.dot(b) * a.dot(b), 1e-11)
 }
 
-// A direction that's square to one of the grid's axes is longest along another.
-proof fn dominant_axis_is_square(v: Vec3, along: Vec3, sign: F64) {
+// A direction that's perpendicular to one of the grid's axes is longest along another.
+proof fn dominant_axis_is_perpendicular(v: Vec3, along: Vec3, sign: F64) {
   require is_nearly_unit(v), is_axis(along), v.dot(along).abs() <= 4e-14
-  claim are_square(signed(v.dominant_axis(), sign), along)
+  claim are_perpendicular(signed(v.dominant_axis(), sign), along)
 
   prove is_short(v)
   prove v.component(v.dominant_axis()).abs() >= 0.5
@@ -250,24 +252,24 @@ proof fn dominant_axis_is_square(v: Vec3, along: Vec3, sign: F64) {
 
 // An axis that a pane holds is made of its parts along the pane's rows and columns.
 internal proof fn held_axis_is_in_plane(basis: Basis, axis: Axis) {
-  require basis.is_square(), basis.holds(axis)
+  require basis.is_orthonormal(), basis.holds(axis)
 
   spec (along, own) = (x_y_z[axis], vec2(basis.right.component(axis), basis.down.component(axis)))
-  claim is_within(basis.lift(own), along, 7e-11)
+  claim are_near(basis.lift(own), along, 7e-11)
 
   prove basis.is_short() and is_short(along)
   rest_has_no_parts(basis, along)
   box_is_not_flat(basis)
   nothing_is_left(basis, along - basis.joined(basis.parts(along)))
   prove basis.ahead.component(axis).abs() <= 1e-12
-  prove is_within(basis.parts(along), Vec3.of(own, 0.0), 1.1e-12) by { cases axis }
+  prove are_near(basis.parts(along), Vec3.of(own, 0.0), 1.1e-12) by { cases axis }
   flat_parts_are_lifted(basis, basis.parts(along), own)
-  prove is_within(basis.joined(basis.parts(along)), along, 6.1e-11)
+  prove are_near(basis.joined(basis.parts(along)), along, 6.1e-11)
   gaps_add_up(basis.lift(own), basis.joined(basis.parts(along)), along, 4e-12, 6.1e-11)
 }
 
 proof fn flat_parts_are_lifted(basis: Basis, parts: Vec3, own: Vec2) {
   require basis.is_short(), own.x.abs() <= 1.01, own.y.abs() <= 1.01
-  require is_within(parts, Vec3.of(own, 0.0), 1.1e-12)
-  claim is_within(basis.lift(own), basis.joined(parts), 4e-12)
+  require are_near(parts, Vec3.of(own, 0.0), 1.1e-12)
+  claim are_near(basis.lift(own), basis.joined(parts), 4e-12)
 }
