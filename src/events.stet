@@ -199,7 +199,7 @@ fn Viewer.follow(edit self, pane: Pane, point: Vec2) {
 
       // Only the true normal lies in both of the other planes, though it may slant on screen.
       prove is_short(@frame.basis(other).ahead)
-      normal = @per_pixel(pane, @frame.basis(other).ahead)
+      normal = @view(pane).pixel_for_dragging(@frame.basis(other).ahead)
       @crosshair = @crosshair.slid(@volume, normal, pixels * @line_spacing(pane, other))
     }
     :thicken(other, grip) => {
@@ -231,24 +231,14 @@ fn Viewer.carry(edit self, pane: Pane, point: Vec2, grip: Vec2) {
   proved require is_in_square(point, 1e9), is_in_square(grip, 3.01e29)
 
   pixels = @offset_of(pane, point) - grip
-  (lens, basis) = (@lens(pane), @frame.basis(pane))
+  (view, lens, basis) = (@view(pane), @lens(pane), @frame.basis(pane))
   prove is_short(basis.right) and is_short(basis.down)
-  unstretched = (@per_pixel(pane, basis.right), @per_pixel(pane, basis.down))
-  (right, down) = (@per_pixel(pane, lens.right), @per_pixel(pane, lens.down))
+  unstretched = (view.pixel_for_dragging(basis.right), view.pixel_for_dragging(basis.down))
+  (right, down) = (view.pixel_for_dragging(lens.right), view.pixel_for_dragging(lens.down))
   @crosshair = @crosshair.dragged(@volume, right, down, pixels, unstretched)
 
   // On a face, the picture's rounding may have picked the other cell.
   if @view(pane).cell_drawn_at(point - grip) is some(cell) { @crosshair = @crosshair.kept_in(cell) }
-}
-
-// How far a move goes in cell space, given that it's measured in a pane's pixel sizes.
-fn Viewer.per_pixel(self, pane: Pane, direction: Vec3) -> Vec3 {
-  proved require is_short(direction)
-  claim is_in_cube(result, 1e14)
-
-  spec finest = @volume.finest_spacing()
-  proof cells_are_bounded(@volume.heading(direction), @pixel_size(pane), finest)
-  @volume.heading(direction) * @pixel_size(pane)
 }
 
 fn Viewer.roll(edit self, pane: Pane, notches: F64) {

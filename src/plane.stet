@@ -9,7 +9,7 @@ import ./exaggeration { Exaggeration, Lens, lens_is_undone }
 import ./frame { Basis }
 import ./space {
   Axis, Vec2, Vec3, are_near, gaps_add_up, is_in_cube, is_in_square, is_short, is_unit,
-  lifts_are_near, vector_by, x_y_z,
+  lifts_are_near, vector_by, without_traces, x_y_z,
 }
 import ./volume { Cell, Volume }
 
@@ -203,33 +203,48 @@ fn View.cell_lattice(self) -> Lattice {
   proved require @is_sound()
   claim result.shows(@crosshair.position(), @crosshair_point())
 
-  proof cells_add_up(@pixel_in_cells(@lens().right), @crosshair_point().x)
-  proof cells_add_up(@pixel_in_cells(@lens().down), @crosshair_point().y)
+  proof cells_add_up(@pixel_for_sampling(@lens().right), @crosshair_point().x)
+  proof cells_add_up(@pixel_for_sampling(@lens().down), @crosshair_point().y)
   prove is_in_cube(@crosshair.position(), 1e51)
   Lattice.through(
     @crosshair.position(),
     @crosshair_point(),
-    @pixel_in_cells(@lens().right),
-    @pixel_in_cells(@lens().down),
+    @pixel_for_sampling(@lens().right),
+    @pixel_for_sampling(@lens().down),
     @step().stride.shift(),
   )
 }
 
+// How far a move goes in cell space, given that it's measured in the pane's pixel sizes. Tilting
+// leaves traces of a lean in a direction, which the two functions below drop in different ways.
 fn View.pixel_in_cells(self, direction: Vec3) -> Vec3 {
   proved require @is_sound(), is_short(direction)
   claim is_in_cube(result, 1e14)
 
-  proof pixel_is_bounded(@camera, @volume.finest_spacing())
-  proof cells_are_bounded(
-    @volume.grid_to_cells(direction),
-    @camera.pixel_size(),
-    @volume.finest_spacing(),
-  )
-  cells = @volume.grid_to_cells(direction) * @camera.pixel_size()
+  spec finest = @volume.finest_spacing()
+  proof pixel_is_bounded(@camera, finest)
+  proof cells_are_bounded(@volume.grid_to_cells(direction), @camera.pixel_size(), finest)
+  @volume.grid_to_cells(direction) * @camera.pixel_size()
+}
 
-  // No trace of a lean may carry a square slice out of the crosshair's layer.
+// No lean may carry a square slice's samples out of the crosshair's layer, so all of it goes. Every
+// other part stays, however small, or `cells` would stray from `world`.
+fn View.pixel_for_sampling(self, direction: Vec3) -> Vec3 {
+  proved require @is_sound(), is_short(direction)
+  claim is_in_cube(result, 1e14)
+
+  cells = @pixel_in_cells(direction)
   square = @basis.square_axis() else return cells
   vector_by(axis => if axis == square { 0.0 } else { cells.component(axis) })
+}
+
+// A trace along any axis could jam the crosshair against a side of the volume, whether or not the
+// slice is square. So a drag drops each one.
+internal fn View.pixel_for_dragging(self, direction: Vec3) -> Vec3 {
+  proved require @is_sound(), is_short(direction)
+  claim is_in_cube(result, 1e14)
+
+  @pixel_in_cells(without_traces(direction))
 }
 
 fn View.world_lattice(self, ahead: Vec3) -> Lattice {

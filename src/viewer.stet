@@ -12,8 +12,8 @@ import ./frame { Basis, Frame, Pane }
 import ./guides { Action, Cut, Guide, Overlay }
 import ./labels { AxisNames, Edge, Labels, xyz }
 import ./plane {
-  Lattice, Plane, View, cells_are_bounded, cells_are_level, cells_show_the_crosshair,
-  half_is_bounded, is_thickness, world_shows_the_crosshair,
+  Lattice, Plane, View, cells_are_level, cells_show_the_crosshair, half_is_bounded, is_thickness,
+  world_shows_the_crosshair,
 }
 import ./space {
   Axis, Vec2, Vec3, are_perpendicular, is_in_cube, is_in_square, is_short, is_unit, x_y_z,

@@ -24,8 +24,8 @@ internal proof fn cells_show_the_crosshair(view: View, square: Axis, axis: Axis,
   position_is_within(view.volume, start.crosshair, scale)
   pixel_is_bounded(view.camera, view.volume.finest_spacing())
   spacing_is_in_scale(view.volume, axis, size, scale)
-  prove identical(cells.right, view.pixel_in_cells(lens.right))
-  prove identical(cells.down, view.pixel_in_cells(lens.down))
+  prove identical(cells.right, view.pixel_for_sampling(lens.right))
+  prove identical(cells.down, view.pixel_for_sampling(lens.down))
   prove identical(cells.right.component(axis), shares.x / spacing * size)
   prove identical(cells.down.component(axis), shares.y / spacing * size)
   length_is_within(view.volume, anchor, axis, scale)
@@ -116,8 +116,8 @@ internal proof fn cells_are_level(view: View, square: Axis) {
   claim cells.right.component(square) == 0.0 and cells.down.component(square) == 0.0
 
   spec (anchor, from) = (start.crosshair.position(), start.crosshair_point() - 0.5)
-  prove identical(cells.right, view.pixel_in_cells(view.lens().right))
-  prove identical(cells.down, view.pixel_in_cells(view.lens().down))
+  prove identical(cells.right, view.pixel_for_sampling(view.lens().right))
+  prove identical(cells.down, view.pixel_for_sampling(view.lens().down))
   prove cells.right.component(square) == 0.0 and cells.down.component(square) == 0.0
   prove identical(anchor.component(square), view.crosshair.position().component(square))
   position_is_in_range(view.volume, start.crosshair)

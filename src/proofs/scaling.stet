@@ -15,7 +15,7 @@ internal proof fn half_is_bounded(thickness: F64, pixel_size: F64, finest: F64) 
   claim 0.0 <= thickness / 2.0 / pixel_size <= 1e20
 }
 
-internal proof fn cells_are_bounded(heading: Vec3, pixel_size: F64, finest: F64) {
+proof fn cells_are_bounded(heading: Vec3, pixel_size: F64, finest: F64) {
   require 1e-30 <= finest <= 1e30, is_pixel_size(pixel_size, finest)
   require is_in_cube(heading, 2e30), is_in_cube(heading * finest, 1.1)
   claim is_in_cube(heading * pixel_size, 1e14)
