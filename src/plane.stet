@@ -125,38 +125,41 @@ internal fn View.lens(self) -> Lens {
   @exaggeration.lens(@basis)
 }
 
-internal fn View.crosshair_place(self) -> Vec2 {
-  proved require @is_sound()
+// Where a spot in the volume, such as the crosshair, is seen on the pane's plane.
+internal fn View.place_of(self, spot: Crosshair) -> Vec2 {
+  proved require @is_sound(), @volume.has(spot.cell())
   claim is_place(result, @volume.finest_spacing(), 4e12)
 
-  place_of(@crosshair.position(), @volume, @lens())
+  place_of(spot.position(), @volume, @lens())
 }
 
-internal fn View.crosshair_point(self) -> Vec2 {
-  proved require @is_sound()
+// The same, in pixels from the pane's top left corner.
+internal fn View.point_of(self, spot: Crosshair) -> Vec2 {
+  proved require @is_sound(), @volume.has(spot.cell())
   claim is_in_square(result, 3e29)
 
-  proof point_is_bounded(@camera, @crosshair_place(), @volume.finest_spacing())
-  @camera.point_of(@crosshair_place())
+  proof point_is_bounded(@camera, @place_of(spot), @volume.finest_spacing())
+  @camera.point_of(@place_of(spot))
+}
+
+// The spot that the pane's lattices are laid out from. Rounding decides which cell a pixel on a
+// face shows, so in a square slice it isn't the crosshair, but the slice's last cell, which holds
+// still. That's where the world rounds most coarsely, so it keeps as clear of a face as any point
+// must.
+internal fn View.anchor(self) -> Crosshair {
+  proved require @is_sound()
+  claim @volume.has(result.cell())
+
+  axis = @basis.square_axis() else return @crosshair
+  var anchor = Crosshair.on([@volume.size[0] - 1, @volume.size[1] - 1, @volume.size[2] - 1])
+  anchor.along[axis] = @crosshair.along[axis]
+  anchor
 }
 
 fn View.step(self) -> Step {
   proved require @is_sound()
 
   Step.along(@volume, @basis.ahead)
-}
-
-// The view that a pane's lattices are laid out from. Rounding decides which cell a pixel on a face
-// shows, so in a square slice they don't start from the crosshair, but from the slice's last cell.
-// That's where the world rounds most coarsely, so it keeps as clear of a face as any point must.
-internal fn View.anchored(self) -> View {
-  proved require @is_sound()
-  claim result.is_sound() and identical(result, View { ..self, crosshair: result.crosshair })
-
-  axis = @basis.square_axis() else return self
-  var anchor = Crosshair.on([@volume.size[0] - 1, @volume.size[1] - 1, @volume.size[2] - 1])
-  anchor.along[axis] = @crosshair.along[axis]
-  View { ..self, crosshair: anchor }
 }
 
 // The cell that a square slice shows at a point, if that's a pixel's center.
@@ -166,24 +169,24 @@ internal fn View.cell_drawn_at(self, point: Vec2) -> Cell? {
 
   pixel = point.map(F64.floor)
   if @basis.square_axis() is none or point != pixel + 0.5 { return none }
-  @volume.cell_at(@anchored().cell_lattice().at(try pixel.x.to_int(), try pixel.y.to_int()))
+  cells = @cell_lattice(@step().stride.shift())
+  @volume.cell_at(cells.at(try pixel.x.to_int(), try pixel.y.to_int()))
 }
 
-// Its lattices start from this view's crosshair, so a pane's own are those of its `anchored` view.
 internal fn View.plane(self) -> Plane {
   proved require @is_sound()
-  spec point = @crosshair_point()
+  spec point = @point_of(@anchor())
   claim identical(result.normal, @volume.direction_in_world(@basis.ahead))
   claim identical(result.pixel_size, @camera.pixel_size())
   claim identical(result.world.right, @volume.direction_in_world(@lens().right) * result.pixel_size)
   claim identical(result.world.down, @volume.direction_in_world(@lens().down) * result.pixel_size)
-  claim result.cells.shows(@crosshair.position(), point)
-  claim result.world.shows(@crosshair.in_world(@volume), point)
+  claim result.cells.shows(@anchor().position(), point)
+  claim result.world.shows(@anchor().in_world(@volume), point)
 
-  (pixel_size, step) = (@camera.pixel_size(), @step().length)
+  (pixel_size, step) = (@camera.pixel_size(), @step())
   normal = @volume.direction_in_world(@basis.ahead)
-  cells = @cell_lattice()
-  world = @world_lattice(normal * step)
+  cells = @cell_lattice(step.stride.shift())
+  world = @world_lattice(normal * step.length)
 
   Plane {
     width: @camera.width,
@@ -192,27 +195,24 @@ internal fn View.plane(self) -> Plane {
     cells,
     normal,
     pixel_size,
-    step,
+    step: step.length,
     stretch: @lens().stretch,
     thickness: @thickness,
-    side_layers: @side_layers(step),
+    side_layers: @side_layers(step.length),
   }
 }
 
-fn View.cell_lattice(self) -> Lattice {
+fn View.cell_lattice(self, ahead: Vec3) -> Lattice {
   proved require @is_sound()
-  claim result.shows(@crosshair.position(), @crosshair_point())
+  claim result.shows(@anchor().position(), @point_of(@anchor()))
 
-  proof cells_add_up(@pixel_for_sampling(@lens().right), @crosshair_point().x)
-  proof cells_add_up(@pixel_for_sampling(@lens().down), @crosshair_point().y)
-  prove is_in_cube(@crosshair.position(), 1e51)
-  Lattice.through(
-    @crosshair.position(),
-    @crosshair_point(),
-    @pixel_for_sampling(@lens().right),
-    @pixel_for_sampling(@lens().down),
-    @step().stride.shift(),
-  )
+  (anchor, lens) = (@anchor(), @lens())
+  point = @point_of(anchor)
+  (right, down) = (@pixel_for_sampling(lens.right), @pixel_for_sampling(lens.down))
+  proof cells_add_up(right, point.x)
+  proof cells_add_up(down, point.y)
+  prove is_in_cube(anchor.position(), 1e51)
+  Lattice.through(anchor.position(), point, right, down, ahead)
 }
 
 // How far a move goes in cell space, given that it's measured in the pane's pixel sizes. Tilting
@@ -251,18 +251,14 @@ fn View.world_lattice(self, ahead: Vec3) -> Lattice {
   proved require @is_sound()
   claim identical(result.right, @pixel_in_world(@lens().right))
   claim identical(result.down, @pixel_in_world(@lens().down))
-  claim result.shows(@crosshair.in_world(@volume), @crosshair_point())
+  claim result.shows(@anchor().in_world(@volume), @point_of(@anchor()))
 
-  proof position_is_bounded(@volume, @crosshair.clear_of_rounding(@volume))
-  proof way_is_bounded(self, @lens().right)
-  proof way_is_bounded(self, @lens().down)
-  Lattice.through(
-    @crosshair.in_world(@volume),
-    @crosshair_point(),
-    @pixel_in_world(@lens().right),
-    @pixel_in_world(@lens().down),
-    ahead,
-  )
+  (anchor, lens) = (@anchor(), @lens())
+  (right, down) = (@pixel_in_world(lens.right), @pixel_in_world(lens.down))
+  proof position_is_bounded(@volume, anchor.clear_of_rounding(@volume))
+  proof way_is_bounded(self, anchor, lens.right)
+  proof way_is_bounded(self, anchor, lens.down)
+  Lattice.through(anchor.in_world(@volume), @point_of(anchor), right, down, ahead)
 }
 
 fn View.pixel_in_world(self, direction: Vec3) -> Vec3 {

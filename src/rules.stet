@@ -24,7 +24,7 @@ pub proof fn square_planes_pass_through_the_crosshair(
   spec (view, volume, plane) = (viewer.view(pane), viewer.volume, viewer.plane(pane))
   spec (position, point) = (viewer.crosshair.position(), viewer.crosshair_in(pane))
   spec world_fits = volume.world_fits_scale(position, scale)
-    and volume.world_fits_scale(view.anchored().crosshair.position(), scale)
+    and volume.world_fits_scale(view.anchor().position(), scale)
 
   require view.basis.square_axis() == square, view.fits_scale(scale)
 
@@ -48,7 +48,7 @@ pub proof fn square_pictures_hold_still(before: Viewer, after: Viewer, pane: Pan
   require identical(after.crosshair.along[square], before.crosshair.along[square])
   claim identical(after.plane(pane), before.plane(pane))
 
-  prove identical(after.view(pane).anchored(), before.view(pane).anchored())
+  prove identical(after.view(pane).anchor(), before.view(pane).anchor())
 }
 
 // The crosshair's position is inside the selected cell, clear of its faces, and so in the volume.

@@ -4,7 +4,7 @@
 part events, rules, snapping, tilt_drag
 
 import vectors { vec2 }
-import ./camera { Camera, PixelCount, is_pixel_size, max_pixels, pixel_is_bounded }
+import ./camera { Camera, PixelCount, is_pixel_size, max_pixels, pixel_is_bounded, place_of }
 import ./checked_math { angle_of, is_turn, math_is_wrong, power, turn_by }
 import ./crosshair { Crosshair, Step }
 import ./exaggeration { Exaggeration, Factor, Lens }
@@ -129,14 +129,14 @@ pub fn Viewer.crosshair_in(self, pane: Pane) -> Vec2 {
   claim never panics
   claim is_in_square(result, 3e29)
 
-  @view(pane).crosshair_point()
+  @view(pane).point_of(@crosshair)
 }
 
 // Where to sample the volume for each of a pane's pixels.
 pub fn Viewer.plane(self, pane: Pane) -> Plane {
   claim never panics
 
-  @view(pane).anchored().plane()
+  @view(pane).plane()
 }
 
 fn Viewer.view(self, pane: Pane) -> View {
@@ -327,7 +327,7 @@ pub fn Viewer.center(edit self, pane: Pane) {
   claim never panics
   claim identical(self, Viewer { ..old self, cameras: @cameras })
 
-  place = @view(pane).crosshair_place()
+  place = @view(pane).place_of(@crosshair)
   @cameras[Int(pane)].look_at(@volume, place)
 }
 
@@ -403,9 +403,10 @@ spec fn Viewer.differs_only_in_drawing(self, start: Viewer) -> Bool {
 
 // Pans a pane so that the crosshair will be at the same point in it with this frame and stretching.
 fn Viewer.pivot_camera(edit self, pane: Pane, frame: Frame, stretching: Exaggeration) {
-  before = @view(pane)
-  after = View { ..before, basis: frame.basis(pane), exaggeration: stretching }
-  @cameras[Int(pane)].follow(@volume, before.crosshair_place(), after.crosshair_place())
+  position = @crosshair.position()
+  before = place_of(position, @volume, @lens(pane))
+  after = place_of(position, @volume, stretching.lens(frame.basis(pane)))
+  @cameras[Int(pane)].follow(@volume, before, after)
 }
 
 // Sets the thickness of a pane's slice, as a length in the world. It stops growing at twice the

@@ -6,22 +6,22 @@
 part of plane
 
 internal proof fn cells_show_the_crosshair(view: View, square: Axis, axis: Axis, scale: F64) {
-  spec (start, spacing) = (view.anchored(), view.volume.spacing[axis])
-  spec (cells, position) = (start.plane().cells, view.crosshair.position())
+  spec (start, spacing) = (view.anchor(), view.volume.spacing[axis])
+  spec (cells, position) = (view.plane().cells, view.crosshair.position())
 
   require view.is_sound(),
     view.fits_scale(scale),
     view.basis.square_axis() == square,
     axis != square
 
-  claim cells.nearly_shows(position, view.crosshair_point(), axis, scale / spacing)
+  claim cells.nearly_shows(position, view.point_of(view.crosshair), axis, scale / spacing)
 
-  spec (lens, size, anchor) = (view.lens(), view.camera.pixel_size(), start.crosshair.position())
+  spec (lens, size, anchor) = (view.lens(), view.camera.pixel_size(), start.position())
   spec shares = vec2(lens.right.component(axis), lens.down.component(axis))
-  spec (from, to) = (start.crosshair_point() - 0.5, view.crosshair_point() - 0.5)
+  spec (from, to) = (view.point_of(start) - 0.5, view.point_of(view.crosshair) - 0.5)
   crosshair_is_lifted(view, start, square, scale)
   position_is_within(view.volume, view.crosshair, scale)
-  position_is_within(view.volume, start.crosshair, scale)
+  position_is_within(view.volume, start, scale)
   pixel_is_bounded(view.camera, view.volume.finest_spacing())
   spacing_is_in_scale(view.volume, axis, size, scale)
   prove identical(cells.right, view.pixel_for_sampling(lens.right))
@@ -43,47 +43,49 @@ internal proof fn cells_show_the_crosshair(view: View, square: Axis, axis: Axis,
   part_is_shown(
     cells,
     anchor,
-    start.crosshair_point(),
+    view.point_of(start),
     position,
-    view.crosshair_point(),
+    view.point_of(view.crosshair),
     axis,
     scale / spacing,
   )
 }
 
 internal proof fn world_shows_the_crosshair(view: View, square: Axis, axis: Axis, scale: F64) {
-  spec (start, volume) = (view.anchored(), view.volume)
-  spec (world, position) = (start.plane().world, view.crosshair.in_world(volume))
+  spec (start, volume) = (view.anchor(), view.volume)
+  spec (world, position) = (view.plane().world, view.crosshair.in_world(volume))
 
   require view.is_sound(), view.fits_scale(scale), view.basis.square_axis() == square
   require volume.world_fits_scale(view.crosshair.position(), scale),
-    volume.world_fits_scale(start.crosshair.position(), scale)
+    volume.world_fits_scale(start.position(), scale)
 
-  claim world.nearly_shows(position, view.crosshair_point(), axis, scale)
+  claim world.nearly_shows(position, view.point_of(view.crosshair), axis, scale)
 
-  spec (lens, size, anchor) =
-    (view.lens(), view.camera.pixel_size(), start.crosshair.in_world(volume))
+  spec (lens, size, anchor) = (view.lens(), view.camera.pixel_size(), start.in_world(volume))
   spec row = row_of(volume, axis)
   spec shares = vec2(row.dot(lens.right), row.dot(lens.down))
-  spec (from, to) = (start.crosshair_point() - 0.5, view.crosshair_point() - 0.5)
+  spec (from, to) = (view.point_of(start) - 0.5, view.point_of(view.crosshair) - 0.5)
   crosshair_is_lifted(view, start, square, scale)
-  position_in_world(view, axis, scale)
-  position_in_world(start, axis, scale)
+  position_in_world(view, view.crosshair, axis, scale)
+  position_in_world(view, start, axis, scale)
   pixel_is_bounded(view.camera, volume.finest_spacing())
   world_turns_way(
     row,
     lens,
     way_of(size, to, scale) - way_of(size, from, scale),
-    view.scaled_position(scale),
-    start.scaled_position(scale),
+    view.scaled_position(view.crosshair, scale),
+    view.scaled_position(start, scale),
   )
   prove identical(world.first, anchor - world.right * from.x - world.down * from.y)
-  world_way_is_bounded(view, axis)
-  world_way_is_bounded(start, axis)
+  world_way_is_bounded(view, view.crosshair, axis)
+  world_way_is_bounded(view, start, axis)
   origin_cancels(
     shares.dot(way_of(size, to, scale) - way_of(size, from, scale)),
     vec2(anchor.component(axis) / scale, position.component(axis) / scale),
-    vec2(row.dot(start.scaled_position(scale)), row.dot(view.scaled_position(scale))),
+    vec2(
+      row.dot(view.scaled_position(start, scale)),
+      row.dot(view.scaled_position(view.crosshair, scale)),
+    ),
     volume.origin.component(axis) / scale,
   )
   world_part_adds_up(
@@ -98,9 +100,9 @@ internal proof fn world_shows_the_crosshair(view: View, square: Axis, axis: Axis
   part_is_shown(
     world,
     anchor,
-    start.crosshair_point(),
+    view.point_of(start),
     position,
-    view.crosshair_point(),
+    view.point_of(view.crosshair),
     axis,
     scale,
   )
@@ -108,20 +110,20 @@ internal proof fn world_shows_the_crosshair(view: View, square: Axis, axis: Axis
 
 // No rounding takes any of a square slice's `cells` off the crosshair's plane.
 internal proof fn cells_are_level(view: View, square: Axis) {
-  spec (start, cells) = (view.anchored(), view.anchored().plane().cells)
+  spec (start, cells) = (view.anchor(), view.plane().cells)
 
   require view.is_sound(), view.basis.square_axis() == square
 
   claim cells.first.component(square) == view.crosshair.position().component(square)
   claim cells.right.component(square) == 0.0 and cells.down.component(square) == 0.0
 
-  spec (anchor, from) = (start.crosshair.position(), start.crosshair_point() - 0.5)
+  spec (anchor, from) = (start.position(), view.point_of(start) - 0.5)
   prove identical(cells.right, view.pixel_for_sampling(view.lens().right))
   prove identical(cells.down, view.pixel_for_sampling(view.lens().down))
   prove cells.right.component(square) == 0.0 and cells.down.component(square) == 0.0
   prove identical(anchor.component(square), view.crosshair.position().component(square))
-  position_is_in_range(view.volume, start.crosshair)
-  nothing_is_taken(anchor, cells.right, cells.down, start.crosshair_point(), square)
+  position_is_in_range(view.volume, start)
+  nothing_is_taken(anchor, cells.right, cells.down, view.point_of(start), square)
 }
 
 proof fn position_is_in_range(volume: Volume, crosshair: Crosshair) {
@@ -174,8 +176,8 @@ spec fn is_cell_scale(spacing: F64, scale: F64) -> Bool {
   is_scale(scale) and 1e-30 <= spacing <= 1e30 and 0.5 <= scale / spacing <= 1e25
 }
 
-spec fn View.scaled_position(self, scale: F64) -> Vec3 {
-  @volume.cells_to_grid(@crosshair.position()) / scale
+spec fn View.scaled_position(self, spot: Crosshair, scale: F64) -> Vec3 {
+  @volume.cells_to_grid(spot.position()) / scale
 }
 
 // The scaled place of a pane's first pixel.
@@ -207,25 +209,25 @@ spec fn leads(start: F64, from: Vec2, to: Vec2, end: F64, scale: F64) -> Bool {
 }
 
 // From pixels to positions in the grid.
-proof fn crosshair_is_lifted(view: View, start: View, square: Axis, scale: F64) {
-  spec (from, to) = (start.crosshair_point() - 0.5, view.crosshair_point() - 0.5)
+proof fn crosshair_is_lifted(view: View, start: Crosshair, square: Axis, scale: F64) {
+  spec (from, to) = (view.point_of(start) - 0.5, view.point_of(view.crosshair) - 0.5)
   spec size = view.camera.pixel_size()
   spec way = way_of(size, to, scale) - way_of(size, from, scale)
-  spec (begin, end) = (start.scaled_position(scale), view.scaled_position(scale))
+  spec (begin, end) =
+    (view.scaled_position(start, scale), view.scaled_position(view.crosshair, scale))
 
   require view.is_sound(),
-    start.is_sound(),
+    view.volume.has(start.cell()),
     view.fits_scale(scale),
     view.basis.square_axis() == square
-  require identical(start, View { ..view, crosshair: start.crosshair })
-  require identical(start.crosshair.along[square], view.crosshair.along[square])
+  require identical(start.along[square], view.crosshair.along[square])
 
   claim is_way(size, from.x, scale) and is_way(size, from.y, scale)
   claim is_way(size, to.x, scale) and is_way(size, to.y, scale)
   claim is_in_square(way, 10.0) and are_near(view.lens().lift(way), end - begin, 7.1e-13)
 
-  point_is_scaled(view, scale)
-  point_is_scaled(start, scale)
+  point_is_scaled(view, view.crosshair, scale)
+  point_is_scaled(view, start, scale)
   if square != 0 { lens_is_undone(view.exaggeration, view.basis, square, 0) }
   if square != 1 { lens_is_undone(view.exaggeration, view.basis, square, 1) }
   if square != 2 { lens_is_undone(view.exaggeration, view.basis, square, 2) }
@@ -240,11 +242,11 @@ proof fn crosshair_is_lifted(view: View, start: View, square: Axis, scale: F64) 
   )
 }
 
-proof fn point_is_scaled(view: View, scale: F64) {
-  spec (camera, lens, pixels) = (view.camera, view.lens(), view.crosshair_point() - 0.5)
-  spec (size, position) = (camera.pixel_size(), view.scaled_position(scale))
+proof fn point_is_scaled(view: View, spot: Crosshair, scale: F64) {
+  spec (camera, lens, pixels) = (view.camera, view.lens(), view.point_of(spot) - 0.5)
+  spec (size, position) = (camera.pixel_size(), view.scaled_position(spot, scale))
 
-  require view.is_sound(), view.fits_scale(scale)
+  require view.is_sound(), view.volume.has(spot.cell()), view.fits_scale(scale)
 
   claim is_in_cube(position, 3.3e-4) and is_in_square(corner_of(camera, scale), 2.2)
   claim is_way(size, pixels.x, scale) and is_way(size, pixels.y, scale)
@@ -253,11 +255,11 @@ proof fn point_is_scaled(view: View, scale: F64) {
     4.6e-14,
   )
 
-  spec place = view.crosshair_place()
+  spec place = view.place_of(spot)
   pixel_is_bounded(camera, view.volume.finest_spacing())
-  position_is_within(view.volume, view.crosshair, scale)
-  dot_is_scaled(view.volume.cells_to_grid(view.crosshair.position()), lens.to_x, scale)
-  dot_is_scaled(view.volume.cells_to_grid(view.crosshair.position()), lens.to_y, scale)
+  position_is_within(view.volume, spot, scale)
+  dot_is_scaled(view.volume.cells_to_grid(spot.position()), lens.to_x, scale)
+  dot_is_scaled(view.volume.cells_to_grid(spot.position()), lens.to_y, scale)
   point_is_bounded(camera, place, view.volume.finest_spacing())
   pixels_are_scaled(size, place.x, camera.center.x, camera.size().x, scale)
   pixels_are_scaled(size, place.y, camera.center.y, camera.size().y, scale)
@@ -651,18 +653,18 @@ spec fn row_of(volume: Volume, axis: Axis) -> Vec3 {
   )
 }
 
-proof fn world_way_is_bounded(view: View, axis: Axis) {
+proof fn world_way_is_bounded(view: View, spot: Crosshair, axis: Axis) {
   spec (row, lens) = (row_of(view.volume, axis), view.lens())
   spec steps = vec2(row.dot(lens.right), row.dot(lens.down)) * view.camera.pixel_size()
 
-  require view.is_sound()
+  require view.is_sound(), view.volume.has(spot.cell())
 
   claim identical(view.pixel_in_world(lens.right).component(axis), steps.x)
   claim identical(view.pixel_in_world(lens.down).component(axis), steps.y)
-  claim is_in_square(steps.times(view.crosshair_point() - 0.5), 2e58)
+  claim is_in_square(steps.times(view.point_of(spot) - 0.5), 2e58)
 
-  way_is_bounded(view, lens.right)
-  way_is_bounded(view, lens.down)
+  way_is_bounded(view, spot, lens.right)
+  way_is_bounded(view, spot, lens.down)
 }
 
 proof fn world_turns_way(row: Vec3, lens: Lens, way: Vec2, end: Vec3, begin: Vec3) {
@@ -690,31 +692,32 @@ proof fn origin_cancels(way: F64, parts: Vec2, from_origin: Vec2, origin: F64) {
   claim (way - (parts.y - parts.x)).abs() <= 2.6e-12
 }
 
-proof fn position_in_world(view: View, axis: Axis, scale: F64) {
+proof fn position_in_world(view: View, spot: Crosshair, axis: Axis, scale: F64) {
   spec (volume, row) = (view.volume, row_of(view.volume, axis))
-  spec (part, origin) =
-    (view.crosshair.in_world(volume).component(axis), volume.origin.component(axis))
+  spec (part, origin) = (spot.in_world(volume).component(axis), volume.origin.component(axis))
 
   require view.is_sound(),
+    view.volume.has(spot.cell()),
     view.fits_scale(scale),
-    volume.world_fits_scale(view.crosshair.position(), scale)
+    volume.world_fits_scale(spot.position(), scale)
 
-  claim is_scale(scale) and is_short(row) and is_in_cube(view.scaled_position(scale), 3.3e-4)
+  claim is_scale(scale) and is_short(row) and is_in_cube(view.scaled_position(spot, scale), 3.3e-4)
   claim part.abs() <= 1e51 and (part / scale).abs() <= 2.0 and (origin / scale).abs() <= 1.1
-  claim (part / scale - (origin / scale + row.dot(view.scaled_position(scale)))).abs() <= 1.2e-13
+  claim (part / scale - (origin / scale + row.dot(view.scaled_position(spot, scale)))).abs()
+    <= 1.2e-13
 
-  spec cleared = view.crosshair.clear_of_rounding(volume)
+  spec cleared = spot.clear_of_rounding(volume)
   spec in_grid = volume.cells_to_grid(cleared.position())
   prove is_short(volume.axes[0]) and is_short(volume.axes[1]) and is_short(volume.axes[2])
-  point_is_scaled(view, scale)
-  position_is_within(volume, view.crosshair, scale)
+  point_is_scaled(view, spot, scale)
+  position_is_within(volume, spot, scale)
   position_is_within(volume, cleared, scale)
   position_is_bounded(volume, cleared)
-  clearing_is_slight(view, 0, scale)
-  clearing_is_slight(view, 1, scale)
-  clearing_is_slight(view, 2, scale)
+  clearing_is_slight(view, spot, 0, scale)
+  clearing_is_slight(view, spot, 1, scale)
+  clearing_is_slight(view, spot, 2, scale)
   prove identical(part, origin + row.dot(in_grid)) by { cases axis }
-  origin_is_scaled(origin, in_grid, view.scaled_position(scale), row, scale)
+  origin_is_scaled(origin, in_grid, view.scaled_position(spot, scale), row, scale)
 }
 
 proof fn origin_is_scaled(origin: F64, v: Vec3, near: Vec3, row: Vec3, scale: F64) {
@@ -731,28 +734,31 @@ proof fn origin_is_scaled(origin: F64, v: Vec3, near: Vec3, row: Vec3, scale: F6
   prove (row.dot(v / scale) - row.dot(near)).abs() <= 1e-13
 }
 
-proof fn clearing_is_slight(view: View, axis: Axis, scale: F64) {
-  spec (volume, position) = (view.volume, view.crosshair.position())
-  spec cleared = view.crosshair.clear_of_rounding(volume).position()
+proof fn clearing_is_slight(view: View, spot: Crosshair, axis: Axis, scale: F64) {
+  spec (volume, position) = (view.volume, spot.position())
+  spec cleared = spot.clear_of_rounding(volume).position()
   spec (a, b, spacing) = (cleared.component(axis), position.component(axis), volume.spacing[axis])
 
-  require view.is_sound(), view.fits_scale(scale), volume.world_fits_scale(position, scale)
+  require view.is_sound(),
+    view.volume.has(spot.cell()),
+    view.fits_scale(scale),
+    volume.world_fits_scale(position, scale)
 
   claim (a * spacing / scale - b * spacing / scale).abs() <= 3.2e-14
 
   spec distance = max(volume.origin.max_abs_component(), volume.cells_to_grid(position).length())
-  position_is_within(volume, view.crosshair, scale)
-  position_is_within(volume, view.crosshair.clear_of_rounding(volume), scale)
+  position_is_within(volume, spot, scale)
+  position_is_within(volume, spot.clear_of_rounding(volume), scale)
   pixel_is_bounded(view.camera, volume.finest_spacing())
   spacing_is_in_scale(volume, axis, view.camera.pixel_size(), scale)
-  spec (cell, offset) = (view.crosshair.along[axis].cell, view.crosshair.along[axis].offset)
+  spec (cell, offset) = (spot.along[axis].cell, spot.along[axis].offset)
   prove 0.0 <= distance <= scale
   length_is_within(volume, cleared, axis, scale)
   length_is_within(volume, position, axis, scale)
   position_in_cells(a, spacing, scale)
   position_in_cells(b, spacing, scale)
   margin_is_bounded(distance, spacing, scale)
-  clearing_clamps(volume, view.crosshair, axis)
+  clearing_clamps(volume, spot, axis)
   prove identical(volume.world_rounding(position, axis), distance * 2e-15 / spacing)
   nudge_is_slight(F64(cell), offset, distance * 2e-15 / spacing, scale / spacing)
   spec unit = scale / spacing

@@ -26,19 +26,19 @@ proof fn cells_add_up(pixel: Vec3, point: F64) {
   claim is_in_cube(pixel * (point - 0.5), 2e58)
 }
 
-// The crosshair can be very many pixels away, and a pixel very long, but not both at once.
-proof fn way_is_bounded(view: View, direction: Vec3) {
-  require view.is_sound(), is_short(direction)
+// A spot can be very many pixels away, and a pixel very long, but not both at once.
+proof fn way_is_bounded(view: View, spot: Crosshair, direction: Vec3) {
+  require view.is_sound(), view.volume.has(spot.cell()), is_short(direction)
 
-  spec (pixel, point) = (view.pixel_in_world(direction), view.crosshair_point())
+  spec (pixel, point) = (view.pixel_in_world(direction), view.point_of(spot))
   claim is_in_cube(pixel * (point.x - 0.5), 2e58) and is_in_cube(pixel * (point.y - 0.5), 2e58)
 
   spec (axes, camera) = (view.volume.axes, view.camera)
   prove is_short(axes[0]) and is_short(axes[1]) and is_short(axes[2])
   pixel_is_bounded(camera, view.volume.finest_spacing())
   spec way = view.volume.direction_in_world(direction)
-  spec (gap, middle) = (view.crosshair_place() - camera.center, camera.size() / 2.0)
-  point_is_bounded(camera, view.crosshair_place(), view.volume.finest_spacing())
+  spec (gap, middle) = (view.place_of(spot) - camera.center, camera.size() / 2.0)
+  point_is_bounded(camera, view.place_of(spot), view.volume.finest_spacing())
   prove identical(point.x, gap.x / camera.pixel_size() + middle.x)
   prove identical(point.y, gap.y / camera.pixel_size() + middle.y)
   pixels_undo_their_size(way, camera.pixel_size(), gap.x, middle.x)
