@@ -1,4 +1,8 @@
-// The rules about what a caller gets back, which hold for every Viewer.
+// The rules about what a caller gets back, which hold for every Viewer. Each one's `claim` lines
+// state it, and what follows them is only its proof, with the lemmas in proofs/.
+//
+// The rules about what a call changes are claims on that call, in viewer.stet, events.stet and
+// snapping.stet.
 
 part of viewer
 
@@ -66,11 +70,6 @@ pub proof fn crosshair_is_in_its_cell(viewer: Viewer, axis: Axis) {
   position_is_in_its_cell(viewer.crosshair.clear_of_rounding(viewer.volume), viewer.volume, axis)
 }
 
-proof fn position_is_in_its_cell(crosshair: Crosshair, volume: Volume, axis: Axis) {
-  require volume.has(crosshair.cell())
-  claim (crosshair.position().component(axis) - F64(crosshair.cell()[axis])).abs() <= 0.4999995
-}
-
 // A pane's plane depends on its view alone, so a tilt that keeps the view keeps the picture.
 pub proof fn a_view_decides_its_plane(before: Viewer, after: Viewer, pane: Pane) {
   require identical(before.view(pane), after.view(pane))
@@ -106,27 +105,6 @@ pub proof fn pixels_lie_in_their_plane(viewer: Viewer, pane: Pane) {
   scaling_keeps_perpendicular(viewer.volume, lens.down, basis.ahead, viewer.pixel_size(pane))
 }
 
-proof fn scaling_keeps_perpendicular(volume: Volume, along: Vec3, ahead: Vec3, pixel_size: F64) {
-  require is_short(along),
-    is_short(ahead),
-    along.dot(ahead).abs() <= 2.5e-12,
-    1e-40 <= pixel_size <= 2e43
-
-  spec a = volume.direction_in_world(along)
-  spec b = volume.direction_in_world(ahead)
-  claim (a * pixel_size).dot(b).abs() <= 2e-11 * pixel_size
-
-  prove is_short(volume.axes[0]) and is_short(volume.axes[1]) and is_short(volume.axes[2])
-  world_keeps_angles(volume, along, ahead)
-  prove a.dot(b).abs() <= 1.1e-11
-  dot_scales(a, b, pixel_size)
-}
-
-proof fn dot_scales(a: Vec3, b: Vec3, scale: F64) {
-  require is_in_cube(a, 3.1), is_in_cube(b, 3.1), a.dot(b).abs() <= 1.1e-11, 1e-40 <= scale <= 2e43
-  claim (a * scale).dot(b).abs() <= 2e-11 * scale
-}
-
 // A guide line starts at the crosshair, and each pixel along it rises next to nothing from the
 // other pane's plane. `along` is the direction in which it's drawn, and rises are in pixel sizes.
 // - That `along` is a unit vector is only tested.
@@ -148,36 +126,6 @@ pub proof fn guides_run_along_their_planes(viewer: Viewer, pane: Pane, other: Pa
     vec2(ahead.dot(lens.right), ahead.dot(lens.down)),
     viewer.line_spacing(pane, other),
   )
-}
-
-proof fn slope_is_bounded(ahead: Vec3, along: Vec3) {
-  require is_short(ahead), is_short(along)
-  claim ahead.dot(along).abs() <= 3.1
-}
-
-proof fn pixel_rises_as_in_grid(volume: Volume, along: Vec3, ahead: Vec3, size: F64) {
-  require is_short(along), is_short(ahead), 1e-40 <= size <= 2e43
-
-  spec (a, b) = (volume.direction_in_world(along), volume.direction_in_world(ahead))
-  claim ((a * size).dot(b) / size - ahead.dot(along)).abs() <= 1e-11
-
-  prove is_short(volume.axes[0]) and is_short(volume.axes[1]) and is_short(volume.axes[2])
-  world_keeps_angles(volume, along, ahead)
-  scaling_is_undone(a, b, size)
-}
-
-proof fn scaling_is_undone(a: Vec3, b: Vec3, scale: F64) {
-  require is_in_cube(a, 3.1), is_in_cube(b, 3.1), 1e-40 <= scale <= 2e43
-  claim ((a * scale).dot(b) / scale - a.dot(b)).abs() <= 1e-12
-}
-
-proof fn rises_cancel(rises: Vec2, slope: Vec2, spacing: F64) {
-  require is_in_square(slope, 3.1), 6e-4 <= spacing <= 2100.0
-  require (rises.x - slope.x).abs() <= 1e-11, (rises.y - slope.y).abs() <= 1e-11
-
-  spec along = (slope / spacing).perpendicular()
-  claim rises.dot(along).abs() <= 2e-7
-  claim if is_in_square(along, 1.01) { rises.dot(along).abs() <= 1e-10 }
 }
 
 // `exaggerate` leaves two viewers related like this, however often it's called. So it changes

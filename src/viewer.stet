@@ -1,7 +1,7 @@
 // Three panes that share one crosshair. A pane stores no position along its normal, so its plane
 // can't be anywhere but through the crosshair.
 
-part events, rules, snapping, tilt_drag
+part events, proofs/rule_lemmas, rules, snapping, tilt_drag
 
 import vectors { vec2 }
 import ./camera { Camera, PixelCount, is_pixel_size, max_pixels, pixel_is_bounded, place_of }
