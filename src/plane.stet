@@ -255,7 +255,7 @@ fn View.world_lattice(self, ahead: Vec3) -> Lattice {
 
   (anchor, lens) = (@anchor(), @lens())
   (right, down) = (@pixel_in_world(lens.right), @pixel_in_world(lens.down))
-  proof position_is_bounded(@volume, anchor.clear_of_rounding(@volume))
+  proof position_is_bounded_in_world(@volume, anchor.clear_of_rounding(@volume))
   proof way_is_bounded(self, anchor, lens.right)
   proof way_is_bounded(self, anchor, lens.down)
   Lattice.through(anchor.in_world(@volume), @point_of(anchor), right, down, ahead)

@@ -19,17 +19,17 @@ internal proof fn cells_show_the_crosshair(view: View, square: Axis, axis: Axis,
   spec (lens, size, anchor) = (view.lens(), view.camera.pixel_size(), start.position())
   spec shares = vec2(lens.right.component(axis), lens.down.component(axis))
   spec (from, to) = (view.point_of(start) - 0.5, view.point_of(view.crosshair) - 0.5)
-  crosshair_is_lifted(view, start, square, scale)
-  position_is_within(view.volume, view.crosshair, scale)
-  position_is_within(view.volume, start, scale)
+  pixels_lift_to_crosshair(view, start, square, scale)
+  position_fits_scale(view.volume, view.crosshair, scale)
+  position_fits_scale(view.volume, start, scale)
   pixel_is_bounded(view.camera, view.volume.finest_spacing())
   spacing_is_in_scale(view.volume, axis, size, scale)
   prove identical(cells.right, view.pixel_for_sampling(lens.right))
   prove identical(cells.down, view.pixel_for_sampling(lens.down))
   prove identical(cells.right.component(axis), shares.x / spacing * size)
   prove identical(cells.down.component(axis), shares.y / spacing * size)
-  length_is_within(view.volume, anchor, axis, scale)
-  length_is_within(view.volume, position, axis, scale)
+  coordinate_fits_scale(view.volume, anchor, axis, scale)
+  coordinate_fits_scale(view.volume, position, axis, scale)
   cell_part_adds_up(
     shares,
     spacing,
@@ -40,7 +40,7 @@ internal proof fn cells_show_the_crosshair(view: View, square: Axis, axis: Axis,
     position.component(axis),
     scale,
   )
-  part_is_shown(
+  lattice_shows_end(
     cells,
     anchor,
     view.point_of(start),
@@ -62,17 +62,17 @@ internal proof fn world_shows_the_crosshair(view: View, square: Axis, axis: Axis
   claim world.nearly_shows(position, view.point_of(view.crosshair), axis, scale)
 
   spec (lens, size, anchor) = (view.lens(), view.camera.pixel_size(), start.in_world(volume))
-  spec row = row_of(volume, axis)
+  spec row = grid_axes_along(volume, axis)
   spec shares = vec2(row.dot(lens.right), row.dot(lens.down))
   spec (from, to) = (view.point_of(start) - 0.5, view.point_of(view.crosshair) - 0.5)
-  crosshair_is_lifted(view, start, square, scale)
-  position_in_world(view, view.crosshair, axis, scale)
-  position_in_world(view, start, axis, scale)
+  pixels_lift_to_crosshair(view, start, square, scale)
+  world_position_is_scaled(view, view.crosshair, axis, scale)
+  world_position_is_scaled(view, start, axis, scale)
   pixel_is_bounded(view.camera, volume.finest_spacing())
   world_turns_way(
     row,
     lens,
-    way_of(size, to, scale) - way_of(size, from, scale),
+    scaled_pixels(size, to, scale) - scaled_pixels(size, from, scale),
     view.scaled_position(view.crosshair, scale),
     view.scaled_position(start, scale),
   )
@@ -80,7 +80,7 @@ internal proof fn world_shows_the_crosshair(view: View, square: Axis, axis: Axis
   world_way_is_bounded(view, view.crosshair, axis)
   world_way_is_bounded(view, start, axis)
   origin_cancels(
-    shares.dot(way_of(size, to, scale) - way_of(size, from, scale)),
+    shares.dot(scaled_pixels(size, to, scale) - scaled_pixels(size, from, scale)),
     vec2(anchor.component(axis) / scale, position.component(axis) / scale),
     vec2(
       row.dot(view.scaled_position(start, scale)),
@@ -97,7 +97,7 @@ internal proof fn world_shows_the_crosshair(view: View, square: Axis, axis: Axis
     position.component(axis),
     scale,
   )
-  part_is_shown(
+  lattice_shows_end(
     world,
     anchor,
     view.point_of(start),
@@ -122,18 +122,24 @@ internal proof fn cells_are_level(view: View, square: Axis) {
   prove identical(cells.down, view.pixel_for_sampling(view.lens().down))
   prove cells.right.component(square) == 0.0 and cells.down.component(square) == 0.0
   prove identical(anchor.component(square), view.crosshair.position().component(square))
-  position_is_in_range(view.volume, start)
-  nothing_is_taken(anchor, cells.right, cells.down, view.point_of(start), square)
+  position_is_bounded_in_cells(view.volume, start)
+  level_pixels_keep_coordinate(anchor, cells.right, cells.down, view.point_of(start), square)
 }
 
-proof fn position_is_in_range(volume: Volume, crosshair: Crosshair) {
+proof fn position_is_bounded_in_cells(volume: Volume, crosshair: Crosshair) {
   require volume.has(crosshair.cell())
   claim is_in_cube(crosshair.position(), 1e10)
 
   prove volume.surrounds(crosshair.position())
 }
 
-proof fn nothing_is_taken(start: Vec3, right: Vec3, down: Vec3, point: Vec2, axis: Axis) {
+proof fn level_pixels_keep_coordinate(
+  start: Vec3,
+  right: Vec3,
+  down: Vec3,
+  point: Vec2,
+  axis: Axis,
+) {
   spec pixels = point - 0.5
 
   require right.component(axis) == 0.0, down.component(axis) == 0.0
@@ -144,7 +150,7 @@ proof fn nothing_is_taken(start: Vec3, right: Vec3, down: Vec3, point: Vec2, axi
   }
 }
 
-proof fn part_is_shown(
+proof fn lattice_shows_end(
   lattice: Lattice,
   start: Vec3,
   from: Vec2,
@@ -159,7 +165,7 @@ proof fn part_is_shown(
     lattice.first,
     start - lattice.right * (from.x - 0.5) - lattice.down * (from.y - 0.5),
   )
-  require leads(
+  require reaches_via_first_pixel(
     start.component(axis),
     steps.times(from - 0.5),
     steps.times(to - 0.5),
@@ -181,38 +187,38 @@ spec fn View.scaled_position(self, spot: Crosshair, scale: F64) -> Vec3 {
 }
 
 // The scaled place of a pane's first pixel.
-spec fn corner_of(camera: Camera, scale: F64) -> Vec2 {
+spec fn scaled_first_pixel(camera: Camera, scale: F64) -> Vec2 {
   camera.center / scale - (camera.size() / 2.0 - 0.5) * camera.pixel_size() / scale
 }
 
 // The scaled length of a way that's this many pixels right and down.
-spec fn way_of(size: F64, pixels: Vec2, scale: F64) -> Vec2 {
+spec fn scaled_pixels(size: F64, pixels: Vec2, scale: F64) -> Vec2 {
   vec2(size * pixels.x / scale, size * pixels.y / scale)
 }
 
-spec fn is_way(size: F64, pixels: F64, scale: F64) -> Bool {
+spec fn pixels_fit_scale(size: F64, pixels: F64, scale: F64) -> Bool {
   pixels.abs() <= 3.1e29
     and (size * pixels).abs() <= 4.4 * scale
     and (size * pixels / scale).abs() <= 4.5
 }
 
 // Whether a lattice goes this share of a scaled length, along one axis.
-spec fn goes(way: F64, scale: F64, share: F64, length: F64) -> Bool {
+spec fn is_scaled_share(way: F64, scale: F64, share: F64, length: F64) -> Bool {
   way.abs() <= 2e58
     and (way / scale).abs() <= 17.0
     and (way / scale - share * length).abs() <= 1.5e-13
 }
 
 // Whether it leads from `start` to `end` to go back by two ways, and then on by two others.
-spec fn leads(start: F64, from: Vec2, to: Vec2, end: F64, scale: F64) -> Bool {
+spec fn reaches_via_first_pixel(start: F64, from: Vec2, to: Vec2, end: F64, scale: F64) -> Bool {
   (start - from.x - from.y + to.x + to.y - end).abs() <= 4e-12 * scale
 }
 
 // From pixels to positions in the grid.
-proof fn crosshair_is_lifted(view: View, start: Crosshair, square: Axis, scale: F64) {
+proof fn pixels_lift_to_crosshair(view: View, start: Crosshair, square: Axis, scale: F64) {
   spec (from, to) = (view.point_of(start) - 0.5, view.point_of(view.crosshair) - 0.5)
   spec size = view.camera.pixel_size()
-  spec way = way_of(size, to, scale) - way_of(size, from, scale)
+  spec way = scaled_pixels(size, to, scale) - scaled_pixels(size, from, scale)
   spec (begin, end) =
     (view.scaled_position(start, scale), view.scaled_position(view.crosshair, scale))
 
@@ -222,8 +228,8 @@ proof fn crosshair_is_lifted(view: View, start: Crosshair, square: Axis, scale: 
     view.basis.square_axis() == square
   require identical(start.along[square], view.crosshair.along[square])
 
-  claim is_way(size, from.x, scale) and is_way(size, from.y, scale)
-  claim is_way(size, to.x, scale) and is_way(size, to.y, scale)
+  claim pixels_fit_scale(size, from.x, scale) and pixels_fit_scale(size, from.y, scale)
+  claim pixels_fit_scale(size, to.x, scale) and pixels_fit_scale(size, to.y, scale)
   claim is_in_square(way, 10.0) and are_near(view.lens().lift(way), end - begin, 7.1e-13)
 
   point_is_scaled(view, view.crosshair, scale)
@@ -236,9 +242,9 @@ proof fn crosshair_is_lifted(view: View, start: Crosshair, square: Axis, scale: 
     square,
     begin,
     end,
-    way_of(size, from, scale),
-    way_of(size, to, scale),
-    corner_of(view.camera, scale),
+    scaled_pixels(size, from, scale),
+    scaled_pixels(size, to, scale),
+    scaled_first_pixel(view.camera, scale),
   )
 }
 
@@ -248,28 +254,28 @@ proof fn point_is_scaled(view: View, spot: Crosshair, scale: F64) {
 
   require view.is_sound(), view.volume.has(spot.cell()), view.fits_scale(scale)
 
-  claim is_in_cube(position, 3.3e-4) and is_in_square(corner_of(camera, scale), 2.2)
-  claim is_way(size, pixels.x, scale) and is_way(size, pixels.y, scale)
+  claim is_in_cube(position, 3.3e-4) and is_in_square(scaled_first_pixel(camera, scale), 2.2)
+  claim pixels_fit_scale(size, pixels.x, scale) and pixels_fit_scale(size, pixels.y, scale)
   claim is_in_square(
-    way_of(size, pixels, scale) + corner_of(camera, scale) - lens.project(position),
+    scaled_pixels(size, pixels, scale) + scaled_first_pixel(camera, scale) - lens.project(position),
     4.6e-14,
   )
 
   spec place = view.place_of(spot)
   pixel_is_bounded(camera, view.volume.finest_spacing())
-  position_is_within(view.volume, spot, scale)
+  position_fits_scale(view.volume, spot, scale)
   dot_is_scaled(view.volume.cells_to_grid(spot.position()), lens.to_x, scale)
   dot_is_scaled(view.volume.cells_to_grid(spot.position()), lens.to_y, scale)
   point_is_bounded(camera, place, view.volume.finest_spacing())
   pixels_are_scaled(size, place.x, camera.center.x, camera.size().x, scale)
   pixels_are_scaled(size, place.y, camera.center.y, camera.size().y, scale)
   prove is_in_square(
-    way_of(size, pixels, scale) + corner_of(camera, scale) - place / scale,
+    scaled_pixels(size, pixels, scale) + scaled_first_pixel(camera, scale) - place / scale,
     2.5e-14,
   )
   prove is_in_square(place / scale - lens.project(position), 1e-14)
   gaps_add_up(
-    Vec3.of(way_of(size, pixels, scale) + corner_of(camera, scale), 0.0),
+    Vec3.of(scaled_pixels(size, pixels, scale) + scaled_first_pixel(camera, scale), 0.0),
     Vec3.of(place / scale, 0.0),
     Vec3.of(lens.project(position), 0.0),
     2.5e-14,
@@ -277,7 +283,7 @@ proof fn point_is_scaled(view: View, spot: Crosshair, scale: F64) {
   )
 }
 
-proof fn position_is_within(volume: Volume, crosshair: Crosshair, scale: F64) {
+proof fn position_fits_scale(volume: Volume, crosshair: Crosshair, scale: F64) {
   spec position = crosshair.position()
 
   require volume.has(crosshair.cell()), is_in_cube(volume.extent(), scale / 3200.0)
@@ -288,18 +294,18 @@ proof fn position_is_within(volume: Volume, crosshair: Crosshair, scale: F64) {
   claim is_in_cube(volume.cells_to_grid(position), scale / 3100.0)
 
   prove volume.surrounds(position)
-  part_is_within(position.x, F64(volume.size[0]), volume.spacing[0], scale)
-  part_is_within(position.y, F64(volume.size[1]), volume.spacing[1], scale)
-  part_is_within(position.z, F64(volume.size[2]), volume.spacing[2], scale)
+  part_of_side_fits_scale(position.x, F64(volume.size[0]), volume.spacing[0], scale)
+  part_of_side_fits_scale(position.y, F64(volume.size[1]), volume.spacing[1], scale)
+  part_of_side_fits_scale(position.z, F64(volume.size[2]), volume.spacing[2], scale)
 }
 
-proof fn part_is_within(position: F64, count: F64, spacing: F64, scale: F64) {
+proof fn part_of_side_fits_scale(position: F64, count: F64, spacing: F64, scale: F64) {
   require 1.0 <= count <= 1e9, -0.5 <= position <= count, 1e-30 <= spacing <= 1e30
   require 0.0 <= scale <= 1e54, count * spacing <= scale / 3200.0
   claim (position * spacing).abs() <= scale / 3100.0 and scale >= 1e-31
 }
 
-proof fn length_is_within(volume: Volume, position: Vec3, axis: Axis, scale: F64) {
+proof fn coordinate_fits_scale(volume: Volume, position: Vec3, axis: Axis, scale: F64) {
   require is_scale(scale), is_in_cube(volume.cells_to_grid(position), scale / 3100.0)
   claim (position.component(axis) * volume.spacing[axis]).abs() <= scale
 
@@ -322,7 +328,7 @@ proof fn pixels_are_scaled(size: F64, place: F64, center: F64, count: F64, scale
   require 1e-40 <= size <= 2e43, 1.0 <= count <= 1e9, is_scale(scale), point.abs() <= 3e29
   require place.abs() <= scale, center.abs() <= scale, count * size <= scale
 
-  claim is_way(size, point - 0.5, scale) and corner.abs() <= 2.2
+  claim pixels_fit_scale(size, point - 0.5, scale) and corner.abs() <= 2.2
   claim (length / scale + corner - place / scale).abs() <= 2.5e-14
 
   pixels_are_a_length(size, place, center, count, scale)
@@ -451,12 +457,12 @@ proof fn cell_part_adds_up(
   scale: F64,
 ) {
   spec steps = vec2(shares.x / spacing * size, shares.y / spacing * size)
-  spec (from_way, to_way) = (way_of(size, from, scale), way_of(size, to, scale))
+  spec (from_way, to_way) = (scaled_pixels(size, from, scale), scaled_pixels(size, to, scale))
 
   require is_cell_scale(spacing, scale), 1e-40 <= size <= 2e43, 1e-20 <= size / spacing <= 1e14
   require is_in_square(shares, 1.01), is_in_square(steps, 1e14)
-  require is_way(size, from.x, scale), is_way(size, from.y, scale)
-  require is_way(size, to.x, scale), is_way(size, to.y, scale)
+  require pixels_fit_scale(size, from.x, scale), pixels_fit_scale(size, from.y, scale)
+  require pixels_fit_scale(size, to.x, scale), pixels_fit_scale(size, to.y, scale)
   require start.abs() <= 1e10,
     (start * spacing).abs() <= scale,
     end.abs() <= 1e10,
@@ -464,14 +470,14 @@ proof fn cell_part_adds_up(
   require (shares.dot(to_way - from_way) - (end * spacing / scale - start * spacing / scale)).abs()
     <= 7.1e-13
 
-  claim leads(start, steps.times(from), steps.times(to), end, scale / spacing)
+  claim reaches_via_first_pixel(start, steps.times(from), steps.times(to), end, scale / spacing)
 
-  way_in_cells(shares.x, spacing, size, from.x, scale)
-  way_in_cells(shares.y, spacing, size, from.y, scale)
-  way_in_cells(shares.x, spacing, size, to.x, scale)
-  way_in_cells(shares.y, spacing, size, to.y, scale)
-  position_in_cells(start, spacing, scale)
-  position_in_cells(end, spacing, scale)
+  cell_way_is_scaled(shares.x, spacing, size, from.x, scale)
+  cell_way_is_scaled(shares.y, spacing, size, from.y, scale)
+  cell_way_is_scaled(shares.x, spacing, size, to.x, scale)
+  cell_way_is_scaled(shares.y, spacing, size, to.y, scale)
+  cell_position_is_scaled(start, spacing, scale)
+  cell_position_is_scaled(end, spacing, scale)
   parts_add_up(
     start,
     steps.times(from),
@@ -494,11 +500,11 @@ proof fn world_part_adds_up(
   scale: F64,
 ) {
   spec steps = shares * size
-  spec (from_way, to_way) = (way_of(size, from, scale), way_of(size, to, scale))
+  spec (from_way, to_way) = (scaled_pixels(size, from, scale), scaled_pixels(size, to, scale))
 
   require is_scale(scale), 1e-40 <= size <= 2e43, is_in_square(shares, 3.1)
-  require is_way(size, from.x, scale), is_way(size, from.y, scale)
-  require is_way(size, to.x, scale), is_way(size, to.y, scale)
+  require pixels_fit_scale(size, from.x, scale), pixels_fit_scale(size, from.y, scale)
+  require pixels_fit_scale(size, to.x, scale), pixels_fit_scale(size, to.y, scale)
   require start.abs() <= 1e51,
     end.abs() <= 1e51,
     (start / scale).abs() <= 2.0,
@@ -507,12 +513,12 @@ proof fn world_part_adds_up(
 
   require is_in_square(steps.times(from), 2e58), is_in_square(steps.times(to), 2e58)
 
-  claim leads(start, steps.times(from), steps.times(to), end, scale)
+  claim reaches_via_first_pixel(start, steps.times(from), steps.times(to), end, scale)
 
-  way_in_world(shares.x, size, from.x, scale)
-  way_in_world(shares.y, size, from.y, scale)
-  way_in_world(shares.x, size, to.x, scale)
-  way_in_world(shares.y, size, to.y, scale)
+  world_way_is_scaled(shares.x, size, from.x, scale)
+  world_way_is_scaled(shares.y, size, from.y, scale)
+  world_way_is_scaled(shares.x, size, to.x, scale)
+  world_way_is_scaled(shares.y, size, to.y, scale)
   parts_add_up(start, steps.times(from), steps.times(to), end, scale, shares, from_way, to_way)
 }
 
@@ -530,14 +536,16 @@ proof fn parts_add_up(
     is_in_square(shares, 3.1),
     is_in_square(from_way, 4.5),
     is_in_square(to_way, 4.5)
-  require goes(from.x, scale, shares.x, from_way.x), goes(from.y, scale, shares.y, from_way.y)
-  require goes(to.x, scale, shares.x, to_way.x), goes(to.y, scale, shares.y, to_way.y)
+  require is_scaled_share(from.x, scale, shares.x, from_way.x),
+    is_scaled_share(from.y, scale, shares.y, from_way.y)
+  require is_scaled_share(to.x, scale, shares.x, to_way.x),
+    is_scaled_share(to.y, scale, shares.y, to_way.y)
   require start.abs() <= 1e51,
     end.abs() <= 1e51,
     (start / scale).abs() <= 2.0,
     (end / scale).abs() <= 2.0
   require (shares.dot(to_way - from_way) - (end / scale - start / scale)).abs() <= 2.6e-12
-  claim leads(start, from, to, end, scale)
+  claim reaches_via_first_pixel(start, from, to, end, scale)
 
   prove (
     start / scale - from.x / scale - from.y / scale + to.x / scale + to.y / scale - end / scale
@@ -565,23 +573,26 @@ proof fn sum_is_scaled(start: F64, from: Vec2, to: Vec2, end: F64, scale: F64) {
   prove start.abs() <= 3.0 * scale and end.abs() <= 3.0 * scale
 }
 
-proof fn way_in_world(share: F64, size: F64, pixels: F64, scale: F64) {
-  require 1e-40 <= size <= 2e43, share.abs() <= 3.1, is_scale(scale), is_way(size, pixels, scale)
+proof fn world_way_is_scaled(share: F64, size: F64, pixels: F64, scale: F64) {
+  require 1e-40 <= size <= 2e43,
+    share.abs() <= 3.1,
+    is_scale(scale),
+    pixels_fit_scale(size, pixels, scale)
   require (share * size * pixels).abs() <= 2e58
-  claim goes(share * size * pixels, scale, share, size * pixels / scale)
+  claim is_scaled_share(share * size * pixels, scale, share, size * pixels / scale)
 
   spec length = size * pixels / scale
   way_is_scaled(share * size, size, pixels, scale)
   shares_agree(share * size * pixels / scale, share * size / size, share, length, length)
 }
 
-proof fn way_in_cells(share: F64, spacing: F64, size: F64, pixels: F64, scale: F64) {
+proof fn cell_way_is_scaled(share: F64, spacing: F64, size: F64, pixels: F64, scale: F64) {
   spec (step, in_cells, unit) = (share / spacing * size, size / spacing, scale / spacing)
 
   require is_cell_scale(spacing, scale), 1e-40 <= size <= 2e43, 1e-20 <= in_cells <= 1e14
-  require share.abs() <= 3.1, step.abs() <= 1e14, is_way(size, pixels, scale)
+  require share.abs() <= 3.1, step.abs() <= 1e14, pixels_fit_scale(size, pixels, scale)
 
-  claim goes(step * pixels, unit, share, size * pixels / scale)
+  claim is_scaled_share(step * pixels, unit, share, size * pixels / scale)
 
   prove (step / in_cells - share).abs() <= 1e-14
   spacing_cancels(size * pixels, spacing, scale)
@@ -633,7 +644,7 @@ proof fn pixels_in_cells(size: F64, spacing: F64, pixels: F64, unit: F64) {
   claim (size / spacing * pixels / unit - cells / unit).abs() <= 1e-14 by { cases pixels >= 0.0 }
 }
 
-proof fn position_in_cells(position: F64, spacing: F64, scale: F64) {
+proof fn cell_position_is_scaled(position: F64, spacing: F64, scale: F64) {
   spec (in_cells, in_grid) = (position / (scale / spacing), position * spacing / scale)
 
   require is_cell_scale(spacing, scale), position.abs() <= 1e10, (position * spacing).abs() <= scale
@@ -645,7 +656,7 @@ proof fn position_in_cells(position: F64, spacing: F64, scale: F64) {
 }
 
 // How far each of the grid's axes goes along one of the world's.
-spec fn row_of(volume: Volume, axis: Axis) -> Vec3 {
+spec fn grid_axes_along(volume: Volume, axis: Axis) -> Vec3 {
   vec3(
     volume.axes[0].component(axis),
     volume.axes[1].component(axis),
@@ -654,7 +665,7 @@ spec fn row_of(volume: Volume, axis: Axis) -> Vec3 {
 }
 
 proof fn world_way_is_bounded(view: View, spot: Crosshair, axis: Axis) {
-  spec (row, lens) = (row_of(view.volume, axis), view.lens())
+  spec (row, lens) = (grid_axes_along(view.volume, axis), view.lens())
   spec steps = vec2(row.dot(lens.right), row.dot(lens.down)) * view.camera.pixel_size()
 
   require view.is_sound(), view.volume.has(spot.cell())
@@ -692,8 +703,8 @@ proof fn origin_cancels(way: F64, parts: Vec2, from_origin: Vec2, origin: F64) {
   claim (way - (parts.y - parts.x)).abs() <= 2.6e-12
 }
 
-proof fn position_in_world(view: View, spot: Crosshair, axis: Axis, scale: F64) {
-  spec (volume, row) = (view.volume, row_of(view.volume, axis))
+proof fn world_position_is_scaled(view: View, spot: Crosshair, axis: Axis, scale: F64) {
+  spec (volume, row) = (view.volume, grid_axes_along(view.volume, axis))
   spec (part, origin) = (spot.in_world(volume).component(axis), volume.origin.component(axis))
 
   require view.is_sound(),
@@ -710,9 +721,9 @@ proof fn position_in_world(view: View, spot: Crosshair, axis: Axis, scale: F64) 
   spec in_grid = volume.cells_to_grid(cleared.position())
   prove is_short(volume.axes[0]) and is_short(volume.axes[1]) and is_short(volume.axes[2])
   point_is_scaled(view, spot, scale)
-  position_is_within(volume, spot, scale)
-  position_is_within(volume, cleared, scale)
-  position_is_bounded(volume, cleared)
+  position_fits_scale(volume, spot, scale)
+  position_fits_scale(volume, cleared, scale)
+  position_is_bounded_in_world(volume, cleared)
   clearing_is_slight(view, spot, 0, scale)
   clearing_is_slight(view, spot, 1, scale)
   clearing_is_slight(view, spot, 2, scale)
@@ -747,16 +758,16 @@ proof fn clearing_is_slight(view: View, spot: Crosshair, axis: Axis, scale: F64)
   claim (a * spacing / scale - b * spacing / scale).abs() <= 3.2e-14
 
   spec distance = max(volume.origin.max_abs_component(), volume.cells_to_grid(position).length())
-  position_is_within(volume, spot, scale)
-  position_is_within(volume, spot.clear_of_rounding(volume), scale)
+  position_fits_scale(volume, spot, scale)
+  position_fits_scale(volume, spot.clear_of_rounding(volume), scale)
   pixel_is_bounded(view.camera, volume.finest_spacing())
   spacing_is_in_scale(volume, axis, view.camera.pixel_size(), scale)
   spec (cell, offset) = (spot.along[axis].cell, spot.along[axis].offset)
   prove 0.0 <= distance <= scale
-  length_is_within(volume, cleared, axis, scale)
-  length_is_within(volume, position, axis, scale)
-  position_in_cells(a, spacing, scale)
-  position_in_cells(b, spacing, scale)
+  coordinate_fits_scale(volume, cleared, axis, scale)
+  coordinate_fits_scale(volume, position, axis, scale)
+  cell_position_is_scaled(a, spacing, scale)
+  cell_position_is_scaled(b, spacing, scale)
   margin_is_bounded(distance, spacing, scale)
   clearing_clamps(volume, spot, axis)
   prove identical(volume.world_rounding(position, axis), distance * 2e-15 / spacing)
@@ -772,9 +783,9 @@ proof fn units_agree(in_cells: Vec2, in_grid: Vec2) {
   claim (in_grid.x - in_grid.y).abs() <= 3.2e-14
 }
 
-spec fn shown(offset: F64) -> F64 { offset.clamp(-0.499999, 0.499999) }
+spec fn shown_offset(offset: F64) -> F64 { offset.clamp(-0.499999, 0.499999) }
 
-spec fn cleared_by(offset: F64, margin: F64) -> F64 {
+spec fn cleared_offset(offset: F64, margin: F64) -> F64 {
   offset.clamp(-max(0.5 - margin, 0.0), max(0.5 - margin, 0.0))
 }
 
@@ -785,8 +796,11 @@ proof fn clearing_clamps(volume: Volume, crosshair: Crosshair, axis: Axis) {
 
   require volume.has(crosshair.cell())
 
-  claim identical(crosshair.position().component(axis), cell + shown(offset))
-  claim identical(cleared.position().component(axis), cell + shown(cleared_by(offset, margin)))
+  claim identical(crosshair.position().component(axis), cell + shown_offset(offset))
+  claim identical(
+    cleared.position().component(axis),
+    cell + shown_offset(cleared_offset(offset, margin)),
+  )
 
   prove volume.surrounds(crosshair.position())
 }
@@ -797,7 +811,7 @@ proof fn margin_is_bounded(distance: F64, spacing: F64, scale: F64) {
 }
 
 proof fn nudge_is_slight(cell: F64, offset: F64, margin: F64, unit: F64) {
-  spec (before, after) = (shown(offset), shown(cleared_by(offset, margin)))
+  spec (before, after) = (shown_offset(offset), shown_offset(cleared_offset(offset, margin)))
 
   require 0.0 <= cell <= 1e9,
     offset.abs() <= 0.5,

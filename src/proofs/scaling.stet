@@ -64,7 +64,7 @@ proof fn sum_is_undone(total: F64, across: F64, below: F64) {
   }
 }
 
-proof fn position_is_bounded(volume: Volume, crosshair: Crosshair) {
+proof fn position_is_bounded_in_world(volume: Volume, crosshair: Crosshair) {
   require volume.has(crosshair.cell())
 
   spec position = crosshair.position()
