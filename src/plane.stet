@@ -1,6 +1,8 @@
 // What a caller needs in order to fill a pane with samples of the volume.
 
 part proofs/anchoring, proofs/scaling
+part proofs/anchoring/cells, proofs/anchoring/clearing, proofs/anchoring/lifting
+part proofs/anchoring/points, proofs/anchoring/scale, proofs/anchoring/sums, proofs/anchoring/world
 
 import vectors { vec2, vec3 }
 import ./camera { Camera, is_pixel_size, is_place, pixel_is_bounded, place_of, point_is_bounded }

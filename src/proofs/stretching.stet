@@ -42,7 +42,11 @@ proof fn axis_is_bounded(move: Vec3, own: Vec3, vertical: Axis, extra: F64, part
   prove (move + x_y_z[vertical] * extra).dot(own) >= 0.98 by { cases vertical }
 }
 
-// The move within the slice that's drawn as a unit along an axis of the grid is.
+// The rest is for anchoring.stet. It shows that in a square slice, lifting undoes projecting.
+// `lens_is_undone` and `stretch_is_undone` spell out `Exaggeration.lens`, and have to change with
+// it.
+
+// The move within the slice that's drawn just as a unit along an axis of the grid is.
 internal spec fn Lens.lifted_unit(self, axis: Axis) -> Vec3 {
   @lift(vec2(@to_x.component(axis), @to_y.component(axis)))
 }
