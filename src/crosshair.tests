@@ -1,30 +1,9 @@
 import ./exaggeration { Exaggeration }
 import ./frame { Basis }
 import ./nearness { is_near }
-import ./ranges { Bearing, FewDigits, ManySteps, MiddlingSide, Tenths, Times }
-
-fn small_grid() -> Volume { Volume([10, 10, 10], [1.0, 1.0, 1.0]) }
-
-test "a straight step moves one cell, and keeps the place inside it" {
-  start = Crosshair.on([4, 4, 4]).shifted(small_grid(), vec3(0.1, 0.2, each(-0.5, 0.3, 0.49999999)))
-  stride = Stride.toward(vec3(0.0, 0.0, -0.37))
-  expect start.stepped(small_grid(), stride, 1).cell() == [4, 4, 3]
-  expect start.stepped(small_grid(), stride, 3).stepped(small_grid(), stride, -3) == start
-  expect start.stepped(small_grid(), stride, Int.max_value()).cell() == [4, 4, 0]
-  expect start.stepped(small_grid(), stride, Int.min_value()).cell() == [4, 4, 9]
-}
-
-test "slanted steps stop at the last whole one that fits" {
-  stride = Stride.toward(vec3(3.0, -1.2, 0.0))
-  start = Crosshair.on([2, 1, 5])
-  expect is_near(start.stepped(small_grid(), stride, 1).position(), vec3(3.0, 0.6, 5.0), 1e-5)
-  expect is_near(start.stepped(small_grid(), stride, 3).position(), vec3(5.0, -0.2, 5.0), 1e-5)
-  expect is_near(start.stepped(small_grid(), stride, -2).position(), vec3(0.0, 1.8, 5.0), 1e-5)
-
-  // Each step adds 1.16 to x - 0.4 * y, which starts at 1.6 and has room from -4.3 to 9.7.
-  expect is_near(start.stepped(small_grid(), stride, 99).position(), vec3(8.36, -0.5, 5.0), 1e-5)
-  expect is_near(start.stepped(small_grid(), stride, -99).position(), vec3(-0.5, 9.25, 5.0), 1e-5)
-}
+import ./ranges { Bearing, MiddlingSide, Tenths, Times }
+import ./samples { small_grid }
+import ./stops { stops, way_out }
 
 test "a slide stops on its line" {
   (distance, expected) = each((0.25, vec3(2.5, 0.75, 5.0)), (99.0, vec3(5.0, -0.5, 5.0)))
@@ -48,21 +27,6 @@ test "a drag can end on an edge that cuts a corner off" {
   (right, down) = (vec3(1.0, -1.0, 0.0) / (2.0).sqrt(), vec3(1.0, 1.0, -2.0) / (6.0).sqrt())
   end = Crosshair.on([4, 4, 4]).dragged(small_grid(), right, down, vec2(0.0, 99.0), (right, down))
   expect is_near(end.position(), vec3(6.25, 6.25, -0.5), 1e-5)
-}
-
-// Where a coordinate is: against either side of the volume, or at a cell's center between them.
-type Stop = low | high | inside
-
-const stops: List<[Stop; 3]> =
-  Stop.all.flat_map(x => { Stop.all.flat_map(y => Stop.all.map(z => [x, y, z])) })
-
-// Which way is out of the volume, along each axis that's against a side.
-fn way_out(stop: [Stop; 3]) -> Vec3 {
-  vector_by(axis => match stop[axis] {
-    :low => -1.0
-    :high => 1.0
-    :inside => 0.0
-  })
 }
 
 // Random planes never meet an edge or a corner exactly, so these are built from their answers. A
@@ -114,32 +78,5 @@ fn expect_nearest_drags(size: [MiddlingSide; 3], tenths: [Tenths; 3], spin: Bear
         expect miss.length() < 1e-6 * pointer.length()
       }
     }
-  }
-}
-
-test "single steps end where as many at once do, however uneven the cells or slight the slope" (
-  lengths: [FewDigits; 3],
-  slopes: [(FewDigits, Bool); 3],
-  place: [Stop; 3],
-  steps: ManySteps,
-) {
-  spacing = vector_by(axis => (10.0).powi(lengths[axis]))
-  volume = Volume([100, 100, 100], [spacing.x, spacing.y, spacing.z])
-  normal =
-    vector_by(axis => (if slopes[axis].1 { 1.0 } else { -1.0 }) * (0.13).powi(slopes[axis].0))
-  stride = Stride.toward(volume.grid_to_cells(normal))
-
-  // It starts at a cell's center, or next to its faces.
-  start = Crosshair.on([50, 1, 98]).shifted(volume, way_out(place) * 0.4999999)
-  var singly = start
-  for _ in 0..steps.abs() { singly = singly.stepped(volume, stride, steps.sign()) }
-
-  // On a face, rounding may put them a millionth of a cell to either side. And a slice that all but
-  // lies along a side crosses it at a place which moves far for a last digit of the plane's height.
-  gap = singly.position() - start.stepped(volume, stride, steps).position()
-  cell_heights = normal.times(spacing)
-  rounding = 1e-14 * F64(steps.abs()) * cell_heights.dot(stride.shift())
-  for axis in 0..3 {
-    expect gap.component(axis).abs() < 2.1e-6 + rounding / cell_heights.component(axis).abs()
   }
 }

@@ -1,4 +1,4 @@
-// The viewers that several modules' tests start from.
+// The volumes and viewers that several modules' tests start from.
 
 import ./frame { Pane }
 import ./guides { Guide }
@@ -8,6 +8,9 @@ import ./volume { Volume }
 // A cube of side 100 with uneven cells, in panes of 400 pixels, so a pixel is a quarter of a unit.
 // The crosshair starts on cell [100, 50, 10], which is at (50, 50, 50).
 pub fn block() -> Viewer { Viewer(Volume([200, 100, 20], [0.5, 1.0, 5.0]), 400, 400) }
+
+// A volume for tests of a crosshair by itself.
+pub fn small_grid() -> Volume { Volume([10, 10, 10], [1.0, 1.0, 1.0]) }
 
 // It's 10 km wide and 40 m thick, and its crosshair starts at (5000, 3750, 20).
 pub fn reservoir(exaggeration: F64 = 100.0) -> Viewer {

@@ -16,26 +16,6 @@ test "each pane starts with the whole volume in view, in square pixels" {
   expect viewer.volume.cell_at(plane.cells.at(400, 399)) is none
 }
 
-test "a step is one cell in every pane" {
-  var viewer = block()
-  expect Pane.all.map(pane => viewer.plane(pane).step) == [5.0, 1.0, 0.5]
-  viewer.page(:top, 1)
-  expect viewer.cell() == [100, 50, 9]
-  viewer.page(:front, 1)
-  expect viewer.cell() == [100, 51, 9]
-  viewer.page(:side, -1)
-  expect viewer.cell() == [101, 51, 9]
-  viewer.page(:top, 1000)
-  expect viewer.cell() == [101, 51, 0]
-}
-
-test "paging one pane leaves the others' pictures where they were" {
-  var viewer = block()
-  viewer.page(:top, 3)
-  pane = each(Pane.front, Pane.side)
-  expect is_close(viewer.plane(pane).world.first, block().plane(pane).world.first)
-}
-
 test "panes follow the world's axes, however the cells are stored" {
   // The first index runs down, the second along -x, and the third along +y.
   axes = [vec3(0.0, 0.0, -1.0), vec3(-1.0, 0.0, 0.0), vec3(0.0, each(1.0, -1.0), 0.0)]
@@ -46,13 +26,6 @@ test "panes follow the world's axes, however the cells are stored" {
   expect is_close(plane.world.right / plane.pixel_size, usual.world.right / usual.pixel_size)
   viewer.page(:top, 1)
   expect viewer.cell() == [5, 4, 4]
-}
-
-test "a grid that's turned by 45 degrees still pages by one cell" {
-  axes = [vec3(1.0, 1.0, 0.0), vec3(-1.0, 1.0, 0.0), vec3(0.0, 0.0, 1.0)]
-  var viewer = Viewer(Volume([9, 9, 9], [1.0, 2.0, 3.0], axes: axes), 100, 100)
-  for pane in Pane.all { viewer.page(pane, 1) }
-  expect viewer.cell() == [3, 5, 3]
 }
 
 test "the crosshair can be put on a cell or a position, but not outside" {
@@ -122,58 +95,6 @@ test "a tilt turns the other planes about the crosshair, and leaves its own pane
   for pane in Pane.all {
     expect is_close(viewer.plane(pane).world.at(9, 9, 9), block().plane(pane).world.at(9, 9, 9))
   }
-}
-
-test "a slanted step goes no further than one cell on the axis whose cells it crosses fastest" {
-  var viewer = block()
-
-  // The normal is still nearest to z, but z's cells are ten times as long as x's.
-  viewer.tilt(:front, pi / 6.0)
-  expect viewer.plane(:top).step.is_near(1.0, 1e-12)
-  viewer.page(:top, 6)
-  expect viewer.cell() == [94, 50, 9]
-  expect is_close(viewer.position(), vec3(47.0, 50.0, 50.0 - (27.0).sqrt()))
-}
-
-// The cells [i, j, 50] that a layer of the cube's upright front slice shows.
-fn Viewer.middle_cells(self, layer: Int = 0) -> List<Cell> {
-  (cells, row) = (@plane(:front).cells, @crosshair_in(:front).y.to_int_clamped())
-  List
-    .filled_by(400, column => cells.at(column, row, layer))
-    .filter_map(at => @volume.cell_at(at))
-    .filter(cell => cell[2] == 50)
-}
-
-test "paging through a slanted cube shows every cell, and so does a thick slice" {
-  var viewer = cube(), seen = Set<Cell>()
-  (degrees, step) = each((45.0, 0.7071), (-45.0, 0.7071), (44.0, 0.7193), (40.0, 0.7660))
-  viewer.tilt(:top, degrees.to_radians())
-  viewer.fit(:front)
-  if each(true, false) {
-    viewer.page(:front, -1000)
-    for _ in 0..1000 {
-      seen.extend(viewer.middle_cells())
-      viewer.page(:front, 1)
-    }
-  } else {
-    viewer.thicken(:front, 1000.0)
-    layers = viewer.plane(:front).side_layers
-    for layer in -layers..=layers { seen.extend(viewer.middle_cells(layer)) }
-  }
-
-  expect seen.size == 10_000
-  expect viewer.plane(:front).step.is_near(step, 0.00005)
-}
-
-test "a plane that's tilted and tilted back pages as if it never had been" {
-  var viewer = block()
-  viewer.move_to(vec3(-0.25, 50.0, 50.0))
-  start = viewer.position()
-  for _ in 0..1000 { viewer.tilt(:front, 0.001) }
-  viewer.tilt(:front, -1.0)
-  steps = each(-9, 9)
-  viewer.page(:top, steps)
-  expect viewer.position() == start - vec3(0.0, 0.0, 5.0 * F64(steps))
 }
 
 test "the planes are still perpendicular after a hundred thousand tilts" {
@@ -261,131 +182,6 @@ test "a crosshair at the side of a fine scan in map coordinates can be put back 
   cell = viewer.cell()
   expect viewer.move_to(viewer.position()) succeeds
   expect viewer.cell() == cell
-}
-
-fn survey() -> Viewer { Viewer(Volume([600, 400, 100], [25.0, 25.0, 4.0]), 400, 400) }
-
-// Pages, and returns how many steps the plane moved.
-fn Viewer.steps_paged(edit self, pane: Pane, steps: Int) -> F64 {
-  (start, plane) = (@position(), @plane(pane))
-  @page(pane, steps)
-  (@position() - start).dot(plane.normal) / plane.step
-}
-
-test "a slanted step is no longer than the way to the neighboring cell that's furthest ahead" {
-  // The front pane's normal is (0.6, 0.8, 0).
-  var slanted = tilted(cube(), top: three_four_five)
-  slanted.select([0, 0, 0])
-  expect slanted.plane(:front).step.is_near(0.8, 1e-12)
-
-  var viewer = survey()
-  (degrees, step) = each((10.0, 4.0617), (5.0, 3.9848))
-  viewer.tilt(:front, degrees.to_radians())
-  expect viewer.plane(:top).step.is_near(step, 0.00005)
-}
-
-test "slanted paging slides the crosshair along a side, and comes back to the same plane" {
-  var viewer = tilted(cube(), top: three_four_five)
-  viewer.select([90, 20, 50])
-  if each(true, false) {
-    viewer.page(:front, 20)
-  } else {
-    for _ in 0..20 { viewer.handle(:front, :wheel(1.0)) }
-  }
-
-  expect is_near(viewer.position(), vec3(99.5, 32.875, 50.0), 0.001)
-    and viewer.cell() == [99, 33, 50]
-  viewer.page(:front, -20)
-  expect is_near(viewer.position(), vec3(89.9, 20.075, 50.0), 0.001)
-}
-
-test "slanted paging stops at the last whole step that leaves the plane in the volume" {
-  var viewer = tilted(cube(), top: three_four_five)
-  viewer.select([90, 20, 50])
-  expect viewer.steps_paged(:front, each(1000, Int.max_value())).is_near(86.0, 1e-5)
-  expect is_near(viewer.position(), vec3(99.5, 98.875, 50.0), 0.001)
-  last = viewer
-  viewer.page(:front, 1)
-  expect viewer == last
-}
-
-test "slanted paging leaves a corner either way" {
-  var viewer = tilted(cube(), top: three_four_five)
-  viewer.select([99, 0, 50])
-  (steps, x, y) = each((1, 99.48, 0.64), (2, 99.5, 1.625), (-1, 98.333, -0.5))
-  viewer.page(:front, steps)
-  expect is_near(viewer.position(), vec3(x, y, 50.0), 0.001)
-}
-
-test "a survey can be paged from end to end along dipping beds" {
-  var viewer = survey()
-  viewer.tilt(:front, (10.0).to_radians())
-  expect viewer.steps_paged(:top, 10000).is_near(370.0, 1e-5) and viewer.cell() == [0, 200, 0]
-  expect viewer.steps_paged(:top, each(-10000, Int.min_value())).is_near(-738.0, 1e-5)
-  expect viewer.cell() == [599, 200, 99]
-}
-
-test "the crosshair slides to the point that's nearest in the world, and not in cells" {
-  var viewer = survey()
-  viewer.tilt(:front, (10.0).to_radians())
-  viewer.tilt(:side, (20.0).to_radians())
-  viewer.page(:top, 100)
-  expect is_near(viewer.position(), vec3(7221.264, 4415.764, -2.0), 0.001)
-    and viewer.cell() == [289, 177, 0]
-}
-
-test "a slanted plane may end where it just touches the volume, at both ends" {
-  var viewer = Viewer(Volume([100, 100, 100], [1.0, 1.0, 1.0]), 400, 400)
-  viewer.tilt(:top, pi / 4.0)
-  viewer.select([50, 51, 50])
-  expect viewer.steps_paged(:front, 1000).is_near(98.0, 1e-5)
-    and is_near(viewer.position(), vec3(99.5, 99.5, 50.0), 0.001)
-  expect viewer.steps_paged(:front, -1000).is_near(-200.0, 1e-5)
-}
-
-test "the last step is a whole one, even if a millionth of a cell is many steps" {
-  var viewer = Viewer(Volume([1, 10, 1], [1.00001e8, 1.0, 1.0]), 400, 400)
-  viewer.tilt(:top, 0.7)
-  taken = viewer.steps_paged(:front, each(Int.min_value(), Int.max_value()))
-  expect taken.abs() > 2e7 and taken.is_near(taken.round(), 1e-6)
-}
-
-test "one turn of the wheel crosses the largest volume at the slant that has the most steps" {
-  var viewer = Viewer(Volume([1_000_000_000; 3], [1.0, 1.0, 1.0]), 400, 400)
-  viewer.tilt(:top, pi / 4.0)
-  viewer.tilt(:side, (0.5).sqrt().atan())
-  viewer.handle(:front, :wheel(-1e300))
-  var paged = copy viewer
-  expect paged.steps_paged(:front, Int.max_value()).is_near(3e9, 1e6)
-  viewer.handle(:front, :wheel(1e300))
-  expect viewer == paged
-}
-
-test "a slight tilt doesn't stop the wheel when the crosshair is against a side" {
-  var viewer = block()
-  viewer.move_to(vec3(-0.25, 50.0, 50.0))
-  viewer.tilt(:front, (0.1).to_radians())
-  steps = each(-9, 9)
-  viewer.handle(:top, :wheel(F64(steps)))
-  expect viewer.cell() == [0, 50, 10 - steps]
-}
-
-test "single steps cross a cell's face, however little each moves toward it" {
-  // Each step moves half a millionth of a cell along x, and the crosshair starts at a face.
-  var viewer = Viewer(Volume([2, 20_000, 1], [10_000.0, 1.0, 1.0]), 400, 400)
-  viewer.move_to(vec3(4999.99, 0.0, 0.0))
-  viewer.tilt(:top, (0.005).atan())
-  for _ in 0..10_000 { viewer.page(:front, 1) }
-  expect is_near(viewer.position(), vec3(5049.99, 10_000.0, 0.0), 0.001)
-    and viewer.cell() == [1, 10_000, 0]
-}
-
-test "single steps don't jam at the face of a very long cell" {
-  var viewer = Viewer(Volume([2, 10, 1], [1e7, 1.0, 1.0]), 400, 400)
-  viewer.move_to(vec3(5e6 - 20.0, 9.0, 0.0))
-  viewer.tilt(:top, pi / 4.0)
-  for _ in 0..100 { viewer.page(:front, 1) }
-  expect is_near(viewer.position(), vec3(5e6 + 179.5, 9.5, 0.0), 0.001)
 }
 
 test "a crosshair at the far corner of the largest turned volume can be put back where it is" {
