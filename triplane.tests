@@ -1,157 +1,20 @@
 // Random sessions, which check the rules in NOTES.md against only what a caller can see.
 
 import vectors { vec2, vec3 }
-import ./src/pointer { drag }
 import ./src/ranges {
-  Count, Degrees, Digits, Few, Hundredths, ManyDigits, Pixel, Quarters, ShortSide, Steps, Tenths,
+  Count, Degrees, Digits, Few, Hundredths, ManyDigits, Pixel, Quarters, Steps, Tenths,
 }
-
-data Scan {
-  size: [ShortSide; 3],
-  spacing: [Tenths; 3],
-  yaw: Degrees,
-  dip: Degrees,
-  is_mirrored: Bool,
+import ./tests/models {
+  bearings, compass_point, nearest_square, paged_position, point_showing, rounding_on_screen,
 }
-
-const origin = vec3(1000.0, -70.0, 3.0)
-
-fn Scan.axes(self) -> [Vec3; 3] {
-  (a, b) = (F64(@yaw).to_radians(), F64(@dip).to_radians())
-  i = vec3(a.cos(), a.sin(), 0.0)
-  j = vec3(-a.sin() * b.cos(), a.cos() * b.cos(), b.sin())
-  [i, j, if @is_mirrored { j.cross(i) } else { i.cross(j) }]
-}
-
-fn Scan.gap(self, axis: Int) -> F64 { F64(@spacing[axis]) / 10.0 }
-
-fn Scan.viewer(self) -> Viewer {
-  size = [Int(@size[0]), Int(@size[1]), Int(@size[2])]
-  Viewer(Volume(size, [@gap(0), @gap(1), @gap(2)], origin, @axes()), 320, 240)
-}
-
-// A world position as fractional cell indexes, worked out without the package.
-fn Scan.indexes(self, position: Vec3) -> Vec3 {
-  parts = [0, 1, 2].map(axis => (position - origin).dot(@axes()[axis]) / @gap(axis))
-  vec3(parts[0], parts[1], parts[2])
-}
-
-fn Scan.holds(self, position: Vec3) -> Bool {
-  [0, 1, 2].all(axis => -0.5 < @indexes(position).component(axis) < F64(@size[axis]) - 0.5)
-}
-
-// A move in the world, as it would be if the whole volume were stretched as a viewer draws it.
-fn Scan.stretched(self, viewer: Viewer, move: Vec3) -> Vec3 {
-  move + @vertical() * (move.dot(@vertical()) * (viewer.exaggeration() - 1.0))
-}
-
-fn Scan.vertical(self) -> Vec3 { @viewer().plane(:top).normal }
-
-// Random points would seldom hit a line or a handle, so a press aims at one.
-type Aim =
-  | anywhere(Pixel, Pixel)
-  | crosshair
-  | line(Bool)
-  | tilt_handle(Bool)
-  | thickness_handle(Bool)
-
-type Deed =
-  | press(Aim, Button)
-  | move(Pixel, Pixel)
-  | drag(Aim, Pixel, Pixel)
-  | release(Button)
-  | wheel(Few)
-  | zoom(Few)
-  | tilt(Degrees)
-  | resize(Count, Count)
-  | fit
-  | untilt
-  | exaggerate(Quarters)
-
-fn aimed(viewer: Viewer, pane: Pane, aim: Aim) -> Vec2 {
-  guides = viewer.guides(pane)
-  match aim {
-    :anywhere(x, y) => vec2(F64(x), F64(y))
-    :crosshair => viewer.crosshair_in(pane) + 2.0
-    :line(is_first) => pick(guides, is_first).tilt_handles[0].mix(viewer.crosshair_in(pane), 0.25)
-    :tilt_handle(is_first) => pick(guides, is_first).tilt_handles[1] + 1.0
-    :thickness_handle(is_first) => pick(guides, is_first).thickness_handles[0] + 1.0
-  }
-}
-
-fn pick(guides: [Guide; 2], is_first: Bool) -> Guide {
-  if is_first { guides[0] } else { guides[1] }
-}
-
-fn act(edit viewer: Viewer, pane: Pane, deed: Deed) {
-  // Zooming can carry a target further off than any pointer may be.
-  if deed is :press(aim, _) | :drag(aim, _, _)
-      and aimed(viewer, pane, aim).max_abs_component() > 1e9 {
-    expect viewer.handle(pane, :press(aimed(viewer, pane, aim), :primary)) fails :bad_point
-    return
-  }
-
-  match deed {
-    :press(aim, button) => viewer.handle(pane, :press(aimed(viewer, pane, aim), button))
-    :move(x, y) => viewer.handle(pane, :move(vec2(F64(x), F64(y))))
-    :drag(aim, x, y) =>
-      checked_drag(edit viewer, pane, aimed(viewer, pane, aim), vec2(F64(x), F64(y)))
-    :release(button) => viewer.handle(pane, :release(vec2(7.0, 9.0), button))
-    :wheel(halves) => viewer.handle(pane, :wheel(F64(halves) / 2.0))
-    :zoom(notches) => viewer.handle(pane, :zoom_wheel(vec2(90.0, 60.0), F64(notches)))
-    :tilt(degrees) => viewer.tilt(pane, F64(degrees).to_radians())
-    :resize(width, height) => viewer.resize(pane, width * 20, height * 20)
-    :fit => viewer.fit(pane)
-    :untilt => viewer.untilt()
-    :exaggerate(quarters) => viewer.exaggerate(F64(quarters) / 4.0)
-  }
-}
-
-// Drags, and checks that whatever the primary button does in a pane, that pane's picture stays
-// still.
-fn checked_drag(edit viewer: Viewer, pane: Pane, from: Vec2, to: Vec2) {
-  (before, action) = (viewer.plane(pane), viewer.action_at(pane, from))
-  drag(edit viewer, pane, [from, to])
-
-  if action is :tilt | :thicken(_) { expect viewer.plane(pane) == before }
-
-  // Keeping clear of a face can take the crosshair a millionth of a cell off its plane. That's like
-  // paging through the stretched volume, which shifts a slice sideways by up to k times as far.
-  moved = viewer.plane(pane).cells.first - before.cells.first
-  square = before.cells.right.cross(before.cells.down)
-  steps = (moved.dot(square) / before.cells.ahead.dot(square)).abs()
-  finest = viewer.volume.spacing.min() else never
-  sideways = steps * before.step / finest * (viewer.exaggeration() - 1.0)
-  expect steps * before.cells.ahead.length() < 1e-4 + rounding_in(viewer, pane)
-  expect moved.length() < 1e-4 + sideways + rounding_in(viewer, pane)
-}
-
-fn played(scan: Scan, deeds: [(Pane, Deed)]) -> Viewer {
-  var viewer = scan.viewer()
-  for (pane, deed) in deeds { act(edit viewer, pane, deed) }
-  viewer
-}
-
-// Every plane is slanted, and the front pane is fitted.
-fn slanted(scan: Scan, turns: [Degrees; 2], quarters: Quarters) -> Viewer {
-  played(scan, [
-    (:top, :tilt(turns[0])),
-    (:side, :tilt(turns[1])),
-    (:top, :exaggerate(quarters)),
-    (:front, :fit),
-  ])
+import ./tests/scans { Scan, center_of, extreme_volumes, origin }
+import ./tests/sessions {
+  Aim, Deed, act, aimed, checked_drag, holding_handle, pick, played, rounding_in, slanted, swing,
 }
 
 fn shown_at(plane: Plane, point: Vec2) -> Vec3 {
   plane.world.first + plane.world.right * (point.x - 0.5) + plane.world.down * (point.y - 0.5)
 }
-
-// Positions in a pane round more coarsely the further it has been carried from the crosshair.
-fn rounding_in(viewer: Viewer, pane: Pane) -> F64 {
-  1e-9 + (viewer.plane(pane).world.first - viewer.position()).length() * 1e-13
-}
-
-fn center_of(cell: Cell) -> Vec3 { vec3(F64(cell[0]), F64(cell[1]), F64(cell[2])) }
 
 // `lean` is the most that the cosine between two planes may be.
 fn expect_linked(scan: Scan, viewer: Viewer, pane: Pane, lean: F64 = 1e-14) {
@@ -300,59 +163,10 @@ test "a step crosses one cell, or else reaches the neighbor that's furthest alon
   expect plane.step.is_near(min(to_cross, to_neighbor), 1e-12)
 }
 
-// Where paging has to leave the crosshair, worked out from the volume's corners and sides.
-fn Scan.paged(self, start: Vec3, plane: Plane, steps: Int) -> Vec3 {
-  heights = @corners().map(corner => (corner - start).dot(plane.normal))
-  (lowest, highest) = (heights.min() else never, heights.max() else never)
-
-  // A slanted plane may miss the volume by two of these, and the crosshair keeps one inside it.
-  depths = [0, 1, 2].map(axis => @axes()[axis].dot(plane.normal).abs() * @gap(axis))
-  millionth = depths.sum() * 1e-6
-  slack = if depths.count(depth => depth > 1e-12) > 1 { 2.0 * millionth } else { 0.0 }
-
-  step = plane.step * F64(steps.sign())
-  var height = 0.0
-  for _ in 0..steps.abs() {
-    if lowest - slack <= height + step <= highest + slack { height += step }
-  }
-
-  @nearest_at(start, plane.normal, height.clamp(lowest + millionth, highest - millionth))
-}
-
-// The nearest point that's `height` above `start`, of those that the crosshair can be at. It tries
-// the inside of the volume, and each of its sides, edges and corners.
-fn Scan.nearest_at(self, start: Vec3, normal: Vec3, height: F64) -> Vec3 {
-  var flats: List<(Vec3, Vec3)> = [(start, vec3(0.0, 0.0, 0.0))]
-  for axis in 0..3 {
-    (along, index) = (@axes()[axis], @indexes(start).component(axis))
-    flats = flats.flat_map(((point, uphill)) => [
-      (point, uphill + along * along.dot(normal)),
-      (point + along * ((-0.499999 - index) * @gap(axis)), uphill),
-      (point + along * ((F64(@size[axis]) - 0.500001 - index) * @gap(axis)), uphill),
-    ])
-  }
-
-  // This has to be small, since a slight slope turns it into a long way along a side.
-  rounding = 5e-12
-  points = flats.map(((point, uphill)) => {
-    rise = height - (point - start).dot(normal)
-    if rise.abs() < rounding { point } else { point + uphill * (rise / uphill.dot(uphill)) }
-  })
-
-  points
-      .filter(point => [0, 1, 2].all(axis => {
-        margin = 0.499999 + rounding / @gap(axis)
-        index = @indexes(point).component(axis)
-        index >= -margin and index <= F64(@size[axis] - 1) + margin
-      }))
-      .min_by(point => (point - start).length())
-    else panic("the plane meets the volume")
-}
-
 // Pages by `steps` and back, both at once and a notch at a time.
 fn expect_paging(scan: Scan, start: Viewer, pane: Pane, steps: Int) {
   plane = start.plane(pane)
-  expected = scan.paged(start.position(), plane, steps)
+  expected = paged_position(scan, start.position(), plane, steps)
 
   var at_once = start, singly = start
   at_once.page(pane, steps)
@@ -388,7 +202,7 @@ test "a barely slanted step makes up the millionth by which the last one kept of
     (:side, :wheel(5)),
     (:top, :drag(:tilt_handle(false), 3, 2)),
   ])
-  expected = scan.paged(viewer.position(), viewer.plane(:side), 4)
+  expected = paged_position(scan, viewer.position(), viewer.plane(:side), 4)
   viewer.page(:side, 3)
   expect scan.indexes(viewer.position()).y.is_near(0.499999, 1e-9)
   viewer.page(:side, 1)
@@ -692,33 +506,11 @@ test "a click or a drag to a pixel's center in a square pane selects the cell th
   }
 }
 
-// The eight corners of the volume, in the world.
-fn Scan.corners(self) -> List<Vec3> {
-  var corners: List<Vec3> = [origin]
-  for axis in 0..3 {
-    cell = @axes()[axis] * @gap(axis)
-    corners = corners.flat_map(at => [at - cell * 0.5, at + cell * (F64(@size[axis]) - 0.5)])
-  }
-
-  corners
-}
-
-// Where a position is seen in a pane, looking square on at its slice of the stretched volume.
-fn Scan.point_showing(self, viewer: Viewer, pane: Pane, position: Vec3) -> Vec2 {
-  plane = viewer.plane(pane)
-  (right, down) = (@stretched(viewer, plane.world.right), @stretched(viewer, plane.world.down))
-  offset = @stretched(viewer, position - plane.world.first)
-  vec2(offset.dot(right), offset.dot(down)) / (plane.pixel_size * plane.pixel_size) + 0.5
-}
-
 test "a thin turned volume is fitted at a great exaggeration" {
   scan = Scan { size: [1, 1, 2], spacing: [1, 1, 41], yaw: 2, dip: 32, is_mirrored: false }
   viewer = played(scan, [(:top, :exaggerate(3535)), (:top, :fit)])
   expect viewer.plane(:top) == scan.viewer().plane(:top)
 }
-
-// `point_showing` stretches directions in the world, and their rounding with them.
-fn rounding_on_screen(viewer: Viewer) -> F64 { 1e-6 * viewer.exaggeration() }
 
 test "a fitted pane shows the whole volume as large as it can, however it's tilted" (
   scan: Scan,
@@ -736,7 +528,7 @@ test "a fitted pane shows the whole volume as large as it can, however it's tilt
   size = vec2(F64(width), F64(height))
   var before = size, after = size
   for corner in scan.corners() {
-    point = scan.point_showing(viewer, pane, corner)
+    point = point_showing(scan, viewer, pane, corner)
     (before, after) = (before.min(point), after.min(size - point))
   }
 
@@ -756,7 +548,7 @@ test "the stretched volume holds still in every pane as one of them is paged" (
   var viewer = copy before
   viewer.page(pane, steps)
   for each_pane in Pane.all {
-    point = scan.point_showing(before, each_pane, viewer.position())
+    point = point_showing(scan, before, each_pane, viewer.position())
     expect (viewer.crosshair_in(each_pane) - point).length() < rounding_on_screen(viewer)
   }
 }
@@ -797,16 +589,6 @@ fn edges(viewer: Viewer, pane: Pane) -> [(Text, Vec3); 4] {
     (labels.top, -world.down),
     (labels.bottom, world.down),
   ]
-}
-
-// How far a move goes toward each name, in the order in which a label has them.
-fn bearings(move: Vec3) -> [(Str, F64); 6] {
-  [("S", -move.y), ("N", move.y), ("W", -move.x), ("E", move.x), ("D", -move.z), ("U", move.z)]
-}
-
-fn compass_point(move: Vec3) -> Text {
-  least = move.length() * (22.5).to_radians().sin()
-  bearings(move).filter(((_, length)) => length >= least).map(((name, _)) => name).join("")
 }
 
 test "a label names only directions that its edge leads in, and keeps all that it can" (
@@ -908,33 +690,6 @@ test "the panes stay linked through any session with snapping" (
   }
 }
 
-// Plays a session, brings the crosshair into sight, and presses on one line's tilt handle.
-fn holding_handle(scan: Scan, deeds: [(Pane, Deed)], pane: Pane, is_first: Bool) -> Viewer {
-  var viewer = played(scan, deeds + [(pane, :resize(16, 12)), (pane, :fit)])
-  viewer.handle(pane, :press(pick(viewer.guides(pane), is_first).tilt_handles[1], :primary))
-  viewer
-}
-
-fn swing(edit viewer: Viewer, pane: Pane, degrees: F64) {
-  toward = vec2(degrees.to_radians().cos(), degrees.to_radians().sin())
-  viewer.handle(pane, :move(viewer.crosshair_in(pane) + toward * 90.0))
-}
-
-// The grid axis in a pane's plane whose square slice would be drawn nearest to a guide, and how
-// many radians from it. That's worked out from where the slice lies in the stretched volume.
-fn Scan.nearest_square(self, viewer: Viewer, pane: Pane, guide: Guide) -> (Int, F64)? {
-  (plane, along) = (viewer.plane(pane), guide.tilt_handles[1] - guide.tilt_handles[0])
-  (right, down) = (@stretched(viewer, plane.world.right), @stretched(viewer, plane.world.down))
-  [0, 1, 2]
-    .filter(axis => @axes()[axis].dot(plane.normal).abs() < 1e-12)
-    .map(axis => {
-      line = @stretched(viewer, @axes()[axis].cross(plane.normal))
-      square = vec2(line.dot(right), line.dot(down))
-      (axis, (along.cross(square) / along.dot(square)).atan().abs())
-    })
-    .min_by(((_, radians)) => radians)
-}
-
 // The grabbed line is in the same place on screen. With or without snapping, a drag can magnify
 // rounding k times onto the screen and k times back, and the other pictures' stretch does so again.
 fn expect_same_tilt(viewer: Viewer, other: Viewer, pane: Pane, is_first: Bool) {
@@ -1003,7 +758,7 @@ test "a dragged line is exactly square, or else where it would be without snappi
     expect viewer.position() == free.position()
 
     guide = pick(free.guides(pane), is_first)
-    if scan.nearest_square(free, pane, guide) is some((axis, radians))
+    if nearest_square(scan, free, pane, guide) is some((axis, radians))
         and radians < viewer.snap_angle() {
       expect_exactly_square(viewer, guide.pane, axis)
 
@@ -1117,16 +872,6 @@ test "a slow drag ends where a large move does in a much stretched slice that di
   for step in 0..=200 { swing(edit slow, :top, F64(-126 * step) / 200.0) }
   swing(edit fast, :top, -126.0)
   expect_same_tilt(slow, fast, :top, false)
-}
-
-fn extreme_volumes() -> List<Volume> {
-  [
-    Volume([1, 1, 1], [1e-30, 1e-30, 1e-30]),
-    Volume([1, 1, 1], [1.0, 1e9, 1.0], vec3(1e13, 0.0, 0.0)),
-    Volume([1_000_000_000, 1_000_000_000, 1_000_000_000], [1e30, 1e30, 1e30]),
-    Volume([1_000_000_000, 1, 7], [1.0, 1e9, 3.0]),
-    Volume([1, 1, 1], [1e30, 1e30, 1e30], vec3(0.0, -1e30 * 1e13, 0.0)),
-  ]
 }
 
 test "any event is refused whole, or leaves a usable view" (events: List<(Pane, Event, F64)>) {
