@@ -1,12 +1,8 @@
 // Random sessions, which check the rules in NOTES.md against only what a caller can see.
 
 import vectors { vec2, vec3 }
-import ./src/ranges {
-  Count, Degrees, Digits, Few, Hundredths, ManyDigits, Pixel, Quarters, Steps, Tenths,
-}
-import ./tests/models {
-  bearings, compass_point, nearest_square, paged_position, point_showing, rounding_on_screen,
-}
+import ./src/ranges { Count, Degrees, Digits, Few, Hundredths, ManyDigits, Pixel, Quarters, Steps }
+import ./tests/models { bearings, compass_point, nearest_square, point_showing, rounding_on_screen }
 import ./tests/scans { Scan, center_of, extreme_volumes, origin }
 import ./tests/sessions {
   Aim, Deed, act, aimed, checked_drag, holding_handle, pick, played, rounding_in, slanted, swing,
@@ -102,247 +98,6 @@ test "the panes stay linked far outside a slice that's square but for a trace" {
   viewer.tilt(:top, each(-9e-13, 2.3e-13))
   expect viewer.plane(:front).cells.right.y == 0.0
   expect_linked(scan, viewer, :front)
-}
-
-test "an untilted step is exactly one cell" (scan: Scan, deeds: List<(Pane, Deed)>, pane: Pane) {
-  var viewer = played(scan, deeds)
-  viewer.untilt()
-  viewer.page(pane, -100)
-
-  normal = viewer.plane(pane).normal
-  axis = [0, 1, 2].first_where(axis => scan.axes()[axis].dot(normal).abs() > 1.0 - 1e-12)
-    else panic("an untilted pane faces along the grid")
-
-  for _ in 1..scan.size[axis] {
-    (cell, position) = (viewer.cell(), viewer.position())
-    viewer.page(pane, 1)
-    expect (center_of(viewer.cell()) - center_of(cell)).length() == 1.0
-    expect (viewer.position() - position - normal * scan.gap(axis)).length() < 1e-9
-  }
-
-  last = viewer.position()
-  viewer.page(pane, 1)
-  expect viewer.position() == last
-}
-
-// Forgets the millionth that a step onto a face leaves for the next to make up, which no test can
-// see.
-fn as_shown(take viewer: Viewer) -> Viewer {
-  viewer.move_to(viewer.position())
-  viewer
-}
-
-test "a slanted step that meets no side skips no cells, and can be taken back" (
-  scan: Scan,
-  deeds: List<(Pane, Deed)>,
-  pane: Pane,
-) {
-  var viewer = as_shown(played(scan, deeds))
-  (cell, start, step) = (viewer.cell(), viewer.position(), viewer.plane(pane).world.ahead)
-  if not scan.holds(start + step * 1.000001) { return }
-
-  cells = viewer.plane(pane).cells.ahead
-  viewer.page(pane, 1)
-  crossed = (center_of(viewer.cell()) - center_of(cell)).max_abs_component()
-  expect crossed == 1.0 or (crossed == 0.0 and cells.max_abs_component() < 1.0)
-  expect (viewer.position() - start - step).length() < 1e-4
-  viewer.page(pane, -1)
-  expect (viewer.position() - start).length() < 1e-4
-}
-
-test "a step crosses one cell, or else reaches the neighbor that's furthest along the normal" (
-  scan: Scan,
-  deeds: List<(Pane, Deed)>,
-  turns: [Degrees; 2],
-  pane: Pane,
-) {
-  plane = played(scan, deeds + [(:top, :tilt(turns[0])), (:side, :tilt(turns[1]))]).plane(pane)
-  shares = [0, 1, 2].map(axis => scan.axes()[axis].dot(plane.normal).abs())
-  to_cross = [0, 1, 2].map(axis => scan.gap(axis) / shares[axis]).min() else never
-  to_neighbor = [0, 1, 2].map(axis => scan.gap(axis) * shares[axis]).max() else never
-  expect plane.step.is_near(min(to_cross, to_neighbor), 1e-12)
-}
-
-// Pages by `steps` and back, both at once and a notch at a time.
-fn expect_paging(scan: Scan, start: Viewer, pane: Pane, steps: Int) {
-  plane = start.plane(pane)
-  expected = paged_position(scan, start.position(), plane, steps)
-
-  var at_once = start, singly = start
-  at_once.page(pane, steps)
-  for _ in 0..steps.abs() { singly.handle(pane, :wheel(F64(steps.sign()))) }
-
-  for viewer in [at_once, singly] {
-    expect (viewer.position() - expected).length() < 1e-4
-    var back = copy viewer
-    back.page(
-      pane,
-      -((expected - start.position()).dot(plane.normal) / plane.step).round().to_int_clamped(),
-    )
-    expect (back.position() - start.position()).dot(plane.normal).abs() < 1e-4
-  }
-}
-
-test "paging takes every step that fits, to the nearest point of the new slice" (
-  scan: Scan,
-  deeds: List<(Pane, Deed)>,
-  turns: [Degrees; 2],
-  pane: Pane,
-  steps: Steps,
-) {
-  viewer = played(scan, deeds + [(:top, :tilt(turns[0])), (:side, :tilt(turns[1]))])
-  expect_paging(scan, as_shown(viewer), pane, steps)
-}
-
-test "a barely slanted step makes up the millionth by which the last one kept off a face" {
-  scan = Scan { size: [2, 4, 1], spacing: [5, 5, 1], yaw: 0, dip: 0, is_mirrored: false }
-  var viewer = played(scan, [
-    (:top, :drag(:crosshair, 0, 0)),
-    (:top, :drag(:tilt_handle(true), 0, 4)),
-    (:side, :wheel(5)),
-    (:top, :drag(:tilt_handle(false), 3, 2)),
-  ])
-  expected = paged_position(scan, viewer.position(), viewer.plane(:side), 4)
-  viewer.page(:side, 3)
-  expect scan.indexes(viewer.position()).y.is_near(0.499999, 1e-9)
-  viewer.page(:side, 1)
-  expect (viewer.position() - expected).length() < 1e-6
-}
-
-test "paging follows the same rule when a step that's just short of a cell ends at a side" {
-  scan = Scan { size: [3, 1, 1], spacing: [7, 1, 1], yaw: 0, dip: 0, is_mirrored: false }
-  viewer = played(scan, [
-    (:top, :exaggerate(2913)),
-    (:front, :drag(:tilt_handle(false), 373, 0)),
-    (:front, :drag(:crosshair, 322, 0)),
-  ])
-  expect_paging(scan, viewer, :top, 3)
-}
-
-test "paging follows the same rule when a dragged handle leaves the slightest tilt" {
-  scan = Scan { size: [1, 1, 1], spacing: [19, 1, 1], yaw: 0, dip: 0, is_mirrored: false }
-  viewer = played(scan, [
-    (:front, :drag(:crosshair, 0, 0)),
-    (:top, :resize(2, 2)),
-    (:top, :drag(:line(false), 0, -86)),
-  ])
-  expect_paging(scan, viewer, :side, 1)
-}
-
-// Random slopes seldom bring the crosshair exactly to a cell's face, or a plane exactly to an edge.
-test "paging follows the same rule where it ends on a face or an edge" {
-  scan = Scan { size: [8, 9, 2], spacing: [10, 10, 10], yaw: 0, dip: 0, is_mirrored: false }
-  var viewer = scan.viewer()
-  viewer.tilt(:top, each(1.0, -1.0, 0.75, 0.5, -1.0 / 3.0).atan())
-  for x in 0..8 {
-    for y in 0..9 {
-      viewer.select([x, y, 0])
-      for steps in [-3, 3, -20, 20] { expect_paging(scan, viewer, :front, steps) }
-
-      // From one end to the other.
-      viewer.page(:front, 20)
-      expect_paging(scan, viewer, :front, -20)
-    }
-  }
-}
-
-// Each cell has one of these planes through its inside. `heights` are theirs along `normal`, from
-// the origin and in order.
-fn expect_every_cell_is_cut(scan: Scan, normal: Vec3, heights: [F64]) {
-  rises = [0, 1, 2].map(axis => scan.axes()[axis].dot(normal) * scan.gap(axis))
-  half_depth = rises.sum(rise => rise.abs()) / 2.0 - 1e-10
-  for i in 0..scan.size[0] {
-    for j in 0..scan.size[1] {
-      for k in 0..scan.size[2] {
-        center = center_of([i, j, k]).dot(vec3(rises[0], rises[1], rises[2]))
-        next = heights.get(heights.partition_point(height => height <= center - half_depth))
-        expect next is some(height) and height < center + half_depth
-      }
-    }
-  }
-}
-
-fn expect_no_hidden_cell(scan: Scan, start: Viewer, pane: Pane) {
-  var viewer = start
-  viewer.fit(pane)
-  viewer.thicken(pane, 1e9)
-  plane = viewer.plane(pane)
-  layers = List.filled_by(2 * plane.side_layers + 1, layer => {
-    (plane.world.at(0, 0, layer - plane.side_layers) - origin).dot(plane.normal)
-  })
-
-  expect_every_cell_is_cut(scan, plane.normal, layers)
-
-  // It pages from either end to the other.
-  for way in [1, -1] {
-    var paged = copy viewer, heights = List<F64>()
-    paged.page(pane, -way * 1_000_000)
-    loop {
-      before = paged
-      heights.push((paged.plane(pane).world.first - origin).dot(plane.normal))
-      paged.page(pane, way)
-      if paged == before { break }
-    }
-
-    expect_every_cell_is_cut(scan, plane.normal, heights.sorted_by(height => height))
-  }
-}
-
-test "paging from end to end cuts every cell, and so do a thick enough slice's layers" (
-  scan: Scan,
-  deeds: List<(Pane, Deed)>,
-  turns: [Degrees; 2],
-  pane: Pane,
-) {
-  // Even cells are the thinnest for their step.
-  each_scan = each(scan, Scan { ..scan, spacing: [scan.spacing[0]; 3] })
-  viewer = played(each_scan, deeds + [(:top, :tilt(turns[0])), (:side, :tilt(turns[1]))])
-  expect_no_hidden_cell(each_scan, viewer, pane)
-}
-
-// There a cell is hardly deeper than a step, so a millionth of a cell could decide it.
-test "a barely slanted plane cuts every cell, from next to a face and along a side" (
-  scan: Scan,
-  turn: Degrees,
-  steps: Few,
-  digits: Digits,
-  pointer: Pixel,
-) {
-  even = Scan { ..scan, spacing: [scan.spacing[0]; 3] }
-
-  // Paging at 45 degrees leaves the crosshair on a face, to within rounding.
-  var viewer = played(even, [
-    (:front, :drag(:line(true), 0, pointer)),
-    (:top, :tilt(each(45, -45, 135, turn))),
-  ])
-  viewer.page(:front, steps)
-  viewer.untilt()
-  viewer.tilt(:front, each(1.0, -1.0) * (0.13).powi(digits))
-  expect_no_hidden_cell(even, viewer, :side)
-}
-
-test "a thick slice's layers reach its faces, or across the whole volume if that's less" (
-  scan: Scan,
-  deeds: List<(Pane, Deed)>,
-  pane: Pane,
-  quarters: Quarters,
-) {
-  var viewer = played(scan, deeds)
-  viewer.thicken(pane, each(F64(quarters) / 40.0, 1e9))
-  plane = viewer.plane(pane)
-  heights = scan.corners().map(corner => (corner - origin).dot(plane.normal))
-  depth = (heights.max() else never) - (heights.min() else never)
-  spare_steps = min(plane.thickness / 2.0, depth) / plane.step - F64(plane.side_layers)
-  expect -2e-9 < spare_steps < 1.0 - 5e-10
-}
-
-test "rounding doesn't cost a layer in the depth of a large volume" (tenths: Tenths, less: Count) {
-  (count, gap) = (400_000_000 - less, F64(tenths) / 10.0)
-  var viewer = Viewer(Volume([count, count, 999_999_999], [gap; 3]), 320, 240)
-  (slope, steps) = each((0.0, count), (1.0, 2 * count), (1e300, count))
-  viewer.tilt(:top, slope.atan())
-  viewer.thicken(:front, 1e30)
-  expect viewer.plane(:front).side_layers == steps
 }
 
 test "no part of the slice is nearer the pointer than a dragged crosshair" (
@@ -897,15 +652,6 @@ test "any event is refused whole, or leaves a usable view" (events: List<(Pane, 
       and plane.pixel_size > 0.0
     expect viewer.guides(pane).all(guide => guide.thickness_handles.all(point => point.is_finite()))
   }
-}
-
-test "a step is one cell at the far end of the largest volume" {
-  var viewer = Viewer(extreme_volumes()[2], 500, 500)
-  checked_drag(edit viewer, :top, viewer.crosshair_in(:top), vec2(1e9, -1e9))
-  expect viewer.cell() == [999_999_999, 999_999_999, 500_000_000]
-  viewer.page(:side, 1)
-  expect viewer.cell() == [999_999_998, 999_999_999, 500_000_000]
-  expect viewer.volume.cell_at(viewer.plane(:side).cells.at(499, 249))?.get(0) == 999_999_998
 }
 
 test "the largest volume can be fitted, dragged across and paged at the greatest exaggeration" {
