@@ -1,12 +1,10 @@
 // Random sessions, which check the rules in NOTES.md against only what a caller can see.
 
 import vectors { vec2, vec3 }
-import ./src/ranges { Count, Degrees, Digits, Few, Hundredths, ManyDigits, Pixel, Quarters, Steps }
-import ./tests/models { bearings, compass_point, nearest_square, point_showing, rounding_on_screen }
-import ./tests/scans { Scan, center_of, extreme_volumes, origin }
-import ./tests/sessions {
-  Aim, Deed, act, aimed, checked_drag, holding_handle, pick, played, rounding_in, slanted, swing,
-}
+import ./src/ranges { Count, Degrees, Digits, Few, Hundredths, ManyDigits, Quarters, Steps }
+import ./tests/models { bearings, compass_point, point_showing, rounding_on_screen }
+import ./tests/scans { Scan, center_of, extreme_volumes, height_above, origin }
+import ./tests/sessions { Deed, act, aimed, checked_drag, pick, played, rounding_in, slanted }
 
 fn shown_at(plane: Plane, point: Vec2) -> Vec3 {
   plane.world.first + plane.world.right * (point.x - 0.5) + plane.world.down * (point.y - 0.5)
@@ -74,10 +72,6 @@ fn expect_face_on(scan: Scan, viewer: Viewer, pane: Pane) {
   expect (right * on_screen.x + down * on_screen.y - level).length() < 1e-12
 }
 
-fn height_above(plane: Plane, position: Vec3) -> F64 {
-  (position - plane.world.first).dot(plane.normal).abs()
-}
-
 test "the panes stay linked through any session" (
   scan: Scan,
   deeds: List<(Pane, Deed)>,
@@ -98,62 +92,6 @@ test "the panes stay linked far outside a slice that's square but for a trace" {
   viewer.tilt(:top, each(-9e-13, 2.3e-13))
   expect viewer.plane(:front).cells.right.y == 0.0
   expect_linked(scan, viewer, :front)
-}
-
-test "no part of the slice is nearer the pointer than a dragged crosshair" (
-  scan: Scan,
-  turns: [Degrees; 2],
-  x: Pixel,
-  y: Pixel,
-  quarters: Quarters,
-) {
-  var viewer = slanted(scan, turns, each(4, quarters))
-  pointer = vec2(F64(x), F64(y))
-  checked_drag(edit viewer, :front, viewer.crosshair_in(:front), pointer)
-
-  (plane, gap) = (viewer.plane(:front), (viewer.crosshair_in(:front) - pointer).length())
-  for row in 0..240 by 6 {
-    for column in 0..320 by 6 {
-      point = vec2(F64(column), F64(row))
-      if (point - pointer).length() < gap - 0.01 {
-        // A slice that grazes a side of the volume may be inside it by less than the crosshair can.
-        at = plane.cells.first
-          + plane.cells.right * (point.x - 0.5)
-          + plane.cells.down * (point.y - 0.5)
-        expect viewer.volume.cell_at(at - 1e-6) is none or viewer.volume.cell_at(at + 1e-6) is none
-      }
-    }
-  }
-}
-
-test "a crosshair that's dragged far out of a much stretched slice stays in its plane" {
-  scan = Scan { size: [1, 1, 26], spacing: [1, 1, 56], yaw: 0, dip: 0, is_mirrored: false }
-  var viewer = played(scan, [(:top, :exaggerate(4000)), (:top, :tilt(30)), (:front, :fit)])
-  before = viewer.plane(:front)
-  checked_drag(edit viewer, :front, viewer.crosshair_in(:front), vec2(1e6, 0.0))
-  expect height_above(before, viewer.position()) < 1e-5
-}
-
-test "a dragged line may leave the crosshair at a face, in a stretched slice that barely dips" {
-  scan = Scan { size: [2, 2, 2], spacing: [2, 2, 2], yaw: 0, dip: 0, is_mirrored: false }
-  viewer = played(scan, [
-    (:top, :resize(1, 1)),
-    (:front, :drag(:crosshair, 0, 0)),
-    (:top, :zoom(1)),
-    (:top, :resize(2, 2)),
-    (:top, :zoom(1)),
-    (:top, :drag(:line(true), 0, 0)),
-    (:top, :resize(1, 1)),
-    (:top, :wheel(2)),
-    (:top, :drag(:line(false), 0, 0)),
-    (:top, :exaggerate(1618)),
-    (:side, :untilt),
-    (:front, :drag(:tilt_handle(true), 1, 0)),
-    (:top, :resize(9, 2)),
-    (:top, :tilt(2)),
-    (:top, :drag(:anywhere(0, 1), 2, 2)),
-  ])
-  expect scan.indexes(viewer.position()).z.is_near(0.500001, 1e-9)
 }
 
 // `pane` is square, and spun by that many degrees in its own plane unless that's none. Its pixels
@@ -366,70 +304,6 @@ test "a label names only directions that its edge leads in, and keeps all that i
   }
 }
 
-// How far a point is from a guide's line on screen. The sign tells the side.
-fn distance_from(guide: Guide, point: Vec2) -> F64 {
-  along = guide.tilt_handles[1] - guide.tilt_handles[0]
-  along.cross(point - guide.tilt_handles[0]) / along.length()
-}
-
-test "whatever is grabbed follows the pointer on screen, at any exaggeration" (
-  scan: Scan,
-  turns: [Degrees; 2],
-  quarters: Quarters,
-  aim: Aim,
-  x: Pixel,
-  y: Pixel,
-) {
-  var viewer = slanted(scan, turns, quarters)
-  (start, middle) = (viewer, viewer.crosshair_in(:front))
-  (from, to) = (aimed(viewer, :front, aim), vec2(F64(x), F64(y)))
-  checked_drag(edit viewer, :front, from, to)
-
-  (before, after) = (start.guides(:front), viewer.guides(:front))
-  is_at_a_side = [-2e-6, 2e-6].any(nudge => {
-    viewer.volume.cell_at(scan.indexes(viewer.position()) + vec3(nudge, nudge, nudge)) is none
-  })
-
-  match start.action_at(:front, from) {
-    :place => {
-      expect is_at_a_side or (viewer.crosshair_in(:front) - to).length() < 0.01
-    }
-    :move => {
-      expect is_at_a_side or (viewer.crosshair_in(:front) - middle - (to - from)).length() < 0.01
-    }
-    :slide(other) => {
-      grip = distance_from(pick(before, other == :top), from)
-      expect is_at_a_side or distance_from(pick(after, other == :top), to).is_near(grip, 0.01)
-      for pane in Pane.all.filter(pane => pane != other) {
-        expect height_above(start.plane(pane), viewer.position()) < 1e-4
-      }
-    }
-    :thicken(other) => {
-      guide = pick(after, other == :top)
-      wanted = distance_from(guide, to) - distance_from(guide, from)
-      face = distance_from(guide, guide.thickness_handles[0]).abs()
-      diagonal = (scan.corners()[7] - scan.corners()[0]).length()
-      expect viewer.plane(other).thickness.is_near(2.0 * diagonal, 1e-9)
-        or face.is_near(wanted.abs(), 1e-6)
-        or (face < 1e-6 and wanted.abs() < 2.0 + 1e-6)
-    }
-    :tilt => {
-      if (to - middle).length() <= 8.0 + 1e-6 { return }
-
-      // The nearest handle, or either of two that are as near, has turned as the pointer did.
-      turn = vec2((from - middle).dot(to - middle), (from - middle).cross(to - middle))
-      handles = [0, 1].flat_map(line => [(line, 0), (line, 1)])
-      gaps = handles.map(((line, end)) => (before[line].tilt_handles[end] - from).length())
-      expect [0, 1, 2, 3].any(at => {
-        (line, end) = handles[at]
-        turned = (before[line].tilt_handles[end] - middle).rotate(turn / turn.length())
-        gaps[at] < (gaps.min() else never) + 1e-9
-          and (after[line].tilt_handles[end] - middle - turned).length() < 1e-6
-      })
-    }
-  }
-}
-
 test "the panes stay linked through any session with snapping" (
   scan: Scan,
   deeds: List<(Pane, Deed, Hundredths)>,
@@ -443,190 +317,6 @@ test "the panes stay linked through any session with snapping" (
     // A slice may snap to an axis that's up to 1e-12 out of the plane that it's dragged in.
     for each_pane in Pane.all { expect_linked(scan, viewer, each_pane, 1.01e-12) }
   }
-}
-
-// The grabbed line is in the same place on screen. With or without snapping, a drag can magnify
-// rounding k times onto the screen and k times back, and the other pictures' stretch does so again.
-fn expect_same_tilt(viewer: Viewer, other: Viewer, pane: Pane, is_first: Bool) {
-  (line, other_line) = (pick(viewer.guides(pane), is_first), pick(other.guides(pane), is_first))
-  expect (line.tilt_handles[1] - other_line.tilt_handles[1]).length() < 1e-6
-
-  k = viewer.exaggeration()
-  for each_pane in Pane.all {
-    (a, b) = (viewer.plane(each_pane), other.plane(each_pane))
-    expect (a.normal - b.normal).length() < 1e-12 * k * k
-    expect (a.world.right - b.world.right).length() < 1e-12 * k * k * k * a.pixel_size
-    expect (a.world.down - b.world.down).length() < 1e-12 * k * k * k * a.pixel_size
-  }
-}
-
-// Every sample is in the selected layer of cells, and a step goes to the next layer, if there's
-// one.
-fn expect_exactly_square(viewer: Viewer, pane: Pane, axis: Int) {
-  cells = viewer.plane(pane).cells
-  expect cells.right.component(axis) == 0.0 and cells.down.component(axis) == 0.0
-  expect cells.ahead.component(axis).abs() == 1.0 and cells.ahead.length() == 1.0
-  expect viewer.plane(pane).normal == viewer.volume.axes[axis] * cells.ahead.component(axis)
-
-  var paged = copy viewer
-  paged.page(pane, 1)
-  expect paged.cell()
-    == (viewer.volume.cell_at(center_of(viewer.cell()) + cells.ahead) else viewer.cell())
-}
-
-// What else may happen before each move of a tilt drag.
-type Aside = nothing | snap(Hundredths) | tilt(Degrees) | untilt | zoom(Few) | wheel(Few)
-
-test "a dragged line is exactly square, or else where it would be without snapping" (
-  scan: Scan,
-  deeds: List<(Pane, Deed)>,
-  quarters: Quarters,
-  pane: Pane,
-  is_first: Bool,
-  hundredths: Hundredths,
-  moves: List<(Aside, Degrees)>,
-) {
-  var free = holding_handle(scan, deeds + [(pane, :exaggerate(each(4, quarters)))], pane, is_first)
-  var viewer = copy free
-  viewer.set_snap_angle(F64(hundredths) / 100.0)
-  for index, (aside, degrees) in moves {
-    deed: Deed? = match aside {
-      :nothing => none
-      :snap(new) => {
-        viewer.set_snap_angle(F64(new) / 100.0)
-        none
-      }
-      :tilt(turn) => :tilt(turn)
-      :untilt => :untilt
-      :zoom(notches) => :zoom(notches)
-      :wheel(halves) => :wheel(halves)
-    }
-
-    if deed is some(both) {
-      act(edit free, pane, both)
-      act(edit viewer, pane, both)
-    }
-
-    // No two moves are to the same point.
-    swing(edit free, pane, F64(degrees) + F64(index) / 1000.0)
-    swing(edit viewer, pane, F64(degrees) + F64(index) / 1000.0)
-    expect viewer.position() == free.position()
-
-    guide = pick(free.guides(pane), is_first)
-    if nearest_square(scan, free, pane, guide) is some((axis, radians))
-        and radians < viewer.snap_angle() {
-      expect_exactly_square(viewer, guide.pane, axis)
-
-      // It's the near end of the line that the handle has gone to.
-      handle = pick(viewer.guides(pane), is_first).tilt_handles[1]
-      expect (handle - guide.tilt_handles[1]).length() < 96.0 * radians + 1e-6
-    } else {
-      expect_same_tilt(viewer, free, pane, is_first)
-    }
-  }
-}
-
-test "a slow tilt drag ends where one large move does" (
-  scan: Scan,
-  deeds: List<(Pane, Deed)>,
-  quarters: Quarters,
-  pane: Pane,
-  is_first: Bool,
-  hundredths: Hundredths,
-  from: Degrees,
-  to: Degrees,
-) {
-  var slow = holding_handle(scan, deeds + [(pane, :exaggerate(each(4, quarters)))], pane, is_first)
-  slow.set_snap_angle(F64(hundredths) / 100.0)
-  var fast = copy slow
-  for step in 0..200 {
-    swing(edit slow, pane, F64(from) + F64((to - from) * step) / 200.0)
-  }
-
-  swing(edit slow, pane, F64(to))
-  swing(edit fast, pane, F64(to))
-
-  expect_same_tilt(slow, fast, pane, is_first)
-  for each_pane in Pane.all {
-    gap = (slow.crosshair_in(each_pane) - fast.crosshair_in(each_pane)).length()
-    expect gap * fast.plane(each_pane).pixel_size
-      < rounding_in(fast, each_pane) * fast.exaggeration()
-  }
-}
-
-// Where the planes lie, and how they page. That's all that a later slide or snap goes by.
-fn slices(viewer: Viewer) -> List<(Vec3, Vec3, Vec3)> {
-  Pane.all.map(
-    pane => (viewer.position(), viewer.plane(pane).normal, viewer.plane(pane).cells.ahead)
-  )
-}
-
-test "a tilt drag that comes exactly back leaves the slices as if it had never happened" (
-  scan: Scan,
-  deeds: List<(Pane, Deed)>,
-  quarters: Quarters,
-  pane: Pane,
-  is_first: Bool,
-  moves: List<(Hundredths, Pixel, Pixel)>,
-) {
-  var viewer = holding_handle(scan, deeds + [(pane, :exaggerate(quarters))], pane, is_first)
-  (before, home) = (slices(viewer), pick(viewer.guides(pane), is_first).tilt_handles[1])
-
-  // It may snap on the way, or pause on the crosshair.
-  for (hundredths, x, y) in moves {
-    viewer.set_snap_angle(F64(hundredths) / 100.0)
-    viewer.handle(pane, :move(viewer.crosshair_in(pane) + vec2(F64(x), F64(y))))
-  }
-
-  viewer.set_snap_angle(0.0)
-  swing(edit viewer, pane, 0.5)
-  viewer.handle(pane, :release(home, :primary))
-  expect slices(viewer) == before
-}
-
-// How else a line may come back to where it was.
-type Return = nearer | after_paging | in_a_second_drag
-
-test "a level slice stays square when a line comes back to where it was by another way" (
-  scan: Scan,
-  spin: Degrees,
-  quarters: Quarters,
-  is_first: Bool,
-  away: List<Degrees>,
-) {
-  deeds: List<(Pane, Deed)> = [(:top, :tilt(spin)), (:top, :exaggerate(each(4000, quarters)))]
-  var viewer = holding_handle(scan, deeds, :front, is_first)
-  var home = pick(viewer.guides(:front), is_first).tilt_handles[1]
-  before = viewer.plane(:top).cells.ahead
-  for degrees in away { swing(edit viewer, :front, F64(degrees) / 7.0) }
-
-  middle = viewer.crosshair_in(:front)
-  match each(Return.all) {
-    :nearer => home = home.mix(middle, 0.5)
-    :after_paging => {
-      viewer.page(:front, 1)
-      if (viewer.crosshair_in(:front) - middle).length() > 1e-10 { return }
-    }
-    :in_a_second_drag => {
-      viewer.handle(:front, :release(middle + vec2(96.0, 0.4), :primary))
-      viewer.handle(:front, :press(middle + vec2(96.0, 0.4), :primary))
-    }
-  }
-
-  viewer.handle(:front, :release(home, :primary))
-  expect viewer.plane(:top).cells.ahead == before
-}
-
-test "a slow drag ends where a large move does in a much stretched slice that dips" {
-  scan = Scan { size: [1, 1, 1], spacing: [1, 1, 1], yaw: 0, dip: 0, is_mirrored: false }
-  stretch = Deed.exaggerate(each(688, 4000))
-  var slow =
-    holding_handle(scan, [(:top, :tilt(-126)), (:front, :tilt(-78)), (:top, stretch)], :top, false)
-  slow.set_snap_angle(each(0.0, 0.5))
-  var fast = copy slow
-  for step in 0..=200 { swing(edit slow, :top, F64(-126 * step) / 200.0) }
-  swing(edit fast, :top, -126.0)
-  expect_same_tilt(slow, fast, :top, false)
 }
 
 test "any event is refused whole, or leaves a usable view" (events: List<(Pane, Event, F64)>) {
@@ -689,20 +379,6 @@ test "a square pane holds still in the most extreme volumes, and a click selects
   }
 }
 
-test "a line snaps square in the most extreme volumes and panes" {
-  side = each(500, 1_000_000_000)
-  var viewer = Viewer(extreme_volumes()[each(0..5)], side, side)
-  viewer.exaggerate(each(1.0, 1000.0))
-  viewer.tilt(:front, 0.3)
-  viewer.center(:front)
-  viewer.set_snap_angle(0.5)
-  viewer.handle(:front, :press(viewer.guides(:front)[0].tilt_handles[1], :primary))
-  (degrees, axis) = each((28.0, 2), (62.0, 0))
-  swing(edit viewer, :front, degrees)
-  expect_exactly_square(viewer, :top, axis)
-  expect_exactly_square(viewer, :side, 2 - axis)
-}
-
 test "a volume that has been zoomed far out of sight can be brought back" {
   var viewer = Viewer(Volume([1, 8, 1], [2.0, 0.1, 0.1]), 20, 20)
   start = viewer.plane(:side)
@@ -723,20 +399,6 @@ test "the panes start by sharing out the grid's axes by the best match overall" 
   axes = scan.axes()
   for [i, j, k] in [[0, 1, 2], [0, 2, 1], [1, 0, 2], [1, 2, 0], [2, 0, 1], [2, 1, 0]] {
     expect axes[i].x.abs() + axes[j].y.abs() + axes[k].z.abs() <= nearness + 1e-12
-  }
-}
-
-test "tilting and untilting keep the crosshair at the same point in every pane" (
-  scan: Scan,
-  turns: List<(Pane, Degrees)>,
-  quarters: Quarters,
-) {
-  var viewer = played(scan, [(:top, :exaggerate(each(4, quarters)))])
-  viewer.select([0, 0, 0])
-  points = Pane.all.map(pane => viewer.crosshair_in(pane))
-  for deed in turns.map(((pane, turn)) => (pane, Deed.tilt(turn))) + [(Pane.top, Deed.untilt)] {
-    act(edit viewer, deed.0, deed.1)
-    expect Pane.all.all(pane => (viewer.crosshair_in(pane) - points[Int(pane)]).length() < 1e-6)
   }
 }
 

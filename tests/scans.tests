@@ -1,6 +1,6 @@
 // The volumes that random sessions are played on, and their geometry as a caller would work it out.
 
-import triplane { Cell, Vec3, Viewer, Volume }
+import triplane { Cell, Plane, Vec3, Viewer, Volume }
 import vectors { vec3 }
 import /src/ranges { Degrees, ShortSide, Tenths }
 
@@ -66,4 +66,9 @@ pub fn extreme_volumes() -> List<Volume> {
     Volume([1_000_000_000, 1, 7], [1.0, 1e9, 3.0]),
     Volume([1, 1, 1], [1e30, 1e30, 1e30], vec3(0.0, -1e30 * 1e13, 0.0)),
   ]
+}
+
+// How far a position is from a plane, on either side.
+pub fn height_above(plane: Plane, position: Vec3) -> F64 {
+  (position - plane.world.first).dot(plane.normal).abs()
 }
