@@ -18,6 +18,12 @@ pub fn Step.along(volume: Volume, normal: Vec3) -> Step {
   proved require is_unit(normal)
   claim result.stride.is_sound()
   claim 1e-31 <= result.length <= 2e42 and result.length >= 0.5 * volume.finest_spacing()
+
+  // It crosses no more than one cell along its own axis.
+  spec lead = normal.component(result.stride.axis).abs()
+  claim lead >= 1e-12 and result.length <= volume.spacing[result.stride.axis] / lead
+
+  // Along an axis of the grid, it's exactly one cell that way.
   claim every axis: Axis, is_rising: Bool {
     if points_along(normal, axis, is_rising) {
       result.stride.is_straight()
@@ -41,11 +47,11 @@ pub fn Step.along(volume: Volume, normal: Vec3) -> Step {
   Step { length, stride: crossing.shortened(length / to_cross) }
 }
 
-// A move of `share` of a cell along `axis`, and by `drift` along the other two axes.
-pub data Stride { axis: Axis, is_rising: Bool, share: F64, drift: Vec3 }
+// A move of `advance` along `axis`, which is at most one cell, and of `drift` along the other two.
+pub data Stride { axis: Axis, is_rising: Bool, advance: F64, drift: Vec3 }
 
 pub spec fn Stride.is_sound(self) -> Bool {
-  0.0 <= @share <= 1.0 and is_in_cube(@drift, 1.0) and @drift.component(@axis) == 0.0
+  0.0 <= @advance <= 1.0 and is_in_cube(@drift, 1.0) and @drift.component(@axis) == 0.0
 }
 
 // A straight stride is that of a square slice, and is exactly one cell.
@@ -60,14 +66,14 @@ fn Stride.toward(direction: Vec3) -> Stride {
   lead = direction.component(axis)
   drift =
     vector_by(other => if other == axis { 0.0 } else { direction.component(other) / lead.abs() })
-  Stride { axis, is_rising: lead > 0.0, share: 1.0, drift }
+  Stride { axis, is_rising: lead > 0.0, advance: 1.0, drift }
 }
 
 fn Stride.shortened(self, share: F64) -> Stride {
   proved require @is_sound(), 0.0 <= share <= 1.0
   claim result.is_sound()
 
-  Stride { ..self, share: @share * share, drift: @drift * share }
+  Stride { ..self, advance: @advance * share, drift: @drift * share }
 }
 
 // The whole move, in cells.
@@ -81,11 +87,12 @@ fn Stride.whole_cell(self) -> Vec3 {
 fn Stride.correction(self) -> Vec3 {
   claim if @is_sound() { is_in_cube(result, 2.0) }
 
-  @drift + @whole_cell() * (@share - 1.0)
+  @drift + @whole_cell() * (@advance - 1.0)
 }
 
-// Takes as many of the steps as keep the plane that's square to them in the volume, and ends at the
-// nearest point of that plane. It never takes part of one, so paging back revisits the same slices.
+// Takes as many of the steps as keep the plane that's perpendicular to them in the volume, and ends
+// at the nearest point of that plane. It never takes part of one, so paging back revisits the same
+// slices.
 pub fn Crosshair.stepped(self, volume: Volume, stride: Stride, steps: Int) -> Crosshair {
   proved require volume.has(@cell())
   proved require stride.is_sound()
