@@ -21,7 +21,27 @@ pub fn paged_position(scan: Scan, start: Vec3, plane: Plane, steps: Int) -> Vec3
     if lowest - slack <= height + step <= highest + slack { height += step }
   }
 
-  nearest_at(scan, start, plane.normal, height.clamp(lowest + millionth, highest - millionth))
+  // A plane that's well past the crosshair's reach leaves it in a corner. Finding that by its
+  // height would divide the height's rounding by a slope that may be very slight.
+  reachable = height.clamp(lowest + millionth, highest - millionth)
+  if (height - reachable).abs() > 1e-9 {
+    return furthest_toward(scan, start, plane.normal * (1.0).copysign(height - reachable))
+  }
+
+  nearest_at(scan, start, plane.normal, reachable)
+}
+
+// The point nearest to `start`, of those that the crosshair can be at that are furthest one way.
+fn furthest_toward(scan: Scan, start: Vec3, way: Vec3) -> Vec3 {
+  var point = start
+  for axis in 0..3 {
+    along = scan.axes()[axis]
+    if along.dot(way).abs() < 1e-12 { continue }
+    side = if along.dot(way) > 0.0 { F64(scan.size[axis]) - 0.500001 } else { -0.499999 }
+    point += along * ((side - scan.indexes(start).component(axis)) * scan.gap(axis))
+  }
+
+  point
 }
 
 // The nearest point that's `height` above `start`, of those that the crosshair can be at. It tries

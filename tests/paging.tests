@@ -141,6 +141,25 @@ test "paging follows the same rule when a dragged handle leaves the slightest ti
   expect_paging(scan, viewer, :side, 1)
 }
 
+test "paging follows the same rule when the slightest tilt sends the last step to an edge" {
+  scan = Scan { size: [1, 1, 1], spacing: [1, 1, 1], yaw: 0, dip: 0, is_mirrored: false }
+  viewer = played(scan, [
+    (:side, :resize(2, 2)),
+    (:side, :exaggerate(12)),
+    (:side, :fit),
+    (:side, :drag(:anywhere(0, 0), 0, 1)),
+    (:side, :drag(:line(true), 0, 0)),
+    (:top, :tilt(1)),
+    (:side, :exaggerate(752)),
+    (:side, :fit),
+    (:side, :untilt),
+    (:side, :drag(:line(true), 0, 1)),
+    (:top, :tilt(0)),
+    (:side, :tilt(0)),
+  ])
+  expect_paging(scan, as_shown(viewer), :front, -1)
+}
+
 // Random slopes seldom bring the crosshair exactly to a cell's face, or a plane exactly to an edge.
 test "paging follows the same rule where it ends on a face or an edge" {
   scan = Scan { size: [8, 9, 2], spacing: [10, 10, 10], yaw: 0, dip: 0, is_mirrored: false }
